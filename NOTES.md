@@ -1,0 +1,29 @@
+# Notes
+
+## Open questions about the spec
+- **Has someone who is still reading solved the book?** They may yet switch, so no. They're shown as "on the culprit so far", and only readers who have reported on every chapter count as having solved it.
+- **May a reader suspect no one?** Yes, since a forced guess would be noise. Going from the culprit to "no one" counts as switching.
+- **When has a false trail won a reader over?** When they switch to its suspect in their report on one of its chapters. Someone who suspected that character already is counted apart.
+- **When does the solution leak?** At the first chapter by which at least half of the finished readers had solved it, if that's before the chapter that reveals the culprit.
+- **Is there one culprit?** Yes. A conspiracy has to be listed as one character.
+
+## Rules that must always hold
+Anyone can make an account. Nobody is in charge of the whole site, and a person's role is their role in one book.
+
+**Authors**
+- A book has at most two authors: whoever started it, and one whom they invite by email address.
+- Only its authors can change a book, its solution, or which of its readers count.
+- Only its authors see the solution, and everyone's reports.
+- A false trail never points at the culprit.
+- A chapter that someone has reported on keeps its place, and a character whom someone has named stays in the book.
+
+**Readers**
+- A reader never sees the solution or anyone else's guesses, even after the last chapter.
+- A reader reports on chapters in order, once each, and only in their own name.
+- Nobody can change a report or take it back. It goes only when the whole book is deleted.
+- A reader can only name a character who has appeared by that chapter.
+- A reader solved the book at the first chapter from which they named the culprit without ever switching again.
+- Nobody is both an author and a reader of one book, and neither can become the other.
+
+**Everyone else**
+- Someone who has no part in a book learns nothing about it without its code or an invitation.
