@@ -1,0 +1,14 @@
+// The rules about saved data. Each compares the State before a change with the State after it, and
+// state.stet applies them to every change. `user_id` is whoever is making it.
+import ./state { State }
+
+pub fn only_own_person(before: State, after: State, user_id: Str) -> Bool {
+  after.people.all_changes(before.people, (id, _, _) => id == user_id)
+}
+
+pub fn only_authors_change_books(before: State, after: State, user_id: Str) -> Bool {
+  after.books.all_changes(before.books, (_, old_book, new_book) => match old_book {
+    some(book) => book.has_author(user_id)
+    none => new_book?.founder_id == user_id
+  })
+}
