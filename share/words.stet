@@ -5,3 +5,8 @@ pub type Name = Text
 
 pub type Title = Text
   where not it.is_blank() and it.char_count() <= 120, "Enter a title of up to 120 characters."
+
+// Many books only number their chapters, so this may be blank.
+pub type ChapterTitle = Text where it.char_count() <= 120, "Keep the title to 120 characters."
+
+pub type Caption = Text where it.char_count() <= 200, "Keep this to 200 characters."

@@ -1,10 +1,30 @@
 // Who may see and do what. Queries and mutations get their rows from these functions, and don't
 // test the user themselves.
+import calls
 import server/backend { User }
 import ./state { Book, State }
 
 pub fn name_of(db: State, person_id: Str) -> Text {
   db.people.get(person_id)?.name else panic("joining saves a name")
+}
+
+const no_such_book = "That book isn't on your shelf."
+
+// ## Authors
+
+// One of a book's authors, and that book. Only `author` makes one, so a function that takes one
+// can't be reached without its test.
+pub check Author { pub readonly book_id: Text, pub readonly book: Book }
+
+pub fn author(db: State, user_id: Str, book_id: Str) -> Author {
+  claim succeeds == (db.books.row(book_id) is some(saved) and saved.has_author(user_id))
+  claim if succeeds {
+    result.book_id == book_id and db.books.row(book_id) == result.book
+  }
+
+  book = db.books.get(book_id) else fail calls.not_found(no_such_book)
+  if not book.has_author(user_id) { fail calls.not_found(no_such_book) }
+  Author { book_id, book }
 }
 
 // The books that the user is an author of, with their ids, newest first.

@@ -1,7 +1,12 @@
+import calls { Edit, Seen }
 import server/access_test { Customer }
 import server/scenarios
 import ./account { joined }
+import ./fixture { listed_book, TestBook }
 import ./main { play }
+import ./chapters
+import ./cast
+import ../share/story
 
 // This fails if a user can see or change what's another's. It finds each export by itself.
 test "each route keeps users apart" with scenarios {
@@ -15,7 +20,21 @@ test "each route keeps users apart" with scenarios {
 // This is called for each of two users, on one server. If the test can't make an export work, it
 // prints a line to add here.
 fn set_up_users(name: Str) -> Customer {
-  (user, signed_out) = (joined(name), joined("old-{name}"))
+  (book, signed_out) = (listed_book(name), joined("old-{name}"))
+  revise(book)
   expect signed_out.post("/_calls/sign_out", "").status() == 204
-  Customer { people: [user], refused: [(signed_out, "/_calls/account/my_name")] }
+  Customer { people: [book.author], refused: [(signed_out, "/_calls/account/my_name")] }
+}
+
+// The test can't make up a call whose ids have to agree, so this shows it one of each.
+fn revise(book: TestBook) {
+  book.author.send(Server.chapters.add(book.id, ["Spare"]))
+  book.author.send(Server.cast.add(book.id, story.Profile { name: "Spare" }))
+  (chapter, spare) = (book.chapter(5), book.character("Spare"))
+  _ = book.author.send(Server.chapters.retitle(book.id, chapter.id, Edit.of("Spare", "Epilogue")))
+  book.author.send(Server.chapters.move(book.id, chapter.id, book.chapter(4).id))
+  cook = story.Profile { name: "Cook", enters: book.chapter(2).id }
+  _ = book.author.send(Server.cast.update(book.id, spare.id, Edit.of(spare.profile, cook)))
+  book.author.send(Server.cast.remove(book.id, Seen.of(book.character("Cook"))))
+  book.author.send(Server.chapters.remove(book.id, Seen.of(book.chapter(4))))
 }

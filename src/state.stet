@@ -3,6 +3,7 @@
 import server/members
 import server/saved_state
 import server/store
+import ../share/story { Story }
 import ../share/words { Name, Title }
 import ./rules
 
@@ -12,7 +13,14 @@ pub data Person { name: Name, email: Text }
 pub fn address_key(email: Str) -> Text { email.trim().lower_ascii() }
 
 // The founder is the author who started the book.
-pub data Book { title: Title, founder_id: Text }
+pub data Book { title: Title, founder_id: Text, story: Story = Story {}, last_id: Int = 0 }
+
+// Returns an id for a chapter or a character. One that's removed never has its id used again, so a
+// screen that's out of date can't mistake a new one for it.
+pub fn Book.new_id(edit self) -> Int {
+  @last_id += 1
+  @last_id
+}
 
 pub fn Book.has_author(self, person_id: Str) -> Bool { @founder_id == person_id }
 

@@ -1,0 +1,41 @@
+// A book's chapters and characters, as its authors list them. The solution is kept apart from this.
+import ./words { Caption, ChapterTitle, Name }
+
+pub const max_chapters = 200
+pub const max_characters = 100
+
+// A chapter keeps its id when it moves. Its number is its place in the book, counting from 1.
+pub type ChapterId = distinct Int
+pub type CharacterId = distinct Int
+
+pub data Chapter { key id: ChapterId, title: ChapterTitle }
+
+// `enters` is the chapter in which they first appear, or none if they're there from the start.
+pub data Profile { name: Name, about: Caption = "", enters: ChapterId? = none }
+
+pub data Character { key id: CharacterId, profile: Profile }
+
+pub data Story { chapters: List<Chapter> = [], cast: List<Character> = [] }
+
+pub fn Story.number_of(self, id: ChapterId) -> Int? {
+  (try @chapters.find_where(chapter => chapter.id == id)) + 1
+}
+
+pub fn Story.character(self, id: CharacterId) -> Character? {
+  @cast.first_where(character => character.id == id)
+}
+
+pub fn Story.first_appearance(self, character: Character) -> Int {
+  chapter = character.profile.enters else return 1
+  @number_of(chapter) else panic("a chapter in which someone enters isn't removed")
+}
+
+// The characters whom a reader has met by the end of chapter `number`.
+pub fn Story.cast_by(self, number: Int) -> List<Character> {
+  @cast.filter(character => @first_appearance(character) <= number)
+}
+
+// As in "Chapter 3: The Boathouse", or just "Chapter 3".
+pub fn heading(number: Int, title: Str) -> Text {
+  if title.is_blank() { "Chapter {number}" } else { "Chapter {number}: {title}" }
+}

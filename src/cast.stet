@@ -1,0 +1,61 @@
+// How authors list a book's characters.
+import calls { Edit, Seen }
+import unicode
+import server/backend { Tx }
+import ../share/story { Character, CharacterId, max_characters, Profile, Story }
+import ./access
+import ./state { State }
+
+fn position_of(outline: Story, id: CharacterId) -> Size {
+  outline.cast.find_where(character => character.id == id)
+    else fail calls.invalid("That character has been removed.")
+}
+
+// Readers choose by name, so no two characters may share one.
+fn check_fits(outline: Story, character: Character) {
+  name = unicode.name_key(character.profile.name)
+  others = outline.cast.filter(other => other.id != character.id)
+  if others.any(other => unicode.name_key(other.profile.name) == name) {
+    fail calls.invalid("Another character has that name.", field: "name")
+  }
+
+  if character.profile.enters is some(chapter) and outline.number_of(chapter) is none {
+    fail calls.invalid("That chapter has been removed.", field: "enters")
+  }
+}
+
+export mutation add(edit db: State, edit tx: Tx, book_id: Text, profile: Profile) {
+  var book = access.author(db, tx.user_id, book_id).book
+  if book.story.cast.size >= max_characters {
+    fail calls.invalid("A book can have up to {max_characters} characters.")
+  }
+
+  character = Character { id: CharacterId(book.new_id()), profile }
+  check_fits(book.story, character)
+  book.story.cast.push(character)
+  db.books.put(book_id, book)
+}
+
+export mutation update(
+  edit db: State,
+  edit tx: Tx,
+  book_id: Text,
+  id: CharacterId,
+  change: Edit<Profile>,
+) -> Profile {
+  var book = access.author(db, tx.user_id, book_id).book
+  position = position_of(book.story, id)
+  character = Character { id, profile: change.over(book.story.cast[position].profile) }
+  check_fits(book.story, character)
+  book.story.cast[position] = character
+  db.books.put(book_id, book)
+  character.profile
+}
+
+export mutation remove(edit db: State, edit tx: Tx, book_id: Text, seen: Seen<Character>) {
+  var book = access.author(db, tx.user_id, book_id).book
+  position = position_of(book.story, seen.value.id)
+  seen.check_unchanged(book.story.cast[position])
+  _ = book.story.cast.remove(position)
+  db.books.put(book_id, book)
+}

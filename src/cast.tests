@@ -1,0 +1,41 @@
+import server/scenarios
+import ./fixture { listed_book }
+import ./main { play }
+import ./chapters
+
+with scenarios
+
+test "two characters can't share a name, however it's typed" {
+  play(() => {
+    book = listed_book()
+    (ann, niece) = (book.author, book.character("Niece"))
+    expect ann.send(Server.cast.add(book.id, Profile { name: " VICAR" })) fails e
+      and e.message == "Another character has that name."
+    as_vicar = Edit.of(niece.profile, Profile { name: "vicar" })
+    expect ann.send(Server.cast.update(book.id, niece.id, as_vicar)) fails e and e.kind is :invalid
+
+    described = Profile { name: "Niece", about: "She inherits." }
+    _ = ann.send(Server.cast.update(book.id, niece.id, Edit.of(niece.profile, described)))
+    expect book.character("Niece").profile == described
+  })
+}
+
+test "a character can't first appear in a chapter that has gone" {
+  play(() => {
+    book = listed_book()
+    last = book.chapter(4)
+    book.author.send(Server.chapters.remove(book.id, Seen.of(last)))
+    cook = Profile { name: "Cook", enters: last.id }
+    expect book.author.send(Server.cast.add(book.id, cook)) fails e
+      and e.message == "That chapter has been removed."
+  })
+}
+
+test "an author removes a character" {
+  play(() => {
+    book = listed_book()
+    book.author.send(Server.cast.remove(book.id, Seen.of(book.character("Butler"))))
+    expect book.story().cast.map(character => character.profile.name)
+      == ["Vicar", "Niece", "Stranger"]
+  })
+}

@@ -1,0 +1,71 @@
+// How authors list a book's chapters.
+import calls { Edit, Seen }
+import server/backend { Tx }
+import ../share/story { Chapter, ChapterId, max_chapters, Story }
+import ../share/words { ChapterTitle }
+import ./access
+import ./state { State }
+
+fn position_of(outline: Story, id: ChapterId) -> Size {
+  outline.chapters.find_where(chapter => chapter.id == id)
+    else fail calls.invalid("That chapter has been removed.")
+}
+
+// Adds chapters at the end.
+export mutation add(edit db: State, edit tx: Tx, book_id: Text, titles: List<ChapterTitle>) {
+  var book = access.author(db, tx.user_id, book_id).book
+  if book.story.chapters.size + titles.size > max_chapters {
+    fail calls.invalid("A book can have up to {max_chapters} chapters.")
+  }
+
+  for title in titles {
+    id = ChapterId(book.new_id())
+    book.story.chapters.push(Chapter { id, title })
+  }
+
+  db.books.put(book_id, book)
+}
+
+export mutation retitle(
+  edit db: State,
+  edit tx: Tx,
+  book_id: Text,
+  id: ChapterId,
+  title: Edit<ChapterTitle>,
+) -> ChapterTitle {
+  var book = access.author(db, tx.user_id, book_id).book
+  position = position_of(book.story, id)
+  new_title = title.over(book.story.chapters[position].title)
+  book.story.chapters[position].title = new_title
+  db.books.put(book_id, book)
+  new_title
+}
+
+// Puts a chapter just before another, or last if `before` is none.
+export mutation move(
+  edit db: State,
+  edit tx: Tx,
+  book_id: Text,
+  id: ChapterId,
+  before: ChapterId?,
+) {
+  var book = access.author(db, tx.user_id, book_id).book
+  if before == id { return }
+  chapter = book.story.chapters.remove(position_of(book.story, id))
+  to = if before is some(next) { position_of(book.story, next) } else { book.story.chapters.size }
+  book.story.chapters.insert(to, chapter)
+  db.books.put(book_id, book)
+}
+
+export mutation remove(edit db: State, edit tx: Tx, book_id: Text, seen: Seen<Chapter>) {
+  var book = access.author(db, tx.user_id, book_id).book
+  id = seen.value.id
+  position = position_of(book.story, id)
+  seen.check_unchanged(book.story.chapters[position])
+  if book.story.cast.first_where(character => character.profile.enters == id) is some(newcomer) {
+    fail calls.invalid("{newcomer.profile.name} first appears in this chapter. Change that first.")
+  }
+
+  _ = book.story.chapters.remove(position)
+  db.books.put(book_id, book)
+}

@@ -1,0 +1,43 @@
+import server/scenarios
+import ./fixture { listed_book }
+import ./main { play }
+
+with scenarios
+
+test "an author retitles, moves and removes chapters" {
+  play(() => {
+    book = listed_book()
+    (ann, arrival, will) = (book.author, book.chapter(1), book.chapter(2))
+    _ = ann.send(Server.chapters.retitle(book.id, arrival.id, Edit.of("Arrival", "Fog")))
+    ann.send(Server.chapters.move(book.id, arrival.id, book.chapter(4).id))
+    expect book.titles() == ["The Will", "Low Tide", "Fog", "Unmasked"]
+    ann.send(Server.chapters.move(book.id, will.id, none))
+    expect book.titles() == ["Low Tide", "Fog", "Unmasked", "The Will"]
+    ann.send(Server.chapters.remove(book.id, Seen.of(will)))
+    expect book.titles() == ["Low Tide", "Fog", "Unmasked"]
+
+    // These come from a screen that's out of date.
+    expect ann.send(Server.chapters.move(book.id, arrival.id, will.id)) fails e
+      and e.message == "That chapter has been removed."
+    expect ann.send(Server.chapters.remove(book.id, Seen.of(arrival))) fails e
+      and e.code == "changed_elsewhere"
+    expect book.titles() == ["Low Tide", "Fog", "Unmasked"]
+  })
+}
+
+test "a chapter in which someone first appears can't be removed" {
+  play(() => {
+    book = listed_book()
+    expect book.author.send(Server.chapters.remove(book.id, Seen.of(book.chapter(3)))) fails e
+      and e.message == "Stranger first appears in this chapter. Change that first."
+  })
+}
+
+test "a book has up to 200 chapters" {
+  play(() => {
+    book = listed_book()
+    book.author.send(Server.chapters.add(book.id, List.filled(196, "")))
+    expect book.author.send(Server.chapters.add(book.id, [""])) fails e
+      and e.message == "A book can have up to 200 chapters."
+  })
+}

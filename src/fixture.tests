@@ -1,0 +1,33 @@
+// The book that most scenes begin with, and steps that they share.
+import server/scenarios { TestClient }
+import ../share/story { Chapter, Character, Profile, Story }
+import ./account { joined }
+import ./books
+import ./cast
+import ./chapters
+
+pub data TestBook { id: Text, author: TestClient }
+
+// It has four chapters and four characters, of whom the Stranger only appears in chapter 3.
+pub fn listed_book(author_name: Str = "ann") -> TestBook {
+  author = joined(author_name)
+  book = TestBook { id: author.send(Server.books.start("Death of {author_name}")), author }
+  book.author.send(Server.chapters.add(book.id, ["Arrival", "The Will", "Low Tide", "Unmasked"]))
+  stranger = Profile { name: "Stranger", enters: book.chapter(3).id }
+  for name in ["Vicar", "Butler", "Niece"] {
+    book.author.send(Server.cast.add(book.id, Profile { name }))
+  }
+
+  book.author.send(Server.cast.add(book.id, stranger))
+  book
+}
+
+pub fn TestBook.story(self) -> Story { @author.send(Server.books.manuscript(@id)).story }
+
+pub fn TestBook.chapter(self, number: Int) -> Chapter { @story().chapters[number - 1] }
+
+pub fn TestBook.character(self, name: Str) -> Character {
+  @story().cast.first_where(character => character.profile.name == name) else panic("no {name}")
+}
+
+pub fn TestBook.titles(self) -> List<Text> { @story().chapters.map(chapter => chapter.title) }
