@@ -12,8 +12,10 @@
 
 body { background: var(--paper) }
 h1 { font-size: 2.1rem; line-height: 1.15; overflow-wrap: anywhere }
-h2 { font-size: 1.4rem }
-h3 { font-size: 1.15rem }
+h2, h3 { font-family: var(--font-heading); letter-spacing: 0 }
+h2 { font-size: 1.45rem }
+h3 { font-size: 1.2rem }
+.card form { max-width: none }
 
 .top-bar {
   display: flex;
@@ -42,3 +44,16 @@ h3 { font-size: 1.15rem }
 .sign-in-again > .row { order: -1 }
 .sign-in-again::backdrop { background: var(--paper) }
 fieldset[name=code] { display: contents }
+
+.two-columns {
+  display: grid;
+  grid-template-columns: repeat(auto-fit, minmax(min(24rem, 100%), 1fr));
+  align-items: start;
+  gap: 1.5rem;
+}
+
+.two-columns > .stack { gap: 1.5rem }
+.field-pair { display: grid; grid-template-columns: repeat(auto-fit, minmax(11rem, 1fr)); gap: 1rem }
+.field-and-button { display: grid; grid-template-columns: 1fr auto; align-items: start; gap: .5rem }
+.field-and-button > button { margin-top: 1.65rem }
+.field-and-button > .form-error { grid-column: 1 / -1 }

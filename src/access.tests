@@ -6,7 +6,7 @@ import ./fixture { listed_book, TestBook }
 import ./main { play }
 import ./chapters
 import ./cast
-import ../share/story
+import ../share/story { Profile }
 
 // This fails if a user can see or change what's another's. It finds each export by itself.
 test "each route keeps users apart" with scenarios {
@@ -29,11 +29,11 @@ fn set_up_users(name: Str) -> Customer {
 // The test can't make up a call whose ids have to agree, so this shows it one of each.
 fn revise(book: TestBook) {
   book.author.send(Server.chapters.add(book.id, ["Spare"]))
-  book.author.send(Server.cast.add(book.id, story.Profile { name: "Spare" }))
+  book.author.send(Server.cast.add(book.id, Profile { name: "Spare" }))
   (chapter, spare) = (book.chapter(5), book.character("Spare"))
   _ = book.author.send(Server.chapters.retitle(book.id, chapter.id, Edit.of("Spare", "Epilogue")))
   book.author.send(Server.chapters.move(book.id, chapter.id, book.chapter(4).id))
-  cook = story.Profile { name: "Cook", enters: book.chapter(2).id }
+  cook = Profile { name: "Cook", enters: book.chapter(2).id }
   _ = book.author.send(Server.cast.update(book.id, spare.id, Edit.of(spare.profile, cook)))
   book.author.send(Server.cast.remove(book.id, Seen.of(book.character("Cook"))))
   book.author.send(Server.chapters.remove(book.id, Seen.of(book.chapter(4))))

@@ -1,3 +1,4 @@
+import test_tabs { css }
 import server/scenarios
 import ./fixture { listed_book }
 import ./main { play }
@@ -37,5 +38,28 @@ test "an author removes a character" {
     book.author.send(Server.cast.remove(book.id, Seen.of(book.character("Butler"))))
     expect book.story().cast.map(character => character.profile.name)
       == ["Vicar", "Niece", "Stranger"]
+  })
+}
+
+// ## Through the page
+
+test "an author adds a latecomer, edits them and removes them" with test_tabs {
+  play(() => {
+    book = listed_book()
+    tab = book.author.open_tab("/books/{book.id}/manuscript")
+    tab.type("New character", "Vicar")
+    tab.click("Add character")
+    expect tab.is_visible("Another character has that name.")
+    tab.type("New character", "Cook")
+    tab.type("First appears", "Chapter 2: The Will")
+    tab.click("Add character")
+    expect tab.texts(css(".cast .badge")) == ["From chapter 3", "From chapter 2"]
+
+    tab.click("Edit Cook")
+    tab.type("Name", "Mrs Pugh")
+    tab.click("Save")
+    tab.click("Remove Butler")
+    tab.click("Remove")
+    expect tab.texts(css(".cast strong")) == ["Vicar", "Niece", "Stranger", "Mrs Pugh"]
   })
 }

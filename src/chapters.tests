@@ -1,6 +1,9 @@
+import test_tabs { css }
 import server/scenarios
+import ./account { joined }
 import ./fixture { listed_book }
 import ./main { play }
+import ./books
 
 with scenarios
 
@@ -39,5 +42,32 @@ test "a book has up to 200 chapters" {
     book.author.send(Server.chapters.add(book.id, List.filled(196, "")))
     expect book.author.send(Server.chapters.add(book.id, [""])) fails e
       and e.message == "A book can have up to 200 chapters."
+  })
+}
+
+// ## Through the page
+
+test "an author pastes titles, adds numbered chapters, and puts them right" with test_tabs {
+  play(() => {
+    ann = joined("ann")
+    tab = ann.open_tab("/books/{ann.send(Server.books.start("Fog"))}/manuscript")
+    tab.type("New chapters", "Arrival\n\n  The Wil \n{"x".repeat(121)}")
+    tab.click("Add chapters")
+    expect tab.is_visible("Keep each title to 120 characters.")
+    tab.type("New chapters", "Arrival\n\n  The Wil \n")
+    tab.click("Add chapters")
+    tab.click("Mine only have numbers")
+    tab.type("How many chapters to add", "2")
+    tab.click("Add chapters")
+    expect tab.texts(css(".chapter p")) == ["Arrival", "The Wil", "Chapter 3", "Chapter 4"]
+
+    tab.click("Retitle chapter 2")
+    tab.type("Chapter title", "The Will")
+    tab.click("Save")
+    tab.click("Remove chapter 3")
+    tab.click("Remove")
+    for key in ["space", "down", "space"] { tab.press_in("Move Chapter 1: Arrival", key) }
+    tab.reload()
+    expect tab.texts(css(".chapter p")) == ["The Will", "Arrival", "Chapter 3"]
   })
 }

@@ -3,6 +3,7 @@ import calls { CallError }
 import site
 import ./layout { Layout, TopBar }
 import ./account_screen
+import ./manuscript_screen
 import ./reset_screens
 import ./shelf_screen
 import ./sign_in { SignInForm }

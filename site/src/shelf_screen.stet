@@ -1,4 +1,5 @@
 // The first screen, which has the books that someone is writing.
+import router
 import ../../src/books
 import ./layout { Shell }
 
@@ -9,9 +10,16 @@ view ShelfScreen() at "/" in Shell {
   <main class="flow">
     <h1>"Your shelf"</h1>
     <ul class="shelf">
-      for book in @written { <li><h3>{book.title}</h3></li> }
+      for book in @written {
+        <li><a href="/books/{book.id}/manuscript"><h3>{book.title}</h3></a></li>
+      }
     </ul>
-    <form on.submit={_ = await Server.books.start(form)}>
+    <form
+      on.submit={
+        id = await Server.books.start(form)
+        router.push("/books/{id}/manuscript")
+      }
+    >
       <layout.Field label="Title of your mystery" name="title" required autocomplete="off"/>
       <button class="primary">"Start a book"</button>
     </form>

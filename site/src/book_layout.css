@@ -1,0 +1,30 @@
+.book-header { align-items: center }
+
+.book-nav {
+  display: flex;
+  gap: 1.75rem;
+  margin-top: -.75rem;
+  border-bottom: 1px solid var(--border);
+}
+
+.book-nav a {
+  display: flex;
+  align-items: center;
+  gap: .4rem;
+  margin-bottom: -1px;
+  padding-block: .6rem;
+  border-bottom: 2px solid transparent;
+  color: var(--muted-foreground);
+  font-weight: 500;
+  text-decoration: none;
+}
+
+.book-nav a:hover { color: var(--foreground) }
+.book-nav a[aria-current] { border-color: var(--primary-text); color: var(--primary-text) }
+
+@media (width < 36rem) {
+  .book-nav { justify-content: space-between; gap: .5rem }
+  .book-nav :global(svg) { display: none }
+}
+
+@media print { .book-header { display: none } }

@@ -1,0 +1,3 @@
+.chapter { display: flex; flex: 1; align-items: center; gap: .25rem; min-width: 0 }
+.chapter > p, .chapter > form { flex: 1; min-width: 0; margin: 0; overflow-wrap: anywhere }
+.numeral { min-width: 1.75rem; color: var(--muted-foreground); font: 600 1.05rem var(--font-heading) }
