@@ -5,8 +5,8 @@ pub const max_chapters = 200
 pub const max_characters = 100
 
 // A chapter keeps its id when it moves. Its number is its place in the book, counting from 1.
-pub type ChapterId = distinct Int
-pub type CharacterId = distinct Int
+pub type ChapterId = distinct Text
+pub type CharacterId = distinct Text
 
 pub data Chapter { key id: ChapterId, title: ChapterTitle }
 

@@ -2,6 +2,8 @@
 // test the user themselves.
 import calls
 import server/backend { User }
+import server/private_rows
+import ../share/solution { Solution }
 import ./state { Book, State }
 
 pub fn name_of(db: State, person_id: Str) -> Text {
@@ -25,6 +27,11 @@ pub fn author(db: State, user_id: Str, book_id: Str) -> Author {
   book = db.books.get(book_id) else fail calls.not_found(no_such_book)
   if not book.has_author(user_id) { fail calls.not_found(no_such_book) }
   Author { book_id, book }
+}
+
+pub fn solution(db: State, author: Author) -> Solution {
+  stored = db.solutions.get(author.book_id) else return Solution {}
+  stored.read(private_rows.read_as(author.book_id)) else panic("a book owns its solution")
 }
 
 // The books that the user is an author of, with their ids, newest first.

@@ -6,7 +6,9 @@ import ./fixture { listed_book, TestBook }
 import ./main { play }
 import ./chapters
 import ./cast
+import ../share/solution { Plant, Trail }
 import ../share/story { Profile }
+import ./solutions
 
 // This fails if a user can see or change what's another's. It finds each export by itself.
 test "each route keeps users apart" with scenarios {
@@ -22,6 +24,7 @@ test "each route keeps users apart" with scenarios {
 fn set_up_users(name: Str) -> Customer {
   (book, signed_out) = (listed_book(name), joined("old-{name}"))
   revise(book)
+  mark_solution(book, name)
   expect signed_out.post("/_calls/sign_out", "").status() == 204
   Customer { people: [book.author], refused: [(signed_out, "/_calls/account/my_name")] }
 }
@@ -37,4 +40,14 @@ fn revise(book: TestBook) {
   _ = book.author.send(Server.cast.update(book.id, spare.id, Edit.of(spare.profile, cook)))
   book.author.send(Server.cast.remove(book.id, Seen.of(book.character("Cook"))))
   book.author.send(Server.chapters.remove(book.id, Seen.of(book.chapter(4))))
+}
+
+fn mark_solution(book: TestBook, name: Str) {
+  book.mark_culprit("Niece", reveal_chapter: 4)
+  book.lay_trail("Vicar", [1], clue: "The glove of {name}")
+  book.lay_trail("Butler", [2])
+  Trail { id, plant } = book.solution().trails[0]
+  changed = Plant { ..plant, clue: "The hat of {name}" }
+  _ = book.author.send(Server.solutions.update_trail(book.id, id, Edit.of(plant, changed)))
+  book.author.send(Server.solutions.remove_trail(book.id, Seen.of(book.solution().trails[1])))
 }

@@ -4,7 +4,7 @@ import unicode
 import server/backend { Tx }
 import ../share/story { Character, CharacterId, max_characters, Profile, Story }
 import ./access
-import ./state { State }
+import ./state { random_id, State }
 
 fn position_of(outline: Story, id: CharacterId) -> Size {
   outline.cast.find_where(character => character.id == id)
@@ -30,7 +30,7 @@ export mutation add(edit db: State, edit tx: Tx, book_id: Text, profile: Profile
     fail calls.invalid("A book can have up to {max_characters} characters.")
   }
 
-  character = Character { id: CharacterId(book.new_id()), profile }
+  character = Character { id: CharacterId(random_id(edit tx)), profile }
   check_fits(book.story, character)
   book.story.cast.push(character)
   db.books.put(book_id, book)
@@ -53,9 +53,15 @@ export mutation update(
 }
 
 export mutation remove(edit db: State, edit tx: Tx, book_id: Text, seen: Seen<Character>) {
-  var book = access.author(db, tx.user_id, book_id).book
-  position = position_of(book.story, seen.value.id)
+  author = access.author(db, tx.user_id, book_id)
+  var book = author.book
+  Character { id, profile } = seen.value
+  position = position_of(book.story, id)
   seen.check_unchanged(book.story.cast[position])
+  if access.solution(db, author).uses_character(id) {
+    fail calls.invalid("{profile.name} is marked in your solution. Change that first.")
+  }
+
   _ = book.story.cast.remove(position)
   db.books.put(book_id, book)
 }

@@ -4,7 +4,7 @@ import server/backend { Tx }
 import ../share/story { Chapter, ChapterId, max_chapters, Story }
 import ../share/words { ChapterTitle }
 import ./access
-import ./state { State }
+import ./state { random_id, State }
 
 fn position_of(outline: Story, id: ChapterId) -> Size {
   outline.chapters.find_where(chapter => chapter.id == id)
@@ -19,7 +19,7 @@ export mutation add(edit db: State, edit tx: Tx, book_id: Text, titles: List<Cha
   }
 
   for title in titles {
-    id = ChapterId(book.new_id())
+    id = ChapterId(random_id(edit tx))
     book.story.chapters.push(Chapter { id, title })
   }
 
@@ -58,12 +58,17 @@ export mutation move(
 }
 
 export mutation remove(edit db: State, edit tx: Tx, book_id: Text, seen: Seen<Chapter>) {
-  var book = access.author(db, tx.user_id, book_id).book
+  author = access.author(db, tx.user_id, book_id)
+  var book = author.book
   id = seen.value.id
   position = position_of(book.story, id)
   seen.check_unchanged(book.story.chapters[position])
   if book.story.cast.first_where(character => character.profile.enters == id) is some(newcomer) {
     fail calls.invalid("{newcomer.profile.name} first appears in this chapter. Change that first.")
+  }
+
+  if access.solution(db, author).uses_chapter(id) {
+    fail calls.invalid("This chapter is marked in your solution. Change that first.")
   }
 
   _ = book.story.chapters.remove(position)

@@ -1,10 +1,13 @@
 // The book that most scenes begin with, and steps that they share.
+import calls { Edit }
 import server/scenarios { TestClient }
+import ../share/solution { Ending, Plant, Solution }
 import ../share/story { Chapter, Character, Profile, Story }
 import ./account { joined }
 import ./books
 import ./cast
 import ./chapters
+import ./solutions
 
 pub data TestBook { id: Text, author: TestClient }
 
@@ -31,3 +34,19 @@ pub fn TestBook.character(self, name: Str) -> Character {
 }
 
 pub fn TestBook.titles(self) -> List<Text> { @story().chapters.map(chapter => chapter.title) }
+
+pub fn TestBook.solution(self) -> Solution { @author.send(Server.solutions.get(@id)) }
+
+pub fn TestBook.mark_culprit(self, name: Str, reveal_chapter: Int? = none) {
+  ending = Ending {
+    culprit: @character(name).id,
+    revealed_in: reveal_chapter.map(n => @chapter(n).id),
+  }
+
+  _ = @author.send(Server.solutions.set_ending(@id, Edit.of(@solution().ending, ending)))
+}
+
+pub fn TestBook.lay_trail(self, name: Str, numbers: [Int], clue: Text = "") {
+  plant = Plant { suspect: @character(name).id, chapters: numbers.map(n => @chapter(n).id), clue }
+  @author.send(Server.solutions.add_trail(@id, plant))
+}

@@ -12,3 +12,13 @@ pub fn only_authors_change_books(before: State, after: State, user_id: Str) -> B
     none => new_book?.founder_id == user_id
   })
 }
+
+pub fn only_authors_change_solutions(before: State, after: State, user_id: Str) -> Bool {
+  after.solutions.all_changes(before.solutions, (book_id, _, _) => {
+    is_author(before, book_id, user_id)
+  })
+}
+
+fn is_author(db: State, book_id: Str, person_id: Str) -> Bool {
+  db.books.get(book_id) is some(book) and book.has_author(person_id)
+}

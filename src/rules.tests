@@ -1,6 +1,8 @@
 // These tests break each rule on purpose. The mutations never do, so nothing else would notice if a
 // rule were weakened or removed.
+import server/private_rows { Private }
 import server/saved_state
+import ../share/solution { Solution }
 import ./state { Book, Person }
 
 // Ann has started a book.
@@ -31,4 +33,10 @@ test "only its authors change a book" {
   expect broken_by("bo", db => _ = db.books.update("book", book => { book.title = "New" })) == rule
   expect broken_by("bo", db => db.books.put("new", Book { title: "New", founder_id: "ann" }))
     == rule
+}
+
+test "only its authors change a book's solution" {
+  blank = Private("book", Solution {})
+  expect broken_by("ann", db => db.solutions.put("book", blank)) == ""
+  expect broken_by("bo", db => db.solutions.put("book", blank)).contains("solution")
 }

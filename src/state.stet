@@ -1,8 +1,10 @@
 // What the server saves. Rows are held in memory, and each change is synced to a log on disk before
 // the reply is sent. rules.stet has the rules that every change has to follow.
 import server/members
+import server/private_rows { Private }
 import server/saved_state
 import server/store
+import ../share/solution { Solution }
 import ../share/story { Story }
 import ../share/words { Name, Title }
 import ./rules
@@ -13,14 +15,11 @@ pub data Person { name: Name, email: Text }
 pub fn address_key(email: Str) -> Text { email.trim().lower_ascii() }
 
 // The founder is the author who started the book.
-pub data Book { title: Title, founder_id: Text, story: Story = Story {}, last_id: Int = 0 }
+pub data Book { title: Title, founder_id: Text, story: Story = Story {} }
 
-// Returns an id for a chapter or a character. One that's removed never has its id used again, so a
-// screen that's out of date can't mistake a new one for it.
-pub fn Book.new_id(edit self) -> Int {
-  @last_id += 1
-  @last_id
-}
+// The part of a new id that can't be guessed. The rest tells when it was made, which would show
+// readers the order in which the authors thought of their characters.
+pub fn random_id(edit tx: saved_state.Tx) -> Text { tx.new_id()[14..] }
 
 pub fn Book.has_author(self, person_id: Str) -> Bool { @founder_id == person_id }
 
@@ -33,6 +32,9 @@ pub BookIndexes is store.Indexes<Text, Book> {
 pub type State {
   pub people: store.Table<Text, Person> = store.Table(),  // by account id
   pub books: store.Table<Text, Book, store.InMemory, BookIndexes> = store.Table(),
+
+  // By book id, which is also each row's owner. A book has none until its authors mark something.
+  pub solutions: store.Table<Text, Private<Solution>> = store.Table(),
 }
 
 pub State is store.Tables
@@ -51,7 +53,7 @@ pub State is saved_state.Stored {
   // This runs after every change. If a rule is broken, nothing is saved.
   fn rules(before: State, after: State, edit tx: saved_state.Tx) {
     // A new table won't compile until it's listed here, and so can't be left without a rule.
-    State { people: _, books: _ } = after
+    State { people: _, books: _, solutions: _ } = after
 
     own_name = tx.keeps_rule(
       "nobody sets another person's name or address",
@@ -64,5 +66,11 @@ pub State is saved_state.Stored {
       rules.only_authors_change_books(before, after, tx.user_id),
     )
     proved require own_books
+
+    own_solutions = tx.keeps_rule(
+      "only its authors change a book's solution",
+      rules.only_authors_change_solutions(before, after, tx.user_id),
+    )
+    proved require own_solutions
   }
 }

@@ -1,0 +1,108 @@
+// How authors mark the culprit and the false trails.
+import calls { Edit, Seen }
+import server/backend { Tx, User }
+import server/private_rows { Private }
+import ../share/solution { Ending, max_trails, Plant, Solution, Trail }
+import ../share/story { ChapterId, Character, CharacterId, Story }
+import ./access { Author }
+import ./state { State }
+
+export query get(user: User, db: State, book_id: Text) -> Solution {
+  access.solution(db, access.author(db, user.id, book_id))
+}
+
+export mutation set_ending(
+  edit db: State,
+  edit tx: Tx,
+  book_id: Text,
+  change: Edit<Ending>,
+) -> Ending {
+  author = access.author(db, tx.user_id, book_id)
+  saved = access.solution(db, author)
+  ending = change.over(saved.ending)
+  if ending.revealed_in is some(chapter) { _ = number_of(author.book.story, chapter) }
+  if ending.culprit is some(id) {
+    name = character(author.book.story, id).profile.name
+    if saved.trails.any(trail => trail.plant.suspect == id) {
+      fail calls.invalid("A false trail points at {name}. Remove that first.", field: "culprit")
+    }
+  }
+
+  save(edit db, author, Solution { ending, trails: saved.trails })
+  ending
+}
+
+export mutation add_trail(edit db: State, edit tx: Tx, book_id: Text, plant: Plant) {
+  author = access.author(db, tx.user_id, book_id)
+  Solution { ending, trails } = access.solution(db, author)
+  if trails.size >= max_trails {
+    fail calls.invalid("A book can have up to {max_trails} false trails.")
+  }
+
+  check_plant(author.book.story, ending, plant)
+  save(edit db, author, Solution { ending, trails: trails + [Trail { id: tx.new_id(), plant }] })
+}
+
+export mutation update_trail(
+  edit db: State,
+  edit tx: Tx,
+  book_id: Text,
+  id: Text,
+  change: Edit<Plant>,
+) -> Plant {
+  author = access.author(db, tx.user_id, book_id)
+  saved = access.solution(db, author)
+  position = position_of(saved, id)
+  plant = change.over(saved.trails[position].plant)
+  check_plant(author.book.story, saved.ending, plant)
+  var trails = saved.trails
+  trails[position].plant = plant
+  save(edit db, author, Solution { ending: saved.ending, trails })
+  plant
+}
+
+export mutation remove_trail(edit db: State, edit tx: Tx, book_id: Text, seen: Seen<Trail>) {
+  author = access.author(db, tx.user_id, book_id)
+  saved = access.solution(db, author)
+  seen.check_unchanged(saved.trails[position_of(saved, seen.value.id)])
+  trails = saved.trails.filter(trail => trail.id != seen.value.id)
+  save(edit db, author, Solution { ending: saved.ending, trails })
+}
+
+fn save(edit db: State, author: Author, take marked: Solution) {
+  db.solutions.put(author.book_id, Private(author.book_id, marked))
+}
+
+fn check_plant(outline: Story, ending: Ending, plant: Plant) {
+  suspect = character(outline, plant.suspect)
+  name = suspect.profile.name
+  if ending.culprit == plant.suspect {
+    fail calls.invalid("{name} is the culprit, so that trail isn't false.", field: "suspect")
+  }
+
+  first = plant.chapters.map(id => number_of(outline, id)).min()
+    else fail calls.invalid("Choose at least one chapter.", field: "chapters")
+  if Set.of(plant.chapters).size < plant.chapters.size {
+    fail calls.invalid("Choose each chapter only once.", field: "chapters")
+  }
+
+  entrance = outline.first_appearance(suspect)
+  if first < entrance {
+    fail calls.invalid("Readers can't name {name} before chapter {entrance}.", field: "chapters")
+  }
+}
+
+// These three refuse an id from a screen that's out of date.
+
+fn character(outline: Story, id: CharacterId) -> Character {
+  outline.character(id) else fail calls.invalid("That character has been removed.")
+}
+
+fn number_of(outline: Story, id: ChapterId) -> Int {
+  outline.number_of(id) else fail calls.invalid("That chapter has been removed.")
+}
+
+fn position_of(saved: Solution, trail_id: Str) -> Size {
+  saved.trails.find_where(trail => trail.id == trail_id)
+    else fail calls.invalid("That false trail has been removed.")
+}
