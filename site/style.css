@@ -57,3 +57,22 @@ fieldset[name=code] { display: contents }
 .field-and-button { display: grid; grid-template-columns: 1fr auto; align-items: start; gap: .5rem }
 .field-and-button > button { margin-top: 1.65rem }
 .field-and-button > .form-error { grid-column: 1 / -1 }
+.card > .list:empty { display: none }
+
+/* A label that's a tile to press. Its own box or radio button covers it, unseen. */
+.choice {
+  position: relative;
+  display: grid;
+  gap: .1rem;
+  padding: .7rem .9rem;
+  border: 1px solid var(--input);
+  border-radius: var(--radius);
+  background: var(--card);
+  cursor: pointer;
+}
+
+.choice > input { position: absolute; inset: 0; width: 100%; height: 100%; margin: 0; opacity: 0; cursor: inherit }
+.choice:hover { border-color: var(--primary-text) }
+.choice:has(:focus-visible) { outline: 2px solid var(--ring); outline-offset: 2px }
+.choice:has(:checked) { border-color: var(--primary); background: var(--primary); color: var(--primary-foreground) }
+.choice:has(:checked) * { color: inherit }

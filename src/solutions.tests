@@ -1,3 +1,4 @@
+import test_tabs { css }
 import server/scenarios
 import ./fixture { listed_book }
 import ./main { play }
@@ -54,5 +55,35 @@ test "a character who has been removed can't be marked" {
     change = Edit.of(Ending {}, Ending { culprit: butler.id })
     expect book.author.send(Server.solutions.set_ending(book.id, change)) fails e
       and e.message == "That character has been removed."
+  })
+}
+
+// ## Through the page
+
+test "an author marks the culprit, and lays, changes and removes a false trail" with test_tabs {
+  play(() => {
+    book = listed_book()
+    tab = book.author.open_tab("/books/{book.id}/solution")
+    tab.type("The culprit", "Niece")
+    tab.type("Revealed in", "Chapter 3: Low Tide")
+    tab.click("Save the solution")
+    expect book.solution().ending
+      == Ending { culprit: book.character("Niece").id, revealed_in: book.chapter(3).id }
+
+    tab.type("Points at", "Vicar")
+    tab.click("Add false trail")
+    expect tab.has_text(css("body"), "Choose at least one chapter.")
+    tab.click("Chapter 3")
+    tab.click("Chapter 1")
+    tab.click("Add false trail")
+    expect tab.texts(css(".trails strong, .trails .badge")) == ["Vicar", "Chapters 1 and 3"]
+
+    tab.click("Edit the trail to Vicar")
+    tab.click(css("dialog [aria-label='Chapter 2']"))
+    tab.click("Save")
+    expect tab.texts(css(".trails .badge")) == ["Chapters 1–3"]
+    tab.click("Remove the trail to Vicar")
+    tab.click("Remove")
+    expect book.solution().trails.is_empty()
   })
 }

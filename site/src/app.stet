@@ -7,6 +7,7 @@ import ./manuscript_screen
 import ./reset_screens
 import ./shelf_screen
 import ./sign_in { SignInForm }
+import ./solution_screen
 
 const config = site.Config {}
 

@@ -17,6 +17,9 @@ pub view BookLayout(id: Text, children: view()) at "/books/{id}" in Shell {
       <a href="/books/{id}/manuscript" aria-current={if @section == "manuscript" { "page" }}>
         <Icon name={icons.book_open}/>"Manuscript"
       </a>
+      <a href="/books/{id}/solution" aria-current={if @section == "solution" { "page" }}>
+        <Icon name={icons.key_round}/>"Solution"
+      </a>
     </nav>
     children()
   </main>
