@@ -4,10 +4,14 @@ import calls
 import server/backend { User }
 import server/private_rows
 import ../share/solution { Solution }
-import ./state { Book, State }
+import ./state { Book, Person, State }
 
-pub fn name_of(db: State, person_id: Str) -> Text {
-  db.people.get(person_id)?.name else panic("joining saves a name")
+fn person(db: State, id: Str) -> Person { db.people.get(id) else panic("joining saves a person") }
+
+pub fn name_of(db: State, person_id: Str) -> Text { person(db, person_id).name }
+
+pub fn is_own_address(db: State, user_id: Str, email: Str) -> Bool {
+  person(db, user_id).email == email
 }
 
 const no_such_book = "That book isn't on your shelf."
@@ -37,4 +41,19 @@ pub fn solution(db: State, author: Author) -> Solution {
 // The books that the user is an author of, with their ids, newest first.
 pub fn books_written(db: State, user: User) -> List<(Text, Book)> {
   db.books.all_with_key(it => it.author, user.id).reversed().map(row => (row.key(), row.value()))
+}
+
+// ## Someone who is invited to be an author
+
+pub fn books_invited_to(db: State, user: User) -> List<(Text, Book)> {
+  email = person(db, user.id).email
+  db.books.all_with_key(it => it.invited, email).map(row => (row.key(), row.value()))
+}
+
+pub fn book_invited_to(db: State, user_id: Str, book_id: Str) -> Book {
+  if db.books.get(book_id) is some(book) and book.coauthor == :invited(person(db, user_id).email) {
+    return book
+  }
+
+  fail calls.not_found("That invitation is no longer open.")
 }

@@ -1,10 +1,11 @@
 import calls { Edit, Seen }
 import server/access_test { Customer }
-import server/scenarios
+import server/scenarios { TestClient }
 import ./account { joined }
-import ./fixture { listed_book, TestBook }
+import ./fixture { address_of, listed_book, TestBook }
 import ./main { play }
 import ./chapters
+import ./authors
 import ./cast
 import ../share/solution { Plant, Trail }
 import ../share/story { Profile }
@@ -26,7 +27,8 @@ fn set_up_users(name: Str) -> Customer {
   revise(book)
   mark_solution(book, name)
   expect signed_out.post("/_calls/sign_out", "").status() == 204
-  Customer { people: [book.author], refused: [(signed_out, "/_calls/account/my_name")] }
+  coauthor = bring_in_coauthor(book, "co-{name}")
+  Customer { people: [book.author, coauthor], refused: [(signed_out, "/_calls/account/my_name")] }
 }
 
 // The test can't make up a call whose ids have to agree, so this shows it one of each.
@@ -50,4 +52,17 @@ fn mark_solution(book: TestBook, name: Str) {
   changed = Plant { ..plant, clue: "The hat of {name}" }
   _ = book.author.send(Server.solutions.update_trail(book.id, id, Edit.of(plant, changed)))
   book.author.send(Server.solutions.remove_trail(book.id, Seen.of(book.solution().trails[1])))
+}
+
+// The first invitation is withdrawn, and the second is declined.
+fn bring_in_coauthor(book: TestBook, name: Str) -> TestClient {
+  (coauthor, inviting) = (joined(name), Server.authors.invite(book.id, address_of(name)))
+  book.author.send(inviting)
+  book.author.send(Server.authors.withdraw(book.id))
+  book.author.send(inviting)
+  coauthor.send(Server.authors.decline(book.id))
+  book.author.send(inviting)
+  expect coauthor.send(Server.authors.invitations()).size == 1
+  coauthor.send(Server.authors.accept(book.id))
+  coauthor
 }

@@ -1,9 +1,11 @@
 // The book that most scenes begin with, and steps that they share.
 import calls { Edit }
+import email { Email }
 import server/scenarios { TestClient }
 import ../share/solution { Ending, Plant, Solution }
 import ../share/story { Chapter, Character, Profile, Story }
 import ./account { joined }
+import ./authors
 import ./books
 import ./cast
 import ./chapters
@@ -49,4 +51,15 @@ pub fn TestBook.mark_culprit(self, name: Str, reveal_chapter: Int? = none) {
 pub fn TestBook.lay_trail(self, name: Str, numbers: [Int], clue: Text = "") {
   plant = Plant { suspect: @character(name).id, chapters: numbers.map(n => @chapter(n).id), clue }
   @author.send(Server.solutions.add_trail(@id, plant))
+}
+
+pub fn TestBook.add_coauthor(self, name: Str) -> TestClient {
+  coauthor = joined(name)
+  @author.send(Server.authors.invite(@id, address_of(name)))
+  coauthor.send(Server.authors.accept(@id))
+  coauthor
+}
+
+pub fn address_of(name: Str) -> Email {
+  Email.read("{name}@example.com") else panic("not an address")
 }

@@ -3,6 +3,7 @@ import server/backend
 import server/http
 import ./account
 import ./account_mail
+import ./authors
 import ./books
 import ./cast
 import ./chapters
@@ -20,6 +21,7 @@ pub fn config() -> http.Config {
 // A file's add_routes serves its queries and mutations.
 pub fn add(edit router: backend.Router) {
   account.add_routes(edit router)
+  authors.add_routes(edit router)
   books.add_routes(edit router)
   cast.add_routes(edit router)
   chapters.add_routes(edit router)

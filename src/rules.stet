@@ -1,6 +1,6 @@
 // The rules about saved data. Each compares the State before a change with the State after it, and
 // state.stet applies them to every change. `user_id` is whoever is making it.
-import ./state { State }
+import ./state { Book, State }
 
 pub fn only_own_person(before: State, after: State, user_id: Str) -> Bool {
   after.people.all_changes(before.people, (id, _, _) => id == user_id)
@@ -9,7 +9,23 @@ pub fn only_own_person(before: State, after: State, user_id: Str) -> Bool {
 pub fn only_authors_change_books(before: State, after: State, user_id: Str) -> Bool {
   after.books.all_changes(before.books, (_, old_book, new_book) => match old_book {
     some(book) => book.has_author(user_id)
+      or (is_invited(before, book, user_id)
+        and new_book is some(answered)
+        and answered == Book { ..book, coauthor: answered.coauthor }
+        and answered.coauthor is not :invited(_))
     none => new_book?.founder_id == user_id
+  })
+}
+
+pub fn authors_are_invited_and_stay(before: State, after: State, user_id: Str) -> Bool {
+  after.books.all_changes(before.books, (_, old_book, new_book) => {
+    book = new_book else return true
+    previous = old_book else return book.coauthor is not :joined(_)
+    book.founder_id == previous.founder_id and match (previous.coauthor, book.coauthor) {
+      (:joined(_), _) => book.coauthor == previous.coauthor
+      (_, :joined(id)) => id == user_id and is_invited(before, previous, user_id)
+      else => true
+    }
   })
 }
 
@@ -21,4 +37,8 @@ pub fn only_authors_change_solutions(before: State, after: State, user_id: Str) 
 
 fn is_author(db: State, book_id: Str, person_id: Str) -> Bool {
   db.books.get(book_id) is some(book) and book.has_author(person_id)
+}
+
+fn is_invited(db: State, book: Book, person_id: Str) -> Bool {
+  book.coauthor is :invited(email) and db.people.get(person_id)?.email == email
 }

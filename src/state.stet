@@ -14,19 +14,35 @@ pub data Person { name: Name, email: Text }
 
 pub fn address_key(email: Str) -> Text { email.trim().lower_ascii() }
 
+pub type Coauthor = nobody | invited(email: Text) | joined(id: Text)
+
 // The founder is the author who started the book.
-pub data Book { title: Title, founder_id: Text, story: Story = Story {} }
+pub data Book {
+  title: Title,
+  founder_id: Text,
+  coauthor: Coauthor = :nobody,
+  story: Story = Story {},
+}
 
 // The part of a new id that can't be guessed. The rest tells when it was made, which would show
 // readers the order in which the authors thought of their characters.
 pub fn random_id(edit tx: saved_state.Tx) -> Text { tx.new_id()[14..] }
 
-pub fn Book.has_author(self, person_id: Str) -> Bool { @founder_id == person_id }
+pub fn Book.has_author(self, person_id: Str) -> Bool {
+  @founder_id == person_id or (@coauthor is :joined(id) and id == person_id)
+}
 
-pub data BookIndexes { author: store.Index<Text> }
+pub data BookIndexes { author: store.Index<Text>, invited: store.Index<Text> }
 
 pub BookIndexes is store.Indexes<Text, Book> {
-  fn add_keys(edit self, _id: Text, book: Book) { @author.add(book.founder_id) }
+  fn add_keys(edit self, _id: Text, book: Book) {
+    @author.add(book.founder_id)
+    match book.coauthor {
+      :nobody => {}
+      :invited(email) => @invited.add(email)
+      :joined(id) => @author.add(id)
+    }
+  }
 }
 
 pub type State {
@@ -66,6 +82,12 @@ pub State is saved_state.Stored {
       rules.only_authors_change_books(before, after, tx.user_id),
     )
     proved require own_books
+
+    authors_stay = tx.keeps_rule(
+      "a second author joins only by accepting an invitation, and neither is ever replaced",
+      rules.authors_are_invited_and_stay(before, after, tx.user_id),
+    )
+    proved require authors_stay
 
     own_solutions = tx.keeps_rule(
       "only its authors change a book's solution",

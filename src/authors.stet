@@ -1,0 +1,69 @@
+// How a book gets its second author. An invitation goes to an address and not to whoever holds a
+// link, since a link that reached a test reader by mistake would show them the solution.
+import calls
+import email { Email }
+import server/backend { Tx, User }
+import ./access
+import ./state { address_key, Book, State }
+
+// `invited` is the address of someone who hasn't answered yet.
+pub data Authors { names: List<Text>, invited: Text? }
+
+pub data Invitation { key book_id: Text, title: Text, sender: Text }
+
+pub fn names(db: State, book: Book) -> List<Text> {
+  founder = access.name_of(db, book.founder_id)
+  if book.coauthor is :joined(id) { [founder, access.name_of(db, id)] } else { [founder] }
+}
+
+export query list(user: User, db: State, book_id: Text) -> Authors {
+  book = access.author(db, user.id, book_id).book
+  Authors { names: names(db, book), invited: if book.coauthor is :invited(to) { to } else { none } }
+}
+
+// This doesn't tell whether the address has an account. The invitation waits until it does.
+export mutation invite(edit db: State, edit tx: Tx, book_id: Text, address: Email) {
+  var book = book_with_one_author(db, tx.user_id, book_id)
+  invited = address_key("{address}")
+  if access.is_own_address(db, tx.user_id, invited) {
+    fail calls.invalid("That's your own address.", field: "address")
+  }
+
+  book.coauthor = :invited(invited)
+  db.books.put(book_id, book)
+}
+
+export mutation withdraw(edit db: State, edit tx: Tx, book_id: Text) {
+  var book = book_with_one_author(db, tx.user_id, book_id)
+  book.coauthor = :nobody
+  db.books.put(book_id, book)
+}
+
+fn book_with_one_author(db: State, user_id: Str, book_id: Str) -> Book {
+  book = access.author(db, user_id, book_id).book
+  if book.coauthor is :joined(id) {
+    fail calls.invalid("{access.name_of(db, id)} has already joined as the second author.")
+  }
+
+  book
+}
+
+export query invitations(user: User, db: State) -> List<Invitation> {
+  access.books_invited_to(db, user).map(((book_id, book)) => Invitation {
+    book_id,
+    title: book.title,
+    sender: access.name_of(db, book.founder_id),
+  })
+}
+
+export mutation accept(edit db: State, edit tx: Tx, book_id: Text) {
+  var book = access.book_invited_to(db, tx.user_id, book_id)
+  book.coauthor = :joined(tx.user_id)
+  db.books.put(book_id, book)
+}
+
+export mutation decline(edit db: State, edit tx: Tx, book_id: Text) {
+  var book = access.book_invited_to(db, tx.user_id, book_id)
+  book.coauthor = :nobody
+  db.books.put(book_id, book)
+}

@@ -1,0 +1,63 @@
+import test_tabs { css }
+import server/scenarios
+import ./account { joined }
+import ./fixture { address_of, listed_book }
+import ./main { play }
+import ./solutions
+import ./books
+
+with scenarios
+
+test "an invitation waits for whoever confirms its address, and shows nothing until it's accepted" {
+  play(() => {
+    book = listed_book()
+    book.author.send(Server.authors.invite(book.id, address_of("Bo")))
+    (bo, stranger) = (joined("bo"), joined("mal"))
+    expect stranger.send(Server.authors.invitations()).is_empty()
+    expect stranger.send(Server.authors.accept(book.id)) fails e and e.kind is :not_found
+    expect bo.send(Server.solutions.get(book.id)) fails e and e.kind is :not_found
+
+    bo.send(Server.authors.accept(book.id))
+    expect bo.send(Server.authors.list(book.id)) == Authors { names: ["ann", "bo"], invited: none }
+    expect bo.send(Server.books.written()).size == 1
+  })
+}
+
+test "an invitation that's withdrawn or replaced can't be accepted" {
+  play(() => {
+    (book, bo) = (listed_book(), joined("bo"))
+    book.author.send(Server.authors.invite(book.id, address_of("bo")))
+    if each(true, false) {
+      book.author.send(Server.authors.withdraw(book.id))
+    } else {
+      book.author.send(Server.authors.invite(book.id, address_of("cy")))
+    }
+
+    expect bo.send(Server.authors.accept(book.id)) fails e
+      and e.message == "That invitation is no longer open."
+  })
+}
+
+test "a book has no third author, and nobody is both of its authors" {
+  play(() => {
+    book = listed_book()
+    expect book.author.send(Server.authors.invite(book.id, address_of("ANN"))) fails e
+      and e.message == "That's your own address."
+    bo = book.add_coauthor("bo")
+    expect bo.send(Server.authors.invite(book.id, address_of("cy"))) fails e
+      and e.message == "bo has already joined as the second author."
+    expect book.author.send(Server.authors.withdraw(book.id)) fails e and e.kind is :invalid
+  })
+}
+
+test "one author's choice of culprit doesn't overwrite the other's unseen" with test_tabs {
+  play(() => {
+    book = listed_book()
+    tab = book.add_coauthor("bo").open_tab("/books/{book.id}/solution")
+    tab.type("The culprit", "Vicar")
+    book.mark_culprit("Niece")
+    tab.click("Save the solution")
+    expect tab.has_text(css("body"), "while you were editing")
+    expect book.solution().ending.culprit == book.character("Niece").id
+  })
+}
