@@ -39,3 +39,6 @@ pub fn Story.cast_by(self, number: Int) -> List<Character> {
 pub fn heading(number: Int, title: Str) -> Text {
   if title.is_blank() { "Chapter {number}" } else { "Chapter {number}: {title}" }
 }
+
+// Readers can join a book that's being prepared, but can only report while it's open.
+pub type Stage = preparing | open | closed

@@ -3,8 +3,9 @@
 import calls
 import server/backend { User }
 import server/private_rows
+import ../share/reader_code
 import ../share/solution { Solution }
-import ./state { Book, Person, State }
+import ./state { Book, Person, Reader, State }
 
 fn person(db: State, id: Str) -> Person { db.people.get(id) else panic("joining saves a person") }
 
@@ -38,6 +39,17 @@ pub fn solution(db: State, author: Author) -> Solution {
   stored.read(private_rows.read_as(author.book_id)) else panic("a book owns its solution")
 }
 
+// Everyone who has joined, by account id, including those who were removed.
+pub fn readers(db: State, author: Author) -> List<(Text, Reader)> {
+  db.readers.all().under(author.book_id).map(row => (row.key().1, row.value()))
+}
+
+pub fn check_has_reader(db: State, author: Author, reader_id: Str) {
+  if not db.readers.has((author.book_id, reader_id)) {
+    fail calls.not_found("That person isn't reading this book.")
+  }
+}
+
 // The books that the user is an author of, with their ids, newest first.
 pub fn books_written(db: State, user: User) -> List<(Text, Book)> {
   db.books.all_with_key(it => it.author, user.id).reversed().map(row => (row.key(), row.value()))
@@ -56,4 +68,39 @@ pub fn book_invited_to(db: State, user_id: Str, book_id: Str) -> Book {
   }
 
   fail calls.not_found("That invitation is no longer open.")
+}
+
+// ## Someone who has a book's code
+
+// Returns the book and its id, if the user may become one of its readers or already is one.
+pub fn book_to_join(db: State, user_id: Str, typed_code: Str) -> (Text, Book) {
+  (book_id, book) = db.books.find(it => it.code, reader_code.from_typed(typed_code))
+    else fail calls.not_found("No book has that code. Check it, or ask the authors for a new one.")
+  refusal = why_not_join(standing(db, user_id, book_id, book), is_closed: book.stage is :closed)
+  if refusal is some(reason) { fail calls.forbidden(reason) }
+  (book_id, book)
+}
+
+type Standing = author | invited | reader | removed | outsider
+
+table why_not_join(standing: Standing, is_closed: Bool) -> Str? {
+  :reader   | _     => none
+  :author   | _     => "You wrote this book, so you can't be one of its test readers."
+  :invited  | _     => "You're invited to be this book's second author. Answer that on your shelf."
+  :removed  | _     => "The authors have taken you off this book."
+  :outsider | true  => "This book's test reading has closed."
+  :outsider | false => none
+}
+
+fn standing(db: State, user_id: Str, book_id: Str, book: Book) -> Standing {
+  if book.has_author(user_id) { return :author }
+  if db.readers.get((book_id, user_id)) is some(reader) {
+    return if reader.is_removed { :removed } else { :reader }
+  }
+
+  if book.coauthor == :invited(person(db, user_id).email) { :invited } else { :outsider }
+}
+
+pub fn has_joined_as_reader(db: State, user_id: Str, book_id: Str) -> Bool {
+  db.readers.has((book_id, user_id))
 }

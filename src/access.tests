@@ -10,6 +10,8 @@ import ./cast
 import ../share/solution { Plant, Trail }
 import ../share/story { Profile }
 import ./solutions
+import ./readers
+import ./books
 
 // This fails if a user can see or change what's another's. It finds each export by itself.
 test "each route keeps users apart" with scenarios {
@@ -17,8 +19,19 @@ test "each route keeps users apart" with scenarios {
   access_test.run(play, set_up_users, [
     :shared("/_calls/account/join"),
     :shared("/_calls/reset/*"),
+    :shared_input("/_calls/joining/*", "code"),  // A code works for whoever has it.
+
+    // That includes someone who was removed from another of the author's books. joining.tests has
+    // the book that they were removed from.
+    :outlives_removal("/_calls/joining/*"),
   ])
 }
+
+// This lists what a reader may use, so that a route that's added later has to refuse them too.
+const only_for_authors = """
+  /_calls/* except /_calls/account/* /_calls/reset/* /_calls/session /_calls/sign_out
+  /_calls/joining/* /_calls/books/start /_calls/books/written /_calls/authors/invitations
+  """
 
 // This is called for each of two users, on one server. If the test can't make an export work, it
 // prints a line to add here.
@@ -27,8 +40,15 @@ fn set_up_users(name: Str) -> Customer {
   revise(book)
   mark_solution(book, name)
   expect signed_out.post("/_calls/sign_out", "").status() == 204
-  coauthor = bring_in_coauthor(book, "co-{name}")
-  Customer { people: [book.author, coauthor], refused: [(signed_out, "/_calls/account/my_name")] }
+  coauthor = bring_in_coauthor(book, name)
+  reader = book.add_reader("reader-{name}")
+  leaver = book.add_reader("left-{name}")
+  removal = Server.readers.set_removed(book.id, book.reader_id("left-{name}"), true)
+  Customer {
+    people: [copy book.author, coauthor, copy reader],
+    refused: [(signed_out, "/_calls/account/my_name"), (reader, only_for_authors)],
+    leavers: [(leaver, book.author.new_call(removal))],
+  }
 }
 
 // The test can't make up a call whose ids have to agree, so this shows it one of each.
@@ -56,13 +76,17 @@ fn mark_solution(book: TestBook, name: Str) {
 
 // The first invitation is withdrawn, and the second is declined.
 fn bring_in_coauthor(book: TestBook, name: Str) -> TestClient {
-  (coauthor, inviting) = (joined(name), Server.authors.invite(book.id, address_of(name)))
+  (coauthor, inviting) =
+    (joined("co-{name}"), Server.authors.invite(book.id, address_of("co-{name}")))
   book.author.send(inviting)
   book.author.send(Server.authors.withdraw(book.id))
   book.author.send(inviting)
   coauthor.send(Server.authors.decline(book.id))
   book.author.send(inviting)
-  expect coauthor.send(Server.authors.invitations()).size == 1
   coauthor.send(Server.authors.accept(book.id))
+
+  // This one is left open, so that there's an invitation to list.
+  sequel = coauthor.send(Server.books.start("A sequel by {name}"))
+  coauthor.send(Server.authors.invite(sequel, address_of(name)))
   coauthor
 }

@@ -58,6 +58,10 @@ export query invitations(user: User, db: State) -> List<Invitation> {
 
 export mutation accept(edit db: State, edit tx: Tx, book_id: Text) {
   var book = access.book_invited_to(db, tx.user_id, book_id)
+  if access.has_joined_as_reader(db, tx.user_id, book_id) {
+    fail calls.forbidden("You're one of this book's test readers, so you can't see its solution.")
+  }
+
   book.coauthor = :joined(tx.user_id)
   db.books.put(book_id, book)
 }

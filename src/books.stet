@@ -1,10 +1,10 @@
 // A book as a whole, for its authors.
 import calls { Edit }
 import server/backend { Tx, User }
-import ../share/story { Story }
+import ../share/story { Stage, Story }
 import ../share/words { Title }
 import ./access
-import ./state { Book, State }
+import ./state { Book, new_reader_code, State }
 
 pub data WrittenBook { key id: Text, title: Text }
 
@@ -14,15 +14,16 @@ export query written(user: User, db: State) -> List<WrittenBook> {
 
 export mutation start(edit db: State, edit tx: Tx, title: Title) -> Text {
   id = tx.new_id()
-  db.books.insert(id, Book { title, founder_id: tx.user_id })
+  reader_code = new_reader_code(edit tx)
+  db.books.insert(id, Book { title, founder_id: tx.user_id, reader_code })
   id
 }
 
-pub data Manuscript { title: Title, story: Story }
+pub data Manuscript { title: Title, story: Story, stage: Stage }
 
 export query manuscript(user: User, db: State, id: Text) -> Manuscript {
   book = access.author(db, user.id, id).book
-  Manuscript { title: book.title, story: book.story }
+  Manuscript { title: book.title, story: book.story, stage: book.stage }
 }
 
 export mutation rename(edit db: State, edit tx: Tx, id: Text, title: Edit<Title>) -> Title {

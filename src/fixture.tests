@@ -9,6 +9,8 @@ import ./authors
 import ./books
 import ./cast
 import ./chapters
+import ./joining
+import ./readers
 import ./solutions
 
 pub data TestBook { id: Text, author: TestClient }
@@ -62,4 +64,25 @@ pub fn TestBook.add_coauthor(self, name: Str) -> TestClient {
 
 pub fn address_of(name: Str) -> Email {
   Email.read("{name}@example.com") else panic("not an address")
+}
+
+pub fn TestBook.code(self) -> Text { @author.send(Server.readers.panel(@id)).code }
+
+pub fn TestBook.set_open(self, is_open: Bool) {
+  @author.send(Server.readers.set_open(@id, is_open))
+}
+
+pub fn TestBook.add_reader(self, name: Str) -> TestClient {
+  reader = joined(name)
+  _ = reader.send(Server.joining.join(@code()))
+  reader
+}
+
+pub fn TestBook.reader_id(self, name: Str) -> Text {
+  everyone = @author.send(Server.readers.panel(@id)).readers
+  everyone.first_where(reader => reader.name == name)?.id else panic("no {name}")
+}
+
+pub fn TestBook.set_removed(self, name: Str, is_removed: Bool) {
+  @author.send(Server.readers.set_removed(@id, @reader_id(name), is_removed))
 }

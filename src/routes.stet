@@ -7,6 +7,8 @@ import ./authors
 import ./books
 import ./cast
 import ./chapters
+import ./joining
+import ./readers
 import ./reset
 import ./solutions
 import ./state { database }
@@ -25,6 +27,8 @@ pub fn add(edit router: backend.Router) {
   books.add_routes(edit router)
   cast.add_routes(edit router)
   chapters.add_routes(edit router)
+  joining.add_routes(edit router)
+  readers.add_routes(edit router)
   reset.add_routes(edit router)
   solutions.add_routes(edit router)
   backend.add_sign_out(edit router, database)

@@ -35,6 +35,23 @@ pub fn only_authors_change_solutions(before: State, after: State, user_id: Str) 
   })
 }
 
+pub fn readers_join_and_authors_remove(before: State, after: State, user_id: Str) -> Bool {
+  after.readers.all_changes(before.readers, ((book_id, reader_id), old_reader, _) => {
+    if old_reader is none { reader_id == user_id } else { is_author(before, book_id, user_id) }
+  })
+}
+
+// This could be broken by adding a reader, or by adding an author.
+pub fn authors_are_not_readers(before: State, after: State) -> Bool {
+  after.readers.all_changes(before.readers, ((book_id, reader_id), old_reader, _) => {
+    old_reader is not none or not is_author(after, book_id, reader_id)
+  })
+    and after.books.all_changes(before.books, (book_id, old_book, new_book) => {
+      new_book?.coauthor == old_book?.coauthor
+        or not (new_book?.coauthor is some(:joined(id)) and after.readers.has((book_id, id)))
+    })
+}
+
 fn is_author(db: State, book_id: Str, person_id: Str) -> Bool {
   db.books.get(book_id) is some(book) and book.has_author(person_id)
 }

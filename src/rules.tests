@@ -3,26 +3,32 @@
 import server/private_rows { Private }
 import server/saved_state
 import ../share/solution { Solution }
-import ./state { Book, Person }
+import ./state { Book, Person, Reader }
 
-// Ann has started a book, and has invited Cy to write it with her. She and Di are writing another.
+// Ann has started a book, which Ed is reading, and has invited Cy to write it with her. She and Di
+// are writing another.
 fn sample_state() -> State {
   var sample = State {}
   sample.people.put("cy", Person { name: "Cy", email: "cy@example.com" })
-  sample.books.put("book", Book { ..anns_book, coauthor: :invited("cy@example.com") })
-  sample.books.put("shared", Book { ..anns_book, coauthor: :joined("di") })
+  sample.books.put("book", Book {
+    ..anns_book,
+    coauthor: :invited("cy@example.com"),
+    reader_code: "3",
+  })
+
+  sample.books.put("shared", Book { ..anns_book, coauthor: :joined("di"), reader_code: "2" })
+  sample.readers.put(("book", "ed"), Reader { is_removed: false })
   sample
 }
 
-const anns_book = Book { title: "The Ninth Guest", founder_id: "ann" }
+const anns_book = Book { title: "The Ninth Guest", founder_id: "ann", reader_code: "1" }
 
 fn edit_book(edit db: State, id: Str = "book", change: fn(edit Book)) {
   _ = db.books.update(id, change)
 }
 
 // Returns the name of the rule that stops `user_id` from making this edit, or "" if none does.
-fn broken_by(user_id: Str, make_edit: fn(edit State)) -> Text {
-  before = sample_state()
+fn broken_by(user_id: Str, before: State = sample_state(), make_edit: fn(edit State)) -> Text {
   var after = copy before, tx = saved_state.fake_tx(user_id, Moment.epoch())
   make_edit(edit after)
   saved_state.run_rules(before, after, edit tx)
@@ -64,4 +70,23 @@ test "only its authors change a book's solution" {
   blank = Private("book", Solution {})
   expect broken_by("ann", db => db.solutions.put("book", blank)) == ""
   expect broken_by("bo", db => db.solutions.put("book", blank)).contains("solution")
+}
+
+test "readers join by themselves, and only the authors remove one" {
+  (reading, removed) = (Reader { is_removed: false }, Reader { is_removed: true })
+  expect broken_by("bo", db => db.readers.put(("book", "bo"), reading)) == ""
+  expect broken_by("ann", db => db.readers.put(("book", "ed"), removed)) == ""
+  expect broken_by("ann", db => db.readers.put(("book", "bo"), reading)).starts_with("readers join")
+  expect broken_by("ed", db => db.readers.put(("book", "ed"), removed)).starts_with("readers join")
+}
+
+test "nobody is both an author and a reader of one book" {
+  reading = Reader { is_removed: false }
+  expect broken_by("di", db => db.readers.put(("shared", "di"), reading)).contains("is both")
+
+  var before = sample_state()
+  before.readers.put(("book", "cy"), reading)
+  expect broken_by("cy", before: before, db => {
+    edit_book(edit db, book => { book.coauthor = :joined("cy") })
+  }).contains("is both")
 }

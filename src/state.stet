@@ -4,8 +4,9 @@ import server/members
 import server/private_rows { Private }
 import server/saved_state
 import server/store
+import ../share/reader_code
 import ../share/solution { Solution }
-import ../share/story { Story }
+import ../share/story { Stage, Story }
 import ../share/words { Name, Title }
 import ./rules
 
@@ -22,20 +23,29 @@ pub data Book {
   founder_id: Text,
   coauthor: Coauthor = :nobody,
   story: Story = Story {},
+  stage: Stage = :preparing,
+  reader_code: Text,
 }
 
 // The part of a new id that can't be guessed. The rest tells when it was made, which would show
 // readers the order in which the authors thought of their characters.
 pub fn random_id(edit tx: saved_state.Tx) -> Text { tx.new_id()[14..] }
 
+pub fn new_reader_code(edit tx: saved_state.Tx) -> Text { random_id(edit tx)[..reader_code.size] }
+
 pub fn Book.has_author(self, person_id: Str) -> Bool {
   @founder_id == person_id or (@coauthor is :joined(id) and id == person_id)
 }
 
-pub data BookIndexes { author: store.Index<Text>, invited: store.Index<Text> }
+pub data BookIndexes {
+  author: store.Index<Text>,
+  invited: store.Index<Text>,
+  code: store.Index<Text>,
+}
 
 pub BookIndexes is store.Indexes<Text, Book> {
   fn add_keys(edit self, _id: Text, book: Book) {
+    @code.add_unique(book.reader_code)
     @author.add(book.founder_id)
     match book.coauthor {
       :nobody => {}
@@ -45,12 +55,23 @@ pub BookIndexes is store.Indexes<Text, Book> {
   }
 }
 
+pub data Reader { is_removed: Bool }
+
+pub data ReaderIndexes { person: store.Index<Text> }
+
+pub ReaderIndexes is store.Indexes<(Text, Text), Reader> {
+  fn add_keys(edit self, key: (Text, Text), _reader: Reader) { @person.add(key.1) }
+}
+
 pub type State {
   pub people: store.Table<Text, Person> = store.Table(),  // by account id
   pub books: store.Table<Text, Book, store.InMemory, BookIndexes> = store.Table(),
 
   // By book id, which is also each row's owner. A book has none until its authors mark something.
   pub solutions: store.Table<Text, Private<Solution>> = store.Table(),
+
+  // By book id and account id.
+  pub readers: store.Table<(Text, Text), Reader, store.InMemory, ReaderIndexes> = store.Table(),
 }
 
 pub State is store.Tables
@@ -69,7 +90,7 @@ pub State is saved_state.Stored {
   // This runs after every change. If a rule is broken, nothing is saved.
   fn rules(before: State, after: State, edit tx: saved_state.Tx) {
     // A new table won't compile until it's listed here, and so can't be left without a rule.
-    State { people: _, books: _, solutions: _ } = after
+    State { people: _, books: _, solutions: _, readers: _ } = after
 
     own_name = tx.keeps_rule(
       "nobody sets another person's name or address",
@@ -94,5 +115,17 @@ pub State is saved_state.Stored {
       rules.only_authors_change_solutions(before, after, tx.user_id),
     )
     proved require own_solutions
+
+    readers_join = tx.keeps_rule(
+      "readers join by themselves, and only the authors remove one",
+      rules.readers_join_and_authors_remove(before, after, tx.user_id),
+    )
+    proved require readers_join
+
+    one_role = tx.keeps_rule(
+      "nobody is both an author and a reader of one book",
+      rules.authors_are_not_readers(before, after),
+    )
+    proved require one_role
   }
 }

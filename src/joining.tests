@@ -1,0 +1,61 @@
+import server/scenarios
+import ../share/reader_code
+import ./account { joined }
+import ./fixture { address_of, listed_book }
+import ./main { play }
+import ./readers
+
+with scenarios
+
+test "a reader joins with the code as it's printed, and only once" {
+  play(() => {
+    (book, bo) = (listed_book(), joined("bo"))
+    printed = reader_code.shown(book.code())
+    expect bo.send(Server.joining.offer(printed)).title == "Death of ann"
+    for _ in 0..2 { expect bo.send(Server.joining.join(printed)) == book.id }
+    expect book.author.send(Server.readers.panel(book.id)).readers.size == 1
+  })
+}
+
+test "a code that has been replaced no longer works" {
+  play(() => {
+    (book, bo) = (listed_book(), joined("bo"))
+    old_code = book.code()
+    book.author.send(Server.readers.replace_code(book.id))
+    expect bo.send(Server.joining.offer(old_code)) fails e and e.kind is :not_found
+    expect bo.send(Server.joining.join(old_code)) fails e and e.message.starts_with("No book has")
+  })
+}
+
+test "authors, invitees, removed readers and latecomers are told why they can't join" {
+  play(() => {
+    book = listed_book()
+    (invited, removed, late) = (joined("bo"), book.add_reader("cy"), joined("di"))
+    book.author.send(Server.authors.invite(book.id, address_of("bo")))
+    book.set_removed("cy", true)
+    book.set_open(false)
+    refusals = [
+      (copy book.author, "You wrote this book"),
+      (invited, "You're invited"),
+      (removed, "The authors have taken you off"),
+      (late, "This book's test reading has closed"),
+    ]
+
+    for (person, reason) in refusals {
+      expect person.send(Server.joining.offer(book.code())) fails e
+        and e.message.starts_with(reason)
+      expect person.send(Server.joining.join(book.code())) fails e and e.message.starts_with(reason)
+    }
+  })
+}
+
+test "a reader can't become an author, even if they're invited" {
+  play(() => {
+    book = listed_book()
+    bo = book.add_reader("bo")
+    book.set_removed("bo", each(false, true))
+    book.author.send(Server.authors.invite(book.id, address_of("bo")))
+    expect bo.send(Server.authors.accept(book.id)) fails e
+      and e.message == "You're one of this book's test readers, so you can't see its solution."
+  })
+}

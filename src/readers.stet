@@ -1,0 +1,49 @@
+// How authors look after their test readers.
+import calls
+import server/backend { Tx, User }
+import ../share/story { Stage }
+import ./access
+import ./state { new_reader_code, Reader, State }
+
+pub data ListedReader { key id: Text, name: Text, is_removed: Bool }
+pub data Panel { code: Text, readers: List<ListedReader> }
+
+export query panel(user: User, db: State, book_id: Text) -> Panel {
+  author = access.author(db, user.id, book_id)
+  readers = access.readers(db, author).map(((id, reader)) => ListedReader {
+    id,
+    name: access.name_of(db, id),
+    is_removed: reader.is_removed,
+  })
+
+  Panel { code: author.book.reader_code, readers }
+}
+
+export mutation set_open(edit db: State, edit tx: Tx, book_id: Text, is_open: Bool) {
+  var book = access.author(db, tx.user_id, book_id).book
+  if is_open and (book.story.chapters.is_empty() or book.story.cast.size < 2) {
+    fail calls.invalid("List at least one chapter and two characters first.")
+  }
+
+  book.stage = if is_open { Stage.open } else { Stage.closed }
+  db.books.put(book_id, book)
+}
+
+// The old code stops working, and those who joined with it stay.
+export mutation replace_code(edit db: State, edit tx: Tx, book_id: Text) {
+  var book = access.author(db, tx.user_id, book_id).book
+  book.reader_code = new_reader_code(edit tx)
+  db.books.put(book_id, book)
+}
+
+// A removed reader's reports are kept, or they could join again and start over.
+export mutation set_removed(
+  edit db: State,
+  edit tx: Tx,
+  book_id: Text,
+  reader_id: Text,
+  is_removed: Bool,
+) {
+  access.check_has_reader(db, access.author(db, tx.user_id, book_id), reader_id)
+  db.readers.put((book_id, reader_id), Reader { is_removed })
+}
