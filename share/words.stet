@@ -10,3 +10,5 @@ pub type Title = Text
 pub type ChapterTitle = Text where it.char_count() <= 120, "Keep the title to 120 characters."
 
 pub type Caption = Text where it.char_count() <= 200, "Keep this to 200 characters."
+
+pub type Note = Text where it.char_count() <= 1_000, "Keep your note to 1,000 characters."

@@ -5,7 +5,7 @@ import server/backend { User }
 import server/private_rows
 import ../share/reader_code
 import ../share/solution { Solution }
-import ./state { Book, Person, Reader, State }
+import ./state { Book, Person, Reader, Report, State }
 
 fn person(db: State, id: Str) -> Person { db.people.get(id) else panic("joining saves a person") }
 
@@ -16,6 +16,7 @@ pub fn is_own_address(db: State, user_id: Str, email: Str) -> Bool {
 }
 
 const no_such_book = "That book isn't on your shelf."
+const was_removed = "The authors have taken you off this book."
 
 // ## Authors
 
@@ -55,6 +56,43 @@ pub fn books_written(db: State, user: User) -> List<(Text, Book)> {
   db.books.all_with_key(it => it.author, user.id).reversed().map(row => (row.key(), row.value()))
 }
 
+// ## Readers
+
+// A test reader who hasn't been removed, and the book that they're reading.
+pub check TestReader { pub readonly id: Text, pub readonly book_id: Text, pub readonly book: Book }
+
+pub fn reader(db: State, user_id: Str, book_id: Str) -> TestReader {
+  claim if succeeds { db.readers.row((book_id, user_id))?.is_removed == false }
+  claim if succeeds { result.id == user_id and result.book_id == book_id }
+
+  joined = db.readers.get((book_id, user_id)) else fail calls.not_found(no_such_book)
+  if joined.is_removed { fail calls.forbidden(was_removed) }
+  book = db.books.get(book_id) else panic("a book's readers go when it does")
+  TestReader { id: user_id, book_id, book }
+}
+
+// The books that the user is reading, newest first.
+pub fn books_read(db: State, user: User) -> List<TestReader> {
+  var found = List<TestReader>()
+  for row in db.readers.all_with_key(it => it.person, user.id).reversed() {
+    if not row.value().is_removed { found.push(reader(db, user.id, row.key().0)) }
+  }
+
+  found
+}
+
+// In the order of their chapters.
+pub fn own_reports(db: State, reader: TestReader) -> List<Report> {
+  rows = db.reports.all().under((reader.book_id, reader.id)).values()
+  rows.map(
+    row => row.read(private_rows.read_as(reader.id)) else panic("a reader owns their reports")
+  )
+}
+
+pub fn has_reported(db: State, user_id: Str, book_id: Str, number: Int) -> Bool {
+  db.reports.has((book_id, user_id, number))
+}
+
 // ## Someone who is invited to be an author
 
 pub fn books_invited_to(db: State, user: User) -> List<(Text, Book)> {
@@ -87,7 +125,7 @@ table why_not_join(standing: Standing, is_closed: Bool) -> Str? {
   :reader   | _     => none
   :author   | _     => "You wrote this book, so you can't be one of its test readers."
   :invited  | _     => "You're invited to be this book's second author. Answer that on your shelf."
-  :removed  | _     => "The authors have taken you off this book."
+  :removed  | _     => was_removed
   :outsider | true  => "This book's test reading has closed."
   :outsider | false => none
 }

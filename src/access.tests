@@ -30,19 +30,21 @@ test "each route keeps users apart" with scenarios {
 // This lists what a reader may use, so that a route that's added later has to refuse them too.
 const only_for_authors = """
   /_calls/* except /_calls/account/* /_calls/reset/* /_calls/session /_calls/sign_out
-  /_calls/joining/* /_calls/books/start /_calls/books/written /_calls/authors/invitations
+  /_calls/joining/* /_calls/reading/* /_calls/books/start /_calls/books/written
+  /_calls/authors/invitations
   """
 
 // This is called for each of two users, on one server. If the test can't make an export work, it
 // prints a line to add here.
 fn set_up_users(name: Str) -> Customer {
   (book, signed_out) = (listed_book(name), joined("old-{name}"))
+  expect signed_out.post("/_calls/sign_out", "").status() == 204
+  (reader, leaver) = (book.add_reader("reader-{name}"), book.add_reader("left-{name}"))
+  coauthor = bring_in_coauthor(book, name)
   revise(book)
   mark_solution(book, name)
-  expect signed_out.post("/_calls/sign_out", "").status() == 204
-  coauthor = bring_in_coauthor(book, name)
-  reader = book.add_reader("reader-{name}")
-  leaver = book.add_reader("left-{name}")
+  book.set_open(true)
+  reader.send(book.reporting(1, "Vicar", note: "A note by {name}"))
   removal = Server.readers.set_removed(book.id, book.reader_id("left-{name}"), true)
   Customer {
     people: [copy book.author, coauthor, copy reader],

@@ -1,7 +1,8 @@
 // The book that most scenes begin with, and steps that they share.
-import calls { Edit }
+import calls { Edit, ExportCall }
 import email { Email }
 import server/scenarios { TestClient }
+import ../share/guess { Guess, Sureness, Suspicion }
 import ../share/solution { Ending, Plant, Solution }
 import ../share/story { Chapter, Character, Profile, Story }
 import ./account { joined }
@@ -11,6 +12,7 @@ import ./cast
 import ./chapters
 import ./joining
 import ./readers
+import ./reading
 import ./solutions
 
 pub data TestBook { id: Text, author: TestClient }
@@ -85,4 +87,30 @@ pub fn TestBook.reader_id(self, name: Str) -> Text {
 
 pub fn TestBook.set_removed(self, name: Str, is_removed: Bool) {
   @author.send(Server.readers.set_removed(@id, @reader_id(name), is_removed))
+}
+
+// The same book, taking reports.
+pub fn open_book(author_name: Str = "ann") -> TestBook {
+  book = listed_book(author_name: author_name)
+  book.set_open(true)
+  book
+}
+
+// A report that names a character, or no one if `name` is "".
+pub fn TestBook.reporting(
+  self,
+  number: Int,
+  name: Str,
+  sureness: Sureness = :hunch,
+  note: Text = "",
+) -> ExportCall<()> {
+  suspicion = if name == "" { none } else { Suspicion { suspect: @character(name).id, sureness } }
+  Server.reading.report(@id, @chapter(number).id, Guess { suspicion, note })
+}
+
+// Adds a reader, who names these suspects after the first chapters.
+pub fn TestBook.read_by(self, name: Str, suspects: [Str]) -> ignorable TestClient {
+  reader = @add_reader(name)
+  for i, suspect in suspects { reader.send(@reporting(i + 1, suspect)) }
+  reader
 }

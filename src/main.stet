@@ -16,8 +16,8 @@ import ./access
 import ./routes
 import ./state { database }
 
-// Only these functions can look inside a saved solution.
-claim never uses private_rows.read_as except [access.solution]
+// Only these functions can look inside a saved solution or report.
+claim never uses private_rows.read_as except [access.solution, access.own_reports]
 
 fn main() {
   system.private_file_modes()  // so that this machine's other users can't read what it saves

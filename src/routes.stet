@@ -9,6 +9,7 @@ import ./cast
 import ./chapters
 import ./joining
 import ./readers
+import ./reading
 import ./reset
 import ./solutions
 import ./state { database }
@@ -29,6 +30,7 @@ pub fn add(edit router: backend.Router) {
   chapters.add_routes(edit router)
   joining.add_routes(edit router)
   readers.add_routes(edit router)
+  reading.add_routes(edit router)
   reset.add_routes(edit router)
   solutions.add_routes(edit router)
   backend.add_sign_out(edit router, database)

@@ -52,6 +52,28 @@ pub fn authors_are_not_readers(before: State, after: State) -> Bool {
     })
 }
 
+pub fn reports_are_final(before: State, after: State) -> Bool {
+  after.reports.all_old_rows(before.reports, _ => false)
+}
+
+pub fn reports_come_in_order(before: State, after: State) -> Bool {
+  after.reports.all_changes(before.reports, ((book_id, reader_id, number), old_report, _) => {
+    old_report is not none
+      or (1 <= number <= (after.books.get(book_id)?.story.chapters.size else 0)
+        and (number == 1 or before.reports.has((book_id, reader_id, number - 1))))
+  })
+}
+
+pub fn only_readers_report(before: State, after: State, user_id: Str) -> Bool {
+  after.reports.all_changes(before.reports, ((book_id, reader_id, _), _, new_report) => {
+    report = new_report else return true
+    reader_id == user_id
+      and report.owner == user_id
+      and before.readers.get((book_id, user_id))?.is_removed == false
+      and before.books.get(book_id)?.stage == :open
+  })
+}
+
 fn is_author(db: State, book_id: Str, person_id: Str) -> Bool {
   db.books.get(book_id) is some(book) and book.has_author(person_id)
 }

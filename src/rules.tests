@@ -2,11 +2,13 @@
 // rule were weakened or removed.
 import server/private_rows { Private }
 import server/saved_state
+import ../share/guess { Guess, Suspicion }
 import ../share/solution { Solution }
-import ./state { Book, Person, Reader }
+import ../share/story { Chapter, ChapterId, Character, CharacterId, Profile, Story }
+import ./state { Book, Person, Reader, Report }
 
-// Ann has started a book, which Ed is reading, and has invited Cy to write it with her. She and Di
-// are writing another.
+// Ann has started a book, and has invited Cy to write it with her. Ed has reported on the first of
+// its three chapters, and suspects the vicar. Ann and Di are writing another.
 fn sample_state() -> State {
   var sample = State {}
   sample.people.put("cy", Person { name: "Cy", email: "cy@example.com" })
@@ -18,10 +20,37 @@ fn sample_state() -> State {
 
   sample.books.put("shared", Book { ..anns_book, coauthor: :joined("di"), reader_code: "2" })
   sample.readers.put(("book", "ed"), Reader { is_removed: false })
+  sample.reports.put(("book", "ed", 1), report_by("ed"))
   sample
 }
 
-const anns_book = Book { title: "The Ninth Guest", founder_id: "ann", reader_code: "1" }
+fn report_by(reader_id: Str, suspect: Str = "vicar") -> Private<Report> {
+  suspicion = Suspicion { suspect: CharacterId(Text(suspect)), sureness: :hunch }
+  Private(reader_id, Report { guess: Guess { suspicion }, at: Moment.epoch() })
+}
+
+fn sample_story() -> Story {
+  chapter_ids: List<Text> = ["one", "two", "three"]
+  Story {
+    chapters: chapter_ids.map(id => Chapter { id: ChapterId(id), title: "" }),
+    cast: [
+      Character { id: CharacterId("vicar"), profile: Profile { name: "Vicar" } },
+      Character { id: CharacterId("niece"), profile: Profile { name: "Niece" } },
+      Character {
+        id: CharacterId("stranger"),
+        profile: Profile { name: "Stranger", enters: ChapterId("three") },
+      },
+    ],
+  }
+}
+
+const anns_book = Book {
+  title: "The Ninth Guest",
+  founder_id: "ann",
+  reader_code: "1",
+  story: sample_story(),
+  stage: :open,
+}
 
 fn edit_book(edit db: State, id: Str = "book", change: fn(edit Book)) {
   _ = db.books.update(id, change)
@@ -89,4 +118,32 @@ test "nobody is both an author and a reader of one book" {
   expect broken_by("cy", before: before, db => {
     edit_book(edit db, book => { book.coauthor = :joined("cy") })
   }).contains("is both")
+}
+
+test "a report is never changed or taken back" {
+  (user, rule) = (each("ed", "ann"), "a report is never changed or taken back")
+  expect broken_by(user, db => db.reports.remove(("book", "ed", 1))) == rule
+  expect broken_by(user, db => db.reports.put(("book", "ed", 1), report_by("ed", suspect: "niece")))
+    == rule
+}
+
+test "chapters are reported on in order" {
+  expect broken_by("ed", db => db.reports.put(("book", "ed", 2), report_by("ed"))) == ""
+  expect broken_by("ed", db => db.reports.put(("book", "ed", each(0, 3, 4)), report_by("ed")))
+    == "chapters are reported on in order"
+}
+
+test "only a reader reports, in their own name, while the book is open" {
+  var removed = sample_state(), closed = sample_state()
+  removed.readers.put(("book", "ed"), Reader { is_removed: true })
+  edit_book(edit closed, book => { book.stage = :closed })
+  refusals = [
+    broken_by("ann", db => db.reports.put(("book", "ed", 2), report_by("ed"))),
+    broken_by("bo", db => db.reports.put(("book", "bo", 1), report_by("bo"))),
+    broken_by("ed", db => db.reports.put(("book", "ed", 2), report_by("bo"))),
+    broken_by("ed", before: removed, db => db.reports.put(("book", "ed", 2), report_by("ed"))),
+    broken_by("ed", before: closed, db => db.reports.put(("book", "ed", 2), report_by("ed"))),
+  ]
+
+  expect refusals.all(rule => rule.starts_with("only a reader reports"))
 }

@@ -4,6 +4,7 @@ import server/members
 import server/private_rows { Private }
 import server/saved_state
 import server/store
+import ../share/guess { Guess }
 import ../share/reader_code
 import ../share/solution { Solution }
 import ../share/story { Stage, Story }
@@ -63,6 +64,11 @@ pub ReaderIndexes is store.Indexes<(Text, Text), Reader> {
   fn add_keys(edit self, key: (Text, Text), _reader: Reader) { @person.add(key.1) }
 }
 
+pub data Report { guess: Guess, at: Moment }
+
+// The book's id, the reader's account id and the chapter's number.
+pub type ReportKey = (Text, Text, Int)
+
 pub type State {
   pub people: store.Table<Text, Person> = store.Table(),  // by account id
   pub books: store.Table<Text, Book, store.InMemory, BookIndexes> = store.Table(),
@@ -72,6 +78,9 @@ pub type State {
 
   // By book id and account id.
   pub readers: store.Table<(Text, Text), Reader, store.InMemory, ReaderIndexes> = store.Table(),
+
+  // Each row's owner is its reader.
+  pub reports: store.Table<ReportKey, Private<Report>> = store.Table(),
 }
 
 pub State is store.Tables
@@ -90,7 +99,7 @@ pub State is saved_state.Stored {
   // This runs after every change. If a rule is broken, nothing is saved.
   fn rules(before: State, after: State, edit tx: saved_state.Tx) {
     // A new table won't compile until it's listed here, and so can't be left without a rule.
-    State { people: _, books: _, solutions: _, readers: _ } = after
+    State { people: _, books: _, solutions: _, readers: _, reports: _ } = after
 
     own_name = tx.keeps_rule(
       "nobody sets another person's name or address",
@@ -127,5 +136,21 @@ pub State is saved_state.Stored {
       rules.authors_are_not_readers(before, after),
     )
     proved require one_role
+
+    reports_stay = tx.keeps_rule(
+      "a report is never changed or taken back",
+      rules.reports_are_final(before, after),
+    )
+    proved require reports_stay
+
+    in_order =
+      tx.keeps_rule("chapters are reported on in order", rules.reports_come_in_order(before, after))
+    proved require in_order
+
+    own_reports = tx.keeps_rule(
+      "only a reader reports, in their own name, while the book is open",
+      rules.only_readers_report(before, after, tx.user_id),
+    )
+    proved require own_reports
   }
 }

@@ -1,0 +1,121 @@
+// What a test reader sees and does. Nothing here reads the solution or another reader's reports, so
+// no answer or refusal can give either away.
+import calls
+import server/backend { Tx, User }
+import server/private_rows { Private }
+import ../share/guess { Guess }
+import ../share/story { ChapterId, CharacterId, Stage, Story }
+import ./access
+import ./authors
+import ./state { Report, State }
+
+pub data Suspect { key id: CharacterId, name: Text, about: Text, is_new: Bool }
+
+// The chapter to report on next, and the characters whom the reader has met by its end.
+pub data Question { key chapter: ChapterId, number: Int, title: Text, suspects: List<Suspect> }
+
+pub data Entry { key number: Int, title: Text, guess: Guess, suspect_name: Text? }
+
+pub data Notebook {
+  title: Text,
+  authors: List<Text>,
+  stage: Stage,
+  chapter_count: Int,
+  entries: List<Entry>,
+  question: Question?,
+}
+
+pub data Progress {
+  key book_id: Text,
+  title: Text,
+  authors: List<Text>,
+  stage: Stage,
+  reported: Int,
+  chapter_count: Int,
+}
+
+export query shelf(user: User, db: State) -> List<Progress> {
+  access.books_read(db, user).map(reader => Progress {
+    book_id: reader.book_id,
+    title: reader.book.title,
+    authors: authors.names(db, reader.book),
+    stage: reader.book.stage,
+    reported: access.own_reports(db, reader).size,
+    chapter_count: reader.book.story.chapters.size,
+  })
+}
+
+export query notebook(user: User, db: State, book_id: Text) -> Notebook {
+  reader = access.reader(db, user.id, book_id)
+  book = reader.book
+  reports = access.own_reports(db, reader)
+  Notebook {
+    title: book.title,
+    authors: authors.names(db, book),
+    stage: book.stage,
+    chapter_count: book.story.chapters.size,
+    entries: List.filled_by(reports.size, i => entry(book.story, i + 1, reports[i].guess)),
+    question: if book.stage is :open { question(book.story, reports.size + 1) } else { none },
+  }
+}
+
+fn entry(outline: Story, number: Int, guess: Guess) -> Entry {
+  suspect = if guess.suspect() is some(id) { outline.character(id) } else { none }
+  Entry {
+    number,
+    title: outline.chapters[number - 1].title,
+    guess,
+    suspect_name: suspect?.profile.name,
+  }
+}
+
+// The suspects are in order of name, since authors tend to think of their culprit first or last.
+fn question(outline: Story, number: Int) -> Question? {
+  chapter = try outline.chapters.get(number - 1)
+  suspects = outline.cast_by(number).map(character => Suspect {
+    id: character.id,
+    name: character.profile.name,
+    about: character.profile.about,
+    is_new: number > 1 and outline.first_appearance(character) == number,
+  })
+
+  Question {
+    chapter: chapter.id,
+    number,
+    title: chapter.title,
+    suspects: suspects.sorted_by(suspect => suspect.name.lower_ascii()),
+  }
+}
+
+// The page names the chapter that it asked about, so that an answer from a screen that's out of
+// date can't be filed under a later one.
+export mutation report(
+  edit db: State,
+  edit tx: Tx,
+  book_id: Text,
+  chapter: ChapterId,
+  guess: Guess,
+) {
+  book = access.reader(db, tx.user_id, book_id).book
+  if book.stage is not :open {
+    fail calls.forbidden("The authors aren't taking reports just now.")
+  }
+
+  number = book.story.number_of(chapter) else fail calls.invalid("That chapter has been removed.")
+  if access.has_reported(db, tx.user_id, book_id, number) {
+    fail calls.invalid("You've already reported on chapter {number}, and there's no going back.")
+  }
+
+  if number > 1 and not access.has_reported(db, tx.user_id, book_id, number - 1) {
+    fail calls.invalid("Report on the earlier chapters first.")
+  }
+
+  if guess.suspect() is some(id) and not book.story.cast_by(number).any(met => met.id == id) {
+    fail calls.invalid("That character isn't among this chapter's suspects.")
+  }
+
+  db.reports.insert((book_id, tx.user_id, number), Private(tx.user_id, Report {
+    guess,
+    at: tx.now,
+  }))
+}
