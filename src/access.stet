@@ -17,6 +17,7 @@ pub fn is_own_address(db: State, user_id: Str, email: Str) -> Bool {
 
 const no_such_book = "That book isn't on your shelf."
 const was_removed = "The authors have taken you off this book."
+const reader_owns_reports = "a report's owner is the reader in its key"
 
 // ## Authors
 
@@ -43,6 +44,18 @@ pub fn solution(db: State, author: Author) -> Solution {
 // Everyone who has joined, by account id, including those who were removed.
 pub fn readers(db: State, author: Author) -> List<(Text, Reader)> {
   db.readers.all().under(author.book_id).map(row => (row.key().1, row.value()))
+}
+
+// One reader's reports, in the order of their chapters.
+pub fn reports_of(db: State, author: Author, reader_id: Str) -> List<Report> {
+  rows = db.reports.all().under((author.book_id, reader_id)).values()
+  rows.map(row => row.read(private_rows.read_as(reader_id)) else panic(reader_owns_reports))
+}
+
+// How far the furthest reader has got, even if they've been removed, since they may come back.
+pub fn chapters_read(db: State, author: Author) -> Int {
+  counts = readers(db, author).map(((id, _)) => db.reports.count_under((author.book_id, id)))
+  counts.max() else 0
 }
 
 pub fn check_has_reader(db: State, author: Author, reader_id: Str) {
@@ -84,9 +97,7 @@ pub fn books_read(db: State, user: User) -> List<TestReader> {
 // In the order of their chapters.
 pub fn own_reports(db: State, reader: TestReader) -> List<Report> {
   rows = db.reports.all().under((reader.book_id, reader.id)).values()
-  rows.map(
-    row => row.read(private_rows.read_as(reader.id)) else panic("a reader owns their reports")
-  )
+  rows.map(row => row.read(private_rows.read_as(reader.id)) else panic(reader_owns_reports))
 }
 
 pub fn has_reported(db: State, user_id: Str, book_id: Str, number: Int) -> Bool {

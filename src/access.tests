@@ -2,14 +2,15 @@ import calls { Edit, Seen }
 import server/access_test { Customer }
 import server/scenarios { TestClient }
 import ./account { joined }
-import ./fixture { address_of, listed_book, TestBook }
+import ./fixture { address_of, listed_book, open_book, TestBook }
 import ./main { play }
 import ./chapters
 import ./authors
 import ./cast
-import ../share/solution { Plant, Trail }
+import ../share/solution { Ending, Plant, Trail }
 import ../share/story { Profile }
 import ./solutions
+import ./joining
 import ./readers
 import ./books
 
@@ -25,6 +26,37 @@ test "each route keeps users apart" with scenarios {
     // the book that they were removed from.
     :outlives_removal("/_calls/joining/*"),
   ])
+}
+
+// The test above can't try a reader on calls that only work once, so this sends them all.
+test "a reader or a stranger who sends an author's call is told that there's no such book"
+    with scenarios {
+  play(() => {
+    book = open_book()
+    book.lay_trail("Vicar", [2])
+    outsider = if each(true, false) { book.read_by("bo", ["Vicar"]) } else { joined("mal") }
+    (chapter, butler, trail) =
+      (book.chapter(4), book.character("Butler"), book.solution().trails[0])
+    replies = [
+      outsider.post_call(Server.solutions.get(book.id)),
+      outsider.post_call(Server.solutions.set_ending(book.id, Edit.of(Ending {}, Ending {}))),
+      outsider.post_call(
+        Server.solutions.update_trail(book.id, trail.id, Edit.of(trail.plant, trail.plant))
+      ),
+      outsider.post_call(Server.solutions.remove_trail(book.id, Seen.of(trail))),
+      outsider.post_call(Server.chapters.retitle(book.id, chapter.id, Edit.of(chapter.title, ""))),
+      outsider.post_call(Server.chapters.move(book.id, chapter.id, none)),
+      outsider.post_call(Server.chapters.remove(book.id, Seen.of(chapter))),
+      outsider.post_call(
+        Server.cast.update(book.id, butler.id, Edit.of(butler.profile, butler.profile))
+      ),
+      outsider.post_call(Server.cast.remove(book.id, Seen.of(butler))),
+    ]
+
+    expect replies.all(reply => reply.status() == 404 and reply.contains("isn't on your shelf"))
+    expect outsider.send(Server.authors.accept(book.id)) fails e and e.kind is :not_found
+    expect outsider.send(Server.authors.decline(book.id)) fails e and e.kind is :not_found
+  })
 }
 
 // This lists what a reader may use, so that a route that's added later has to refuse them too.
@@ -44,6 +76,7 @@ fn set_up_users(name: Str) -> Customer {
   revise(book)
   mark_solution(book, name)
   book.set_open(true)
+  read_another_book(book.author, coauthor, name)
   reader.send(book.reporting(1, "Vicar", note: "A note by {name}"))
   removal = Server.readers.set_removed(book.id, book.reader_id("left-{name}"), true)
   Customer {
@@ -91,4 +124,10 @@ fn bring_in_coauthor(book: TestBook, name: Str) -> TestClient {
   sequel = coauthor.send(Server.books.start("A sequel by {name}"))
   coauthor.send(Server.authors.invite(sequel, address_of(name)))
   coauthor
+}
+
+// This gives the author something on their shelf of books to read.
+fn read_another_book(author: TestClient, writer: TestClient, name: Str) {
+  other = TestBook { id: writer.send(Server.books.start("A novella by {name}")), author: writer }
+  _ = author.send(Server.joining.join(other.code()))
 }

@@ -19,11 +19,13 @@ export mutation start(edit db: State, edit tx: Tx, title: Title) -> Text {
   id
 }
 
-pub data Manuscript { title: Title, story: Story, stage: Stage }
+// The first `chapters_read` chapters have reports, and so can't be moved or removed.
+pub data Manuscript { title: Title, story: Story, stage: Stage, chapters_read: Int }
 
 export query manuscript(user: User, db: State, id: Text) -> Manuscript {
-  book = access.author(db, user.id, id).book
-  Manuscript { title: book.title, story: book.story, stage: book.stage }
+  author = access.author(db, user.id, id)
+  Book { title, story: outline, stage, .. } = author.book
+  Manuscript { title, story: outline, stage, chapters_read: access.chapters_read(db, author) }
 }
 
 export mutation rename(edit db: State, edit tx: Tx, id: Text, title: Edit<Title>) -> Title {

@@ -3,7 +3,7 @@ import calls { Edit, Seen }
 import unicode
 import server/backend { Tx }
 import ../share/story { Character, CharacterId, max_characters, Profile, Story }
-import ./access
+import ./access { Author }
 import ./state { random_id, State }
 
 fn position_of(outline: Story, id: CharacterId) -> Size {
@@ -62,6 +62,16 @@ export mutation remove(edit db: State, edit tx: Tx, book_id: Text, seen: Seen<Ch
     fail calls.invalid("{profile.name} is marked in your solution. Change that first.")
   }
 
+  if has_been_named(db, author, id) {
+    fail calls.invalid("A reader has named {profile.name}, who now has to stay in the book.")
+  }
+
   _ = book.story.cast.remove(position)
   db.books.put(book_id, book)
+}
+
+fn has_been_named(db: State, author: Author, id: CharacterId) -> Bool {
+  access.readers(db, author).any(((reader_id, _)) => {
+    access.reports_of(db, author, reader_id).any(report => report.guess.suspect() == id)
+  })
 }

@@ -1,6 +1,6 @@
 import test_tabs { css }
 import server/scenarios
-import ./fixture { listed_book }
+import ./fixture { listed_book, open_book }
 import ./main { play }
 import ./chapters
 
@@ -38,6 +38,16 @@ test "an author removes a character" {
     book.author.send(Server.cast.remove(book.id, Seen.of(book.character("Butler"))))
     expect book.story().cast.map(character => character.profile.name)
       == ["Vicar", "Niece", "Stranger"]
+  })
+}
+
+test "a character whom a reader has named can't be removed" {
+  play(() => {
+    book = open_book()
+    book.read_by("bo", ["Butler", "Vicar"])
+    expect book.author.send(Server.cast.remove(book.id, Seen.of(book.character("Butler")))) fails e
+      and e.message == "A reader has named Butler, who now has to stay in the book."
+    book.author.send(Server.cast.remove(book.id, Seen.of(book.character("Niece"))))
   })
 }
 

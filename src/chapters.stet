@@ -3,12 +3,21 @@ import calls { Edit, Seen }
 import server/backend { Tx }
 import ../share/story { Chapter, ChapterId, max_chapters, Story }
 import ../share/words { ChapterTitle }
-import ./access
+import ./access { Author }
 import ./state { random_id, State }
 
 fn position_of(outline: Story, id: ChapterId) -> Size {
   outline.chapters.find_where(chapter => chapter.id == id)
     else fail calls.invalid("That chapter has been removed.")
+}
+
+// Reports are filed by a chapter's number, so the chapters that have any can't shift.
+fn check_unread(db: State, author: Author, position: Int) {
+  if position < access.chapters_read(db, author) {
+    fail calls.invalid(
+      "A reader has reported on chapter {position + 1}, so it has to stay where it is."
+    )
+  }
 }
 
 // Adds chapters at the end.
@@ -49,10 +58,13 @@ export mutation move(
   id: ChapterId,
   before: ChapterId?,
 ) {
-  var book = access.author(db, tx.user_id, book_id).book
+  author = access.author(db, tx.user_id, book_id)
   if before == id { return }
-  chapter = book.story.chapters.remove(position_of(book.story, id))
+  var book = author.book
+  from = position_of(book.story, id)
+  chapter = book.story.chapters.remove(from)
   to = if before is some(next) { position_of(book.story, next) } else { book.story.chapters.size }
+  check_unread(db, author, min(from, to))
   book.story.chapters.insert(to, chapter)
   db.books.put(book_id, book)
 }
@@ -63,6 +75,7 @@ export mutation remove(edit db: State, edit tx: Tx, book_id: Text, seen: Seen<Ch
   id = seen.value.id
   position = position_of(book.story, id)
   seen.check_unchanged(book.story.chapters[position])
+  check_unread(db, author, position)
   if book.story.cast.first_where(character => character.profile.enters == id) is some(newcomer) {
     fail calls.invalid("{newcomer.profile.name} first appears in this chapter. Change that first.")
   }

@@ -1,7 +1,8 @@
+import tasks
 import test_tabs { css }
 import server/scenarios
 import ./account { joined }
-import ./fixture { listed_book }
+import ./fixture { listed_book, open_book }
 import ./main { play }
 import ./books
 
@@ -42,6 +43,40 @@ test "a book has up to 200 chapters" {
     book.author.send(Server.chapters.add(book.id, List.filled(196, "")))
     expect book.author.send(Server.chapters.add(book.id, [""])) fails e
       and e.message == "A book can have up to 200 chapters."
+  })
+}
+
+test "a chapter that has a report keeps its place, even if that reader is removed" with test_tabs {
+  play(() => {
+    book = open_book()
+    book.read_by("bo", ["", ""])
+    book.set_removed("bo", each(false, true))
+    (ann, will, tide) = (book.author, book.chapter(2), book.chapter(3))
+    for shift in [
+      Server.chapters.move(book.id, will.id, none),
+      Server.chapters.move(book.id, tide.id, will.id),
+      Server.chapters.remove(book.id, Seen.of(will)),
+    ] {
+      expect ann.send(shift) fails e
+        and e.message == "A reader has reported on chapter 2, so it has to stay where it is."
+    }
+
+    ann.send(Server.chapters.move(book.id, tide.id, none))
+    tab = ann.open_tab("/books/{book.id}/manuscript")
+    expect tab.texts(css(".chapter p")) == ["Arrival", "The Will", "Unmasked", "Low Tide"]
+    expect tab.is_disabled("Remove chapter 2") and not tab.is_disabled("Remove chapter 3")
+  })
+}
+
+test "if a chapter is moved just as it's reported on, one of the two is refused" {
+  play(() => {
+    book = open_book()
+    (bo, answer) = (book.add_reader("bo"), book.reporting(1, "Vicar"))
+    moving = Server.chapters.move(book.id, book.chapter(1).id, none)
+    simulate(only: [], () => {
+      (reported, moved) = tasks.all(() => bo.post_call(answer), () => book.author.post_call(moving))
+      expect [reported.status(), moved.status()].sorted() == [200, 400]
+    })
   })
 }
 

@@ -17,7 +17,12 @@ import ./routes
 import ./state { database }
 
 // Only these functions can look inside a saved solution or report.
-claim never uses private_rows.read_as except [access.solution, access.own_reports]
+claim never uses private_rows.read_as except [
+  access.solution,
+  access.reports_of,
+  access.own_reports,
+  state.State.rules,
+]
 
 fn main() {
   system.private_file_modes()  // so that this machine's other users can't read what it saves

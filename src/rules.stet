@@ -1,6 +1,8 @@
 // The rules about saved data. Each compares the State before a change with the State after it, and
 // state.stet applies them to every change. `user_id` is whoever is making it.
-import ./state { Book, State }
+import server/private_rows { Private }
+import ../share/story { CharacterId }
+import ./state { Book, Report, State }
 
 pub fn only_own_person(before: State, after: State, user_id: Str) -> Bool {
   after.people.all_changes(before.people, (id, _, _) => id == user_id)
@@ -72,6 +74,41 @@ pub fn only_readers_report(before: State, after: State, user_id: Str) -> Bool {
       and before.readers.get((book_id, user_id))?.is_removed == false
       and before.books.get(book_id)?.stage == :open
   })
+}
+
+pub fn suspects_have_appeared(before: State, after: State) -> Bool {
+  after.reports.all_changes(before.reports, ((book_id, _, number), _, new_report) => {
+    report = new_report else return true
+    suspect = suspect_in(report) else return true
+    after.books.get(book_id) is some(book)
+      and book.story.cast_by(number).any(met => met.id == suspect)
+  })
+}
+
+pub fn read_chapters_stay(before: State, after: State) -> Bool {
+  after.books.all_changes(before.books, (book_id, old_book, new_book) => {
+    (some(previous), some(book)) = (old_book, new_book) else return true
+    for i, chapter in previous.story.chapters {
+      is_read = after.reports.count_by(it => it.chapter, (book_id, i + 1)) > 0
+      if is_read and book.story.chapters.get(i)?.id != chapter.id { return false }
+    }
+
+    true
+  })
+}
+
+pub fn named_characters_stay(before: State, after: State) -> Bool {
+  after.books.all_changes(before.books, (book_id, old_book, new_book) => {
+    (some(previous), some(book)) = (old_book, new_book) else return true
+    gone = previous.story.cast.filter(character => book.story.character(character.id) is none)
+    gone.all(character => {
+      after.reports.all().under(book_id).values().all(report => suspect_in(report) != character.id)
+    })
+  })
+}
+
+fn suspect_in(report: Private<Report>) -> CharacterId? {
+  report.read(private_rows.read_as(report.owner))?.guess.suspect()
 }
 
 fn is_author(db: State, book_id: Str, person_id: Str) -> Bool {

@@ -147,3 +147,20 @@ test "only a reader reports, in their own name, while the book is open" {
 
   expect refusals.all(rule => rule.starts_with("only a reader reports"))
 }
+
+test "a report names only a character who has appeared" {
+  report = report_by("ed", suspect: each("stranger", "nobody at all"))
+  expect broken_by("ed", db => db.reports.put(("book", "ed", 2), report)).contains("has appeared")
+}
+
+test "a chapter that has been reported on keeps its place" {
+  expect broken_by("ann", db => edit_book(edit db, book => book.story.chapters.swap(1, 2))) == ""
+  expect broken_by("ann", db => edit_book(edit db, book => book.story.chapters.swap(0, 1)))
+    .contains("keeps its place")
+}
+
+test "a character who has been named stays in the book" {
+  expect broken_by("ann", db => edit_book(edit db, book => book.story.cast.truncate(1))) == ""
+  expect broken_by("ann", db => edit_book(edit db, book => book.story.cast.clear()))
+    .contains("stays in the book")
+}

@@ -69,6 +69,14 @@ pub data Report { guess: Guess, at: Moment }
 // The book's id, the reader's account id and the chapter's number.
 pub type ReportKey = (Text, Text, Int)
 
+// `chapter` is a book's id and a chapter's number. An index isn't private, so none has a guess in
+// it.
+pub data ReportIndexes { chapter: store.Index<(Text, Int)> }
+
+pub ReportIndexes is store.Indexes<ReportKey, Private<Report>> {
+  fn add_keys(edit self, key: ReportKey, _report: Private<Report>) { @chapter.add((key.0, key.2)) }
+}
+
 pub type State {
   pub people: store.Table<Text, Person> = store.Table(),  // by account id
   pub books: store.Table<Text, Book, store.InMemory, BookIndexes> = store.Table(),
@@ -80,7 +88,8 @@ pub type State {
   pub readers: store.Table<(Text, Text), Reader, store.InMemory, ReaderIndexes> = store.Table(),
 
   // Each row's owner is its reader.
-  pub reports: store.Table<ReportKey, Private<Report>> = store.Table(),
+  pub reports: store.Table<ReportKey, Private<Report>, store.InMemory, ReportIndexes> =
+    store.Table(),
 }
 
 pub State is store.Tables
@@ -152,5 +161,18 @@ pub State is saved_state.Stored {
       rules.only_readers_report(before, after, tx.user_id),
     )
     proved require own_reports
+
+    tx.guard_rule(
+      "a report names only a character who has appeared",
+      rules.suspects_have_appeared(before, after),
+    )
+    tx.guard_rule(
+      "a chapter that has been reported on keeps its place",
+      rules.read_chapters_stay(before, after),
+    )
+    tx.guard_rule(
+      "a character who has been named stays in the book",
+      rules.named_characters_stay(before, after),
+    )
   }
 }

@@ -11,7 +11,7 @@ import ./layout { Field, IconButton }
 
 type ChapterCount = Int where 1 <= it <= max_chapters, "Choose a number from 1 to 200."
 
-pub view ChapterList(book_id: Str, chapters: List<Chapter>) {
+pub view ChapterList(book_id: Str, chapters: List<Chapter>, read_count: Int) {
   live numbered = with_numbers(chapters)
 
   <section class="card stack">
@@ -19,9 +19,19 @@ pub view ChapterList(book_id: Str, chapters: List<Chapter>) {
       <h2>"Chapters"</h2>
       <p>"List them as they are on paper. Readers report after each one."</p>
     </hgroup>
+    if read_count > 0 {
+      <ul class="read-chapters" aria-label="Chapters that have reports">
+        for row in @numbered if row.number <= read_count key row.chapter.id {
+          <li>
+            <span data-tip="It has reports, so it keeps its place."><Icon name={icons.lock}/></span>
+            <ChapterRow book_id={book_id} number={row.number} chapter={row.chapter} is_read/>
+          </li>
+        }
+      </ul>
+    }
     <Sortable
       class="chapters"
-      items={@numbered}
+      items={@numbered.filter(row => row.number > read_count)}
       id={row => row.chapter.id}
       name={row => heading(row.number, row.chapter.title)}
       label="Chapters"
@@ -42,7 +52,7 @@ fn with_numbers(chapters: [Chapter]) -> List<Numbered> {
   List.filled_by(chapters.size, i => Numbered { number: i + 1, chapter: chapters[i] })
 }
 
-view ChapterRow(book_id: Str, number: Int, chapter: Chapter) {
+view ChapterRow(book_id: Str, number: Int, chapter: Chapter, is_read: Bool = false) {
   live decision = calls.deciding_on(chapter)
   var is_editing = false
 
@@ -62,6 +72,7 @@ view ChapterRow(book_id: Str, number: Int, chapter: Chapter) {
       <IconButton
         icon={icons.trash_2}
         label="Remove chapter {number}"
+        disabled={is_read}
         on.click={
           question: Text = "Remove {heading(number, chapter.title)}?"
           if await dialog.confirm(question, accept: "Remove", is_destructive: true) {

@@ -12,7 +12,11 @@ view ManuscriptScreen(id: Text) at "/books/{id}/manuscript" in BookLayout {
   live manuscript = await Server.books.manuscript(id)
 
   <div class="two-columns">
-    <ChapterList book_id={id} chapters={@manuscript.story.chapters}/>
+    <ChapterList
+      book_id={id}
+      chapters={@manuscript.story.chapters}
+      read_count={@manuscript.chapters_read}
+    />
     <div class="stack">
       <CastList book_id={id} outline={@manuscript.story}/>
       <section class="card stack">
