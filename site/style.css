@@ -76,3 +76,18 @@ fieldset[name=code] { display: contents }
 .choice:has(:focus-visible) { outline: 2px solid var(--ring); outline-offset: 2px }
 .choice:has(:checked) { border-color: var(--primary); background: var(--primary); color: var(--primary-foreground) }
 .choice:has(:checked) * { color: inherit }
+
+.reader-code {
+  padding: .7rem;
+  border-radius: var(--radius);
+  background: var(--paper);
+  font: 600 clamp(1.1rem, 5vw, 1.6rem) var(--font-mono, monospace);
+  letter-spacing: .06em;
+  text-align: center;
+  user-select: all;
+}
+
+@media print {
+  body { background: none }
+  .top-bar { display: none }
+}

@@ -61,3 +61,15 @@ test "one author's choice of culprit doesn't overwrite the other's unseen" with 
     expect book.solution().ending.culprit == book.character("Niece").id
   })
 }
+
+test "an author invites a co-author, and withdraws the invitation" with test_tabs {
+  play(() => {
+    book = listed_book()
+    tab = book.author.open_tab("/books/{book.id}/people")
+    tab.type("Your co-author's email", "Bo@example.com")
+    tab.click("Invite")
+    expect tab.texts(css(".authors strong")) == ["ann", "bo@example.com"]
+    tab.click("Withdraw")
+    expect tab.texts(css(".authors strong")) == ["ann"]
+  })
+}

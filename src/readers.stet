@@ -5,7 +5,7 @@ import ../share/story { Stage }
 import ./access
 import ./state { new_reader_code, Reader, State }
 
-pub data ListedReader { key id: Text, name: Text, is_removed: Bool }
+pub data ListedReader { key id: Text, name: Text, reported: Int, is_removed: Bool }
 pub data Panel { code: Text, readers: List<ListedReader> }
 
 export query panel(user: User, db: State, book_id: Text) -> Panel {
@@ -13,6 +13,7 @@ export query panel(user: User, db: State, book_id: Text) -> Panel {
   readers = access.readers(db, author).map(((id, reader)) => ListedReader {
     id,
     name: access.name_of(db, id),
+    reported: access.reports_of(db, author, id).size,
     is_removed: reader.is_removed,
   })
 

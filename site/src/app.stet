@@ -4,9 +4,11 @@ import site
 import ./layout { Layout, TopBar }
 import ./account_screen
 import ./manuscript_screen
+import ./people_screen
 import ./reset_screens
 import ./shelf_screen
 import ./sign_in { SignInForm }
+import ./slips_screen
 import ./solution_screen
 
 const config = site.Config {}

@@ -1,0 +1,58 @@
+import test_tabs { css }
+import server/scenarios
+import ../share/reader_code
+import ./account { joined }
+import ./books
+import ./fixture { open_book }
+import ./main { play }
+
+with scenarios, test_tabs
+
+test "an author sees how far each reader has got, and removes one and brings them back" {
+  play(() => {
+    book = open_book()
+    book.read_by("bo", ["Vicar", ""])
+    book.read_by("cy", [])
+    tab = book.author.open_tab("/books/{book.id}/people")
+    expect tab.texts(css(".readers strong")) == ["bo", "cy"]
+    expect tab.texts(css(".readers small")) == ["Has reported up to chapter 2", "No reports yet"]
+    tab.click("Remove bo")
+    tab.click("Remove")
+    expect tab.texts(css(".readers small")) == ["Removed", "No reports yet"]
+    tab.click("Bring back bo")
+    expect tab.is_visible("Has reported up to chapter 2")
+  })
+}
+
+test "the slips have the book's latest code" {
+  play(() => {
+    book = open_book()
+    (old_code, tab) = (book.code(), book.author.open_tab("/books/{book.id}/people"))
+    tab.click("Replace code")
+    tab.click("Replace")
+    tab.click("Print slips")
+    expect book.code() != old_code
+    expect tab.texts(css(".slip .reader-code")) == List.filled(4, reader_code.shown(book.code()))
+  })
+}
+
+test "a book can't take reports until there's something to report on" {
+  play(() => {
+    ann = joined("ann")
+    tab = ann.open_tab("/books/{ann.send(Server.books.start("Fog"))}/people")
+    tab.click("Start taking reports")
+    expect tab.has_text(css("body"), "List at least one chapter and two characters first.")
+    expect tab.is_visible("Being prepared")
+  })
+}
+
+test "an author stops taking reports, and starts again" {
+  play(() => {
+    book = open_book()
+    tab = book.author.open_tab("/books/{book.id}/people")
+    tab.click("Stop taking reports")
+    expect tab.is_visible("Closed")
+    tab.click("Start taking reports")
+    expect tab.is_visible("Taking reports")
+  })
+}
