@@ -91,3 +91,5 @@ fieldset[name=code] { display: contents }
   body { background: none }
   .top-bar { display: none }
 }
+
+q { display: block; font: italic 1.02rem/1.35 var(--font-heading); overflow-wrap: anywhere; white-space: pre-line }

@@ -1,5 +1,6 @@
 import tasks
-import server/scenarios { kill, start, TestClient }
+import test_tabs { BrowserTab, css }
+import server/scenarios { becomes_true, kill, start, TestClient, wait }
 import ./fixture { listed_book, open_book, TestBook }
 import ./main { play }
 
@@ -90,5 +91,95 @@ test "a report is saved once through crashes and retries, and outlasts a restart
     kill()
     start([])
     expect named_by(bo, book) == ["Vicar"]
+  })
+}
+
+// ## Through the page
+
+fn answer(tab: BrowserTab, choices: [Str]) {
+  for choice in choices { tab.click(choice) }
+  tab.click("Seal my report")
+  tab.click("Seal it")
+}
+
+test "a reader goes through the book, and their notebook shows what they said" with test_tabs {
+  play(() => {
+    book = open_book()
+    tab = book.add_reader("bo").open_tab("/read/{book.id}")
+    expect tab.texts(css(".suspects strong")) == ["Butler", "Niece", "Vicar", "No one"]
+    answer(tab, ["No one"])
+    tab.type("What makes you think so? (optional)", "His boots")
+    answer(tab, ["Vicar", "Fairly sure"])
+
+    expect tab.is_visible("Chapter 3: Low Tide") and tab.is_visible("2 of 4 chapters reported")
+    expect tab.texts(css(".suspects strong")) == ["Butler", "Niece", "Stranger", "Vicar", "No one"]
+    expect tab.texts(css(".suspects em")) == ["New in this chapter", "Your last suspect"]
+    expect not tab.is_checked("Vicar") and tab.value("What makes you think so? (optional)") == ""
+    answer(tab, ["Stranger", "A wild guess"])
+    answer(tab, ["Niece", "Certain"])
+
+    expect tab.is_visible("You've reported on every chapter")
+    expect tab.texts(css(".notebook strong")) == ["Niece", "Stranger", "Vicar", "No one"]
+    expect tab.texts(css(".notebook .sureness")) == ["Certain", "A wild guess", "Fairly sure"]
+    expect tab.count(css(".notebook .filled")) == 5 + 1 + 3
+    expect tab.texts(css(".notebook q")) == ["His boots"]
+  })
+}
+
+test "a report needs a suspect and a sureness, and isn't sent until it's confirmed" with test_tabs {
+  play(() => {
+    book = open_book()
+    bo = book.add_reader("bo")
+    tab = bo.open_tab("/read/{book.id}")
+    tab.click("Seal my report")
+    expect tab.has_text(css("form"), "Choose a suspect, or “No one”.")
+    tab.click("Vicar")
+    tab.click("Seal my report")
+    expect tab.has_text(css("form"), "Say how sure you are.")
+    tab.click("A hunch")
+    tab.click("Seal my report")
+    expect tab.has_text(css("dialog"), "You suspect Vicar (a hunch).")
+    tab.click("Cancel")
+    expect named_by(bo, book).is_empty() and tab.is_checked("Vicar")
+  })
+}
+
+test "a report is filed once, under its own chapter, whatever the network does" with test_tabs {
+  play(() => {
+    book = open_book()
+    bo = book.add_reader("bo")
+    tab = bo.open_tab("/read/{book.id}")
+    tab.set_network(each(:lost_request(1), :lost_reply(1), :repeat(5s)))
+    answer(tab, ["Vicar", "Certain"])
+    wait(45s)
+    expect named_by(bo, book) == ["Vicar"] and tab.is_visible("Chapter 2: The Will")
+  })
+}
+
+test "a late answer from a second device isn't filed under the next chapter" with test_tabs {
+  play(() => {
+    book = open_book()
+    bo = book.add_reader("bo")
+    tab = bo.open_tab("/read/{book.id}")
+    tab.set_network(:late_request(2s))
+    answer(tab, ["Vicar", "Certain"])
+    bo.send(book.reporting(1, "Butler"))
+    expect becomes_true(
+      10s,
+      () => tab.has_text(css("body"), "You've already reported on chapter 1"),
+    )
+    expect named_by(bo, book) == ["Butler"]
+  })
+}
+
+test "a reader who is waiting gets their question when the book opens" with test_tabs {
+  play(() => {
+    book = listed_book()
+    tab = book.add_reader("bo").open_tab("/read/{book.id}")
+    expect tab.is_visible("The authors are still getting ready")
+    book.set_open(true)
+    expect becomes_true(5s, () => tab.is_visible("Chapter 1: Arrival"))
+    book.set_open(false)
+    expect becomes_true(5s, () => tab.is_visible("The authors aren't taking reports just now"))
   })
 }

@@ -5,6 +5,7 @@ import ./layout { Layout, TopBar }
 import ./account_screen
 import ./manuscript_screen
 import ./people_screen
+import ./reading_screen
 import ./reset_screens
 import ./shelf_screen
 import ./sign_in { SignInForm }

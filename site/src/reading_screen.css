@@ -1,0 +1,9 @@
+.reading { max-width: 48rem }
+.progress { color: var(--muted-foreground); font-weight: 400 }
+.progress progress { width: 100% }
+#next-step { outline: none; scroll-margin-top: 1rem }
+.rest { display: grid; justify-items: center; gap: .5rem; padding-block: 2.5rem; text-align: center }
+.rest > * { margin: 0 }
+.rest > :global(svg) { width: 2rem; height: 2rem; color: var(--primary-text) }
+.rest p { color: var(--muted-foreground) }
+.notebook strong { display: block }

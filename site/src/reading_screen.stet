@@ -1,0 +1,75 @@
+// A test reader's screen: the question about their next chapter, and what they've said so far.
+import icons { Icon }
+import ../../share/story { heading }
+import ../../src/reading { Entry, Notebook }
+import ./layout { Shell }
+import ./report_form { ReportForm }
+import ./sureness_dots { SurenessDots }
+import ./wording { listed }
+
+view ReadingScreen(id: Text) at "/read/{id}" in Shell {
+  live notebook = await Server.reading.notebook(id)
+  live reported = @notebook.entries.size
+
+  <title>{@notebook.title}</title>
+  <main class="flow reading">
+    <hgroup>
+      <h1>{@notebook.title}</h1>
+      <p>"by {listed(@notebook.authors)}"</p>
+    </hgroup>
+    if @notebook.chapter_count > 0 {
+      <label class="progress">
+        "{@reported} of {@notebook.chapter_count.with_noun("chapter", "chapters")} reported"
+        <progress value={@reported} max={@notebook.chapter_count}></progress>
+      </label>
+    }
+    <div id="next-step" tabindex="-1">
+      if @notebook.question is some(question) {
+        <ReportForm
+          key={question.chapter}
+          book_id={id}
+          question={question}
+          last_suspect={@notebook.entries.last()?.guess.suspect()}
+          on.sealed={Window.focus("next-step")}
+        />
+      } else {
+        <NothingToReport notebook={@notebook}/>
+      }
+    </div>
+    if @reported > 0 {
+      <h2>"Your notebook"</h2>
+      <ol class="list notebook">
+        for entry in @notebook.entries.reversed() { <EntryRow entry={entry}/> }
+      </ol>
+    }
+  </main>
+}
+
+view NothingToReport(notebook: Notebook) {
+  <section class="card rest">
+    if notebook.chapter_count > 0 and notebook.entries.size == notebook.chapter_count {
+      <Icon name={icons.book_check}/>
+      <h2>"You've reported on every chapter"</h2>
+      <p>"Thank you. Were you right? Only the book will tell you."</p>
+    } else if notebook.stage is :preparing {
+      <Icon name={icons.hourglass}/>
+      <h2>"The authors are still getting ready"</h2>
+      <p>"Don't read ahead. Your first question will appear here."</p>
+    } else {
+      <Icon name={icons.lock}/>
+      <h2>"The authors aren't taking reports just now"</h2>
+      <p>"If they start again, you'll carry on from where you stopped."</p>
+    }
+  </section>
+}
+
+view EntryRow(entry: Entry) {
+  <li>
+    <div>
+      <small>{heading(entry.number, entry.title)}</small>
+      <strong>{entry.suspect_name else "No one"}</strong>
+      if not entry.guess.note.is_blank() { <q>{entry.guess.note}</q> }
+    </div>
+    if entry.guess.suspicion is some(suspicion) { <SurenessDots sureness={suspicion.sureness}/> }
+  </li>
+}
