@@ -64,9 +64,10 @@ pub fn check_has_reader(db: State, author: Author, reader_id: Str) {
   }
 }
 
-// The books that the user is an author of, with their ids, newest first.
-pub fn books_written(db: State, user: User) -> List<(Text, Book)> {
-  db.books.all_with_key(it => it.author, user.id).reversed().map(row => (row.key(), row.value()))
+// The books that the user is an author of, newest first.
+pub fn books_written(db: State, user: User) -> List<Author> {
+  ids = db.books.all_with_key(it => it.author, user.id).reversed().keys()
+  ids.map(id => author(db, user.id, id))
 }
 
 // ## Readers

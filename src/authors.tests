@@ -73,3 +73,15 @@ test "an author invites a co-author, and withdraws the invitation" with test_tab
     expect tab.texts(css(".authors strong")) == ["ann"]
   })
 }
+
+test "someone who is invited accepts or declines on their shelf" with test_tabs {
+  play(() => {
+    book = listed_book()
+    book.author.send(Server.authors.invite(book.id, address_of("bo")))
+    (tab, accepts) = (joined("bo").open_tab("/"), each(true, false))
+    expect tab.is_visible("ann has invited you to be the second author of Death of ann.")
+    tab.click(if accepts { "Accept" } else { "Decline" })
+    expect tab.texts(css("h1")) == [if accepts { "Death of ann" } else { "Your shelf" }]
+    expect book.author.send(Server.authors.list(book.id)).invited is none
+  })
+}

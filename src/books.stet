@@ -4,12 +4,25 @@ import server/backend { Tx, User }
 import ../share/story { Stage, Story }
 import ../share/words { Title }
 import ./access
+import ./authors
 import ./state { Book, new_reader_code, State }
 
-pub data WrittenBook { key id: Text, title: Text }
+pub data WrittenBook {
+  key id: Text,
+  title: Text,
+  authors: List<Text>,
+  stage: Stage,
+  reader_count: Int,
+}
 
 export query written(user: User, db: State) -> List<WrittenBook> {
-  access.books_written(db, user).map(((id, book)) => WrittenBook { id, title: book.title })
+  access.books_written(db, user).map(author => WrittenBook {
+    id: author.book_id,
+    title: author.book.title,
+    authors: authors.names(db, author.book),
+    stage: author.book.stage,
+    reader_count: access.readers(db, author).count(((_, reader)) => not reader.is_removed),
+  })
 }
 
 export mutation start(edit db: State, edit tx: Tx, title: Title) -> Text {

@@ -1,6 +1,7 @@
 import test_tabs { css, open_tab }
 import server/scenarios
 import ./account { join_by_form, joined }
+import ./fixture { open_book }
 import ./main { play }
 
 test "a newcomer starts a book, which is on their shelf and nobody else's"
@@ -16,5 +17,30 @@ test "a newcomer starts a book, which is on their shelf and nobody else's"
     tab.visit("/")
     expect tab.texts(css(".shelf h3")) == ["The Ninth Guest"]
     expect joined("bo").send(Server.books.written()).is_empty()
+  })
+}
+
+test "the shelf shows how each book is getting on" with scenarios, test_tabs {
+  play(() => {
+    book = open_book()
+    _ = book.add_coauthor("bo")
+    (cy, di) = (book.read_by("cy", ["Vicar"]), book.read_by("di", ["", "", "", ""]))
+    book.read_by("ed", [])
+    book.set_removed("ed", true)
+    expect book.author.open_tab("/").texts(css(".writing p, .writing footer > *"))
+      == ["by ann and bo", "2 readers", "Taking reports"]
+    expect cy.open_tab("/").texts(css(".reading footer > *"))
+      == ["1 of 4 chapters", "Chapter 2 is next"]
+    expect di.open_tab("/").texts(css(".reading footer > *")) == ["4 of 4 chapters", "Finished"]
+  })
+}
+
+test "an author renames their book" with scenarios, test_tabs {
+  play(() => {
+    book = open_book()
+    tab = book.author.open_tab("/books/{book.id}/manuscript")
+    tab.type("Book title", "Low Water")
+    tab.click("Rename")
+    expect tab.texts(css("h1")) == ["Low Water"]
   })
 }

@@ -1,6 +1,7 @@
+import test_tabs { css, open_tab }
 import server/scenarios
 import ../share/reader_code
-import ./account { joined }
+import ./account { join_by_form, joined }
 import ./fixture { address_of, listed_book }
 import ./main { play }
 import ./readers
@@ -57,5 +58,30 @@ test "a reader can't become an author, even if they're invited" {
     book.author.send(Server.authors.invite(book.id, address_of("bo")))
     expect bo.send(Server.authors.accept(book.id)) fails e
       and e.message == "You're one of this book's test readers, so you can't see its solution."
+  })
+}
+
+// ## Through the page
+
+test "a newcomer follows the link, makes an account and joins" with test_tabs {
+  play(() => {
+    book = listed_book()
+    tab = open_tab("/join/{reader_code.shown(book.code())}")
+    join_by_form(tab, "bo")
+    tab.click("Join as a test reader")
+    expect tab.address() == "/read/{book.id}"
+  })
+}
+
+test "a reader mistypes the code from their slip, and then gets it right" with test_tabs {
+  play(() => {
+    book = listed_book()
+    tab = joined("bo").open_tab("/")
+    tab.type("Book code", "1234")
+    tab.click("Find the book")
+    expect tab.has_text(css("main"), "No book has that code.")
+    tab.type("Book code", reader_code.shown(book.code()))
+    tab.click("Find the book")
+    expect tab.texts(css("h1")) == ["Death of ann"]
   })
 }
