@@ -36,6 +36,8 @@ pub fn author(db: State, user_id: Str, book_id: Str) -> Author {
   Author { book_id, book }
 }
 
+pub fn may_delete(author: Author, user_id: Str) -> Bool { author.book.founder_id == user_id }
+
 pub fn solution(db: State, author: Author) -> Solution {
   stored = db.solutions.get(author.book_id) else return Solution {}
   stored.read(private_rows.read_as(author.book_id)) else panic("a book owns its solution")

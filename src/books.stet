@@ -33,12 +33,24 @@ export mutation start(edit db: State, edit tx: Tx, title: Title) -> Text {
 }
 
 // The first `chapters_read` chapters have reports, and so can't be moved or removed.
-pub data Manuscript { title: Title, story: Story, stage: Stage, chapters_read: Int }
+pub data Manuscript {
+  title: Title,
+  story: Story,
+  stage: Stage,
+  chapters_read: Int,
+  may_delete: Bool,
+}
 
 export query manuscript(user: User, db: State, id: Text) -> Manuscript {
   author = access.author(db, user.id, id)
   Book { title, story: outline, stage, .. } = author.book
-  Manuscript { title, story: outline, stage, chapters_read: access.chapters_read(db, author) }
+  Manuscript {
+    title,
+    story: outline,
+    stage,
+    chapters_read: access.chapters_read(db, author),
+    may_delete: access.may_delete(author, user.id),
+  }
 }
 
 export mutation rename(edit db: State, edit tx: Tx, id: Text, title: Edit<Title>) -> Title {
@@ -46,4 +58,15 @@ export mutation rename(edit db: State, edit tx: Tx, id: Text, title: Edit<Title>
   book.title = title.over(book.title)
   db.books.put(id, book)
   book.title
+}
+
+export mutation delete(edit db: State, edit tx: Tx, id: Text) {
+  if not access.may_delete(access.author(db, tx.user_id, id), tx.user_id) {
+    fail calls.forbidden("Only the author who started this book can delete it.")
+  }
+
+  db.books.remove(id)
+  db.solutions.remove(id)
+  for key in db.reports.keys_in(:under(id)) { db.reports.remove(key) }
+  for key in db.readers.keys_in(:under(id)) { db.readers.remove(key) }
 }

@@ -1,8 +1,9 @@
 import test_tabs { css, open_tab }
-import server/scenarios
+import server/scenarios { stored_rows }
 import ./account { join_by_form, joined }
 import ./fixture { open_book }
 import ./main { play }
+import ./reading
 
 test "a newcomer starts a book, which is on their shelf and nobody else's"
     with scenarios, test_tabs {
@@ -42,5 +43,25 @@ test "an author renames their book" with scenarios, test_tabs {
     tab.type("Book title", "Low Water")
     tab.click("Rename")
     expect tab.texts(css("h1")) == ["Low Water"]
+  })
+}
+
+test "only the author who started a book deletes it, and other books are untouched"
+    with scenarios, test_tabs {
+  play(() => {
+    (book, other) = (open_book(), open_book(author_name: "zed"))
+    (bo, cy) = (book.add_coauthor("bo"), book.read_by("cy", ["Vicar", "Niece"]))
+    book.mark_culprit("Niece")
+    other.read_by("di", ["Butler"])
+    expect not bo.open_tab("/books/{book.id}/manuscript").is_visible("Delete this book")
+    expect bo.send(Server.books.delete(book.id)) fails e
+      and e.message == "Only the author who started this book can delete it."
+
+    tab = book.author.open_tab("/books/{book.id}/manuscript")
+    tab.click("Delete this book")
+    tab.click("Delete")
+    expect tab.address() == "/" and tab.count(css(".shelf li")) == 0
+    expect cy.send(Server.reading.shelf()).is_empty()
+    expect stored_rows("reports").size == 1 and stored_rows("solutions").is_empty()
   })
 }

@@ -31,6 +31,21 @@ pub fn authors_are_invited_and_stay(before: State, after: State, user_id: Str) -
   })
 }
 
+pub fn only_founder_deletes(before: State, after: State, user_id: Str) -> Bool {
+  after.books.all_changes(before.books, (_, old_book, new_book) => {
+    new_book is not none or old_book?.founder_id == user_id
+  })
+}
+
+pub fn nothing_outlasts_its_book(before: State, after: State) -> Bool {
+  after.books.all_changes(before.books, (id, _, new_book) => {
+    new_book is not none
+      or (not after.solutions.has(id)
+        and after.readers.count_under(id) == 0
+        and after.reports.count_under(id) == 0)
+  })
+}
+
 pub fn only_authors_change_solutions(before: State, after: State, user_id: Str) -> Bool {
   after.solutions.all_changes(before.solutions, (book_id, _, _) => {
     is_author(before, book_id, user_id)
@@ -38,8 +53,11 @@ pub fn only_authors_change_solutions(before: State, after: State, user_id: Str) 
 }
 
 pub fn readers_join_and_authors_remove(before: State, after: State, user_id: Str) -> Bool {
-  after.readers.all_changes(before.readers, ((book_id, reader_id), old_reader, _) => {
-    if old_reader is none { reader_id == user_id } else { is_author(before, book_id, user_id) }
+  after.readers.all_changes(before.readers, ((book_id, reader_id), old_reader, new_reader) => {
+    if old_reader is none { return reader_id == user_id }
+
+    // Their row has to stay, since it's what keeps them from becoming an author.
+    is_author(before, book_id, user_id) and (new_reader is not none or not after.books.has(book_id))
   })
 }
 
@@ -55,7 +73,9 @@ pub fn authors_are_not_readers(before: State, after: State) -> Bool {
 }
 
 pub fn reports_are_final(before: State, after: State) -> Bool {
-  after.reports.all_old_rows(before.reports, _ => false)
+  after.reports.all_changes(before.reports, ((book_id, _, _), old_report, new_report) => {
+    old_report is none or (new_report is none and not after.books.has(book_id))
+  })
 }
 
 pub fn reports_come_in_order(before: State, after: State) -> Bool {

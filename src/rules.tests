@@ -107,6 +107,7 @@ test "readers join by themselves, and only the authors remove one" {
   expect broken_by("ann", db => db.readers.put(("book", "ed"), removed)) == ""
   expect broken_by("ann", db => db.readers.put(("book", "bo"), reading)).starts_with("readers join")
   expect broken_by("ed", db => db.readers.put(("book", "ed"), removed)).starts_with("readers join")
+  expect broken_by("ann", db => db.readers.remove(("book", "ed"))).starts_with("readers join")
 }
 
 test "nobody is both an author and a reader of one book" {
@@ -120,8 +121,8 @@ test "nobody is both an author and a reader of one book" {
   }).contains("is both")
 }
 
-test "a report is never changed or taken back" {
-  (user, rule) = (each("ed", "ann"), "a report is never changed or taken back")
+test "a report is never changed, and only goes with its book" {
+  (user, rule) = (each("ed", "ann"), "a report is never changed, and only goes with its book")
   expect broken_by(user, db => db.reports.remove(("book", "ed", 1))) == rule
   expect broken_by(user, db => db.reports.put(("book", "ed", 1), report_by("ed", suspect: "niece")))
     == rule
@@ -163,4 +164,10 @@ test "a character who has been named stays in the book" {
   expect broken_by("ann", db => edit_book(edit db, book => book.story.cast.truncate(1))) == ""
   expect broken_by("ann", db => edit_book(edit db, book => book.story.cast.clear()))
     .contains("stays in the book")
+}
+
+test "only the author who started a book deletes it, and nothing outlasts it" {
+  expect broken_by("ann", db => db.books.remove("shared")) == ""
+  expect broken_by("di", db => db.books.remove("shared")).starts_with("only the author who started")
+  expect broken_by("ann", db => db.books.remove("book")) == "nothing outlasts its book"
 }

@@ -128,6 +128,12 @@ pub State is saved_state.Stored {
     )
     proved require authors_stay
 
+    founder_deletes = tx.keeps_rule(
+      "only the author who started a book deletes it",
+      rules.only_founder_deletes(before, after, tx.user_id),
+    )
+    proved require founder_deletes
+
     own_solutions = tx.keeps_rule(
       "only its authors change a book's solution",
       rules.only_authors_change_solutions(before, after, tx.user_id),
@@ -147,7 +153,7 @@ pub State is saved_state.Stored {
     proved require one_role
 
     reports_stay = tx.keeps_rule(
-      "a report is never changed or taken back",
+      "a report is never changed, and only goes with its book",
       rules.reports_are_final(before, after),
     )
     proved require reports_stay
@@ -174,5 +180,6 @@ pub State is saved_state.Stored {
       "a character who has been named stays in the book",
       rules.named_characters_stay(before, after),
     )
+    tx.guard_rule("nothing outlasts its book", rules.nothing_outlasts_its_book(before, after))
   }
 }

@@ -1,5 +1,7 @@
 // Where authors list a book's chapters and characters.
 import editing { Draft }
+import router
+import widgets/dialog
 import widgets/toasts
 import ../../src/books
 import ./book_layout { BookLayout }
@@ -22,6 +24,7 @@ view ManuscriptScreen(id: Text) at "/books/{id}/manuscript" in BookLayout {
       <section class="card stack">
         <h2>"The book"</h2>
         <TitleForm book_id={id} title={@manuscript.title}/>
+        if @manuscript.may_delete { <DeleteButton book_id={id} title={@manuscript.title}/> }
       </section>
     </div>
   </div>
@@ -42,4 +45,21 @@ view TitleForm(book_id: Str, title: Title) {
     <Field label="Book title" value={edit @draft} required autocomplete="off"/>
     <button>"Rename"</button>
   </form>
+}
+
+view DeleteButton(book_id: Str, title: Str) {
+  fn delete() {
+    detail = "Its solution and every reader's reports will go too. This can't be undone."
+    if await dialog.confirm(
+      "Delete {title}?",
+      detail: detail,
+      accept: "Delete",
+      is_destructive: true,
+    ) {
+      await Server.books.delete(book_id)
+      router.replace("/")
+    }
+  }
+
+  <div><button class="link danger" on.click={await delete()}>"Delete this book"</button></div>
 }

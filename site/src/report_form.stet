@@ -31,6 +31,7 @@ pub view ReportForm(book_id: Str, question: Question, last_suspect: CharacterId?
     }
   }
 
+  // allow(unchecked-edit): The form adds a report, and none of its fields starts from a saved one.
   <form class="card report" key={question.chapter} on.submit={await seal(form)}>
     <hgroup>
       <p>"When you've finished, and before you read on"</p>

@@ -11,7 +11,9 @@ const slips_on_a_sheet = 4
 view SlipsScreen(id: Text) at "/slips/{id}" in Shell {
   live manuscript = await Server.books.manuscript(id)
   live panel = await Server.readers.panel(id)
-  var host = browser.window.location.host
+  var host = ""
+
+  task find_host { @host = browser.window.location.host }
 
   <title>"Slips for {@manuscript.title}"</title>
   <main class="flow narrow">
