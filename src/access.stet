@@ -2,7 +2,7 @@
 // test the user themselves.
 import calls
 import server/backend { User }
-import server/private_rows
+import server/private_rows { Private }
 import ../share/reader_code
 import ../share/solution { Solution }
 import ./state { Book, Person, Reader, Report, State }
@@ -97,10 +97,16 @@ pub fn books_read(db: State, user: User) -> List<TestReader> {
   found
 }
 
-// In the order of their chapters.
+// In the order of their chapters. Each is fetched by its whole key, from which secrecy.stet can
+// prove that nobody else's makes a difference.
 pub fn own_reports(db: State, reader: TestReader) -> List<Report> {
-  rows = db.reports.all().under((reader.book_id, reader.id)).values()
-  rows.map(row => row.read(private_rows.read_as(reader.id)) else panic(reader_owns_reports))
+  numbers = List.filled_by(reader.book.story.chapters.size, i => i + 1)
+  rows = numbers.map(number => db.reports.get((reader.book_id, reader.id, number)))
+  read_own(rows, reader.id)
+}
+
+fn read_own(rows: [Private<Report>?], reader_id: Str) -> List<Report> {
+  rows.filter_map(row => (try row).read(private_rows.read_as(reader_id)))
 }
 
 pub fn has_reported(db: State, user_id: Str, book_id: Str, number: Int) -> Bool {

@@ -1,6 +1,7 @@
 import calls { Edit, Seen }
 import server/access_test { Customer }
-import server/scenarios { TestClient }
+import server/scenarios { anonymous, TestClient }
+import server/two_worlds
 import ./account { joined }
 import ./fixture { address_of, listed_book, open_book, TestBook }
 import ./main { play }
@@ -56,6 +57,55 @@ test "a reader or a stranger who sends an author's call is told that there's no 
     expect replies.all(reply => reply.status() == 404 and reply.contains("isn't on your shelf"))
     expect outsider.send(Server.authors.accept(book.id)) fails e and e.kind is :not_found
     expect outsider.send(Server.authors.decline(book.id)) fails e and e.kind is :not_found
+  })
+}
+
+// Each of these plays a scene twice, changing only a secret, and fails if any route then sends a
+// reader, someone who is only invited, or a visitor anything different.
+
+test "only the authors can tell who the culprit is" with scenarios {
+  set_time_limit(5m)
+  two_worlds.run(play, worlds => {
+    book = open_book()
+    (finished, halfway) =
+      (book.read_by("bo", ["Vicar", "Niece", "Niece", "Niece"]), book.read_by("cy", ["Vicar"]))
+    invited = joined("di")
+    book.author.send(Server.authors.invite(book.id, address_of("di")))
+    (niece, vicar) = (book.marking_culprit("Niece"), book.marking_culprit("Vicar"))
+    _ = worlds.secretly_either(
+      owner: book.author,
+      outsiders: [finished, copy halfway, invited, anonymous()],
+      () => book.author.post_call(niece),
+      () => book.author.post_call(vicar),
+    )
+    halfway.send(book.reporting(2, "Niece"))
+  })
+}
+
+test "only the authors can tell that there's a false trail" with scenarios {
+  set_time_limit(5m)
+  two_worlds.run(play, worlds => {
+    book = open_book()
+    bo = book.read_by("bo", ["Vicar"])
+    plant = Plant { suspect: book.character("Vicar").id, chapters: [book.chapter(2).id] }
+    laying = Server.solutions.add_trail(book.id, plant)
+    _ = worlds.secretly(
+      owner: book.author,
+      outsiders: [copy bo],
+      () => book.author.post_call(laying),
+    )
+    bo.send(book.reporting(2, "Vicar"))
+  })
+}
+
+test "a reader can't tell what another has guessed, or whether they've reported" with scenarios {
+  set_time_limit(5m)
+  two_worlds.run(play, worlds => {
+    book = open_book()
+    (bo, cy) = (book.read_by("bo", ["Vicar"]), book.read_by("cy", ["Butler"]))
+    answer = book.reporting(2, "Niece", note: "Her alibi")
+    _ = worlds.secretly(owner: bo, outsiders: [copy cy, anonymous()], () => bo.post_call(answer))
+    cy.send(book.reporting(2, "Niece"))
   })
 }
 

@@ -43,13 +43,18 @@ pub fn TestBook.titles(self) -> List<Text> { @story().chapters.map(chapter => ch
 
 pub fn TestBook.solution(self) -> Solution { @author.send(Server.solutions.get(@id)) }
 
-pub fn TestBook.mark_culprit(self, name: Str, reveal_chapter: Int? = none) {
-  ending = Ending {
-    culprit: @character(name).id,
-    revealed_in: reveal_chapter.map(n => @chapter(n).id),
-  }
+pub fn TestBook.marking_culprit(
+  self,
+  name: Str,
+  reveal_chapter: Int? = none,
+) -> ExportCall<Ending> {
+  revealed_in = reveal_chapter.map(number => @chapter(number).id)
+  ending = Ending { culprit: @character(name).id, revealed_in }
+  Server.solutions.set_ending(@id, Edit.of(@solution().ending, ending))
+}
 
-  _ = @author.send(Server.solutions.set_ending(@id, Edit.of(@solution().ending, ending)))
+pub fn TestBook.mark_culprit(self, name: Str, reveal_chapter: Int? = none) {
+  _ = @author.send(@marking_culprit(name, reveal_chapter: reveal_chapter))
 }
 
 pub fn TestBook.lay_trail(self, name: Str, numbers: [Int], clue: Text = "") {
