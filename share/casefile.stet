@@ -1,0 +1,23 @@
+// All that a book's findings are worked out from. Only its authors are sent this.
+import ./guess { Guess }
+import ./solution { Solution }
+import ./story { CharacterId, Story }
+
+// `guesses` has one for each chapter that they've reported on, in order.
+pub data Reading { key reader_id: Text, name: Text, guesses: List<Guess> }
+
+pub data Casefile { story: Story, solution: Solution, readings: List<Reading> }
+
+pub fn Reading.named(self) -> List<CharacterId?> { @guesses.map(guess => guess.suspect()) }
+
+pub fn Casefile.chapter_count(self) -> Int { @story.chapters.size }
+
+// How far the furthest reader has got.
+pub fn Casefile.chapters_read(self) -> Int {
+  @readings.map(reading => reading.guesses.size).max() else 0
+}
+
+pub fn Casefile.reveal_chapter(self) -> Int {
+  id = @solution.ending.revealed_in else return @chapter_count()
+  @story.number_of(id) else panic("a chapter that the solution marks isn't removed")
+}
