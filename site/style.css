@@ -93,3 +93,17 @@ fieldset[name=code] { display: contents }
 }
 
 q { display: block; font: italic 1.02rem/1.35 var(--font-heading); overflow-wrap: anywhere; white-space: pre-line }
+
+/* The suspects' colors, which findings/legend.stet gives out. */
+.tone-0 { --tone: light-dark(#d3ccc0, #56504a) }
+.tone-1 { --tone: light-dark(#b3202f, #e0434f) }
+.tone-2 { --tone: #e2ac45 }
+.tone-3 { --tone: light-dark(#38648c, #5788b5) }
+.tone-4 { --tone: #8fb070 }
+.tone-5 { --tone: #9b7fb8 }
+.tone-6 { --tone: #4ba5a3 }
+.tone-7 { --tone: #96704d }
+.tone-8 { --tone: #a3c4e3 }
+.tone-9 { --tone: light-dark(#3f6b4a, #538a61) }
+.tone-10 { --tone: #e9b8a2 }
+.tone-11 { --tone: light-dark(#4d4570, #766ba8) }

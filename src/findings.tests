@@ -1,5 +1,6 @@
-import server/scenarios
-import ./fixture { open_book }
+import test_tabs { BrowserTab, css }
+import server/scenarios { becomes_true }
+import ./fixture { listed_book, open_book, TestBook }
 import ./main { play }
 
 with scenarios
@@ -17,5 +18,79 @@ test "the casefile has the reports of this book's readers, unless they were remo
     expect readings.map(reading => reading.name) == ["bo"]
     expect readings[0].named() == [none, book.character("Vicar").id]
     expect bo.send(Server.findings.casefile(book.id)) fails e and e.kind is :not_found
+  })
+}
+
+// ## Through the page
+
+// The niece did it. Every figure in the tests below was worked out by hand from these reports.
+fn well_read_book() -> TestBook {
+  book = open_book()
+  book.mark_culprit("Niece")
+  book.read_by("bo", ["Niece", "Vicar", "Niece", "Niece"])
+  book.read_by("cy", ["", "Niece", "Niece", "Niece"])
+  book.read_by("di", ["Vicar", "Vicar", "Stranger", "Butler"])
+  book.read_by("ed", ["Butler", "Niece"])
+  book.read_by("flo", ["Butler"])
+    .send(book.reporting(2, "Vicar", sureness: :certain, note: "His boots"))
+  book.read_by("gus", ["Niece", "Niece", "Niece", "Niece"])
+  book.set_removed("gus", true)
+  book
+}
+
+fn open_findings(book: TestBook) -> BrowserTab { book.author.open_tab("/books/{book.id}") }
+
+fn outline_of(tab: BrowserTab, name: Str) -> Text {
+  tab.attribute(css(".band[data-name='{name}']"), "d") else ""
+}
+
+test "a band is as thick as the number of readers who named its suspect" with test_tabs {
+  play(() => {
+    tab = open_findings(well_read_book())
+    expect tab.texts(css(".legend li"))
+      == ["Niece (the culprit)", "Vicar", "Butler", "Stranger", "No one"]
+
+    // The drawing is 25 high, which is 5 for each reader. The niece has 1, 2, 2 and 2 of them.
+    expect tab.attribute(css(".plot svg"), "viewBox") == "0 0 40 25"
+    expect outline_of(tab, "Niece")
+      .starts_with("M0,20 H5 C10,20 10,15 15,15 C20,15 20,15 25,15 C30,15 30,15 35,15 H40 L40,25")
+
+    // The vicar has 1, 3, 0 and 0, on top of those.
+    expect outline_of(tab, "Vicar")
+      .starts_with("M0,15 H5 C10,15 10,0 15,0 C20,0 20,15 25,15 C30,15 30,15 35,15 H40 L40,15")
+
+    // A hunch weighs 2, and Flo's certainty in chapter 2 weighs 5.
+    tab.click("Weighted by sureness")
+    expect outline_of(tab, "Vicar").starts_with("M0,21 H5 C10,21 10,12 15,12 C20,12 20,21 25,21")
+  })
+}
+
+test "choosing a chapter shows who said what after it" with test_tabs {
+  play(() => {
+    tab = open_findings(well_read_book())
+    tab.click("Chapter 2: The Will")
+    expect tab.texts(css(".camp h4")) == ["Vicar 3 of 5", "Niece 2 of 5"]
+    expect tab.texts(css(".camp strong")) == ["bo", "di", "flo", "cy", "ed"]
+    expect tab.texts(css(".camp small")).map(line => line.replace("Switched from ", ""))
+      == ["Niece", "Butler", "No one", "Butler"]
+    expect tab.texts(css(".camp q")) == ["His boots"]
+    tab.click("Chapter 4: Unmasked")
+    expect tab.texts(css(".camp h4")) == ["Niece 2 of 3", "Butler 1 of 3"]
+  })
+}
+
+test "the checklist follows the set-up, and gives way to the first report" with test_tabs {
+  play(() => {
+    book = listed_book()
+    tab = open_findings(book)
+    expect tab.texts(css(".done div")) == ["List the chapters and characters"]
+    book.mark_culprit("Niece")
+    book.set_open(true)
+    bo = book.add_reader("bo")
+    expect becomes_true(5s, () => tab.count(css(".done")) == 4)
+    bo.send(book.reporting(1, "Vicar"))
+    expect becomes_true(5s, () => tab.texts(css(".camp h4")) == ["Vicar 1 of 1"])
+    tab.click("Chapter 2: The Will")
+    expect tab.is_visible("Nobody has reported on this chapter yet.")
   })
 }

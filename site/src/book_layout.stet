@@ -23,6 +23,9 @@ pub view BookLayout(id: Text, children: view()) at "/books/{id}" in Shell {
       </div>
     </header>
     <nav class="book-nav" aria-label="This book">
+      <a href="/books/{id}" aria-current={if @section == "" { "page" }}>
+        <Icon name={icons.waves}/>"Findings"
+      </a>
       <a href="/books/{id}/manuscript" aria-current={if @section == "manuscript" { "page" }}>
         <Icon name={icons.book_open}/>"Manuscript"
       </a>

@@ -50,7 +50,7 @@ view InvitationCard(invitation: Invitation) {
       class="primary"
       on.click={
         await Server.authors.accept(@id)
-        router.push("/books/{@id}/manuscript")
+        router.push("/books/{@id}")
       }
     >
       "Accept"
@@ -79,7 +79,7 @@ view ReadingCard(book: Progress) {
 
 view WritingCard(book: WrittenBook) {
   <li>
-    <a href="/books/{book.id}/manuscript" aria-label={book.title}>
+    <a href="/books/{book.id}" aria-label={book.title}>
       <h3>{book.title}</h3>
       <p>"by {listed(book.authors)}"</p>
       <footer>
@@ -113,7 +113,7 @@ view StartForm() {
       class="field-and-button"
       on.submit={
         id = await Server.books.start(form)
-        router.push("/books/{id}/manuscript")
+        router.push("/books/{id}")
       }
     >
       <Field label="Title of your mystery" name="title" required autocomplete="off"/>

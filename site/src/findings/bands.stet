@@ -1,0 +1,79 @@
+// The shapes of the flowing bands. There's one for each suspect, stacked in the legend's order.
+import /share/casefile { Casefile }
+import /share/guess { Guess, Sureness }
+import ./legend { Legend, Swatch }
+
+pub table Measure | label: Str {
+  readers         | "Readers"
+  sureness        | "Weighted by sureness"
+}
+
+// Heights are in fifths of a reader, so that a reader who is certain counts in full either way.
+pub const full_weight = Sureness.certain.level
+
+// A chapter's width in the drawing's own units.
+pub const chapter_width = 10
+
+// Each list has an item for every chapter that anyone has reported on.
+pub data Band { swatch: Swatch, floors: List<Int>, weights: List<Int> }
+
+fn weight(guess: Guess, measure: Measure) -> Int {
+  match measure {
+    :readers => full_weight
+    :sureness => guess.suspicion?.sureness.level else 0
+  }
+}
+
+pub fn stack(file: Casefile, colors: Legend, measure: Measure) -> List<Band> {
+  var floors = List.filled(file.chapters_read(), 0), stacked = List<Band>()
+  for swatch in colors.swatches {
+    weights = List.filled_by(floors.size, i => {
+      guesses = file.readings.filter_map(reading => reading.guesses.get(i))
+      guesses
+        .filter(guess => guess.suspect() == swatch.suspect)
+        .sum(guess => weight(guess, measure))
+    })
+
+    if weights.all(it => it == 0) { continue }
+    stacked.push(Band { swatch, floors, weights })
+    for i, added in weights { floors[i] += added }
+  }
+
+  stacked
+}
+
+// An SVG path, in a drawing that's `height` high. It goes along the top and back along the floor.
+pub fn Band.outline(self, height: Int) -> Text {
+  tops = List.filled_by(@floors.size, i => height - @floors[i] - @weights[i])
+  floors = @floors.map(floor => height - floor).reversed()
+  width = tops.size * chapter_width
+  "M{edge(tops, 0, chapter_width)} L{edge(floors, width, -chapter_width)} Z"
+}
+
+// A curve that's level at the middle of each chapter, so it never overshoots a true value.
+fn edge(heights: [Int], start: Int, step: Int) -> Text {
+  var path: Text = "{start},{heights[0]} H{start + step / 2}"
+  for i in 1..heights.size {
+    boundary = start + i * step
+    path.add(
+      " C{boundary},{heights[i - 1]} {boundary},{heights[i]} {boundary + step / 2},{heights[i]}"
+    )
+  }
+
+  "{path} H{start + heights.size * step}"
+}
+
+// The index of the chapter where the band has most room for its name.
+pub fn Band.roomiest(self) -> Size {
+  var best = 0
+  for i in 1..@weights.size {
+    if @room_at(i) > @room_at(best) { best = i }
+  }
+
+  best
+}
+
+fn Band.room_at(self, i: Int) -> Int {
+  here = @weights[i]
+  2 * here + min(here, @weights.get(i - 1) else 0) + min(here, @weights.get(i + 1) else 0)
+}

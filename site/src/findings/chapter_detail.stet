@@ -1,0 +1,63 @@
+// What everyone said after one chapter.
+import /share/casefile { Casefile, Reading }
+import /share/story { heading }
+import ../sureness_dots { SurenessDots }
+import ./chart { SwatchName }
+import ./legend { Legend, Swatch }
+
+// The readers who named one suspect.
+data Camp { swatch: Swatch, readings: List<Reading> }
+
+// The largest comes first.
+fn camps(file: Casefile, colors: Legend, chapter: Int) -> List<Camp> {
+  reported = file.readings.filter(reading => reading.guesses.size >= chapter)
+  all = colors.swatches.map(swatch => Camp {
+    swatch,
+    readings: reported.filter(reading => reading.guesses[chapter - 1].suspect() == swatch.suspect),
+  })
+
+  all.filter(camp => not camp.readings.is_empty()).sorted_by(camp => -camp.readings.size)
+}
+
+pub view ChapterDetail(file: Casefile, colors: Legend, chapter: Int) {
+  live found = camps(file, colors, chapter)
+  live total = @found.sum(camp => camp.readings.size)
+
+  <div class="chapter-detail" aria-live="polite">
+    <h3>"After {heading(chapter, file.story.chapters[chapter - 1].title)}"</h3>
+    if @total == 0 {
+      <p class="muted">"Nobody has reported on this chapter yet."</p>
+    }
+    <div class="camps">
+      for camp in @found key camp.swatch.name {
+        <div class="camp tone-{camp.swatch.tone}">
+          <h4>
+            <SwatchName swatch={camp.swatch}/> <span class="muted">
+              " {camp.readings.size} of {@total}"
+            </span>
+          </h4>
+          <ul>
+            for reading in camp.readings {
+              <Opinion reading={reading} colors={colors} chapter={chapter}/>
+            }
+          </ul>
+        </div>
+      }
+    </div>
+  </div>
+}
+
+view Opinion(reading: Reading, colors: Legend, chapter: Int) {
+  live guess = reading.guesses[chapter - 1]
+
+  <li>
+    <p>
+      <strong>{reading.name}</strong>
+      if @guess.suspicion is some(suspicion) { <SurenessDots sureness={suspicion.sureness}/> }
+    </p>
+    if reading.guesses.get(chapter - 2) is some(earlier) and earlier.suspect() != @guess.suspect() {
+      <small>"Switched from {colors.swatch(earlier.suspect()).name}"</small>
+    }
+    if not @guess.note.is_blank() { <q>{@guess.note}</q> }
+  </li>
+}

@@ -1,0 +1,58 @@
+.frame { overflow-x: auto }
+.lanes { display: grid; gap: .25rem }
+.lane { display: grid; grid-template-columns: 7.5rem 1fr; gap: .6rem }
+
+/* The flags' labels go above the plot, and the chapters' numbers below it. */
+.plot-lane { padding-block: 1.6rem 2rem }
+.plot { position: relative; height: 22rem; border-radius: 3px; background: var(--paper) }
+.plot svg { display: block; width: 100%; height: 100% }
+.plot::after { content: ""; position: absolute; inset: 50% 0 auto; border-top: 1px dotted light-dark(#0005, #fff6); pointer-events: none }
+
+.axis {
+  display: flex;
+  flex-direction: column;
+  justify-content: space-between;
+  margin-block: -.55em;
+  color: var(--muted-foreground);
+  font-size: .8rem;
+  text-align: end;
+}
+
+.band { fill: var(--tone); stroke: var(--card); stroke-width: 1.5px; vector-effect: non-scaling-stroke; transition: d .4s }
+
+.band-name {
+  position: absolute;
+  z-index: 1;
+  max-width: 10rem;
+  overflow: hidden;
+  padding: 0 .45rem;
+  border-radius: 1rem;
+  background: color-mix(in srgb, var(--card) 88%, transparent);
+  font: 600 .9rem/1.35rem var(--font-heading);
+  text-overflow: ellipsis;
+  white-space: nowrap;
+  pointer-events: none;
+}
+
+.flag { position: absolute; inset-block: -.2rem 0; border-left: 1.5px dashed var(--foreground); pointer-events: none }
+.flag span { position: absolute; bottom: 100%; translate: -50% 0; font-size: .8rem; font-weight: 600; white-space: nowrap }
+
+.chapters { position: absolute; inset: 0 0 -2rem; display: grid; grid-auto-columns: minmax(0, 1fr); grid-auto-flow: column }
+.chapters button { display: flex; align-items: end; justify-content: center; min-width: 0; height: auto; padding: 0 0 .2rem; border-radius: 3px; background: none }
+.chapters button:hover { background: light-dark(#fff4, #fff2) }
+.chapters span { min-width: min(1.6rem, 100%); border-radius: 1rem; color: var(--muted-foreground); font-size: .85rem; line-height: 1.45rem; text-align: center }
+.chapters [aria-pressed=true] { background: light-dark(#fff3, #fff2) }
+.chapters [aria-pressed=true] span { background: var(--foreground); color: var(--card); font-weight: 600 }
+
+.legend { display: flex; flex-wrap: wrap; gap: .3rem 1.25rem; margin: 0; padding: 0; list-style: none; font-size: .9rem }
+.legend li { margin: 0 }
+.swatch::before { content: ""; display: inline-block; width: .7em; height: .7em; margin-right: .45em; border-radius: 50%; background: var(--tone) }
+
+@media (width < 48rem) {
+  .lane { grid-template-columns: 3.6rem 1fr; gap: .4rem }
+  .plot { height: 16rem }
+  .axis { font-size: .7rem }
+  .band-name { font-size: .75rem; line-height: 1.05rem }
+}
+
+@media (prefers-reduced-motion) { .band { transition: none } }

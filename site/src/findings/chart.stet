@@ -1,0 +1,108 @@
+// Suspicion as flowing bands, with a column for each chapter.
+import /share/casefile { Casefile }
+import /share/story { heading }
+import ./bands { Band, chapter_width, full_weight, Measure }
+import ./legend { Legend, Swatch }
+
+// A chapter to point out with a line, such as the reveal.
+pub data Flag { chapter: Int, label: Text }
+
+pub view Chart(
+  file: Casefile,
+  colors: Legend,
+  measure: Measure,
+  flags: List<Flag>,
+  selected: Int?,
+  on.select: Int,
+) {
+  live stacked = bands.stack(file, colors, measure)
+  live count = file.chapter_count()
+  live height = max(1, file.readings.size) * full_weight
+
+  <div class="lane plot-lane">
+    <div class="axis" aria-hidden="true">
+      <span>{file.readings.size.with_noun("reader", "readers")}</span>
+      <span>"Half"</span>
+      <span>"None"</span>
+    </div>
+    <div class="plot">
+      <svg
+        viewBox="0 0 {@count * chapter_width} {@height}"
+        preserveAspectRatio="none"
+        role="img"
+        aria-label="Whom readers suspected after each chapter. Choose a chapter for its figures."
+      >
+        for band in @stacked key band.swatch.name {
+          <path
+            class="band tone-{band.swatch.tone}"
+            data-name={band.swatch.name}
+            d={band.outline(@height)}
+          />
+        }
+      </svg>
+      for band in @stacked key band.swatch.name {
+        <BandName band={band} chapter_count={@count} height={@height}/>
+      }
+      for flag in flags key flag.label {
+        <div class="flag" style.left="{percent(2 * flag.chapter - 1, 2 * @count)}%">
+          <span>{flag.label}</span>
+        </div>
+      }
+      <div class="chapters">
+        for i, chapter in file.story.chapters {
+          <button
+            class="plain"
+            aria-label={heading(i + 1, chapter.title)}
+            aria-pressed={selected == i + 1}
+            on.click={on.select(i + 1)}
+          >
+            <span>{i + 1}</span>
+          </button>
+        }
+      </div>
+    </div>
+  </div>
+}
+
+// A band that's too thin to hold its name is left to the legend.
+view BandName(band: Band, chapter_count: Int, height: Int) {
+  live at = band.roomiest()
+  live across = percent(2 * @at + 1, 2 * chapter_count)
+
+  if 14 * band.weights[@at] >= height {
+    // Shifting it by as much of its own width keeps it inside the drawing at either end.
+    <span
+      class="band-name"
+      aria-hidden="true"
+      style.left="{@across}%"
+      style.translate="{-@across}% 50%"
+      style.bottom="{percent(2 * band.floors[@at] + band.weights[@at], 2 * height)}%"
+    >
+      {band.swatch.name}
+    </span>
+  }
+}
+
+fn percent(part: Int, whole: Int) -> F64 { (10_000.0 * F64(part) / F64(whole)).round() / 100.0 }
+
+// Goes around a chart and any lanes that line up with it.
+pub view ChartFrame(chapter_count: Int, children: view()) {
+  <div class="frame">
+    <div class="lanes" style.min-width="{F64(chapter_count) * 1.4 + 5.0}rem">children()</div>
+  </div>
+}
+
+pub view SwatchName(swatch: Swatch) {
+  <span class="swatch tone-{swatch.tone}">{swatch.name}</span>
+}
+
+pub view LegendList(colors: Legend) {
+  <ul class="legend">
+    for swatch in colors.swatches key swatch.name {
+      <li>
+        <SwatchName swatch={swatch}/>
+        if swatch.is_culprit { <span class="muted">" (the culprit)"</span> }
+      </li>
+    }
+  </ul>
+}

@@ -1,0 +1,39 @@
+// The suspects who come up in a book's findings, each with the color that stands for them.
+import /share/casefile { Casefile }
+import /share/story { CharacterId }
+
+// A tone is a color in style.css. Only the culprit is red, and only "no one" is gray.
+const no_one_tone = 0
+const culprit_tone = 1
+const other_tones = 10
+
+// `suspect` is none for "no one".
+pub data Swatch { suspect: CharacterId?, name: Text, tone: Int, is_culprit: Bool = false }
+
+pub type Legend { pub readonly swatches: List<Swatch> }
+
+// The culprit comes first, so that their band has a flat floor to be measured from.
+pub fn Legend.new(file: Casefile) -> Legend {
+  named = Set.of(file.readings.flat_map(reading => reading.named()))
+  var swatches = List<Swatch>(), others = 0
+  for character in file.story.cast {
+    (id, name) = (character.id, character.profile.name)
+    if file.solution.ending.culprit == id {
+      swatches.insert(0, Swatch { suspect: id, name, tone: culprit_tone, is_culprit: true })
+    } else if named.has(some(id)) or file.solution.uses_character(id) {
+      swatches.push(Swatch { suspect: id, name, tone: culprit_tone + 1 + others % other_tones })
+      others += 1
+    }
+  }
+
+  if named.has(none) {
+    swatches.push(Swatch { suspect: none, name: "No one", tone: no_one_tone })
+  }
+
+  Legend { swatches }
+}
+
+pub fn Legend.swatch(self, suspect: CharacterId?) -> Swatch {
+  @swatches.first_where(swatch => swatch.suspect == suspect)
+    else panic("a character who is named or marked stays in the book")
+}
