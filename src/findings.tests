@@ -94,3 +94,85 @@ test "the checklist follows the set-up, and gives way to the first report" with 
     expect tab.is_visible("Nobody has reported on this chapter yet.")
   })
 }
+
+fn headline_of(tab: BrowserTab) -> List<Text> {
+  tab.texts(css(".headline h2, .headline p, .headline dd"))
+}
+
+test "the headline says where the solution leaks" with test_tabs {
+  play(() => {
+    tab = open_findings(well_read_book())
+    expect headline_of(tab) == [
+      "The solution leaks in chapter 3",
+      "By then, 2 of 3 finished readers had settled on Niece for good. That's 1 chapter before the reveal.",
+      "2",
+      "0",
+      "1",
+      "2",
+    ]
+    expect tab.texts(css(".flag")) == ["Leak", "Reveal"]
+    expect (tab.attribute(css(".flag", text: "Leak"), "style") else "").contains("62.5%")
+  })
+}
+
+test "solving it in the chapter that reveals it isn't a leak" with test_tabs {
+  play(() => {
+    book = well_read_book()
+    book.mark_culprit("Niece", reveal_chapter: 3)
+    expect headline_of(open_findings(book)) == [
+      "The solution holds until the reveal",
+      "1 of 3 finished readers settled on Niece before chapter 3.",
+      "1",
+      "1",
+      "1",
+      "2",
+    ]
+  })
+}
+
+test "there's no verdict without a culprit, or before anyone has finished" with test_tabs {
+  play(() => {
+    book = open_book()
+    for (name, suspect) in [("bo", "Niece"), ("cy", "Vicar"), ("di", "")] {
+      book.read_by(name, [suspect])
+    }
+
+    expect headline_of(open_findings(book))[0] == "Who did it?"
+    book.mark_culprit("Niece")
+    expect headline_of(open_findings(book)) == [
+      "Too early to tell",
+      "Nobody has finished yet. Niece is the latest suspect of 1 of 3 readers.",
+      "0",
+      "0",
+      "0",
+      "3",
+    ]
+  })
+}
+
+fn column(tab: BrowserTab, number: Int) -> List<Text> {
+  tab.texts(css(".reader-table tbody td:nth-child({number})"))
+}
+
+test "each reader's row shows their path, and when they settled on the truth" with test_tabs {
+  play(() => {
+    tab = open_findings(well_read_book())
+    expect column(tab, 1) == ["cy", "ed", "bo", "di", "flo"]
+    expect column(tab, 3) == ["1", "1", "2", "2", "1"]
+    expect column(tab, 4) == [
+      "Solved at chapter 2",
+      "Since chapter 2, so far",
+      "Solved at chapter 3",
+      "Ended elsewhere",
+      "Not yet",
+    ]
+    expect tab.count(css(".step.settled")) == 3 + 1 + 2 and tab.count(css(".step.unread")) == 2 + 2
+    expect tab.count(css(".step[aria-label='Chapter 2: Vicar (certain)']")) == 1
+
+    expect tab.count(css(".solvers i")) == 3
+    expect tab.attribute(css(".solvers > :nth-child(2) .final"), "aria-label")
+      == "cy solved it at chapter 2"
+    expect tab.attribute(css(".solvers > :nth-child(3) .final"), "aria-label")
+      == "bo solved it at chapter 3"
+  })
+}

@@ -44,6 +44,12 @@
 .chapters [aria-pressed=true] { background: light-dark(#fff3, #fff2) }
 .chapters [aria-pressed=true] span { background: var(--foreground); color: var(--card); font-weight: 600 }
 
+.lane-name { overflow: hidden; color: var(--muted-foreground); font-size: .8rem; text-align: end; text-overflow: ellipsis; white-space: nowrap }
+.cells { display: grid; grid-auto-columns: minmax(0, 1fr); grid-auto-flow: column }
+.solvers > div { display: flex; flex-wrap: wrap; align-content: start; justify-content: center; gap: 3px; padding: .2rem 2px }
+.solvers i { width: .7rem; height: .7rem; border: 2px solid var(--primary-text); border-radius: 50% }
+.solvers .final { background: var(--primary-text) }
+
 .legend { display: flex; flex-wrap: wrap; gap: .3rem 1.25rem; margin: 0; padding: 0; list-style: none; font-size: .9rem }
 .legend li { margin: 0 }
 .swatch::before { content: ""; display: inline-block; width: .7em; height: .7em; margin-right: .45em; border-radius: 50%; background: var(--tone) }

@@ -3,6 +3,7 @@ import /share/casefile { Casefile }
 import /share/story { heading }
 import ./bands { Band, chapter_width, full_weight, Measure }
 import ./legend { Legend, Swatch }
+import ./solving { Verdict }
 
 // A chapter to point out with a line, such as the reveal.
 pub data Flag { chapter: Int, label: Text }
@@ -84,6 +85,33 @@ view BandName(band: Band, chapter_count: Int, height: Int) {
 }
 
 fn percent(part: Int, whole: Int) -> F64 { (10_000.0 * F64(part) / F64(whole)).round() / 100.0 }
+
+// A dot for each reader, under the chapter at which they settled on the culprit.
+pub view SolvedLane(file: Casefile, verdicts: List<Verdict>) {
+  <div class="lane">
+    <span class="lane-name">"Solved it"</span>
+    <div class="cells solvers">
+      for chapter in 1..=file.chapter_count() {
+        <div>
+          for i, verdict in verdicts if verdict.settled() == chapter key i {
+            how = if verdict.is_final() {
+              "solved it at"
+            } else {
+              "is still reading, on the culprit since"
+            }
+            description = "{file.readings[i].name} {how} chapter {chapter}"
+            <i
+              class.final={verdict.is_final()}
+              role="img"
+              aria-label={description}
+              data-tip={description}
+            ></i>
+          }
+        </div>
+      }
+    </div>
+  </div>
+}
 
 // Goes around a chart and any lanes that line up with it.
 pub view ChartFrame(chapter_count: Int, children: view()) {

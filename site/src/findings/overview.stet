@@ -2,19 +2,26 @@
 import /share/casefile { Casefile }
 import ./bands { Measure }
 import ./chapter_detail { ChapterDetail }
-import ./chart { Chart, ChartFrame, Flag, LegendList }
+import ./chart { Chart, ChartFrame, Flag, LegendList, SolvedLane }
+import ./headline { Headline, verdicts_in }
 import ./legend { Legend }
+import ./reader_table { ReaderTable }
+import ./solving { leak, Verdict }
 
 pub view Findings(file: Casefile) {
   live colors = Legend(file)
+  live verdicts = verdicts_in(file)
 
-  <SuspicionCard file={file} colors={@colors}/>
+  <Headline file={file} verdicts={@verdicts}/>
+  <SuspicionCard file={file} colors={@colors} verdicts={@verdicts}/>
+  <ReaderTable file={file} colors={@colors} verdicts={@verdicts}/>
 }
 
-view SuspicionCard(file: Casefile, colors: Legend) {
+view SuspicionCard(file: Casefile, colors: Legend, verdicts: List<Verdict>) {
   var measure = Measure.readers
   var chosen: Int? = none
-  live chapter = min(@chosen else file.chapters_read(), file.chapter_count())
+  live leak_chapter = leak(verdicts, file.reveal_chapter())
+  live chapter = min(@chosen else @leak_chapter else file.chapters_read(), file.chapter_count())
 
   <section class="card stack">
     <div class="row">
@@ -35,12 +42,19 @@ view SuspicionCard(file: Casefile, colors: Legend) {
         file={file}
         colors={colors}
         measure={@measure}
-        flags={[Flag { chapter: file.reveal_chapter(), label: "Reveal" }]}
+        flags={flags(file, @leak_chapter)}
         selected={@chapter}
         on.select={@chosen = value}
       />
+      if not verdicts.is_empty() { <SolvedLane file={file} verdicts={verdicts}/> }
     </ChartFrame>
     <LegendList colors={colors}/>
     <ChapterDetail file={file} colors={colors} chapter={@chapter}/>
   </section>
+}
+
+pub fn flags(file: Casefile, leak_chapter: Int?) -> List<Flag> {
+  reveal_flag = Flag { chapter: file.reveal_chapter(), label: "Reveal" }
+  chapter = leak_chapter else return [reveal_flag]
+  [Flag { chapter, label: "Leak" }, reveal_flag]
 }

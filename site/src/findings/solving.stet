@@ -46,6 +46,11 @@ pub fn verdict(named: [CharacterId?], culprit: CharacterId, chapter_count: Int) 
 
 pub fn Verdict.is_final(self) -> Bool { self is :solved(_) | :missed }
 
+// The chapter from which they've named the culprit, whether or not they've finished.
+pub fn Verdict.settled(self) -> Int? {
+  if self is :solved(chapter) | :on_track(chapter) { chapter } else { none }
+}
+
 pub fn finished_count(verdicts: [Verdict]) -> Int { verdicts.count(it => it.is_final()) }
 
 // How many readers had solved it by the end of a chapter.
