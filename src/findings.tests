@@ -176,3 +176,36 @@ test "each reader's row shows their path, and when they settled on the truth" wi
       == "bo solved it at chapter 3"
   })
 }
+
+test "each false trail shows how many of those who reached it were won over" with test_tabs {
+  play(() => {
+    book = well_read_book()
+    book.lay_trail("Stranger", [3, 4])
+    book.lay_trail("Vicar", [2])
+    book.lay_trail("Butler", [2, 3])
+    tab = open_findings(book)
+    expect tab.texts(css(".trail h3")) == ["Vicar", "Butler", "Stranger"]
+    expect tab.texts(css(".trail .score"))
+      == ["Won over 2 of 5 readers", "Won over 0 of 5 readers", "Won over 1 of 3 readers"]
+    expect tab.texts(css(".trail:nth-child(1) li")) == [
+      "bo and flo fell for it.",
+      "It held for up to 1 chapter.",
+      "It drew 1 away from the culprit.",
+      "1 already suspected Vicar.",
+    ]
+    expect tab.texts(css(".trail:nth-child(2) li")) == ["2 still have some of it to read."]
+    expect tab.count(css(".pips .won")) == 3 and tab.count(css(".pips .unmoved")) == 2 + 3 + 2
+
+    // The lanes under the bands mark chapter 2, chapters 2 and 3, and chapters 3 and 4.
+    expect [1, 2, 3, 4].map(n => tab.count(css(".planted:nth-child({n})"))) == [0, 2, 2, 1]
+  })
+}
+
+test "a false trail that nobody has reached has no score" with test_tabs {
+  play(() => {
+    book = open_book()
+    book.lay_trail("Vicar", [2])
+    book.read_by("bo", ["Vicar"])
+    expect open_findings(book).texts(css(".trail .score")) == ["Nobody has got this far yet."]
+  })
+}

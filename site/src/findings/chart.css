@@ -1,6 +1,6 @@
 .frame { overflow-x: auto }
 .lanes { display: grid; gap: .25rem }
-.lane { display: grid; grid-template-columns: 7.5rem 1fr; gap: .6rem }
+.lane { display: grid; grid-template-columns: 8.5rem 1fr; gap: .6rem }
 
 /* The flags' labels go above the plot, and the chapters' numbers below it. */
 .plot-lane { padding-block: 1.6rem 2rem }
@@ -46,6 +46,9 @@
 
 .lane-name { overflow: hidden; color: var(--muted-foreground); font-size: .8rem; text-align: end; text-overflow: ellipsis; white-space: nowrap }
 .cells { display: grid; grid-auto-columns: minmax(0, 1fr); grid-auto-flow: column }
+.trail-lane { align-items: center }
+.trail-lane i { height: 1px; background: var(--border) }
+.trail-lane .planted { height: .6rem; background: var(--tone) }
 .solvers > div { display: flex; flex-wrap: wrap; align-content: start; justify-content: center; gap: 3px; padding: .2rem 2px }
 .solvers i { width: .7rem; height: .7rem; border: 2px solid var(--primary-text); border-radius: 50% }
 .solvers .final { background: var(--primary-text) }

@@ -113,6 +113,21 @@ pub view SolvedLane(file: Casefile, verdicts: List<Verdict>) {
   </div>
 }
 
+// A lane for each false trail, with a bar under each of its chapters.
+pub view TrailLanes(file: Casefile, colors: Legend) {
+  for trail in file.solution.trails.sorted_by(it => it.plant.numbers(file.story)) {
+    swatch = colors.swatch(trail.plant.suspect)
+    <div class="lane" aria-hidden="true">
+      <span class="lane-name"><span class="wide-only">"Trail to "</span>{swatch.name}</span>
+      <div class="cells trail-lane tone-{swatch.tone}">
+        for chapter in file.story.chapters {
+          <i class.planted={trail.plant.chapters.has(chapter.id)}></i>
+        }
+      </div>
+    </div>
+  }
+}
+
 // Goes around a chart and any lanes that line up with it.
 pub view ChartFrame(chapter_count: Int, children: view()) {
   <div class="frame">

@@ -2,11 +2,13 @@
 import /share/casefile { Casefile }
 import ./bands { Measure }
 import ./chapter_detail { ChapterDetail }
-import ./chart { Chart, ChartFrame, Flag, LegendList, SolvedLane }
+import ./chart { Chart, ChartFrame, Flag, LegendList, SolvedLane, TrailLanes }
 import ./headline { Headline, verdicts_in }
 import ./legend { Legend }
 import ./reader_table { ReaderTable }
 import ./solving { leak, Verdict }
+import ./trail_cards { TrailCards }
+import ./trail_results
 
 pub view Findings(file: Casefile) {
   live colors = Legend(file)
@@ -14,6 +16,7 @@ pub view Findings(file: Casefile) {
 
   <Headline file={file} verdicts={@verdicts}/>
   <SuspicionCard file={file} colors={@colors} verdicts={@verdicts}/>
+  <TrailCards results={trail_results.results(file)} colors={@colors}/>
   <ReaderTable file={file} colors={@colors} verdicts={@verdicts}/>
 }
 
@@ -47,6 +50,7 @@ view SuspicionCard(file: Casefile, colors: Legend, verdicts: List<Verdict>) {
         on.select={@chosen = value}
       />
       if not verdicts.is_empty() { <SolvedLane file={file} verdicts={verdicts}/> }
+      <TrailLanes file={file} colors={colors}/>
     </ChartFrame>
     <LegendList colors={colors}/>
     <ChapterDetail file={file} colors={colors} chapter={@chapter}/>
