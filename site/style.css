@@ -10,7 +10,7 @@
   --paper: light-dark(#f8f4ec, #171412);
 }
 
-body { background: var(--paper) }
+html, body { background: var(--paper) }
 h1 { font-size: 2.1rem; line-height: 1.15; overflow-wrap: anywhere }
 h2, h3 { font-family: var(--font-heading); letter-spacing: 0 }
 h2 { font-size: 1.45rem }
@@ -88,7 +88,7 @@ fieldset[name=code] { display: contents }
 }
 
 @media print {
-  body { background: none }
+  html, body { background: none }
   .top-bar { display: none }
 }
 

@@ -1,4 +1,4 @@
-import test_tabs { BrowserTab, css }
+import test_tabs { BrowserTab, css, open_tab }
 import server/scenarios { becomes_true }
 import ./fixture { listed_book, open_book, TestBook }
 import ./main { play }
@@ -207,5 +207,23 @@ test "a false trail that nobody has reached has no score" with test_tabs {
     book.lay_trail("Vicar", [2])
     book.read_by("bo", ["Vicar"])
     expect open_findings(book).texts(css(".trail .score")) == ["Nobody has got this far yet."]
+  })
+}
+
+test "a visitor can explore the example" with test_tabs {
+  play(() => {
+    tab = open_tab("/")
+    tab.click("Explore this example")
+    expect headline_of(tab) == [
+      "The solution leaks in chapter 8",
+      "By then, 5 of 8 finished readers had settled on Dr Lorne for good. That's 4 chapters before the reveal.",
+      "7",
+      "1",
+      "0",
+      "2",
+    ]
+    expect tab.texts(css(".trail .score"))
+      == ["Won over 9 of 10 readers", "Won over 8 of 10 readers", "Won over 2 of 9 readers"]
+    expect tab.texts(css(".trail:nth-child(1) li"))[1] == "It held for up to 4 chapters."
   })
 }

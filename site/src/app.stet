@@ -3,6 +3,7 @@ import calls { CallError }
 import site
 import ./layout { Layout, TopBar }
 import ./account_screen
+import ./example_screen
 import ./findings_screen
 import ./join_screen
 import ./manuscript_screen
@@ -10,9 +11,9 @@ import ./people_screen
 import ./reading_screen
 import ./reset_screens
 import ./shelf_screen
-import ./sign_in { SignInForm }
 import ./slips_screen
 import ./solution_screen
+import ./welcome { Welcome }
 
 const config = site.Config {}
 
@@ -23,7 +24,7 @@ view ErrorPage(error: CallError) at else in Layout {
 
   // If a session has just ended, the layout is already offering a sign-in.
   if error.kind is :signed_out and not Server.session_ended {
-    <main class="flow narrow"><SignInForm/></main>
+    <Welcome/>
   } else {
     <main class="flow narrow">
       <h1>{error.message}</h1>

@@ -108,7 +108,10 @@ view JoinForm() {
 
 view StartForm() {
   <div class="add-book">
-    <p>"Find out when your solution leaks, and whether your false trails work."</p>
+    <p>
+      "Find out when your solution leaks, and whether your false trails work. "
+      <a href="/example">"See an example"</a>
+    </p>
     <form
       class="field-and-button"
       on.submit={

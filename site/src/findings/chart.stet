@@ -68,7 +68,7 @@ pub view Chart(
 // A band that's too thin to hold its name is left to the legend.
 view BandName(band: Band, chapter_count: Int, height: Int) {
   live at = band.roomiest()
-  live across = percent(2 * @at + 1, 2 * chapter_count)
+  live across = if chapter_count == 1 { 50.0 } else { percent(@at, chapter_count - 1) }
 
   if 14 * band.weights[@at] >= height {
     // Shifting it by as much of its own width keeps it inside the drawing at either end.

@@ -1,3 +1,4 @@
+.false-trails { margin-top: 2.25rem }
 .trail-cards { display: grid; grid-template-columns: repeat(auto-fill, minmax(min(19rem, 100%), 1fr)); gap: 1rem }
 .trail { display: flex; flex-direction: column; gap: .5rem; overflow-wrap: anywhere }
 .trail :is(h3, p, ul) { margin: 0 }

@@ -6,7 +6,7 @@ import ./trail_effect { Effect }
 import ./trail_results { TrailResult }
 
 pub view TrailCards(results: List<TrailResult>, colors: Legend) {
-  <div class="stack">
+  <div class="stack false-trails">
     <hgroup>
       <h2>"False trails"</h2>
       <p>"A trail wins a reader over when they switch to its suspect in one of its chapters."</p>

@@ -1,0 +1,50 @@
+// What a visitor sees in place of any screen that needs an account.
+import router
+import ./example
+import ./findings/chart { Chart, ChartFrame }
+import ./findings/legend { Legend }
+import ./findings/overview { flags }
+import ./findings/headline { verdicts_in }
+import ./findings/solving { leak }
+import ./sign_in { SignInForm }
+
+pub view Welcome() {
+  if router.segments().first() is some("join" | "read") {
+    <main class="flow narrow">
+      <hgroup class="for-readers">
+        <h1>"Here to read a mystery?"</h1>
+        <p>"Sign in or create an account, and you'll go straight on to the book."</p>
+      </hgroup>
+      <SignInForm/>
+    </main>
+  } else {
+    <main class="flow welcome">
+      <div class="stack">
+        <hgroup>
+          <h1>"Who do your readers think did it?"</h1>
+          <p>
+            "Test readers name their suspect after each chapter. You see when the solution leaks, and whether your false trails work."
+          </p>
+        </hgroup>
+        <Preview/>
+        <a href="/example">"Explore this example"</a>
+      </div>
+      <SignInForm/>
+    </main>
+  }
+}
+
+view Preview() {
+  live file = example.file()
+
+  <ChartFrame chapter_count={@file.chapter_count()}>
+    <Chart
+      file={@file}
+      colors={Legend(@file)}
+      measure={:readers}
+      flags={flags(@file, leak(verdicts_in(@file), @file.reveal_chapter()))}
+      selected={none}
+      on.select={router.push("/example")}
+    />
+  </ChartFrame>
+}
