@@ -55,14 +55,18 @@ fieldset[name=code] { display: contents }
 .two-columns > .stack { gap: 1.5rem }
 .field-pair { display: grid; grid-template-columns: repeat(auto-fit, minmax(11rem, 1fr)); gap: 1rem }
 .field-and-button { display: grid; grid-template-columns: 1fr auto; align-items: start; gap: .5rem }
-.field-and-button > button { margin-top: 1.65rem }
+.field-and-button > button { margin-top: 1.72rem }
 .field-and-button > .form-error { grid-column: 1 / -1 }
 .card > .list:empty { display: none }
+.card > .list > li { align-items: center }
+.card.stack > :is(h2, hgroup) { margin-bottom: 0 }
 
 /* A label that's a tile to press. Its own box or radio button covers it, unseen. */
 .choice {
   position: relative;
-  display: grid;
+  display: flex;
+  flex-direction: column;
+  align-items: start;
   gap: .1rem;
   padding: .7rem .9rem;
   border: 1px solid var(--input);
@@ -72,6 +76,7 @@ fieldset[name=code] { display: contents }
 }
 
 .choice > input { position: absolute; inset: 0; width: 100%; height: 100%; margin: 0; opacity: 0; cursor: inherit }
+.choice small { margin: 0 }
 .choice:hover { border-color: var(--primary-text) }
 .choice:has(:focus-visible) { outline: 2px solid var(--ring); outline-offset: 2px }
 .choice:has(:checked) { border-color: var(--primary); background: var(--primary); color: var(--primary-foreground) }

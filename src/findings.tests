@@ -76,6 +76,9 @@ test "choosing a chapter shows who said what after it" with test_tabs {
     expect tab.texts(css(".camp q")) == ["His boots"]
     tab.click("Chapter 4: Unmasked")
     expect tab.texts(css(".camp h4")) == ["Niece 2 of 3", "Butler 1 of 3"]
+    expect tab.is_disabled("Next chapter")
+    tab.click("Previous chapter")
+    expect tab.texts(css(".camp h4")) == ["Niece 2 of 3", "Stranger 1 of 3"]
   })
 }
 
@@ -163,7 +166,7 @@ test "each reader's row shows their path, and when they settled on the truth" wi
       "Solved at chapter 2",
       "Since chapter 2, so far",
       "Solved at chapter 3",
-      "Ended elsewhere",
+      "Didn't solve it",
       "Not yet",
     ]
     expect tab.count(css(".step.settled")) == 3 + 1 + 2 and tab.count(css(".step.unread")) == 2 + 2
@@ -189,7 +192,7 @@ test "each false trail shows how many of those who reached it were won over" wit
       == ["Won over 2 of 5 readers", "Won over 0 of 5 readers", "Won over 1 of 3 readers"]
     expect tab.texts(css(".trail:nth-child(1) li")) == [
       "bo and flo fell for it.",
-      "It held for up to 1 chapter.",
+      "Its longest hold was 1 chapter.",
       "It drew 1 away from the culprit.",
       "1 already suspected Vicar.",
     ]
@@ -224,6 +227,6 @@ test "a visitor can explore the example" with test_tabs {
     ]
     expect tab.texts(css(".trail .score"))
       == ["Won over 9 of 10 readers", "Won over 8 of 10 readers", "Won over 2 of 9 readers"]
-    expect tab.texts(css(".trail:nth-child(1) li"))[1] == "It held for up to 4 chapters."
+    expect tab.texts(css(".trail:nth-child(1) li"))[1] == "Its longest hold was 4 chapters."
   })
 }

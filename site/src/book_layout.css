@@ -1,5 +1,8 @@
 .book-header { align-items: center }
 
+.book-header .row { gap: 1rem }
+.book-nav + :global(*) { margin-top: 1.5rem }
+
 .book-nav {
   display: flex;
   gap: 1.75rem;

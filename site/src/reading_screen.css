@@ -1,5 +1,5 @@
 .reading { max-width: 48rem }
-.progress { color: var(--muted-foreground); font-weight: 400 }
+.progress { max-width: none; color: var(--muted-foreground); font-weight: 400 }
 .progress progress { width: 100% }
 #next-step { outline: none; scroll-margin-top: 1rem }
 .rest { display: grid; justify-items: center; gap: .5rem; padding-block: 2.5rem; text-align: center }

@@ -23,4 +23,5 @@
 
 .add-book { display: grid; gap: .75rem; padding: 1.25rem; border: 1px dashed var(--input); border-radius: var(--radius) }
 .add-book form { max-width: none }
+.add-book a { white-space: nowrap }
 .invitation p { margin: 0 }

@@ -1,4 +1,4 @@
 .slip { display: grid; gap: .75rem; padding: 1.5rem; border: 1px dashed var(--input); text-align: center; break-inside: avoid }
-.slip > * { margin: 0 }
+.slip > * { max-width: none; margin: 0 }
 
 @media print { header { display: none } }

@@ -1,6 +1,7 @@
 // The shapes of the flowing bands. There's one for each suspect, stacked in the legend's order.
 import /share/casefile { Casefile }
 import /share/guess { Guess, Sureness }
+import /share/story { CharacterId }
 import ./legend { Legend, Swatch }
 
 pub table Measure | label: Str {
@@ -24,16 +25,21 @@ fn weight(guess: Guess, measure: Measure) -> Int {
   }
 }
 
+fn weights_of(file: Casefile, suspect: CharacterId?, measure: Measure) -> List<Int> {
+  var weights = List.filled(file.chapters_read(), 0)
+  for reading in file.readings {
+    for i, guess in reading.guesses {
+      if guess.suspect() == suspect { weights[i] += weight(guess, measure) }
+    }
+  }
+
+  weights
+}
+
 pub fn stack(file: Casefile, colors: Legend, measure: Measure) -> List<Band> {
   var floors = List.filled(file.chapters_read(), 0), stacked = List<Band>()
   for swatch in colors.swatches {
-    weights = List.filled_by(floors.size, i => {
-      guesses = file.readings.filter_map(reading => reading.guesses.get(i))
-      guesses
-        .filter(guess => guess.suspect() == swatch.suspect)
-        .sum(guess => weight(guess, measure))
-    })
-
+    weights = weights_of(file, swatch.suspect, measure)
     if weights.all(it => it == 0) { continue }
     stacked.push(Band { swatch, floors, weights })
     for i, added in weights { floors[i] += added }

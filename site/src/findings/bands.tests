@@ -1,7 +1,7 @@
 import /share/casefile { Reading }
 import /share/guess { Suspicion }
 import /share/solution { Ending, Solution }
-import /share/story { Character, CharacterId, Profile, Story }
+import /share/story { Character, Profile, Story }
 
 // More characters than there are colors.
 type CastNumber = Int where 0 <= it < 14

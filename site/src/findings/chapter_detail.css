@@ -6,4 +6,5 @@
 .camp p { display: flex; justify-content: space-between; gap: .5rem; margin: 0 }
 .camp strong { font-weight: 500; overflow-wrap: anywhere }
 .camp small { color: var(--muted-foreground) }
-h3 { margin: 0 }
+.title-row { display: flex; align-items: center; gap: .25rem }
+.title-row h3 { flex: 1; margin: 0; overflow-wrap: anywhere }

@@ -1,6 +1,8 @@
 // What everyone said after one chapter.
+import icons
 import /share/casefile { Casefile, Reading }
 import /share/story { heading }
+import ../layout { IconButton }
 import ../sureness_dots { SurenessDots }
 import ./chart { SwatchName }
 import ./legend { Legend, Swatch }
@@ -19,17 +21,31 @@ fn camps(file: Casefile, colors: Legend, chapter: Int) -> List<Camp> {
   all.filter(camp => not camp.readings.is_empty()).sorted_by(camp => -camp.readings.size)
 }
 
-pub view ChapterDetail(file: Casefile, colors: Legend, chapter: Int) {
+pub view ChapterDetail(file: Casefile, colors: Legend, chapter: Int, on.select: Int) {
   live found = camps(file, colors, chapter)
   live total = @found.sum(camp => camp.readings.size)
 
   <div class="chapter-detail" aria-live="polite">
-    <h3>"After {heading(chapter, file.story.chapters[chapter - 1].title)}"</h3>
+    <div class="title-row">
+      <h3>"After {heading(chapter, file.story.chapters[chapter - 1].title)}"</h3>
+      <IconButton
+        icon={icons.chevron_left}
+        label="Previous chapter"
+        disabled={chapter == 1}
+        on.click={on.select(chapter - 1)}
+      />
+      <IconButton
+        icon={icons.chevron_right}
+        label="Next chapter"
+        disabled={chapter == file.chapter_count()}
+        on.click={on.select(chapter + 1)}
+      />
+    </div>
     if @total == 0 {
       <p class="muted">"Nobody has reported on this chapter yet."</p>
     }
     <div class="camps">
-      for camp in @found key camp.swatch.name {
+      for camp in @found key camp.swatch.suspect {
         <div class="camp tone-{camp.swatch.tone}">
           <h4>
             <SwatchName swatch={camp.swatch}/> <span class="muted">

@@ -33,7 +33,7 @@ pub view Chart(
         role="img"
         aria-label="Whom readers suspected after each chapter. Choose a chapter for its figures."
       >
-        for band in @stacked key band.swatch.name {
+        for band in @stacked key band.swatch.suspect {
           <path
             class="band tone-{band.swatch.tone}"
             data-name={band.swatch.name}
@@ -41,7 +41,7 @@ pub view Chart(
           />
         }
       </svg>
-      for band in @stacked key band.swatch.name {
+      for band in @stacked key band.swatch.suspect {
         <BandName band={band} chapter_count={@count} height={@height}/>
       }
       for flag in flags key flag.label {
@@ -49,7 +49,7 @@ pub view Chart(
           <span>{flag.label}</span>
         </div>
       }
-      <div class="chapters">
+      <div class="chapters" class.many={@count > 14} class.very-many={@count > 40}>
         for i, chapter in file.story.chapters {
           <button
             class="plain"
@@ -57,7 +57,7 @@ pub view Chart(
             aria-pressed={selected == i + 1}
             on.click={on.select(i + 1)}
           >
-            <span>{i + 1}</span>
+            <span class.fifth={(i + 1) % 5 == 0} class.tenth={(i + 1) % 10 == 0}>{i + 1}</span>
           </button>
         }
       </div>
@@ -131,7 +131,7 @@ pub view TrailLanes(file: Casefile, colors: Legend) {
 // Goes around a chart and any lanes that line up with it.
 pub view ChartFrame(chapter_count: Int, children: view()) {
   <div class="frame">
-    <div class="lanes" style.min-width="{F64(chapter_count) * 1.4 + 5.0}rem">children()</div>
+    <div class="lanes" style.min-width="{F64(chapter_count) * 0.35 + 5.0}rem">children()</div>
   </div>
 }
 
@@ -141,7 +141,7 @@ pub view SwatchName(swatch: Swatch) {
 
 pub view LegendList(colors: Legend) {
   <ul class="legend">
-    for swatch in colors.swatches key swatch.name {
+    for swatch in colors.swatches key swatch.suspect {
       <li>
         <SwatchName swatch={swatch}/>
         if swatch.is_culprit { <span class="muted">" (the culprit)"</span> }

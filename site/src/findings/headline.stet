@@ -45,7 +45,7 @@ pub view Headline(file: Casefile, verdicts: List<Verdict>) {
         <div>
           <dt>"Needed the reveal"</dt><dd>{solved_by(verdicts, file.chapter_count()) - @early}</dd>
         </div>
-        <div><dt>"Ended elsewhere"</dt><dd>{verdicts.count(it => it is :missed)}</dd></div>
+        <div><dt>"Didn't solve it"</dt><dd>{verdicts.count(it => it is :missed)}</dd></div>
         <div><dt>"Still reading"</dt><dd>{verdicts.size - @finished}</dd></div>
       </dl>
     }

@@ -53,7 +53,7 @@ view SuspicionCard(file: Casefile, colors: Legend, verdicts: List<Verdict>) {
       <TrailLanes file={file} colors={colors}/>
     </ChartFrame>
     <LegendList colors={colors}/>
-    <ChapterDetail file={file} colors={colors} chapter={@chapter}/>
+    <ChapterDetail file={file} colors={colors} chapter={@chapter} on.select={@chosen = value}/>
   </section>
 }
 

@@ -105,7 +105,7 @@ view VerdictBadge(verdict: Verdict?, reveal_chapter: Int) {
         "Solved at chapter {chapter}"
       </span>
       some(:on_track(chapter)) => "Since chapter {chapter}, so far"
-      some(:missed) => "Ended elsewhere"
+      some(:missed) => "Didn't solve it"
       some(:searching) => "Not yet"
       none => "No culprit is marked"
     }

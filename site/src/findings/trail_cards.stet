@@ -56,7 +56,7 @@ view TrailCard(result: TrailResult, swatch: Swatch) {
       <ul>
         if not @winners.is_empty() {
           <li>"{listed(@winners)} fell for it."</li>
-          <li>"It held for up to {result.longest_hold.with_noun("chapter", "chapters")}."</li>
+          <li>"Its longest hold was {result.longest_hold.with_noun("chapter", "chapters")}."</li>
         }
         if result.lured > 0 { <li>"It drew {result.lured} away from the culprit."</li> }
         if @already > 0 { <li>"{@already} already suspected {swatch.name}."</li> }
