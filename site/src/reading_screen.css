@@ -6,4 +6,5 @@
 .rest > * { margin: 0 }
 .rest > :global(svg) { width: 2rem; height: 2rem; color: var(--primary-text) }
 .rest p { color: var(--muted-foreground) }
+.rest button { margin-top: .75rem }
 .notebook strong { display: block }

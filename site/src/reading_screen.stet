@@ -1,6 +1,6 @@
 // A test reader's screen: the question about their next chapter, and what they've said so far.
 import icons { Icon }
-import ../../share/story { heading }
+import ../../share/story { ChapterId, heading }
 import ../../src/reading { Entry, Notebook }
 import ./layout { Shell }
 import ./report_form { ReportForm }
@@ -10,6 +10,9 @@ import ./wording { listed }
 view ReadingScreen(id: Text) at "/read/{id}" in Shell {
   live notebook = await Server.reading.notebook(id)
   live reported = @notebook.entries.size
+
+  // A chapter's title and its new characters could spoil it, so the form waits until it's read.
+  var finished_chapter: ChapterId? = none
 
   <title>{@notebook.title}</title>
   <main class="flow reading">
@@ -25,13 +28,24 @@ view ReadingScreen(id: Text) at "/read/{id}" in Shell {
     }
     <div id="next-step" tabindex="-1">
       if @notebook.question is some(question) {
-        <ReportForm
-          key={question.chapter}
-          book_id={id}
-          question={question}
-          last_suspect={@notebook.entries.last()?.guess.suspect()}
-          on.sealed={Window.focus("next-step")}
-        />
+        if @finished_chapter == question.chapter {
+          <ReportForm
+            key={question.chapter}
+            book_id={id}
+            question={question}
+            last_suspect={@notebook.entries.last()?.guess.suspect()}
+            on.sealed={Window.focus("next-step")}
+          />
+        } else {
+          <section class="card rest">
+            <Icon name={icons.book_open}/>
+            <h2>"Now read chapter {question.number}"</h2>
+            <p>"Come back when you reach its end, and before you read on."</p>
+            <button class="primary" on.click={@finished_chapter = question.chapter}>
+              "I've finished chapter {question.number}"
+            </button>
+          </section>
+        }
       } else {
         <NothingToReport notebook={@notebook}/>
       }

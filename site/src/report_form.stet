@@ -34,7 +34,7 @@ pub view ReportForm(book_id: Str, question: Question, last_suspect: CharacterId?
   // allow(unchecked-edit): The form adds a report, and none of its fields starts from a saved one.
   <form class="card report" key={question.chapter} on.submit={await seal(form)}>
     <hgroup>
-      <p>"When you've finished, and before you read on"</p>
+      <p>"Your report on"</p>
       <h2>{heading(question.number, question.title)}</h2>
     </hgroup>
     <fieldset name="suspect" on.change={@is_no_one = value == no_one}>
