@@ -5,16 +5,27 @@ import ../share/story { Stage }
 import ./access
 import ./state { new_reader_code, Reader, State }
 
-pub data ListedReader { key id: Text, name: Text, reported: Int, is_removed: Bool }
+pub data ListedReader {
+  key id: Text,
+  name: Text,
+  reported: Int,
+  last_report: Moment?,
+  is_removed: Bool,
+}
+
 pub data Panel { code: Text, readers: List<ListedReader> }
 
 export query panel(user: User, db: State, book_id: Text) -> Panel {
   author = access.author(db, user.id, book_id)
-  readers = access.readers(db, author).map(((id, reader)) => ListedReader {
-    id,
-    name: access.name_of(db, id),
-    reported: access.reports_of(db, author, id).size,
-    is_removed: reader.is_removed,
+  readers = access.readers(db, author).map(((id, reader)) => {
+    reports = access.reports_of(db, author, id)
+    ListedReader {
+      id,
+      name: access.name_of(db, id),
+      reported: reports.size,
+      last_report: reports.last()?.at,
+      is_removed: reader.is_removed,
+    }
   })
 
   Panel { code: author.book.reader_code, readers }

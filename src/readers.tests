@@ -1,5 +1,5 @@
 import test_tabs { css }
-import server/scenarios
+import server/scenarios { wait }
 import ../share/reader_code
 import ./account { joined }
 import ./books
@@ -11,16 +11,20 @@ with scenarios, test_tabs
 test "an author sees how far each reader has got, and removes one and brings them back" {
   play(() => {
     book = open_book()
-    book.read_by("bo", ["Vicar", ""])
+    bo = book.read_by("bo", ["Vicar"])
+    wait(2h)
+    bo.send(book.reporting(2, ""))
+    wait(3h)
     book.read_by("cy", [])
     tab = book.author.open_tab("/books/{book.id}/people")
     expect tab.texts(css(".readers strong")) == ["bo", "cy"]
-    expect tab.texts(css(".readers small")) == ["Has reported up to chapter 2", "No reports yet"]
+    expect tab.texts(css(".readers small"))
+      == ["Reported on chapter 2, 3 hours ago", "No reports yet"]
     tab.click("Remove bo")
     tab.click("Remove")
     expect tab.texts(css(".readers small")) == ["Removed", "No reports yet"]
     tab.click("Bring back bo")
-    expect tab.is_visible("Has reported up to chapter 2")
+    expect tab.is_visible("Reported on chapter 2, 3 hours ago")
   })
 }
 

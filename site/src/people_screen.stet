@@ -3,6 +3,7 @@ import avatar { Avatar }
 import browser
 import icons { Icon }
 import widgets/dialog
+import widgets/relative_time { RelativeTime }
 import widgets/toasts
 import ../../share/reader_code
 import ../../src/authors { Authors }
@@ -79,10 +80,10 @@ view ReaderRow(book_id: Str, reader: ListedReader) {
       <small>
         if reader.is_removed {
           "Removed"
-        } else if reader.reported == 0 {
-          "No reports yet"
+        } else if reader.last_report is some(at) {
+          "Reported on chapter {reader.reported}, " <RelativeTime at={at} is_past/>
         } else {
-          "Has reported up to chapter {reader.reported}"
+          "No reports yet"
         }
       </small>
     </div>
