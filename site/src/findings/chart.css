@@ -44,7 +44,7 @@
 .chapters button:hover { background: light-dark(#fff4, #fff2) }
 .chapters span { flex: none; min-width: 1.45rem; border-radius: 1rem; color: var(--muted-foreground); font-size: .85rem; line-height: 1.45rem; text-align: center }
 .chapters [aria-pressed=true] { background: light-dark(#fff3, #fff2) }
-.very-many span:where(:not(.fifth)) { visibility: hidden }
+.very-many button span:where(:not(.fifth)) { visibility: hidden }
 .chapters [aria-pressed=true] span { z-index: 1; visibility: visible; background: var(--foreground); color: var(--card); font-weight: 600 }
 
 .lane-name { overflow: hidden; color: var(--muted-foreground); font-size: .8rem; text-align: end; text-overflow: ellipsis; white-space: nowrap }
@@ -64,7 +64,8 @@
   .lane { grid-template-columns: 3.6rem 1fr; gap: .4rem }
   .plot { height: 16rem }
   .axis, .lane-name { font-size: .7rem }
-  .many span:where(:not(.fifth)), .very-many span:where(:not(.tenth)) { visibility: hidden }
+  .many .band-name { display: none }
+  .many button span:where(:not(.fifth)), .very-many button span:where(:not(.tenth)) { visibility: hidden }
   .band-name { max-width: 5rem; padding-inline: .3rem; font-size: .75rem; line-height: 1.05rem }
 }
 

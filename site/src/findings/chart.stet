@@ -26,7 +26,7 @@ pub view Chart(
       <span>"Half"</span>
       <span>"None"</span>
     </div>
-    <div class="plot">
+    <div class="plot" class.many={@count > 14} class.very-many={@count > 40}>
       <svg
         viewBox="0 0 {@count * chapter_width} {@height}"
         preserveAspectRatio="none"
@@ -49,7 +49,7 @@ pub view Chart(
           <span>{flag.label}</span>
         </div>
       }
-      <div class="chapters" class.many={@count > 14} class.very-many={@count > 40}>
+      <div class="chapters">
         for i, chapter in file.story.chapters {
           <button
             class="plain"

@@ -4,7 +4,7 @@
 .leaks h2 { color: var(--primary-text) }
 dl { display: flex; margin: 0 }
 dl > div { display: flex; flex: 1; flex-direction: column-reverse; justify-content: start; padding-inline: 1.1rem; border-left: 1px solid var(--border); text-align: center }
-dt { max-width: 5rem; margin-inline: auto; color: var(--muted-foreground); font-size: .85rem; font-weight: 400; line-height: 1.2 }
+dt { max-width: 4.4rem; margin-inline: auto; color: var(--muted-foreground); font-size: .85rem; font-weight: 400; line-height: 1.2 }
 dd { margin: 0; font: 600 2rem var(--font-heading) }
 
 @media (width < 36rem) {

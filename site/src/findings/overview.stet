@@ -30,7 +30,13 @@ view SuspicionCard(file: Casefile, colors: Legend, verdicts: List<Verdict>) {
     <div class="row">
       <hgroup>
         <h2>"Suspicion, chapter by chapter"</h2>
-        <p>"Choose a chapter to see who said what, and why."</p>
+        <p>
+          if @measure is :sureness {
+            "A certain reader counts in full, and a wild guess counts for a fifth."
+          } else {
+            "Choose a chapter to see who said what, and why."
+          }
+        </p>
       </hgroup>
       <div class="segmented end" role="group" aria-label="What a band's thickness shows">
         for choice in Measure.all {

@@ -4,3 +4,6 @@
 .step.settled { border-color: var(--foreground) }
 .step.unread { margin-bottom: 4px; border-bottom: 1px dotted var(--input) }
 .verdict { color: var(--muted-foreground) }
+
+/* On a phone each row is a card, in which the path gets a line to itself. */
+section :global(.path-cell) { grid-column: 1 / -1 }
