@@ -1,5 +1,6 @@
 import calls { Edit, Seen }
 import server/access_test { Customer }
+import server/request_search
 import server/scenarios { anonymous, TestClient }
 import server/two_worlds
 import ./account { joined }
@@ -107,6 +108,15 @@ test "a reader can't tell what another has guessed, or whether they've reported"
     _ = worlds.secretly(owner: bo, outsiders: [copy cy, anonymous()], () => bo.post_call(answer))
     cy.send(book.reporting(2, "Niece"))
   })
+}
+
+// A seed takes half a minute. For a longer search, use all 128 of `request_search.Seed`.
+type SearchSeed = u8 where it < 8
+
+// This sends generated requests as each kind of person, and fails if one breaks a rule or panics.
+test "no request breaks a rule" (seed: SearchSeed) with scenarios {
+  set_time_limit(5m)
+  request_search.run(play, seed, set_up_users)
 }
 
 // This lists what a reader may use, so that a route that's added later has to refuse them too.

@@ -1,3 +1,4 @@
+import tasks
 import test_tabs { css }
 import server/scenarios
 import ./account { joined }
@@ -5,6 +6,7 @@ import ./fixture { address_of, listed_book }
 import ./main { play }
 import ./solutions
 import ./books
+import ./joining
 
 with scenarios
 
@@ -47,6 +49,18 @@ test "a book has no third author, and nobody is both of its authors" {
     expect bo.send(Server.authors.invite(book.id, address_of("cy"))) fails e
       and e.message == "bo has already joined as the second author."
     expect book.author.send(Server.authors.withdraw(book.id)) fails e and e.kind is :invalid
+  })
+}
+
+test "if an invitation is accepted just as its holder joins as a reader, they're only an author" {
+  play(() => {
+    (book, bo) = (listed_book(), joined("bo"))
+    book.author.send(Server.authors.invite(book.id, address_of("bo")))
+    (accepting, joining_in) = (Server.authors.accept(book.id), Server.joining.join(book.code()))
+    simulate(only: [], () => {
+      (accepted, let_in) = tasks.all(() => bo.post_call(accepting), () => bo.post_call(joining_in))
+      expect (accepted.status(), let_in.status()) == (200, 403)
+    })
   })
 }
 

@@ -60,3 +60,12 @@ test "an author stops taking reports, and starts again" {
     expect tab.is_visible("Taking reports")
   })
 }
+
+test "the link that an author copies leads to the book" {
+  play(() => {
+    book = open_book()
+    tab = book.author.open_tab("/books/{book.id}/people")
+    tab.click("Copy link")
+    expect (tab.copied() else "").ends_with("/join/{reader_code.shown(book.code())}")
+  })
+}

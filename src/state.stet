@@ -35,6 +35,9 @@ pub fn random_id(edit tx: saved_state.Tx) -> Text { tx.new_id()[14..] }
 pub fn new_reader_code(edit tx: saved_state.Tx) -> Text { random_id(edit tx)[..reader_code.size] }
 
 pub fn Book.has_author(self, person_id: Str) -> Bool {
+  // The rules and the routes both call this, so they'd share any mistake in it.
+  claim result == (person_id == @founder_id or @coauthor == :joined(Text(person_id)))
+
   @founder_id == person_id or (@coauthor is :joined(id) and id == person_id)
 }
 

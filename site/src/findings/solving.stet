@@ -33,7 +33,9 @@ pub fn verdict(named: [CharacterId?], culprit: CharacterId, chapter_count: Int) 
   // Authors are never told that it was solved by someone who hasn't finished, or who went on to
   // name anyone else.
   claim if result is :solved(chapter) {
-    named.size == chapter_count and every i in chapter - 1..named.size { named[i] == culprit }
+    1 <= chapter <= named.size
+      and named.size == chapter_count
+      and every i in chapter - 1..named.size { named[i] == culprit }
   }
 
   match (settled_at(named, culprit), named.size == chapter_count) {
