@@ -5,6 +5,7 @@
 - **May a reader suspect no one?** Yes, since a forced guess would be noise. Going from the culprit to "no one" counts as switching.
 - **When has a false trail won a reader over?** When they switch to its suspect in their report on one of its chapters. Someone who suspected that character already is counted apart.
 - **When does the solution leak?** At the first chapter by which at least half of the finished readers had solved it, if that's before the chapter that reveals the culprit.
+- **What counts as the reveal?** The authors mark that chapter too, and it's the last one unless they do.
 - **Is there one culprit?** Yes. A conspiracy has to be listed as one character.
 
 ## Rules that must always hold
@@ -13,7 +14,7 @@ Anyone can make an account. Nobody is in charge of the whole site, and a person'
 **Authors**
 - A book has at most two authors: whoever started it, and one whom they invite by email address.
 - Only its authors can change a book, its solution, or which of its readers count.
-- Only its authors see the solution, and everyone's reports.
+- Only its authors see the solution and everyone's reports.
 - Only the author who started a book can delete it, and everything in it then goes.
 - A false trail never points at the culprit.
 - A chapter that someone has reported on keeps its place, and a character whom someone has named stays in the book.
@@ -28,3 +29,17 @@ Anyone can make an account. Nobody is in charge of the whole site, and a person'
 
 **Everyone else**
 - Someone who has no part in a book learns nothing about it without its code or an invitation.
+
+## Other rules that a user would notice
+- A book has up to 200 chapters, 100 characters and 100 false trails. No two of its characters share a name.
+- It takes reports only after an author opens it, which needs a chapter and two characters. Authors can close it and open it again.
+- Anyone with a book's code can join as a reader, unless the book is closed. Replacing the code stops the old one, and keeps the readers.
+- An invitation to be the second author isn't mailed. It waits on the shelf of whoever signs in with that address, and they can't join as a reader meanwhile.
+- Neither author can leave a book, or remove the other.
+- A removed reader loses the book, and is left out of the findings. Their reports are kept, and count again if they're brought back.
+- A reader says how sure they are in five steps, and may add a note. They can look back at their own reports.
+- A reader is sent no chapter title or character beyond their next chapter, and is shown that one's when they say that they've finished it.
+- The solution can be changed at any time, and the findings follow it.
+- A chapter or a character that the solution marks can't be removed, and nor can a chapter in which someone first appears.
+- A false trail can't be saved with a chapter that comes before its suspect appears. Its score is out of the readers who have reported on its first chapter.
+- Adding a chapter makes finished readers unfinished, until they report on it.

@@ -1,5 +1,5 @@
 // Proofs that a reader's answers don't depend on a secret. Nothing calls these functions. Each asks
-// what a reader's screens ask, changes the secret, asks again, and claims that nothing differs.
+// what a reader's screen asks, changes the secret, asks again, and claims that nothing differs.
 import server/backend { User }
 import server/private_rows { Private }
 import ../share/solution { Solution }

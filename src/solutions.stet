@@ -40,6 +40,8 @@ export mutation add_trail(edit db: State, edit tx: Tx, book_id: Text, plant: Pla
   }
 
   check_plant(author.book.story, ending, plant)
+
+  // allow(slow-guard): It looks at no more than `max_trails` trails.
   save(edit db, author, Solution { ending, trails: trails + [Trail { id: tx.new_id(), plant }] })
 }
 
@@ -57,6 +59,8 @@ export mutation update_trail(
   check_plant(author.book.story, saved.ending, plant)
   var trails = saved.trails
   trails[position].plant = plant
+
+  // allow(slow-guard): It looks at no more than `max_trails` trails.
   save(edit db, author, Solution { ending: saved.ending, trails })
   plant
 }

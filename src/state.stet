@@ -171,6 +171,7 @@ pub State is saved_state.Stored {
     )
     proved require own_reports
 
+    // The rules above are proved of every mutation. Those below are only checked as it's saved.
     tx.guard_rule(
       "a report names only a character who has appeared",
       rules.suspects_have_appeared(before, after),
