@@ -59,6 +59,14 @@ test "a band is as thick as the number of readers who named its suspect" with te
     expect outline_of(tab, "Vicar")
       .starts_with("M0,15 H5 C10,15 10,0 15,0 C20,0 20,15 25,15 C30,15 30,15 35,15 H40 L40,15")
 
+    expect tab.texts(css(".axis span")) == ["5 readers", "Half", "None"]
+
+    // The vicar's name is in the middle of that band at chapter 2, and has the legend's color.
+    label_style = tab.attribute(css(".band-name", text: "Vicar"), "style") else ""
+    expect label_style.contains("left: 33.33%") and label_style.contains("bottom: 70%")
+    expect tab.texts(css(".legend .tone-2")) == ["Vicar"]
+    expect tab.attribute(css(".band.tone-2"), "data-name") == "Vicar"
+
     // A hunch weighs 2, and Flo's certainty in chapter 2 weighs 5.
     tab.click("Weighted by sureness")
     expect outline_of(tab, "Vicar").starts_with("M0,21 H5 C10,21 10,12 15,12 C20,12 20,21 25,21")
@@ -170,7 +178,9 @@ test "each reader's row shows their path, and when they settled on the truth" wi
       "Not yet",
     ]
     expect tab.count(css(".step.settled")) == 3 + 1 + 2 and tab.count(css(".step.unread")) == 2 + 2
-    expect tab.count(css(".step[aria-label='Chapter 2: Vicar (certain)']")) == 1
+    flos_block = css(".step.tone-2[aria-label='Chapter 2: Vicar (certain)'] i")
+    expect (tab.attribute(flos_block, "style") else "").contains("height: 100%")
+    expect tab.count(css(".step.tone-1")) == 3 + 3 + 1  // The culprit's color.
 
     expect tab.count(css(".solvers i")) == 3
     expect tab.attribute(css(".solvers > :nth-child(2) .final"), "aria-label")

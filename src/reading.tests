@@ -127,6 +127,8 @@ test "a reader goes through the book, and their notebook shows what they said" w
 
     expect tab.is_visible("You've reported on every chapter")
     expect tab.texts(css(".notebook strong")) == ["Niece", "Stranger", "Vicar", "No one"]
+    expect tab.texts(css(".notebook small"))
+      == ["Chapter 4: Unmasked", "Chapter 3: Low Tide", "Chapter 2: The Will", "Chapter 1: Arrival"]
     expect tab.texts(css(".notebook .sureness")) == ["Certain", "A wild guess", "Fairly sure"]
     expect tab.count(css(".notebook .filled")) == 5 + 1 + 3
     expect tab.texts(css(".notebook q")) == ["His boots"]
