@@ -19,7 +19,7 @@ NOTES.md has the rules, and the decisions that the spec left open.
 
 Those proofs say what can't happen. That a fair request succeeds, and saves what was sent, is only tested.
 
-**Proved of the query behind a reader's screen** (src/secrecy.stet): its answer, or its refusal, is the same whatever the solution is and whatever anyone else has reported. That no other call gives these away is tested, by playing scenes twice with different secrets and comparing every reply. Solutions and reports are also private rows, which the compiler lets only three functions and the rules open.
+**Proved of the query behind a reader's screen** (src/secrecy.stet): its answer, or its refusal, is the same whatever the solution is and whatever anyone else has reported. That no other call gives these away is tested, by playing scenes twice with different secrets and comparing the replies, or for a few of the authors' calls, by seeing that a reader is refused. Solutions and reports are also private rows, which the compiler lets only three functions and the rules open.
 
 **Proved of the functions that judge the reports** (site/src/findings/solving.stet and trail_effect.stet):
 - A finished reader solved the book at the first chapter from which they named the culprit without switching again. Nobody else is said to have solved it.
