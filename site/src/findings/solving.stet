@@ -24,11 +24,11 @@ pub fn settled_at(named: [CharacterId?], culprit: CharacterId) -> Int? {
 pub type Verdict = solved(chapter: Int) | missed | on_track(since: Int) | searching
 
 pub fn verdict(named: [CharacterId?], culprit: CharacterId, chapter_count: Int) -> Verdict {
-  claim if named.size == chapter_count and settled_at(named, culprit) is some(chapter) {
-    result == :solved(chapter)
-  }
-
   claim result.is_final() == (named.size == chapter_count)
+  claim result.settled() == settled_at(named, culprit)
+
+  // Finished or not, they've settled exactly if their latest report names the culprit.
+  claim (result is :solved(_) | :on_track(_)) == (named.last() == some(some(culprit)))
 
   // Authors are never told that it was solved by someone who hasn't finished, or who went on to
   // name anyone else.
@@ -46,10 +46,20 @@ pub fn verdict(named: [CharacterId?], culprit: CharacterId, chapter_count: Int) 
   }
 }
 
-pub fn Verdict.is_final(self) -> Bool { self is :solved(_) | :missed }
+pub fn Verdict.is_final(self) -> Bool {
+  // The claims on `verdict` are worded with this and `settled`, so each has a claim of its own.
+  claim result == (self is not :on_track(_) and self is not :searching)
+
+  self is :solved(_) | :missed
+}
 
 // The chapter from which they've named the culprit, whether or not they've finished.
 pub fn Verdict.settled(self) -> Int? {
+  claim match result {
+    some(chapter) => self == :solved(chapter) or self == :on_track(chapter)
+    none => self is :missed | :searching
+  }
+
   if self is :solved(chapter) | :on_track(chapter) { chapter } else { none }
 }
 

@@ -11,6 +11,15 @@ test "a trail wins over a reader who switches to its suspect in one of its chapt
   expect effect(named_in("a"), CharacterId("a"), [1]) == :won_over(1)
 }
 
+test "a reader who falls for it twice was won over the first time, however its chapters are listed" {
+  expect effect(named_in("baba"), CharacterId("a"), [4, 2]) == :won_over(2)
+}
+
+test "someone who suspected them already is counted so at once, and can still be won over" {
+  expect effect_on("aab") == :suspected_already
+  expect effect_on("aaba") == :won_over(4)
+}
+
 test "it gets no credit for a switch in any other chapter" {
   expect effect_on("aaaa") == :suspected_already
   expect effect_on("bbaa") == :suspected_already
