@@ -8,7 +8,12 @@ pub data Reading { key reader_id: Text, name: Text, guesses: List<Guess> }
 
 pub data Casefile { story: Story, solution: Solution, readings: List<Reading> }
 
-pub fn Reading.named(self) -> List<CharacterId?> { @guesses.map(guess => guess.suspect()) }
+pub fn Reading.named(self) -> List<CharacterId?> {
+  claim result.size == @guesses.size
+  claim every i, guess in @guesses { result[i] == guess.suspicion?.suspect }
+
+  @guesses.map(guess => guess.suspect())
+}
 
 pub fn Casefile.chapter_count(self) -> Int { @story.chapters.size }
 
@@ -18,6 +23,11 @@ pub fn Casefile.chapters_read(self) -> Int {
 }
 
 pub fn Casefile.reveal_chapter(self) -> Int {
+  claim match @solution.ending.revealed_in {
+    some(marked) => @story.chapters.get(result - 1)?.id == marked
+    none => result == @story.chapters.size
+  }
+
   id = @solution.ending.revealed_in else return @chapter_count()
   @story.number_of(id) else panic("a chapter that the solution marks isn't removed")
 }

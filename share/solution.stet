@@ -30,5 +30,15 @@ pub fn Solution.uses_character(self, id: CharacterId) -> Bool {
 
 // The numbers of its chapters, in the book's order.
 pub fn Plant.numbers(self, outline: Story) -> List<Int> {
+  claim every n in result {
+    any id in @chapters { outline.number_of(id) == n }
+  }
+
+  claim every id in @chapters {
+    if outline.number_of(id) is some(n) { result.has(n) }
+  }
+
+  claim every i in 1..result.size { result[i - 1] <= result[i] }
+
   @chapters.filter_map(id => outline.number_of(id)).sorted()
 }

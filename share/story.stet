@@ -18,6 +18,12 @@ pub data Character { key id: CharacterId, profile: Profile }
 pub data Story { chapters: List<Chapter> = [], cast: List<Character> = [] }
 
 pub fn Story.number_of(self, id: ChapterId) -> Int? {
+  claim match result {
+    some(number) => @chapters.get(number - 1)?.id == id
+      and every i in 0..number - 1 { @chapters[i].id != id }
+    none => every chapter in @chapters { chapter.id != id }
+  }
+
   (try @chapters.find_where(chapter => chapter.id == id)) + 1
 }
 

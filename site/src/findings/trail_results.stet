@@ -1,6 +1,6 @@
 // What each false trail did to the readers as a whole.
-import /share/casefile { Casefile }
-import /share/solution { Trail }
+import /share/casefile { Casefile, Reading }
+import /share/solution { Ending, Trail }
 import ./trail_effect { Effect, held_for, names_at }
 
 pub data Response { key reader_id: Text, name: Text, effect: Effect }
@@ -18,10 +18,45 @@ pub fn TrailResult.won_over(self) -> Int { @responses.count(it => it.effect is :
 
 // In the order in which they begin.
 pub fn results(file: Casefile) -> List<TrailResult> {
+  claim is_permutation(result, file.solution.trails.map(trail => result_of(file, trail)))
+
   file.solution.trails.map(trail => result_of(file, trail)).sorted_by(it => it.chapters[0])
 }
 
+spec fn effect_on(reading: Reading, scored: TrailResult) -> Effect {
+  trail_effect.effect(reading.named(), scored.trail.plant.suspect, scored.chapters)
+}
+
+// It won them over, and their report just before that had named the culprit.
+spec fn was_lured(reading: Reading, scored: TrailResult, ending: Ending) -> Bool {
+  effect_on(reading, scored) is :won_over(chapter)
+    and ending.culprit is some(culprit)
+    and names_at(reading.named(), chapter - 1, culprit)
+}
+
+spec fn hold_on(reading: Reading, scored: TrailResult) -> Int {
+  :won_over(chapter) = effect_on(reading, scored) else return 0
+  held_for(reading.named(), scored.trail.plant.suspect, chapter)
+}
+
 fn result_of(file: Casefile, trail: Trail) -> TrailResult {
+  spec reached = file.readings.filter(it => effect_on(it, result) is not :not_reached)
+  claim result.trail == trail and result.chapters == trail.plant.numbers(file.story)
+  claim is_permutation(result.responses, reached.map(it => Response {
+    reader_id: it.reader_id,
+    name: it.name,
+    effect: effect_on(it, result),
+  }))
+
+  claim result.won_over() == file.readings.count(it => effect_on(it, result) is :won_over(_))
+  claim result.lured == file.readings.count(it => was_lured(it, result, file.solution.ending))
+  claim every it in file.readings { hold_on(it, result) <= result.longest_hold }
+  claim result.longest_hold == 0
+    or any it in file.readings { hold_on(it, result) == result.longest_hold }
+
+  // No figure on a trail's card is more than the one that it's a part of.
+  claim result.lured <= result.won_over() <= result.responses.size <= file.readings.size
+
   (suspect, chapters) = (trail.plant.suspect, trail.plant.numbers(file.story))
   var responses = List<Response>(), lured = 0, longest_hold = 0
   for reading in file.readings {
