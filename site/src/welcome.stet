@@ -4,8 +4,8 @@ import ./example
 import ./findings/chart { Chart, ChartFrame }
 import ./findings/legend { Legend }
 import ./findings/overview { flags }
-import ./findings/headline { verdicts_in }
 import ./findings/solving { leak }
+import ./findings/tally { verdicts_in }
 import ./sign_in { SignInForm }
 
 pub view Welcome() {

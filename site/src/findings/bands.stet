@@ -1,5 +1,5 @@
 // The shapes of the flowing bands. There's one for each suspect, stacked in the legend's order.
-import /share/casefile { Casefile }
+import /share/casefile { Casefile, Reading }
 import /share/guess { Guess, Sureness }
 import /share/story { CharacterId }
 import ./legend { Legend, Swatch }
@@ -25,7 +25,19 @@ fn weight(guess: Guess, measure: Measure) -> Int {
   }
 }
 
+// What one reader adds to a suspect's band at chapter i + 1.
+spec fn weight_at(reading: Reading, i: Int, suspect: CharacterId?, measure: Measure) -> Int {
+  guess = reading.guesses.get(i) else return 0
+  if guess.suspicion?.suspect != suspect { return 0 }
+  if measure is :readers { 5 } else { guess.suspicion?.sureness.level else 0 }
+}
+
 fn weights_of(file: Casefile, suspect: CharacterId?, measure: Measure) -> List<Int> {
+  claim every reading in file.readings { reading.guesses.size <= result.size }
+  claim every i, total in result {
+    total == file.readings.sum(reading => weight_at(reading, i, suspect, measure))
+  }
+
   var weights = List.filled(file.chapters_read(), 0)
   for reading in file.readings {
     for i, guess in reading.guesses {

@@ -2,19 +2,13 @@
 import /share/casefile { Casefile }
 import ../wording { suspect_name }
 import ./solving { finished_count, leak, solved_by, Verdict }
-
-// One for each reading, in the same order. There are none until the culprit is marked.
-pub fn verdicts_in(file: Casefile) -> List<Verdict> {
-  culprit = file.solution.ending.culprit else return []
-  file.readings.map(reading => solving.verdict(reading.named(), culprit, file.chapter_count()))
-}
+import ./tally { Tally }
 
 pub view Headline(file: Casefile, verdicts: List<Verdict>) {
   live finished = finished_count(verdicts)
   live reveal_chapter = file.reveal_chapter()
   live leak_chapter = leak(verdicts, @reveal_chapter)
-  live early = solved_by(verdicts, @reveal_chapter - 1)
-  live on_track = verdicts.count(it => it is :on_track(_))
+  live totals = Tally(verdicts, @reveal_chapter)
   live culprit = suspect_name(file.story, file.solution.ending.culprit)
   live of_finished = "of {@finished.with_noun("finished reader", "finished readers")}"
 
@@ -26,7 +20,7 @@ pub view Headline(file: Casefile, verdicts: List<Verdict>) {
       } else if @finished == 0 {
         <h2>"Too early to tell"</h2>
         <p>
-          "Nobody has finished yet. {@culprit} is the latest suspect of {@on_track} of {verdicts.size.with_noun("reader", "readers")}."
+          "Nobody has finished yet. {@culprit} is the latest suspect of {@totals.on_track} of {verdicts.size.with_noun("reader", "readers")}."
         </p>
       } else if @leak_chapter is some(chapter) {
         <h2>"The solution leaks in chapter {chapter}"</h2>
@@ -36,17 +30,15 @@ pub view Headline(file: Casefile, verdicts: List<Verdict>) {
         </p>
       } else {
         <h2>"The solution holds until the reveal"</h2>
-        <p>"{@early} {@of_finished} settled on {@culprit} before chapter {@reveal_chapter}."</p>
+        <p>"{@totals.early} {@of_finished} settled on {@culprit} before chapter {@reveal_chapter}."</p>
       }
     </hgroup>
     if not verdicts.is_empty() {
       <dl>
-        <div><dt>"Solved it early"</dt><dd>{@early}</dd></div>
-        <div>
-          <dt>"Needed the reveal"</dt><dd>{solved_by(verdicts, file.chapter_count()) - @early}</dd>
-        </div>
-        <div><dt>"Didn't solve it"</dt><dd>{verdicts.count(it => it is :missed)}</dd></div>
-        <div><dt>"Still reading"</dt><dd>{verdicts.size - @finished}</dd></div>
+        <div><dt>"Solved it early"</dt><dd>{@totals.early}</dd></div>
+        <div><dt>"Needed the reveal"</dt><dd>{@totals.needed_reveal}</dd></div>
+        <div><dt>"Didn't solve it"</dt><dd>{@totals.missed}</dd></div>
+        <div><dt>"Still reading"</dt><dd>{@totals.still_reading}</dd></div>
       </dl>
     }
   </section>

@@ -3,10 +3,11 @@ import /share/casefile { Casefile }
 import ./bands { Measure }
 import ./chapter_detail { ChapterDetail }
 import ./chart { Chart, ChartFrame, Flag, LegendList, SolvedLane, TrailLanes }
-import ./headline { Headline, verdicts_in }
+import ./headline { Headline }
 import ./legend { Legend }
 import ./reader_table { ReaderTable }
 import ./solving { leak, Verdict }
+import ./tally { verdicts_in }
 import ./trail_cards { TrailCards }
 import ./trail_results
 

@@ -63,7 +63,11 @@ pub fn Verdict.settled(self) -> Int? {
   if self is :solved(chapter) | :on_track(chapter) { chapter } else { none }
 }
 
-pub fn finished_count(verdicts: [Verdict]) -> Int { verdicts.count(it => it.is_final()) }
+pub fn finished_count(verdicts: [Verdict]) -> Int {
+  claim result == verdicts.count(it => it is :solved(_) | :missed)
+
+  verdicts.count(it => it.is_final())
+}
 
 // How many readers had solved it by the end of a chapter.
 pub fn solved_by(verdicts: [Verdict], chapter: Int) -> Int {
