@@ -1,0 +1,245 @@
+// Made-up books go through the real server and page, and each figure on the findings is compared
+// with a slow, plain model. That's written from NOTES.md, and calls none of the page's code.
+import random
+import test_tabs { BrowserTab, css }
+import server/scenarios
+import ../share/guess { Sureness }
+import ../share/story { Profile }
+import ./account { joined }
+import ./books
+import ./cast
+import ./chapters
+import ./fixture { TestBook }
+import ./main { play }
+
+with scenarios
+
+const culprit = "Niece"
+const no_one = "No one"
+const innocents: List<Text> = ["Vicar", "Butler"]
+const suspects: List<Text> = ["Niece", "Vicar", "Butler", "No one"]  // in the legend's order
+
+data Answer { suspect: Text, sureness: Sureness }
+data ModelReader { name: Text, answers: List<Answer> }
+data ModelTrail { suspect: Text, chapters: List<Int> }
+
+data ModelBook {
+  chapter_count: Int,
+  reveal_chapter: Int,
+  readers: List<ModelReader>,
+  trails: List<ModelTrail>,
+}
+
+// ## Making up a book
+
+// Generated lists are mostly short, and these have to be long enough for a reader to switch twice.
+fn made_up_book(seed: Int) -> ModelBook {
+  var rng = random.new(seed), readers = List<ModelReader>(), trails = List<ModelTrail>()
+  chapter_count = 5 + rng.below(5)
+  for name in ["bo", "cy", "di", "ed", "flo"] {
+    count = if rng.below(3) == 0 { 1 + rng.below(chapter_count) } else { chapter_count }
+    insight = 1 + rng.below(2 * chapter_count)
+    var answers = List<Answer>(), suspect = suspects[rng.below(4)]
+    for number in 1..=count {
+      if rng.below(3) > 0 { suspect = suspects[rng.below(4)] }
+      if number >= insight { suspect = culprit }
+      answers.push(Answer { suspect, sureness: Sureness.all[rng.below(5)] })
+    }
+
+    readers.push(ModelReader { name, answers })
+  }
+
+  for _ in 0..6 {
+    var numbers = List.filled_by(chapter_count, i => i + 1)
+    rng.shuffle(edit numbers)
+    numbers.truncate(1 + rng.below(4))
+    trails.push(ModelTrail { suspect: innocents[rng.below(2)], chapters: numbers })
+  }
+
+  ModelBook { chapter_count, reveal_chapter: chapter_count - rng.below(3), readers, trails }
+}
+
+fn put_on_server(model: ModelBook) -> TestBook {
+  ann = joined("ann")
+  book = TestBook { id: ann.send(Server.books.start("Fog")), author: ann }
+  book.author.send(Server.chapters.add(book.id, List.filled(model.chapter_count, "")))
+  for name in ["Vicar", "Niece", "Butler"] {
+    book.author.send(Server.cast.add(book.id, Profile { name }))
+  }
+
+  book.set_open(true)
+  book.mark_culprit(culprit, reveal_chapter: model.reveal_chapter)
+  for trail in model.trails { book.lay_trail(trail.suspect, trail.chapters) }
+  for reader in model.readers {
+    client = book.add_reader(reader.name)
+    for i, answer in reader.answers {
+      name = if answer.suspect == no_one { "" } else { answer.suspect }
+      client.send(book.reporting(i + 1, name, sureness: answer.sureness))
+    }
+  }
+
+  // Neither of these two counts.
+  book.read_by("gus", [])
+  book.read_by("hal", ["Niece", "Vicar"])
+  book.set_removed("hal", true)
+  book
+}
+
+// ## The model
+
+fn up_to(last: Int) -> List<Int> { List.filled_by(last, i => i + 1) }
+
+// This is "" for a chapter that they haven't reported on.
+fn ModelReader.after(self, chapter: Int) -> Text { @answers.get(chapter - 1)?.suspect else "" }
+
+fn ModelReader.settled(self) -> Int? {
+  up_to(@answers.size).first_where(n => @answers[n - 1..].all(it => it.suspect == culprit))
+}
+
+fn ModelReader.won_at(self, trail: ModelTrail) -> Int? {
+  up_to(@answers.size).first_where(n => {
+    trail.chapters.has(n) and @after(n) == trail.suspect and @after(n - 1) != trail.suspect
+  })
+}
+
+fn counted(count: Int, noun: Str) -> Text { "{count} {noun}{if count == 1 { "" } else { "s" }}" }
+
+fn expected_headline(model: ModelBook) -> List<Text> {
+  finished = model.readers.filter(it => it.answers.size == model.chapter_count)
+  (solves, reveal_at) = (finished.filter_map(it => it.settled()), model.reveal_chapter)
+  early = solves.count(n => n < reveal_at)
+  of_finished = "of {counted(finished.size, "finished reader")}"
+  leak = up_to(reveal_at - 1).first_where(n => 2 * solves.count(at => at <= n) >= finished.size)
+  lines: List<Text> = if finished.is_empty() {
+    on_track = model.readers.count(it => it.settled() is not none)
+    [
+      "Too early to tell",
+      "Nobody has finished yet. Niece is the latest suspect of {on_track} of 5 readers.",
+    ]
+  } else if leak is some(n) {
+    [
+      "The solution leaks in chapter {n}",
+      "By then, {solves.count(at => at <= n)} {of_finished} had settled on Niece for good. "
+        + "That's {counted(reveal_at - n, "chapter")} before the reveal.",
+    ]
+  } else {
+    [
+      "The solution holds until the reveal",
+      "{early} {of_finished} settled on Niece before chapter {reveal_at}.",
+    ]
+  }
+
+  totals = [early, solves.size - early, finished.size - solves.size, 5 - finished.size]
+  lines + totals.map(total => "{total}")
+}
+
+// Their name, how often they switched, and their verdict.
+fn expected_row(model: ModelBook, reader: ModelReader) -> List<Text> {
+  switches = up_to(reader.answers.size - 1).count(n => reader.after(n) != reader.after(n + 1))
+  verdict: Text = match (reader.settled(), reader.answers.size == model.chapter_count) {
+    (some(n), true) => "Solved at chapter {n}"
+    (some(n), false) => "Since chapter {n}, so far"
+    (none, true) => "Didn't solve it"
+    (none, false) => "Not yet"
+  }
+
+  [reader.name, "{switches}", verdict]
+}
+
+fn expected_card(model: ModelBook, trail: ModelTrail) -> List<Text> {
+  var reached = 0, winners = List<Text>(), longest = 0, lured = 0, already = 0, partway = 0
+  for reader in model.readers {
+    if trail.chapters.all(n => reader.after(n) == "") { continue }
+    reached += 1
+    if reader.won_at(trail) is some(n) {
+      winners.push(reader.name)
+      rest = reader.answers[n - 1..]
+      longest = max(longest, rest.find_where(it => it.suspect != trail.suspect) else rest.size)
+      if reader.after(n - 1) == culprit { lured += 1 }
+    } else if trail.chapters.any(n => reader.after(n) == trail.suspect) {
+      already += 1
+    } else if trail.chapters.any(n => reader.after(n) == "") {
+      partway += 1
+    }
+  }
+
+  if reached == 0 { return [trail.suspect, "Nobody has got this far yet."] }
+  var lines: List<Text> = [trail.suspect, "Won over {winners.size} of {counted(reached, "reader")}"]
+  if winners.pop() is some(last) {
+    others: Text = if winners.is_empty() { "" } else { "{winners.join(", ")} and " }
+    lines.push("{others}{last} fell for it.")
+    lines.push("Its longest hold was {counted(longest, "chapter")}.")
+  }
+
+  if lured > 0 { lines.push("It drew {lured} away from the culprit.") }
+  if already > 0 { lines.push("{already} already suspected {trail.suspect}.") }
+  if partway == 1 { lines.push("1 still has some of it to read.") }
+  if partway > 1 { lines.push("{partway} still have some of it to read.") }
+  lines
+}
+
+fn expected_camps(model: ModelBook, chapter: Int) -> List<Text> {
+  reported = model.readers.count(it => it.after(chapter) != "")
+  sizes = suspects.map(name => (copy name, model.readers.count(it => it.after(chapter) == name)))
+  largest_first = sizes.filter(((_, size)) => size > 0).sorted_by(((_, size)) => -size)
+  largest_first.map(((name, size)) => "{name} {size} of {reported}")
+}
+
+// In fifths of a reader, for each chapter that anyone has reported on.
+fn expected_band(model: ModelBook, suspect: Str, is_weighted: Bool) -> List<Int> {
+  read = up_to(model.chapter_count).filter(n => model.readers.any(it => it.after(n) != ""))
+  read.map(n => {
+    said = model.readers.filter(it => it.after(n) == suspect).map(it => it.answers[n - 1])
+    if not is_weighted { return 5 * said.size }
+    if suspect == no_one { 0 } else { said.sum(it => Int(it.sureness) + 1) }
+  })
+}
+
+// ## Comparing
+
+// A band's path passes the middle of each chapter twice: along its top, and back along its floor.
+fn thickness_of(tab: BrowserTab, suspect: Str, chapter: Int) -> Int {
+  band = css(".band[data-name='{suspect}']")
+  if tab.count(band) == 0 { return 0 }
+  var heights = List<Int>(), height = 0
+  for step in (tab.attribute(band, "d") else "").words() {
+    (across, down) = step.cut(',')
+    height = down?.to_int() else height
+    if across == "{10 * chapter - 5}" or across == "H{10 * chapter - 5}" { heights.push(height) }
+  }
+
+  heights[1] - heights[0]
+}
+
+type Seed = Int where 0 <= it < 24
+
+test "every figure on the findings agrees with a plain model" (seed: Seed) with test_tabs {
+  set_time_limit(5m)
+  play(() => {
+    model = made_up_book(seed)
+    book = put_on_server(model)
+    tab = book.author.open_tab("/books/{book.id}")
+    expect tab.texts(css(".headline h2, .headline p, .headline dd")) == expected_headline(model)
+
+    cells = tab.texts(css(".reader-table tbody td:not(.path-cell)"))
+    expect cells.chunks(3).map(row => row.list()).sorted()
+      == model.readers.map(reader => expected_row(model, reader))
+
+    in_order = model.trails.sorted_by(trail => trail.chapters.min() else 0)
+    expect tab.texts(css(".trail h3, .trail .score, .trail li"))
+      == in_order.flat_map(trail => expected_card(model, trail))
+
+    for chapter in 1..=model.chapter_count {
+      tab.click("Chapter {chapter}")
+      expect tab.texts(css(".camp h4")) == expected_camps(model, chapter)
+    }
+
+    for is_weighted in [false, true] {
+      if is_weighted { tab.click("Weighted by sureness") }
+      for suspect in suspects {
+        expected = expected_band(model, suspect, is_weighted)
+        expect up_to(expected.size).map(n => thickness_of(tab, suspect, n)) == expected
+      }
+    }
+  })
+}
