@@ -67,6 +67,6 @@ export mutation delete(edit db: State, edit tx: Tx, id: Text) {
 
   db.books.remove(id)
   db.solutions.remove(id)
-  for key in db.reports.keys_in(:under(id)) { db.reports.remove(key) }
-  for key in db.readers.keys_in(:under(id)) { db.readers.remove(key) }
+  _ = db.reports.remove_range(:under(id))
+  _ = db.readers.remove_range(:under(id))
 }

@@ -61,6 +61,12 @@ pub fn readers_join_and_authors_remove(before: State, after: State, user_id: Str
   })
 }
 
+pub fn newcomers_join_unclosed_books(before: State, after: State) -> Bool {
+  after.readers.all_changes(before.readers, ((book_id, _), old_reader, _) => {
+    old_reader is not none or after.books.get(book_id)?.stage is some(:preparing | :open)
+  })
+}
+
 // This could be broken by adding a reader, or by adding an author.
 pub fn authors_are_not_readers(before: State, after: State) -> Bool {
   after.readers.all_changes(before.readers, ((book_id, reader_id), old_reader, _) => {

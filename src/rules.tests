@@ -110,6 +110,22 @@ test "readers join by themselves, and only the authors remove one" {
   expect broken_by("ann", db => db.readers.remove(("book", "ed"))).starts_with("readers join")
 }
 
+test "a newcomer only joins a book that isn't closed" {
+  reading = Reader { is_removed: false }
+  var before = sample_state()
+  edit_book(edit before, book => { book.stage = :preparing })
+  expect broken_by("bo", before: before, db => db.readers.put(("book", "bo"), reading)) == ""
+
+  edit_book(edit before, book => { book.stage = :closed })
+  book_id: Text = each("book", "no such book")
+  expect broken_by("bo", before: before, db => db.readers.put((book_id, "bo"), reading))
+    == "a newcomer only joins a book that isn't closed"
+
+  // Its authors can still bring back someone whom they had removed.
+  before.readers.put(("book", "ed"), Reader { is_removed: true })
+  expect broken_by("ann", before: before, db => db.readers.put(("book", "ed"), reading)) == ""
+}
+
 test "nobody is both an author and a reader of one book" {
   reading = Reader { is_removed: false }
   expect broken_by("di", db => db.readers.put(("shared", "di"), reading)).contains("is both")

@@ -171,11 +171,23 @@ pub State is saved_state.Stored {
     )
     proved require own_reports
 
-    // The rules above are proved of every mutation. Those below are only checked as it's saved.
-    tx.guard_rule(
+    have_appeared = tx.keeps_rule(
       "a report names only a character who has appeared",
       rules.suspects_have_appeared(before, after),
     )
+    proved require have_appeared
+
+    nothing_left =
+      tx.keeps_rule("nothing outlasts its book", rules.nothing_outlasts_its_book(before, after))
+    proved require nothing_left
+
+    newcomers = tx.keeps_rule(
+      "a newcomer only joins a book that isn't closed",
+      rules.newcomers_join_unclosed_books(before, after),
+    )
+    proved require newcomers
+
+    // The rules above are proved of every mutation. Those below are only checked as it's saved.
     tx.guard_rule(
       "a chapter that has been reported on keeps its place",
       rules.read_chapters_stay(before, after),
@@ -184,6 +196,5 @@ pub State is saved_state.Stored {
       "a character who has been named stays in the book",
       rules.named_characters_stay(before, after),
     )
-    tx.guard_rule("nothing outlasts its book", rules.nothing_outlasts_its_book(before, after))
   }
 }

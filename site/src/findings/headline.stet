@@ -30,7 +30,9 @@ pub view Headline(file: Casefile, verdicts: List<Verdict>) {
         </p>
       } else {
         <h2>"The solution holds until the reveal"</h2>
-        <p>"{@totals.early} {@of_finished} settled on {@culprit} before chapter {@reveal_chapter}."</p>
+        <p>
+          "{@totals.early} {@of_finished} settled on {@culprit} before chapter {@reveal_chapter}."
+        </p>
       }
     </hgroup>
     if not verdicts.is_empty() {

@@ -5,10 +5,9 @@ import ./solving { Verdict }
 // One for each reading, in the same order. There are none until the culprit is marked.
 pub fn verdicts_in(file: Casefile) -> List<Verdict> {
   claim match file.solution.ending.culprit {
-    some(marked) => result.size == file.readings.size
-      and every i, reading in file.readings {
-        result[i] == solving.verdict(reading.named(), marked, file.story.chapters.size)
-      }
+    some(marked) => result.size == file.readings.size and every i, reading in file.readings {
+      result[i] == solving.verdict(reading.named(), marked, file.story.chapters.size)
+    }
     none => result.is_empty()
   }
 
