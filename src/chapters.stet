@@ -66,6 +66,10 @@ export mutation move(
   to = if before is some(next) { position_of(book.story, next) } else { book.story.chapters.size }
   check_unread(db, author, min(from, to))
   book.story.chapters.insert(to, chapter)
+
+  // No chapter is lost, so whatever points at one still does.
+  prove is_permutation(book.story.chapters, author.book.story.chapters)
+  prove every kept in author.book.story.chapters { book.story.chapters.has(kept) }
   db.books.put(book_id, book)
 }
 

@@ -23,6 +23,7 @@ claim never uses private_rows.read_as except [
   access.reports_of,
   access.own_reports,
   state.State.rules,
+  state.State.invariants,
 ]
 
 fn main() {

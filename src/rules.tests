@@ -3,7 +3,7 @@
 import server/private_rows { Private }
 import server/saved_state
 import ../share/guess { Guess, Suspicion }
-import ../share/solution { Solution }
+import ../share/solution { Ending, Plant, Solution, Trail }
 import ../share/story { Chapter, ChapterId, Character, CharacterId, Profile, Story }
 import ./state { Book, Person, Reader, Report }
 
@@ -186,4 +186,66 @@ test "only the author who started a book deletes it, and nothing outlasts it" {
   expect broken_by("ann", db => db.books.remove("shared")) == ""
   expect broken_by("di", db => db.books.remove("shared")).starts_with("only the author who started")
   expect broken_by("ann", db => db.books.remove("book")) == "nothing outlasts its book"
+}
+
+// ## Invariants
+
+test "a chapter in which someone first appears stays in the book" {
+  rule = "a chapter in which someone first appears stays in the book"
+  expect broken_by("ann", db => edit_book(edit db, book => { _ = book.story.chapters.remove(1) }))
+    == ""
+  expect broken_by("ann", db => edit_book(edit db, book => book.story.chapters.truncate(2))) == rule
+  expect broken_by("ann", db => {
+    edit_book(edit db, book => { book.story.cast[1].profile.enters = ChapterId("four") })
+  }) == rule
+}
+
+fn revealing(culprit: Text, chapter: Text) -> Solution {
+  Solution { ending: Ending { culprit: CharacterId(culprit), revealed_in: ChapterId(chapter) } }
+}
+
+// The trail that's asked for comes after a sound one.
+fn misleading(suspect: Text, chapters: [Text]) -> Solution {
+  sound = Plant { suspect: CharacterId("vicar"), chapters: [ChapterId("one")] }
+  plant = Plant { suspect: CharacterId(suspect), chapters: chapters.map(id => ChapterId(id)) }
+  Solution { trails: [Trail { id: "1", plant: sound }, Trail { id: "2", plant }] }
+}
+
+fn broken_by_marking(marked: Solution, owner: Str = "book") -> Text {
+  broken_by("ann", db => db.solutions.put("book", Private(owner, marked)))
+}
+
+test "a solution marks only its book's chapters and characters, and each false trail has a chapter" {
+  expect broken_by_marking(revealing("niece", "two")) == ""
+  expect broken_by_marking(misleading("niece", ["one", "two"])) == ""
+  refusals = [
+    broken_by_marking(revealing("cook", "two")),
+    broken_by_marking(revealing("niece", "four")),
+    broken_by_marking(misleading("cook", ["one"])),
+    broken_by_marking(misleading("niece", ["one", "four"])),
+    broken_by_marking(misleading("niece", [])),
+    broken_by_marking(Solution {}, owner: "ann"),
+  ]
+
+  expect refusals.all(rule => rule.starts_with("a solution marks only"))
+}
+
+test "what the solution marks stays in the book" {
+  var before = sample_state()
+  marked = if each(true, false) { revealing("niece", "two") } else { misleading("niece", ["two"]) }
+  before.solutions.put("book", Private("book", marked))
+  expect broken_by("ann", before: before, db => {
+    edit_book(edit db, book => { _ = book.story.cast.remove(2) })
+  }) == ""
+
+  refusals = [
+    broken_by("ann", before: before, db => {
+      edit_book(edit db, book => { _ = book.story.cast.remove(1) })
+    }),
+    broken_by("ann", before: before, db => {
+      edit_book(edit db, book => { _ = book.story.chapters.remove(1) })
+    }),
+  ]
+
+  expect refusals.all(rule => rule.starts_with("a solution marks only"))
 }

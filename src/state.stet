@@ -9,6 +9,7 @@ import ../share/reader_code
 import ../share/solution { Solution }
 import ../share/story { Stage, Story }
 import ../share/words { Name, Title }
+import ./invariants
 import ./rules
 
 // `email` is the address that they confirmed as they joined, as `address_key` spells it.
@@ -196,5 +197,32 @@ pub State is saved_state.Stored {
       "a character who has been named stays in the book",
       rules.named_characters_stay(before, after),
     )
+
+    // No mutation can trip the invariants below.
+    if not tx.skips_proof {
+      proved require if invariants.is_valid(before) { invariants.is_valid(after) }
+    }
+  }
+
+  // This also runs after every change, and on all the rows when a new release starts.
+  fn invariants(before: State, after: State, edit checks: saved_state.Checks) {
+    checks.guard_rule(
+      "a chapter in which someone first appears stays in the book",
+      invariants.entrances_stay(before, after),
+    )
+    checks.guard_rule(
+      "a solution marks only its book's chapters and characters, and each false trail has a chapter",
+      invariants.solutions_fit_their_books(before, after),
+    )
+
+    // Rows that pass those are valid, which the proof in `rules` takes for granted.
+    proved require if invariants.is_valid(before) and checks.have_passed() {
+      every id: Text { invariants.book_is_valid(after, id) }
+    }
+
+    proved require if invariants.is_valid(before) and checks.have_passed() {
+      every id: Text { invariants.solution_is_valid(after, id) }
+    }
+
   }
 }

@@ -1,0 +1,98 @@
+// How saved rows have to agree with one another. The findings panic on rows that don't. state.stet
+// applies these to every change, and a new release applies them to all the rows that it starts on.
+import server/private_rows
+import ../share/solution { Solution }
+import ../share/story { ChapterId, CharacterId, Story }
+import ./state { State }
+
+// ## What has to be true
+
+spec fn has_chapter(outline: Story, id: ChapterId) -> Bool {
+  any chapter in outline.chapters { chapter.id == id }
+}
+
+spec fn has_character(outline: Story, id: CharacterId) -> Bool {
+  any character in outline.cast { character.id == id }
+}
+
+pub spec fn has_its_entrances(outline: Story) -> Bool {
+  every character in outline.cast {
+    if character.profile.enters is some(id) { has_chapter(outline, id) }
+  }
+}
+
+pub spec fn fits(marked: Solution, outline: Story) -> Bool {
+  (if marked.ending.culprit is some(id) { has_character(outline, id) })
+    and (if marked.ending.revealed_in is some(id) { has_chapter(outline, id) })
+    and every trail in marked.trails {
+      has_character(outline, trail.plant.suspect)
+        and trail.plant.chapters.size > 0
+        and every id in trail.plant.chapters { has_chapter(outline, id) }
+    }
+}
+
+pub spec fn book_is_valid(db: State, id: Text) -> Bool {
+  if db.books.row(id) is some(book) { has_its_entrances(book.story) }
+}
+
+pub spec fn solution_is_valid(db: State, id: Text) -> Bool {
+  stored = db.solutions.row(id) else return true
+  stored.read(private_rows.read_as(id)) is some(marked)
+    and db.books.row(id) is some(book)
+    and fits(marked, book.story)
+}
+
+pub spec fn is_valid(db: State) -> Bool {
+  every id: Text { book_is_valid(db, id) and solution_is_valid(db, id) }
+}
+
+pub proof fn new_state_is_valid() { claim is_valid(State {}) }
+
+// ## How it's checked
+
+pub fn entrances_stay(before: State, after: State) -> Bool {
+  after.books.all_changes(before.books, (_, _, new_book) => {
+    book = new_book else return true
+    has_all_entrances(book.story)
+  })
+}
+
+fn has_all_entrances(outline: Story) -> Bool {
+  claim result == has_its_entrances(outline)
+  claim never panics
+
+  outline.cast.all(character => {
+    id = character.profile.enters else return true
+    outline.chapters.any(chapter => chapter.id == id)
+  })
+}
+
+// This could be broken by changing a solution, or by changing its book.
+pub fn solutions_fit_their_books(before: State, after: State) -> Bool {
+  after.solutions.all_changes(before.solutions, (id, _, _) => solution_fits(after, id))
+    and after.books.all_changes(before.books, (id, _, _) => solution_fits(after, id))
+}
+
+fn solution_fits(db: State, book_id: Text) -> Bool {
+  claim result == solution_is_valid(db, book_id)
+
+  stored = db.solutions.get(book_id) else return true
+  marked = stored.read(private_rows.read_as(book_id)) else return false
+  book = db.books.get(book_id) else return false
+  has_all_marked(book.story, marked)
+}
+
+// This builds no Set, since the proof about a start has to know that it returns.
+fn has_all_marked(outline: Story, marked: Solution) -> Bool {
+  claim result == fits(marked, outline)
+  claim never panics
+
+  (chapters, cast) = (outline.chapters, outline.cast)
+  if marked.ending.culprit is some(id) and not cast.any(it => it.id == id) { return false }
+  if marked.ending.revealed_in is some(id) and not chapters.any(it => it.id == id) { return false }
+  marked.trails.all(trail => {
+    cast.any(it => it.id == trail.plant.suspect)
+      and not trail.plant.chapters.is_empty()
+      and trail.plant.chapters.all(id => chapters.any(it => it.id == id))
+  })
+}
