@@ -32,6 +32,11 @@ pub fn Story.character(self, id: CharacterId) -> Character? {
 }
 
 pub fn Story.first_appearance(self, character: Character) -> Int {
+  claim match character.profile.enters {
+    some(id) => @number_of(id) == result
+    none => result == 1
+  }
+
   chapter = character.profile.enters else return 1
   @number_of(chapter) else panic("a chapter in which someone enters isn't removed")
 }

@@ -78,8 +78,10 @@ pub fn books_written(db: State, user: User) -> List<Author> {
 pub check TestReader { pub readonly id: Text, pub readonly book_id: Text, pub readonly book: Book }
 
 pub fn reader(db: State, user_id: Str, book_id: Str) -> TestReader {
-  claim if succeeds { db.readers.row((book_id, user_id))?.is_removed == false }
-  claim if succeeds { result.id == user_id and result.book_id == book_id }
+  claim succeeds == (db.readers.row((book_id, user_id))?.is_removed == false)
+  claim if succeeds {
+    result.id == user_id and result.book_id == book_id and db.books.row(book_id) == result.book
+  }
 
   joined = db.readers.get((book_id, user_id)) else fail calls.not_found(no_such_book)
   if joined.is_removed { fail calls.forbidden(was_removed) }

@@ -87,6 +87,22 @@ fn question(outline: Story, number: Int) -> Question? {
   }
 }
 
+// A reader who hasn't been removed reports on their next chapter of an open book, and names no one,
+// or someone who has appeared by then.
+spec fn is_fair(db: State, user_id: Text, book_id: Text, chapter: ChapterId, guess: Guess) -> Bool {
+  book = db.books.row(book_id) else return false
+  number = book.story.number_of(chapter) else return false
+  db.readers.row((book_id, user_id))?.is_removed == false
+    and book.stage is :open
+    and db.reports.row((book_id, user_id, number)) is none
+    and (number == 1 or db.reports.row((book_id, user_id, number - 1)) is not none)
+    and if guess.suspicion is some(suspicion) {
+      any character in book.story.cast {
+        character.id == suspicion.suspect and book.story.first_appearance(character) <= number
+      }
+    }
+}
+
 // The page names the chapter that it asked about, so that an answer from a screen that's out of
 // date can't be filed under a later one.
 export mutation report(
@@ -96,6 +112,17 @@ export mutation report(
   chapter: ChapterId,
   guess: Guess,
 ) {
+  claim succeeds == is_fair(old db, tx.user_id, book_id, chapter, guess)
+
+  // It's saved just as it was sent, under its chapter's number, and nothing else changes.
+  claim if succeeds {
+    db.books.row(book_id)?.story.number_of(chapter) is some(n)
+      and db.reports.row((book_id, tx.user_id, n)) is some(saved)
+      and saved.read(private_rows.read_as(tx.user_id)) == Report { guess, at: tx.now }
+      and db.reports.differs_only_at((old db).reports, (book_id, tx.user_id, n))
+      and identical(db, State { ..old db, reports: db.reports })
+  }
+
   book = access.reader(db, tx.user_id, book_id).book
   if book.stage is not :open {
     fail calls.forbidden("The authors aren't taking reports just now.")

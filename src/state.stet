@@ -223,6 +223,5 @@ pub State is saved_state.Stored {
     proved require if invariants.is_valid(before) and checks.have_passed() {
       every id: Text { invariants.solution_is_valid(after, id) }
     }
-
   }
 }

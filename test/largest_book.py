@@ -1,6 +1,7 @@
 #!/usr/bin/env python3
 """Starts the built server with no data, and has three people read the largest book that it
-allows. Then it kills the server, and checks that every report is still there."""
+allows. Then it kills the server, and checks that every report is still there, as it
+was sent."""
 import json
 import os
 import re
@@ -10,6 +11,7 @@ import urllib.request
 import uuid
 
 CHAPTERS, CHARACTERS, READERS = 200, 100, 3
+SURENESS = ["guessing", "hunch", "fairly", "very", "certain"]
 URL = os.environ["URL"]
 
 
@@ -69,11 +71,13 @@ def write_book(author):
     return book
 
 
-def read_book(reader, book, story):
-    for number, chapter in enumerate(story["chapters"]):
-        suspicion = {"suspect": story["cast"][number % CHARACTERS]["id"], "sureness": "hunch"}
-        guess = {"suspicion": suspicion, "note": "n" * 1000}
-        reader.call("reading/report", book_id=book, chapter=chapter["id"], guess=guess)
+def read_book(reader, book, story, offset):
+    guesses = []
+    for number, chapter in enumerate(story["chapters"], offset):
+        suspicion = {"suspect": story["cast"][number % CHARACTERS]["id"], "sureness": SURENESS[number % 5]}
+        guesses.append({"suspicion": suspicion, "note": f"{number:01000}"})
+        reader.call("reading/report", book_id=book, chapter=chapter["id"], guess=guesses[-1])
+    return guesses
 
 
 server = start_server()
@@ -82,10 +86,11 @@ try:
     author = Person("ann")
     book = write_book(author)
     story = author.call("books/manuscript", id=book)["story"]
+    sent = {}
     for number in range(READERS):
         reader = Person(f"reader{number}")
         reader.call("joining/join", code=author.call("readers/panel", book_id=book)["code"])
-        read_book(reader, book, story)
+        sent[f"reader{number}"] = read_book(reader, book, story, number)
 
     server.kill()
     server.wait()
@@ -93,6 +98,9 @@ try:
     wait_for(is_serving)
     readings = author.call("findings/casefile", book_id=book)["readings"]
     assert [len(reading["guesses"]) for reading in readings] == [CHAPTERS] * READERS
+    assert {reading["name"]: reading["guesses"] for reading in readings} == sent
+    entries = reader.call("reading/notebook", book_id=book)["entries"]
+    assert [entry["guess"] for entry in entries] == sent[f"reader{READERS - 1}"]
 
     author.call("books/delete", id=book)
     assert reader.call("reading/shelf") == []
