@@ -91,6 +91,10 @@ pub fn reader(db: State, user_id: Str, book_id: Str) -> TestReader {
 
 // The books that the user is reading, newest first.
 pub fn books_read(db: State, user: User) -> List<TestReader> {
+  claim if succeeds {
+    every reading in result { reading.id == user.id }
+  }
+
   var found = List<TestReader>()
   for row in db.readers.all_with_key(it => it.person, user.id).reversed() {
     if not row.value().is_removed { found.push(reader(db, user.id, row.key().0)) }

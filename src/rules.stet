@@ -102,6 +102,16 @@ pub fn only_readers_report(before: State, after: State, user_id: Str) -> Bool {
   })
 }
 
+// Readers are sent parts of these rows, so a secret could show in one that was saved along with it.
+pub fn secrets_leave_no_trace(before: State, after: State) -> Bool {
+  has_new_secret = not after.solutions.all_changes(before.solutions, (_, _, row) => row is none)
+    or not after.reports.all_changes(before.reports, (_, _, row) => row is none)
+  not has_new_secret
+    or (after.people.all_changes(before.people, (_, _, _) => false)
+      and after.books.all_changes(before.books, (_, _, _) => false)
+      and after.readers.all_changes(before.readers, (_, _, _) => false))
+}
+
 pub fn suspects_have_appeared(before: State, after: State) -> Bool {
   after.reports.all_changes(before.reports, ((book_id, _, number), _, new_report) => {
     report = new_report else return true

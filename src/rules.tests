@@ -165,6 +165,25 @@ test "only a reader reports, in their own name, while the book is open" {
   expect refusals.all(rule => rule.starts_with("only a reader reports"))
 }
 
+test "saving a solution or a report changes no person, book or reader" {
+  refusals = [
+    broken_by("ann", db => {
+      db.solutions.put("book", Private("book", Solution {}))
+      edit_book(edit db, book => book.story.cast.swap(0, 1))
+    }),
+    broken_by("ann", db => {
+      db.solutions.put("book", Private("book", Solution {}))
+      db.readers.put(("book", "ed"), Reader { is_removed: true })
+    }),
+    broken_by("ed", db => {
+      db.reports.put(("book", "ed", 2), report_by("ed"))
+      db.people.put("ed", Person { name: "Ed, who suspects the vicar", email: "ed@example.com" })
+    }),
+  ]
+
+  expect refusals.all(rule => rule.starts_with("saving a solution or a report"))
+}
+
 test "a report names only a character who has appeared" {
   report = report_by("ed", suspect: each("stranger", "nobody at all"))
   expect broken_by("ed", db => db.reports.put(("book", "ed", 2), report)).contains("has appeared")

@@ -172,6 +172,12 @@ pub State is saved_state.Stored {
     )
     proved require own_reports
 
+    no_trace = tx.keeps_rule(
+      "saving a solution or a report changes no person, book or reader",
+      rules.secrets_leave_no_trace(before, after),
+    )
+    proved require no_trace
+
     have_appeared = tx.keeps_rule(
       "a report names only a character who has appeared",
       rules.suspects_have_appeared(before, after),
