@@ -6,6 +6,7 @@
 - **When has a false trail won a reader over?** When they switch to its suspect in their report on one of its chapters. Someone who suspected that character already is counted apart.
 - **When does the solution leak?** At the first chapter by which at least half of the finished readers had solved it, if that's before the chapter that reveals the culprit.
 - **What counts as the reveal?** The authors mark that chapter too, and it's the last one unless they do.
+- **What if a first appearance is put later, after a reader has named that character?** The report stays, but the reader can't name them again until the new chapter. That forced change counts as a switch, even from the culprit.
 - **Is there one culprit?** Yes. A conspiracy has to be listed as one character.
 
 ## Rules that must always hold
@@ -23,7 +24,7 @@ Anyone can make an account. Nobody is in charge of the whole site, and a person'
 - A reader never sees the solution or anyone else's guesses, even after the last chapter.
 - A reader reports on chapters in order, once each, and only in their own name.
 - Nobody can change a report or take it back. It goes only when the whole book is deleted.
-- A reader can only name a character who has appeared by that chapter.
+- A reader can only name a character who has appeared by that chapter, as the book stands when they report.
 - A reader solved the book at the first chapter from which they named the culprit without ever switching again.
 - Nobody is both an author and a reader of one book, and neither can become the other.
 
@@ -38,8 +39,9 @@ Anyone can make an account. Nobody is in charge of the whole site, and a person'
 - Neither author can leave a book, or remove the other.
 - A removed reader loses the book, and is left out of the findings. Their reports are kept, and count again if they're brought back.
 - A reader says how sure they are in five steps, and may add a note. They can look back at their own reports.
-- A reader is sent no chapter title or character beyond their next chapter, and is shown that one's when they say that they've finished it.
+- A reader is sent no chapter title or character beyond their next chapter, and is shown that one's when they say that they've finished it. Their own reports still name whoever they named, even if that first appearance has since been put later.
 - The solution can be changed at any time, and the findings follow it.
 - A chapter or a character that the solution marks can't be removed, and nor can a chapter in which someone first appears.
-- A false trail can't be saved with a chapter that comes before its suspect appears. Its score is out of the readers who have reported on its first chapter.
+- A false trail can't be added or edited with a chapter that comes before its suspect appears, as the book stands then. Its score is out of the readers who have reported on its first chapter.
+- Authors can correct a first appearance at any time, or move its chapter until that has a report. Reports and false trails that now come before it stay as they are, and still count. Such a trail can be removed, but can only be edited so that it fits.
 - Adding a chapter makes finished readers unfinished, until they report on it.

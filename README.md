@@ -13,6 +13,7 @@ NOTES.md has the rules, and the decisions that the spec left open.
 **Proved of every change that the server can save** (src/rules.stet):
 - A report is never changed, and goes only when its book is deleted.
 - A report is only saved for a reader's next chapter, in their own name, while the book is open and they haven't been removed.
+- A report names only a character who has appeared by its chapter, as the book stands when it's made. Authors can correct a first appearance afterwards, so an older report or false trail may come before it.
 - Only its authors change a book or its solution, apart from an invitee's answer. Only the author who started it deletes it.
 - A second author only joins by accepting an invitation to their own address, and neither author is ever replaced.
 - An author can't join their book as a reader, and one of its readers can't become its second author.
@@ -28,7 +29,7 @@ Those proofs say what can't happen. That a fair request succeeds, and saves what
 
 Giving those functions the right reports, adding up their answers and drawing them is only tested, against figures that were worked out by hand.
 
-**Checked on every save, and tested:** a false trail never points at the culprit, a report names only a character who has appeared, chapters with reports keep their places, named characters stay, and a deleted book leaves no rows.
+**Checked on every save, and tested:** a false trail never points at the culprit, chapters with reports keep their places, named characters stay, and a deleted book leaves no rows.
 
 **Only tested:** everything else, including the bands, the screens, races, lost replies and restarts.
 

@@ -3,6 +3,9 @@ import server/scenarios
 import ./fixture { listed_book, open_book }
 import ./main { play }
 import ./chapters
+import ./findings
+import ./reading
+import ./solutions
 
 with scenarios
 
@@ -51,7 +54,47 @@ test "a character whom a reader has named can't be removed" {
   })
 }
 
+test "a first appearance can be corrected, and only later reports and trails are held to it" {
+  play(() => {
+    book = open_book()
+    book.lay_trail("Vicar", [1])
+    (bo, vicar, trail) =
+      (book.read_by("bo", ["Vicar"]), book.character("Vicar"), book.solution().trails[0])
+    late = Profile { name: "Vicar", enters: book.chapter(4).id }
+    _ = book.author.send(Server.cast.update(book.id, vicar.id, Edit.of(vicar.profile, late)))
+
+    file = book.author.send(Server.findings.casefile(book.id))
+    expect file.readings[0].named() == [vicar.id] and file.solution.trails == [trail]
+    expect bo.send(Server.reading.notebook(book.id)).entries[0].suspect_name == "Vicar"
+
+    expect bo.send(book.reporting(2, "Vicar")) fails e
+      and e.message == "That character isn't among this chapter's suspects."
+    saving = Server.solutions.update_trail(book.id, trail.id, Edit.of(trail.plant, trail.plant))
+    expect book.author.send(saving) fails e
+      and e.message == "Readers can't name Vicar before chapter 4."
+
+    // The old trail doesn't stand in the way of other changes to the solution.
+    book.mark_culprit("Niece")
+    book.lay_trail("Butler", [2])
+  })
+}
+
 // ## Through the page
+
+test "the findings still count a report and a trail from before a corrected first appearance"
+    with test_tabs {
+  play(() => {
+    book = open_book()
+    book.lay_trail("Stranger", [3])
+    book.read_by("bo", ["", "", "Stranger"])
+    stranger = book.character("Stranger")
+    late = Profile { name: "Stranger", enters: book.chapter(4).id }
+    _ = book.author.send(Server.cast.update(book.id, stranger.id, Edit.of(stranger.profile, late)))
+    tab = book.author.open_tab("/books/{book.id}")
+    expect tab.texts(css(".camp h4, .trail .score"))
+      == ["Stranger 1 of 1", "Won over 1 of 1 reader"]
+  })
+}
 
 test "an author adds a latecomer, edits them and removes them" with test_tabs {
   play(() => {

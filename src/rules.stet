@@ -112,6 +112,7 @@ pub fn secrets_leave_no_trace(before: State, after: State) -> Bool {
       and after.readers.all_changes(before.readers, (_, _, _) => false))
 }
 
+// This only holds as a report is made, since authors may correct a first appearance afterwards.
 pub fn suspects_have_appeared(before: State, after: State) -> Bool {
   after.reports.all_changes(before.reports, ((book_id, _, number), _, new_report) => {
     report = new_report else return true

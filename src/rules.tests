@@ -184,7 +184,7 @@ test "saving a solution or a report changes no person, book or reader" {
   expect refusals.all(rule => rule.starts_with("saving a solution or a report"))
 }
 
-test "a report names only a character who has appeared" {
+test "a new report names only a character who has appeared" {
   report = report_by("ed", suspect: each("stranger", "nobody at all"))
   expect broken_by("ed", db => db.reports.put(("book", "ed", 2), report)).contains("has appeared")
 }

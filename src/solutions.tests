@@ -30,6 +30,16 @@ test "a false trail needs chapters in which its suspect can be named" {
   })
 }
 
+test "moving a chapter can leave a false trail before its suspect appears, and the trail stays" {
+  play(() => {
+    book = listed_book()
+    book.lay_trail("Stranger", [4])
+    book.author.send(Server.chapters.move(book.id, book.chapter(3).id, none))
+    expect book.solution().trails[0].plant.numbers(book.story()) == [3]
+    expect book.story().first_appearance(book.character("Stranger")) == 4
+  })
+}
+
 test "what the solution marks can't be removed from the book" {
   play(() => {
     book = listed_book()
