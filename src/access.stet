@@ -45,19 +45,38 @@ pub fn solution(db: State, author: Author) -> Solution {
 
 // Everyone who has joined, by account id, including those who were removed.
 pub fn readers(db: State, author: Author) -> List<(Text, Reader)> {
+  claim every id: Text {
+    if db.readers.row((author.book_id, id)) is some(joined) { result.has((id, joined)) }
+  }
+
   db.readers.all().under(author.book_id).map(row => (row.key().1, row.value()))
 }
 
 // One reader's reports, in the order of their chapters.
 pub fn reports_of(db: State, author: Author, reader_id: Str) -> List<Report> {
+  claim every number: Int {
+    if db.reports.row((author.book_id, reader_id, number)) is some(stored) {
+      stored.read(private_rows.read_as(reader_id)) is some(report) and result.has(report)
+    }
+  }
+
   rows = db.reports.all().under((author.book_id, reader_id)).values()
   rows.map(row => row.read(private_rows.read_as(reader_id)) else panic(reader_owns_reports))
 }
 
 // How far the furthest reader has got, even if they've been removed, since they may come back.
 pub fn chapters_read(db: State, author: Author) -> Int {
-  counts = readers(db, author).map(((id, _)) => db.reports.count_under((author.book_id, id)))
-  counts.max() else 0
+  claim result == 0 or db.reports.count_by(it => it.chapter, (author.book_id, result)) > 0
+  claim every n in result + 1..=author.book.story.chapters.size {
+    db.reports.count_by(it => it.chapter, (author.book_id, n)) == 0
+  }
+
+  var count: Int = author.book.story.chapters.size
+  while count > 0 and db.reports.count_by(it => it.chapter, (author.book_id, count)) == 0 {
+    count -= 1
+  }
+
+  count
 }
 
 pub fn check_has_reader(db: State, author: Author, reader_id: Str) {
@@ -127,6 +146,10 @@ pub fn books_invited_to(db: State, user: User) -> List<(Text, Book)> {
 }
 
 pub fn book_invited_to(db: State, user_id: Str, book_id: Str) -> Book {
+  claim if succeeds {
+    db.books.row(book_id) is some(saved) and identical(saved, result)
+  }
+
   if db.books.get(book_id) is some(book) and book.coauthor == :invited(person(db, user_id).email) {
     return book
   }

@@ -2,9 +2,10 @@
 import calls { Edit, Seen }
 import unicode
 import server/backend { Tx }
+import server/private_rows
 import ../share/story { Character, CharacterId, max_characters, Profile, Story }
 import ./access { Author }
-import ./state { random_id, State }
+import ./state { random_id, ReportKey, State }
 
 fn position_of(outline: Story, id: CharacterId) -> Size {
   outline.cast.find_where(character => character.id == id)
@@ -71,6 +72,16 @@ export mutation remove(edit db: State, edit tx: Tx, book_id: Text, seen: Seen<Ch
 }
 
 fn has_been_named(db: State, author: Author, id: CharacterId) -> Bool {
+  claim if not result {
+    every key: ReportKey {
+      if key.0 == author.book_id
+          and db.readers.row((key.0, key.1)) is not none
+          and db.reports.row(key) is some(stored) {
+        stored.read(private_rows.read_as(key.1))?.guess.suspect() != id
+      }
+    }
+  }
+
   access.readers(db, author).any(((reader_id, _)) => {
     access.reports_of(db, author, reader_id).any(report => report.guess.suspect() == id)
   })

@@ -3,7 +3,7 @@
 import server/private_rows
 import ../share/solution { Solution }
 import ../share/story { ChapterId, CharacterId, Story }
-import ./state { State }
+import ./state { ReportKey, State }
 
 // ## What has to be true
 
@@ -15,13 +15,13 @@ spec fn has_character(outline: Story, id: CharacterId) -> Bool {
   any character in outline.cast { character.id == id }
 }
 
-pub spec fn has_its_entrances(outline: Story) -> Bool {
+spec fn has_its_entrances(outline: Story) -> Bool {
   every character in outline.cast {
     if character.profile.enters is some(id) { has_chapter(outline, id) }
   }
 }
 
-pub spec fn fits(marked: Solution, outline: Story) -> Bool {
+spec fn fits(marked: Solution, outline: Story) -> Bool {
   (if marked.ending.culprit is some(id) { has_character(outline, id) })
     and (if marked.ending.revealed_in is some(id) { has_chapter(outline, id) })
     and every trail in marked.trails {
@@ -42,8 +42,14 @@ pub spec fn solution_is_valid(db: State, id: Text) -> Bool {
     and fits(marked, book.story)
 }
 
+spec fn report_is_valid(db: State, key: ReportKey) -> Bool {
+  report = db.reports.row(key) else return true
+  report.owner == key.1 and db.readers.row((key.0, key.1)) is not none
+}
+
 pub spec fn is_valid(db: State) -> Bool {
-  every id: Text { book_is_valid(db, id) and solution_is_valid(db, id) }
+  (every id: Text { book_is_valid(db, id) and solution_is_valid(db, id) })
+    and every key: ReportKey { report_is_valid(db, key) }
 }
 
 pub proof fn new_state_is_valid() { claim is_valid(State {}) }
@@ -95,4 +101,15 @@ fn has_all_marked(outline: Story, marked: Solution) -> Bool {
       and not trail.plant.chapters.is_empty()
       and trail.plant.chapters.all(id => chapters.any(it => it.id == id))
   })
+}
+
+// This could be broken by saving a report, or by removing its reader's row.
+pub fn reports_have_readers(before: State, after: State) -> Bool {
+  after.reports.all_changes(before.reports, ((book_id, reader_id, _), _, new_report) => {
+    report = new_report else return true
+    report.owner == reader_id and after.readers.has((book_id, reader_id))
+  })
+    and after.readers.all_changes(before.readers, (key, _, new_reader) => {
+      new_reader is not none or after.reports.count_under(key) == 0
+    })
 }

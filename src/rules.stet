@@ -1,8 +1,8 @@
 // The rules about saved data. Each compares the State before a change with the State after it, and
 // state.stet applies them to every change. `user_id` is whoever is making it.
 import server/private_rows { Private }
-import ../share/story { CharacterId }
-import ./state { Book, Report, State }
+import ../share/story { Chapter, CharacterId }
+import ./state { Book, Report, ReportKey, State }
 
 pub fn only_own_person(before: State, after: State, user_id: Str) -> Bool {
   after.people.all_changes(before.people, (id, _, _) => id == user_id)
@@ -125,23 +125,37 @@ pub fn suspects_have_appeared(before: State, after: State) -> Bool {
 pub fn read_chapters_stay(before: State, after: State) -> Bool {
   after.books.all_changes(before.books, (book_id, old_book, new_book) => {
     (some(previous), some(book)) = (old_book, new_book) else return true
-    for i, chapter in previous.story.chapters {
-      is_read = after.reports.count_by(it => it.chapter, (book_id, i + 1)) > 0
-      if is_read and book.story.chapters.get(i)?.id != chapter.id { return false }
-    }
-
-    true
+    keeps_read_chapters(after, book_id, previous.story.chapters, book.story.chapters)
   })
+}
+
+fn keeps_read_chapters(db: State, book_id: Text, was: [Chapter], now: [Chapter]) -> Bool {
+  claim result == every n in 0..was.size {
+    db.reports.count_by(it => it.chapter, (book_id, n + 1)) == 0 or now.get(n)?.id == was[n].id
+  }
+
+  for i, chapter in was {
+    is_read = db.reports.count_by(it => it.chapter, (book_id, i + 1)) > 0
+    if is_read and now.get(i)?.id != chapter.id { return false }
+  }
+
+  true
 }
 
 pub fn named_characters_stay(before: State, after: State) -> Bool {
   after.books.all_changes(before.books, (book_id, old_book, new_book) => {
     (some(previous), some(book)) = (old_book, new_book) else return true
     gone = previous.story.cast.filter(character => book.story.character(character.id) is none)
-    gone.all(character => {
-      after.reports.all().under(book_id).values().all(report => suspect_in(report) != character.id)
-    })
+    gone.all(character => is_never_named(after, book_id, character.id))
   })
+}
+
+fn is_never_named(db: State, book_id: Text, id: CharacterId) -> Bool {
+  claim result == every key: ReportKey {
+    if key.0 == book_id and db.reports.row(key) is some(report) { suspect_in(report) != id }
+  }
+
+  db.reports.all().under(book_id).values().all(report => suspect_in(report) != id)
 }
 
 fn suspect_in(report: Private<Report>) -> CharacterId? {

@@ -5,6 +5,7 @@ import server/saved_state
 import ../share/guess { Guess, Suspicion }
 import ../share/solution { Ending, Plant, Solution, Trail }
 import ../share/story { Chapter, ChapterId, Character, CharacterId, Profile, Story }
+import ./invariants
 import ./state { Book, Person, Reader, Report }
 
 // Ann has started a book, and has invited Cy to write it with her. Ed has reported on the first of
@@ -267,4 +268,17 @@ test "what the solution marks stays in the book" {
   ]
 
   expect refusals.all(rule => rule.starts_with("a solution marks only"))
+}
+
+// A rule would stop each of these changes first, so this asks the invariant itself.
+test "each report belongs to one of its book's readers" {
+  before = sample_state()
+  var fair = copy before, misfiled = copy before, stray = copy before, orphaned = copy before
+  fair.reports.put(("book", "ed", 2), report_by("ed"))
+  misfiled.reports.put(("book", "ed", 2), report_by("bo"))
+  stray.reports.put(("shared", "ed", 1), report_by("ed"))
+  orphaned.readers.remove(("book", "ed"))
+  expect [fair, misfiled, stray, orphaned].map(
+    after => invariants.reports_have_readers(before, after)
+  ) == [true, false, false, false]
 }

@@ -194,18 +194,16 @@ pub State is saved_state.Stored {
     )
     proved require newcomers
 
-    // The rules above are proved of every mutation. Those below are only checked as it's saved.
-    tx.guard_rule(
-      "a chapter that has been reported on keeps its place",
-      rules.read_chapters_stay(before, after),
-    )
-    tx.guard_rule(
-      "a character who has been named stays in the book",
-      rules.named_characters_stay(before, after),
-    )
+    chapters_stay = rules.read_chapters_stay(before, after)
+    tx.guard_rule("a chapter that has been reported on keeps its place", chapters_stay)
 
-    // No mutation can trip the invariants below.
+    characters_stay = rules.named_characters_stay(before, after)
+    tx.guard_rule("a character who has been named stays in the book", characters_stay)
+
+    // No mutation can trip those two guards, or the invariants below, if it starts on valid rows.
     if not tx.skips_proof {
+      proved require if invariants.is_valid(before) { chapters_stay }
+      proved require if invariants.is_valid(before) { characters_stay }
       proved require if invariants.is_valid(before) { invariants.is_valid(after) }
     }
   }
@@ -220,14 +218,23 @@ pub State is saved_state.Stored {
       "a solution marks only its book's chapters and characters, and each false trail has a chapter",
       invariants.solutions_fit_their_books(before, after),
     )
+    checks.guard_rule(
+      "each report belongs to one of its book's readers",
+      invariants.reports_have_readers(before, after),
+    )
 
-    // Rows that pass those are valid, which the proof in `rules` takes for granted.
+    // Rows that pass those are valid, which the proof in `rules` takes for granted. The first two
+    // lines are steps toward the third.
     proved require if invariants.is_valid(before) and checks.have_passed() {
       every id: Text { invariants.book_is_valid(after, id) }
     }
 
     proved require if invariants.is_valid(before) and checks.have_passed() {
       every id: Text { invariants.solution_is_valid(after, id) }
+    }
+
+    proved require if invariants.is_valid(before) and checks.have_passed() {
+      invariants.is_valid(after)
     }
   }
 }
