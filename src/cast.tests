@@ -35,6 +35,18 @@ test "a character can't first appear in a chapter that has gone" {
   })
 }
 
+test "a book has up to 100 characters" {
+  play(() => {
+    book = listed_book()
+    for n in 5..=100 {
+      book.author.send(Server.cast.add(book.id, Profile { name: "Guest {n}" }))
+    }
+
+    expect book.author.send(Server.cast.add(book.id, Profile { name: "Gatecrasher" })) fails e
+      and e.message == "A book can have up to 100 characters."
+  })
+}
+
 test "an author removes a character" {
   play(() => {
     book = listed_book()

@@ -1,5 +1,6 @@
 import test_tabs { BrowserTab, css, open_tab }
 import server/scenarios { becomes_true }
+import ./chapters
 import ./fixture { listed_book, open_book, TestBook }
 import ./main { play }
 
@@ -187,6 +188,20 @@ test "each reader's row shows their path, and when they settled on the truth" wi
       == "cy solved it at chapter 2"
     expect tab.attribute(css(".solvers > :nth-child(3) .final"), "aria-label")
       == "bo solved it at chapter 3"
+  })
+}
+
+test "adding a chapter makes a finished reader unfinished, until they report on it" with test_tabs {
+  play(() => {
+    book = open_book()
+    book.mark_culprit("Niece")
+    bo = book.read_by("bo", ["Vicar", "Niece", "Niece", "Niece"])
+    tab = open_findings(book)
+    expect column(tab, 4) == ["Solved at chapter 2"]
+    book.author.send(Server.chapters.add(book.id, ["Epilogue"]))
+    expect becomes_true(5s, () => column(tab, 4) == ["Since chapter 2, so far"])
+    bo.send(book.reporting(5, "Vicar"))
+    expect becomes_true(5s, () => column(tab, 4) == ["Didn't solve it"])
   })
 }
 

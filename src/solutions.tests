@@ -30,6 +30,15 @@ test "a false trail needs chapters in which its suspect can be named" {
   })
 }
 
+test "a book has up to 100 false trails" {
+  play(() => {
+    book = listed_book()
+    for _ in 0..100 { book.lay_trail("Vicar", [1]) }
+    expect book.lay_trail("Butler", [2]) fails e
+      and e.message == "A book can have up to 100 false trails."
+  })
+}
+
 test "moving a chapter can leave a false trail before its suspect appears, and the trail stays" {
   play(() => {
     book = listed_book()
