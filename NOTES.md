@@ -3,7 +3,7 @@
 ## Open questions about the spec
 - **Has someone who is still reading solved the book?** They may yet switch, so no. They're shown as "on the culprit so far", and only readers who have reported on every chapter count as having solved it.
 - **May a reader suspect no one?** Yes, since a forced guess would be noise. Going from the culprit to "no one" counts as switching.
-- **When has a false trail won a reader over?** When they switch to its suspect in their report on one of its chapters. Someone who suspected that character already is counted apart.
+- **When has a false trail won a reader over?** When they switch to its suspect in their report on one of its chapters. If they do so twice, the first counts. Someone who names its suspect in one of its chapters, but switched at some other chapter, "suspected already", even if they have more of it to read. Anyone else who has reached it is "partway" until they've reported on all its chapters, and is then "unmoved".
 - **When does the solution leak?** At the first chapter by which at least half of the finished readers had solved it, if that's before the chapter that reveals the culprit.
 - **What counts as the reveal?** The authors mark that chapter too, and it's the last one unless they do.
 - **What if a first appearance is put later, after a reader has named that character?** The report stays, but the reader can't name them again until the new chapter. That forced change counts as a switch, even from the culprit.
@@ -17,12 +17,14 @@ Anyone can make an account. Nobody is in charge of the whole site, and a person'
 - Only its authors can change a book, its solution, or which of its readers count.
 - Only its authors see the solution and everyone's reports.
 - Only the author who started a book can delete it, and everything in it then goes.
-- A false trail never points at the culprit.
+- A false trail never points at the culprit, and has at least one chapter.
+- A chapter or a character that the solution marks stays in the book, and so does a chapter in which someone first appears.
 - A chapter that someone has reported on keeps its place, and a character whom someone has named stays in the book.
 
 **Readers**
 - A reader never sees the solution or anyone else's guesses, even after the last chapter.
-- A reader reports on chapters in order, once each, and only in their own name.
+- A newcomer joins only a book that isn't closed.
+- A reader reports on chapters in order, once each, and only in their own name. A fair report is accepted, and saved as it was sent.
 - Nobody can change a report or take it back. It goes only when the whole book is deleted.
 - A reader can only name a character who has appeared by that chapter, as the book stands when they report.
 - A reader solved the book at the first chapter from which they named the culprit without ever switching again.
@@ -41,7 +43,7 @@ Anyone can make an account. Nobody is in charge of the whole site, and a person'
 - A reader says how sure they are in five steps, and may add a note. They can look back at their own reports.
 - A reader is sent no chapter title or character beyond their next chapter, and is shown that one's when they say that they've finished it. Their own reports still name whoever they named, even if that first appearance has since been put later.
 - The solution can be changed at any time, and the findings follow it.
-- A chapter or a character that the solution marks can't be removed, and nor can a chapter in which someone first appears.
 - A false trail can't be added or edited with a chapter that comes before its suspect appears, as the book stands then. Its score is out of the readers who have reported on its first chapter.
+- A false trail drew a reader away from the culprit if their report just before it won them over named the culprit. Its hold on them lasts from then until they next switch.
 - Authors can correct a first appearance at any time, or move its chapter until that has a report. Reports and false trails that now come before it stay as they are, and still count. Such a trail can be removed, but can only be edited so that it fits.
 - Adding a chapter makes finished readers unfinished, until they report on it.

@@ -10,35 +10,52 @@ Open /example to see the findings for a made-up book. To use it, create an accou
 NOTES.md has the rules, and the decisions that the spec left open.
 
 ## What's proved, and what's only tested
-**Proved of every change that the server can save** (src/rules.stet):
-- A report is never changed, and goes only when its book is deleted.
+A proof covers the calls that return, and not one that panics. It takes Stet's store and sign-in on trust.
+
+**Proved of every change that the server can save,** and also checked as it's saved (src/rules.stet):
+- A report is never changed, and goes only when its book is deleted. A deleted book leaves no solution, readers or reports.
 - A report is only saved for a reader's next chapter, in their own name, while the book is open and they haven't been removed.
 - A report names only a character who has appeared by its chapter, as the book stands when it's made. Authors can correct a first appearance afterwards, so an older report or false trail may come before it.
+- A chapter that has a report keeps its place, and a character whom someone has named stays in the book.
 - Only its authors change a book or its solution, apart from an invitee's answer. Only the author who started it deletes it.
 - A second author only joins by accepting an invitation to their own address, and neither author is ever replaced.
+- A newcomer joins by themselves, and only a book that isn't closed. Only its authors remove a reader.
 - An author can't join their book as a reader, and one of its readers can't become its second author.
 
-Those proofs say what can't happen. That a fair request succeeds, and saves what was sent, is only tested.
+**Proved to stay true of the saved rows,** and also checked on every save and when a new release starts (src/invariants.stet):
+- Each chapter and character that a solution marks is in its book, and so is each chapter in which someone first appears.
+- A false trail has at least one chapter.
+- Each report belongs to someone who has joined its book.
 
-**Proved of the query behind a reader's screen** (src/secrecy.stet): its answer, or its refusal, is the same whatever the solution is and whatever anyone else has reported. That no other call gives these away is tested, by playing scenes twice with different secrets and comparing the replies, or for a few of the authors' calls, by seeing that a reader is refused. Solutions and reports are also private rows, which the compiler lets only three functions and the rules open.
+**Proved of sending a report** (src/reading.stet): it's accepted exactly when it's fair. That's when it's for the next chapter of an open book, from a reader who hasn't been removed, and names no one or someone who has appeared. Its suspect, sureness and note are then saved as they were sent, under that chapter, and no other row of the app's changes. That any other fair request succeeds is only tested, and so is reading reports back.
 
-**Proved of the functions that judge the reports** (site/src/findings/solving.stet and trail_effect.stet):
-- A finished reader solved the book at the first chapter from which they named the culprit without switching again. Nobody else is said to have solved it.
-- The leak is the first chapter before the reveal by which at least half of the finished readers had solved it.
-- A false trail won a reader over exactly when they switched to its suspect in one of its chapters.
+**Proved of the secrets:**
+- The shelf, the notebook, the offer for a code, joining, reporting and answering an invitation each give the same reply or refusal, whatever the solution is and whatever anyone else has reported. Nor does what they save depend on those (src/secrecy.stet).
+- Each of the authors' calls on a book gives everyone else the same refusal, whatever the book holds and whether or not it exists (src/outsiders.stet).
+- Saving a solution or a report changes no person, book or reader along with it (src/rules.stet).
 
-Giving those functions the right reports, adding up their answers and drawing them is only tested, against figures that were worked out by hand.
+The first two cover only the calls that those files list, so a new one has to be added. They leave out accounts, live updates, starting a book, and what an author's calls on their own book say about another. Every call is also tested, by playing a few scenes twice with different secrets and comparing the replies. Nothing checks how long a reply takes. Solutions and reports are also private rows, which the compiler lets only three functions, the rules and the invariants open.
 
-**Checked on every save, and tested:** a false trail never points at the culprit, chapters with reports keep their places, named characters stay, and a deleted book leaves no rows.
+**Proved of the functions that work out the findings** (site/src/findings/):
+- A finished reader solved the book at the first chapter from which they named the culprit without switching again. Nobody else is said to have solved it. Someone who is still reading is on track exactly when their latest report names the culprit, and since the chapter that the same rule gives.
+- The leak is the first chapter before the reveal by which at least half of the finished readers had solved it. The headline's four totals count each reader exactly once, under their own verdict.
+- A false trail won a reader over exactly when they switched to its suspect in one of its chapters, and did so at the first such switch. Anyone else who has reached it is "suspected already", "partway" or "unmoved" just as NOTES.md says.
+- A trail's score, how many it drew away from the culprit and its longest hold are those of the readers that it reached.
+- A band's thickness at a chapter is the number of readers who named its suspect, or their total sureness.
 
-**Only tested:** everything else, including the bands, the screens, races, lost replies and restarts.
+Sending the page the right reports, and putting each figure in its place on the screen, is only tested. So are each reader's switches, who said what after a chapter, and how the bands are stacked and drawn. The tests use figures that were worked out by hand, and 24 made-up books that are compared with a plain model (src/findings_model.tests).
+
+**Checked at run time, and tested:** a false trail never points at the culprit, and isn't added or edited with a chapter that comes before its suspect appears.
+
+**Only tested:** everything else, including the limits, the screens, races, lost replies and restarts.
 
 The app can't tell that two accounts are one person, or that someone has read ahead on paper. Authors see each reader's name, and can remove them.
 
 ## Where things are
-- src/ is the server. Start with state.stet for the data, rules.stet for its rules, and access.stet for who may see what.
+- src/ is the server. Start with state.stet for the data, rules.stet and invariants.stet for its rules, and access.stet for who may see what.
 - share/ has the types that both sides use.
 - site/ is the page. site/src/findings/ works out and draws the findings.
+- proofs/ has hints that `stet prove` saved.
 - The .tests files are the tests, and test/ has scripts that run the built server.
 
 The page uses Stet's look, data table, sortable list, dialogs, menus, toasts and tooltips. It leaves three parts that might have fitted. A book's sections are links and not `tabs`, so that each has an address. A trail's chapters are a grid of checkboxes and not a `MultiSelect`, since runs of chapters are easier to see than to type. The bands aren't `zoomable`, since they're drawn to fit, and a click there chooses a chapter.

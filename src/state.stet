@@ -1,5 +1,5 @@
 // What the server saves. Rows are held in memory, and each change is synced to a log on disk before
-// the reply is sent. rules.stet has the rules that every change has to follow.
+// the reply is sent. rules.stet and invariants.stet say what every change has to follow.
 import server/members
 import server/private_rows { Private }
 import server/saved_state
