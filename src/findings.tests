@@ -205,6 +205,18 @@ test "adding a chapter makes a finished reader unfinished, until they report on 
   })
 }
 
+test "a reader who never wavered solved it at once, though the culprit's entrance was put later"
+    with test_tabs {
+  play(() => {
+    book = open_book()
+    book.mark_culprit("Niece")
+    bo = book.read_by("bo", ["Niece"])
+    book.set_entrance("Niece", 3)
+    for number in 2..=4 { bo.send(book.reporting(number, "Niece")) }
+    expect column(open_findings(book), 4) == ["Solved at chapter 1"]
+  })
+}
+
 test "each false trail shows how many of those who reached it were won over" with test_tabs {
   play(() => {
     book = well_read_book()

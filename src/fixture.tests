@@ -41,6 +41,12 @@ pub fn TestBook.character(self, name: Str) -> Character {
 
 pub fn TestBook.titles(self) -> List<Text> { @story().chapters.map(chapter => chapter.title) }
 
+pub fn TestBook.set_entrance(self, name: Str, number: Int) {
+  Character { id, profile } = @character(name)
+  change = Edit.of(profile, Profile { ..profile, enters: @chapter(number).id })
+  _ = @author.send(Server.cast.update(@id, id, change))
+}
+
 pub fn TestBook.solution(self) -> Solution { @author.send(Server.solutions.get(@id)) }
 
 pub fn TestBook.marking_culprit(
