@@ -87,20 +87,40 @@ fn question(outline: Story, number: Int) -> Question? {
   }
 }
 
-// A reader who hasn't been removed reports on their next chapter of an open book, and names no one,
-// or someone who has appeared by then.
-spec fn is_fair(db: State, user_id: Text, book_id: Text, chapter: ChapterId, guess: Guess) -> Bool {
+// It's the next chapter of an open book, for a reader who hasn't been removed.
+spec fn is_due(db: State, user_id: Text, book_id: Text, chapter: ChapterId) -> Bool {
   book = db.books.row(book_id) else return false
   number = book.story.number_of(chapter) else return false
   db.readers.row((book_id, user_id))?.is_removed == false
     and book.stage is :open
     and db.reports.row((book_id, user_id, number)) is none
     and (number == 1 or db.reports.row((book_id, user_id, number - 1)) is not none)
-    and if guess.suspicion is some(suspicion) {
-      any character in book.story.cast {
-        character.id == suspicion.suspect and book.story.first_appearance(character) <= number
-      }
+}
+
+// It names no one, or someone who has appeared by then.
+spec fn has_appeared(db: State, book_id: Text, chapter: ChapterId, guess: Guess) -> Bool {
+  book = db.books.row(book_id) else return false
+  number = book.story.number_of(chapter) else return false
+  if guess.suspicion is some(suspicion) {
+    any character in book.story.cast {
+      character.id == suspicion.suspect and book.story.first_appearance(character) <= number
     }
+  }
+}
+
+// It names whoever they named after the chapter before.
+spec fn is_same_suspect(
+  db: State,
+  user_id: Text,
+  book_id: Text,
+  chapter: ChapterId,
+  guess: Guess,
+) -> Bool {
+  number = db.books.row(book_id)?.story.number_of(chapter) else return false
+  stored = db.reports.row((book_id, user_id, number - 1)) else return false
+  number > 1
+    and stored.read(private_rows.read_as(user_id)) is some(last)
+    and last.guess.suspicion?.suspect == guess.suspicion?.suspect
 }
 
 // The page names the chapter that it asked about, so that an answer from a screen that's out of
@@ -112,7 +132,15 @@ export mutation report(
   chapter: ChapterId,
   guess: Guess,
 ) {
-  claim succeeds == is_fair(old db, tx.user_id, book_id, chapter, guess)
+  claim succeeds
+    == (is_due(old db, tx.user_id, book_id, chapter)
+      and has_appeared(old db, book_id, chapter, guess))
+
+  // A switch decides when they solved the book, so nobody is ever made to switch.
+  claim if is_due(old db, tx.user_id, book_id, chapter)
+      and is_same_suspect(old db, tx.user_id, book_id, chapter, guess) {
+    succeeds
+  }
 
   // It's saved just as it was sent, under its chapter's number, and nothing else changes.
   claim if succeeds {

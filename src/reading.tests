@@ -1,6 +1,8 @@
+import random
 import tasks
 import test_tabs { BrowserTab, css }
 import server/scenarios { becomes_true, kill, start, TestClient, wait }
+import ./chapters
 import ./fixture { listed_book, open_book, TestBook }
 import ./main { play }
 
@@ -37,6 +39,38 @@ test "a reader is sent nothing of later chapters, and can't name someone who is 
 
     bo.send(book.reporting(2, "Vicar"))
     bo.send(book.reporting(3, "Stranger"))
+  })
+}
+
+type Seed = Int where 0 <= it < 24
+
+test "a reader is offered their last suspect and those who have appeared, however the book is edited" (
+  seed: Seed,
+) {
+  play(() => {
+    book = open_book()
+    names: List<Text> = ["Butler", "Niece", "Stranger", "Vicar"]
+    book.author.send(Server.chapters.add(book.id, List.filled(4, "")))
+    bo = book.add_reader("bo")
+    var rng = random.new(seed), last: Text = ""
+    for number in 1..=8 {
+      book.set_entrance(names[rng.below(4)], 1 + rng.below(8))
+      unread = book.chapter(number + rng.below(9 - number))
+      book.author.send(Server.chapters.move(book.id, unread.id, none))
+
+      outline = book.story()
+      appeared = names.filter(name => outline.first_appearance(book.character(name)) <= number)
+      offered = bo.send(Server.reading.notebook(book.id)).question?.suspects else []
+      expect offered.map(it => it.name) == names.filter(it => it == last or appeared.has(it))
+
+      // Whoever is offered is accepted, and nobody else.
+      for name in names.filter(name => not offered.any(it => it.name == name)) {
+        expect bo.send(book.reporting(number, name)) fails e and e.kind is :invalid
+      }
+
+      last = offered.get(rng.below(offered.size + 1))?.name else ""
+      bo.send(book.reporting(number, last))
+    }
   })
 }
 
