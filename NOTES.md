@@ -6,7 +6,7 @@
 - **When has a false trail won a reader over?** When they switch to its suspect in their report on one of its chapters. If they do so twice, the first counts. Someone who names its suspect in one of its chapters, but switched at some other chapter, "suspected already", even if they have more of it to read. Anyone else who has reached it is "partway" until they've reported on all its chapters, and is then "unmoved".
 - **When does the solution leak?** At the first chapter by which at least half of the finished readers had solved it, if that's before the chapter that reveals the culprit.
 - **What counts as the reveal?** The authors mark that chapter too, and it's the last one unless they do.
-- **What if a first appearance is put later, after a reader has named that character?** The report stays, but the reader can't name them again until the new chapter. That forced change counts as a switch, even from the culprit.
+- **What if a first appearance is put later, after a reader has named that character?** The report stays, and that reader may go on naming them, so that they aren't made to switch. Once they do switch, they wait for the new chapter like everyone else. The alternative is to refuse such a correction.
 - **Is there one culprit?** Yes. A conspiracy has to be listed as one character.
 
 ## Rules that must always hold
@@ -26,7 +26,7 @@ Anyone can make an account. Nobody is in charge of the whole site, and a person'
 - A newcomer joins only a book that isn't closed.
 - A reader reports on chapters in order, once each, and only in their own name. A fair report is accepted, and saved as it was sent.
 - Nobody can change a report or take it back. It goes only when the whole book is deleted.
-- A reader can only name a character who has appeared by that chapter, as the book stands when they report.
+- A reader can always stay with their last suspect. They can only switch to a character who has appeared by that chapter, as the book stands when they report.
 - A reader solved the book at the first chapter from which they named the culprit without ever switching again.
 - Nobody is both an author and a reader of one book, and neither can become the other.
 
@@ -41,7 +41,7 @@ Anyone can make an account. Nobody is in charge of the whole site, and a person'
 - Neither author can leave a book, or remove the other.
 - A removed reader loses the book, and is left out of the findings. Their reports are kept, and count again if they're brought back.
 - A reader says how sure they are in five steps, and may add a note. They can look back at their own reports.
-- A reader is sent no chapter title or character beyond their next chapter, and is shown that one's when they say that they've finished it. Their own reports still name whoever they named, even if that first appearance has since been put later.
+- A reader is sent no chapter title or character beyond their next chapter, and is shown that one's when they say that they've finished it. Their own reports still name whoever they named, even if that first appearance has since been put later, and their last suspect is then offered with no description.
 - The solution can be changed at any time, and the findings follow it.
 - A false trail can't be added or edited with a chapter that comes before its suspect appears, as the book stands then. Its score is out of the readers who have reported on its first chapter.
 - A false trail drew a reader away from the culprit if their report just before it won them over named the culprit. Its hold on them lasts from then until they next switch.

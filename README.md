@@ -15,7 +15,7 @@ A proof covers the calls that return, and not one that panics. It takes Stet's s
 **Proved of every change that the server can save,** and also checked as it's saved (src/rules.stet):
 - A report is never changed, and goes only when its book is deleted. A deleted book leaves no solution, readers or reports.
 - A report is only saved for a reader's next chapter, in their own name, while the book is open and they haven't been removed.
-- A report names only a character who has appeared by its chapter, as the book stands when it's made. Authors can correct a first appearance afterwards, so an older report or false trail may come before it.
+- A reader only switches to a character who has appeared by that chapter, as the book stands when they report. Authors can correct a first appearance afterwards, so an older report or false trail may come before it.
 - A chapter that has a report keeps its place, and a character whom someone has named stays in the book.
 - Only its authors change a book or its solution, apart from an invitee's answer. Only the author who started it deletes it.
 - A second author only joins by accepting an invitation to their own address, and neither author is ever replaced.
@@ -27,14 +27,14 @@ A proof covers the calls that return, and not one that panics. It takes Stet's s
 - A false trail has at least one chapter.
 - Each report belongs to someone who has joined its book.
 
-**Proved of sending a report** (src/reading.stet): it's accepted exactly when it's fair. That's when it's for the next chapter of an open book, from a reader who hasn't been removed, and names no one or someone who has appeared. Its suspect, sureness and note are then saved as they were sent, under that chapter, and no other report, book or solution changes. That any other fair request succeeds is only tested, and so is reading reports back.
+**Proved of sending a report** (src/reading.stet): it's accepted exactly when it's fair. That's when it's for the next chapter of an open book, from a reader who hasn't been removed, and names no one, someone who has appeared, or their last suspect. So the server never makes a reader switch. Its suspect, sureness and note are then saved as they were sent, under that chapter, and no other report, book or solution changes. That any other fair request succeeds is only tested, and so are reading reports back and the suspects that the form offers.
 
 **Proved of the secrets:**
 - The shelf, the notebook, the offer for a code, joining, reporting and answering an invitation each give the same reply or refusal, whatever the solution is and whatever anyone else has reported. Nor does what they save depend on those (src/secrecy.stet).
 - Each of the authors' calls on a book gives everyone else the same refusal, whatever the book holds and whether or not it exists (src/outsiders.stet).
 - Saving a solution or a report changes no person, book or reader along with it (src/rules.stet).
 
-The first two cover only the calls that those files list, so a new one has to be added. They leave out accounts, live updates, starting a book, and what an author's calls on their own book say about another. The secrets are also tested, by playing a few scenes twice and comparing the replies to most calls. Nothing checks how long a reply takes. Solutions and reports are also private rows, which the compiler lets only three functions, the rules and the invariants open.
+The first two cover only the calls that those files list, so a new one has to be added. They leave out accounts, live updates, starting a book, and what an author's calls on their own book say about another. The secrets are also tested, by playing a few scenes twice and comparing the replies to most calls. Nothing checks how long a reply takes. Solutions and reports are also private rows, which the compiler lets only four functions, the rules and the invariants open.
 
 **Proved of the functions that work out the findings** (site/src/findings/):
 - A finished reader solved the book at the first chapter from which they named the culprit without switching again. Nobody else is said to have solved it. Someone who is still reading is on track exactly when their latest report names the culprit, and since the chapter that the same rule gives.

@@ -122,6 +122,11 @@ pub fn books_read(db: State, user: User) -> List<TestReader> {
   found
 }
 
+pub fn own_report(db: State, reader: TestReader, number: Int) -> Report? {
+  stored = try db.reports.get((reader.book_id, reader.id, number))
+  stored.read(private_rows.read_as(reader.id)) else panic(reader_owns_reports)
+}
+
 // In the order of their chapters. Each is fetched by its whole key, from which secrecy.stet can
 // prove that nobody else's makes a difference.
 pub fn own_reports(db: State, reader: TestReader) -> List<Report> {

@@ -72,14 +72,17 @@ test "a first appearance can be corrected, and only later reports and trails are
     book.lay_trail("Vicar", [1])
     (bo, vicar, trail) =
       (book.read_by("bo", ["Vicar"]), book.character("Vicar"), book.solution().trails[0])
-    late = Profile { name: "Vicar", enters: book.chapter(4).id }
+    late = Profile { name: "Vicar", about: "Back from the dead", enters: book.chapter(4).id }
     _ = book.author.send(Server.cast.update(book.id, vicar.id, Edit.of(vicar.profile, late)))
 
     file = book.author.send(Server.findings.casefile(book.id))
     expect file.readings[0].named() == [vicar.id] and file.solution.trails == [trail]
     expect bo.send(Server.reading.notebook(book.id)).entries[0].suspect_name == "Vicar"
 
-    expect bo.send(book.reporting(2, "Vicar")) fails e
+    // Bo may stay with the vicar, but isn't sent the description, and can't come back to him early.
+    expect not bo.post_call(Server.reading.notebook(book.id)).contains("Back from the dead")
+    bo.send(book.reporting(2, "Butler"))
+    expect bo.send(book.reporting(3, "Vicar")) fails e
       and e.message == "That character isn't among this chapter's suspects."
     saving = Server.solutions.update_trail(book.id, trail.id, Edit.of(trail.plant, trail.plant))
     expect book.author.send(saving) fails e
@@ -99,9 +102,7 @@ test "the findings still count a report and a trail from before a corrected firs
     book = open_book()
     book.lay_trail("Stranger", [3])
     book.read_by("bo", ["", "", "Stranger"])
-    stranger = book.character("Stranger")
-    late = Profile { name: "Stranger", enters: book.chapter(4).id }
-    _ = book.author.send(Server.cast.update(book.id, stranger.id, Edit.of(stranger.profile, late)))
+    book.set_entrance("Stranger", 4)
     tab = book.author.open_tab("/books/{book.id}")
     expect tab.texts(css(".camp h4, .trail .score"))
       == ["Stranger 1 of 1", "Won over 1 of 1 reader"]

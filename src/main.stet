@@ -22,6 +22,7 @@ import ./state { database }
 claim never uses private_rows.read_as except [
   access.solution,
   access.reports_of,
+  access.own_report,
   access.own_reports,
   state.State.rules,
   state.State.invariants,

@@ -11,7 +11,7 @@ import ./state { Report, State }
 
 pub data Suspect { key id: CharacterId, name: Text, about: Text, is_new: Bool }
 
-// The chapter to report on next, and the characters whom the reader has met by its end.
+// The chapter to report on next, and the characters whom the reader may name after it.
 pub data Question { key chapter: ChapterId, number: Int, title: Text, suspects: List<Suspect> }
 
 pub data Entry { key number: Int, title: Text, guess: Guess, suspect_name: Text? }
@@ -55,7 +55,7 @@ export query notebook(user: User, db: State, book_id: Text) -> Notebook {
     stage: book.stage,
     chapter_count: book.story.chapters.size,
     entries: List.filled_by(reports.size, i => entry(book.story, i + 1, reports[i].guess)),
-    question: if book.stage is :open { question(book.story, reports.size + 1) } else { none },
+    question: if book.stage is :open { question(book.story, reports) } else { none },
   }
 }
 
@@ -70,13 +70,20 @@ fn entry(outline: Story, number: Int, guess: Guess) -> Entry {
 }
 
 // The suspects are in order of name, since authors tend to think of their culprit first or last.
-fn question(outline: Story, number: Int) -> Question? {
+fn question(outline: Story, reports: [Report]) -> Question? {
+  (number, last_suspect) = (reports.size + 1, reports.last()?.guess.suspect())
   chapter = try outline.chapters.get(number - 1)
-  suspects = outline.cast_by(number).map(character => Suspect {
-    id: character.id,
-    name: character.profile.name,
-    about: character.profile.about,
-    is_new: number > 1 and outline.first_appearance(character) == number,
+  suspects = outline.cast.filter_map(character => {
+    entrance = outline.first_appearance(character)
+
+    // Their last suspect's entrance may have been put later. They're then sent only the name.
+    if entrance > number and last_suspect != character.id { return none }
+    some(Suspect {
+      id: character.id,
+      name: character.profile.name,
+      about: if entrance <= number { character.profile.about } else { "" },
+      is_new: number > 1 and entrance == number,
+    })
   })
 
   Question {
@@ -134,7 +141,8 @@ export mutation report(
 ) {
   claim succeeds
     == (is_due(old db, tx.user_id, book_id, chapter)
-      and has_appeared(old db, book_id, chapter, guess))
+      and (has_appeared(old db, book_id, chapter, guess)
+        or is_same_suspect(old db, tx.user_id, book_id, chapter, guess)))
 
   // A switch decides when they solved the book, so nobody is ever made to switch.
   claim if is_due(old db, tx.user_id, book_id, chapter)
@@ -151,7 +159,8 @@ export mutation report(
       and identical(db, State { ..old db, reports: db.reports })
   }
 
-  book = access.reader(db, tx.user_id, book_id).book
+  reader = access.reader(db, tx.user_id, book_id)
+  book = reader.book
   if book.stage is not :open {
     fail calls.forbidden("The authors aren't taking reports just now.")
   }
@@ -165,7 +174,10 @@ export mutation report(
     fail calls.invalid("Report on the earlier chapters first.")
   }
 
-  if guess.suspect() is some(id) and not book.story.cast_by(number).any(met => met.id == id) {
+  last = if number > 1 { access.own_report(db, reader, number - 1) } else { none }
+  if guess.suspect() is some(id)
+      and last?.guess.suspect() != id
+      and not book.story.cast_by(number).any(met => met.id == id) {
     fail calls.invalid("That character isn't among this chapter's suspects.")
   }
 

@@ -112,11 +112,13 @@ pub fn secrets_leave_no_trace(before: State, after: State) -> Bool {
       and after.readers.all_changes(before.readers, (_, _, _) => false))
 }
 
-// This only holds as a report is made, since authors may correct a first appearance afterwards.
+// Authors may put a first appearance later, and a reader can then stay with that suspect.
 pub fn suspects_have_appeared(before: State, after: State) -> Bool {
-  after.reports.all_changes(before.reports, ((book_id, _, number), _, new_report) => {
+  after.reports.all_changes(before.reports, ((book_id, reader_id, number), _, new_report) => {
     report = new_report else return true
     suspect = suspect_in(report) else return true
+    last = before.reports.get((book_id, reader_id, number - 1))
+    if last is some(earlier) and suspect_in(earlier) == suspect { return true }
     after.books.get(book_id) is some(book)
       and book.story.cast_by(number).any(met => met.id == suspect)
   })

@@ -185,9 +185,18 @@ test "saving a solution or a report changes no person, book or reader" {
   expect refusals.all(rule => rule.starts_with("saving a solution or a report"))
 }
 
-test "a new report names only a character who has appeared" {
+test "a reader only switches to a character who has appeared" {
   report = report_by("ed", suspect: each("stranger", "nobody at all"))
   expect broken_by("ed", db => db.reports.put(("book", "ed", 2), report)).contains("has appeared")
+
+  // Ed can stay with the vicar after his entrance is put later, but Bo can't begin with him.
+  var before = sample_state()
+  edit_book(edit before, book => { book.story.cast[0].profile.enters = ChapterId("three") })
+  before.readers.put(("book", "bo"), Reader { is_removed: false })
+  expect broken_by("ed", before: before, db => db.reports.put(("book", "ed", 2), report_by("ed")))
+    == ""
+  expect broken_by("bo", before: before, db => db.reports.put(("book", "bo", 1), report_by("bo")))
+    .contains("has appeared")
 }
 
 test "a chapter that has been reported on keeps its place" {

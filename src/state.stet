@@ -179,7 +179,7 @@ pub State is saved_state.Stored {
     proved require no_trace
 
     have_appeared = tx.keeps_rule(
-      "a new report names only a character who has appeared",
+      "a reader only switches to a character who has appeared",
       rules.suspects_have_appeared(before, after),
     )
     proved require have_appeared
