@@ -2,7 +2,7 @@
 // state.stet applies them to every change. `user_id` is whoever is making it.
 import server/private_rows { Private }
 import ../share/story { Chapter, CharacterId }
-import ./state { Book, Report, ReportKey, State }
+import ./state { Book, max_books_per_author, Report, ReportKey, State }
 
 pub fn only_own_person(before: State, after: State, user_id: Str) -> Bool {
   after.people.all_changes(before.people, (id, _, _) => id == user_id)
@@ -29,6 +29,20 @@ pub fn authors_are_invited_and_stay(before: State, after: State, user_id: Str) -
       else => true
     }
   })
+}
+
+// Someone who had more books before there was a limit can still work on them.
+pub fn authors_keep_to_their_limit(before: State, after: State) -> Bool {
+  after.books.all_changes(before.books, (_, old_book, new_book) => {
+    book = new_book else return true
+    previous = old_book else return is_within_limit(after, book.founder_id)
+    :joined(id) = book.coauthor else return true
+    previous.coauthor == book.coauthor or is_within_limit(after, id)
+  })
+}
+
+fn is_within_limit(db: State, author_id: Text) -> Bool {
+  db.books.count_by(it => it.author, author_id) <= max_books_per_author
 }
 
 pub fn only_founder_deletes(before: State, after: State, user_id: Str) -> Bool {

@@ -96,6 +96,25 @@ test "a second author joins only by accepting an invitation, and neither is ever
   expect refusals.all(rule => rule.starts_with("a second author"))
 }
 
+test "nobody becomes an author of too many books" {
+  count = each(99, 100, 101)
+  var before = sample_state()
+  cys_book = Book { ..anns_book, founder_id: "cy" }
+  for n in 0..count {
+    before.books.put("cy {n}", Book { ..cys_book, reader_code: "cy {n}" })
+  }
+
+  rule = if count < 100 { "" } else { "nobody becomes an author of too many books" }
+  expect broken_by("cy", before: before, db => db.books.put("new", cys_book)) == rule
+  expect broken_by("cy", before: before, db => {
+    edit_book(edit db, book => { book.coauthor = :joined("cy") })
+  }) == rule
+
+  expect broken_by("cy", before: before, db => {
+    edit_book(edit db, id: "cy 0", book => { book.title = "New" })
+  }) == ""
+}
+
 test "only its authors change a book's solution" {
   blank = Private("book", Solution {})
   expect broken_by("ann", db => db.solutions.put("book", blank)) == ""

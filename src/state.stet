@@ -19,6 +19,9 @@ pub fn address_key(email: Str) -> Text { email.trim().lower_ascii() }
 
 pub type Coauthor = nobody | invited(email: Text) | joined(id: Text)
 
+// Anyone can make an account, and every book is held in memory.
+pub const max_books_per_author = 100
+
 // The founder is the author who started the book.
 pub data Book {
   title: Title,
@@ -131,6 +134,12 @@ pub State is saved_state.Stored {
       rules.authors_are_invited_and_stay(before, after, tx.user_id),
     )
     proved require authors_stay
+
+    few_books = tx.keeps_rule(
+      "nobody becomes an author of too many books",
+      rules.authors_keep_to_their_limit(before, after),
+    )
+    proved require few_books
 
     founder_deletes = tx.keeps_rule(
       "only the author who started a book deletes it",
