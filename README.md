@@ -19,6 +19,7 @@ A proof covers the calls that return, and not one that panics. It takes Stet's s
 - A chapter that has a report keeps its place, and a character whom someone has named stays in the book.
 - Only its authors change a book or its solution, apart from an invitee's answer. Only the author who started it deletes it.
 - A second author only joins by accepting an invitation to their own address, and neither author is ever replaced.
+- Nobody becomes an author of more than 100 books at a time.
 - A newcomer joins by themselves, and only a book that isn't closed. Only its authors remove a reader.
 - An author can't join their book as a reader, and one of its readers can't become its second author.
 

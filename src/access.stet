@@ -5,7 +5,7 @@ import server/backend { User }
 import server/private_rows { Private }
 import ../share/reader_code
 import ../share/solution { Solution }
-import ./state { Book, Person, Reader, Report, State }
+import ./state { Book, max_books_per_author, Person, Reader, Report, State }
 
 fn person(db: State, id: Str) -> Person { db.people.get(id) else panic("joining saves a person") }
 
@@ -89,6 +89,12 @@ pub fn check_has_reader(db: State, author: Author, reader_id: Str) {
 pub fn books_written(db: State, user: User) -> List<Author> {
   ids = db.books.all_with_key(it => it.author, user.id).reversed().keys()
   ids.map(id => author(db, user.id, id))
+}
+
+pub fn check_room_for_book(db: State, user_id: Str) {
+  if db.books.count_by(it => it.author, user_id) >= max_books_per_author {
+    fail calls.invalid("You can be an author of up to {max_books_per_author} books. Delete one first.")
+  }
 }
 
 // ## Readers

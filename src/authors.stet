@@ -62,6 +62,7 @@ export mutation accept(edit db: State, edit tx: Tx, book_id: Text) {
     fail calls.forbidden("You're one of this book's test readers, so you can't see its solution.")
   }
 
+  access.check_room_for_book(db, tx.user_id)
   book.coauthor = :joined(tx.user_id)
   db.books.put(book_id, book)
 }

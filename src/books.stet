@@ -26,6 +26,7 @@ export query written(user: User, db: State) -> List<WrittenBook> {
 }
 
 export mutation start(edit db: State, edit tx: Tx, title: Title) -> Text {
+  access.check_room_for_book(db, tx.user_id)
   id = tx.new_id()
   reader_code = new_reader_code(edit tx)
   db.books.insert(id, Book { title, founder_id: tx.user_id, reader_code })

@@ -1,7 +1,8 @@
 import test_tabs { css, open_tab }
 import server/scenarios { stored_rows }
 import ./account { join_by_form, joined }
-import ./fixture { open_book }
+import ./authors
+import ./fixture { address_of, listed_book, open_book }
 import ./main { play }
 import ./reading
 
@@ -33,6 +34,22 @@ test "the shelf shows how each book is getting on" with scenarios, test_tabs {
     expect cy.open_tab("/").texts(css(".reading footer > *"))
       == ["1 of 4 chapters", "Chapter 2 is next"]
     expect di.open_tab("/").texts(css(".reading footer > *")) == ["4 of 4 chapters", "Finished"]
+  })
+}
+
+test "an author has up to 100 books, and deleting one makes room for another" with scenarios {
+  play(() => {
+    (bo, book) = (joined("bo"), listed_book())
+    book.author.send(Server.authors.invite(book.id, address_of("bo")))
+    for n in 1..=100 { _ = bo.send(Server.books.start("Case {n}")) }
+    too_many = "You can be an author of up to 100 books. Delete one first."
+    expect bo.send(Server.books.start("One more")) fails e and e.message == too_many
+    expect bo.send(Server.authors.accept(book.id)) fails e and e.message == too_many
+
+    bo.send(Server.books.delete(bo.send(Server.books.written())[0].id))
+    bo.send(Server.authors.accept(book.id))
+    expect bo.send(Server.books.written()).size == 100
+    expect bo.send(Server.books.start("One more")) fails e and e.message == too_many
   })
 }
 
