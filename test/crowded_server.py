@@ -1,6 +1,7 @@
 #!/usr/bin/env python3
-"""Starts the built server with little memory, and has a stranger start as many long books as it
-lets them. A newcomer still has to be able to make an account, and start a book."""
+"""Starts the built server with little memory, and has five strangers start as many long books as it
+lets them, and invite Ann to each. She still has to be able to make an account, start a book and
+open her shelf."""
 from urllib.error import HTTPError
 
 from built_server import Person, is_serving, start_server, wait_for
@@ -12,6 +13,7 @@ def start_books_until_refused(stranger):
     for _ in range(2_000):
         try:
             book = stranger.call("books/start", title="Spam")
+            stranger.call("authors/invite", book_id=book, address="ann@example.com")
             stranger.call("chapters/add", book_id=book, titles=LONGEST_TITLES)
         except HTTPError as refusal:
             return refusal.code
@@ -20,12 +22,14 @@ def start_books_until_refused(stranger):
 server = start_server(STET_MEMORY="128M")
 try:
     wait_for(is_serving)
-    refusal = start_books_until_refused(Person("mal"))
+    refusals = [start_books_until_refused(Person(f"stranger{number}")) for number in range(5)]
 
     ann = Person("ann")
     book = ann.call("books/start", title="The Ninth Guest")
     ann.call("chapters/add", book_id=book, titles=["Arrival"] * 30)
-    assert refusal == 400, refusal
+    assert refusals == [400] * 5, refusals
+    assert [written["id"] for written in ann.call("books/written")] == [book]
+    assert ann.call("authors/invitations")[0]["sender"].startswith("stranger")
 finally:
     server.kill()
     server.wait()
