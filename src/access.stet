@@ -93,7 +93,9 @@ pub fn books_written(db: State, user: User) -> List<Author> {
 
 pub fn check_room_for_book(db: State, user_id: Str) {
   if db.books.count_by(it => it.author, user_id) >= max_books_per_author {
-    fail calls.invalid("You can be an author of up to {max_books_per_author} books. Delete one first.")
+    fail calls.invalid(
+      "You can be an author of up to {max_books_per_author} books. Delete one first."
+    )
   }
 }
 

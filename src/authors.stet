@@ -49,6 +49,9 @@ fn book_with_one_author(db: State, user_id: Str, book_id: Str) -> Book {
 }
 
 export query invitations(user: User, db: State) -> List<Invitation> {
+  // This is the only list on someone's shelf that strangers can add to.
+  claim if succeeds { result.size <= 200 }
+
   access.books_invited_to(db, user).map(((book_id, book)) => Invitation {
     book_id,
     title: book.title,
