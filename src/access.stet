@@ -153,9 +153,13 @@ pub fn has_reported(db: State, user_id: Str, book_id: Str, number: Int) -> Bool 
 
 // ## Someone who is invited to be an author
 
-pub fn books_invited_to(db: State, user: User) -> List<(Text, Book)> {
+// This is more than one account can send, so that no one stranger can crowd out the rest.
+const max_invitations_shown = 2 * max_books_per_author
+
+// The ids of the newest books that the user is invited to.
+pub fn books_invited_to(db: State, user: User) -> List<Text> {
   email = person(db, user.id).email
-  db.books.all_with_key(it => it.invited, email).map(row => (row.key(), row.value()))
+  db.books.all_with_key(it => it.invited, email).reversed().limit(max_invitations_shown).keys()
 }
 
 pub fn book_invited_to(db: State, user_id: Str, book_id: Str) -> Book {

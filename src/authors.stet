@@ -52,10 +52,9 @@ export query invitations(user: User, db: State) -> List<Invitation> {
   // This is the only list on someone's shelf that strangers can add to.
   claim if succeeds { result.size <= 200 }
 
-  access.books_invited_to(db, user).map(((book_id, book)) => Invitation {
-    book_id,
-    title: book.title,
-    sender: access.name_of(db, book.founder_id),
+  access.books_invited_to(db, user).map(book_id => {
+    book = access.book_invited_to(db, user.id, book_id)
+    Invitation { book_id, title: book.title, sender: access.name_of(db, book.founder_id) }
   })
 }
 

@@ -40,6 +40,27 @@ test "an invitation that's withdrawn or replaced can't be accepted" {
   })
 }
 
+test "a shelf has the invitations to the newest 200 books, and answering one shows the next" {
+  play(() => {
+    (book, bo) = (listed_book(), joined("bo"))
+    book.author.send(Server.authors.invite(book.id, address_of("bo")))
+    for name in ["mal", "max"] {
+      expect bo.send(Server.authors.invitations()).last()?.book_id == book.id
+      stranger = joined(name)
+      for n in 1..=100 {
+        spam = stranger.send(Server.books.start("Spam {n}"))
+        stranger.send(Server.authors.invite(spam, address_of("bo")))
+      }
+    }
+
+    shown = bo.send(Server.authors.invitations())
+    expect shown.map(it => it.sender)
+      == List<Text>.filled(100, "max") + List<Text>.filled(100, "mal")
+    bo.send(Server.authors.decline(shown[0].book_id))
+    expect bo.send(Server.authors.invitations()).last()?.book_id == book.id
+  })
+}
+
 test "a book has no third author, and nobody is both of its authors" {
   play(() => {
     book = listed_book()
