@@ -1,5 +1,5 @@
 import test_tabs { css }
-import server/scenarios
+import server/scenarios { wait }
 import ./fixture { listed_book }
 import ./main { play }
 import ./cast
@@ -104,5 +104,20 @@ test "an author marks the culprit, and lays, changes and removes a false trail" 
     tab.click("Remove the trail to Vicar")
     tab.click("Remove")
     expect book.solution().trails.is_empty()
+  })
+}
+
+test "a false trail can still be added after a chapter that was ticked for it is removed"
+    with test_tabs {
+  play(() => {
+    book = listed_book()
+    tab = book.author.open_tab("/books/{book.id}/solution")
+    tab.type("Points at", "Vicar")
+    tab.click("Chapter 1")
+    tab.click("Chapter 2")
+    book.author.send(Server.chapters.remove(book.id, Seen.of(book.chapter(2))))
+    wait(2s)
+    tab.click("Add false trail")
+    expect tab.texts(css(".trails strong, .trails .badge")) == ["Vicar", "Chapter 1"]
   })
 }
