@@ -173,6 +173,13 @@ view TrailEditor(book_id: Str, outline: Story, trail: Trail, on.close) {
 }
 
 view PlantFields(outline: Story, edit plant: Draft<Plant>) {
+  // A chapter that's removed loses its box, so nobody could untick it.
+  task untick_removed_chapters {
+    restart on outline.chapters
+
+    @plant.chapters.retain(ticked => ticked.value() is some(id) and outline.number_of(id) is not none)
+  }
+
   <div>
     <label>
       "Points at"
