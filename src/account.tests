@@ -13,6 +13,15 @@ pub fn joined(name: Str) -> TestClient {
   as_user(name).with_login(post_join(name, mailed_code(name, since)))
 }
 
+// For an address that may not be mailed just as it's typed.
+pub fn joined_with(address: Str) -> TestClient {
+  (since, post) = (checkpoint(), Server.account.join("bo", address, "a-password", none))
+  _ = anonymous().post_call(post)
+  expect becomes_true(20s, () => not since.outgoing_calls("MAIL").is_empty())
+  code = copy last_as_reply(since.outgoing_calls("MAIL")).body.lines()[0]
+  as_user("bo").with_login(anonymous().post_call(Server.account.join("bo", address, "a-password", code)))
+}
+
 fn post_join(name: Str, code: Text?) -> Reply {
   anonymous().post_call(Server.account.join(name, "{name}@example.com", "a-password", code))
 }

@@ -1,7 +1,7 @@
 import tasks
 import test_tabs { css }
 import server/scenarios
-import ./account { joined }
+import ./account { joined, joined_with }
 import ./fixture { address_of, listed_book }
 import ./main { play }
 import ./solutions
@@ -22,6 +22,18 @@ test "an invitation waits for whoever confirms its address, and shows nothing un
     bo.send(Server.authors.accept(book.id))
     expect bo.send(Server.authors.list(book.id)) == Authors { names: ["ann", "bo"], invited: none }
     expect bo.send(Server.books.written()).size == 1
+  })
+}
+
+test "someone whose domain has an accent can be the second author" with test_tabs {
+  play(() => {
+    (book, bo) = (listed_book(), joined_with("bo@müller.example"))
+    tab = book.author.open_tab("/books/{book.id}/people")
+
+    // This is what Chromium sends for that address.
+    tab.type("Your co-author's email", "bo@xn--mller-kva.example")
+    tab.click("Invite")
+    bo.send(Server.authors.accept(book.id))
   })
 }
 
