@@ -37,6 +37,30 @@ test "someone whose domain has an accent can be the second author" with test_tab
   })
 }
 
+// Each address has the number of the mailbox that its code is sent to. The last is a lookalike.
+const mailboxes: List<(Text, Int)> = [
+  ("kim@example.com", 1),
+  ("Kim@EXAMPLE.com", 1),
+  ("kim+books@example.com", 2),
+  ("kim@müller.example", 3),
+  ("KIM@MÜLLER.example", 3),
+  ("kim@xn--mller-kva.example", 3),
+  ("kim@muller.example", 4),
+  ("kim@ex\u{430}mple.com", 5),
+]
+
+test "an invitation reaches an account exactly when both addresses are one mailbox" {
+  play(() => {
+    (address, mailbox) = mailboxes[each(0..mailboxes.size)]
+    (book, kim) = (listed_book(), joined_with(address))
+    for (invited, invited_mailbox) in mailboxes {
+      body: Text = "\{\"book_id\":\"{book.id}\",\"address\":\"{invited}\"}"
+      expect book.author.post("/_calls/authors/invite", body).status() == 200
+      expect kim.send(Server.authors.invitations()).size == Int(invited_mailbox == mailbox)
+    }
+  })
+}
+
 test "an invitation that's withdrawn or replaced can't be accepted" {
   play(() => {
     (book, bo) = (listed_book(), joined("bo"))
