@@ -38,7 +38,7 @@ Anyone can make an account. Nobody is in charge of the whole site, and a person'
 - A book has up to 200 chapters, 100 characters and 100 false trails. No two of its characters share a name.
 - It takes reports only after an author opens it, which needs a chapter and two characters. Authors can close it and open it again.
 - Anyone with a book's code can join as a reader, unless the book is closed. Replacing the code stops the old one, and keeps the readers.
-- An invitation to be the second author isn't mailed. It waits on the shelf of whoever signs in with that address, and they can't join as a reader meanwhile.
+- An invitation to be the second author isn't mailed. It waits on the shelf of whoever signs in with that address, and they can't join as a reader meanwhile. The case of A to Z doesn't matter, and nor does the way that an accented domain is spelled.
 - A shelf shows up to 200 invitations, to the newest books first. Answering one brings up the next.
 - Neither author can leave a book, or remove the other.
 - A removed reader loses the book, and is left out of the findings. Their reports are kept, and count again if they're brought back.

@@ -21,7 +21,8 @@ export mutation join(
 
   account_mail.check_can_send()
   backend.sign_up_with_code(edit session, email, password, code, database, (draft, user) => {
-    draft.state.people.insert(user.id, Person { name, email: address_key(email) })
+    address = address_key(email) else panic("their code was mailed to this address")
+    draft.state.people.insert(user.id, Person { name, email: address })
   })
 }
 

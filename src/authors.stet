@@ -1,7 +1,6 @@
 // How a book gets its second author. An invitation goes to an address and not to whoever holds a
 // link, since a link that reached a test reader by mistake would show them the solution.
 import calls
-import email { Email }
 import server/backend { Tx, User }
 import ./access
 import ./state { address_key, Book, State }
@@ -22,9 +21,10 @@ export query list(user: User, db: State, book_id: Text) -> Authors {
 }
 
 // This doesn't tell whether the address has an account. The invitation waits until it does.
-export mutation invite(edit db: State, edit tx: Tx, book_id: Text, address: Email) {
+export mutation invite(edit db: State, edit tx: Tx, book_id: Text, address: Text) {
   var book = book_with_one_author(db, tx.user_id, book_id)
-  invited = address_key("{address}")
+  invited = address_key(address.trim())
+    else fail calls.invalid("Enter an email address, such as ann@example.com.", field: "address")
   if access.is_own_address(db, tx.user_id, invited) {
     fail calls.invalid("That's your own address.", field: "address")
   }

@@ -54,9 +54,25 @@ test "an invitation reaches an account exactly when both addresses are one mailb
     (address, mailbox) = mailboxes[each(0..mailboxes.size)]
     (book, kim) = (listed_book(), joined_with(address))
     for (invited, invited_mailbox) in mailboxes {
-      body: Text = "\{\"book_id\":\"{book.id}\",\"address\":\"{invited}\"}"
-      expect book.author.post("/_calls/authors/invite", body).status() == 200
+      book.author.send(Server.authors.invite(book.id, invited))
       expect kim.send(Server.authors.invitations()).size == Int(invited_mailbox == mailbox)
+    }
+  })
+}
+
+test "only an email address can be invited" {
+  play(() => {
+    book = listed_book()
+    for typed in [
+      "",
+      "bo",
+      "bo@",
+      "bo@localhost",
+      "Bo <bo@example.com>",
+      "bo@{"a.".repeat(200)}com",
+    ] {
+      expect book.author.send(Server.authors.invite(book.id, typed)) fails e
+        and e.field == "address"
     }
   })
 }

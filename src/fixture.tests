@@ -1,6 +1,5 @@
 // The book that most scenes begin with, and steps that they share.
 import calls { Edit, ExportCall }
-import email { Email }
 import server/scenarios { TestClient }
 import ../share/guess { Guess, Sureness, Suspicion }
 import ../share/solution { Ending, Plant, Solution }
@@ -75,9 +74,7 @@ pub fn TestBook.add_coauthor(self, name: Str) -> TestClient {
   coauthor
 }
 
-pub fn address_of(name: Str) -> Email {
-  Email.read("{name}@example.com") else panic("not an address")
-}
+pub fn address_of(name: Str) -> Text { "{name}@example.com" }
 
 pub fn TestBook.code(self) -> Text { @author.send(Server.readers.panel(@id)).code }
 

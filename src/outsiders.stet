@@ -1,7 +1,6 @@
 // Proof that whoever isn't one of a book's authors gets the same refusal from each of the authors'
 // calls, whatever the book holds and whether or not it exists. Nothing calls these functions.
 import calls { CallError, Edit, Seen }
-import email { Email }
 import server/backend { Tx, User }
 import ../share/solution { Ending, Plant, Trail }
 import ../share/story { Chapter, ChapterId, Character, CharacterId, Profile }
@@ -18,7 +17,7 @@ import ./state { State }
 // Add a case for each new export that's just for authors.
 pub type AuthorsCall =
   | list_authors
-  | invite(Email)
+  | invite(Text)
   | withdraw
   | manuscript
   | rename(Edit<Title>)

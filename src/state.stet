@@ -1,5 +1,7 @@
 // What the server saves. Rows are held in memory, and each change is synced to a log on disk before
 // the reply is sent. rules.stet and invariants.stet say what every change has to follow.
+import smtp
+import server/account
 import server/members
 import server/private_rows { Private }
 import server/saved_state
@@ -15,7 +17,13 @@ import ./rules
 // `email` is the address that they confirmed as they joined, as `address_key` spells it.
 pub data Person { name: Name, email: Text }
 
-pub fn address_key(email: Str) -> Text { email.trim().lower_ascii() }
+// Spells an address as it's mailed, since browsers differ on whether they send müller.example or
+// xn--mller-kva.example. Other letters aren't folded, or a lookalike could take an invitation.
+pub fn address_key(email: Str) -> Text? {
+  if not account.is_email(email) { return none }
+  address = try smtp.Address.parse_international(email)
+  address.with_ascii_domain().as_str().lower_ascii()
+}
 
 pub type Coauthor = nobody | invited(email: Text) | joined(id: Text)
 
