@@ -82,6 +82,17 @@ test "if a chapter is moved just as it's reported on, one of the two is refused"
 
 // ## Through the page
 
+test "an author is told why some chapters are locked, with no need for a pointer" with test_tabs {
+  play(() => {
+    (book, why) = (open_book(), "A chapter that has reports keeps its place.")
+    tab = book.author.open_tab("/books/{book.id}/manuscript")
+    expect not tab.is_visible(why)
+    book.read_by("bo", [""])
+    tab.reload()
+    expect tab.is_visible(why)
+  })
+}
+
 test "an author pastes titles, adds numbered chapters, and puts them right" with test_tabs {
   play(() => {
     ann = joined("ann")
