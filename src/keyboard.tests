@@ -1,0 +1,23 @@
+import test_tabs { css }
+import server/scenarios
+import ./fixture { open_book }
+import ./main { play }
+
+// The findings' small pictures are left out, since choosing a chapter shows the same reports.
+const out_of_reach = "[data-tip]:not(button, a, label, [role=img])"
+
+test "each tooltip is on something that the keyboard can reach" with scenarios, test_tabs {
+  play(() => {
+    book = open_book()
+    book.mark_culprit("Niece")
+    book.lay_trail("Vicar", [1])
+    reader = book.read_by("bo", ["Vicar", "Niece"])
+    for section in ["", "/manuscript", "/solution", "/people"] {
+      expect book.author.open_tab("/books/{book.id}{section}").count(css(out_of_reach)) == 0
+    }
+
+    tab = reader.open_tab("/read/{book.id}")
+    tab.click("I've finished chapter 3")
+    expect tab.count(css(out_of_reach)) == 0
+  })
+}
