@@ -20,10 +20,11 @@ pub view ChapterList(book_id: Str, chapters: List<Chapter>, read_count: Int) {
       <p>"List them as they are on paper. Readers report after each one."</p>
     </hgroup>
     if read_count > 0 {
+      <small class="muted">"A chapter that has reports keeps its place."</small>
       <ul class="read-chapters" aria-label="Chapters that have reports">
         for row in @numbered if row.number <= read_count key row.chapter.id {
           <li>
-            <span data-tip="It has reports, so it keeps its place."><Icon name={icons.lock}/></span>
+            <span><Icon name={icons.lock}/></span>
             <ChapterRow book_id={book_id} number={row.number} chapter={row.chapter} is_read/>
           </li>
         }
