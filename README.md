@@ -33,9 +33,10 @@ A proof covers the calls that return, and not one that panics. It takes Stet's s
 **Proved of the secrets:**
 - The shelf, the notebook, the offer for a code, joining, reporting and answering an invitation each give the same reply or refusal, whatever the solution is and whatever anyone else has reported. Nor does what they save depend on those (src/secrecy.stet).
 - Each of the authors' calls on a book gives everyone else the same refusal, whatever the book holds and whether or not it exists (src/outsiders.stet).
+- When one of those calls succeeds, the books, readers and people that it saves don't depend on the solution or on other people's reports. Whether it succeeds may: a character whom the solution marks can't be removed, for example (src/secrecy.stet).
 - Saving a solution or a report changes no person, book or reader along with it (src/rules.stet).
 
-The first two cover only the calls that those files list, so a new one has to be added. They leave out accounts, live updates, starting a book, and what an author's calls on their own book say about another. The secrets are also tested, by playing a few scenes twice and comparing the replies to most calls. Nothing checks how long a reply takes. Solutions and reports are also private rows, which the compiler lets only four functions, the rules and the invariants open.
+The first three cover only the calls that those files list, so a new one has to be added. They leave out accounts, live updates, starting a book, and what an author's calls on their own book say about another. The secrets are also tested, by playing a few scenes twice and comparing the replies to most calls. Nothing checks how long a reply takes. Solutions and reports are also private rows, which the compiler lets only four functions, the rules and the invariants open.
 
 **Proved of the functions that work out the findings** (site/src/findings/):
 - A finished reader solved the book at the first chapter from which they named the culprit without switching again. Nobody else is said to have solved it. Someone who is still reading is on track exactly when their latest report names the culprit, and since the chapter that the same rule gives.

@@ -19,7 +19,8 @@ pub fn joined_with(address: Str) -> TestClient {
   _ = anonymous().post_call(post)
   expect becomes_true(20s, () => not since.outgoing_calls("MAIL").is_empty())
   code = copy last_as_reply(since.outgoing_calls("MAIL")).body.lines()[0]
-  as_user("bo").with_login(anonymous().post_call(Server.account.join("bo", address, "a-password", code)))
+  as_user("bo")
+    .with_login(anonymous().post_call(Server.account.join("bo", address, "a-password", code)))
 }
 
 fn post_join(name: Str, code: Text?) -> Reply {

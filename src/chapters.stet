@@ -27,12 +27,12 @@ export mutation add(edit db: State, edit tx: Tx, book_id: Text, titles: List<Cha
     fail calls.invalid("A book can have up to {max_chapters} chapters.")
   }
 
-  for title in titles {
-    id = ChapterId(random_id(edit tx))
-    book.story.chapters.push(Chapter { id, title })
-  }
-
+  book.story.chapters.append(new_chapters(edit tx, titles))
   db.books.put(book_id, book)
+}
+
+fn new_chapters(edit tx: Tx, titles: [ChapterTitle]) -> List<Chapter> {
+  titles.map(title => Chapter { id: ChapterId(random_id(edit tx)), title })
 }
 
 export mutation retitle(

@@ -40,7 +40,7 @@ pub type AuthorsCall =
   | update_trail(Text, Edit<Plant>)
   | remove_trail(Seen<Trail>)
 
-fn send(edit db: State, edit tx: Tx, user: User, book: Text, call: AuthorsCall) {
+pub fn send(edit db: State, edit tx: Tx, user: User, book: Text, call: AuthorsCall) {
   match call {
     :list_authors => _ = authors.list(user, db, book)
     :invite(address) => authors.invite(edit db, edit tx, book, address)

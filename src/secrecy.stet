@@ -9,6 +9,7 @@ import ../share/story { ChapterId }
 import ./authors
 import ./books
 import ./joining
+import ./outsiders { AuthorsCall }
 import ./reading
 import ./state { Report, ReportKey, State }
 
@@ -84,14 +85,17 @@ pub fn invitations_hide(db: State, user: User, secret: Secret) -> ProofOnly<Bool
 
 // ## Mutations
 
-// What a mutation saves could give a secret away later, so that's compared too.
-spec fn look_alike(one: State, other: State, user_id: Text) -> Bool {
+spec fn have_same_open_rows(one: State, other: State) -> Bool {
   (every id: Text { identical(one.people.row(id), other.people.row(id)) })
     and (every id: Text { identical(one.books.row(id), other.books.row(id)) })
     and (every key: (Text, Text) { identical(one.readers.row(key), other.readers.row(key)) })
-    and every key: ReportKey {
-      key.1 != user_id or identical(one.reports.row(key), other.reports.row(key))
-    }
+}
+
+// What a mutation saves could give a secret away later, so that's compared too.
+spec fn look_alike(one: State, other: State, user_id: Text) -> Bool {
+  have_same_open_rows(one, other) and every key: ReportKey {
+    key.1 != user_id or identical(one.reports.row(key), other.reports.row(key))
+  }
 }
 
 inline fn mutation_hides<T, E>(
@@ -169,4 +173,26 @@ pub fn declining_hides(
     secret,
     (saved, change) => authors.decline(edit saved, edit change, book_id),
   )
+}
+
+// ## The authors' calls
+
+// These read the secrets, and may be refused because of one. But what one saves mustn't depend on
+// them, or it could copy the culprit into a book, from which readers would be sent it.
+pub fn authors_save_no_secret(
+  edit db: State,
+  edit tx: Tx,
+  user: User,
+  secret: Secret,
+  book_id: Text,
+  call: AuthorsCall,
+) -> ProofOnly<Bool> fails nothing {
+  claim result
+
+  var other = with_changed(copy db, tx.user_id, secret), other_tx = copy tx
+  outsiders.send(edit db, edit tx, user, book_id, call) catch _ { return proof_only(true) }
+
+  // allow(lost-edit): This run is only for comparing.
+  outsiders.send(edit other, edit other_tx, user, book_id, call) catch _ { return proof_only(true) }
+  proof_only(have_same_open_rows(db, other))
 }

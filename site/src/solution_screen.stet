@@ -177,7 +177,9 @@ view PlantFields(outline: Story, edit plant: Draft<Plant>) {
   task untick_removed_chapters {
     restart on outline.chapters
 
-    @plant.chapters.retain(ticked => ticked.value() is some(id) and outline.number_of(id) is not none)
+    @plant.chapters.retain(
+      ticked => ticked.value() is some(id) and outline.number_of(id) is not none
+    )
   }
 
   <div>
