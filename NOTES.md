@@ -13,7 +13,7 @@
 Anyone can make an account. Nobody is in charge of the whole site, and a person's role is their role in one book.
 
 **Authors**
-- A book has at most two authors: whoever started it, and one whom they invite by email address.
+- A book has at most two authors: whoever started it, and one whom they invite by email address. A person keeps the address that they confirmed as they joined.
 - Nobody becomes an author of more than 100 books at a time, counting those of which they are the second author.
 - Only its authors can change a book, its solution, or which of its readers count.
 - Only its authors see the solution and everyone's reports.

@@ -8,6 +8,13 @@ pub fn only_own_person(before: State, after: State, user_id: Str) -> Bool {
   after.people.all_changes(before.people, (id, _, _) => id == user_id)
 }
 
+// An invitation goes by this address, so whoever could edit theirs could take someone else's.
+pub fn addresses_stay(before: State, after: State) -> Bool {
+  after.people.all_changes(before.people, (_, old_person, new_person) => {
+    old_person is none or new_person?.email == old_person?.email
+  })
+}
+
 pub fn only_authors_change_books(before: State, after: State, user_id: Str) -> Bool {
   after.books.all_changes(before.books, (_, old_book, new_book) => match old_book {
     some(book) => book.has_author(user_id)

@@ -71,6 +71,16 @@ test "nobody sets another person's name or address" {
   expect broken_by("bo", db => db.people.put("ann", ann)).contains("another person's name")
 }
 
+test "a person keeps the address that they joined with" {
+  (renamed, moved) = (
+    Person { name: "Cyril", email: "cy@example.com" },
+    Person { name: "Cy", email: "di@example.com" },
+  )
+  expect broken_by("cy", db => db.people.put("cy", renamed)) == ""
+  expect broken_by("cy", db => db.people.put("cy", moved)).contains("keeps the address")
+  expect broken_by("cy", db => db.people.remove("cy")).contains("keeps the address")
+}
+
 test "only its authors change a book" {
   rule = "only its authors change a book"
   expect broken_by("ann", db => edit_book(edit db, book => { book.title = "New" })) == ""

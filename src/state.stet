@@ -131,6 +131,12 @@ pub State is saved_state.Stored {
     )
     proved require own_name
 
+    same_address = tx.keeps_rule(
+      "a person keeps the address that they joined with",
+      rules.addresses_stay(before, after),
+    )
+    proved require same_address
+
     own_books = tx.keeps_rule(
       "only its authors change a book",
       rules.only_authors_change_books(before, after, tx.user_id),
