@@ -144,7 +144,10 @@ pub fn own_reports(db: State, reader: TestReader) -> List<Report> {
 }
 
 fn read_own(rows: [Private<Report>?], reader_id: Str) -> List<Report> {
-  rows.filter_map(row => (try row).read(private_rows.read_as(reader_id)))
+  rows.filter_map(row => {
+    stored = try row
+    some(stored.read(private_rows.read_as(reader_id)) else panic(reader_owns_reports))
+  })
 }
 
 pub fn has_reported(db: State, user_id: Str, book_id: Str, number: Int) -> Bool {

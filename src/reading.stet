@@ -60,7 +60,10 @@ export query notebook(user: User, db: State, book_id: Text) -> Notebook {
 }
 
 fn entry(outline: Story, number: Int, guess: Guess) -> Entry {
-  suspect = if guess.suspect() is some(id) { outline.character(id) } else { none }
+  suspect = guess.suspect().map(id => {
+    outline.character(id) else panic("a character who has been named stays in the book")
+  })
+
   Entry {
     number,
     title: outline.chapters[number - 1].title,

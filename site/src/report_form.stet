@@ -20,7 +20,7 @@ pub view ReportForm(book_id: Str, question: Question, last_suspect: CharacterId?
     (chapter, number) = (question.chapter, question.number)
     guess = Guess {
       suspicion: read_suspicion(suspect, sureness),
-      note: Note.of(note.trim()) else note,
+      note: Note.of(note.trim()) else panic("trimming makes a note no longer"),
     }
 
     detail: Text = "{describe(guess, question.suspects)} You can't change this afterwards."
