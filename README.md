@@ -13,7 +13,7 @@ NOTES.md has the rules, and the decisions that the spec left open.
 A proof covers the calls that return, and not one that panics. It takes Stet's store and sign-in on trust.
 
 **Proved of every change that the server can save,** and also checked as it's saved (src/rules.stet):
-- A report is never changed, and goes only when its book is deleted. A deleted book leaves no solution, readers or reports.
+- A report is never changed, though authors can rename the character that it names. It goes only when its book is deleted. A deleted book leaves no solution, readers or reports.
 - A report is only saved for a reader's next chapter, in their own name, while the book is open and they haven't been removed.
 - A reader only switches to a character who has appeared by that chapter, as the book stands when they report. Authors can correct a first appearance afterwards, so an older report or false trail may come before it.
 - A chapter that has a report keeps its place, and a character whom someone has named stays in the book.
@@ -47,9 +47,11 @@ The first three cover only the calls that those files list, so a new one has to 
 
 Sending the page the right reports, and putting each figure in its place on the screen, is only tested. So are each reader's switches, who said what after a chapter, and how the bands are stacked and drawn. The tests use figures that were worked out by hand, and 24 made-up books that are compared with a plain model (src/findings_model.tests).
 
+**Proved of the shelf** (src/authors.stet): it's sent at most 200 invitations. Which ones, and that it still opens when strangers send more, is only tested.
+
 **Checked at run time, and tested:** a false trail never points at the culprit, and isn't added or edited with a chapter that comes before its suspect appears.
 
-**Only tested:** everything else, including the limits, the screens, races, lost replies and restarts.
+**Only tested:** everything else, including the limits on a book's size, the screens, races, lost replies and restarts.
 
 The app can't tell that two accounts are one person, or that someone has read ahead on paper. Authors see each reader's name, and can remove them.
 

@@ -1,5 +1,5 @@
 // Proof that whoever isn't one of a book's authors gets the same refusal from each of the authors'
-// calls, whatever the book holds and whether or not it exists. Nothing calls these functions.
+// calls, whatever the book holds and whether or not it exists. Only proofs call these functions.
 import calls { CallError, Edit, Seen }
 import server/backend { Tx, User }
 import ../share/solution { Ending, Plant, Trail }

@@ -1,6 +1,6 @@
 // Proofs that a reader's answers don't depend on a secret. Nothing calls these functions. Each
 // makes a call that a reader can make, changes a secret, makes it again, and claims that nothing
-// differs. Add one for each new export that isn't just for authors.
+// differs. Add one for each new export that isn't just for authors. The last covers all of theirs.
 import server/backend { Tx, User }
 import server/private_rows { Private }
 import ../share/guess { Guess }
