@@ -1,17 +1,9 @@
 # Notes
 
 ## Open questions about the spec
-- **Has someone who is still reading solved the book?** They may yet switch, so no. They're shown as "on the culprit so far", and only readers who have reported on every chapter count as having solved it.
-- **May a reader suspect no one?** Yes, since a forced guess would be noise. Going from the culprit to "no one" counts as switching.
-- **When has a false trail won a reader over?** When they switch to its suspect in their report on one of its chapters. If they do so twice, the first counts. Someone who names its suspect in one of its chapters, but switched at some other chapter, "suspected already", even if they have more of it to read. Anyone else who has reached it is "partway" until they've reported on all its chapters, and is then "unmoved".
 - **When does the solution leak?** At the first chapter by which at least half of the finished readers had solved it, if that's before the chapter that reveals the culprit. So the first reader to finish decides the headline alone, until others do. The alternative is to wait for more of them.
 - **What counts as the reveal?** The authors mark that chapter too, and it's the last one unless they do. Adding an epilogue then moves the reveal, and the real one is announced as a leak until it's marked. The alternative is to make them mark it.
-- **What if a first appearance is put later, after a reader has named that character?** The report stays, and that reader may go on naming them, so that they aren't made to switch. Once they do switch, they wait for the new chapter like everyone else. The alternative is to refuse such a correction.
 - **What if a false trail or the reveal comes before its character appears?** A correction or a move can cause that, and the reveal isn't checked at all. Readers can't switch to that character yet, so the trail wins nobody over, or the solution seems to hold. Nothing warns of it. The alternative is to refuse the edit.
-- **May authors rename a character whom a reader has named?** Yes, to mend a spelling. The reports then show the new name, so turning the vicar into the cook changes what they seem to say. The alternative is to fix the name at the first report.
-- **Should authors see a reader's address?** They see only a name, which two readers may share. So they can't tell if someone who knows the ending starts over with a second account. The alternative is to show addresses, or to have authors admit each reader.
-- **Should anyone be able to make an account?** They can, and calls aren't rationed. One account is limited to 100 books, but several can still fill the server, or push a real invitation off a shelf. The alternative is to invite everyone.
-- **Is there one culprit?** Yes. A conspiracy has to be listed as one character.
 
 ## Rules that must always hold
 Anyone can make an account. Nobody is in charge of the whole site, and a person's role is their role in one book.
@@ -39,18 +31,26 @@ Anyone can make an account. Nobody is in charge of the whole site, and a person'
 - Someone who has no part in a book learns nothing about it without its code or an invitation.
 
 ## Other rules that a user would notice
+- Calls aren't rationed. So several accounts together can fill the server, or push a real invitation off a shelf.
+- A book has one culprit. A conspiracy has to be listed as one character.
 - A book has up to 200 chapters, 100 characters and 100 false trails. No two of its characters share a name.
-- It takes reports only after an author opens it, which needs a chapter and two characters. Authors can close it and open it again.
+- Authors may rename a character whom a reader has named. The reports then show the new name.
+- A book takes reports only after an author opens it, which needs a chapter and two characters. Authors can close it and open it again.
 - Anyone with a book's code can join as a reader, unless the book is closed. Replacing the code stops the old one, and keeps the readers.
 - An invitation to be the second author isn't mailed. It waits on the shelf of whoever signs in with that address, and they can't join as a reader meanwhile. The case of A to Z doesn't matter, and nor does the way that an accented domain is spelled.
 - A shelf shows up to 200 invitations, to the newest books first. Answering one brings up the next.
 - Neither author can leave a book, or remove the other.
+- Authors see a reader's name, which two readers may share, and not their address.
 - A removed reader loses the book, and is left out of the findings. Their reports are kept, and count again if they're brought back.
 - A reader says how sure they are in five steps, and may add a note. They can look back at their own reports.
+- A reader may suspect no one. Going from the culprit to "no one" counts as switching.
+- Only a reader who has reported on every chapter counts as having solved the book. One who is still reading is at best on the culprit so far.
 - A reader is sent no chapter title or character beyond their next chapter, and is shown that one's when they say that they've finished it. Their own reports still name whoever they named, even if that first appearance has since been put later, and their last suspect is then offered with no description.
 - The solution can be changed at any time, and the findings follow it.
 - A false trail can't be added or edited with a chapter that comes before its suspect appears, as the book stands then. Its score is out of the readers who have reported on its first chapter.
+- A false trail wins a reader over when they switch to its suspect in their report on one of its chapters. If they do so twice, the first counts. Someone who names its suspect in one of its chapters, but switched at some other chapter, "suspected already", even if they have more of it to read. Anyone else who has reached it is "partway" until they've reported on all its chapters, and is then "unmoved".
 - A false trail drew a reader away from the culprit if their report just before it won them over named the culprit. Its hold on them lasts from then until they next switch.
 - Authors can correct a first appearance at any time, or move its chapter until that has a report. Reports and false trails that now come before it stay as they are, and still count. Such a trail can be removed, but can only be edited so that it fits.
+- If a first appearance is put later, a reader who last named that character may go on naming them. Once they switch, they wait for the new chapter like everyone else.
 - Innocent suspects share ten colors, so the eleventh has the first one's.
 - Adding a chapter makes finished readers unfinished, until they report on it.
