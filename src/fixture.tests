@@ -4,6 +4,7 @@ import server/scenarios { TestClient }
 import ../share/guess { Guess, Sureness, Suspicion }
 import ../share/solution { Ending, Plant, Solution }
 import ../share/story { Chapter, Character, Profile, Story }
+import ../share/words { Name }
 import ./account { joined }
 import ./authors
 import ./books
@@ -121,4 +122,21 @@ pub fn TestBook.read_by(self, name: Str, suspects: [Str]) -> ignorable TestClien
   reader = @add_reader(name)
   for i, suspect in suspects { reader.send(@reporting(i + 1, suspect)) }
   reader
+}
+
+// It's taking reports on six chapters. The Niece did it, and everyone is there from the start.
+pub fn six_chapter_book(reveal_chapter: Int? = none) -> TestBook {
+  book = book_with(6, ["Niece", "Vicar", "Butler"])
+  book.mark_culprit("Niece", reveal_chapter: reveal_chapter)
+  book
+}
+
+// It's taking reports, and has no solution yet.
+pub fn book_with(chapter_count: Size, names: [Name]) -> TestBook {
+  author = joined("ann")
+  book = TestBook { id: author.send(Server.books.start("Fog")), author }
+  book.author.send(Server.chapters.add(book.id, List.filled(chapter_count, "")))
+  for name in names { book.author.send(Server.cast.add(book.id, Profile { name })) }
+  book.set_open(true)
+  book
 }
