@@ -2,7 +2,6 @@
 
 ## Open questions about the spec
 - **When does the solution leak?** At the first chapter by which at least half of the finished readers had solved it, if that's before the chapter that reveals the culprit. So the first reader to finish decides the headline alone, until others do. The alternative is to wait for more of them.
-- **What counts as the reveal?** The authors mark that chapter too, and it's the last one unless they do. Adding an epilogue then moves the reveal, and the real one is announced as a leak until it's marked. The alternative is to make them mark it.
 - **What if a false trail or the reveal comes before its character appears?** A correction or a move can cause that, and the reveal isn't checked at all. Readers can't switch to that character yet, so the trail wins nobody over, or the solution seems to hold. Nothing warns of it. The alternative is to refuse the edit.
 
 ## Rules that must always hold
@@ -47,6 +46,7 @@ Anyone can make an account. Nobody is in charge of the whole site, and a person'
 - Only a reader who has reported on every chapter counts as having solved the book. One who is still reading is at best on the culprit so far.
 - A reader is sent no chapter title or character beyond their next chapter, and is shown that one's when they say that they've finished it. Their own reports still name whoever they named, even if that first appearance has since been put later, and their last suspect is then offered with no description.
 - The solution can be changed at any time, and the findings follow it.
+- The reveal is the chapter that the authors mark, or else the last one. While it's unmarked, either verdict (leaks or holds) says which chapter it took, and asks them to mark it.
 - A false trail can't be added or edited with a chapter that comes before its suspect appears, as the book stands then. Its score is out of the readers who have reported on its first chapter.
 - A false trail wins a reader over when they switch to its suspect in their report on one of its chapters. If they do so twice, the first counts. Someone who names its suspect in one of its chapters, but switched at some other chapter, "suspected already", even if they have more of it to read. Anyone else who has reached it is "partway" until they've reported on all its chapters, and is then "unmoved".
 - A false trail drew a reader away from the culprit if their report just before it won them over named the culprit. Its hold on them lasts from then until they next switch.

@@ -9,6 +9,9 @@ Open /example to see the findings for a made-up book. To use it, create an accou
 
 NOTES.md has the rules, and the decisions that the spec left open.
 
+## Limits of the findings
+- The app can't tell where a book reveals its culprit. Until the authors mark that under Solution, it takes the last chapter, so in a book with an epilogue the real reveal can show as a leak. The headline says what it assumed.
+
 ## What's proved, and what's only tested
 A proof covers the calls that return, and not one that panics. It takes Stet's store and sign-in on trust.
 

@@ -39,15 +39,13 @@ fn well_read_book() -> TestBook {
   book
 }
 
-fn open_findings(book: TestBook) -> BrowserTab { book.author.open_tab("/books/{book.id}") }
-
 fn outline_of(tab: BrowserTab, name: Str) -> Text {
   tab.attribute(css(".band[data-name='{name}']"), "d") else ""
 }
 
 test "a band is as thick as the number of readers who named its suspect" with test_tabs {
   play(() => {
-    tab = open_findings(well_read_book())
+    tab = well_read_book().open_findings()
     expect tab.texts(css(".legend li"))
       == ["Niece (the culprit)", "Vicar", "Butler", "Stranger", "No one"]
 
@@ -76,7 +74,7 @@ test "a band is as thick as the number of readers who named its suspect" with te
 
 test "choosing a chapter shows who said what after it" with test_tabs {
   play(() => {
-    tab = open_findings(well_read_book())
+    tab = well_read_book().open_findings()
     tab.click("Chapter 2: The Will")
     expect tab.texts(css(".camp h4")) == ["Vicar 3 of 5", "Niece 2 of 5"]
     expect tab.texts(css(".camp strong")) == ["bo", "di", "flo", "cy", "ed"]
@@ -94,7 +92,7 @@ test "choosing a chapter shows who said what after it" with test_tabs {
 test "the checklist follows the set-up, and gives way to the first report" with test_tabs {
   play(() => {
     book = listed_book()
-    tab = open_findings(book)
+    tab = book.open_findings()
     expect tab.texts(css(".done div")) == ["List the chapters and characters"]
     book.mark_culprit("Niece")
     book.set_open(true)
@@ -113,10 +111,11 @@ fn headline_of(tab: BrowserTab) -> List<Text> {
 
 test "the headline says where the solution leaks" with test_tabs {
   play(() => {
-    tab = open_findings(well_read_book())
+    tab = well_read_book().open_findings()
     expect headline_of(tab) == [
       "The solution leaks in chapter 3",
       "By then, 2 of 3 finished readers had settled on Niece for good. That's 1 chapter before the reveal.",
+      "This takes the last chapter, 4, as the reveal. Mark the reveal under Solution.",
       "2",
       "0",
       "1",
@@ -131,7 +130,7 @@ test "solving it in the chapter that reveals it isn't a leak" with test_tabs {
   play(() => {
     book = well_read_book()
     book.mark_culprit("Niece", reveal_chapter: 3)
-    expect headline_of(open_findings(book)) == [
+    expect headline_of(book.open_findings()) == [
       "The solution holds until the reveal",
       "1 of 3 finished readers settled on Niece before chapter 3.",
       "1",
@@ -149,9 +148,9 @@ test "there's no verdict without a culprit, or before anyone has finished" with 
       book.read_by(name, [suspect])
     }
 
-    expect headline_of(open_findings(book))[0] == "Who did it?"
+    expect headline_of(book.open_findings())[0] == "Who did it?"
     book.mark_culprit("Niece")
-    expect headline_of(open_findings(book)) == [
+    expect headline_of(book.open_findings()) == [
       "Too early to tell",
       "Nobody has finished yet. Niece is the latest suspect of 1 of 3 readers.",
       "0",
@@ -168,7 +167,7 @@ fn column(tab: BrowserTab, number: Int) -> List<Text> {
 
 test "each reader's row shows their path, and when they settled on the truth" with test_tabs {
   play(() => {
-    tab = open_findings(well_read_book())
+    tab = well_read_book().open_findings()
     expect column(tab, 1) == ["cy", "ed", "bo", "di", "flo"]
     expect column(tab, 3) == ["1", "1", "2", "2", "1"]
     expect column(tab, 4) == [
@@ -196,7 +195,7 @@ test "adding a chapter makes a finished reader unfinished, until they report on 
     book = open_book()
     book.mark_culprit("Niece")
     bo = book.read_by("bo", ["Vicar", "Niece", "Niece", "Niece"])
-    tab = open_findings(book)
+    tab = book.open_findings()
     expect column(tab, 4) == ["Solved at chapter 2"]
     book.author.send(Server.chapters.add(book.id, ["Epilogue"]))
     expect becomes_true(5s, () => column(tab, 4) == ["Since chapter 2, so far"])
@@ -213,7 +212,7 @@ test "a reader who never wavered solved it at once, though the culprit's entranc
     bo = book.read_by("bo", ["Niece"])
     book.set_entrance("Niece", 3)
     for number in 2..=4 { bo.send(book.reporting(number, "Niece")) }
-    expect column(open_findings(book), 4) == ["Solved at chapter 1"]
+    expect column(book.open_findings(), 4) == ["Solved at chapter 1"]
   })
 }
 
@@ -223,7 +222,7 @@ test "each false trail shows how many of those who reached it were won over" wit
     book.lay_trail("Stranger", [3, 4])
     book.lay_trail("Vicar", [2])
     book.lay_trail("Butler", [2, 3])
-    tab = open_findings(book)
+    tab = book.open_findings()
     expect tab.texts(css(".trail h3")) == ["Vicar", "Butler", "Stranger"]
     expect tab.texts(css(".trail .score"))
       == ["Won over 2 of 5 readers", "Won over 0 of 5 readers", "Won over 1 of 3 readers"]
@@ -246,7 +245,7 @@ test "a false trail that nobody has reached has no score" with test_tabs {
     book = open_book()
     book.lay_trail("Vicar", [2])
     book.read_by("bo", ["Vicar"])
-    expect open_findings(book).texts(css(".trail .score")) == ["Nobody has got this far yet."]
+    expect book.open_findings().texts(css(".trail .score")) == ["Nobody has got this far yet."]
   })
 }
 

@@ -26,6 +26,7 @@ data ModelTrail { suspect: Text, chapters: List<Int> }
 data ModelBook {
   chapter_count: Int,
   reveal_chapter: Int,
+  is_reveal_marked: Bool,
   readers: List<ModelReader>,
   trails: List<ModelTrail>,
 }
@@ -56,7 +57,9 @@ fn made_up_book(seed: Int) -> ModelBook {
     trails.push(ModelTrail { suspect: innocents[rng.below(2)], chapters: numbers })
   }
 
-  ModelBook { chapter_count, reveal_chapter: chapter_count - rng.below(3), readers, trails }
+  reveal_chapter = chapter_count - rng.below(3)
+  is_reveal_marked = reveal_chapter < chapter_count or rng.below(2) == 0
+  ModelBook { chapter_count, reveal_chapter, is_reveal_marked, readers, trails }
 }
 
 fn put_on_server(model: ModelBook) -> TestBook {
@@ -68,7 +71,8 @@ fn put_on_server(model: ModelBook) -> TestBook {
   }
 
   book.set_open(true)
-  book.mark_culprit(culprit, reveal_chapter: model.reveal_chapter)
+  marked = if model.is_reveal_marked { model.reveal_chapter } else { none }
+  book.mark_culprit(culprit, reveal_chapter: marked)
   for trail in model.trails { book.lay_trail(trail.suspect, trail.chapters) }
   for reader in model.readers {
     client = book.add_reader(reader.name)
@@ -110,7 +114,7 @@ fn expected_headline(model: ModelBook) -> List<Text> {
   early = solves.count(n => n < reveal_at)
   of_finished = "of {counted(finished.size, "finished reader")}"
   leak = up_to(reveal_at - 1).first_where(n => 2 * solves.count(at => at <= n) >= finished.size)
-  lines: List<Text> = if finished.is_empty() {
+  var lines: List<Text> = if finished.is_empty() {
     on_track = model.readers.count(it => it.settled() is not none)
     [
       "Too early to tell",
@@ -127,6 +131,12 @@ fn expected_headline(model: ModelBook) -> List<Text> {
       "The solution holds until the reveal",
       "{early} {of_finished} settled on Niece before chapter {reveal_at}.",
     ]
+  }
+
+  if not finished.is_empty() and not model.is_reveal_marked {
+    lines.push(
+      "This takes the last chapter, {model.chapter_count}, as the reveal. Mark the reveal under Solution."
+    )
   }
 
   totals = [early, solves.size - early, finished.size - solves.size, 5 - finished.size]

@@ -1,5 +1,6 @@
 // The book that most scenes begin with, and steps that they share.
 import calls { Edit, ExportCall }
+import test_tabs { BrowserTab }
 import server/scenarios { TestClient }
 import ../share/guess { Guess, Sureness, Suspicion }
 import ../share/solution { Ending, Plant, Solution }
@@ -76,6 +77,8 @@ pub fn TestBook.add_coauthor(self, name: Str) -> TestClient {
 }
 
 pub fn address_of(name: Str) -> Text { "{name}@example.com" }
+
+pub fn TestBook.open_findings(self) -> BrowserTab { @author.open_tab("/books/{@id}") }
 
 pub fn TestBook.code(self) -> Text { @author.send(Server.readers.panel(@id)).code }
 

@@ -60,9 +60,10 @@ pub fn file() -> Casefile {
     trail("H", [9, 10], "The missing key turns up in her apron"),
   ]
 
+  ending = Ending { culprit: CharacterId("D"), revealed_in: chapter_id(chapters.size) }
   Casefile {
     story: Story { chapters, cast: characters },
-    solution: Solution { ending: Ending { culprit: CharacterId("D") }, trails },
+    solution: Solution { ending, trails },
     readings: answers.map(
       ((name, said)) => reading(name, said.split(' ').list().filter(it => it != ""))
     ),

@@ -34,6 +34,11 @@ pub view Headline(file: Casefile, verdicts: List<Verdict>) {
           "{@totals.early} {@of_finished} settled on {@culprit} before chapter {@reveal_chapter}."
         </p>
       }
+      if @finished > 0 and file.solution.ending.revealed_in is none {
+        <p class="caveat">
+          "This takes the last chapter, {@reveal_chapter}, as the reveal. Mark the reveal under Solution."
+        </p>
+      }
     </hgroup>
     if not verdicts.is_empty() {
       <dl>
