@@ -58,3 +58,32 @@ test "every verdict that rests on an unmarked reveal says so, and no other headl
     expect notes_on(tab) == if is_marked { [] } else { [note] }
   })
 }
+
+test "one quick reader's verdict is only so far, until half of the readers have finished" {
+  play(() => {
+    book = six_chapter_book(reveal_chapter: 6)
+    book.read_by("bo", ["Vicar", "Niece", "Niece", "Niece", "Niece", "Niece"])
+    others = ["cy", "di", "ed"].map(name => book.read_by(name, ["Butler"; 5]))
+    tab = book.open_findings()
+    expect headline_of(tab)[0] == "So far, the solution leaks in chapter 2"
+    expect notes_on(tab) == ["3 of 4 readers are still reading, so this may change."]
+    others[0].send(book.reporting(6, "Niece"))
+    expect headline_of(tab)[0] == "The solution leaks in chapter 2" and notes_on(tab) == []
+    others[1].send(book.reporting(6, "Niece"))
+    expect headline_of(tab)[0] == "The solution holds until the reveal" and notes_on(tab) == []
+  })
+}
+
+test "someone who was removed, or has sent nothing, isn't one of those still reading" {
+  play(() => {
+    book = six_chapter_book(reveal_chapter: 5)
+    for name in ["bo", "cy"] { book.read_by(name, ["Niece"; 5]) }
+    book.read_by("di", ["Vicar", "Vicar", "Vicar", "Vicar", "Niece", "Niece"])
+    book.read_by("ed", [])
+    tab = book.open_findings()
+    expect headline_of(tab)[0] == "So far, the solution holds until the reveal"
+    expect notes_on(tab) == ["2 of 3 readers are still reading, so this may change."]
+    book.set_removed("cy", true)
+    expect headline_of(tab)[0] == "The solution holds until the reveal" and notes_on(tab) == []
+  })
+}
