@@ -114,6 +114,8 @@ fn expected_headline(model: ModelBook) -> List<Text> {
   early = solves.count(n => n < reveal_at)
   of_finished = "of {counted(finished.size, "finished reader")}"
   leak = up_to(reveal_at - 1).first_where(n => 2 * solves.count(at => at <= n) >= finished.size)
+  still_reading = model.readers.size - finished.size
+  the_solution = if still_reading > finished.size { "So far, the solution" } else { "The solution" }
   var lines: List<Text> = if finished.is_empty() {
     on_track = model.readers.count(it => it.settled() is not none)
     [
@@ -122,15 +124,19 @@ fn expected_headline(model: ModelBook) -> List<Text> {
     ]
   } else if leak is some(n) {
     [
-      "The solution leaks in chapter {n}",
+      "{the_solution} leaks in chapter {n}",
       "By then, {solves.count(at => at <= n)} {of_finished} had settled on Niece for good. "
         + "That's {counted(reveal_at - n, "chapter")} before the reveal.",
     ]
   } else {
     [
-      "The solution holds until the reveal",
+      "{the_solution} holds until the reveal",
       "{early} {of_finished} settled on Niece before chapter {reveal_at}.",
     ]
+  }
+
+  if not finished.is_empty() and still_reading > finished.size {
+    lines.push("{still_reading} of 5 readers are still reading, so this may change.")
   }
 
   if not finished.is_empty() and not model.is_reveal_marked {

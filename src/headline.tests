@@ -87,3 +87,30 @@ test "someone who was removed, or has sent nothing, isn't one of those still rea
     expect headline_of(tab)[0] == "The solution holds until the reveal" and notes_on(tab) == []
   })
 }
+
+test "either verdict reads as final exactly when no more are still reading than have finished" {
+  set_time_limit(5m)
+  play(() => {
+    (suspect, verdict) = each(("Niece", "leaks in chapter 1"), ("Vicar", "holds until the reveal"))
+    book = book_with(2, ["Niece", "Vicar"])
+    book.mark_culprit("Niece", reveal_chapter: 2)
+    slow_readers = ["bo", "cy", "di", "ed"]
+    for name in slow_readers { book.read_by(name, ["Niece"]) }
+    tab = book.open_findings()
+    expect headline_of(tab)[0] == "Too early to tell" and notes_on(tab) == []
+
+    for finished in 1..=3 {
+      book.read_by("quick{finished}", [suspect, suspect])
+      for reading in 0..=4 {
+        for i, name in slow_readers { book.set_removed(name, i >= reading) }
+        if reading <= finished {
+          expect headline_of(tab)[0] == "The solution {verdict}" and notes_on(tab) == []
+        } else {
+          expect headline_of(tab)[0] == "So far, the solution {verdict}"
+          expect notes_on(tab)
+            == ["{reading} of {reading + finished} readers are still reading, so this may change."]
+        }
+      }
+    }
+  })
+}

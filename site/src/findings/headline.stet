@@ -4,6 +4,17 @@ import ../wording { suspect_name }
 import ./solving { finished_count, leak, solved_by, Verdict }
 import ./tally { Tally }
 
+fn title(verdicts: [Verdict], leak_chapter: Int?) -> Text {
+  // A verdict never reads as final while fewer than half of the readers have finished.
+  spec finished = verdicts.count(it => it is :solved(_) | :missed)
+  claim result.starts_with(
+    if 2 * finished < verdicts.size { "So far, the solution " } else { "The solution " }
+  )
+
+  chapter = leak_chapter else return "The solution holds until the reveal"
+  "The solution leaks in chapter {chapter}"
+}
+
 pub view Headline(file: Casefile, verdicts: List<Verdict>) {
   live finished = finished_count(verdicts)
   live reveal_chapter = file.reveal_chapter()
@@ -23,13 +34,13 @@ pub view Headline(file: Casefile, verdicts: List<Verdict>) {
           "Nobody has finished yet. {@culprit} is the latest suspect of {@totals.on_track} of {verdicts.size.with_noun("reader", "readers")}."
         </p>
       } else if @leak_chapter is some(chapter) {
-        <h2>"The solution leaks in chapter {chapter}"</h2>
+        <h2>{title(verdicts, chapter)}</h2>
         <p>
           "By then, {solved_by(verdicts, chapter)} {@of_finished} had settled on {@culprit} for good. "
           "That's {(@reveal_chapter - chapter).with_noun("chapter", "chapters")} before the reveal."
         </p>
       } else {
-        <h2>"The solution holds until the reveal"</h2>
+        <h2>{title(verdicts, none)}</h2>
         <p>
           "{@totals.early} {@of_finished} settled on {@culprit} before chapter {@reveal_chapter}."
         </p>
