@@ -1,7 +1,6 @@
 # Notes
 
 ## Open questions about the spec
-- **When does the solution leak?** At the first chapter by which at least half of the finished readers had solved it, if that's before the chapter that reveals the culprit. So the first reader to finish decides the headline alone, until others do. The alternative is to wait for more of them.
 - **What if a false trail or the reveal comes before its character appears?** A correction or a move can cause that, and the reveal isn't checked at all. Readers can't switch to that character yet, so the trail wins nobody over, or the solution seems to hold. Nothing warns of it. The alternative is to refuse the edit.
 
 ## Rules that must always hold
@@ -13,6 +12,7 @@ Anyone can make an account. Nobody is in charge of the whole site, and a person'
 - Only its authors can change a book, its solution, or which of its readers count.
 - Only its authors see the solution and everyone's reports.
 - Only the author who started a book can delete it, and everything in it then goes.
+- A verdict never reads as final while fewer than half of the readers in the findings have finished.
 - A false trail never points at the culprit, and has at least one chapter.
 - A chapter or a character that the solution marks stays in the book, and so does a chapter in which someone first appears.
 - A chapter that someone has reported on keeps its place, and a character whom someone has named stays in the book.
@@ -46,6 +46,8 @@ Anyone can make an account. Nobody is in charge of the whole site, and a person'
 - Only a reader who has reported on every chapter counts as having solved the book. One who is still reading is at best on the culprit so far.
 - A reader is sent no chapter title or character beyond their next chapter, and is shown that one's when they say that they've finished it. Their own reports still name whoever they named, even if that first appearance has since been put later, and their last suspect is then offered with no description.
 - The solution can be changed at any time, and the findings follow it.
+- The solution leaks at the first chapter by which at least half of the finished readers had solved it, if that's before the reveal.
+- While fewer than half of the readers in the findings have finished, either verdict begins "So far", and says how many are still reading. Until one has finished, it's "Too early to tell".
 - The reveal is the chapter that the authors mark, or else the last one. While it's unmarked, either verdict (leaks or holds) says which chapter it took, and asks them to mark it.
 - A false trail can't be added or edited with a chapter that comes before its suspect appears, as the book stands then. Its score is out of the readers who have reported on its first chapter.
 - A false trail wins a reader over when they switch to its suspect in their report on one of its chapters. If they do so twice, the first counts. Someone who names its suspect in one of its chapters, but switched at some other chapter, "suspected already", even if they have more of it to read. Anyone else who has reached it is "partway" until they've reported on all its chapters, and is then "unmoved".

@@ -44,6 +44,7 @@ The first three cover only the calls that those files list, so a new one has to 
 **Proved of the functions that work out the findings** (site/src/findings/):
 - A finished reader solved the book at the first chapter from which they named the culprit without switching again. Nobody else is said to have solved it. Someone who is still reading is on track exactly when their latest report names the culprit, and since the chapter that the same rule gives.
 - The leak is the first chapter before the reveal by which at least half of the finished readers had solved it. The headline's four totals count each reader exactly once, under their own verdict.
+- A verdict begins "So far" exactly when fewer than half of the readers have finished. The notes under it are only tested.
 - A false trail won a reader over exactly when they switched to its suspect in one of its chapters, and did so at the first such switch. Anyone else who has reached it is "suspected already", "partway" or "unmoved" just as NOTES.md says.
 - A trail's score, how many it drew away from the culprit and its longest hold are those of the readers that it reached.
 - A band's thickness at a chapter is the number of readers who named its suspect, or their total sureness.

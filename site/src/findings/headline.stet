@@ -4,6 +4,8 @@ import ../wording { suspect_name }
 import ./solving { finished_count, leak, solved_by, Verdict }
 import ./tally { Tally }
 
+fn is_provisional(verdicts: [Verdict]) -> Bool { 2 * finished_count(verdicts) < verdicts.size }
+
 fn title(verdicts: [Verdict], leak_chapter: Int?) -> Text {
   // A verdict never reads as final while fewer than half of the readers have finished.
   spec finished = verdicts.count(it => it is :solved(_) | :missed)
@@ -11,8 +13,9 @@ fn title(verdicts: [Verdict], leak_chapter: Int?) -> Text {
     if 2 * finished < verdicts.size { "So far, the solution " } else { "The solution " }
   )
 
-  chapter = leak_chapter else return "The solution holds until the reveal"
-  "The solution leaks in chapter {chapter}"
+  subject = if is_provisional(verdicts) { "So far, the solution" } else { "The solution" }
+  chapter = leak_chapter else return "{subject} holds until the reveal"
+  "{subject} leaks in chapter {chapter}"
 }
 
 pub view Headline(file: Casefile, verdicts: List<Verdict>) {
@@ -43,6 +46,11 @@ pub view Headline(file: Casefile, verdicts: List<Verdict>) {
         <h2>{title(verdicts, none)}</h2>
         <p>
           "{@totals.early} {@of_finished} settled on {@culprit} before chapter {@reveal_chapter}."
+        </p>
+      }
+      if @finished > 0 and is_provisional(verdicts) {
+        <p class="caveat">
+          "{@totals.still_reading} of {verdicts.size} readers are still reading, so this may change."
         </p>
       }
       if @finished > 0 and file.solution.ending.revealed_in is none {
