@@ -1,0 +1,64 @@
+// The warnings that authors get when the reveal or a false trail comes before its character.
+import test_tabs { BrowserTab, css }
+import server/scenarios { wait }
+import ./chapters
+import ./fixture { six_chapter_book, TestBook }
+import ./main { play }
+
+with scenarios, test_tabs
+
+fn open_solution(book: TestBook) -> BrowserTab { book.author.open_tab("/books/{book.id}/solution") }
+
+// This waits until the page has heard of every change.
+fn warnings_on(tab: BrowserTab) -> List<Text> {
+  wait(5s)
+  tab.texts(css(".warning"))
+}
+
+// Takes a chapter out, and puts it back so that it has the number `to`.
+fn move_chapter(book: TestBook, from: Int, to: Int) {
+  next = book.story().chapters.get(if to < from { to - 1 } else { to })?.id
+  book.author.send(Server.chapters.move(book.id, book.chapter(from).id, next))
+}
+
+test "only the authors are warned when first appearances are put after the reveal and a trail" {
+  play(() => {
+    book = six_chapter_book(reveal_chapter: 3)
+    book.lay_trail("Vicar", [2, 4])
+    bo = book.read_by("bo", ["Butler"])
+    (solution, findings) = (open_solution(book), book.open_findings())
+    book.set_entrance("Niece", 5)
+    book.set_entrance("Vicar", 4)
+    expected: List<Text> = [
+      "The reveal is in chapter 3, but Niece doesn't appear until chapter 5.",
+      "A false trail to Vicar begins in chapter 2, but Vicar doesn't appear until chapter 4.",
+    ]
+
+    expect warnings_on(solution) == expected and warnings_on(findings) == expected
+    for path in ["/", "/read/{book.id}", "/books/{book.id}", "/books/{book.id}/solution"] {
+      tab = bo.open_tab(path)
+      expect warnings_on(tab) == [] and tab.count(css(".headline")) == 0
+      expect not tab.screen().contains("doesn't appear")
+    }
+
+    book.set_entrance("Niece", 3)
+    expect warnings_on(solution) == expected[1..] and warnings_on(findings) == expected[1..]
+    book.set_entrance("Vicar", 2)
+    expect warnings_on(solution) == [] and warnings_on(findings) == []
+  })
+}
+
+test "moving a trail's chapter ahead of its suspect is warned of, until it's moved back" {
+  play(() => {
+    book = six_chapter_book()
+    book.set_entrance("Vicar", 3)
+    book.lay_trail("Vicar", [4])
+    tab = open_solution(book)
+    move_chapter(book, 4, 2)
+    expect warnings_on(tab)
+      == ["A false trail to Vicar begins in chapter 2, but Vicar doesn't appear until chapter 4."]
+    expect warnings_on(book.open_findings()) == []  // There are no findings yet.
+    move_chapter(book, 2, 4)
+    expect warnings_on(tab) == []
+  })
+}
