@@ -1,4 +1,5 @@
 // The warnings that authors get when the reveal or a false trail comes before its character.
+import random
 import test_tabs { BrowserTab, css }
 import server/scenarios { wait }
 import ./chapters
@@ -60,5 +61,61 @@ test "moving a trail's chapter ahead of its suspect is warned of, until it's mov
     expect warnings_on(book.open_findings()) == []  // There are no findings yet.
     move_chapter(book, 2, 4)
     expect warnings_on(tab) == []
+  })
+}
+
+// ## Any edits at all
+
+const names: List<Text> = ["Niece", "Vicar", "Butler"]
+
+// This counts chapters for itself, and calls none of the page's code.
+fn expected_warnings(book: TestBook) -> List<Text> {
+  (outline, marked) = (book.story(), book.solution())
+  var warnings = List<Text>()
+  for character in outline.cast {
+    name = character.profile.name
+    entrance = outline.chapters.find_where(it => character.profile.enters == it.id) else 0
+    too_early = outline.chapters[..entrance]
+    but: Text = "but {name} doesn't appear until chapter {entrance + 1}."
+    if marked.ending.culprit == character.id
+        and too_early.find_where(it => marked.ending.revealed_in == it.id) is some(i) {
+      warnings.push("The reveal is in chapter {i + 1}, {but}")
+    }
+
+    for trail in marked.trails.filter(it => it.plant.suspect == character.id) {
+      if too_early.find_where(it => trail.plant.chapters.has(it.id)) is some(i) {
+        warnings.push("A false trail to {name} begins in chapter {i + 1}, {but}")
+      }
+    }
+  }
+
+  warnings.sorted()
+}
+
+type Seed = Int where 0 <= it < 6
+
+test "after any edit, both screens warn of just the marks that come too early" (seed: Seed) {
+  set_time_limit(5m)
+  play(() => {
+    var rng = random.new(seed)
+    book = six_chapter_book()
+    for name in ["Vicar", "Vicar", "Butler"] {
+      book.lay_trail(name, [4 + rng.below(3), 1 + rng.below(3)])
+    }
+
+    // A report would lock its chapter, so the first chapter is never moved.
+    book.read_by("bo", [""])
+    (solution, findings) = (open_solution(book), book.open_findings())
+    for _ in 0..20 {
+      match rng.below(4) {
+        0 => move_chapter(book, 2 + rng.below(5), 2 + rng.below(5))
+        1 => book.mark_culprit("Niece", reveal_chapter: [none, 1, 2, 3, 4, 5, 6][rng.below(7)])
+        else => book.set_entrance(names[rng.below(3)], 1 + rng.below(6))
+      }
+
+      expected = expected_warnings(book)
+      expect warnings_on(solution).sorted() == expected
+      expect warnings_on(findings).sorted() == expected
+    }
   })
 }
