@@ -1,7 +1,7 @@
 # Notes
 
 ## Open questions about the spec
-- **What if a false trail or the reveal comes before its character appears?** A correction or a move can cause that, and the reveal isn't checked at all. Readers can't switch to that character yet, so the trail wins nobody over, or the solution seems to hold. Nothing warns of it. The alternative is to refuse the edit.
+There are none.
 
 ## Rules that must always hold
 Anyone can make an account. Nobody is in charge of the whole site, and a person's role is their role in one book.
@@ -19,6 +19,7 @@ Anyone can make an account. Nobody is in charge of the whole site, and a person'
 
 **Readers**
 - A reader never sees the solution or anyone else's guesses, even after the last chapter.
+- No warning, and no wording of a book's headline, ever reaches a reader.
 - A newcomer joins only a book that isn't closed.
 - A reader reports on chapters in order, once each, and only in their own name. A fair report is accepted, and saved as it was sent.
 - Nobody can change a report or take it back. It goes only when the whole book is deleted.
@@ -53,6 +54,7 @@ Anyone can make an account. Nobody is in charge of the whole site, and a person'
 - A false trail wins a reader over when they switch to its suspect in their report on one of its chapters. If they do so twice, the first counts. Someone who names its suspect in one of its chapters, but switched at some other chapter, "suspected already", even if they have more of it to read. Anyone else who has reached it is "partway" until they've reported on all its chapters, and is then "unmoved".
 - A false trail drew a reader away from the culprit if their report just before it won them over named the culprit. Its hold on them lasts from then until they next switch.
 - Authors can correct a first appearance at any time, or move its chapter until that has a report. Reports and false trails that now come before it stay as they are, and still count. Such a trail can be removed, but can only be edited so that it fits.
+- An edit that leaves the reveal before the culprit's first appearance, or a false trail's first chapter before its suspect's, is accepted. Authors then get a warning for each, on Solution and with the findings once there are any. It names the character and both chapters, and goes as soon as they fit.
 - If a first appearance is put later, a reader who last named that character may go on naming them. Once they switch, they wait for the new chapter like everyone else.
 - Innocent suspects share ten colors, so the eleventh has the first one's.
 - Adding a chapter makes finished readers unfinished, until they report on it.

@@ -11,6 +11,7 @@ import ../../src/books
 import ../../src/solutions
 import ./book_layout { BookLayout }
 import ./layout { Field, IconButton }
+import ./warnings { Warnings }
 import ./wording { chapter_numbers, suspect_name }
 
 view SolutionScreen(id: Text) at "/books/{id}/solution" in BookLayout {
@@ -25,6 +26,7 @@ view SolutionScreen(id: Text) at "/books/{id}/solution" in BookLayout {
     </div>
   } else {
     <p class="row muted"><Icon name={icons.lock}/>"Only the book's authors ever see this page."</p>
+    <Warnings outline={@outline} marked={@marked}/>
     <div class="two-columns">
       <EndingForm book_id={id} outline={@outline} ending={@marked.ending}/>
       <TrailList book_id={id} outline={@outline} trails={@marked.trails}/>

@@ -1,5 +1,6 @@
 // All that the reports on one book show.
 import /share/casefile { Casefile }
+import ../warnings { Warnings }
 import ./bands { Measure }
 import ./chapter_detail { ChapterDetail }
 import ./chart { Chart, ChartFrame, Flag, LegendList, SolvedLane, TrailLanes }
@@ -15,6 +16,7 @@ pub view Findings(file: Casefile) {
   live colors = Legend(file)
   live verdicts = verdicts_in(file)
 
+  <Warnings outline={file.story} marked={file.solution}/>
   <Headline file={file} verdicts={@verdicts}/>
   <SuspicionCard file={file} colors={@colors} verdicts={@verdicts}/>
   <TrailCards results={trail_results.results(file)} colors={@colors}/>
