@@ -1,0 +1,64 @@
+// These judge the colors that style.css really gives the legend's tones, by day and by night.
+import colors
+import /share/casefile { Reading }
+import /share/guess { Guess, Suspicion }
+import /share/solution { Ending, Solution }
+import /share/story { Character, Profile, Story }
+
+const style_sheet: [u8] = embed "../../style.css"
+
+// A place in Oklab, where colors that are further apart look less alike. The eye can just tell two
+// that are 0.02 apart, if they're side by side.
+data Shade { lightness: F64, a: F64, b: F64 }
+
+const clearly_different = 0.08
+
+fn Shade.distance(self, other: Shade) -> F64 {
+  (lightness, a, b) = (@lightness - other.lightness, @a - other.a, @b - other.b)
+  (lightness * lightness + a * a + b * b).sqrt()
+}
+
+fn Shade.is_gray(self) -> Bool { @distance(Shade { ..self, a: 0.0, b: 0.0 }) < 0.04 }
+
+// A strong color whose hue is between crimson and scarlet, and that's too dark to be pink.
+fn Shade.is_red(self) -> Bool { @a > 0.1 and 0.0 < @b < 0.9 * @a and @lightness < 0.7 }
+
+// A tone's line has one color, or a light one and then a dark one.
+fn shade_of(swatch: Swatch, is_dark: Bool) -> Shade {
+  line = style_sheet.utf8_lossy().lines().first_where(it => it.starts_with(".tone-{swatch.tone} "))
+    else panic("style.css has no tone {swatch.tone}")
+  parts = line.split('#').list()
+  digits = parts[if is_dark { parts.size - 1 } else { 1 }][..6]
+  (lightness, a, b) = (colors.parse("#{digits}") else panic("not a color: {line}")).to_oklab()
+  Shade { lightness, a, b }
+}
+
+// One reader names no one, the culprit and each innocent suspect. Every other character is an
+// extra, whom nobody suspects, and who mustn't use up a color.
+fn legend_for(innocents: Int, culprit: Int) -> Legend {
+  cast = List.filled_by(2 * innocents + 2, n => {
+    Character { id: CharacterId("{n}"), profile: Profile { name: "{n}" } }
+  })
+
+  guesses = List.filled_by(innocents + 1, n => {
+    Guess { suspicion: Suspicion { suspect: cast[2 * n].id, sureness: :hunch } }
+  })
+
+  Legend(Casefile {
+    story: Story { cast },
+    solution: Solution { ending: Ending { culprit: cast[2 * culprit].id } },
+    readings: [Reading { reader_id: "", name: "", guesses: guesses + [Guess { suspicion: none }] }],
+  })
+}
+
+test "no two of up to 30 innocent suspects look alike, and none is red or gray" {
+  (innocents, is_dark) = (each(0..=30), each(false, true))
+  swatches = legend_for(innocents, innocents / 2).swatches
+  expect swatches.size == innocents + 2
+  shades = swatches.map(swatch => shade_of(swatch, is_dark))
+  for i, shade in shades {
+    expect shade.is_red() == swatches[i].is_culprit
+    expect shade.is_gray() == (swatches[i].suspect is none)
+    for earlier in shades[..i] { expect shade.distance(earlier) >= clearly_different }
+  }
+}
