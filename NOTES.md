@@ -56,5 +56,5 @@ Anyone can make an account. Nobody is in charge of the whole site, and a person'
 - Authors can correct a first appearance at any time, or move its chapter until that has a report. Reports and false trails that now come before it stay as they are, and still count. Such a trail can be removed, but can only be edited so that it fits.
 - An edit that leaves the reveal before the culprit's first appearance, or a false trail's first chapter before its suspect's, is accepted. Authors then get a warning for each, on Solution and with the findings once there are any. It names the character and both chapters, and goes as soon as they fit.
 - If a first appearance is put later, a reader who last named that character may go on naming them. Once they switch, they wait for the new chapter like everyone else.
-- Innocent suspects share ten colors, so the eleventh has the first one's.
+- Red is the culprit's color, and gray is that of "No one". No two of the first 30 innocent suspects look alike.
 - Adding a chapter makes finished readers unfinished, until they report on it.

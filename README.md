@@ -11,6 +11,7 @@ NOTES.md has the rules, and the decisions that the spec left open.
 
 ## Limits of the findings
 - The app can't tell where a book reveals its culprit. Until the authors mark that under Solution, it takes the last chapter, so in a book with an epilogue the real reveal can show as a leak. The headline says what it assumed.
+- Up to 30 innocent suspects each have a color of their own, counting those whom a reader has named or a false trail points at. The 31st has the first one's.
 
 ## What's proved, and what's only tested
 A proof covers the calls that return, and not one that panics. It takes Stet's store and sign-in on trust.

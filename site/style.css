@@ -99,7 +99,7 @@ fieldset[name=code] { display: contents }
 
 q { display: block; font: italic 1.02rem/1.35 var(--font-heading); overflow-wrap: anywhere; white-space: pre-line }
 
-/* The suspects' colors, which findings/legend.stet gives out. */
+/* The suspects' colors, which findings/legend.stet gives out. legend.tests keeps them apart. */
 .tone-0 { --tone: light-dark(#d3ccc0, #56504a) }
 .tone-1 { --tone: light-dark(#b3202f, #e0434f) }
 .tone-2 { --tone: #e2ac45 }
@@ -110,5 +110,25 @@ q { display: block; font: italic 1.02rem/1.35 var(--font-heading); overflow-wrap
 .tone-7 { --tone: #96704d }
 .tone-8 { --tone: #a3c4e3 }
 .tone-9 { --tone: light-dark(#3f6b4a, #538a61) }
-.tone-10 { --tone: #e9b8a2 }
+.tone-10 { --tone: #f5ab8c }
 .tone-11 { --tone: light-dark(#4d4570, #766ba8) }
+.tone-12 { --tone: #e4780c }
+.tone-13 { --tone: #d854a8 }
+.tone-14 { --tone: #00d89c }
+.tone-15 { --tone: light-dark(#603000, #904820) }
+.tone-16 { --tone: #fce484 }
+.tone-17 { --tone: light-dark(#00309c, #2858c8) }
+.tone-18 { --tone: #e490fc }
+.tone-19 { --tone: #3c9c0c }
+.tone-20 { --tone: #00d8fc }
+.tone-21 { --tone: #9c3ca8 }
+.tone-22 { --tone: #b4cc00 }
+.tone-23 { --tone: #f0849c }
+.tone-24 { --tone: light-dark(#304800, #506828) }
+.tone-25 { --tone: #84fcf0 }
+.tone-26 { --tone: light-dark(#600084, #7008b0) }
+.tone-27 { --tone: #909018 }
+.tone-28 { --tone: #fcccfc }
+.tone-29 { --tone: #840054 }
+.tone-30 { --tone: #a8fc84 }
+.tone-31 { --tone: #84546c }

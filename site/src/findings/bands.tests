@@ -3,7 +3,6 @@ import /share/guess { Suspicion }
 import /share/solution { Ending, Solution }
 import /share/story { Character, Profile, Story }
 
-// More characters than there are colors.
 type CastNumber = Int where 0 <= it < 14
 
 fn character_id(number: Int) -> CharacterId { CharacterId("{number}") }

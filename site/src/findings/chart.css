@@ -58,7 +58,7 @@
 
 .legend { display: flex; flex-wrap: wrap; gap: .3rem 1.25rem; margin: 0; padding: 0; list-style: none; font-size: .9rem }
 .legend li { margin: 0 }
-.swatch::before { content: ""; display: inline-block; width: .7em; height: .7em; margin-right: .45em; border-radius: 50%; background: var(--tone) }
+.swatch::before { content: ""; display: inline-block; width: .85em; height: .85em; margin-right: .4em; border-radius: 50%; background: var(--tone) }
 
 @media (width < 48rem) {
   .lane { grid-template-columns: 3.6rem 1fr; gap: .4rem }

@@ -5,7 +5,7 @@ import /share/story { CharacterId }
 // A tone is a color in style.css. Only the culprit is red, and only "no one" is gray.
 const no_one_tone = 0
 const culprit_tone = 1
-const other_tones = 10
+const other_tones = 30
 
 // `suspect` is none for "no one".
 pub data Swatch { suspect: CharacterId?, name: Text, tone: Int, is_culprit: Bool = false }
