@@ -1,7 +1,8 @@
 // Whether the bands can be read when a book has a novel's cast.
 import random
 import test_tabs { BrowserTab, css }
-import server/scenarios
+import unicode
+import server/scenarios { wait }
 import ../share/guess { Sureness }
 import ../share/words { Name }
 import ./fixture { book_with, TestBook }
@@ -46,6 +47,87 @@ test "each of 14 suspects has their own color, in the legend, the bands and the 
     for i, name in cast {
       expect tone_of(tab, css(".band[data-name='{name}']")) == tones[i]
       expect tone_of(tab, css(".step[aria-label^='Chapter 1: {name} (']")) == tones[i]
+    }
+  })
+}
+
+// ## The names on the bands
+
+// How thick a band is drawn at one place across the window, in pixels.
+data Slice { x: F64, top: F64, bottom: F64 }
+
+// Follows each curve of the band's path, which goes along its top and then back along its floor.
+fn slices_of(tab: BrowserTab, name: Str) -> List<Slice> {
+  plot = tab.bounding_box(css(".plot svg"))
+  view_box = numbers_in(tab.attribute(css(".plot svg"), "viewBox") else "")
+  (across, down) = (plot.width / view_box[2], plot.height / view_box[3])
+  path = tab.attribute(css(".band[data-name='{name}']"), "d") else ""
+  edges = path.split('L').list().map(edge => points_along(edge))
+  (tops, floors) = (edges[0], edges[1].reversed())
+  List.filled_by(tops.size, i => Slice {
+    x: plot.x + across * tops[i].0,
+    top: plot.y + down * tops[i].1,
+    bottom: plot.y + down * floors[i].1,
+  })
+}
+
+fn numbers_in(text: Str) -> List<F64> {
+  unicode.split_where(text, c => not c.is_digit()).filter_map(digits => digits.to_float())
+}
+
+fn points_along(edge: Str) -> List<(F64, F64)> {
+  steps = edge.replace("C", "|").replace("H", "|").split('|').list().map(step => numbers_in(step))
+  var x = steps[0][0], y = steps[0][1], points = List<(F64, F64)>()
+  for step in steps[1..] {
+    curve: List<F64> = if step.size == 1 { [x, y, step[0], y, step[0], y] } else { step }
+    for n in 0..=100 {
+      t = F64(n) / 100.0
+      points.push(
+        (bezier(x, curve[0], curve[2], curve[4], t), bezier(y, curve[1], curve[3], curve[5], t))
+      )
+    }
+
+    (x, y) = (curve[4], curve[5])
+  }
+
+  points
+}
+
+fn bezier(a: F64, b: F64, c: F64, d: F64, t: F64) -> F64 {
+  s = 1.0 - t
+  s * s * s * a + 3.0 * s * s * t * b + 3.0 * s * t * t * c + t * t * t * d
+}
+
+// Checks each name where the browser has put it, and returns those that show.
+fn checked_names(tab: BrowserTab) -> List<Text> {
+  wait(1s)
+  names = tab.texts(css(".band-name"))
+  if names.is_empty() { return [] }
+  boxes = tab.bounding_boxes(css(".band-name"))
+  for i, box in boxes {
+    expect not boxes[..i].any(earlier => earlier.overlaps(box))
+    under = slices_of(tab, names[i]).filter(slice => box.x <= slice.x <= box.x + box.width)
+    for slice in under { expect box.height <= slice.bottom - slice.top }
+
+    middle = under.min_by(slice => (slice.x - box.x - box.width / 2.0).abs().to_int() else 0)
+    expect middle is some(slice) and slice.top <= box.y + box.height / 2.0 <= slice.bottom
+  }
+
+  names
+}
+
+test "no name on a novel's bands overlaps another, or is taller than its band where it stands" {
+  set_time_limit(5m)
+  play(() => {
+    tab = novel().open_findings()
+    for width in [1280, 390] {
+      tab.resize(width, 900)
+      for measure in ["Readers", "Weighted by sureness"] {
+        tab.click(measure)
+        names = checked_names(tab)
+        if width == 1280 { expect not names.is_empty() }
+        expect tab.count(css(".legend li")) == 14
+      }
     }
   })
 }
