@@ -1,6 +1,6 @@
 // Whether the bands can be read when a book has a novel's cast.
 import random
-import test_tabs { BrowserTab, css }
+import test_tabs { BrowserTab, css, open_tab }
 import unicode
 import server/scenarios { wait }
 import ../share/guess { Sureness }
@@ -15,21 +15,26 @@ const cast: List<Name> = [
   "Lady Wilhelmina Montague-Wemyss", "Cook", "Inspector Gale", "Jo", "Miss Amory", "The Stranger",
 ]
 
-// Each of 14 readers starts on a different character, and then switches at random for 28 chapters.
-fn novel() -> TestBook {
-  var rng = random.new(1)
-  book = book_with(28, cast)
+// Each reader starts on a different one of the first `suspects` characters, as far as they go
+// round, and then switches at random.
+fn made_up_book(seed: Int, chapter_count: Size, readers: Int, suspects: Int) -> TestBook {
+  var rng = random.new(seed)
+  book = book_with(chapter_count, cast)
   book.mark_culprit("Niece")
-  for i, first in cast {
+  for i in 0..readers {
     reader = book.add_reader("reader{i}")
-    var suspect = copy first
-    for number in 1..=28 {
+    var suspect = cast[i % suspects]
+    for number in 1..=chapter_count {
       reader.send(book.reporting(number, suspect, sureness: Sureness.all[rng.below(5)]))
-      if rng.below(2) == 0 { suspect = cast[rng.below(cast.size)] }
+      if rng.below(2) == 0 { suspect = cast[rng.below(suspects)] }
     }
   }
 
   book
+}
+
+fn novel() -> TestBook {
+  made_up_book(1, chapter_count: 28, readers: 14, suspects: 14)
 }
 
 fn tone_of(tab: BrowserTab, target: Str) -> Text {
@@ -128,6 +133,32 @@ test "no name on a novel's bands overlaps another, or is taller than its band wh
         if width == 1280 { expect not names.is_empty() }
         expect tab.count(css(".legend li")) == 14
       }
+    }
+  })
+}
+
+test "names fit their bands in short books and long ones, in a window of any width" {
+  set_time_limit(5m)
+  play(() => {
+    (chapter_count, (readers, suspects)) = (each(1, 3, 12, 45), each((3, 4), (12, 6), (14, 14)))
+    tab = made_up_book(chapter_count + readers, chapter_count, readers, suspects).open_findings()
+    for width in [1920, 1280, 780, 600, 390, 320] {
+      tab.resize(width, 900)
+      for measure in ["Readers", "Weighted by sureness"] {
+        tab.click(measure)
+        names = checked_names(tab)
+        if width >= 1280 and measure == "Readers" { expect not names.is_empty() }
+      }
+    }
+  })
+}
+
+test "the example's names fit too, on the front page and on its own" {
+  play(() => {
+    tab = open_tab(each("/", "/example"))
+    for width in [1280, 390] {
+      tab.resize(width, 900)
+      expect checked_names(tab).has("Dr Lorne")
     }
   })
 }
