@@ -57,4 +57,5 @@ Anyone can make an account. Nobody is in charge of the whole site, and a person'
 - An edit that leaves the reveal before the culprit's first appearance, or a false trail's first chapter before its suspect's, is accepted. Authors then get a warning for each, on Solution and with the findings once there are any. It names the character and both chapters, and goes as soon as they fit.
 - If a first appearance is put later, a reader who last named that character may go on naming them. Once they switch, they wait for the new chapter like everyone else.
 - Red is the culprit's color, and gray is that of "No one". No two of the first 30 innocent suspects look alike.
+- No band's name overlaps another, or is taller than its band anywhere along the name. Only a thick band's name may stick out where the band climbs or falls. The band that's thicker over the whole book chooses its place first, and a name with no room is left to the legend.
 - Adding a chapter makes finished readers unfinished, until they report on it.

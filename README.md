@@ -49,8 +49,9 @@ The first three cover only the calls that those files list, so a new one has to 
 - A false trail won a reader over exactly when they switched to its suspect in one of its chapters, and did so at the first such switch. Anyone else who has reached it is "suspected already", "partway" or "unmoved" just as NOTES.md says.
 - A trail's score, how many it drew away from the culprit and its longest hold are those of the readers that it reached.
 - A band's thickness at a chapter is the number of readers who named its suspect, or their total sureness.
+- No two of the boxes that are set aside for the bands' names overlap. That a name gets a box, stays inside it and fits its band is only tested, in Chromium.
 
-Sending the page the right reports, and putting each figure in its place on the screen, is only tested. So are the warnings of a reveal or a false trail that comes before its character, each reader's switches, who said what after a chapter, and how the bands are stacked and drawn. The tests use figures that were worked out by hand, and 24 made-up books that are compared with a plain model (src/findings_model.tests).
+Sending the page the right reports, and putting each figure in its place on the screen, is only tested. So are the warnings of a reveal or a false trail that comes before its character, each reader's switches, who said what after a chapter, and how the bands are stacked, colored and drawn. The tests use figures that were worked out by hand, and 24 made-up books that are compared with a plain model (src/findings_model.tests).
 
 **Proved of the shelf** (src/authors.stet): it's sent at most 200 invitations. Which ones, and that it still opens when strangers send more, is only tested.
 

@@ -158,7 +158,8 @@ test "the example's names fit too, on the front page and on its own" {
     tab = open_tab(each("/", "/example"))
     for width in [1280, 390] {
       tab.resize(width, 900)
-      expect checked_names(tab).has("Dr Lorne")
+      names = checked_names(tab)
+      for thickest in ["Dr Lorne", "Tom Rudd", "Colonel Pryce"] { expect names.has(thickest) }
     }
   })
 }

@@ -61,8 +61,10 @@ test "a band is as thick as the number of readers who named its suspect" with te
     expect tab.texts(css(".axis span")) == ["5 readers", "Half", "None"]
 
     // The vicar's name is in the middle of that band at chapter 2, and has the legend's color.
-    label_style = tab.attribute(css(".band-name", text: "Vicar"), "style") else ""
-    expect label_style.contains("left: 33.33%") and label_style.contains("bottom: 70%")
+    (plot, name) =
+      (tab.bounding_box(css(".plot")), tab.bounding_box(css(".band-name", text: "Vicar")))
+    expect name.x < plot.x + 0.375 * plot.width < name.x + name.width
+    expect name.y < plot.y + 0.3 * plot.height < name.y + name.height
     expect tab.texts(css(".legend .tone-2")) == ["Vicar"]
     expect tab.attribute(css(".band.tone-2"), "data-name") == "Vicar"
 

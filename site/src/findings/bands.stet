@@ -80,18 +80,3 @@ fn edge(heights: [Int], start: Int, step: Int) -> Text {
 
   "{path} H{start + heights.size * step}"
 }
-
-// The index of the chapter where the band has most room for its name.
-pub fn Band.roomiest(self) -> Size {
-  var best = 0
-  for i in 1..@weights.size {
-    if @room_at(i) > @room_at(best) { best = i }
-  }
-
-  best
-}
-
-fn Band.room_at(self, i: Int) -> Int {
-  here = @weights[i]
-  2 * here + min(here, @weights.get(i - 1) else 0) + min(here, @weights.get(i + 1) else 0)
-}

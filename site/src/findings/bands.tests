@@ -49,5 +49,4 @@ test "a band's outline passes through its heights at the middle of each chapter"
   swatch = Swatch { suspect: none, name: "", tone: 0 }
   band = Band { swatch, floors: [0, 5], weights: [5, 10] }
   expect band.outline(20) == "M0,15 H5 C10,15 10,5 15,5 H20 L20,15 H15 C10,15 10,20 5,20 H0 Z"
-  expect Band { swatch, floors: [], weights: [10, 0, 10, 10, 10] }.roomiest() == 3
 }

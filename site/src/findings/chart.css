@@ -20,18 +20,18 @@
 
 .band { fill: var(--tone); stroke: var(--card); stroke-width: 1.5px; vector-effect: non-scaling-stroke; transition: d .4s }
 
+/* Each name has a box from labels.stet, and is never taller or wider than that. */
+.band-names { position: absolute; inset: 0; z-index: 1; font: 600 .9rem/1.35rem var(--font-heading); pointer-events: none }
+.band-names > div { position: absolute; display: flex; align-items: center; justify-content: center }
+
 .band-name {
-  position: absolute;
-  z-index: 1;
-  max-width: 10rem;
+  max-height: calc(100% - 1.5px);
   overflow: hidden;
-  padding: 0 .45rem;
+  padding: 0 .45em;
   border-radius: 1rem;
   background: color-mix(in srgb, var(--card) 88%, transparent);
-  font: 600 .9rem/1.35rem var(--font-heading);
   text-overflow: ellipsis;
   white-space: nowrap;
-  pointer-events: none;
 }
 
 /* The second flag stands taller, so that their labels can't collide. */
@@ -64,9 +64,8 @@
   .lane { grid-template-columns: 3.6rem 1fr; gap: .4rem }
   .plot { height: 16rem }
   .axis, .lane-name { font-size: .7rem }
-  .many .band-name { display: none }
   .many button span:where(:not(.fifth)), .very-many button span:where(:not(.tenth)) { visibility: hidden }
-  .band-name { max-width: 5rem; padding-inline: .3rem; font-size: .75rem; line-height: 1.05rem }
+  .band-names { font-size: .75rem; line-height: 1.05rem }
 }
 
 @media (prefers-reduced-motion) { .band { transition: none } }

@@ -1,7 +1,9 @@
 // Suspicion as flowing bands, with a column for each chapter.
+import browser
 import /share/casefile { Casefile }
 import /share/story { heading }
 import ./bands { Band, chapter_width, full_weight, Measure }
+import ./labels
 import ./legend { Legend, Swatch }
 import ./solving { Verdict }
 
@@ -41,9 +43,7 @@ pub view Chart(
           />
         }
       </svg>
-      for band in @stacked key band.swatch.suspect {
-        <BandName band={band} chapter_count={@count} height={@height}/>
-      }
+      <BandNames stacked={@stacked} chapter_count={@count} height={@height}/>
       for flag in flags key flag.label {
         <div class="flag" style.left="{percent(2 * flag.chapter - 1, 2 * @count)}%">
           <span>{flag.label}</span>
@@ -65,23 +65,50 @@ pub view Chart(
   </div>
 }
 
-// A band that's too thin to hold its name is left to the legend.
-view BandName(band: Band, chapter_count: Int, height: Int) {
-  live at = band.roomiest()
-  live across = if chapter_count == 1 { 50.0 } else { percent(@at, chapter_count - 1) }
+const widest_name = 160.0  // in pixels
 
-  if 14 * band.weights[@at] >= height {
-    // Shifting it by as much of its own width keeps it inside the drawing at either end.
-    <span
-      class="band-name"
-      aria-hidden="true"
-      style.left="{@across}%"
-      style.translate="{-@across}% 50%"
-      style.bottom="{percent(2 * band.floors[@at] + band.weights[@at], 2 * height)}%"
-    >
-      {band.swatch.name}
-    </span>
+view BandNames(stacked: List<Band>, chapter_count: Int, height: Int) {
+  var pixels_across = 0.0
+  var font = ""
+  var widths = Map<Text, Int>()
+  live names = stacked.map(band => band.swatch.name)
+  live across = chapter_count * chapter_width
+  live up = height * labels.steps
+  live placed = labels.place(stacked, @widths, height)
+
+  fn follow_size(element: HTMLElement) {
+    ResizeObserver(_ => {
+      @pixels_across = element.get_bounding_client_rect().width
+      @font = window.get_computed_style(element).get_property_value("font")
+    }).observe(element)
   }
+
+  task measure_names {
+    run while @pixels_across > 0.0
+    restart on @names, @across, @pixels_across, @font
+
+    pen = OffscreenCanvas(1, 1).get_context("2d") else return
+    pen.font = @font
+    @widths = Map.of(@names, name => {
+      // The en spaces stand for its padding. A long name is cut short.
+      pixels = min(pen.measure_text("\u{2002}{name}\u{2002}").width, widest_name)
+      share = min(pixels / @pixels_across, 0.3)
+      (copy name, (share * F64(@across)).ceil().to_int() else panic("a share is at most 0.3"))
+    })
+  }
+
+  <div class="band-names" aria-hidden="true" on.mount={follow_size(element)}>
+    for i, label in @placed key i {
+      <div
+        style.left="{percent(label.left, @across)}%"
+        style.width="{percent(label.right - label.left, @across)}%"
+        style.bottom="{percent(label.bottom, @up)}%"
+        style.height="{percent(label.top - label.bottom, @up)}%"
+      >
+        <span class="band-name">{label.name}</span>
+      </div>
+    }
+  </div>
 }
 
 fn percent(part: Int, whole: Int) -> F64 { (10_000.0 * F64(part) / F64(whole)).round() / 100.0 }
