@@ -1,5 +1,6 @@
 import test_tabs { css }
 import server/scenarios
+import ../share/words { Name }
 import ./fixture { listed_book, open_book }
 import ./main { play }
 import ./chapters
@@ -21,6 +22,25 @@ test "two characters can't share a name, however it's typed" {
     described = Profile { name: "Niece", about: "She inherits." }
     _ = ann.send(Server.cast.update(book.id, niece.id, Edit.of(niece.profile, described)))
     expect book.character("Niece").profile == described
+  })
+}
+
+test "a name that only differs in its spaces is refused at its field, and so is “No one”" {
+  play(() => {
+    book = listed_book()
+    (ann, butler) = (book.author, book.character("Butler"))
+    ann.send(Server.cast.add(book.id, Profile { name: "Tom Reed" }))
+    lookalikes: List<Name> = ["Tom  Reed", "tom\u{a0}reed", "No one", "no  ONE"]
+    for name in lookalikes {
+      expect ann.send(Server.cast.add(book.id, Profile { name })) fails e and e.field == "name"
+      renaming = Server.cast.update(book.id, butler.id, Edit.of(butler.profile, Profile { name }))
+      expect ann.send(renaming) fails e and e.field == "name"
+    }
+
+    ann.send(Server.cast.add(book.id, Profile { name: "TomReed" }))
+    ann.send(Server.cast.add(book.id, Profile { name: "Nobody" }))
+    expect book.story().cast.map(character => character.profile.name)
+      == ["Vicar", "Butler", "Niece", "Stranger", "Tom Reed", "TomReed", "Nobody"]
   })
 }
 
