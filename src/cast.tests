@@ -1,4 +1,7 @@
+import calls { CallError }
+import error
 import test_tabs { css }
+import server/saved_state
 import server/scenarios
 import ../share/words { Name }
 import ./fixture { listed_book, open_book }
@@ -7,6 +10,7 @@ import ./chapters
 import ./findings
 import ./reading
 import ./solutions
+import ./state { Book }
 
 with scenarios
 
@@ -42,6 +46,95 @@ test "a name that only differs in its spaces is refused at its field, and so is 
     expect book.story().cast.map(character => character.profile.name)
       == ["Vicar", "Butler", "Niece", "Stranger", "Tom Reed", "TomReed", "Nobody"]
   })
+}
+
+// A name with its words in either case, and any kinds of space between and around them.
+type Space = plain | no_break | narrow_no_break | figure | em | tab
+type Words = tom_reed | tomreed | no_one | noone
+data Spelling { words: Words, is_upper: Bool, ends: Space?, gap: Space, more_gap: Space? }
+
+table text_of(space: Space?) -> Str {
+  none                   => ""
+  some(:plain)           => " "
+  some(:no_break)        => "\u{a0}"
+  some(:narrow_no_break) => "\u{202f}"
+  some(:figure)          => "\u{2007}"
+  some(:em)              => "\u{2003}"
+  some(:tab)             => "\t"
+}
+
+fn Spelling.name(self) -> Name {
+  spaced = @words.name.replace("_", "{text_of(@gap)}{text_of(@more_gap)}")
+  cased = if @is_upper { spaced.upper_ascii() } else { spaced }
+  Name.of("{text_of(@ends)}{cased}{text_of(@ends)}") else panic("it has a few letters")
+}
+
+// A book of Ann's with this cast, which has been saved without any check.
+fn saved_with(profiles: [Profile]) -> State {
+  cast =
+    List.filled_by(profiles.size, i => Character { id: CharacterId("{i}"), profile: profiles[i] })
+  var db = State {}
+  db.books.put("book", Book {
+    title: "Fog",
+    founder_id: "ann",
+    reader_code: "1",
+    story: Story { cast },
+  })
+
+  db
+}
+
+// Whether a change is saved. Otherwise it has to be refused at the name's field.
+fn is_accepted(
+  before: State,
+  change: fn(edit State, edit Tx) fails CallError | error.Error,
+) -> Bool {
+  var db = copy before, tx = saved_state.fake_tx("ann", Moment.epoch())
+  change(edit db, edit tx) catch refusal {
+    expect refusal is CallError(reply) and reply.field == "name"
+    return false
+  }
+
+  saved_state.run_rules(before, db, edit tx)
+  expect tx.broken_rule is none
+  true
+}
+
+fn accepts_edit(before: State, id: Text, from: Profile, to: Profile) -> Bool {
+  is_accepted(before, (db, tx) => {
+    _ = update(edit db, edit tx, "book", CharacterId(id), Edit.of(from, to))
+  })
+}
+
+test "a new name is accepted exactly when its words aren't another choice's" (
+  taken: Spelling,
+  typed: Spelling,
+) {
+  (butler, profile) = (Profile { name: "Butler" }, Profile { name: typed.name() })
+  before = saved_with([butler, Profile { name: taken.name() }])
+  is_distinct = typed.words != taken.words and typed.words != :no_one
+  expect is_accepted(before, (db, tx) => add(edit db, edit tx, "book", profile)) == is_distinct
+  expect accepts_edit(before, "0", butler, profile) == is_distinct
+}
+
+test "a name that was saved earlier doesn't block other edits, but can't become another lookalike" {
+  (saved, respelled) = each(
+    (Profile { name: "No one" }, Profile { name: "NO ONE" }),
+    (Profile { name: "Tom  Reed" }, Profile { name: "Tom Reed" }),
+  )
+
+  (tom, cook) = (Profile { name: "Tom Reed" }, Profile { name: "Cook" })
+  before = saved_with([saved, tom])
+  expect accepts_edit(before, "0", saved, Profile { ..saved, about: "A drifter" })
+  expect accepts_edit(before, "1", tom, Profile { ..tom, about: "The boatman" })
+  expect is_accepted(before, (db, tx) => add(edit db, edit tx, "book", cook))
+  expect accepts_edit(before, "0", saved, cook)
+  expect not accepts_edit(before, "0", saved, respelled)
+}
+
+test "a character may be renamed to another spelling of their own name" {
+  tom = Profile { name: "tom  reed" }
+  expect accepts_edit(saved_with([tom]), "0", tom, Profile { name: "Tom Reed" })
 }
 
 test "a character can't first appear in a chapter that has gone" {

@@ -1,8 +1,8 @@
 // The rules about saved data. Each compares the State before a change with the State after it, and
 // state.stet applies them to every change. `user_id` is whoever is making it.
 import server/private_rows { Private }
-import ../share/story { Chapter, CharacterId }
-import ./state { Book, max_books_per_author, Report, ReportKey, State }
+import ../share/story { Chapter, Character, CharacterId }
+import ./state { Book, max_books_per_author, name_key, Report, ReportKey, State }
 
 pub fn only_own_person(before: State, after: State, user_id: Str) -> Bool {
   after.people.all_changes(before.people, (id, _, _) => id == user_id)
@@ -143,6 +143,26 @@ pub fn suspects_have_appeared(before: State, after: State) -> Bool {
     after.books.get(book_id) is some(book)
       and book.story.cast_by(number).any(met => met.id == suspect)
   })
+}
+
+// Names that were saved before there was such a rule may stay as they are.
+pub fn new_names_stand_out(before: State, after: State) -> Bool {
+  after.books.all_changes(before.books, (_, old_book, new_book) => {
+    book = new_book else return true
+    book.story.cast.all(character => {
+      (old_book is some(previous) and had_name(previous, character)) or stands_out(book, character)
+    })
+  })
+}
+
+fn had_name(book: Book, character: Character) -> Bool {
+  book.story.cast.any(it => it.id == character.id and it.profile.name == character.profile.name)
+}
+
+fn stands_out(book: Book, character: Character) -> Bool {
+  key = name_key(character.profile.name)
+  key != name_key("No one")
+    and book.story.cast.all(it => it.id == character.id or name_key(it.profile.name) != key)
 }
 
 pub fn read_chapters_stay(before: State, after: State) -> Bool {

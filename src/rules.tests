@@ -5,6 +5,7 @@ import server/saved_state
 import ../share/guess { Guess, Suspicion }
 import ../share/solution { Ending, Plant, Solution, Trail }
 import ../share/story { Chapter, ChapterId, Character, CharacterId, Profile, Story }
+import ../share/words { Name }
 import ./invariants
 import ./state { Book, Person, Reader, Report }
 
@@ -123,6 +124,20 @@ test "nobody becomes an author of too many books" {
   expect broken_by("cy", before: before, db => {
     edit_book(edit db, id: "cy 0", book => { book.title = "New" })
   }) == ""
+}
+
+fn broken_by_naming(id: Text, name: Name) -> Text {
+  broken_by("ann", db => edit_book(edit db, book => {
+    book.story.cast.retain(character => character.id != CharacterId(id))
+    book.story.cast.push(Character { id: CharacterId(id), profile: Profile { name } })
+  }))
+}
+
+test "a character is never given a name that looks like another of a reader's choices" {
+  id: Text = each("niece", "newcomer")
+  expect broken_by_naming(id, "Cook") == ""
+  expect broken_by_naming(id, "VICAR ").contains("looks like another")
+  expect broken_by_naming(id, "no  one").contains("looks like another")
 }
 
 test "only its authors change a book's solution" {

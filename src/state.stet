@@ -1,6 +1,7 @@
 // What the server saves. Rows are held in memory, and each change is synced to a log on disk before
 // the reply is sent. rules.stet and invariants.stet say what every change has to follow.
 import smtp
+import unicode
 import server/account
 import server/members
 import server/private_rows { Private }
@@ -24,6 +25,9 @@ pub fn address_key(email: Str) -> Text? {
   address = try smtp.Address.parse_international(email)
   address.with_ascii_domain().as_str().lower_ascii()
 }
+
+// Two characters' names look the same to a reader if they have the same key.
+pub fn name_key(name: Str) -> Text { unicode.name_key(unicode.words(name).join(" ")) }
 
 pub type Coauthor = nobody | invited(email: Text) | joined(id: Text)
 
@@ -216,6 +220,12 @@ pub State is saved_state.Stored {
       rules.newcomers_join_unclosed_books(before, after),
     )
     proved require newcomers
+
+    names_differ = tx.keeps_rule(
+      "a character is never given a name that looks like another of a reader's choices",
+      rules.new_names_stand_out(before, after),
+    )
+    proved require names_differ
 
     chapters_stay = rules.read_chapters_stay(before, after)
     tx.guard_rule("a chapter that has been reported on keeps its place", chapters_stay)
