@@ -14,6 +14,7 @@ Anyone can make an account. Nobody is in charge of the whole site, and a person'
 - Only the author who started a book can delete it, and everything in it then goes.
 - A verdict never reads as final while fewer than half of the readers in the findings have finished.
 - A false trail never points at the culprit, and has at least one chapter.
+- A character is never added or renamed with another's name, or as "No one".
 - A chapter or a character that the solution marks stays in the book, and so does a chapter in which someone first appears.
 - A chapter that someone has reported on keeps its place, and a character whom someone has named stays in the book.
 
@@ -33,7 +34,8 @@ Anyone can make an account. Nobody is in charge of the whole site, and a person'
 ## Other rules that a user would notice
 - Calls aren't rationed. So several accounts together can fill the server, or push a real invitation off a shelf.
 - A book has one culprit. A conspiracy has to be listed as one character.
-- A book has up to 200 chapters, 100 characters and 100 false trails. No two of its characters share a name.
+- A book has up to 200 chapters, 100 characters and 100 false trails.
+- Names are compared without regard to case, spaces at their ends or how an accent was typed, and any run of spaces inside one, no-break ones included, counts as one space. A name that was saved earlier and fails that comparison stays, and doesn't block editing the rest of that character.
 - Authors may rename a character whom a reader has named. The reports then show the new name.
 - A book takes reports only after an author opens it, which needs a chapter and two characters. Authors can close it and open it again.
 - Anyone with a book's code can join as a reader, unless the book is closed. Replacing the code stops the old one, and keeps the readers.

@@ -21,6 +21,7 @@ A proof covers the calls that return, and not one that panics. It takes Stet's s
 - A report is only saved for a reader's next chapter, in their own name, while the book is open and they haven't been removed.
 - A reader only switches to a character who has appeared by that chapter, as the book stands when they report. Authors can correct a first appearance afterwards, so an older report or false trail may come before it.
 - A chapter that has a report keeps its place, and a character whom someone has named stays in the book.
+- A character is never added or renamed with another's name, or as "No one". Names that were saved earlier may stay. Which spellings count as the same name is only tested.
 - Only its authors change a book or its solution, apart from an invitee's answer. Only the author who started it deletes it.
 - A second author only joins by accepting an invitation to their own address, and neither author is ever replaced. Nobody's address changes once they've joined. That it's the one that they confirmed is only tested.
 - Nobody becomes an author of more than 100 books at a time.

@@ -1,25 +1,29 @@
 // How authors list a book's characters.
 import calls { Edit, Seen }
-import unicode
 import server/backend { Tx }
 import server/private_rows
 import ../share/story { Character, CharacterId, max_characters, Profile, Story }
 import ./access { Author }
-import ./state { random_id, ReportKey, State }
+import ./state { name_key, random_id, ReportKey, State }
 
 fn position_of(outline: Story, id: CharacterId) -> Size {
   outline.cast.find_where(character => character.id == id)
     else fail calls.invalid("That character has been removed.")
 }
 
-// Readers choose by name, so no two characters may share one.
-fn check_fits(outline: Story, character: Character) {
-  name = unicode.name_key(character.profile.name)
-  others = outline.cast.filter(other => other.id != character.id)
-  if others.any(other => unicode.name_key(other.profile.name) == name) {
-    fail calls.invalid("Another character has that name.", field: "name")
+// Readers choose by name, so no two of their choices may look the same.
+fn check_name(outline: Story, character: Character) {
+  name = name_key(character.profile.name)
+  if name == name_key("No one") {
+    fail calls.invalid("Readers can already choose “No one”. Use another name.", field: "name")
   }
 
+  if outline.cast.any(other => other.id != character.id and name_key(other.profile.name) == name) {
+    fail calls.invalid("Another character has that name.", field: "name")
+  }
+}
+
+fn check_entrance(outline: Story, character: Character) {
   if character.profile.enters is some(chapter) and outline.number_of(chapter) is none {
     fail calls.invalid("That chapter has been removed.", field: "enters")
   }
@@ -32,7 +36,8 @@ export mutation add(edit db: State, edit tx: Tx, book_id: Text, profile: Profile
   }
 
   character = Character { id: CharacterId(random_id(edit tx)), profile }
-  check_fits(book.story, character)
+  check_name(book.story, character)
+  check_entrance(book.story, character)
   book.story.cast.push(character)
   db.books.put(book_id, book)
 }
@@ -46,8 +51,12 @@ export mutation update(
 ) -> Profile {
   var book = access.author(db, tx.user_id, book_id).book
   position = position_of(book.story, id)
-  character = Character { id, profile: change.over(book.story.cast[position].profile) }
-  check_fits(book.story, character)
+  saved = book.story.cast[position].profile
+  character = Character { id, profile: change.over(saved) }
+
+  // An older book may have a name that would be refused today.
+  if character.profile.name != saved.name { check_name(book.story, character) }
+  check_entrance(book.story, character)
   book.story.cast[position] = character
   db.books.put(book_id, book)
   character.profile
