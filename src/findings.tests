@@ -1,7 +1,7 @@
 import test_tabs { BrowserTab, css, open_tab }
 import server/scenarios { becomes_true }
 import ./chapters
-import ./fixture { listed_book, open_book, TestBook }
+import ./fixture { listed_book, open_book, six_chapter_book, TestBook }
 import ./main { play }
 
 with scenarios
@@ -140,6 +140,21 @@ test "solving it in the chapter that reveals it isn't a leak" with test_tabs {
       "1",
       "2",
     ]
+  })
+}
+
+test "a removed reader stays out of the findings once the book is closed" with test_tabs {
+  play(() => {
+    book = six_chapter_book(reveal_chapter: 6)
+    book.read_by("bo", ["Niece"; 6])
+    book.read_by("cy", ["Vicar", "Vicar", "Vicar", "Vicar", "Vicar", "Niece"])
+    book.set_removed("bo", true)
+    book.set_open(false)
+    tab = book.open_findings()
+    expect column(tab, 1) == ["cy"] and headline_of(tab)[0] == "The solution holds until the reveal"
+    book.set_removed("bo", false)
+    expect becomes_true(5s, () => headline_of(tab)[0] == "The solution leaks in chapter 1")
+    expect column(tab, 1) == ["bo", "cy"] and tab.is_visible("Closed")
   })
 }
 
