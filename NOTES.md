@@ -12,6 +12,7 @@ Anyone can make an account. Nobody is in charge of the whole site, and a person'
 - Only its authors can change a book, its solution, or which of its readers count.
 - Only its authors see the solution and everyone's reports.
 - Only the author who started a book can delete it, and everything in it then goes.
+- A removed reader counts in no finding, whether the book is open or closed.
 - A verdict never reads as final while fewer than half of the readers in the findings have finished.
 - A false trail never points at the culprit, and has at least one chapter.
 - A character is never added or renamed with another's name, or as "No one".
@@ -43,7 +44,7 @@ Anyone can make an account. Nobody is in charge of the whole site, and a person'
 - A shelf shows up to 200 invitations, to the newest books first. Answering one brings up the next.
 - Neither author can leave a book, or remove the other.
 - Authors see a reader's name, which two readers may share, and not their address.
-- A removed reader loses the book, and is left out of the findings. Their reports are kept, and count again if they're brought back.
+- A removed reader loses the book. Their reports are kept, and count again if they're brought back.
 - A reader says how sure they are in five steps, and may add a note. They can look back at their own reports.
 - A reader may suspect no one. Going from the culprit to "no one" counts as switching.
 - Only a reader who has reported on every chapter counts as having solved the book. One who is still reading is at best on the culprit so far.

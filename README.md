@@ -43,6 +43,8 @@ A proof covers the calls that return, and not one that panics. It takes Stet's s
 
 The first three cover only the calls that those files list, so a new one has to be added. They leave out accounts, live updates, starting a book, and what an author's calls on their own book say about another. The secrets are also tested, by playing a few scenes twice and comparing the replies to most calls. Nothing checks how long a reply takes. Solutions and reports are also private rows, which the compiler lets only four functions, the rules and the invariants open.
 
+**Proved of who is in the findings** (src/findings.stet): everyone who has reported and hasn't been removed, and never a removed reader, whether the book is open or closed.
+
 **Proved of the functions that work out the findings** (site/src/findings/):
 - A finished reader solved the book at the first chapter from which they named the culprit without switching again. Nobody else is said to have solved it. Someone who is still reading is on track exactly when their latest report names the culprit, and since the chapter that the same rule gives.
 - The leak is the first chapter before the reveal by which at least half of the finished readers had solved it. The headline's four totals count each reader exactly once, under their own verdict.
@@ -52,7 +54,7 @@ The first three cover only the calls that those files list, so a new one has to 
 - A band's thickness at a chapter is the number of readers who named its suspect, or their total sureness.
 - No two of the boxes that are set aside for the bands' names overlap. That a name gets a box, stays inside it and fits its band is only tested, in Chromium.
 
-Sending the page the right reports, and putting each figure in its place on the screen, is only tested. So are the warnings of a reveal or a false trail that comes before its character, each reader's switches, who said what after a chapter, and how the bands are stacked, colored and drawn. The tests use figures that were worked out by hand, and 24 made-up books that are compared with a plain model (src/findings_model.tests).
+Sending the page each of those readers' own reports, and putting each figure in its place on the screen, is only tested. So are the warnings of a reveal or a false trail that comes before its character, each reader's switches, who said what after a chapter, and how the bands are stacked, colored and drawn. The tests use figures that were worked out by hand, and 24 made-up books that are compared with a plain model (src/findings_model.tests).
 
 **Proved of the shelf** (src/authors.stet): it's sent at most 200 invitations. Which ones, and that it still opens when strangers send more, is only tested.
 

@@ -49,6 +49,8 @@ pub fn readers(db: State, author: Author) -> List<(Text, Reader)> {
     if db.readers.row((author.book_id, id)) is some(joined) { result.has((id, joined)) }
   }
 
+  claim every entry in result { db.readers.row((author.book_id, entry.0)) == entry.1 }
+
   db.readers.all().under(author.book_id).map(row => (row.key().1, row.value()))
 }
 

@@ -6,6 +6,23 @@ import ./state { State }
 
 // This leaves out readers who were removed, and those who haven't begun.
 export query casefile(user: User, db: State, book_id: Text) -> Casefile {
+  // Whatever stage the book is at, a removed reader counts in no finding.
+  claim if succeeds {
+    every reading in result.readings {
+      db.readers.row((book_id, reading.reader_id))?.is_removed == false
+    }
+  }
+
+  // Every other reader who has reported does count.
+  claim if succeeds {
+    every id: Text {
+      if db.readers.row((book_id, id))?.is_removed == false
+          and db.reports.row((book_id, id, 1)) is not none {
+        any reading in result.readings { reading.reader_id == id }
+      }
+    }
+  }
+
   author = access.author(db, user.id, book_id)
   var readings = List<Reading>()
   for (reader_id, reader) in access.readers(db, author) {
