@@ -2,8 +2,9 @@
 import random
 import test_tabs { BrowserTab, css }
 import server/scenarios { wait }
+import ../share/words { Name }
 import ./chapters
-import ./fixture { six_chapter_book, TestBook }
+import ./fixture { book_with, six_chapter_book, TestBook }
 import ./main { play }
 
 with scenarios, test_tabs
@@ -61,6 +62,19 @@ test "moving a trail's chapter ahead of its suspect is warned of, until it's mov
     expect warnings_on(book.open_findings()) == []  // There are no findings yet.
     move_chapter(book, 2, 4)
     expect warnings_on(tab) == []
+  })
+}
+
+test "the longest name fits a phone, in a warning and in the headline" {
+  play(() => {
+    name = Name.of("W".repeat(100)) else panic("a name may have 100 characters")
+    book = book_with(2, [name, "Vicar"])
+    book.mark_culprit(name, reveal_chapter: 1)
+    book.set_entrance(name, 2)
+    book.read_by("bo", ["Vicar", "Vicar"])
+    tab = book.open_findings()
+    tab.resize(390, 800)
+    expect not tab.overflows_horizontally(css(each(".warning", ".headline")))
   })
 }
 

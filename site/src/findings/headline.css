@@ -1,5 +1,5 @@
 .headline { display: flex; flex-wrap: wrap; align-items: center; justify-content: space-between; gap: 1.25rem 3rem; padding: 1.5rem }
-.headline hgroup { flex: 1 1 20rem; margin: 0 }
+.headline hgroup { flex: 1 1 20rem; margin: 0; overflow-wrap: anywhere }
 .headline h2 { font-size: 2rem; line-height: 1.15 }
 .leaks h2 { color: var(--primary-text) }
 .headline .caveat { margin-top: .5rem; color: var(--foreground) }
