@@ -36,7 +36,7 @@ Anyone can make an account. Nobody is in charge of the whole site, and a person'
 - Calls aren't rationed. So several accounts together can fill the server, or push a real invitation off a shelf.
 - A book has one culprit. A conspiracy has to be listed as one character.
 - A book has up to 200 chapters, 100 characters and 100 false trails.
-- Names are compared without regard to case, spaces at their ends or how an accent was typed, and any run of spaces inside one, no-break ones included, counts as one space. A name that was saved earlier and fails that comparison stays, and doesn't block editing the rest of that character.
+- Characters' names are compared without regard to case, spaces at their ends or how an accent was typed, and any run of spaces inside one, no-break ones included, counts as one space. A name that was saved earlier and fails that comparison stays, and doesn't block editing the rest of that character.
 - Authors may rename a character whom a reader has named. The reports then show the new name.
 - A book takes reports only after an author opens it, which needs a chapter and two characters. Authors can close it and open it again.
 - Anyone with a book's code can join as a reader, unless the book is closed. Replacing the code stops the old one, and keeps the readers.
@@ -57,7 +57,7 @@ Anyone can make an account. Nobody is in charge of the whole site, and a person'
 - A false trail wins a reader over when they switch to its suspect in their report on one of its chapters. If they do so twice, the first counts. Someone who names its suspect in one of its chapters, but switched at some other chapter, "suspected already", even if they have more of it to read. Anyone else who has reached it is "partway" until they've reported on all its chapters, and is then "unmoved".
 - A false trail drew a reader away from the culprit if their report just before it won them over named the culprit. Its hold on them lasts from then until they next switch.
 - Authors can correct a first appearance at any time, or move its chapter until that has a report. Reports and false trails that now come before it stay as they are, and still count. Such a trail can be removed, but can only be edited so that it fits.
-- An edit that leaves the reveal before the culprit's first appearance, or a false trail's first chapter before its suspect's, is accepted. Authors then get a warning for each, on Solution and with the findings once there are any. It names the character and both chapters, and goes as soon as they fit.
+- The reveal may be marked before the culprit's first appearance. Authors get a warning of that, and one for each false trail whose first chapter is before its suspect's, on Solution and with the findings once there are any. Each names the character and both chapters, and goes as soon as they fit.
 - If a first appearance is put later, a reader who last named that character may go on naming them. Once they switch, they wait for the new chapter like everyone else.
 - Red is the culprit's color, and gray is that of "No one". No two of the first 30 innocent suspects look alike.
 - No band's name overlaps another, or is taller than its band anywhere along the name. Only a thick band's name may stick out where the band climbs or falls. The band that's thicker over the whole book chooses its place first, and a name with no room is left to the legend.

@@ -41,7 +41,7 @@ A proof covers the calls that return, and not one that panics. It takes Stet's s
 - When one of those calls succeeds, the books, readers and people that it saves don't depend on the solution or on other people's reports. Whether it succeeds may: a character whom the solution marks can't be removed, for example (src/secrecy.stet).
 - Saving a solution or a report changes no person, book or reader along with it (src/rules.stet).
 
-The first three cover only the calls that those files list, so a new one has to be added. They leave out accounts, live updates, starting a book, and what an author's calls on their own book say about another. The secrets are also tested, by playing a few scenes twice and comparing the replies to most calls. Nothing checks how long a reply takes. Solutions and reports are also private rows, which the compiler lets only four functions, the rules and the invariants open.
+The first three cover only the calls that those files list, so a new one has to be added. They leave out accounts, live updates, starting a book, and what an author's calls on their own book say about another. The secrets are also tested, by playing a few scenes twice and comparing the replies to most calls. Nothing checks how long a reply takes. The headline and the warnings are worked out on the page, from what only authors are sent. Solutions and reports are also private rows, which the compiler lets only four functions, the rules and the invariants open.
 
 **Proved of who is in the findings** (src/findings.stet): everyone who has reported and hasn't been removed, and never a removed reader, whether the book is open or closed.
 

@@ -65,7 +65,9 @@ pub view Chart(
   </div>
 }
 
-const widest_name = 160.0  // in pixels
+// A name is cut short at this many pixels, or at this share of the drawing's width.
+const widest_name = 160.0
+const widest_share = 0.3
 
 view BandNames(stacked: List<Band>, chapter_count: Int, height: Int) {
   var pixels_across = 0.0
@@ -90,10 +92,10 @@ view BandNames(stacked: List<Band>, chapter_count: Int, height: Int) {
     pen = OffscreenCanvas(1, 1).get_context("2d") else return
     pen.font = @font
     @widths = Map.of(@names, name => {
-      // The en spaces stand for its padding. A long name is cut short.
+      // The en spaces stand for its padding.
       pixels = min(pen.measure_text("\u{2002}{name}\u{2002}").width, widest_name)
-      share = min(pixels / @pixels_across, 0.3)
-      (copy name, (share * F64(@across)).ceil().to_int() else panic("a share is at most 0.3"))
+      share = min(pixels / @pixels_across, widest_share)
+      (copy name, (share * F64(@across)).ceil().to_int() else panic("a share is less than 1"))
     })
   }
 
