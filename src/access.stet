@@ -5,7 +5,7 @@ import server/backend { User }
 import server/private_rows { Private }
 import ../share/reader_code
 import ../share/solution { Solution }
-import ./state { Book, max_books_per_author, Person, Reader, Report, State }
+import ./state { Book, Draft, max_books_per_author, Person, Reader, Report, State }
 
 fn person(db: State, id: Str) -> Person { db.people.get(id) else panic("joining saves a person") }
 
@@ -17,64 +17,73 @@ pub fn is_own_address(db: State, user_id: Str, email: Str) -> Bool {
 
 const no_such_book = "That book isn't on your shelf."
 const was_removed = "The authors have taken you off this book."
+const drafts_have_books = "a book's drafts go when it does"
 const reader_owns_reports = "a report's owner is the reader in its key"
 
 // ## Authors
 
-// One of a book's authors, and that book. Only `author` makes one, so a function that takes one
-// can't be reached without its test.
-pub check Author { pub readonly book_id: Text, pub readonly book: Book }
+// One of a book's authors, that book, and one of its drafts. Only `author` makes one, so a function
+// that takes one can't be reached without its test.
+pub check Author { pub readonly draft_id: Text, pub readonly draft: Draft, pub readonly book: Book }
 
-pub fn author(db: State, user_id: Str, book_id: Str) -> Author {
-  claim succeeds == (db.books.row(book_id) is some(saved) and saved.has_author(user_id))
+pub fn author(db: State, user_id: Str, draft_id: Str) -> Author {
+  claim succeeds
+    == (db.drafts.row(draft_id) is some(saved)
+      and db.book_of(saved) is some(written)
+      and written.has_author(user_id))
   claim if succeeds {
-    result.book_id == book_id and db.books.row(book_id) == result.book
+    result.draft_id == draft_id
+      and db.drafts.row(draft_id) == result.draft
+      and db.book_of(result.draft) == result.book
   }
 
-  book = db.books.get(book_id) else fail calls.not_found(no_such_book)
+  draft = db.drafts.get(draft_id) else fail calls.not_found(no_such_book)
+  book = db.book_of(draft) else fail calls.not_found(no_such_book)
   if not book.has_author(user_id) { fail calls.not_found(no_such_book) }
-  Author { book_id, book }
+  Author { draft_id, draft, book }
 }
+
+pub fn Author.first_id(self) -> Text { @draft.first_id(@draft_id) }
 
 pub fn may_delete(author: Author, user_id: Str) -> Bool { author.book.founder_id == user_id }
 
 pub fn solution(db: State, author: Author) -> Solution {
-  stored = db.solutions.get(author.book_id) else return Solution {}
-  stored.read(private_rows.read_as(author.book_id)) else panic("a book owns its solution")
+  stored = db.solutions.get(author.draft_id) else return Solution {}
+  stored.read(private_rows.read_as(author.draft_id)) else panic("a draft owns its solution")
 }
 
 // Everyone who has joined, by account id, including those who were removed.
 pub fn readers(db: State, author: Author) -> List<(Text, Reader)> {
   claim every id: Text {
-    if db.readers.row((author.book_id, id)) is some(joined) { result.has((id, joined)) }
+    if db.readers.row((author.draft_id, id)) is some(joined) { result.has((id, joined)) }
   }
 
-  claim every entry in result { db.readers.row((author.book_id, entry.0)) == entry.1 }
+  claim every entry in result { db.readers.row((author.draft_id, entry.0)) == entry.1 }
 
-  db.readers.all().under(author.book_id).map(row => (row.key().1, row.value()))
+  db.readers.all().under(author.draft_id).map(row => (row.key().1, row.value()))
 }
 
 // One reader's reports, in the order of their chapters.
 pub fn reports_of(db: State, author: Author, reader_id: Str) -> List<Report> {
   claim every number: Int {
-    if db.reports.row((author.book_id, reader_id, number)) is some(stored) {
+    if db.reports.row((author.draft_id, reader_id, number)) is some(stored) {
       stored.read(private_rows.read_as(reader_id)) is some(report) and result.has(report)
     }
   }
 
-  rows = db.reports.all().under((author.book_id, reader_id)).values()
+  rows = db.reports.all().under((author.draft_id, reader_id)).values()
   rows.map(row => row.read(private_rows.read_as(reader_id)) else panic(reader_owns_reports))
 }
 
 // How far the furthest reader has got, even if they've been removed, since they may come back.
 pub fn chapters_read(db: State, author: Author) -> Int {
-  claim result == 0 or db.reports.count_by(it => it.chapter, (author.book_id, result)) > 0
-  claim every n in result + 1..=author.book.story.chapters.size {
-    db.reports.count_by(it => it.chapter, (author.book_id, n)) == 0
+  claim result == 0 or db.reports.count_by(it => it.chapter, (author.draft_id, result)) > 0
+  claim every n in result + 1..=author.draft.story.chapters.size {
+    db.reports.count_by(it => it.chapter, (author.draft_id, n)) == 0
   }
 
-  var count: Int = author.book.story.chapters.size
-  while count > 0 and db.reports.count_by(it => it.chapter, (author.book_id, count)) == 0 {
+  var count: Int = author.draft.story.chapters.size
+  while count > 0 and db.reports.count_by(it => it.chapter, (author.draft_id, count)) == 0 {
     count -= 1
   }
 
@@ -82,19 +91,19 @@ pub fn chapters_read(db: State, author: Author) -> Int {
 }
 
 pub fn check_has_reader(db: State, author: Author, reader_id: Str) {
-  if not db.readers.has((author.book_id, reader_id)) {
+  if not db.readers.has((author.draft_id, reader_id)) {
     fail calls.not_found("That person isn't reading this book.")
   }
 }
 
 // The books that the user is an author of, newest first.
 pub fn books_written(db: State, user: User) -> List<Author> {
-  ids = db.books.all_with_key(it => it.author, user.id).reversed().keys()
+  ids = db.drafts.all_with_key(it => it.author, user.id).reversed().keys()
   ids.map(id => author(db, user.id, id))
 }
 
 pub fn check_room_for_book(db: State, user_id: Str) {
-  if db.books.count_by(it => it.author, user_id) >= max_books_per_author {
+  if db.drafts.count_by(it => it.author, user_id) >= max_books_per_author {
     fail calls.invalid(
       "You can be an author of up to {max_books_per_author} books. Delete one first."
     )
@@ -103,23 +112,29 @@ pub fn check_room_for_book(db: State, user_id: Str) {
 
 // ## Readers
 
-// A test reader who hasn't been removed, and the book that they're reading.
-pub check TestReader { pub readonly id: Text, pub readonly book_id: Text, pub readonly book: Book }
-
-pub fn reader(db: State, user_id: Str, book_id: Str) -> TestReader {
-  claim succeeds == (db.readers.row((book_id, user_id))?.is_removed == false)
-  claim if succeeds {
-    result.id == user_id and result.book_id == book_id and db.books.row(book_id) == result.book
-  }
-
-  joined = db.readers.get((book_id, user_id)) else fail calls.not_found(no_such_book)
-  if joined.is_removed { fail calls.forbidden(was_removed) }
-  book = db.books.get(book_id) else panic("a book's readers go when it does")
-  TestReader { id: user_id, book_id, book }
+// A test reader who hasn't been removed, the draft that they're reading, and its book.
+pub check TestReader {
+  pub readonly id: Text,
+  pub readonly draft_id: Text,
+  pub readonly draft: Draft,
+  pub readonly book: Book,
 }
 
-// The books that the user is reading, newest first.
-pub fn books_read(db: State, user: User) -> List<TestReader> {
+pub fn reader(db: State, user_id: Str, draft_id: Str) -> TestReader {
+  claim succeeds == (db.readers.row((draft_id, user_id))?.is_removed == false)
+  claim if succeeds {
+    result.id == user_id and result.draft_id == draft_id and db.drafts.row(draft_id) == result.draft
+  }
+
+  joined = db.readers.get((draft_id, user_id)) else fail calls.not_found(no_such_book)
+  if joined.is_removed { fail calls.forbidden(was_removed) }
+  draft = db.drafts.get(draft_id) else panic("a draft's readers go when it does")
+  book = db.book_of(draft) else panic(drafts_have_books)
+  TestReader { id: user_id, draft_id, draft, book }
+}
+
+// The drafts that the user is reading, newest first.
+pub fn drafts_read(db: State, user: User) -> List<TestReader> {
   claim if succeeds {
     every reading in result { reading.id == user.id }
   }
@@ -133,15 +148,15 @@ pub fn books_read(db: State, user: User) -> List<TestReader> {
 }
 
 pub fn own_report(db: State, reader: TestReader, number: Int) -> Report? {
-  stored = try db.reports.get((reader.book_id, reader.id, number))
+  stored = try db.reports.get((reader.draft_id, reader.id, number))
   stored.read(private_rows.read_as(reader.id)) else panic(reader_owns_reports)
 }
 
 // In the order of their chapters. Each is fetched by its whole key, from which secrecy.stet can
 // prove that nobody else's makes a difference.
 pub fn own_reports(db: State, reader: TestReader) -> List<Report> {
-  numbers = List.filled_by(reader.book.story.chapters.size, i => i + 1)
-  rows = numbers.map(number => db.reports.get((reader.book_id, reader.id, number)))
+  numbers = List.filled_by(reader.draft.story.chapters.size, i => i + 1)
+  rows = numbers.map(number => db.reports.get((reader.draft_id, reader.id, number)))
   read_own(rows, reader.id)
 }
 
@@ -152,8 +167,8 @@ fn read_own(rows: [Private<Report>?], reader_id: Str) -> List<Report> {
   })
 }
 
-pub fn has_reported(db: State, user_id: Str, book_id: Str, number: Int) -> Bool {
-  db.reports.has((book_id, user_id, number))
+pub fn has_reported(db: State, user_id: Str, draft_id: Str, number: Int) -> Bool {
+  db.reports.has((draft_id, user_id, number))
 }
 
 // ## Someone who is invited to be an author
@@ -164,30 +179,31 @@ const max_invitations_shown = 2 * max_books_per_author
 // The ids of the newest books that the user is invited to.
 pub fn books_invited_to(db: State, user: User) -> List<Text> {
   email = person(db, user.id).email
-  db.books.all_with_key(it => it.invited, email).reversed().limit(max_invitations_shown).keys()
+  db.drafts.all_with_key(it => it.invited, email).reversed().limit(max_invitations_shown).keys()
 }
 
-pub fn book_invited_to(db: State, user_id: Str, book_id: Str) -> Book {
+pub fn book_invited_to(db: State, user_id: Str, first_id: Str) -> Book {
   claim if succeeds {
-    db.books.row(book_id) is some(saved) and identical(saved, result)
+    db.book(first_id) is some(saved) and identical(saved, result)
   }
 
-  if db.books.get(book_id) is some(book) and book.coauthor == :invited(person(db, user_id).email) {
+  if db.book(first_id) is some(book) and book.coauthor == :invited(person(db, user_id).email) {
     return book
   }
 
   fail calls.not_found("That invitation is no longer open.")
 }
 
-// ## Someone who has a book's code
+// ## Someone who has a draft's code
 
-// Returns the book and its id, if the user may become one of its readers or already is one.
-pub fn book_to_join(db: State, user_id: Str, typed_code: Str) -> (Text, Book) {
-  (book_id, book) = db.books.find(it => it.code, reader_code.from_typed(typed_code))
+// Returns the draft's id and its book, if the user may become one of its readers or already is one.
+pub fn draft_to_join(db: State, user_id: Str, typed_code: Str) -> (Text, Book) {
+  (draft_id, draft) = db.drafts.find(it => it.code, reader_code.from_typed(typed_code))
     else fail calls.not_found("No book has that code. Check it, or ask the authors for a new one.")
-  refusal = why_not_join(standing(db, user_id, book_id, book), is_closed: book.stage is :closed)
+  book = db.book_of(draft) else panic(drafts_have_books)
+  refusal = why_not_join(standing(db, user_id, draft_id, book), is_closed: draft.stage is :closed)
   if refusal is some(reason) { fail calls.forbidden(reason) }
-  (book_id, book)
+  (draft_id, book)
 }
 
 type Standing = author | invited | reader | removed | outsider
@@ -201,15 +217,15 @@ table why_not_join(standing: Standing, is_closed: Bool) -> Str? {
   :outsider | false => none
 }
 
-fn standing(db: State, user_id: Str, book_id: Str, book: Book) -> Standing {
+fn standing(db: State, user_id: Str, draft_id: Str, book: Book) -> Standing {
   if book.has_author(user_id) { return :author }
-  if db.readers.get((book_id, user_id)) is some(reader) {
+  if db.readers.get((draft_id, user_id)) is some(reader) {
     return if reader.is_removed { :removed } else { :reader }
   }
 
   if book.coauthor == :invited(person(db, user_id).email) { :invited } else { :outsider }
 }
 
-pub fn has_joined_as_reader(db: State, user_id: Str, book_id: Str) -> Bool {
-  db.readers.has((book_id, user_id))
+pub fn has_joined_as_reader(db: State, user_id: Str, draft_id: Str) -> Bool {
+  db.readers.has((draft_id, user_id))
 }

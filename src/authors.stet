@@ -2,7 +2,7 @@
 // link, since a link that reached a test reader by mistake would show them the solution.
 import calls
 import server/backend { Tx, User }
-import ./access
+import ./access { Author }
 import ./state { address_key, Book, State }
 
 // `invited` is the address of someone who hasn't answered yet.
@@ -22,30 +22,28 @@ export query list(user: User, db: State, book_id: Text) -> Authors {
 
 // This doesn't tell whether the address has an account. The invitation waits until it does.
 export mutation invite(edit db: State, edit tx: Tx, book_id: Text, address: Text) {
-  var book = book_with_one_author(db, tx.user_id, book_id)
+  author = sole_author(db, tx.user_id, book_id)
   invited = address_key(address.trim())
     else fail calls.invalid("Enter an email address, such as ann@example.com.", field: "address")
   if access.is_own_address(db, tx.user_id, invited) {
     fail calls.invalid("That's your own address.", field: "address")
   }
 
-  book.coauthor = :invited(invited)
-  db.books.put(book_id, book)
+  db.save_book(author.first_id(), Book { ..author.book, coauthor: :invited(invited) })
 }
 
 export mutation withdraw(edit db: State, edit tx: Tx, book_id: Text) {
-  var book = book_with_one_author(db, tx.user_id, book_id)
-  book.coauthor = :nobody
-  db.books.put(book_id, book)
+  author = sole_author(db, tx.user_id, book_id)
+  db.save_book(author.first_id(), Book { ..author.book, coauthor: :nobody })
 }
 
-fn book_with_one_author(db: State, user_id: Str, book_id: Str) -> Book {
-  book = access.author(db, user_id, book_id).book
-  if book.coauthor is :joined(id) {
+fn sole_author(db: State, user_id: Str, book_id: Str) -> Author {
+  author = access.author(db, user_id, book_id)
+  if author.book.coauthor is :joined(id) {
     fail calls.invalid("{access.name_of(db, id)} has already joined as the second author.")
   }
 
-  book
+  author
 }
 
 export query invitations(user: User, db: State) -> List<Invitation> {
@@ -66,11 +64,11 @@ export mutation accept(edit db: State, edit tx: Tx, book_id: Text) {
 
   access.check_room_for_book(db, tx.user_id)
   book.coauthor = :joined(tx.user_id)
-  db.books.put(book_id, book)
+  db.save_book(book_id, book)
 }
 
 export mutation decline(edit db: State, edit tx: Tx, book_id: Text) {
   var book = access.book_invited_to(db, tx.user_id, book_id)
   book.coauthor = :nobody
-  db.books.put(book_id, book)
+  db.save_book(book_id, book)
 }

@@ -5,7 +5,7 @@ import ../share/story { Stage, Story }
 import ../share/words { Title }
 import ./access
 import ./authors
-import ./state { Book, new_reader_code, State }
+import ./state { Book, Draft, new_reader_code, State }
 
 pub data WrittenBook {
   key id: Text,
@@ -17,10 +17,10 @@ pub data WrittenBook {
 
 export query written(user: User, db: State) -> List<WrittenBook> {
   access.books_written(db, user).map(author => WrittenBook {
-    id: author.book_id,
+    id: author.draft_id,
     title: author.book.title,
     authors: authors.names(db, author.book),
-    stage: author.book.stage,
+    stage: author.draft.stage,
     reader_count: access.readers(db, author).count(((_, reader)) => not reader.is_removed),
   })
 }
@@ -29,7 +29,7 @@ export mutation start(edit db: State, edit tx: Tx, title: Title) -> Text {
   access.check_room_for_book(db, tx.user_id)
   id = tx.new_id()
   reader_code = new_reader_code(edit tx)
-  db.books.insert(id, Book { title, founder_id: tx.user_id, reader_code })
+  db.drafts.insert(id, Draft { place: :first(Book { title, founder_id: tx.user_id }), reader_code })
   id
 }
 
@@ -44,9 +44,9 @@ pub data Manuscript {
 
 export query manuscript(user: User, db: State, id: Text) -> Manuscript {
   author = access.author(db, user.id, id)
-  Book { title, story: outline, stage, .. } = author.book
+  Draft { story: outline, stage, .. } = author.draft
   Manuscript {
-    title,
+    title: author.book.title,
     story: outline,
     stage,
     chapters_read: access.chapters_read(db, author),
@@ -55,9 +55,9 @@ export query manuscript(user: User, db: State, id: Text) -> Manuscript {
 }
 
 export mutation rename(edit db: State, edit tx: Tx, id: Text, title: Edit<Title>) -> Title {
-  var book = access.author(db, tx.user_id, id).book
-  book.title = title.over(book.title)
-  db.books.put(id, book)
+  author = access.author(db, tx.user_id, id)
+  book = Book { ..author.book, title: title.over(author.book.title) }
+  db.save_book(author.first_id(), book)
   book.title
 }
 
@@ -66,7 +66,7 @@ export mutation delete(edit db: State, edit tx: Tx, id: Text) {
     fail calls.forbidden("Only the author who started this book can delete it.")
   }
 
-  db.books.remove(id)
+  db.drafts.remove(id)
   db.solutions.remove(id)
   _ = db.reports.remove_range(:under(id))
   _ = db.readers.remove_range(:under(id))

@@ -30,16 +30,16 @@ fn check_entrance(outline: Story, character: Character) {
 }
 
 export mutation add(edit db: State, edit tx: Tx, book_id: Text, profile: Profile) {
-  var book = access.author(db, tx.user_id, book_id).book
-  if book.story.cast.size >= max_characters {
+  var draft = access.author(db, tx.user_id, book_id).draft
+  if draft.story.cast.size >= max_characters {
     fail calls.invalid("A book can have up to {max_characters} characters.")
   }
 
   character = Character { id: CharacterId(random_id(edit tx)), profile }
-  check_name(book.story, character)
-  check_entrance(book.story, character)
-  book.story.cast.push(character)
-  db.books.put(book_id, book)
+  check_name(draft.story, character)
+  check_entrance(draft.story, character)
+  draft.story.cast.push(character)
+  db.drafts.put(book_id, draft)
 }
 
 export mutation update(
@@ -49,25 +49,25 @@ export mutation update(
   id: CharacterId,
   change: Edit<Profile>,
 ) -> Profile {
-  var book = access.author(db, tx.user_id, book_id).book
-  position = position_of(book.story, id)
-  saved = book.story.cast[position].profile
+  var draft = access.author(db, tx.user_id, book_id).draft
+  position = position_of(draft.story, id)
+  saved = draft.story.cast[position].profile
   character = Character { id, profile: change.over(saved) }
 
   // An older book may have a name that would be refused today.
-  if character.profile.name != saved.name { check_name(book.story, character) }
-  check_entrance(book.story, character)
-  book.story.cast[position] = character
-  db.books.put(book_id, book)
+  if character.profile.name != saved.name { check_name(draft.story, character) }
+  check_entrance(draft.story, character)
+  draft.story.cast[position] = character
+  db.drafts.put(book_id, draft)
   character.profile
 }
 
 export mutation remove(edit db: State, edit tx: Tx, book_id: Text, seen: Seen<Character>) {
   author = access.author(db, tx.user_id, book_id)
-  var book = author.book
+  var draft = author.draft
   Character { id, profile } = seen.value
-  position = position_of(book.story, id)
-  seen.check_unchanged(book.story.cast[position])
+  position = position_of(draft.story, id)
+  seen.check_unchanged(draft.story.cast[position])
   if access.solution(db, author).uses_character(id) {
     fail calls.invalid("{profile.name} is marked in your solution. Change that first.")
   }
@@ -76,14 +76,14 @@ export mutation remove(edit db: State, edit tx: Tx, book_id: Text, seen: Seen<Ch
     fail calls.invalid("A reader has named {profile.name}, who now has to stay in the book.")
   }
 
-  _ = book.story.cast.remove(position)
-  db.books.put(book_id, book)
+  _ = draft.story.cast.remove(position)
+  db.drafts.put(book_id, draft)
 }
 
 fn has_been_named(db: State, author: Author, id: CharacterId) -> Bool {
   claim if not result {
     every key: ReportKey {
-      if key.0 == author.book_id
+      if key.0 == author.draft_id
           and db.readers.row((key.0, key.1)) is not none
           and db.reports.row(key) is some(stored) {
         stored.read(private_rows.read_as(key.1))?.guess.suspect() != id

@@ -10,7 +10,7 @@ import ./chapters
 import ./findings
 import ./reading
 import ./solutions
-import ./state { Book }
+import ./state { Book, Draft }
 
 with scenarios
 
@@ -74,9 +74,8 @@ fn saved_with(profiles: [Profile]) -> State {
   cast =
     List.filled_by(profiles.size, i => Character { id: CharacterId("{i}"), profile: profiles[i] })
   var db = State {}
-  db.books.put("book", Book {
-    title: "Fog",
-    founder_id: "ann",
+  db.drafts.put("book", Draft {
+    place: :first(Book { title: "Fog", founder_id: "ann" }),
     reader_code: "1",
     story: Story { cast },
   })

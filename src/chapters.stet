@@ -22,13 +22,13 @@ fn check_unread(db: State, author: Author, position: Int) {
 
 // Adds chapters at the end.
 export mutation add(edit db: State, edit tx: Tx, book_id: Text, titles: List<ChapterTitle>) {
-  var book = access.author(db, tx.user_id, book_id).book
-  if book.story.chapters.size + titles.size > max_chapters {
+  var draft = access.author(db, tx.user_id, book_id).draft
+  if draft.story.chapters.size + titles.size > max_chapters {
     fail calls.invalid("A book can have up to {max_chapters} chapters.")
   }
 
-  book.story.chapters.append(new_chapters(edit tx, titles))
-  db.books.put(book_id, book)
+  draft.story.chapters.append(new_chapters(edit tx, titles))
+  db.drafts.put(book_id, draft)
 }
 
 fn new_chapters(edit tx: Tx, titles: [ChapterTitle]) -> List<Chapter> {
@@ -42,11 +42,11 @@ export mutation retitle(
   id: ChapterId,
   title: Edit<ChapterTitle>,
 ) -> ChapterTitle {
-  var book = access.author(db, tx.user_id, book_id).book
-  position = position_of(book.story, id)
-  new_title = title.over(book.story.chapters[position].title)
-  book.story.chapters[position].title = new_title
-  db.books.put(book_id, book)
+  var draft = access.author(db, tx.user_id, book_id).draft
+  position = position_of(draft.story, id)
+  new_title = title.over(draft.story.chapters[position].title)
+  draft.story.chapters[position].title = new_title
+  db.drafts.put(book_id, draft)
   new_title
 }
 
@@ -60,27 +60,27 @@ export mutation move(
 ) {
   author = access.author(db, tx.user_id, book_id)
   if before == id { return }
-  var book = author.book
-  from = position_of(book.story, id)
-  chapter = book.story.chapters.remove(from)
-  to = if before is some(next) { position_of(book.story, next) } else { book.story.chapters.size }
+  var draft = author.draft
+  from = position_of(draft.story, id)
+  chapter = draft.story.chapters.remove(from)
+  to = if before is some(next) { position_of(draft.story, next) } else { draft.story.chapters.size }
   check_unread(db, author, min(from, to))
-  book.story.chapters.insert(to, chapter)
+  draft.story.chapters.insert(to, chapter)
 
   // No chapter is lost, so whatever points at one still does.
-  prove is_permutation(book.story.chapters, author.book.story.chapters)
-  prove every kept in author.book.story.chapters { book.story.chapters.has(kept) }
-  db.books.put(book_id, book)
+  prove is_permutation(draft.story.chapters, author.draft.story.chapters)
+  prove every kept in author.draft.story.chapters { draft.story.chapters.has(kept) }
+  db.drafts.put(book_id, draft)
 }
 
 export mutation remove(edit db: State, edit tx: Tx, book_id: Text, seen: Seen<Chapter>) {
   author = access.author(db, tx.user_id, book_id)
-  var book = author.book
+  var draft = author.draft
   id = seen.value.id
-  position = position_of(book.story, id)
-  seen.check_unchanged(book.story.chapters[position])
+  position = position_of(draft.story, id)
+  seen.check_unchanged(draft.story.chapters[position])
   check_unread(db, author, position)
-  if book.story.cast.first_where(character => character.profile.enters == id) is some(newcomer) {
+  if draft.story.cast.first_where(character => character.profile.enters == id) is some(newcomer) {
     fail calls.invalid("{newcomer.profile.name} first appears in this chapter. Change that first.")
   }
 
@@ -88,6 +88,6 @@ export mutation remove(edit db: State, edit tx: Tx, book_id: Text, seen: Seen<Ch
     fail calls.invalid("This chapter is marked in your solution. Change that first.")
   }
 
-  _ = book.story.chapters.remove(position)
-  db.books.put(book_id, book)
+  _ = draft.story.chapters.remove(position)
+  db.drafts.put(book_id, draft)
 }

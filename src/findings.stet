@@ -31,5 +31,5 @@ export query casefile(user: User, db: State, book_id: Text) -> Casefile {
     readings.push(Reading { reader_id, name: access.name_of(db, reader_id), guesses })
   }
 
-  Casefile { story: author.book.story, solution: access.solution(db, author), readings }
+  Casefile { story: author.draft.story, solution: access.solution(db, author), readings }
 }

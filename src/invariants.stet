@@ -31,15 +31,15 @@ spec fn fits(marked: Solution, outline: Story) -> Bool {
     }
 }
 
-pub spec fn book_is_valid(db: State, id: Text) -> Bool {
-  if db.books.row(id) is some(book) { has_its_entrances(book.story) }
+pub spec fn draft_is_valid(db: State, id: Text) -> Bool {
+  if db.drafts.row(id) is some(draft) { has_its_entrances(draft.story) }
 }
 
 pub spec fn solution_is_valid(db: State, id: Text) -> Bool {
   stored = db.solutions.row(id) else return true
   stored.read(private_rows.read_as(id)) is some(marked)
-    and db.books.row(id) is some(book)
-    and fits(marked, book.story)
+    and db.drafts.row(id) is some(draft)
+    and fits(marked, draft.story)
 }
 
 spec fn report_is_valid(db: State, key: ReportKey) -> Bool {
@@ -48,7 +48,7 @@ spec fn report_is_valid(db: State, key: ReportKey) -> Bool {
 }
 
 pub spec fn is_valid(db: State) -> Bool {
-  (every id: Text { book_is_valid(db, id) and solution_is_valid(db, id) })
+  (every id: Text { draft_is_valid(db, id) and solution_is_valid(db, id) })
     and every key: ReportKey { report_is_valid(db, key) }
 }
 
@@ -57,9 +57,9 @@ pub proof fn new_state_is_valid() { claim is_valid(State {}) }
 // ## How it's checked
 
 pub fn entrances_stay(before: State, after: State) -> Bool {
-  after.books.all_changes(before.books, (_, _, new_book) => {
-    book = new_book else return true
-    has_all_entrances(book.story)
+  after.drafts.all_changes(before.drafts, (_, _, new_draft) => {
+    draft = new_draft else return true
+    has_all_entrances(draft.story)
   })
 }
 
@@ -73,19 +73,19 @@ fn has_all_entrances(outline: Story) -> Bool {
   })
 }
 
-// This could be broken by changing a solution, or by changing its book.
-pub fn solutions_fit_their_books(before: State, after: State) -> Bool {
+// This could be broken by changing a solution, or by changing its draft.
+pub fn solutions_fit_their_drafts(before: State, after: State) -> Bool {
   after.solutions.all_changes(before.solutions, (id, _, _) => solution_fits(after, id))
-    and after.books.all_changes(before.books, (id, _, _) => solution_fits(after, id))
+    and after.drafts.all_changes(before.drafts, (id, _, _) => solution_fits(after, id))
 }
 
-fn solution_fits(db: State, book_id: Text) -> Bool {
-  claim result == solution_is_valid(db, book_id)
+fn solution_fits(db: State, draft_id: Text) -> Bool {
+  claim result == solution_is_valid(db, draft_id)
 
-  stored = db.solutions.get(book_id) else return true
-  marked = stored.read(private_rows.read_as(book_id)) else return false
-  book = db.books.get(book_id) else return false
-  has_all_marked(book.story, marked)
+  stored = db.solutions.get(draft_id) else return true
+  marked = stored.read(private_rows.read_as(draft_id)) else return false
+  draft = db.drafts.get(draft_id) else return false
+  has_all_marked(draft.story, marked)
 }
 
 // This builds no Set, since the proof about a start has to know that it returns.
@@ -105,9 +105,9 @@ fn has_all_marked(outline: Story, marked: Solution) -> Bool {
 
 // This could be broken by saving a report, or by removing its reader's row.
 pub fn reports_have_readers(before: State, after: State) -> Bool {
-  after.reports.all_changes(before.reports, ((book_id, reader_id, _), _, new_report) => {
+  after.reports.all_changes(before.reports, ((draft_id, reader_id, _), _, new_report) => {
     report = new_report else return true
-    report.owner == reader_id and after.readers.has((book_id, reader_id))
+    report.owner == reader_id and after.readers.has((draft_id, reader_id))
   })
     and after.readers.all_changes(before.readers, (key, _, new_reader) => {
       new_reader is not none or after.reports.count_under(key) == 0

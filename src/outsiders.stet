@@ -79,7 +79,12 @@ pub fn are_turned_away(
 
   // A call is made by one person, whom a query knows by `user` and a mutation by `tx`.
   if tx.user_id != user.id { return proof_only(true) }
-  if db.books.get(book_id) is some(book) and book.has_author(user.id) { return proof_only(true) }
+  if db.drafts.get(book_id) is some(draft)
+      and db.book_of(draft) is some(book)
+      and book.has_author(user.id) {
+    return proof_only(true)
+  }
+
   no_such_book = calls.not_found("That book isn't on your shelf.")
   send(edit db, edit tx, user, book_id, call) catch refusal {
     return proof_only(refusal is CallError(reply) and identical(reply, no_such_book))

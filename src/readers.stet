@@ -28,24 +28,24 @@ export query panel(user: User, db: State, book_id: Text) -> Panel {
     }
   })
 
-  Panel { code: author.book.reader_code, readers }
+  Panel { code: author.draft.reader_code, readers }
 }
 
 export mutation set_open(edit db: State, edit tx: Tx, book_id: Text, is_open: Bool) {
-  var book = access.author(db, tx.user_id, book_id).book
-  if is_open and (book.story.chapters.is_empty() or book.story.cast.size < 2) {
+  var draft = access.author(db, tx.user_id, book_id).draft
+  if is_open and (draft.story.chapters.is_empty() or draft.story.cast.size < 2) {
     fail calls.invalid("List at least one chapter and two characters first.")
   }
 
-  book.stage = if is_open { Stage.open } else { Stage.closed }
-  db.books.put(book_id, book)
+  draft.stage = if is_open { Stage.open } else { Stage.closed }
+  db.drafts.put(book_id, draft)
 }
 
 // The old code stops working, and those who joined with it stay.
 export mutation replace_code(edit db: State, edit tx: Tx, book_id: Text) {
-  var book = access.author(db, tx.user_id, book_id).book
-  book.reader_code = new_reader_code(edit tx)
-  db.books.put(book_id, book)
+  var draft = access.author(db, tx.user_id, book_id).draft
+  draft.reader_code = new_reader_code(edit tx)
+  db.drafts.put(book_id, draft)
 }
 
 // A removed reader's reports are kept, or they could join again and start over.

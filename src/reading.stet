@@ -35,27 +35,27 @@ pub data Progress {
 }
 
 export query shelf(user: User, db: State) -> List<Progress> {
-  access.books_read(db, user).map(reader => Progress {
-    book_id: reader.book_id,
+  access.drafts_read(db, user).map(reader => Progress {
+    book_id: reader.draft_id,
     title: reader.book.title,
     authors: authors.names(db, reader.book),
-    stage: reader.book.stage,
+    stage: reader.draft.stage,
     reported: access.own_reports(db, reader).size,
-    chapter_count: reader.book.story.chapters.size,
+    chapter_count: reader.draft.story.chapters.size,
   })
 }
 
 export query notebook(user: User, db: State, book_id: Text) -> Notebook {
   reader = access.reader(db, user.id, book_id)
-  book = reader.book
+  (book, draft) = (reader.book, reader.draft)
   reports = access.own_reports(db, reader)
   Notebook {
     title: book.title,
     authors: authors.names(db, book),
-    stage: book.stage,
-    chapter_count: book.story.chapters.size,
-    entries: List.filled_by(reports.size, i => entry(book.story, i + 1, reports[i].guess)),
-    question: if book.stage is :open { question(book.story, reports) } else { none },
+    stage: draft.stage,
+    chapter_count: draft.story.chapters.size,
+    entries: List.filled_by(reports.size, i => entry(draft.story, i + 1, reports[i].guess)),
+    question: if draft.stage is :open { question(draft.story, reports) } else { none },
   }
 }
 
@@ -97,23 +97,23 @@ fn question(outline: Story, reports: [Report]) -> Question? {
   }
 }
 
-// It's the next chapter of an open book, for a reader who hasn't been removed.
+// It's the next chapter of an open draft, for a reader who hasn't been removed.
 spec fn is_due(db: State, user_id: Text, book_id: Text, chapter: ChapterId) -> Bool {
-  book = db.books.row(book_id) else return false
-  number = book.story.number_of(chapter) else return false
+  draft = db.drafts.row(book_id) else return false
+  number = draft.story.number_of(chapter) else return false
   db.readers.row((book_id, user_id))?.is_removed == false
-    and book.stage is :open
+    and draft.stage is :open
     and db.reports.row((book_id, user_id, number)) is none
     and (number == 1 or db.reports.row((book_id, user_id, number - 1)) is not none)
 }
 
 // It names no one, or someone who has appeared by then.
 spec fn has_appeared(db: State, book_id: Text, chapter: ChapterId, guess: Guess) -> Bool {
-  book = db.books.row(book_id) else return false
-  number = book.story.number_of(chapter) else return false
+  draft = db.drafts.row(book_id) else return false
+  number = draft.story.number_of(chapter) else return false
   if guess.suspicion is some(suspicion) {
-    any character in book.story.cast {
-      character.id == suspicion.suspect and book.story.first_appearance(character) <= number
+    any character in draft.story.cast {
+      character.id == suspicion.suspect and draft.story.first_appearance(character) <= number
     }
   }
 }
@@ -126,7 +126,7 @@ spec fn is_same_suspect(
   chapter: ChapterId,
   guess: Guess,
 ) -> Bool {
-  number = db.books.row(book_id)?.story.number_of(chapter) else return false
+  number = db.drafts.row(book_id)?.story.number_of(chapter) else return false
   stored = db.reports.row((book_id, user_id, number - 1)) else return false
   number > 1
     and stored.read(private_rows.read_as(user_id)) is some(last)
@@ -155,7 +155,7 @@ export mutation report(
 
   // It's saved just as it was sent, under its chapter's number, and nothing else changes.
   claim if succeeds {
-    db.books.row(book_id)?.story.number_of(chapter) is some(n)
+    db.drafts.row(book_id)?.story.number_of(chapter) is some(n)
       and db.reports.row((book_id, tx.user_id, n)) is some(saved)
       and saved.read(private_rows.read_as(tx.user_id)) == Report { guess, at: tx.now }
       and db.reports.differs_only_at((old db).reports, (book_id, tx.user_id, n))
@@ -163,12 +163,12 @@ export mutation report(
   }
 
   reader = access.reader(db, tx.user_id, book_id)
-  book = reader.book
-  if book.stage is not :open {
+  draft = reader.draft
+  if draft.stage is not :open {
     fail calls.forbidden("The authors aren't taking reports just now.")
   }
 
-  number = book.story.number_of(chapter) else fail calls.invalid("That chapter has been removed.")
+  number = draft.story.number_of(chapter) else fail calls.invalid("That chapter has been removed.")
   if access.has_reported(db, tx.user_id, book_id, number) {
     fail calls.invalid("You've already reported on chapter {number}, and there's no going back.")
   }
@@ -180,7 +180,7 @@ export mutation report(
   last = if number > 1 { access.own_report(db, reader, number - 1) } else { none }
   if guess.suspect() is some(id)
       and last?.guess.suspect() != id
-      and not book.story.cast_by(number).any(met => met.id == id) {
+      and not draft.story.cast_by(number).any(met => met.id == id) {
     fail calls.invalid("That character isn't among this chapter's suspects.")
   }
 

@@ -2,7 +2,7 @@
 // state.stet applies them to every change. `user_id` is whoever is making it.
 import server/private_rows { Private }
 import ../share/story { Chapter, Character, CharacterId }
-import ./state { Book, max_books_per_author, name_key, Report, ReportKey, State }
+import ./state { Book, Draft, max_books_per_author, name_key, Report, ReportKey, State }
 
 pub fn only_own_person(before: State, after: State, user_id: Str) -> Bool {
   after.people.all_changes(before.people, (id, _, _) => id == user_id)
@@ -16,20 +16,24 @@ pub fn addresses_stay(before: State, after: State) -> Bool {
 }
 
 pub fn only_authors_change_books(before: State, after: State, user_id: Str) -> Bool {
-  after.books.all_changes(before.books, (_, old_book, new_book) => match old_book {
-    some(book) => book.has_author(user_id)
-      or (is_invited(before, book, user_id)
-        and new_book is some(answered)
-        and answered == Book { ..book, coauthor: answered.coauthor }
-        and answered.coauthor is not :invited(_))
-    none => new_book?.founder_id == user_id
+  after.drafts.all_changes(before.drafts, (_, old_draft, new_draft) => match old_draft {
+    some(draft) => is_author_of(before, draft, user_id)
+      or (new_draft is some(answered) and answers_invitation(before, draft, answered, user_id))
+    none => new_draft?.book()?.founder_id == user_id
   })
 }
 
+fn answers_invitation(db: State, was: Draft, now: Draft, user_id: Str) -> Bool {
+  (:first(book), :first(answered)) = (was.place, now.place) else return false
+  is_invited(db, book, user_id)
+    and now == Draft { ..was, place: :first(Book { ..book, coauthor: answered.coauthor }) }
+    and answered.coauthor is not :invited(_)
+}
+
 pub fn authors_are_invited_and_stay(before: State, after: State, user_id: Str) -> Bool {
-  after.books.all_changes(before.books, (_, old_book, new_book) => {
-    book = new_book else return true
-    previous = old_book else return book.coauthor is not :joined(_)
+  after.drafts.all_changes(before.drafts, (_, old_draft, new_draft) => {
+    book = new_draft?.book() else return true
+    previous = old_draft?.book() else return book.coauthor is not :joined(_)
     book.founder_id == previous.founder_id and match (previous.coauthor, book.coauthor) {
       (:joined(_), _) => book.coauthor == previous.coauthor
       (_, :joined(id)) => id == user_id and is_invited(before, previous, user_id)
@@ -40,27 +44,27 @@ pub fn authors_are_invited_and_stay(before: State, after: State, user_id: Str) -
 
 // Someone who had more books before there was a limit can still work on them.
 pub fn authors_keep_to_their_limit(before: State, after: State) -> Bool {
-  after.books.all_changes(before.books, (_, old_book, new_book) => {
-    book = new_book else return true
-    previous = old_book else return is_within_limit(after, book.founder_id)
+  after.drafts.all_changes(before.drafts, (_, old_draft, new_draft) => {
+    book = new_draft?.book() else return true
+    previous = old_draft?.book() else return is_within_limit(after, book.founder_id)
     :joined(id) = book.coauthor else return true
     previous.coauthor == book.coauthor or is_within_limit(after, id)
   })
 }
 
 fn is_within_limit(db: State, author_id: Text) -> Bool {
-  db.books.count_by(it => it.author, author_id) <= max_books_per_author
+  db.drafts.count_by(it => it.author, author_id) <= max_books_per_author
 }
 
 pub fn only_founder_deletes(before: State, after: State, user_id: Str) -> Bool {
-  after.books.all_changes(before.books, (_, old_book, new_book) => {
-    new_book is not none or old_book?.founder_id == user_id
+  after.drafts.all_changes(before.drafts, (_, old_draft, new_draft) => {
+    new_draft is not none or old_draft?.book()?.founder_id == user_id
   })
 }
 
 pub fn nothing_outlasts_its_book(before: State, after: State) -> Bool {
-  after.books.all_changes(before.books, (id, _, new_book) => {
-    new_book is not none
+  after.drafts.all_changes(before.drafts, (id, _, new_draft) => {
+    new_draft is not none
       or (not after.solutions.has(id)
         and after.readers.count_under(id) == 0
         and after.reports.count_under(id) == 0)
@@ -68,58 +72,60 @@ pub fn nothing_outlasts_its_book(before: State, after: State) -> Bool {
 }
 
 pub fn only_authors_change_solutions(before: State, after: State, user_id: Str) -> Bool {
-  after.solutions.all_changes(before.solutions, (book_id, _, _) => {
-    is_author(before, book_id, user_id)
+  after.solutions.all_changes(before.solutions, (draft_id, _, _) => {
+    is_author(before, draft_id, user_id)
   })
 }
 
 pub fn readers_join_and_authors_remove(before: State, after: State, user_id: Str) -> Bool {
-  after.readers.all_changes(before.readers, ((book_id, reader_id), old_reader, new_reader) => {
+  after.readers.all_changes(before.readers, ((draft_id, reader_id), old_reader, new_reader) => {
     if old_reader is none { return reader_id == user_id }
 
     // Their row has to stay, since it's what keeps them from becoming an author.
-    is_author(before, book_id, user_id) and (new_reader is not none or not after.books.has(book_id))
+    is_author(before, draft_id, user_id)
+      and (new_reader is not none or not after.drafts.has(draft_id))
   })
 }
 
 pub fn newcomers_join_unclosed_books(before: State, after: State) -> Bool {
-  after.readers.all_changes(before.readers, ((book_id, _), old_reader, _) => {
-    old_reader is not none or after.books.get(book_id)?.stage is some(:preparing | :open)
+  after.readers.all_changes(before.readers, ((draft_id, _), old_reader, _) => {
+    old_reader is not none or after.drafts.get(draft_id)?.stage is some(:preparing | :open)
   })
 }
 
 // This could be broken by adding a reader, or by adding an author.
 pub fn authors_are_not_readers(before: State, after: State) -> Bool {
-  after.readers.all_changes(before.readers, ((book_id, reader_id), old_reader, _) => {
-    old_reader is not none or not is_author(after, book_id, reader_id)
+  after.readers.all_changes(before.readers, ((draft_id, reader_id), old_reader, _) => {
+    old_reader is not none or not is_author(after, draft_id, reader_id)
   })
-    and after.books.all_changes(before.books, (book_id, old_book, new_book) => {
-      new_book?.coauthor == old_book?.coauthor
-        or not (new_book?.coauthor is some(:joined(id)) and after.readers.has((book_id, id)))
+    and after.drafts.all_changes(before.drafts, (draft_id, old_draft, new_draft) => {
+      coauthor = new_draft?.book()?.coauthor
+      coauthor == old_draft?.book()?.coauthor
+        or not (coauthor is some(:joined(id)) and after.readers.has((draft_id, id)))
     })
 }
 
 pub fn reports_are_final(before: State, after: State) -> Bool {
-  after.reports.all_changes(before.reports, ((book_id, _, _), old_report, new_report) => {
-    old_report is none or (new_report is none and not after.books.has(book_id))
+  after.reports.all_changes(before.reports, ((draft_id, _, _), old_report, new_report) => {
+    old_report is none or (new_report is none and not after.drafts.has(draft_id))
   })
 }
 
 pub fn reports_come_in_order(before: State, after: State) -> Bool {
-  after.reports.all_changes(before.reports, ((book_id, reader_id, number), old_report, _) => {
+  after.reports.all_changes(before.reports, ((draft_id, reader_id, number), old_report, _) => {
     old_report is not none
-      or (1 <= number <= (after.books.get(book_id)?.story.chapters.size else 0)
-        and (number == 1 or before.reports.has((book_id, reader_id, number - 1))))
+      or (1 <= number <= (after.drafts.get(draft_id)?.story.chapters.size else 0)
+        and (number == 1 or before.reports.has((draft_id, reader_id, number - 1))))
   })
 }
 
 pub fn only_readers_report(before: State, after: State, user_id: Str) -> Bool {
-  after.reports.all_changes(before.reports, ((book_id, reader_id, _), _, new_report) => {
+  after.reports.all_changes(before.reports, ((draft_id, reader_id, _), _, new_report) => {
     report = new_report else return true
     reader_id == user_id
       and report.owner == user_id
-      and before.readers.get((book_id, user_id))?.is_removed == false
-      and before.books.get(book_id)?.stage == :open
+      and before.readers.get((draft_id, user_id))?.is_removed == false
+      and before.drafts.get(draft_id)?.stage == :open
   })
 }
 
@@ -129,56 +135,57 @@ pub fn secrets_leave_no_trace(before: State, after: State) -> Bool {
     or not after.reports.all_changes(before.reports, (_, _, row) => row is none)
   not has_new_secret
     or (after.people.all_changes(before.people, (_, _, _) => false)
-      and after.books.all_changes(before.books, (_, _, _) => false)
+      and after.drafts.all_changes(before.drafts, (_, _, _) => false)
       and after.readers.all_changes(before.readers, (_, _, _) => false))
 }
 
 // Authors may put a first appearance later, and a reader can then stay with that suspect.
 pub fn suspects_have_appeared(before: State, after: State) -> Bool {
-  after.reports.all_changes(before.reports, ((book_id, reader_id, number), _, new_report) => {
+  after.reports.all_changes(before.reports, ((draft_id, reader_id, number), _, new_report) => {
     report = new_report else return true
     suspect = suspect_in(report) else return true
-    last = before.reports.get((book_id, reader_id, number - 1))
+    last = before.reports.get((draft_id, reader_id, number - 1))
     if last is some(earlier) and suspect_in(earlier) == suspect { return true }
-    after.books.get(book_id) is some(book)
-      and book.story.cast_by(number).any(met => met.id == suspect)
+    after.drafts.get(draft_id) is some(draft)
+      and draft.story.cast_by(number).any(met => met.id == suspect)
   })
 }
 
 // Names that were saved before there was such a rule may stay as they are.
 pub fn new_names_stand_out(before: State, after: State) -> Bool {
-  after.books.all_changes(before.books, (_, old_book, new_book) => {
-    book = new_book else return true
-    book.story.cast.all(character => {
-      (old_book is some(previous) and had_name(previous, character)) or stands_out(book, character)
+  after.drafts.all_changes(before.drafts, (_, old_draft, new_draft) => {
+    draft = new_draft else return true
+    draft.story.cast.all(character => {
+      (old_draft is some(previous) and had_name(previous, character))
+        or stands_out(draft, character)
     })
   })
 }
 
-fn had_name(book: Book, character: Character) -> Bool {
-  book.story.cast.any(it => it.id == character.id and it.profile.name == character.profile.name)
+fn had_name(draft: Draft, character: Character) -> Bool {
+  draft.story.cast.any(it => it.id == character.id and it.profile.name == character.profile.name)
 }
 
-fn stands_out(book: Book, character: Character) -> Bool {
+fn stands_out(draft: Draft, character: Character) -> Bool {
   key = name_key(character.profile.name)
   key != name_key("No one")
-    and book.story.cast.all(it => it.id == character.id or name_key(it.profile.name) != key)
+    and draft.story.cast.all(it => it.id == character.id or name_key(it.profile.name) != key)
 }
 
 pub fn read_chapters_stay(before: State, after: State) -> Bool {
-  after.books.all_changes(before.books, (book_id, old_book, new_book) => {
-    (some(previous), some(book)) = (old_book, new_book) else return true
-    keeps_read_chapters(after, book_id, previous.story.chapters, book.story.chapters)
+  after.drafts.all_changes(before.drafts, (draft_id, old_draft, new_draft) => {
+    (some(previous), some(draft)) = (old_draft, new_draft) else return true
+    keeps_read_chapters(after, draft_id, previous.story.chapters, draft.story.chapters)
   })
 }
 
-fn keeps_read_chapters(db: State, book_id: Text, was: [Chapter], now: [Chapter]) -> Bool {
+fn keeps_read_chapters(db: State, draft_id: Text, was: [Chapter], now: [Chapter]) -> Bool {
   claim result == every n in 0..was.size {
-    db.reports.count_by(it => it.chapter, (book_id, n + 1)) == 0 or now.get(n)?.id == was[n].id
+    db.reports.count_by(it => it.chapter, (draft_id, n + 1)) == 0 or now.get(n)?.id == was[n].id
   }
 
   for i, chapter in was {
-    is_read = db.reports.count_by(it => it.chapter, (book_id, i + 1)) > 0
+    is_read = db.reports.count_by(it => it.chapter, (draft_id, i + 1)) > 0
     if is_read and now.get(i)?.id != chapter.id { return false }
   }
 
@@ -186,27 +193,31 @@ fn keeps_read_chapters(db: State, book_id: Text, was: [Chapter], now: [Chapter])
 }
 
 pub fn named_characters_stay(before: State, after: State) -> Bool {
-  after.books.all_changes(before.books, (book_id, old_book, new_book) => {
-    (some(previous), some(book)) = (old_book, new_book) else return true
-    gone = previous.story.cast.filter(character => book.story.character(character.id) is none)
-    gone.all(character => is_never_named(after, book_id, character.id))
+  after.drafts.all_changes(before.drafts, (draft_id, old_draft, new_draft) => {
+    (some(previous), some(draft)) = (old_draft, new_draft) else return true
+    gone = previous.story.cast.filter(character => draft.story.character(character.id) is none)
+    gone.all(character => is_never_named(after, draft_id, character.id))
   })
 }
 
-fn is_never_named(db: State, book_id: Text, id: CharacterId) -> Bool {
+fn is_never_named(db: State, draft_id: Text, id: CharacterId) -> Bool {
   claim result == every key: ReportKey {
-    if key.0 == book_id and db.reports.row(key) is some(report) { suspect_in(report) != id }
+    if key.0 == draft_id and db.reports.row(key) is some(report) { suspect_in(report) != id }
   }
 
-  db.reports.all().under(book_id).values().all(report => suspect_in(report) != id)
+  db.reports.all().under(draft_id).values().all(report => suspect_in(report) != id)
 }
 
 fn suspect_in(report: Private<Report>) -> CharacterId? {
   report.read(private_rows.read_as(report.owner))?.guess.suspect()
 }
 
-fn is_author(db: State, book_id: Str, person_id: Str) -> Bool {
-  db.books.get(book_id) is some(book) and book.has_author(person_id)
+fn is_author(db: State, draft_id: Str, person_id: Str) -> Bool {
+  db.drafts.get(draft_id) is some(draft) and is_author_of(db, draft, person_id)
+}
+
+fn is_author_of(db: State, draft: Draft, person_id: Str) -> Bool {
+  db.book_of(draft) is some(book) and book.has_author(person_id)
 }
 
 fn is_invited(db: State, book: Book, person_id: Str) -> Bool {

@@ -7,20 +7,21 @@ import ../share/solution { Ending, Plant, Solution, Trail }
 import ../share/story { Chapter, ChapterId, Character, CharacterId, Profile, Story }
 import ../share/words { Name }
 import ./invariants
-import ./state { Book, Person, Reader, Report }
+import ./state { Book, Draft, Person, Reader, Report }
 
 // Ann has started a book, and has invited Cy to write it with her. Ed has reported on the first of
 // its three chapters, and suspects the vicar. Ann and Di are writing another.
 fn sample_state() -> State {
   var sample = State {}
   sample.people.put("cy", Person { name: "Cy", email: "cy@example.com" })
-  sample.books.put("book", Book {
-    ..anns_book,
-    coauthor: :invited("cy@example.com"),
-    reader_code: "3",
-  })
-
-  sample.books.put("shared", Book { ..anns_book, coauthor: :joined("di"), reader_code: "2" })
+  sample.drafts.put(
+    "book",
+    first_draft(Book { ..anns_book, coauthor: :invited("cy@example.com") }, reader_code: "3"),
+  )
+  sample.drafts.put(
+    "shared",
+    first_draft(Book { ..anns_book, coauthor: :joined("di") }, reader_code: "2"),
+  )
   sample.readers.put(("book", "ed"), Reader { is_removed: false })
   sample.reports.put(("book", "ed", 1), report_by("ed"))
   sample
@@ -46,16 +47,20 @@ fn sample_story() -> Story {
   }
 }
 
-const anns_book = Book {
-  title: "The Ninth Guest",
-  founder_id: "ann",
-  reader_code: "1",
-  story: sample_story(),
-  stage: :open,
+const anns_book = Book { title: "The Ninth Guest", founder_id: "ann" }
+
+fn first_draft(book: Book, reader_code: Text = "1") -> Draft {
+  Draft { place: :first(book), reader_code, story: sample_story(), stage: :open }
+}
+
+fn edit_draft(edit db: State, id: Str = "book", change: fn(edit Draft)) {
+  _ = db.drafts.update(id, change)
 }
 
 fn edit_book(edit db: State, id: Str = "book", change: fn(edit Book)) {
-  _ = db.books.update(id, change)
+  var book = db.book(id) else panic("no {id}")
+  change(edit book)
+  db.save_book(id, book)
 }
 
 // Returns the name of the rule that stops `user_id` from making this edit, or "" if none does.
@@ -91,7 +96,7 @@ test "only its authors change a book" {
     == rule
   expect broken_by("cy", db => edit_book(edit db, book => { book.coauthor = :invited("x") }))
     == rule
-  expect broken_by("bo", db => db.books.put("new", anns_book)) == rule
+  expect broken_by("bo", db => db.drafts.put("new", first_draft(anns_book))) == rule
 }
 
 test "a second author joins only by accepting an invitation, and neither is ever replaced" {
@@ -99,7 +104,10 @@ test "a second author joins only by accepting an invitation, and neither is ever
   refusals = [
     broken_by("ann", db => edit_book(edit db, book => { book.coauthor = :joined("cy") })),
     broken_by("cy", db => edit_book(edit db, book => { book.coauthor = :joined("bo") })),
-    broken_by("ann", db => db.books.put("new", Book { ..anns_book, coauthor: :joined("cy") })),
+    broken_by("ann", db => db.drafts.put("new", first_draft(Book {
+      ..anns_book,
+      coauthor: :joined("cy"),
+    }))),
     broken_by("ann", db => edit_book(edit db, id: "shared", book => { book.coauthor = :nobody })),
     broken_by("di", db => edit_book(edit db, id: "shared", book => { book.founder_id = "di" })),
   ]
@@ -112,11 +120,11 @@ test "nobody becomes an author of too many books" {
   var before = sample_state()
   cys_book = Book { ..anns_book, founder_id: "cy" }
   for n in 0..count {
-    before.books.put("cy {n}", Book { ..cys_book, reader_code: "cy {n}" })
+    before.drafts.put("cy {n}", first_draft(cys_book, reader_code: "cy {n}"))
   }
 
   rule = if count < 100 { "" } else { "nobody becomes an author of too many books" }
-  expect broken_by("cy", before: before, db => db.books.put("new", cys_book)) == rule
+  expect broken_by("cy", before: before, db => db.drafts.put("new", first_draft(cys_book))) == rule
   expect broken_by("cy", before: before, db => {
     edit_book(edit db, book => { book.coauthor = :joined("cy") })
   }) == rule
@@ -127,9 +135,9 @@ test "nobody becomes an author of too many books" {
 }
 
 fn broken_by_naming(id: Text, name: Name) -> Text {
-  broken_by("ann", db => edit_book(edit db, book => {
-    book.story.cast.retain(character => character.id != CharacterId(id))
-    book.story.cast.push(Character { id: CharacterId(id), profile: Profile { name } })
+  broken_by("ann", db => edit_draft(edit db, draft => {
+    draft.story.cast.retain(character => character.id != CharacterId(id))
+    draft.story.cast.push(Character { id: CharacterId(id), profile: Profile { name } })
   }))
 }
 
@@ -158,10 +166,10 @@ test "readers join by themselves, and only the authors remove one" {
 test "a newcomer only joins a book that isn't closed" {
   reading = Reader { is_removed: false }
   var before = sample_state()
-  edit_book(edit before, book => { book.stage = :preparing })
+  edit_draft(edit before, draft => { draft.stage = :preparing })
   expect broken_by("bo", before: before, db => db.readers.put(("book", "bo"), reading)) == ""
 
-  edit_book(edit before, book => { book.stage = :closed })
+  edit_draft(edit before, draft => { draft.stage = :closed })
   book_id: Text = each("book", "no such book")
   expect broken_by("bo", before: before, db => db.readers.put((book_id, "bo"), reading))
     == "a newcomer only joins a book that isn't closed"
@@ -198,7 +206,7 @@ test "chapters are reported on in order" {
 test "only a reader reports, in their own name, while the book is open" {
   var removed = sample_state(), closed = sample_state()
   removed.readers.put(("book", "ed"), Reader { is_removed: true })
-  edit_book(edit closed, book => { book.stage = :closed })
+  edit_draft(edit closed, draft => { draft.stage = :closed })
   refusals = [
     broken_by("ann", db => db.reports.put(("book", "ed", 2), report_by("ed"))),
     broken_by("bo", db => db.reports.put(("book", "bo", 1), report_by("bo"))),
@@ -214,7 +222,7 @@ test "saving a solution or a report changes no person, book or reader" {
   refusals = [
     broken_by("ann", db => {
       db.solutions.put("book", Private("book", Solution {}))
-      edit_book(edit db, book => book.story.cast.swap(0, 1))
+      edit_draft(edit db, draft => draft.story.cast.swap(0, 1))
     }),
     broken_by("ann", db => {
       db.solutions.put("book", Private("book", Solution {}))
@@ -235,7 +243,7 @@ test "a reader only switches to a character who has appeared" {
 
   // Ed can stay with the vicar after his entrance is put later, but Bo can't begin with him.
   var before = sample_state()
-  edit_book(edit before, book => { book.story.cast[0].profile.enters = ChapterId("three") })
+  edit_draft(edit before, draft => { draft.story.cast[0].profile.enters = ChapterId("three") })
   before.readers.put(("book", "bo"), Reader { is_removed: false })
   expect broken_by("ed", before: before, db => db.reports.put(("book", "ed", 2), report_by("ed")))
     == ""
@@ -244,32 +252,36 @@ test "a reader only switches to a character who has appeared" {
 }
 
 test "a chapter that has been reported on keeps its place" {
-  expect broken_by("ann", db => edit_book(edit db, book => book.story.chapters.swap(1, 2))) == ""
-  expect broken_by("ann", db => edit_book(edit db, book => book.story.chapters.swap(0, 1)))
+  expect broken_by("ann", db => edit_draft(edit db, draft => draft.story.chapters.swap(1, 2))) == ""
+  expect broken_by("ann", db => edit_draft(edit db, draft => draft.story.chapters.swap(0, 1)))
     .contains("keeps its place")
 }
 
 test "a character who has been named stays in the book" {
-  expect broken_by("ann", db => edit_book(edit db, book => book.story.cast.truncate(1))) == ""
-  expect broken_by("ann", db => edit_book(edit db, book => book.story.cast.clear()))
+  expect broken_by("ann", db => edit_draft(edit db, draft => draft.story.cast.truncate(1))) == ""
+  expect broken_by("ann", db => edit_draft(edit db, draft => draft.story.cast.clear()))
     .contains("stays in the book")
 }
 
 test "only the author who started a book deletes it, and nothing outlasts it" {
-  expect broken_by("ann", db => db.books.remove("shared")) == ""
-  expect broken_by("di", db => db.books.remove("shared")).starts_with("only the author who started")
-  expect broken_by("ann", db => db.books.remove("book")) == "nothing outlasts its book"
+  expect broken_by("ann", db => db.drafts.remove("shared")) == ""
+  expect broken_by("di", db => db.drafts.remove("shared"))
+    .starts_with("only the author who started")
+  expect broken_by("ann", db => db.drafts.remove("book")) == "nothing outlasts its book"
 }
 
 // ## Invariants
 
 test "a chapter in which someone first appears stays in the book" {
   rule = "a chapter in which someone first appears stays in the book"
-  expect broken_by("ann", db => edit_book(edit db, book => { _ = book.story.chapters.remove(1) }))
-    == ""
-  expect broken_by("ann", db => edit_book(edit db, book => book.story.chapters.truncate(2))) == rule
+  expect broken_by("ann", db => edit_draft(edit db, draft => {
+    _ = draft.story.chapters.remove(1)
+  })) == ""
+
+  expect broken_by("ann", db => edit_draft(edit db, draft => draft.story.chapters.truncate(2)))
+    == rule
   expect broken_by("ann", db => {
-    edit_book(edit db, book => { book.story.cast[1].profile.enters = ChapterId("four") })
+    edit_draft(edit db, draft => { draft.story.cast[1].profile.enters = ChapterId("four") })
   }) == rule
 }
 
@@ -308,15 +320,15 @@ test "what the solution marks stays in the book" {
   marked = if each(true, false) { revealing("niece", "two") } else { misleading("niece", ["two"]) }
   before.solutions.put("book", Private("book", marked))
   expect broken_by("ann", before: before, db => {
-    edit_book(edit db, book => { _ = book.story.cast.remove(2) })
+    edit_draft(edit db, draft => { _ = draft.story.cast.remove(2) })
   }) == ""
 
   refusals = [
     broken_by("ann", before: before, db => {
-      edit_book(edit db, book => { _ = book.story.cast.remove(1) })
+      edit_draft(edit db, draft => { _ = draft.story.cast.remove(1) })
     }),
     broken_by("ann", before: before, db => {
-      edit_book(edit db, book => { _ = book.story.chapters.remove(1) })
+      edit_draft(edit db, draft => { _ = draft.story.chapters.remove(1) })
     }),
   ]
 

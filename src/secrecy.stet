@@ -13,7 +13,7 @@ import ./outsiders { AuthorsCall }
 import ./reading
 import ./state { Report, ReportKey, State }
 
-// Any book's solution or anyone's report, and what to put in its place. None removes it.
+// Any draft's solution or anyone's report, and what to put in its place. None removes it.
 pub type Secret =
   | solution(book_id: Text, other: Private<Solution>?)
   | report(key: ReportKey, other: Private<Report>?)
@@ -87,7 +87,7 @@ pub fn invitations_hide(db: State, user: User, secret: Secret) -> ProofOnly<Bool
 
 spec fn have_same_open_rows(one: State, other: State) -> Bool {
   (every id: Text { identical(one.people.row(id), other.people.row(id)) })
-    and (every id: Text { identical(one.books.row(id), other.books.row(id)) })
+    and (every id: Text { identical(one.drafts.row(id), other.drafts.row(id)) })
     and (every key: (Text, Text) { identical(one.readers.row(key), other.readers.row(key)) })
 }
 
@@ -194,5 +194,6 @@ pub fn authors_save_no_secret(
 
   // allow(lost-edit): This run is only for comparing.
   outsiders.send(edit other, edit other_tx, user, book_id, call) catch _ { return proof_only(true) }
+
   proof_only(have_same_open_rows(db, other))
 }

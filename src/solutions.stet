@@ -20,9 +20,9 @@ export mutation set_ending(
   author = access.author(db, tx.user_id, book_id)
   saved = access.solution(db, author)
   ending = change.over(saved.ending)
-  if ending.revealed_in is some(chapter) { _ = number_of(author.book.story, chapter) }
+  if ending.revealed_in is some(chapter) { _ = number_of(author.draft.story, chapter) }
   if ending.culprit is some(id) {
-    name = character(author.book.story, id).profile.name
+    name = character(author.draft.story, id).profile.name
     if saved.trails.any(trail => trail.plant.suspect == id) {
       fail calls.invalid("A false trail points at {name}. Remove that first.", field: "culprit")
     }
@@ -39,7 +39,7 @@ export mutation add_trail(edit db: State, edit tx: Tx, book_id: Text, plant: Pla
     fail calls.invalid("A book can have up to {max_trails} false trails.")
   }
 
-  check_plant(author.book.story, ending, plant)
+  check_plant(author.draft.story, ending, plant)
 
   // allow(slow-guard): It looks at no more than `max_trails` trails.
   save(edit db, author, Solution { ending, trails: trails + [Trail { id: tx.new_id(), plant }] })
@@ -56,7 +56,7 @@ export mutation update_trail(
   saved = access.solution(db, author)
   position = position_of(saved, id)
   plant = change.over(saved.trails[position].plant)
-  check_plant(author.book.story, saved.ending, plant)
+  check_plant(author.draft.story, saved.ending, plant)
   var trails = saved.trails
   trails[position].plant = plant
 
@@ -74,7 +74,7 @@ export mutation remove_trail(edit db: State, edit tx: Tx, book_id: Text, seen: S
 }
 
 fn save(edit db: State, author: Author, take marked: Solution) {
-  db.solutions.put(author.book_id, Private(author.book_id, marked))
+  db.solutions.put(author.draft_id, Private(author.draft_id, marked))
 }
 
 fn check_plant(outline: Story, ending: Ending, plant: Plant) {

@@ -34,14 +34,56 @@ pub type Coauthor = nobody | invited(email: Text) | joined(id: Text)
 // Anyone can make an account, and every book is held in memory.
 pub const max_books_per_author = 100
 
-// The founder is the author who started the book.
-pub data Book {
+// What all of a book's drafts share. The founder is the author who started the book.
+pub data Book { title: Title, founder_id: Text, coauthor: Coauthor = :nobody }
+
+pub const max_drafts = 10
+
+pub type LaterNumber = Int where 2 <= it <= max_drafts
+
+// A book is saved in its first draft, which lasts as long as it does. A call's `book_id` is the id
+// of any one of its drafts, and says which of them the call is about.
+pub type Place = first(book: Book) | later(first_id: Text, number: LaterNumber)
+
+pub data Draft {
+  place: Place,
+  story: Story = Story {},
+  stage: Stage = :preparing,
+  reader_code: Text,
+}
+
+pub Draft is store.Row {
+  version = 2
+
+  fn upgrade(take old: BookV1) -> Draft {
+    book = Book { title: old.title, founder_id: old.founder_id, coauthor: old.coauthor }
+    Draft { place: :first(book), story: old.story, stage: old.stage, reader_code: old.reader_code }
+  }
+}
+
+// A book as it was saved before there were drafts.
+data BookV1 {
   title: Title,
   founder_id: Text,
   coauthor: Coauthor = :nobody,
   story: Story = Story {},
   stage: Stage = :preparing,
   reader_code: Text,
+}
+
+pub BookV1 is store.Row
+
+pub fn Draft.number(self) -> Int {
+  if @place is :later(_, number) { number } else { 1 }
+}
+
+pub fn Draft.first_id(self, own_id: Str) -> Text {
+  if @place is :later(first_id, _) { first_id } else { own_id }
+}
+
+// The book that's saved in this draft, if it's a first one.
+pub fn Draft.book(self) -> Book? {
+  if @place is :first(book) { book } else { none }
 }
 
 // The part of a new id that can't be guessed. The rest tells when it was made, which would show
@@ -57,20 +99,24 @@ pub fn Book.has_author(self, person_id: Str) -> Bool {
   @founder_id == person_id or (@coauthor is :joined(id) and id == person_id)
 }
 
-pub data BookIndexes {
+// `author` and `invited` find a book, by its first draft. `place` is that draft's id and a number.
+pub data DraftIndexes {
   author: store.Index<Text>,
   invited: store.Index<Text>,
   code: store.Index<Text>,
+  place: store.Index<(Text, Int)>,
 }
 
-pub BookIndexes is store.Indexes<Text, Book> {
-  fn add_keys(edit self, _id: Text, book: Book) {
-    @code.add_unique(book.reader_code)
+pub DraftIndexes is store.Indexes<Text, Draft> {
+  fn add_keys(edit self, id: Text, draft: Draft) {
+    @code.add_unique(draft.reader_code)
+    @place.add_unique((draft.first_id(id), draft.number()))
+    :first(book) = draft.place else return
     @author.add(book.founder_id)
     match book.coauthor {
       :nobody => {}
       :invited(email) => @invited.add(email)
-      :joined(id) => @author.add(id)
+      :joined(author_id) => @author.add(author_id)
     }
   }
 }
@@ -85,10 +131,10 @@ pub ReaderIndexes is store.Indexes<(Text, Text), Reader> {
 
 pub data Report { guess: Guess, at: Moment }
 
-// The book's id, the reader's account id and the chapter's number.
+// The draft's id, the reader's account id and the chapter's number.
 pub type ReportKey = (Text, Text, Int)
 
-// `chapter` is a book's id and a chapter's number. An index isn't private, so none has a guess in
+// `chapter` is a draft's id and a chapter's number. An index isn't private, so none has a guess in
 // it.
 pub data ReportIndexes { chapter: store.Index<(Text, Int)> }
 
@@ -98,12 +144,12 @@ pub ReportIndexes is store.Indexes<ReportKey, Private<Report>> {
 
 pub type State {
   pub people: store.Table<Text, Person> = store.Table(),  // by account id
-  pub books: store.Table<Text, Book, store.InMemory, BookIndexes> = store.Table(),
+  pub drafts: store.Table<Text, Draft, store.InMemory, DraftIndexes> = store.Table(),
 
-  // By book id, which is also each row's owner. A book has none until its authors mark something.
+  // By draft id, which is also each row's owner. A draft has none until its authors mark something.
   pub solutions: store.Table<Text, Private<Solution>> = store.Table(),
 
-  // By book id and account id.
+  // By draft id and account id.
   pub readers: store.Table<(Text, Text), Reader, store.InMemory, ReaderIndexes> = store.Table(),
 
   // Each row's owner is its reader.
@@ -111,7 +157,20 @@ pub type State {
     store.Table(),
 }
 
-pub State is store.Tables
+pub State is store.Tables { drafts as "books" }
+
+pub fn State.book(self, first_id: Str) -> Book? { (try @drafts.get(first_id)).book() }
+
+pub fn State.book_of(self, draft: Draft) -> Book? {
+  match draft.place {
+    :first(book) => book
+    :later(first_id, _) => @book(first_id)
+  }
+}
+
+pub fn State.save_book(edit self, first_id: Str, book: Book) {
+  _ = @drafts.update(first_id, draft => { draft.place = :first(book) })
+}
 
 pub const database = saved_state.Database<State>.new()
 
@@ -127,7 +186,7 @@ pub State is saved_state.Stored {
   // This runs after every change. If a rule is broken, nothing is saved.
   fn rules(before: State, after: State, edit tx: saved_state.Tx) {
     // A new table won't compile until it's listed here, and so can't be left without a rule.
-    State { people: _, books: _, solutions: _, readers: _, reports: _ } = after
+    State { people: _, drafts: _, solutions: _, readers: _, reports: _ } = after
 
     own_name = tx.keeps_rule(
       "nobody sets another person's name or address",
@@ -249,7 +308,7 @@ pub State is saved_state.Stored {
     )
     checks.guard_rule(
       "a solution marks only its book's chapters and characters, and each false trail has a chapter",
-      invariants.solutions_fit_their_books(before, after),
+      invariants.solutions_fit_their_drafts(before, after),
     )
     checks.guard_rule(
       "each report belongs to one of its book's readers",
@@ -259,7 +318,7 @@ pub State is saved_state.Stored {
     // Rows that pass those are valid, which the proof in `rules` takes for granted. The first two
     // lines are steps toward the third.
     proved require if invariants.is_valid(before) and checks.have_passed() {
-      every id: Text { invariants.book_is_valid(after, id) }
+      every id: Text { invariants.draft_is_valid(after, id) }
     }
 
     proved require if invariants.is_valid(before) and checks.have_passed() {

@@ -38,9 +38,12 @@ def mailed_code(email):
 
 
 class Person:
-    def __init__(self, name):
+    def __init__(self, name, has_account=False):
         self.cookie = ""
         details = {"name": name, "email": f"{name}@example.com", "password": "a-long-password"}
+        if has_account:
+            self.call("account/sign_in", email=details["email"], password=details["password"])
+            return
         self.call("account/join", **details)
         self.call("account/join", **details, code=wait_for(lambda: mailed_code(details["email"])))
 
