@@ -96,10 +96,10 @@ pub fn check_has_reader(db: State, author: Author, reader_id: Str) {
   }
 }
 
-// The books that the user is an author of, newest first.
+// The books that the user is an author of, newest first, each at its newest draft.
 pub fn books_written(db: State, user: User) -> List<Author> {
   ids = db.drafts.all_with_key(it => it.author, user.id).reversed().keys()
-  ids.map(id => author(db, user.id, id))
+  ids.map(id => author(db, user.id, db.newest_draft_id(id)))
 }
 
 pub fn check_room_for_book(db: State, user_id: Str) {
@@ -228,4 +228,8 @@ fn standing(db: State, user_id: Str, draft_id: Str, book: Book) -> Standing {
 
 pub fn has_joined_as_reader(db: State, user_id: Str, draft_id: Str) -> Bool {
   db.readers.has((draft_id, user_id))
+}
+
+pub fn has_joined_any_draft(db: State, user_id: Str, first_id: Text) -> Bool {
+  db.draft_ids(first_id).any(draft_id => has_joined_as_reader(db, user_id, draft_id))
 }

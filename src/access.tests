@@ -138,6 +138,7 @@ fn set_up_users(name: Str) -> Customer {
   book.set_open(true)
   read_another_book(book.author, coauthor, name)
   reader.send(book.reporting(1, "Vicar", note: "A note by {name}"))
+  redraft(book)
   removal = Server.readers.set_removed(book.id, book.reader_id("left-{name}"), true)
   Customer {
     people: [copy book.author, coauthor, copy reader],
@@ -169,6 +170,8 @@ fn mark_solution(book: TestBook, name: Str) {
   book.author.send(Server.solutions.remove_trail(book.id, Seen.of(book.solution().trails[1])))
 }
 
+fn redraft(book: TestBook) { _ = book.next_draft() }
+
 // The first invitation is withdrawn, and the second is declined.
 fn bring_in_coauthor(book: TestBook, name: Str) -> TestClient {
   (coauthor, inviting) =
@@ -178,7 +181,7 @@ fn bring_in_coauthor(book: TestBook, name: Str) -> TestClient {
   book.author.send(inviting)
   coauthor.send(Server.authors.decline(book.id))
   book.author.send(inviting)
-  coauthor.send(Server.authors.accept(book.id))
+  _ = coauthor.send(Server.authors.accept(book.id))
 
   // This one is left open, so that there's an invitation to list.
   sequel = coauthor.send(Server.books.start("A sequel by {name}"))

@@ -56,15 +56,17 @@ export query invitations(user: User, db: State) -> List<Invitation> {
   })
 }
 
-export mutation accept(edit db: State, edit tx: Tx, book_id: Text) {
+// Returns the id of the book's newest draft.
+export mutation accept(edit db: State, edit tx: Tx, book_id: Text) -> Text {
   var book = access.book_invited_to(db, tx.user_id, book_id)
-  if access.has_joined_as_reader(db, tx.user_id, book_id) {
+  if access.has_joined_any_draft(db, tx.user_id, book_id) {
     fail calls.forbidden("You're one of this book's test readers, so you can't see its solution.")
   }
 
   access.check_room_for_book(db, tx.user_id)
   book.coauthor = :joined(tx.user_id)
   db.save_book(book_id, book)
+  db.newest_draft_id(book_id)
 }
 
 export mutation decline(edit db: State, edit tx: Tx, book_id: Text) {

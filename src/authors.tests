@@ -19,7 +19,7 @@ test "an invitation waits for whoever confirms its address, and shows nothing un
     expect stranger.send(Server.authors.accept(book.id)) fails e and e.kind is :not_found
     expect bo.send(Server.solutions.get(book.id)) fails e and e.kind is :not_found
 
-    bo.send(Server.authors.accept(book.id))
+    _ = bo.send(Server.authors.accept(book.id))
     expect bo.send(Server.authors.list(book.id)) == Authors { names: ["ann", "bo"], invited: none }
     expect bo.send(Server.books.written()).size == 1
   })
@@ -33,7 +33,7 @@ test "someone whose domain has an accent can be the second author" with test_tab
     // This is what Chromium sends for that address.
     tab.type("Your co-author's email", "bo@xn--mller-kva.example")
     tab.click("Invite")
-    bo.send(Server.authors.accept(book.id))
+    _ = bo.send(Server.authors.accept(book.id))
   })
 }
 

@@ -7,6 +7,7 @@ import ./access
 import ./authors
 import ./state { Book, Draft, new_reader_code, State }
 
+// `id`, `stage` and `reader_count` are those of its newest draft.
 pub data WrittenBook {
   key id: Text,
   title: Text,
@@ -62,12 +63,10 @@ export mutation rename(edit db: State, edit tx: Tx, id: Text, title: Edit<Title>
 }
 
 export mutation delete(edit db: State, edit tx: Tx, id: Text) {
-  if not access.may_delete(access.author(db, tx.user_id, id), tx.user_id) {
+  author = access.author(db, tx.user_id, id)
+  if not access.may_delete(author, tx.user_id) {
     fail calls.forbidden("Only the author who started this book can delete it.")
   }
 
-  db.drafts.remove(id)
-  db.solutions.remove(id)
-  _ = db.reports.remove_range(:under(id))
-  _ = db.readers.remove_range(:under(id))
+  for draft_id in db.draft_ids(author.first_id()) { db.erase_draft(draft_id) }
 }

@@ -47,7 +47,7 @@ test "an author has up to 100 books, and deleting one makes room for another" wi
     expect bo.send(Server.authors.accept(book.id)) fails e and e.message == too_many
 
     bo.send(Server.books.delete(bo.send(Server.books.written())[0].id))
-    bo.send(Server.authors.accept(book.id))
+    _ = bo.send(Server.authors.accept(book.id))
     expect bo.send(Server.books.written()).size == 100
     expect bo.send(Server.books.start("One more")) fails e and e.message == too_many
   })

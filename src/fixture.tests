@@ -11,11 +11,13 @@ import ./authors
 import ./books
 import ./cast
 import ./chapters
+import ./drafts
 import ./joining
 import ./readers
 import ./reading
 import ./solutions
 
+// `id` is that of one of its drafts.
 pub data TestBook { id: Text, author: TestClient }
 
 // It has four chapters and four characters, of whom the Stranger only appears in chapter 3.
@@ -72,8 +74,12 @@ pub fn TestBook.lay_trail(self, name: Str, numbers: [Int], clue: Text = "") {
 pub fn TestBook.add_coauthor(self, name: Str) -> TestClient {
   coauthor = joined(name)
   @author.send(Server.authors.invite(@id, address_of(name)))
-  coauthor.send(Server.authors.accept(@id))
+  _ = coauthor.send(Server.authors.accept(@id))
   coauthor
+}
+
+pub fn TestBook.next_draft(self) -> TestBook {
+  TestBook { ..self, id: @author.send(Server.drafts.start_next(@id)) }
 }
 
 pub fn address_of(name: Str) -> Text { "{name}@example.com" }
@@ -88,9 +94,11 @@ pub fn TestBook.set_open(self, is_open: Bool) {
 
 pub fn TestBook.add_reader(self, name: Str) -> TestClient {
   reader = joined(name)
-  _ = reader.send(Server.joining.join(@code()))
+  @admit(reader)
   reader
 }
+
+pub fn TestBook.admit(self, reader: TestClient) { _ = reader.send(Server.joining.join(@code())) }
 
 pub fn TestBook.reader_id(self, name: Str) -> Text {
   everyone = @author.send(Server.readers.panel(@id)).readers

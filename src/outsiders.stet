@@ -9,6 +9,7 @@ import ./authors
 import ./books
 import ./cast
 import ./chapters
+import ./drafts
 import ./findings
 import ./readers
 import ./solutions
@@ -22,6 +23,7 @@ pub type AuthorsCall =
   | manuscript
   | rename(Edit<Title>)
   | delete
+  | start_next_draft
   | add_character(Profile)
   | update_character(CharacterId, Edit<Profile>)
   | remove_character(Seen<Character>)
@@ -48,6 +50,7 @@ pub fn send(edit db: State, edit tx: Tx, user: User, book: Text, call: AuthorsCa
     :manuscript => _ = books.manuscript(user, db, book)
     :rename(title) => _ = books.rename(edit db, edit tx, book, title)
     :delete => books.delete(edit db, edit tx, book)
+    :start_next_draft => _ = drafts.start_next(edit db, edit tx, book)
     :add_character(profile) => cast.add(edit db, edit tx, book, profile)
     :update_character(id, change) => _ = cast.update(edit db, edit tx, book, id, change)
     :remove_character(seen) => cast.remove(edit db, edit tx, book, seen)

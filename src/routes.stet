@@ -7,6 +7,7 @@ import ./authors
 import ./books
 import ./cast
 import ./chapters
+import ./drafts
 import ./findings
 import ./joining
 import ./readers
@@ -29,6 +30,7 @@ pub fn add(edit router: backend.Router) {
   books.add_routes(edit router)
   cast.add_routes(edit router)
   chapters.add_routes(edit router)
+  drafts.add_routes(edit router)
   findings.add_routes(edit router)
   joining.add_routes(edit router)
   readers.add_routes(edit router)

@@ -1,6 +1,7 @@
 // The rules about saved data. Each compares the State before a change with the State after it, and
 // state.stet applies them to every change. `user_id` is whoever is making it.
 import server/private_rows { Private }
+import ../share/solution { Solution }
 import ../share/story { Chapter, Character, CharacterId }
 import ./state { Book, Draft, max_books_per_author, name_key, Report, ReportKey, State }
 
@@ -19,7 +20,10 @@ pub fn only_authors_change_books(before: State, after: State, user_id: Str) -> B
   after.drafts.all_changes(before.drafts, (_, old_draft, new_draft) => match old_draft {
     some(draft) => is_author_of(before, draft, user_id)
       or (new_draft is some(answered) and answers_invitation(before, draft, answered, user_id))
-    none => new_draft?.book()?.founder_id == user_id
+    none => match new_draft?.place {
+      some(:later(first_id, _)) => is_author(before, first_id, user_id)
+      else => new_draft?.book()?.founder_id == user_id
+    }
   })
 }
 
@@ -58,22 +62,54 @@ fn is_within_limit(db: State, author_id: Text) -> Bool {
 
 pub fn only_founder_deletes(before: State, after: State, user_id: Str) -> Bool {
   after.drafts.all_changes(before.drafts, (_, old_draft, new_draft) => {
-    new_draft is not none or old_draft?.book()?.founder_id == user_id
+    book = old_draft?.book() else return true
+    new_draft is not none or book.founder_id == user_id
   })
 }
 
+pub fn drafts_keep_their_places(before: State, after: State) -> Bool {
+  after.drafts.all_changes(before.drafts, (id, old_draft, new_draft) => {
+    (some(previous), some(draft)) = (old_draft, new_draft) else return true
+    draft.first_id(id) == previous.first_id(id) and draft.number() == previous.number()
+  })
+}
+
+pub fn drafts_begin_as_copies(before: State, after: State) -> Bool {
+  after.drafts.all_changes(before.drafts, (id, old_draft, new_draft) => {
+    (none, some(draft)) = (old_draft, new_draft) else return true
+    :later(first_id, number) = draft.place else return true
+    (source_id, source) =
+      before.drafts.find(it => it.place, (first_id, number - 1)) else return false
+    draft.stage is :preparing
+      and draft.story == source.story
+      and solution_of(after, id) == solution_of(before, source_id)
+  })
+}
+
+fn solution_of(db: State, draft_id: Text) -> Solution? {
+  stored = db.solutions.get(draft_id) else return Solution {}
+  stored.read(private_rows.read_as(draft_id))
+}
+
+// Whether this change starts a later draft, which `drafts_begin_as_copies` makes an exact copy.
+fn is_new_copy(old_draft: Draft?, new_draft: Draft?) -> Bool {
+  old_draft is none and new_draft?.place is some(:later(_, _))
+}
+
 pub fn nothing_outlasts_its_book(before: State, after: State) -> Bool {
-  after.drafts.all_changes(before.drafts, (id, _, new_draft) => {
+  after.drafts.all_changes(before.drafts, (id, old_draft, new_draft) => {
     new_draft is not none
       or (not after.solutions.has(id)
         and after.readers.count_under(id) == 0
-        and after.reports.count_under(id) == 0)
+        and after.reports.count_under(id) == 0
+        and (old_draft?.book() is none or after.draft_ids(id).is_empty()))
   })
 }
 
 pub fn only_authors_change_solutions(before: State, after: State, user_id: Str) -> Bool {
   after.solutions.all_changes(before.solutions, (draft_id, _, _) => {
     is_author(before, draft_id, user_id)
+      or (not before.drafts.has(draft_id) and is_author(after, draft_id, user_id))
   })
 }
 
@@ -98,10 +134,11 @@ pub fn authors_are_not_readers(before: State, after: State) -> Bool {
   after.readers.all_changes(before.readers, ((draft_id, reader_id), old_reader, _) => {
     old_reader is not none or not is_author(after, draft_id, reader_id)
   })
-    and after.drafts.all_changes(before.drafts, (draft_id, old_draft, new_draft) => {
+    and after.drafts.all_changes(before.drafts, (first_id, old_draft, new_draft) => {
       coauthor = new_draft?.book()?.coauthor
+      some(:joined(id)) = coauthor else return true
       coauthor == old_draft?.book()?.coauthor
-        or not (coauthor is some(:joined(id)) and after.readers.has((draft_id, id)))
+        or after.draft_ids(first_id).all(draft_id => not after.readers.has((draft_id, id)))
     })
 }
 
@@ -130,12 +167,13 @@ pub fn only_readers_report(before: State, after: State, user_id: Str) -> Bool {
 }
 
 // Readers are sent parts of these rows, so a secret could show in one that was saved along with it.
+// A new draft is saved with its solution, but is only a copy.
 pub fn secrets_leave_no_trace(before: State, after: State) -> Bool {
   has_new_secret = not after.solutions.all_changes(before.solutions, (_, _, row) => row is none)
     or not after.reports.all_changes(before.reports, (_, _, row) => row is none)
   not has_new_secret
     or (after.people.all_changes(before.people, (_, _, _) => false)
-      and after.drafts.all_changes(before.drafts, (_, _, _) => false)
+      and after.drafts.all_changes(before.drafts, (_, was, now) => is_new_copy(was, now))
       and after.readers.all_changes(before.readers, (_, _, _) => false))
 }
 
@@ -151,9 +189,10 @@ pub fn suspects_have_appeared(before: State, after: State) -> Bool {
   })
 }
 
-// Names that were saved before there was such a rule may stay as they are.
+// Names that were saved before there was such a rule may stay as they are, and be copied.
 pub fn new_names_stand_out(before: State, after: State) -> Bool {
   after.drafts.all_changes(before.drafts, (_, old_draft, new_draft) => {
+    if is_new_copy(old_draft, new_draft) { return true }
     draft = new_draft else return true
     draft.story.cast.all(character => {
       (old_draft is some(previous) and had_name(previous, character))

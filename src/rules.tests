@@ -7,7 +7,7 @@ import ../share/solution { Ending, Plant, Solution, Trail }
 import ../share/story { Chapter, ChapterId, Character, CharacterId, Profile, Story }
 import ../share/words { Name }
 import ./invariants
-import ./state { Book, Draft, Person, Reader, Report }
+import ./state { Book, Draft, LaterNumber, Person, Reader, Report }
 
 // Ann has started a book, and has invited Cy to write it with her. Ed has reported on the first of
 // its three chapters, and suspects the vicar. Ann and Di are writing another.
@@ -268,6 +268,90 @@ test "only the author who started a book deletes it, and nothing outlasts it" {
   expect broken_by("di", db => db.drafts.remove("shared"))
     .starts_with("only the author who started")
   expect broken_by("ann", db => db.drafts.remove("book")) == "nothing outlasts its book"
+}
+
+// ## Drafts
+
+fn later_draft(number: LaterNumber, first_id: Text = "book") -> Draft {
+  Draft {
+    place: :later(first_id, number),
+    reader_code: "{first_id} {number}",
+    story: sample_story(),
+  }
+}
+
+// Both books have a second draft, and Flo has joined that of Ann's own.
+fn with_second_drafts() -> State {
+  var sample = sample_state()
+  sample.drafts.put("second", Draft { ..later_draft(2), stage: :open })
+  sample.drafts.put("shared second", later_draft(2, first_id: "shared"))
+  sample.readers.put(("second", "flo"), Reader { is_removed: false })
+  sample
+}
+
+test "only a book's authors start or change a later draft, or its solution" {
+  (before, outsider) = (with_second_drafts(), each("cy", "flo", "di"))
+  for (user, rule) in [("ann", ""), (outsider, "only its authors change a book")] {
+    expect broken_by(user, before: before, db => db.drafts.put("third", later_draft(3))) == rule
+    expect broken_by(user, before: before, db => {
+      edit_draft(edit db, id: "second", draft => { draft.stage = :closed })
+    }) == rule
+  }
+
+  blank = Private("second", Solution {})
+  expect broken_by("ann", before: before, db => db.solutions.put("second", blank)) == ""
+  expect broken_by(outsider, before: before, db => db.solutions.put("second", blank))
+    == "only its authors change a book's solution"
+}
+
+test "a draft keeps its book and its number" {
+  moved = each(later_draft(3), later_draft(2, first_id: "elsewhere"), first_draft(anns_book))
+  expect broken_by("ann", before: with_second_drafts(), db => db.drafts.put("second", moved))
+    == "a draft keeps its book and its number"
+}
+
+test "a draft begins unopened, as a copy of the one before, even of a name that's refused today" {
+  var before = sample_state()
+  edit_draft(edit before, draft => { draft.story.cast[2].profile.name = "No one" })
+  marked = revealing("niece", "two")
+  before.solutions.put("book", Private("book", marked))
+  exact = Draft { ..later_draft(2), story: before.drafts.get("book")?.story else never }
+  attempts = [
+    (exact, marked),
+    (exact, revealing("vicar", "two")),
+    (later_draft(2), marked),
+    (Draft { ..exact, stage: :open }, marked),
+    (Draft { ..exact, place: :later("book", 3) }, marked),
+  ]
+
+  for i, (draft, solution) in attempts {
+    expect broken_by("ann", before: before, db => {
+      db.drafts.put("second", draft)
+      db.solutions.put("second", Private("second", solution))
+    }) == if i == 0 { "" } else { "a draft begins unopened, as a copy of the one before" }
+  }
+}
+
+test "nobody is both an author of a book and a reader of a later draft" {
+  var before = with_second_drafts()
+  reading = Reader { is_removed: false }
+  expect broken_by("di", before: before, db => db.readers.put(("shared second", "di"), reading))
+    .contains("is both")
+
+  before.readers.put(("second", "cy"), reading)
+  expect broken_by("cy", before: before, db => {
+    edit_book(edit db, book => { book.coauthor = :joined("cy") })
+  }).contains("is both")
+}
+
+test "no draft outlasts its book" {
+  before = with_second_drafts()
+  expect broken_by("ann", before: before, db => db.erase_draft("book"))
+    == "nothing outlasts its book"
+  expect broken_by("ann", before: before, db => {
+    db.erase_draft("book")
+    db.erase_draft("second")
+  }) == ""
 }
 
 // ## Invariants

@@ -168,8 +168,24 @@ pub fn State.book_of(self, draft: Draft) -> Book? {
   }
 }
 
+// The ids of a book's drafts, from the first to the newest.
+pub fn State.draft_ids(self, first_id: Text) -> List<Text> {
+  @drafts.all_by(it => it.place).under(first_id).keys()
+}
+
+pub fn State.newest_draft_id(self, first_id: Text) -> Text {
+  @draft_ids(first_id).last() else panic("a book has its first draft")
+}
+
 pub fn State.save_book(edit self, first_id: Str, book: Book) {
   _ = @drafts.update(first_id, draft => { draft.place = :first(book) })
+}
+
+pub fn State.erase_draft(edit self, id: Text) {
+  @drafts.remove(id)
+  @solutions.remove(id)
+  _ = @reports.remove_range(:under(id))
+  _ = @readers.remove_range(:under(id))
 }
 
 pub const database = saved_state.Database<State>.new()
@@ -223,6 +239,18 @@ pub State is saved_state.Stored {
       rules.only_founder_deletes(before, after, tx.user_id),
     )
     proved require founder_deletes
+
+    places_stay = tx.keeps_rule(
+      "a draft keeps its book and its number",
+      rules.drafts_keep_their_places(before, after),
+    )
+    proved require places_stay
+
+    exact_copies = tx.keeps_rule(
+      "a draft begins unopened, as a copy of the one before",
+      rules.drafts_begin_as_copies(before, after),
+    )
+    proved require exact_copies
 
     own_solutions = tx.keeps_rule(
       "only its authors change a book's solution",

@@ -49,8 +49,8 @@ view InvitationCard(invitation: Invitation) {
     <button
       class="primary"
       on.click={
-        await Server.authors.accept(@id)
-        router.push("/books/{@id}")
+        newest = await Server.authors.accept(@id)
+        router.push("/books/{newest}")
       }
     >
       "Accept"

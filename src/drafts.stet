@@ -1,0 +1,27 @@
+// How authors start a book's next draft.
+import calls
+import server/backend { Tx }
+import server/private_rows { Private }
+import ./access
+import ./state { Draft, LaterNumber, max_drafts, new_reader_code, State }
+
+// Returns the id of the book's newest draft. If that isn't the one that they asked from, someone
+// has got there first, and nothing is started.
+export mutation start_next(edit db: State, edit tx: Tx, book_id: Text) -> Text {
+  author = access.author(db, tx.user_id, book_id)
+  newest = db.newest_draft_id(author.first_id())
+  if newest != book_id { return newest }
+  number = LaterNumber.of(author.draft.number() + 1)
+    else fail calls.invalid("A book can have up to {max_drafts} drafts.")
+
+  // The copies keep their ids, by which a comparison knows a character or a false trail again.
+  id = tx.new_id()
+  db.solutions.put(id, Private(id, access.solution(db, author)))
+  db.drafts.insert(id, Draft {
+    place: :later(author.first_id(), number),
+    story: author.draft.story,
+    reader_code: new_reader_code(edit tx),
+  })
+
+  id
+}

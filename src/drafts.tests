@@ -1,0 +1,123 @@
+import calls { Edit }
+import tasks
+import server/scenarios { stored_rows }
+import ./account { joined }
+import ./authors
+import ./books
+import ./findings
+import ./fixture { address_of, listed_book, open_book, TestBook }
+import ./joining
+import ./main { play }
+import ./readers
+import ./reading
+
+with scenarios
+
+test "the next draft is an exact copy, unopened, with its own code and no readers" {
+  play(() => {
+    first = open_book()
+    first.mark_culprit("Niece", reveal_chapter: 3)
+    first.lay_trail("Vicar", [1, 2], clue: "His boots")
+
+    // This trail would now be refused, since it begins before he appears.
+    first.set_entrance("Vicar", 2)
+    bo = first.read_by("bo", ["Butler"])
+    second = first.next_draft()
+    expect second.story() == first.story() and second.solution() == first.solution()
+    expect second.author.send(Server.books.manuscript(second.id)).stage is :preparing
+    expect second.code() != first.code()
+    expect second.author.send(Server.readers.panel(second.id)).readers.is_empty()
+
+    // The first carries on, and its reports don't hold the second's chapters.
+    bo.send(first.reporting(2, "Vicar"))
+    expect second.author.send(Server.books.manuscript(second.id)).chapters_read == 0
+  })
+}
+
+test "if both authors ask for the next draft at once, one results" {
+  play(() => {
+    book = listed_book()
+    (askers, asking) = ([book.author, book.add_coauthor("al")], Server.drafts.start_next(book.id))
+    simulate(only: [], () => {
+      ids = tasks.map_index(2, i => askers[i].send(asking))
+      expect ids[0] == ids[1] and ids[0] != book.id and stored_rows("books").size == 2
+    })
+  })
+}
+
+test "a book has up to 10 drafts, and is on the shelf once, at the newest" {
+  play(() => {
+    first = open_book()
+    var newest = copy first
+    for _ in 2..=10 { newest = newest.next_draft() }
+    expect newest.next_draft() fails e and e.message == "A book can have up to 10 drafts."
+    expect first.next_draft().id == newest.id
+    expect first.author.send(Server.books.written()).map(it => (it.id, it.stage))
+      == [(newest.id, :preparing)]
+  })
+}
+
+test "a book counts once toward an author's 100, however many drafts it has" {
+  play(() => {
+    book = listed_book().next_draft()
+    for n in 2..=100 { _ = book.author.send(Server.books.start("Case {n}")) }
+    expect book.author.send(Server.books.start("One more")) fails e and e.kind is :invalid
+    expect book.next_draft().id != book.id
+  })
+}
+
+test "every draft has the book's title, authors and invitation" {
+  play(() => {
+    first = listed_book()
+    (ann, al, drafts) = (first.author, joined("al"), [first, first.next_draft()])
+    from = drafts[each(0, 1)]
+    _ = ann.send(Server.books.rename(from.id, Edit.of("Death of ann", "Fog")))
+    ann.send(Server.authors.invite(from.id, address_of("al")))
+    for draft in drafts {
+      expect ann.send(Server.books.manuscript(draft.id)).title == "Fog"
+      expect ann.send(Server.authors.list(draft.id)).invited == address_of("al")
+      expect al.send(Server.joining.join(draft.code())) fails e
+        and e.message.starts_with("You're invited")
+    }
+
+    [invitation] = al.send(Server.authors.invitations()) else never
+    expect al.send(Server.authors.accept(invitation.book_id)) == drafts[1].id
+    for draft in drafts {
+      expect al.send(Server.authors.list(draft.id)).names == ["ann", "al"]
+      expect each(al, ann).send(Server.joining.join(draft.code())) fails e
+        and e.message.starts_with("You wrote this book")
+    }
+  })
+}
+
+test "a reader of one draft is a stranger to the other, and can't become an author" {
+  play(() => {
+    first = listed_book()
+    second = first.next_draft()
+    (own, other) = each((first, second), (second, first))
+    bo = own.add_reader("bo")
+    expect bo.send(Server.reading.notebook(other.id)) fails e and e.kind is :not_found
+    expect bo.send(Server.findings.casefile(other.id)) fails e and e.kind is :not_found
+
+    own.set_removed("bo", each(false, true))
+    other.author.send(Server.authors.invite(other.id, address_of("bo")))
+    expect bo.send(Server.authors.accept(first.id)) fails e
+      and e.message == "You're one of this book's test readers, so you can't see its solution."
+    expect bo.send(Server.authors.accept(second.id)) fails e and e.kind is :not_found
+  })
+}
+
+test "deleting a book, from any of its drafts, deletes them all and no other book's" {
+  play(() => {
+    (first, other) = (open_book(), listed_book(author_name: "zed").next_draft())
+    first.mark_culprit("Niece")
+    drafts = [first, first.next_draft()]
+    drafts[1].set_open(true)
+    first.read_by("bo", ["Vicar"])
+    drafts[1].read_by("cy", ["Niece"])
+    first.author.send(Server.books.delete(drafts[each(0, 1)].id))
+    expect ["books", "solutions", "readers", "reports"].map(name => stored_rows(name).size)
+      == [2, 1, 0, 0]
+    expect other.titles().size == 4
+  })
+}
