@@ -9,6 +9,7 @@ import ./main { play }
 import ./chapters
 import ./authors
 import ./cast
+import ./drafts
 import ../share/solution { Ending, Plant, Trail }
 import ../share/story { Profile }
 import ./solutions
@@ -53,6 +54,8 @@ test "a reader or a stranger who sends an author's call is told that there's no 
         Server.cast.update(book.id, butler.id, Edit.of(butler.profile, butler.profile))
       ),
       outsider.post_call(Server.cast.remove(book.id, Seen.of(butler))),
+      outsider.post_call(Server.drafts.start_next(book.id)),
+      outsider.post_call(Server.drafts.discard(book.next_draft().id)),
     ]
 
     expect replies.all(reply => reply.status() == 404 and reply.contains("isn't on your shelf"))
@@ -170,7 +173,10 @@ fn mark_solution(book: TestBook, name: Str) {
   book.author.send(Server.solutions.remove_trail(book.id, Seen.of(book.solution().trails[1])))
 }
 
-fn redraft(book: TestBook) { _ = book.next_draft() }
+// The third draft is discarded, and the second is left.
+fn redraft(book: TestBook) {
+  _ = book.author.send(Server.drafts.discard(book.next_draft().next_draft().id))
+}
 
 // The first invitation is withdrawn, and the second is declined.
 fn bring_in_coauthor(book: TestBook, name: Str) -> TestClient {

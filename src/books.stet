@@ -5,6 +5,7 @@ import ../share/story { Stage, Story }
 import ../share/words { Title }
 import ./access
 import ./authors
+import ./drafts
 import ./state { Book, Draft, new_reader_code, State }
 
 // `id`, `stage` and `reader_count` are those of its newest draft.
@@ -34,13 +35,17 @@ export mutation start(edit db: State, edit tx: Tx, title: Title) -> Text {
   id
 }
 
-// The first `chapters_read` chapters have reports, and so can't be moved or removed.
+// `draft_ids` has all of the book's drafts, in order. The first `chapters_read` chapters have
+// reports, and so can't be moved or removed.
 pub data Manuscript {
   title: Title,
+  draft_number: Int,
+  draft_ids: List<Text>,
   story: Story,
   stage: Stage,
   chapters_read: Int,
   may_delete: Bool,
+  may_discard: Bool,
 }
 
 export query manuscript(user: User, db: State, id: Text) -> Manuscript {
@@ -48,10 +53,13 @@ export query manuscript(user: User, db: State, id: Text) -> Manuscript {
   Draft { story: outline, stage, .. } = author.draft
   Manuscript {
     title: author.book.title,
+    draft_number: author.draft.number(),
+    draft_ids: db.draft_ids(author.first_id()),
     story: outline,
     stage,
     chapters_read: access.chapters_read(db, author),
     may_delete: access.may_delete(author, user.id),
+    may_discard: drafts.why_kept(db, author) is none,
   }
 }
 

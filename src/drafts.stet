@@ -1,8 +1,8 @@
-// How authors start a book's next draft.
+// How authors start a book's next draft, and discard it.
 import calls
 import server/backend { Tx }
 import server/private_rows { Private }
-import ./access
+import ./access { Author }
 import ./state { Draft, LaterNumber, max_drafts, new_reader_code, State }
 
 // Returns the id of the book's newest draft. If that isn't the one that they asked from, someone
@@ -24,4 +24,26 @@ export mutation start_next(edit db: State, edit tx: Tx, book_id: Text) -> Text {
   })
 
   id
+}
+
+// Says why it has to stay, or none if it needn't. Someone who was removed has still joined it.
+pub fn why_kept(db: State, author: Author) -> Text? {
+  if author.draft.number() == 1 { return "Draft 1 can't be discarded." }
+  if db.newest_draft_id(author.first_id()) != author.draft_id {
+    return "Only the newest draft can be discarded."
+  }
+
+  if db.readers.count_under(author.draft_id) > 0 {
+    return "Someone has joined this draft, so it can't be discarded."
+  }
+
+  none
+}
+
+// Returns the id of the draft that's now the newest.
+export mutation discard(edit db: State, edit tx: Tx, book_id: Text) -> Text {
+  author = access.author(db, tx.user_id, book_id)
+  if why_kept(db, author) is some(reason) { fail calls.invalid(reason) }
+  db.erase_draft(book_id)
+  db.newest_draft_id(author.first_id())
 }

@@ -1,6 +1,7 @@
 import calls { Edit }
 import tasks
-import server/scenarios { stored_rows }
+import test_tabs { css }
+import server/scenarios { becomes_true, stored_rows }
 import ./account { joined }
 import ./authors
 import ./books
@@ -119,5 +120,107 @@ test "deleting a book, from any of its drafts, deletes them all and no other boo
     expect ["books", "solutions", "readers", "reports"].map(name => stored_rows(name).size)
       == [2, 1, 0, 0]
     expect other.titles().size == 4
+  })
+}
+
+// ## Discarding
+
+fn refusal_to_discard(draft: TestBook) -> Text {
+  _ = draft.author.send(Server.drafts.discard(draft.id)) catch refusal { return refusal.message }
+  ""
+}
+
+test "only the newest draft can be discarded, unless it's the first or someone has joined it" {
+  play(() => {
+    first = listed_book()
+    expect refusal_to_discard(first) == "Draft 1 can't be discarded."
+    second = first.next_draft()
+    third = second.next_draft()
+    expect refusal_to_discard(second) == "Only the newest draft can be discarded."
+    expect refusal_to_discard(third) == ""
+
+    _ = second.add_reader("bo")
+    second.set_removed("bo", each(false, true))
+    expect refusal_to_discard(second) == "Someone has joined this draft, so it can't be discarded."
+  })
+}
+
+test "a discarded draft leaves nothing, and its screens and code don't reach its successor" {
+  play(() => {
+    first = listed_book()
+    first.mark_culprit("Niece")
+    (al, discarded) = (first.add_coauthor("al"), first.next_draft())
+    code = discarded.code()
+    discarded.mark_culprit("Vicar")
+    expect al.send(Server.drafts.discard(discarded.id)) == first.id
+    expect stored_rows("books").size == 1 and stored_rows("solutions").size == 1
+
+    again = first.next_draft()
+    expect al.send(Server.books.manuscript(again.id)).draft_number == 2
+    expect again.solution() == first.solution()
+    expect refusal_to_discard(discarded) == "That book isn't on your shelf."
+    expect joined("bo").send(Server.joining.join(code)) fails e and e.kind is :not_found
+  })
+}
+
+test "if someone joins a draft just as it's discarded, only one of those happens" {
+  play(() => {
+    (draft, bo) = (listed_book().next_draft(), joined("bo"))
+    (discarding, joining_in) = (Server.drafts.discard(draft.id), Server.joining.join(draft.code()))
+    simulate(only: [], () => {
+      (discarded, let_in) =
+        tasks.all(() => draft.author.post_call(discarding), () => bo.post_call(joining_in))
+      expect (discarded.status(), let_in.status()) is (200, 404) | (400, 200)
+      expect bo.send(Server.reading.shelf()).size == Int(let_in.status() == 200)
+    })
+  })
+}
+
+// ## Through the page
+
+const controls = ".drafts > button"
+
+test "an author starts a draft, moves between the drafts, and discards the newest" with test_tabs {
+  play(() => {
+    first = open_book()
+    tab = first.open_findings()
+    expect tab.texts(css(controls)) == ["Draft 1 of 1", "Start the next draft"]
+    tab.click("Start the next draft")
+    expect tab.texts(css(controls))
+      == ["Draft 2 of 2", "Start the next draft", "Discard this draft"]
+    expect tab.is_visible("Being prepared")
+
+    tab.click("Draft 2 of 2")
+    tab.click("Draft 1")
+    expect tab.address() == "/books/{first.id}" and tab.texts(css(controls)) == ["Draft 1 of 2"]
+    expect tab.is_visible("Taking reports")
+
+    tab.visit("/")
+    tab.click("Death of ann")
+    tab.click("Discard this draft")
+    tab.click("Discard")
+    expect tab.address() == "/books/{first.id}"
+    expect tab.texts(css(controls)) == ["Draft 1 of 1", "Start the next draft"]
+  })
+}
+
+test "a draft stops offering to be discarded once someone joins it" with test_tabs {
+  play(() => {
+    second = listed_book().next_draft()
+    tab = second.open_findings()
+    expect tab.is_visible("Discard this draft")
+    _ = second.add_reader("bo")
+    expect becomes_true(5s, () => not tab.is_visible("Discard this draft"))
+  })
+}
+
+test "accepting an invitation opens the newest draft" with test_tabs {
+  play(() => {
+    first = listed_book()
+    first.author.send(Server.authors.invite(first.id, address_of("al")))
+    tab = joined("al").open_tab("/")
+    second = first.next_draft()
+    tab.click("Accept")
+    expect tab.address() == "/books/{second.id}"
   })
 }

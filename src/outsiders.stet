@@ -24,6 +24,7 @@ pub type AuthorsCall =
   | rename(Edit<Title>)
   | delete
   | start_next_draft
+  | discard_draft
   | add_character(Profile)
   | update_character(CharacterId, Edit<Profile>)
   | remove_character(Seen<Character>)
@@ -51,6 +52,7 @@ pub fn send(edit db: State, edit tx: Tx, user: User, book: Text, call: AuthorsCa
     :rename(title) => _ = books.rename(edit db, edit tx, book, title)
     :delete => books.delete(edit db, edit tx, book)
     :start_next_draft => _ = drafts.start_next(edit db, edit tx, book)
+    :discard_draft => _ = drafts.discard(edit db, edit tx, book)
     :add_character(profile) => cast.add(edit db, edit tx, book, profile)
     :update_character(id, change) => _ = cast.update(edit db, edit tx, book, id, change)
     :remove_character(seen) => cast.remove(edit db, edit tx, book, seen)

@@ -96,6 +96,15 @@ fn is_new_copy(old_draft: Draft?, new_draft: Draft?) -> Bool {
   old_draft is none and new_draft?.place is some(:later(_, _))
 }
 
+// This is about a draft that goes while its book stays.
+pub fn only_unjoined_newest_drafts_go(before: State, after: State) -> Bool {
+  after.drafts.all_changes(before.drafts, (id, old_draft, new_draft) => {
+    (some(:later(first_id, _)), none) = (old_draft?.place, new_draft) else return true
+    not after.drafts.has(first_id)
+      or (before.draft_ids(first_id).last() == id and before.readers.count_under(id) == 0)
+  })
+}
+
 pub fn nothing_outlasts_its_book(before: State, after: State) -> Bool {
   after.drafts.all_changes(before.drafts, (id, old_draft, new_draft) => {
     new_draft is not none
@@ -142,6 +151,7 @@ pub fn authors_are_not_readers(before: State, after: State) -> Bool {
     })
 }
 
+// A draft that has a report has a reader, and so only goes with its book.
 pub fn reports_are_final(before: State, after: State) -> Bool {
   after.reports.all_changes(before.reports, ((draft_id, _, _), old_report, new_report) => {
     old_report is none or (new_report is none and not after.drafts.has(draft_id))

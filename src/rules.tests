@@ -344,6 +344,19 @@ test "nobody is both an author of a book and a reader of a later draft" {
   }).contains("is both")
 }
 
+test "only the newest draft is discarded, and only if nobody has joined it" {
+  var before = with_second_drafts()
+  rule = "only the newest draft is discarded, and only if nobody has joined it"
+  expect broken_by("di", before: before, db => db.erase_draft("shared second")) == ""
+  expect broken_by("flo", before: before, db => db.erase_draft("shared second"))
+    == "only its authors change a book"
+
+  before.readers.put(("second", "flo"), Reader { is_removed: each(false, true) })
+  expect broken_by("ann", before: before, db => db.erase_draft("second")) == rule
+  before.drafts.put("shared third", later_draft(3, first_id: "shared"))
+  expect broken_by("di", before: before, db => db.erase_draft("shared second")) == rule
+}
+
 test "no draft outlasts its book" {
   before = with_second_drafts()
   expect broken_by("ann", before: before, db => db.erase_draft("book"))

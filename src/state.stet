@@ -252,6 +252,12 @@ pub State is saved_state.Stored {
     )
     proved require exact_copies
 
+    drafts_stay = tx.keeps_rule(
+      "only the newest draft is discarded, and only if nobody has joined it",
+      rules.only_unjoined_newest_drafts_go(before, after),
+    )
+    proved require drafts_stay
+
     own_solutions = tx.keeps_rule(
       "only its authors change a book's solution",
       rules.only_authors_change_solutions(before, after, tx.user_id),

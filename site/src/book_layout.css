@@ -1,6 +1,7 @@
 .book-header { align-items: center }
 
 .book-header .row { gap: 1rem }
+.book-header .drafts { gap: .25rem; margin-top: .6rem }
 .book-nav + :global(*) { margin-top: 1.5rem }
 
 .book-nav {

@@ -1,8 +1,11 @@
-// What goes around an author's screens for one book.
+// What goes around an author's screens for one draft of a book.
 import icons { Icon }
 import router
+import widgets/dialog
+import widgets/menus
 import ../../share/story { Stage }
-import ../../src/books
+import ../../src/books { Manuscript }
+import ../../src/drafts
 import ../../src/readers
 import ./layout { Shell }
 
@@ -14,7 +17,10 @@ pub view BookLayout(id: Text, children: view()) at "/books/{id}" in Shell {
   <title>{@manuscript.title}</title>
   <main class="flow">
     <header class="book-header">
-      <h1>{@manuscript.title}</h1>
+      <div>
+        <h1>{@manuscript.title}</h1>
+        <DraftControls id={id} manuscript={@manuscript}/>
+      </div>
       <div class="row">
         <StageBadge stage={@manuscript.stage}/>
         <button on.click={await Server.readers.set_open(id, not @is_open)}>
@@ -38,6 +44,46 @@ pub view BookLayout(id: Text, children: view()) at "/books/{id}" in Shell {
     </nav>
     children()
   </main>
+}
+
+view DraftControls(id: Str, manuscript: Manuscript) {
+  live number = manuscript.draft_number
+  live count = manuscript.draft_ids.size
+
+  fn start_next() {
+    newest = await Server.drafts.start_next(id)
+    router.push("/books/{newest}")
+  }
+
+  fn discard() {
+    detail = "Its chapters, characters and solution will go. Earlier drafts stay as they are."
+    if await dialog.confirm(
+      "Discard draft {@number}?",
+      detail: detail,
+      accept: "Discard",
+      is_destructive: true,
+    ) {
+      newest = await Server.drafts.discard(id)
+      router.replace("/books/{newest}")
+    }
+  }
+
+  <div class="row drafts">
+    <menus.Menu class="small">
+      view label() { "Draft {@number} of {@count}" <Icon name={icons.chevron_down}/> }
+      for i, draft_id in manuscript.draft_ids key draft_id {
+        <menus.MenuLink href="/books/{draft_id}" aria-current={if draft_id == id { "page" }}>
+          "Draft {i + 1}"
+        </menus.MenuLink>
+      }
+    </menus.Menu>
+    if @number == @count {
+      <button class="ghost small" on.click={await start_next()}>"Start the next draft"</button>
+    }
+    if manuscript.may_discard {
+      <button class="ghost small" on.click={await discard()}>"Discard this draft"</button>
+    }
+  </div>
 }
 
 pub view StageBadge(stage: Stage) {
