@@ -51,5 +51,10 @@ pub fn heading(number: Int, title: Str) -> Text {
   if title.is_blank() { "Chapter {number}" } else { "Chapter {number}: {title}" }
 }
 
-// Readers can join a book that's being prepared, but can only report while it's open.
+// The title as readers see it: "Fog", and then "Fog (draft 2)".
+pub fn draft_title(title: Str, number: Int) -> Text {
+  if number == 1 { title } else { "{title} (draft {number})" }
+}
+
+// Readers can join a draft that's being prepared, but can only report while it's open.
 pub type Stage = preparing | open | closed

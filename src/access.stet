@@ -196,14 +196,14 @@ pub fn book_invited_to(db: State, user_id: Str, first_id: Str) -> Book {
 
 // ## Someone who has a draft's code
 
-// Returns the draft's id and its book, if the user may become one of its readers or already is one.
-pub fn draft_to_join(db: State, user_id: Str, typed_code: Str) -> (Text, Book) {
+// Returns its id, the draft and its book, if the user may become one of its readers or already is.
+pub fn draft_to_join(db: State, user_id: Str, typed_code: Str) -> (Text, Draft, Book) {
   (draft_id, draft) = db.drafts.find(it => it.code, reader_code.from_typed(typed_code))
     else fail calls.not_found("No book has that code. Check it, or ask the authors for a new one.")
   book = db.book_of(draft) else panic(drafts_have_books)
   refusal = why_not_join(standing(db, user_id, draft_id, book), is_closed: draft.stage is :closed)
   if refusal is some(reason) { fail calls.forbidden(reason) }
-  (draft_id, book)
+  (draft_id, draft, book)
 }
 
 type Standing = author | invited | reader | removed | outsider

@@ -224,3 +224,25 @@ test "accepting an invitation opens the newest draft" with test_tabs {
     expect tab.address() == "/books/{second.id}"
   })
 }
+
+test "from draft 2, readers see the draft's number beside the title" with test_tabs {
+  play(() => {
+    (first, bo) = (listed_book(), joined("bo"))
+    titled: List<(TestBook, Text)> = [
+      (first, "Death of ann"),
+      (first.next_draft(), "Death of ann (draft 2)"),
+    ]
+    tab = bo.open_tab("/")
+    for (draft, title) in titled {
+      expect draft.author.open_tab("/slips/{draft.id}").texts(css(".slip h2"))
+        == List.filled(4, title)
+      tab.visit("/join/{draft.code()}")
+      expect tab.texts(css("h1")) == [title]
+      tab.click("Join as a test reader")
+      expect tab.address() == "/read/{draft.id}" and tab.texts(css("h1")) == [title]
+    }
+
+    tab.visit("/")
+    expect tab.texts(css(".shelf h3")) == ["Death of ann (draft 2)", "Death of ann"]
+  })
+}

@@ -1,5 +1,6 @@
 // How someone with a draft's code becomes one of its test readers.
 import server/backend { Tx, User }
+import ../share/story { draft_title }
 import ./access
 import ./authors
 import ./state { Reader, State }
@@ -8,14 +9,15 @@ pub data Offer { book_id: Text, title: Text, authors: List<Text>, is_reader: Boo
 
 // What a code is for, so that its holder can see what they'd be joining.
 export query offer(user: User, db: State, code: Text) -> Offer {
-  (book_id, book) = access.draft_to_join(db, user.id, code)
+  (book_id, draft, book) = access.draft_to_join(db, user.id, code)
   is_reader = access.has_joined_as_reader(db, user.id, book_id)
-  Offer { book_id, title: book.title, authors: authors.names(db, book), is_reader }
+  title = draft_title(book.title, draft.number())
+  Offer { book_id, title, authors: authors.names(db, book), is_reader }
 }
 
 // Returns the draft's id. Joining again changes nothing.
 export mutation join(edit db: State, edit tx: Tx, code: Text) -> Text {
-  (book_id, _) = access.draft_to_join(db, tx.user_id, code)
+  (book_id, _, _) = access.draft_to_join(db, tx.user_id, code)
   if not access.has_joined_as_reader(db, tx.user_id, book_id) {
     db.readers.put((book_id, tx.user_id), Reader { is_removed: false })
   }

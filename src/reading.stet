@@ -4,7 +4,7 @@ import calls
 import server/backend { Tx, User }
 import server/private_rows { Private }
 import ../share/guess { Guess }
-import ../share/story { ChapterId, CharacterId, Stage, Story }
+import ../share/story { ChapterId, CharacterId, draft_title, Stage, Story }
 import ./access
 import ./authors
 import ./state { Report, State }
@@ -37,7 +37,7 @@ pub data Progress {
 export query shelf(user: User, db: State) -> List<Progress> {
   access.drafts_read(db, user).map(reader => Progress {
     book_id: reader.draft_id,
-    title: reader.book.title,
+    title: draft_title(reader.book.title, reader.draft.number()),
     authors: authors.names(db, reader.book),
     stage: reader.draft.stage,
     reported: access.own_reports(db, reader).size,
@@ -50,7 +50,7 @@ export query notebook(user: User, db: State, book_id: Text) -> Notebook {
   (book, draft) = (reader.book, reader.draft)
   reports = access.own_reports(db, reader)
   Notebook {
-    title: book.title,
+    title: draft_title(book.title, draft.number()),
     authors: authors.names(db, book),
     stage: draft.stage,
     chapter_count: draft.story.chapters.size,

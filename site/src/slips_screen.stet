@@ -2,6 +2,7 @@
 import browser
 import icons { Icon }
 import ../../share/reader_code
+import ../../share/story { draft_title }
 import ../../src/books
 import ../../src/readers
 import ./layout { Shell }
@@ -11,11 +12,12 @@ const slips_on_a_sheet = 4
 view SlipsScreen(id: Text) at "/slips/{id}" in Shell {
   live manuscript = await Server.books.manuscript(id)
   live panel = await Server.readers.panel(id)
+  live title = draft_title(@manuscript.title, @manuscript.draft_number)
   var host = ""
 
   task find_host { @host = browser.window.location.host }
 
-  <title>"Slips for {@manuscript.title}"</title>
+  <title>"Slips for {@title}"</title>
   <main class="flow narrow">
     <header>
       <a href="/books/{id}/people">"Back to the book"</a>
@@ -25,7 +27,7 @@ view SlipsScreen(id: Text) at "/slips/{id}" in Shell {
     </header>
     for i in 0..slips_on_a_sheet {
       <article class="slip">
-        <h2>{@manuscript.title}</h2>
+        <h2>{@title}</h2>
         <p>
           "Stop after each chapter and tell us whom you suspect. Sign in at "
           <strong>{@host}</strong>
