@@ -1,4 +1,4 @@
-// All that a book's findings are worked out from. Only its authors are sent this.
+// All that a draft's findings are worked out from. Only its authors are sent this.
 import ./guess { Guess }
 import ./solution { Solution }
 import ./story { CharacterId, Story }
@@ -6,7 +6,8 @@ import ./story { CharacterId, Story }
 // `guesses` has one for each chapter that they've reported on, in order.
 pub data Reading { key reader_id: Text, name: Text, guesses: List<Guess> }
 
-pub data Casefile { story: Story, solution: Solution, readings: List<Reading> }
+// `returning` are the readers who have reported on an earlier draft. They're only listed.
+pub data Casefile { story: Story, solution: Solution, readings: List<Reading>, returning: List<Reading> = [] }
 
 pub fn Reading.named(self) -> List<CharacterId?> {
   claim result.size == @guesses.size

@@ -75,6 +75,11 @@ pub fn reports_of(db: State, author: Author, reader_id: Str) -> List<Report> {
   rows.map(row => row.read(private_rows.read_as(reader_id)) else panic(reader_owns_reports))
 }
 
+// Whether they've reported on an earlier draft, which they may do after joining this one.
+pub fn is_returning(db: State, author: Author, reader_id: Str) -> Bool {
+  db.has_reported_on_any(reader_id, db.drafts_before(author.draft_id, author.draft))
+}
+
 // How far the furthest reader has got, even if they've been removed, since they may come back.
 pub fn chapters_read(db: State, author: Author) -> Int {
   claim result == 0 or db.reports.count_by(it => it.chapter, (author.draft_id, result)) > 0

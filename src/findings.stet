@@ -4,7 +4,17 @@ import ../share/casefile { Casefile, Reading }
 import ./access
 import ./state { State }
 
-// This leaves out readers who were removed, and those who haven't begun.
+spec fn knows_earlier_draft(db: State, draft_id: Text, person_id: Text) -> Bool {
+  draft = db.drafts.row(draft_id) else return false
+  any id: Text {
+    db.drafts.row(id) is some(other)
+      and other.first_id(id) == draft.first_id(draft_id)
+      and other.number() < draft.number()
+      and db.reports.row((id, person_id, 1)) is not none
+  }
+}
+
+// Its readings leave out readers who were removed, are returning, or haven't begun.
 export query casefile(user: User, db: State, book_id: Text) -> Casefile {
   // Whatever stage the book is at, a removed reader counts in no finding.
   claim if succeeds {
@@ -13,23 +23,34 @@ export query casefile(user: User, db: State, book_id: Text) -> Casefile {
     }
   }
 
+  // Nor does anyone who has reported on an earlier draft.
+  claim if succeeds {
+    every reading in result.readings { not knows_earlier_draft(db, book_id, reading.reader_id) }
+  }
+
   // Every other reader who has reported does count.
   claim if succeeds {
     every id: Text {
       if db.readers.row((book_id, id))?.is_removed == false
-          and db.reports.row((book_id, id, 1)) is not none {
+          and db.reports.row((book_id, id, 1)) is not none
+          and not knows_earlier_draft(db, book_id, id) {
         any reading in result.readings { reading.reader_id == id }
       }
     }
   }
 
   author = access.author(db, user.id, book_id)
-  var readings = List<Reading>()
+  var readings = List<Reading>(), returning = List<Reading>()
   for (reader_id, reader) in access.readers(db, author) {
+    if reader.is_removed { continue }
     guesses = access.reports_of(db, author, reader_id).map(report => report.guess)
-    if reader.is_removed or guesses.is_empty() { continue }
-    readings.push(Reading { reader_id, name: access.name_of(db, reader_id), guesses })
+    reading = Reading { reader_id, name: access.name_of(db, reader_id), guesses }
+    if access.is_returning(db, author, reader_id) {
+      returning.push(reading)
+    } else if not reading.guesses.is_empty() {
+      readings.push(reading)
+    }
   }
 
-  Casefile { story: author.draft.story, solution: access.solution(db, author), readings }
+  Casefile { story: author.draft.story, solution: access.solution(db, author), readings, returning }
 }

@@ -82,6 +82,12 @@ pub fn TestBook.next_draft(self) -> TestBook {
   TestBook { ..self, id: @author.send(Server.drafts.start_next(@id)) }
 }
 
+pub fn TestBook.open_next_draft(self) -> TestBook {
+  draft = @next_draft()
+  draft.set_open(true)
+  draft
+}
+
 pub fn address_of(name: Str) -> Text { "{name}@example.com" }
 
 pub fn TestBook.open_findings(self) -> BrowserTab { @author.open_tab("/books/{@id}") }
@@ -131,8 +137,12 @@ pub fn TestBook.reporting(
 // Adds a reader, who names these suspects after the first chapters.
 pub fn TestBook.read_by(self, name: Str, suspects: [Str]) -> ignorable TestClient {
   reader = @add_reader(name)
-  for i, suspect in suspects { reader.send(@reporting(i + 1, suspect)) }
+  @report_as(reader, suspects)
   reader
+}
+
+pub fn TestBook.report_as(self, reader: TestClient, suspects: [Str], from: Int = 1) {
+  for i, suspect in suspects { reader.send(@reporting(from + i, suspect)) }
 }
 
 // It's taking reports on six chapters. The Niece did it, and everyone is there from the start.

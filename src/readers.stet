@@ -11,6 +11,7 @@ pub data ListedReader {
   reported: Int,
   last_report: Moment?,
   is_removed: Bool,
+  is_returning: Bool,
 }
 
 pub data Panel { code: Text, readers: List<ListedReader> }
@@ -25,6 +26,7 @@ export query panel(user: User, db: State, book_id: Text) -> Panel {
       reported: reports.size,
       last_report: reports.last()?.at,
       is_removed: reader.is_removed,
+      is_returning: access.is_returning(db, author, id),
     }
   })
 

@@ -173,8 +173,18 @@ pub fn State.draft_ids(self, first_id: Text) -> List<Text> {
   @drafts.all_by(it => it.place).under(first_id).keys()
 }
 
+pub fn State.drafts_before(self, id: Text, draft: Draft) -> List<Text> {
+  first_id = draft.first_id(id)
+  @drafts.all_by(it => it.place).under(first_id).before((first_id, draft.number())).keys()
+}
+
 pub fn State.newest_draft_id(self, first_id: Text) -> Text {
   @draft_ids(first_id).last() else panic("a book has its first draft")
+}
+
+// A reader begins with chapter 1, and that report stays even if they're removed.
+pub fn State.has_reported_on_any(self, person_id: Str, ids: [Text]) -> Bool {
+  ids.any(id => @reports.has((id, person_id, 1)))
 }
 
 pub fn State.save_book(edit self, first_id: Str, book: Book) {

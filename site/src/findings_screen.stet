@@ -6,6 +6,7 @@ import ../../src/findings
 import ../../src/readers
 import ./book_layout { BookLayout }
 import ./findings/overview { Findings }
+import ./findings/returning { ReturningReaders }
 
 view FindingsScreen(id: Text) at "/books/{id}" in BookLayout {
   live file = await Server.findings.casefile(id)
@@ -16,18 +17,23 @@ view FindingsScreen(id: Text) at "/books/{id}" in BookLayout {
     <Checklist
       book_id={id}
       file={@file}
-      has_readers={@panel.readers.any(reader => not reader.is_removed)}
+      has_readers={@panel.readers.any(reader => not reader.is_removed and not reader.is_returning)}
       is_open={@manuscript.stage is :open}
     />
   } else {
     <Findings file={@file}/>
   }
+  if not @file.returning.is_empty() { <ReturningReaders file={@file}/> }
 }
 
 view Checklist(book_id: Str, file: Casefile, has_readers: Bool, is_open: Bool) {
   <section class="card stack checklist">
     <hgroup>
-      <h2>"Your findings will appear with the first report"</h2>
+      if file.returning.is_empty() {
+        <h2>"Your findings will appear with the first report"</h2>
+      } else {
+        <h2>"Your findings will appear with a new reader's first report"</h2>
+      }
       <p>"Here's what it takes to get there."</p>
     </hgroup>
     <ol class="list">

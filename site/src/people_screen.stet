@@ -67,7 +67,7 @@ view CodeCard(book_id: Str, code: Str) {
 
 view ReaderRow(book_id: Str, reader: ListedReader) {
   fn remove() {
-    detail = "They'll lose the book, and their reports will be left out of your findings. You can bring them back."
+    detail = "They'll lose this draft, and their reports will be left out of its findings. You can bring them back."
     if await dialog.confirm("Remove {reader.name}?", detail: detail, accept: "Remove") {
       await Server.readers.set_removed(book_id, reader.id, true)
     }
@@ -87,6 +87,7 @@ view ReaderRow(book_id: Str, reader: ListedReader) {
         }
       </small>
     </div>
+    if reader.is_returning { <span class="badge">"Returning"</span> }
     if reader.is_removed {
       <button
         class="small"

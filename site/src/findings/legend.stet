@@ -12,17 +12,20 @@ pub data Swatch { suspect: CharacterId?, name: Text, tone: Int, is_culprit: Bool
 
 pub type Legend { pub readonly swatches: List<Swatch> }
 
-// The culprit comes first, so that their band has a flat floor to be measured from.
-pub fn Legend.new(file: Casefile) -> Legend {
+// The culprit comes first, so that their band has a flat floor to be measured from. The innocent
+// keep any color that they have in the legend of `beside`, and the rest get the next ones.
+pub fn Legend.new(file: Casefile, beside: Casefile? = none) -> Legend {
   named = Set.of(file.readings.flat_map(reading => reading.named()))
-  var swatches = List<Swatch>(), others = 0
+  var swatches = List<Swatch>()
+  var innocents = if beside is some(other) { Legend(other).innocents() } else { [] }
   for character in file.story.cast {
     (id, name) = (character.id, character.profile.name)
     if file.solution.ending.culprit == id {
       swatches.insert(0, Swatch { suspect: id, name, tone: culprit_tone, is_culprit: true })
     } else if named.has(some(id)) or file.solution.uses_character(id) {
-      swatches.push(Swatch { suspect: id, name, tone: culprit_tone + 1 + others % other_tones })
-      others += 1
+      turn = innocents.find(id) else innocents.size
+      if turn == innocents.size { innocents.push(id) }
+      swatches.push(Swatch { suspect: id, name, tone: culprit_tone + 1 + turn % other_tones })
     }
   }
 
@@ -31,6 +34,10 @@ pub fn Legend.new(file: Casefile) -> Legend {
   }
 
   Legend { swatches }
+}
+
+fn Legend.innocents(self) -> List<CharacterId> {
+  @swatches.filter(swatch => not swatch.is_culprit).filter_map(swatch => swatch.suspect)
 }
 
 pub fn Legend.swatch(self, suspect: CharacterId?) -> Swatch {

@@ -71,7 +71,7 @@ pub view ReaderTable(file: Casefile, colors: Legend, verdicts: List<Verdict>) {
   </section>
 }
 
-view Path(reading: Reading, colors: Legend, chapter_count: Int, settled: Int?) {
+pub view Path(reading: Reading, colors: Legend, chapter_count: Int, settled: Int?) {
   <span class="path">
     for i in 0..chapter_count {
       if reading.guesses.get(i) is some(guess) {

@@ -1,0 +1,115 @@
+// Readers who come back for a later draft.
+import test_tabs { BrowserTab, css }
+import server/scenarios { wait }
+import ./account { joined }
+import ./findings
+import ./fixture { open_book, six_chapter_book, TestBook }
+import ./main { play }
+import ./readers
+
+with scenarios
+
+// The names of those who count in a draft's findings, and of those who are listed apart.
+fn counted_and_apart(draft: TestBook) -> (List<Text>, List<Text>) {
+  file = draft.author.send(Server.findings.casefile(draft.id))
+  (file.readings.map(it => it.name), file.returning.map(it => it.name))
+}
+
+fn marked_returning(draft: TestBook) -> List<Text> {
+  everyone = draft.author.send(Server.readers.panel(draft.id)).readers
+  everyone.filter(it => it.is_returning).map(it => it.name)
+}
+
+test "someone who has reported on any earlier draft is returning, even if they were removed there" {
+  play(() => {
+    (first, other_book) = (open_book(), open_book(author_name: "zed"))
+    (bo, cy, di) =
+      (first.read_by("bo", ["Vicar"]), first.add_reader("cy"), other_book.read_by("di", ["Vicar"]))
+    first.set_removed("bo", each(false, true))
+    third = first.next_draft().open_next_draft()
+    for reader in [bo, cy, di] {
+      third.admit(reader)
+      third.report_as(reader, ["Niece"])
+    }
+
+    expect counted_and_apart(third) == (["cy", "di"], ["bo"]) and marked_returning(third) == ["bo"]
+    expect marked_returning(first) == []
+
+    third.set_removed("bo", true)
+    expect counted_and_apart(third) == (["cy", "di"], []) and marked_returning(third) == ["bo"]
+  })
+}
+
+test "someone who joins two drafts becomes returning with their first report on the earlier" {
+  play(() => {
+    first = open_book()
+    (second, bo) = (first.open_next_draft(), joined("bo"))
+    second.admit(bo)
+    first.admit(bo)
+    expect counted_and_apart(second) == ([], [])
+    first.report_as(bo, [""])
+    expect counted_and_apart(second) == ([], ["bo"]) and counted_and_apart(first) == (["bo"], [])
+  })
+}
+
+// ## Through the page
+
+// All that the findings say and draw, down to each band's shape and color.
+fn findings_on(tab: BrowserTab) -> List<Text> {
+  wait(5s)
+  var shown = tab.texts(css(".headline, .frame, .frame + .legend, .camps, .trail, .reader-table"))
+  for name in ["Niece", "Vicar", "Butler", "No one"] {
+    band = css(".band[data-name='{name}']")
+    if tab.count(band) == 0 { continue }
+    for attribute in ["class", "d"] { shown.push(tab.attribute(band, attribute) else never) }
+  }
+
+  shown
+}
+
+test "returning readers are listed apart, and change nothing in the findings" with test_tabs {
+  play(() => {
+    first = six_chapter_book(reveal_chapter: 6)
+    first.lay_trail("Butler", [2])
+    back = ["bo", "cy", "di"].map(name => first.read_by(name, ["Niece"]))
+    second = first.open_next_draft()
+    second.read_by("flo", ["Niece", "Butler", "Butler", "Butler", "Butler", "Niece"])
+    tab = second.open_findings()
+    before = findings_on(tab)
+    expect before[0].starts_with("The solution holds") and tab.count(css(".returning")) == 0
+
+    // Nobody else names the Vicar, who is listed before the Butler, or no one.
+    for reader in back { second.admit(reader) }
+    back[0].send(second.reporting(1, "Niece", note: "I remember her"))
+    second.report_as(back[0], ["Niece"; 5], from: 2)
+    second.report_as(back[1], ["Vicar", "Butler", ""])
+    expect findings_on(tab) == before
+    expect tab.texts(css(".returning strong")) == ["bo", "cy", "di"]
+    expect tab.texts(css(".returning small, .returning q"))
+      == ["Chapter 1: Niece", "I remember her", "No reports yet"]
+    expect tab.count(css(".returning .step[role=img]")) == 6 + 3
+    expect tab.count(css(".returning .settled, .returning .verdict")) == 0
+
+    // The Butler has his band's color, and the Vicar has the next.
+    expect tab.count(css(".band.tone-2[data-name=Butler]")) == 1
+    expect tab.count(css(".returning .tone-2[aria-label^='Chapter 2: Butler']")) == 1
+    expect tab.count(css(".returning .tone-3[aria-label^='Chapter 1: Vicar']")) == 1
+
+    tab.click("People")
+    expect tab.texts(css(".readers strong, .readers .badge"))
+      == ["bo", "Returning", "cy", "Returning", "di", "Returning", "flo"]
+  })
+}
+
+test "a draft that only has returning readers lists them, and has no findings yet" with test_tabs {
+  play(() => {
+    first = six_chapter_book()
+    (bo, second) = (first.read_by("bo", ["Vicar"]), first.open_next_draft())
+    second.admit(bo)
+    second.report_as(bo, ["Niece"; 6])
+    tab = second.open_findings()
+    expect tab.texts(css("h2"))
+      == ["Your findings will appear with a new reader's first report", "Returning readers"]
+    expect tab.count(css(".checklist .done")) == 3 and tab.count(css(".returning .step")) == 6
+  })
+}
