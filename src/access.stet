@@ -172,6 +172,11 @@ fn read_own(rows: [Private<Report>?], reader_id: Str) -> List<Report> {
   })
 }
 
+// Whether they've reported on a later draft.
+pub fn has_moved_on(db: State, reader: TestReader) -> Bool {
+  db.has_reported_on_any(reader.id, db.drafts_after(reader.draft_id, reader.draft))
+}
+
 pub fn has_reported(db: State, user_id: Str, draft_id: Str, number: Int) -> Bool {
   db.reports.has((draft_id, user_id, number))
 }

@@ -16,10 +16,12 @@ pub data Question { key chapter: ChapterId, number: Int, title: Text, suspects: 
 
 pub data Entry { key number: Int, title: Text, guess: Guess, suspect_name: Text? }
 
+// `has_moved_on` says that they've reported on a later draft, and so can't on this one.
 pub data Notebook {
   title: Text,
   authors: List<Text>,
   stage: Stage,
+  has_moved_on: Bool,
   chapter_count: Int,
   entries: List<Entry>,
   question: Question?,
@@ -30,6 +32,7 @@ pub data Progress {
   title: Text,
   authors: List<Text>,
   stage: Stage,
+  has_moved_on: Bool,
   reported: Int,
   chapter_count: Int,
 }
@@ -40,6 +43,7 @@ export query shelf(user: User, db: State) -> List<Progress> {
     title: draft_title(reader.book.title, reader.draft.number()),
     authors: authors.names(db, reader.book),
     stage: reader.draft.stage,
+    has_moved_on: access.has_moved_on(db, reader),
     reported: access.own_reports(db, reader).size,
     chapter_count: reader.draft.story.chapters.size,
   })
@@ -49,13 +53,16 @@ export query notebook(user: User, db: State, book_id: Text) -> Notebook {
   reader = access.reader(db, user.id, book_id)
   (book, draft) = (reader.book, reader.draft)
   reports = access.own_reports(db, reader)
+  has_moved_on = access.has_moved_on(db, reader)
+  may_report = draft.stage is :open and not has_moved_on
   Notebook {
     title: draft_title(book.title, draft.number()),
     authors: authors.names(db, book),
     stage: draft.stage,
+    has_moved_on,
     chapter_count: draft.story.chapters.size,
     entries: List.filled_by(reports.size, i => entry(draft.story, i + 1, reports[i].guess)),
-    question: if draft.stage is :open { question(draft.story, reports) } else { none },
+    question: if may_report { question(draft.story, reports) } else { none },
   }
 }
 
@@ -97,12 +104,24 @@ fn question(outline: Story, reports: [Report]) -> Question? {
   }
 }
 
-// It's the next chapter of an open draft, for a reader who hasn't been removed.
+spec fn knows_later_draft(db: State, user_id: Text, book_id: Text) -> Bool {
+  draft = db.drafts.row(book_id) else return false
+  any id: Text {
+    db.drafts.row(id) is some(other)
+      and other.first_id(id) == draft.first_id(book_id)
+      and other.number() > draft.number()
+      and db.reports.row((id, user_id, 1)) is not none
+  }
+}
+
+// It's the next chapter of an open draft, for a reader who hasn't been removed, and hasn't reported
+// on a later draft.
 spec fn is_due(db: State, user_id: Text, book_id: Text, chapter: ChapterId) -> Bool {
   draft = db.drafts.row(book_id) else return false
   number = draft.story.number_of(chapter) else return false
   db.readers.row((book_id, user_id))?.is_removed == false
     and draft.stage is :open
+    and not knows_later_draft(db, user_id, book_id)
     and db.reports.row((book_id, user_id, number)) is none
     and (number == 1 or db.reports.row((book_id, user_id, number - 1)) is not none)
 }
@@ -163,6 +182,10 @@ export mutation report(
   }
 
   reader = access.reader(db, tx.user_id, book_id)
+  if access.has_moved_on(db, reader) {
+    fail calls.forbidden("You've reported on a later draft, so you can't report on this one.")
+  }
+
   draft = reader.draft
   if draft.stage is not :open {
     fail calls.forbidden("The authors aren't taking reports just now.")

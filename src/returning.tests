@@ -1,4 +1,5 @@
 // Readers who come back for a later draft.
+import tasks
 import test_tabs { BrowserTab, css }
 import server/scenarios { wait }
 import ./account { joined }
@@ -52,7 +53,62 @@ test "someone who joins two drafts becomes returning with their first report on 
   })
 }
 
+const moved_on = "You've reported on a later draft, so you can't report on this one."
+
+test "a report on a draft ends someone's reports on every earlier one, and no later one" {
+  play(() => {
+    first = open_book()
+    second = first.open_next_draft()
+    third = second.open_next_draft()
+    (fourth, bo) = (third.open_next_draft(), first.read_by("bo", ["Vicar"]))
+    for draft in [second, third, fourth] { draft.admit(bo) }
+    bo.send(first.reporting(2, "Vicar"))
+
+    bo.send(third.reporting(1, "Niece"))
+    third.set_removed("bo", each(false, true))
+    for report in [first.reporting(3, "Vicar"), second.reporting(1, "Vicar")] {
+      expect bo.send(report) fails e and e.message == moved_on
+    }
+
+    bo.send(fourth.reporting(1, "Niece"))
+    expect first.author.send(Server.findings.casefile(first.id)).readings.map(it => it.guesses.size)
+      == [2]
+  })
+}
+
+test "someone who reports on two drafts at once counts in just one of them" {
+  play(() => {
+    first = open_book()
+    (second, bo) = (first.open_next_draft(), first.add_reader("bo"))
+    second.admit(bo)
+    reports = [first.reporting(1, "Vicar"), second.reporting(1, "Niece")]
+    simulate(only: [], () => {
+      statuses = tasks.map_index(2, i => bo.post_call(reports[i]).status())
+      counted = (counted_and_apart(first).0, counted_and_apart(second).0)
+      expect (statuses == [200, 200] and counted == (["bo"], []))
+        or (statuses == [403, 200] and counted == ([], ["bo"]))
+    })
+  })
+}
+
 // ## Through the page
+
+test "a reader who has moved on is told why there's no question, and can look back" with test_tabs {
+  play(() => {
+    first = open_book()
+    (bo, second) = (first.read_by("bo", ["Vicar"]), first.open_next_draft())
+    second.admit(bo)
+    tab = bo.open_tab("/read/{first.id}")
+    expect tab.is_visible("Now read chapter 2")
+    second.report_as(bo, ["Niece"])
+    first.set_open(each(true, false))
+    wait(5s)
+    expect tab.texts(css("h2")) == ["You've reported on a later draft", "Your notebook"]
+    expect tab.texts(css(".notebook strong")) == ["Vicar"]
+    tab.visit("/")
+    expect tab.texts(css(".reading .status")) == ["Chapter 2 is next", "You're on a later draft"]
+  })
+}
 
 // All that the findings say and draw, down to each band's shape and color.
 fn findings_on(tab: BrowserTab) -> List<Text> {

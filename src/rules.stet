@@ -176,6 +176,15 @@ pub fn only_readers_report(before: State, after: State, user_id: Str) -> Bool {
   })
 }
 
+// Otherwise they'd count there with what they had learned from the later one.
+pub fn readers_never_go_back_a_draft(before: State, after: State) -> Bool {
+  after.reports.all_changes(before.reports, ((draft_id, reader_id, _), _, new_report) => {
+    new_report is none
+      or (before.drafts.get(draft_id) is some(draft)
+        and not before.has_reported_on_any(reader_id, before.drafts_after(draft_id, draft)))
+  })
+}
+
 // Readers are sent parts of these rows, so a secret could show in one that was saved along with it.
 // A new draft is saved with its solution, but is only a copy.
 pub fn secrets_leave_no_trace(before: State, after: State) -> Bool {

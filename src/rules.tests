@@ -357,6 +357,19 @@ test "only the newest draft is discarded, and only if nobody has joined it" {
   expect broken_by("di", before: before, db => db.erase_draft("shared second")) == rule
 }
 
+test "nobody reports on a draft after reporting on a later one" {
+  var before = with_second_drafts()
+  before.readers.put(("second", "ed"), Reader { is_removed: false })
+  expect broken_by("ed", before: before, db => db.reports.put(("book", "ed", 2), report_by("ed")))
+    == ""
+
+  before.reports.put(("second", "ed", 1), report_by("ed"))
+  expect broken_by("ed", before: before, db => db.reports.put(("second", "ed", 2), report_by("ed")))
+    == ""
+  expect broken_by("ed", before: before, db => db.reports.put(("book", "ed", 2), report_by("ed")))
+    == "nobody reports on a draft after reporting on a later one"
+}
+
 test "no draft outlasts its book" {
   before = with_second_drafts()
   expect broken_by("ann", before: before, db => db.erase_draft("book"))

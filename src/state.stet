@@ -178,6 +178,11 @@ pub fn State.drafts_before(self, id: Text, draft: Draft) -> List<Text> {
   @drafts.all_by(it => it.place).under(first_id).before((first_id, draft.number())).keys()
 }
 
+pub fn State.drafts_after(self, id: Text, draft: Draft) -> List<Text> {
+  first_id = draft.first_id(id)
+  @drafts.all_by(it => it.place).under(first_id).after((first_id, draft.number())).keys()
+}
+
 pub fn State.newest_draft_id(self, first_id: Text) -> Text {
   @draft_ids(first_id).last() else panic("a book has its first draft")
 }
@@ -301,6 +306,12 @@ pub State is saved_state.Stored {
       rules.only_readers_report(before, after, tx.user_id),
     )
     proved require own_reports
+
+    no_way_back = tx.keeps_rule(
+      "nobody reports on a draft after reporting on a later one",
+      rules.readers_never_go_back_a_draft(before, after),
+    )
+    proved require no_way_back
 
     no_trace = tx.keeps_rule(
       "saving a solution or a report changes no person, book or reader",

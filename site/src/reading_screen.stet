@@ -65,6 +65,10 @@ view NothingToReport(notebook: Notebook) {
       <Icon name={icons.book_check}/>
       <h2>"You've reported on every chapter"</h2>
       <p>"Thank you. Were you right? Only the book will tell you."</p>
+    } else if notebook.has_moved_on {
+      <Icon name={icons.lock}/>
+      <h2>"You've reported on a later draft"</h2>
+      <p>"What you read there could sway you, so you can't report on this one."</p>
     } else if notebook.stage is :preparing {
       <Icon name={icons.hourglass}/>
       <h2>"The authors are still getting ready"</h2>

@@ -67,6 +67,8 @@ view ReadingCard(book: Progress) {
         <span>"{book.reported} of {book.chapter_count.with_noun("chapter", "chapters")}"</span>
         if book.chapter_count > 0 and book.reported == book.chapter_count {
           <span class="status success">"Finished"</span>
+        } else if book.has_moved_on {
+          <span class="status">"You're on a later draft"</span>
         } else if book.stage is :open {
           <span class="status primary">"Chapter {book.reported + 1} is next"</span>
         } else {
