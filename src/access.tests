@@ -10,6 +10,7 @@ import ./chapters
 import ./authors
 import ./cast
 import ./drafts
+import ./findings
 import ../share/solution { Ending, Plant, Trail }
 import ../share/story { Profile }
 import ./solutions
@@ -54,6 +55,7 @@ test "a reader or a stranger who sends an author's call is told that there's no 
         Server.cast.update(book.id, butler.id, Edit.of(butler.profile, butler.profile))
       ),
       outsider.post_call(Server.cast.remove(book.id, Seen.of(butler))),
+      outsider.post_call(Server.findings.comparison(book.next_draft().id)),
       outsider.post_call(Server.drafts.start_next(book.id)),
       outsider.post_call(Server.drafts.discard(book.next_draft().id)),
     ]

@@ -1,4 +1,5 @@
 // The reports that authors see. The page works out the findings from them.
+import calls
 import server/backend { User }
 import ../share/casefile { Casefile, Reading }
 import ./access
@@ -53,4 +54,18 @@ export query casefile(user: User, db: State, book_id: Text) -> Casefile {
   }
 
   Casefile { story: author.draft.story, solution: access.solution(db, author), readings, returning }
+}
+
+pub data Comparison { earlier: Casefile, later: Casefile, later_number: Int }
+
+// A draft and the one before it.
+export query comparison(user: User, db: State, book_id: Text) -> Comparison {
+  draft = access.author(db, user.id, book_id).draft
+  earlier_id = db.drafts_before(book_id, draft).last()
+    else fail calls.not_found("Draft 1 has no earlier draft to be compared with.")
+  Comparison {
+    earlier: casefile(user, db, earlier_id),
+    later: casefile(user, db, book_id),
+    later_number: draft.number(),
+  }
 }

@@ -33,6 +33,7 @@ pub type AuthorsCall =
   | move(ChapterId, ChapterId?)
   | remove_chapter(Seen<Chapter>)
   | casefile
+  | comparison
   | panel
   | set_open(Bool)
   | replace_code
@@ -61,6 +62,7 @@ pub fn send(edit db: State, edit tx: Tx, user: User, book: Text, call: AuthorsCa
     :move(id, before) => chapters.move(edit db, edit tx, book, id, before)
     :remove_chapter(seen) => chapters.remove(edit db, edit tx, book, seen)
     :casefile => _ = findings.casefile(user, db, book)
+    :comparison => _ = findings.comparison(user, db, book)
     :panel => _ = readers.panel(user, db, book)
     :set_open(is_open) => readers.set_open(edit db, edit tx, book, is_open)
     :replace_code => readers.replace_code(edit db, edit tx, book)

@@ -3,6 +3,7 @@ import calls { CallError }
 import site
 import ./layout { Layout, TopBar }
 import ./account_screen
+import ./compare_screen
 import ./example_screen
 import ./findings_screen
 import ./join_screen

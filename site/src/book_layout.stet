@@ -32,6 +32,11 @@ pub view BookLayout(id: Text, children: view()) at "/books/{id}" in Shell {
       <a href="/books/{id}" aria-current={if @section == "" { "page" }}>
         <Icon name={icons.waves}/>"Findings"
       </a>
+      if @manuscript.draft_number > 1 {
+        <a href="/books/{id}/compare" aria-current={if @section == "compare" { "page" }}>
+          <Icon name={icons.git_compare_arrows}/>"Compare"
+        </a>
+      }
       <a href="/books/{id}/manuscript" aria-current={if @section == "manuscript" { "page" }}>
         <Icon name={icons.book_open}/>"Manuscript"
       </a>

@@ -4,7 +4,7 @@ import ../wording { suspect_name }
 import ./solving { finished_count, leak, solved_by, Verdict }
 import ./tally { Tally }
 
-fn is_provisional(verdicts: [Verdict]) -> Bool { 2 * finished_count(verdicts) < verdicts.size }
+pub fn is_provisional(verdicts: [Verdict]) -> Bool { 2 * finished_count(verdicts) < verdicts.size }
 
 fn title(verdicts: [Verdict], leak_chapter: Int?) -> Text {
   // A verdict never reads as final while fewer than half of the readers have finished.
@@ -23,14 +23,18 @@ pub view Headline(file: Casefile, verdicts: List<Verdict>) {
   live reveal_chapter = file.reveal_chapter()
   live leak_chapter = leak(verdicts, @reveal_chapter)
   live totals = Tally(verdicts, @reveal_chapter)
+  live has_culprit = file.solution.ending.culprit is not none
   live culprit = suspect_name(file.story, file.solution.ending.culprit)
   live of_finished = "of {@finished.with_noun("finished reader", "finished readers")}"
 
   <section class="card headline" class.leaks={@leak_chapter is not none}>
     <hgroup>
-      if verdicts.is_empty() {
+      if not @has_culprit {
         <h2>"Who did it?"</h2>
         <p>"Mark the culprit under Solution, to see when each reader settled on the truth."</p>
+      } else if verdicts.is_empty() {
+        <h2>"Too early to tell"</h2>
+        <p>"There are no reports to count yet."</p>
       } else if @finished == 0 {
         <h2>"Too early to tell"</h2>
         <p>
@@ -59,7 +63,7 @@ pub view Headline(file: Casefile, verdicts: List<Verdict>) {
         </p>
       }
     </hgroup>
-    if not verdicts.is_empty() {
+    if @has_culprit {
       <dl>
         <div><dt>"Solved it early"</dt><dd>{@totals.early}</dd></div>
         <div><dt>"Needed the reveal"</dt><dd>{@totals.needed_reveal}</dd></div>

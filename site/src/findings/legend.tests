@@ -62,3 +62,39 @@ test "no two of up to 30 innocent suspects look alike, and none is red or gray" 
     for earlier in shades[..i] { expect shade.distance(earlier) >= clearly_different }
   }
 }
+
+// A draft in which one reader names each of these characters, of a cast of 32.
+fn draft_naming(suspects: [Int], culprit: Int) -> Casefile {
+  cast =
+    List.filled_by(32, n => Character { id: CharacterId("{n}"), profile: Profile { name: "{n}" } })
+  guesses =
+    suspects.map(n => Guess { suspicion: Suspicion { suspect: cast[n].id, sureness: :hunch } })
+  Casefile {
+    story: Story { cast },
+    solution: Solution { ending: Ending { culprit: cast[culprit].id } },
+    readings: [Reading { reader_id: "", name: "", guesses }],
+  }
+}
+
+type Suspect = Int where 0 <= it < 30
+
+// Those of the 30 who aren't `left_out` of one draft come up in it, and so may the other's culprit.
+test "two drafts give up to 30 innocent suspects one color each" (
+  left_out: (List<Suspect>, List<Suspect>),
+  culprits: (Suspect?, Suspect?),
+) {
+  everyone = List.filled_by(30, n => n)
+  earlier =
+    draft_naming(everyone.filter(n => not left_out.0.any(it => it == n)), culprits.0 else 30)
+  later = draft_naming(everyone.filter(n => not left_out.1.any(it => it == n)), culprits.1 else 31)
+  legends = [Legend(earlier), Legend(later, beside: earlier)]
+  expect legends[1].swatches.map(it => it.suspect) == Legend(later).swatches.map(it => it.suspect)
+  swatches = legends[0].swatches + legends[1].swatches
+  for one in swatches {
+    expect (one.tone == culprit_tone) == one.is_culprit
+    for other in swatches {
+      if one.is_culprit or other.is_culprit { continue }
+      expect (one.tone == other.tone) == (one.suspect == other.suspect)
+    }
+  }
+}

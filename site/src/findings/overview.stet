@@ -15,24 +15,33 @@ import ./trail_results
 pub view Findings(file: Casefile) {
   live colors = Legend(file)
   live verdicts = verdicts_in(file)
+  var measure = Measure.readers
 
   <Warnings outline={file.story} marked={file.solution}/>
   <Headline file={file} verdicts={@verdicts}/>
-  <SuspicionCard file={file} colors={@colors} verdicts={@verdicts}/>
+  <SuspicionCard file={file} colors={@colors} verdicts={@verdicts} measure={edit @measure}/>
   <TrailCards results={trail_results.results(file)} colors={@colors}/>
   <ReaderTable file={file} colors={@colors} verdicts={@verdicts}/>
 }
 
-view SuspicionCard(file: Casefile, colors: Legend, verdicts: List<Verdict>) {
-  var measure = Measure.readers
+// Unless it `opens_at_a_chapter`, it only shows who said what once a chapter is chosen.
+pub view SuspicionCard(
+  title: Str = "Suspicion, chapter by chapter",
+  file: Casefile,
+  colors: Legend,
+  verdicts: List<Verdict>,
+  edit measure: Measure,
+  opens_at_a_chapter: Bool = true,
+) {
   var chosen: Int? = none
   live leak_chapter = leak(verdicts, file.reveal_chapter())
   live chapter = min(@chosen else @leak_chapter else file.chapters_read(), file.chapter_count())
+  live shows_chapter = opens_at_a_chapter or @chosen is not none
 
   <section class="card stack">
     <div class="row">
       <hgroup>
-        <h2>"Suspicion, chapter by chapter"</h2>
+        <h2>{title}</h2>
         <p>
           if @measure is :sureness {
             "A certain reader counts in full, and a wild guess counts for a fifth."
@@ -55,14 +64,16 @@ view SuspicionCard(file: Casefile, colors: Legend, verdicts: List<Verdict>) {
         colors={colors}
         measure={@measure}
         flags={flags(file, @leak_chapter)}
-        selected={@chapter}
+        selected={if @shows_chapter { @chapter } else { none }}
         on.select={@chosen = value}
       />
       if not verdicts.is_empty() { <SolvedLane file={file} verdicts={verdicts}/> }
       <TrailLanes file={file} colors={colors}/>
     </ChartFrame>
     <LegendList colors={colors}/>
-    <ChapterDetail file={file} colors={colors} chapter={@chapter} on.select={@chosen = value}/>
+    if @shows_chapter {
+      <ChapterDetail file={file} colors={colors} chapter={@chapter} on.select={@chosen = value}/>
+    }
   </section>
 }
 

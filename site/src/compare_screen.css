@@ -1,0 +1,6 @@
+.outcome h2 { font-size: 2rem; line-height: 1.15 }
+.sides { align-items: stretch }
+.side { display: flex; flex-direction: column; gap: .75rem; min-width: 0 }
+.side > :global(*) { margin: 0 }
+.side > :global(:last-child) { flex: 1; align-content: start }
+.side :global(.headline h2) { font-size: 1.45rem }

@@ -1,0 +1,112 @@
+// The screen that sets a draft against the one before.
+import calls { Edit, Seen }
+import test_tabs { BrowserTab, css }
+import server/scenarios { wait }
+import ./books
+import ./chapters
+import ./findings
+import ./fixture { book_with, six_chapter_book, TestBook }
+import ./main { play }
+
+with scenarios, test_tabs
+
+fn open_comparison(draft: TestBook) -> BrowserTab {
+  draft.author.open_tab("/books/{draft.id}/compare")
+}
+
+// These are read once the page has heard of every change.
+fn texts_on(tab: BrowserTab, selector: Str) -> List<Text> {
+  wait(5s)
+  tab.texts(css(selector))
+}
+
+fn headline_on(tab: BrowserTab, within: Str) -> List<Text> {
+  texts_on(tab, "{within} .warning, {within} .headline h2, {within} .headline p, {within} dd")
+}
+
+test "Compare is offered from draft 2, and sets a draft against the one just before it" {
+  play(() => {
+    first = six_chapter_book()
+    expect not first.open_findings().is_visible("Compare")
+    expect first.author.send(Server.findings.comparison(first.id)) fails e and e.kind is :not_found
+
+    bo = first.read_by("bo", ["Niece"; 6])
+    second = first.open_next_draft()
+    second.read_by("cy", ["Vicar"; 6])
+    third = second.open_next_draft()
+    third.read_by("di", ["Vicar", "Niece", "Niece", "Niece", "Niece", "Niece"])
+
+    // If Bo counted in draft 2, it would leak.
+    second.admit(bo)
+    second.report_as(bo, ["Niece"; 6])
+    for (draft, number, said) in [
+      (second, 2, "The leak is closed"),
+      (third, 3, "A leak has opened"),
+    ] {
+      tab = draft.open_findings()
+      tab.click("Compare")
+      expect tab.texts(css(".outcome h2")) == [said]
+      expect tab.texts(css(".side > h3")) == ["Draft {number - 1}", "Draft {number}"]
+    }
+  })
+}
+
+test "each side has the headline, notes, warnings, totals and bands of its own Findings" {
+  play(() => {
+    first = six_chapter_book()
+    first.lay_trail("Butler", [2])
+    first.read_by("bo", ["Butler", "Butler", "Niece", "Niece", "Niece", "Niece"])
+    second = first.open_next_draft()
+    tab = open_comparison(second)
+
+    second.mark_culprit("Vicar", reveal_chapter: 5)
+    second.read_by("cy", ["Niece", "Butler", "Butler", "Butler", "Vicar", "Vicar"])
+    for name in ["di", "ed"] { second.read_by(name, ["", "Niece"]) }
+    second.set_entrance("Butler", 3)
+    expect texts_on(tab, ".outcome h2") == ["So far, the leak is closed"]
+    expect headline_on(tab, ".draft-2") == [
+      "A false trail to Butler begins in chapter 2, but Butler doesn't appear until chapter 3.",
+      "So far, the solution holds until the reveal",
+      "0 of 1 finished reader settled on Vicar before chapter 5.",
+      "2 of 3 readers are still reading, so this may change.",
+      "0",
+      "1",
+      "0",
+      "2",
+    ]
+
+    for (draft, side) in [(first, ".draft-1"), (second, ".draft-2")] {
+      own = draft.open_findings()
+      expect headline_on(tab, side) == headline_on(own, "main")
+      expect texts_on(tab, "{side} .legend li, {side} .flag") == texts_on(own, ".legend li, .flag")
+      for name in ["Niece", "Butler"] {
+        band = ".band[data-name={name}]"
+        expect tab.attribute(css("{side} {band}"), "d") == own.attribute(css(band), "d")
+      }
+    }
+
+    // The Butler is innocent in both, and the Niece only in the second.
+    expect tab.count(css(".band.tone-2[data-name=Butler]")) == 2
+    expect tab.count(css(".draft-1 .band.tone-1[data-name=Niece], .draft-2 .band.tone-3")) == 2
+
+    expect tab.count(css(".camp")) == 0
+    tab.click(css(".draft-2 .chapters [aria-label='Chapter 2']"))
+    expect tab.texts(css(".camp strong")) == ["di", "ed", "cy"]
+  })
+}
+
+test "a draft with no reports, culprit or chapters can be compared" {
+  play(() => {
+    first = book_with(1, ["Niece", "Vicar"])
+    second = first.next_draft()
+    first.mark_culprit("Niece")
+    second.author.send(Server.chapters.remove(second.id, Seen.of(second.chapter(1))))
+    tab = open_comparison(second)
+    expect texts_on(tab, ".outcome h2") == ["Too early to compare"]
+    expect headline_on(tab, ".draft-1")
+      == ["Too early to tell", "There are no reports to count yet.", "0", "0", "0", "0"]
+    expect headline_on(tab, ".draft-2")[0] == "Who did it?"
+    expect texts_on(tab, ".side .empty")
+      == ["Draft 1 has no bands yet.", "Draft 2 has no bands yet."]
+  })
+}
