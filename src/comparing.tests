@@ -1,21 +1,21 @@
 // The screen that sets a draft against the one before.
-import calls { Edit, Seen }
+import calls { Seen }
 import test_tabs { BrowserTab, css }
 import server/scenarios { wait }
-import ./books
 import ./chapters
 import ./findings
 import ./fixture { book_with, six_chapter_book, TestBook }
 import ./main { play }
+import ./solutions
 
 with scenarios, test_tabs
 
-fn open_comparison(draft: TestBook) -> BrowserTab {
+pub fn open_comparison(draft: TestBook) -> BrowserTab {
   draft.author.open_tab("/books/{draft.id}/compare")
 }
 
 // These are read once the page has heard of every change.
-fn texts_on(tab: BrowserTab, selector: Str) -> List<Text> {
+pub fn texts_on(tab: BrowserTab, selector: Str) -> List<Text> {
   wait(5s)
   tab.texts(css(selector))
 }
@@ -108,5 +108,43 @@ test "a draft with no reports, culprit or chapters can be compared" {
     expect headline_on(tab, ".draft-2")[0] == "Who did it?"
     expect texts_on(tab, ".side .empty")
       == ["Draft 1 has no bands yet.", "Draft 2 has no bands yet."]
+  })
+}
+
+// For each card, its grade, and then each trail's suspect and score.
+pub fn trails_on(tab: BrowserTab) -> List<Text> {
+  texts_on(tab, ".pair .badge, .pair h3, .pair .score")
+}
+
+test "a trail is paired with its own original, and only while they point at one character" {
+  play(() => {
+    first = six_chapter_book()
+    first.lay_trail("Vicar", [1])
+    first.lay_trail("Vicar", [3])
+    first.read_by("bo", ["Vicar", "Butler", "Butler"])
+    second = first.open_next_draft()
+    second.read_by("cy", ["Butler", "Vicar", "Butler", "Butler"])
+    tab = open_comparison(second)
+    (won, lost) = ("Won over 1 of 1 reader", "Won over 0 of 1 reader")
+
+    // They change places in the second draft.
+    second.edit_trail(0, "Vicar", [4])
+    second.edit_trail(1, "Vicar", [2])
+    expect trails_on(tab)
+      == ["Worse", "Vicar", won, "Vicar", lost, "Better", "Vicar", lost, "Vicar", won]
+
+    second.author.send(
+      Server.solutions.remove_trail(second.id, Seen.of(second.solution().trails[1]))
+    )
+    second.lay_trail("Vicar", [3])
+    first.edit_trail(0, "Butler", [2])
+    expect trails_on(tab) == [
+      "Only in draft 1", "Butler", won, "Only in draft 1", "Vicar", lost,
+      "Only in draft 2", "Vicar", lost, "Only in draft 2", "Vicar", lost,
+    ]
+
+    second.edit_trail(0, "Butler", [5])
+    expect trails_on(tab)[..5]
+      == ["Too early", "Butler", won, "Butler", "Nobody has got this far yet."]
   })
 }

@@ -3,7 +3,7 @@ import calls { Edit, ExportCall }
 import test_tabs { BrowserTab }
 import server/scenarios { TestClient }
 import ../share/guess { Guess, Sureness, Suspicion }
-import ../share/solution { Ending, Plant, Solution }
+import ../share/solution { Ending, Plant, Solution, Trail }
 import ../share/story { Chapter, Character, Profile, Story }
 import ../share/words { Name }
 import ./account { joined }
@@ -69,6 +69,12 @@ pub fn TestBook.mark_culprit(self, name: Str, reveal_chapter: Int? = none) {
 pub fn TestBook.lay_trail(self, name: Str, numbers: [Int], clue: Text = "") {
   plant = Plant { suspect: @character(name).id, chapters: numbers.map(n => @chapter(n).id), clue }
   @author.send(Server.solutions.add_trail(@id, plant))
+}
+
+pub fn TestBook.edit_trail(self, position: Int, name: Str, numbers: [Int]) {
+  Trail { id, plant } = @solution().trails[position]
+  changed = Plant { ..plant, suspect: @character(name).id, chapters: numbers.map(n => @chapter(n).id) }
+  _ = @author.send(Server.solutions.update_trail(@id, id, Edit.of(plant, changed)))
 }
 
 pub fn TestBook.add_coauthor(self, name: Str) -> TestClient {
