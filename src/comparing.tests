@@ -2,6 +2,7 @@
 import calls { Seen }
 import test_tabs { BrowserTab, css }
 import server/scenarios { wait }
+import ../share/words { Name }
 import ./chapters
 import ./findings
 import ./fixture { book_with, six_chapter_book, TestBook }
@@ -146,5 +147,25 @@ test "a trail is paired with its own original, and only while they point at one 
     second.edit_trail(0, "Butler", [5])
     expect trails_on(tab)[..5]
       == ["Too early", "Butler", won, "Butler", "Nobody has got this far yet."]
+  })
+}
+
+test "a comparison of long books with long names fits a phone" {
+  play(() => {
+    name = Name.of("W".repeat(100)) else never
+    first = book_with(60, ["Niece", name])
+    first.mark_culprit("Niece")
+    first.lay_trail(name, [1], clue: "w".repeat(200))
+    first.read_by("bo", [name, "Niece"])
+    second = first.open_next_draft()
+    second.read_by("cy", [name])
+    tab = open_comparison(second)
+    for width in [320, 390] {
+      tab.resize(width, 800)
+      wait(1s)
+      for part in ["main", ".book-nav", ".draft-1 .headline", ".draft-1 .stack", ".pair"] {
+        expect not tab.overflows_horizontally(css(part))
+      }
+    }
   })
 }

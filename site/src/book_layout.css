@@ -1,4 +1,4 @@
-.book-header { align-items: center }
+.book-header { align-items: center; justify-content: space-between }
 
 .book-header .row { gap: 1rem }
 .book-header .drafts { gap: .25rem; margin-top: .6rem }
@@ -27,8 +27,9 @@
 .book-nav a[aria-current] { border-color: var(--primary-text); color: var(--primary-text) }
 
 @media (width < 36rem) {
-  .book-nav { justify-content: space-between; gap: .5rem }
+  .book-nav { flex-wrap: wrap; justify-content: space-between; gap: 0 .5rem }
   .book-nav :global(svg) { display: none }
 }
 
+@media (width < 24rem) { .book-nav { font-size: .85rem } }
 @media print { .book-header { display: none } }

@@ -86,8 +86,8 @@ view ReaderRow(book_id: Str, reader: ListedReader) {
           "No reports yet"
         }
       </small>
+      if reader.is_returning { <div><span class="badge">"Returning"</span></div> }
     </div>
-    if reader.is_returning { <span class="badge">"Returning"</span> }
     if reader.is_removed {
       <button
         class="small"

@@ -57,7 +57,7 @@
 .solvers .final { background: var(--primary-text) }
 
 .legend { display: flex; flex-wrap: wrap; gap: .3rem 1.25rem; margin: 0; padding: 0; list-style: none; font-size: .9rem }
-.legend li { margin: 0 }
+.legend li { margin: 0; overflow-wrap: anywhere }
 .swatch::before { content: ""; display: inline-block; width: .85em; height: .85em; margin-right: .4em; border-radius: 50%; background: var(--tone) }
 
 @media (width < 48rem) {
