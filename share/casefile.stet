@@ -7,7 +7,12 @@ import ./story { CharacterId, Story }
 pub data Reading { key reader_id: Text, name: Text, guesses: List<Guess> }
 
 // `returning` are the readers who have reported on an earlier draft. They're only listed.
-pub data Casefile { story: Story, solution: Solution, readings: List<Reading>, returning: List<Reading> = [] }
+pub data Casefile {
+  story: Story,
+  solution: Solution,
+  readings: List<Reading>,
+  returning: List<Reading> = [],
+}
 
 pub fn Reading.named(self) -> List<CharacterId?> {
   claim result.size == @guesses.size

@@ -77,7 +77,13 @@ pub fn reports_of(db: State, author: Author, reader_id: Str) -> List<Report> {
 
 // Whether they've reported on an earlier draft, which they may do after joining this one.
 pub fn is_returning(db: State, author: Author, reader_id: Str) -> Bool {
-  db.has_reported_on_any(reader_id, db.drafts_before(author.draft_id, author.draft))
+  claim result == any id: Text {
+    db.number_in(author.first_id(), id) is some(number)
+      and number < author.draft.number()
+      and db.reports.row((id, reader_id, 1)) is not none
+  }
+
+  db.has_reported_on_any(reader_id, db.drafts_before(author.first_id(), author.draft.number()))
 }
 
 // How far the furthest reader has got, even if they've been removed, since they may come back.
@@ -174,7 +180,8 @@ fn read_own(rows: [Private<Report>?], reader_id: Str) -> List<Report> {
 
 // Whether they've reported on a later draft.
 pub fn has_moved_on(db: State, reader: TestReader) -> Bool {
-  db.has_reported_on_any(reader.id, db.drafts_after(reader.draft_id, reader.draft))
+  later = db.drafts_after(reader.draft.first_id(reader.draft_id), reader.draft.number())
+  db.has_reported_on_any(reader.id, later)
 }
 
 pub fn has_reported(db: State, user_id: Str, draft_id: Str, number: Int) -> Bool {
@@ -241,5 +248,9 @@ pub fn has_joined_as_reader(db: State, user_id: Str, draft_id: Str) -> Bool {
 }
 
 pub fn has_joined_any_draft(db: State, user_id: Str, first_id: Text) -> Bool {
+  claim result == any id: Text {
+    db.number_in(first_id, id) is not none and db.readers.row((id, user_id)) is not none
+  }
+
   db.draft_ids(first_id).any(draft_id => has_joined_as_reader(db, user_id, draft_id))
 }

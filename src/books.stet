@@ -76,5 +76,5 @@ export mutation delete(edit db: State, edit tx: Tx, id: Text) {
     fail calls.forbidden("Only the author who started this book can delete it.")
   }
 
-  for draft_id in db.draft_ids(author.first_id()) { db.erase_draft(draft_id) }
+  db.erase_drafts(db.draft_ids(author.first_id()))
 }

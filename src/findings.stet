@@ -8,9 +8,8 @@ import ./state { State }
 spec fn knows_earlier_draft(db: State, draft_id: Text, person_id: Text) -> Bool {
   draft = db.drafts.row(draft_id) else return false
   any id: Text {
-    db.drafts.row(id) is some(other)
-      and other.first_id(id) == draft.first_id(draft_id)
-      and other.number() < draft.number()
+    db.number_in(draft.first_id(draft_id), id) is some(number)
+      and number < draft.number()
       and db.reports.row((id, person_id, 1)) is not none
   }
 }
@@ -56,16 +55,35 @@ export query casefile(user: User, db: State, book_id: Text) -> Casefile {
   Casefile { story: author.draft.story, solution: access.solution(db, author), readings, returning }
 }
 
+// It has that draft's chapters and characters, and counts no removed or returning reader.
+spec fn counts_fairly(db: State, draft_id: Text, file: Casefile) -> Bool {
+  db.drafts.row(draft_id)?.story == file.story and every reading in file.readings {
+    db.readers.row((draft_id, reading.reader_id))?.is_removed == false
+      and not knows_earlier_draft(db, draft_id, reading.reader_id)
+  }
+}
+
 pub data Comparison { earlier: Casefile, later: Casefile, later_number: Int }
 
 // A draft and the one before it.
 export query comparison(user: User, db: State, book_id: Text) -> Comparison {
-  draft = access.author(db, user.id, book_id).draft
-  earlier_id = db.drafts_before(book_id, draft).last()
+  claim if succeeds {
+    db.drafts.row(book_id) is some(draft)
+      and result.later_number == draft.number()
+      and counts_fairly(db, book_id, result.later)
+      and any id: Text {
+        db.number_in(draft.first_id(book_id), id) == result.later_number - 1
+          and counts_fairly(db, id, result.earlier)
+      }
+  }
+
+  author = access.author(db, user.id, book_id)
+  later_number = author.draft.number()
+  (earlier_id, _) = db.drafts.find(it => it.place, (author.first_id(), later_number - 1))
     else fail calls.not_found("Draft 1 has no earlier draft to be compared with.")
   Comparison {
     earlier: casefile(user, db, earlier_id),
     later: casefile(user, db, book_id),
-    later_number: draft.number(),
+    later_number,
   }
 }

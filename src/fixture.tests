@@ -73,7 +73,12 @@ pub fn TestBook.lay_trail(self, name: Str, numbers: [Int], clue: Text = "") {
 
 pub fn TestBook.edit_trail(self, position: Int, name: Str, numbers: [Int]) {
   Trail { id, plant } = @solution().trails[position]
-  changed = Plant { ..plant, suspect: @character(name).id, chapters: numbers.map(n => @chapter(n).id) }
+  changed = Plant {
+    ..plant,
+    suspect: @character(name).id,
+    chapters: numbers.map(n => @chapter(n).id),
+  }
+
   _ = @author.send(Server.solutions.update_trail(@id, id, Edit.of(plant, changed)))
 }
 

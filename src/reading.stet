@@ -107,9 +107,8 @@ fn question(outline: Story, reports: [Report]) -> Question? {
 spec fn knows_later_draft(db: State, user_id: Text, book_id: Text) -> Bool {
   draft = db.drafts.row(book_id) else return false
   any id: Text {
-    db.drafts.row(id) is some(other)
-      and other.first_id(id) == draft.first_id(book_id)
-      and other.number() > draft.number()
+    db.number_in(draft.first_id(book_id), id) is some(number)
+      and number > draft.number()
       and db.reports.row((id, user_id, 1)) is not none
   }
 }

@@ -77,13 +77,18 @@ pub fn drafts_keep_their_places(before: State, after: State) -> Bool {
 pub fn drafts_begin_as_copies(before: State, after: State) -> Bool {
   after.drafts.all_changes(before.drafts, (id, old_draft, new_draft) => {
     (none, some(draft)) = (old_draft, new_draft) else return true
-    :later(first_id, number) = draft.place else return true
-    (source_id, source) =
-      before.drafts.find(it => it.place, (first_id, number - 1)) else return false
-    draft.stage is :preparing
-      and draft.story == source.story
-      and solution_of(after, id) == solution_of(before, source_id)
+    :later(first_id, _) = draft.place else return true
+    before.draft_ids(first_id).any(source_id => is_copy(before, source_id, after, id))
   })
+}
+
+pub fn is_copy(before: State, source_id: Text, after: State, id: Text) -> Bool {
+  (some(source), some(draft)) =
+    (before.drafts.get(source_id), after.drafts.get(id)) else return false
+  draft.number() == source.number() + 1
+    and draft.stage is :preparing
+    and draft.story == source.story
+    and solution_of(after, id) == solution_of(before, source_id)
 }
 
 fn solution_of(db: State, draft_id: Text) -> Solution? {
@@ -99,9 +104,9 @@ fn is_new_copy(old_draft: Draft?, new_draft: Draft?) -> Bool {
 // This is about a draft that goes while its book stays.
 pub fn only_unjoined_newest_drafts_go(before: State, after: State) -> Bool {
   after.drafts.all_changes(before.drafts, (id, old_draft, new_draft) => {
-    (some(:later(first_id, _)), none) = (old_draft?.place, new_draft) else return true
+    (some(:later(first_id, number)), none) = (old_draft?.place, new_draft) else return true
     not after.drafts.has(first_id)
-      or (before.draft_ids(first_id).last() == id and before.readers.count_under(id) == 0)
+      or (before.drafts_after(first_id, number).is_empty() and before.readers.count_under(id) == 0)
   })
 }
 
@@ -179,9 +184,10 @@ pub fn only_readers_report(before: State, after: State, user_id: Str) -> Bool {
 // Otherwise they'd count there with what they had learned from the later one.
 pub fn readers_never_go_back_a_draft(before: State, after: State) -> Bool {
   after.reports.all_changes(before.reports, ((draft_id, reader_id, _), _, new_report) => {
-    new_report is none
-      or (before.drafts.get(draft_id) is some(draft)
-        and not before.has_reported_on_any(reader_id, before.drafts_after(draft_id, draft)))
+    if new_report is none { return true }
+    draft = before.drafts.get(draft_id) else return false
+    later = before.drafts_after(draft.first_id(draft_id), draft.number())
+    not before.has_reported_on_any(reader_id, later)
   })
 }
 

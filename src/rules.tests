@@ -347,14 +347,14 @@ test "nobody is both an author of a book and a reader of a later draft" {
 test "only the newest draft is discarded, and only if nobody has joined it" {
   var before = with_second_drafts()
   rule = "only the newest draft is discarded, and only if nobody has joined it"
-  expect broken_by("di", before: before, db => db.erase_draft("shared second")) == ""
-  expect broken_by("flo", before: before, db => db.erase_draft("shared second"))
+  expect broken_by("di", before: before, db => db.erase_drafts(["shared second"])) == ""
+  expect broken_by("flo", before: before, db => db.erase_drafts(["shared second"]))
     == "only its authors change a book"
 
   before.readers.put(("second", "flo"), Reader { is_removed: each(false, true) })
-  expect broken_by("ann", before: before, db => db.erase_draft("second")) == rule
+  expect broken_by("ann", before: before, db => db.erase_drafts(["second"])) == rule
   before.drafts.put("shared third", later_draft(3, first_id: "shared"))
-  expect broken_by("di", before: before, db => db.erase_draft("shared second")) == rule
+  expect broken_by("di", before: before, db => db.erase_drafts(["shared second"])) == rule
 }
 
 test "nobody reports on a draft after reporting on a later one" {
@@ -372,12 +372,9 @@ test "nobody reports on a draft after reporting on a later one" {
 
 test "no draft outlasts its book" {
   before = with_second_drafts()
-  expect broken_by("ann", before: before, db => db.erase_draft("book"))
+  expect broken_by("ann", before: before, db => db.erase_drafts(["book"]))
     == "nothing outlasts its book"
-  expect broken_by("ann", before: before, db => {
-    db.erase_draft("book")
-    db.erase_draft("second")
-  }) == ""
+  expect broken_by("ann", before: before, db => db.erase_drafts(["book", "second"])) == ""
 }
 
 // ## Invariants

@@ -195,5 +195,9 @@ pub fn authors_save_no_secret(
   // allow(lost-edit): This run is only for comparing.
   outsiders.send(edit other, edit other_tx, user, book_id, call) catch _ { return proof_only(true) }
 
+  prove have_same_open_rows(db, other) by {
+    cases call is :delete | :start_next_draft | :discard_draft
+  }
+
   proof_only(have_same_open_rows(db, other))
 }

@@ -75,7 +75,9 @@ view DraftControls(id: Str, manuscript: Manuscript) {
 
   <div class="row drafts">
     <menus.Menu class="small">
-      view label() { "Draft {@number} of {@count}" <Icon name={icons.chevron_down}/> }
+      view label() {
+        "Draft {@number} of {@count}" <Icon name={icons.chevron_down}/>
+      }
       for i, draft_id in manuscript.draft_ids key draft_id {
         <menus.MenuLink href="/books/{draft_id}" aria-current={if draft_id == id { "page" }}>
           "Draft {i + 1}"

@@ -12,8 +12,12 @@ import ./warnings { Warnings }
 
 view CompareScreen(id: Text) at "/books/{id}/compare" in BookLayout {
   live both = await Server.findings.comparison(id)
-  live earlier =
-    Side { number: @both.later_number - 1, file: @both.earlier, colors: Legend(@both.earlier) }
+  live earlier = Side {
+    number: @both.later_number - 1,
+    file: @both.earlier,
+    colors: Legend(@both.earlier),
+  }
+
   live later = Side {
     number: @both.later_number,
     file: @both.later,

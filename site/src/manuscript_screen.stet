@@ -49,7 +49,8 @@ view TitleForm(book_id: Str, title: Title) {
 
 view DeleteButton(book_id: Str, title: Str) {
   fn delete() {
-    detail = "Every draft will go, with its solution and its readers' reports. This can't be undone."
+    detail =
+      "Every draft will go, with its solution and its readers' reports. This can't be undone."
     if await dialog.confirm(
       "Delete {title}?",
       detail: detail,

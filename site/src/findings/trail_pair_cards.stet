@@ -53,7 +53,9 @@ view TrailScore(side: Side, result: TrailResult) {
       if @score.reached == 0 {
         "Nobody has got this far yet."
       } else {
-        "Won over " <strong>{@score.won_over}</strong> " of {@score.reached.with_noun("reader", "readers")}"
+        "Won over "
+        <strong>{@score.won_over}</strong>
+        " of {@score.reached.with_noun("reader", "readers")}"
       }
     </p>
   </div>
