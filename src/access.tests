@@ -115,6 +115,29 @@ test "a reader can't tell what another has guessed, or whether they've reported"
   })
 }
 
+test "a reader of either draft can't tell who draft 2's culprit is, or who is returning"
+    with scenarios {
+  set_time_limit(5m)
+  is_about_culprit = each(true, false)
+  two_worlds.run(play, worlds => {
+    first = open_book()
+    second = first.open_next_draft()
+    (bo, cy, di) =
+      (first.read_by("bo", ["Vicar"]), second.read_by("cy", ["Niece"]), first.add_reader("di"))
+    second.admit(di)
+    (owner, secret) = if is_about_culprit {
+      (copy first.author, first.author.new_call(second.marking_culprit("Niece")))
+    } else {
+      (copy di, di.new_call(first.reporting(1, "Niece")))
+    }
+
+    _ = worlds.secretly(owner: owner, outsiders: [copy bo, copy cy], () => secret.send())
+    second.admit(bo)
+    bo.send(second.reporting(1, "Niece"))
+    cy.send(second.reporting(2, "Niece"))
+  })
+}
+
 // A seed takes half a minute. For a longer search, use all 128 of `request_search.Seed`.
 type SearchSeed = u8 where it < 8
 
