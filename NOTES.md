@@ -72,7 +72,7 @@ Anyone can make an account. Nobody is in charge of the whole site, and a person'
 - No band's name overlaps another, or is taller than its band anywhere along the name. Only a thick band's name may stick out where the band climbs or falls. The band that's thicker over the whole book chooses its place first, and a name with no room is left to the legend.
 - Adding a chapter makes finished readers unfinished, until they report on it.
 - Asking for the next draft from one that's no longer the newest starts nothing, and opens the newest.
-- An author's shelf shows a book once, with the stage and the readers of its newest draft, returning ones included. A reader's has each draft that they've joined.
+- An author's shelf shows a book once, with the number (from 2), the stage and the readers of its newest draft, returning ones included. A reader's has each draft that they've joined.
 - From draft 2, readers see the title as "Fog (draft 2)": on their shelf, as they join and read, and on slips.
 - A reader who has reported on a later draft is asked no more questions about an earlier one, and is told why. They can still join it, and look back at their reports.
 - People marks a returning reader, removed or not. Unless they're removed from that draft, Findings lists them apart, with their path and notes and no verdict. A suspect whom only they name isn't in the bands' legend, and changes no band's color.

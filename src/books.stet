@@ -8,11 +8,12 @@ import ./authors
 import ./drafts
 import ./state { Book, Draft, new_reader_code, State }
 
-// `id`, `stage` and `reader_count` are those of its newest draft.
+// All but its title and authors are those of its newest draft.
 pub data WrittenBook {
   key id: Text,
   title: Text,
   authors: List<Text>,
+  draft_number: Int,
   stage: Stage,
   reader_count: Int,
 }
@@ -22,6 +23,7 @@ export query written(user: User, db: State) -> List<WrittenBook> {
     id: author.draft_id,
     title: author.book.title,
     authors: authors.names(db, author.book),
+    draft_number: author.draft.number(),
     stage: author.draft.stage,
     reader_count: access.readers(db, author).count(((_, reader)) => not reader.is_removed),
   })

@@ -196,6 +196,7 @@ test "an author starts a draft, moves between the drafts, and discards the newes
     expect tab.is_visible("Taking reports")
 
     tab.visit("/")
+    expect tab.texts(css(".writing footer > *")) == ["Draft 2, 0 readers", "Being prepared"]
     tab.click("Death of ann")
     tab.click("Discard this draft")
     tab.click("Discard")

@@ -85,7 +85,10 @@ view WritingCard(book: WrittenBook) {
       <h3>{book.title}</h3>
       <p>"by {listed(book.authors)}"</p>
       <footer>
-        <span>{book.reader_count.with_noun("reader", "readers")}</span>
+        <span>
+          if book.draft_number > 1 { "Draft {book.draft_number}, " }
+          {book.reader_count.with_noun("reader", "readers")}
+        </span>
         <StageBadge stage={book.stage}/>
       </footer>
     </a>
