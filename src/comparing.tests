@@ -150,7 +150,7 @@ test "a trail is paired with its own original, and only while they point at one 
   })
 }
 
-test "a comparison of long books with long names fits a phone" {
+test "a comparison of long books with long names fits a phone or a tablet" {
   play(() => {
     name = Name.of("W".repeat(100)) else never
     first = book_with(60, ["Niece", name])
@@ -160,7 +160,7 @@ test "a comparison of long books with long names fits a phone" {
     second = first.open_next_draft()
     second.read_by("cy", [name])
     tab = open_comparison(second)
-    for width in [320, 390] {
+    for width in [320, 390, 820] {
       tab.resize(width, 800)
       wait(1s)
       for part in ["main", ".book-nav", ".draft-1 .headline", ".draft-1 .stack", ".pair"] {

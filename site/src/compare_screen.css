@@ -4,3 +4,6 @@
 .side > :global(*) { margin: 0 }
 .side > :global(:last-child) { flex: 1; align-content: start }
 .side :global(.headline h2) { font-size: 1.45rem }
+.side :global(.headline dl) { flex: 1 1 100% }
+.side :global(.headline dl > div) { padding-inline: .4rem }
+.side :global(.headline dl > div:first-child) { border: 0 }

@@ -31,15 +31,14 @@ view CompareScreen(id: Text) at "/books/{id}/compare" in BookLayout {
     <p>"Draft {@later.number} against draft {@earlier.number}. Returning readers don't count."</p>
   </hgroup>
 
-  // Like goes with like, so that the two are next to each other on a phone as well.
   <div class="two-columns sides">
     <DraftHeadline side={@earlier}/>
     <DraftHeadline side={@later}/>
   </div>
-  <div class="two-columns sides">
-    <DraftBands side={@earlier} measure={edit @measure}/>
-    <DraftBands side={@later} measure={edit @measure}/>
-  </div>
+
+  // A novel's chapters need the whole width, so one chart goes above the other.
+  <DraftBands side={@earlier} measure={edit @measure}/>
+  <DraftBands side={@later} measure={edit @measure}/>
   <TrailPairCards earlier={@earlier} later={@later}/>
 }
 
