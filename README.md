@@ -1,6 +1,6 @@
 # Who Readers Suspect
 
-Test readers of a mystery name their suspect after each chapter of their paper copy. Its two authors see suspicion as flowing bands, how many readers each false trail won over, and when the solution leaks.
+Test readers of a mystery name their suspect after each chapter of their paper copy. Its two authors see suspicion as flowing bands, how many readers each false trail won over, and when the solution leaks. After a rewrite they start the next draft, and Compare shows whether it worked.
 
     stet run --watch    # serves it at http://127.0.0.1:8081, and needs Node 22.15 or later
     stet prove && stet test --scripts
@@ -11,39 +11,46 @@ NOTES.md has the rules, and the decisions that the spec left open.
 
 ## Limits of the findings
 - The app can't tell where a book reveals its culprit. Until the authors mark that under Solution, it takes the last chapter, so in a book with an epilogue the real reveal can show as a leak. The headline says what it assumed.
-- Up to 30 innocent suspects each have a color of their own, counting those whom a reader has named or a false trail points at. The 31st has the first one's.
+- Up to 30 innocent suspects each have a color of their own, counting those whom a reader has named or a false trail points at. The 31st has the first one's. In Compare, that's 30 for both drafts together.
+- Only a report makes someone a returning reader. The app can't tell that they've read an earlier draft on paper, or heard who did it.
 
 ## What's proved, and what's only tested
 A proof covers the calls that return, and not one that panics. It takes Stet's store and sign-in on trust.
 
 **Proved of every change that the server can save,** and also checked as it's saved (src/rules.stet):
-- A report is never changed, though authors can rename the character that it names. It goes only when its book is deleted. A deleted book leaves no solution, readers or reports.
-- A report is only saved for a reader's next chapter, in their own name, while the book is open and they haven't been removed.
-- A reader only switches to a character who has appeared by that chapter, as the book stands when they report. Authors can correct a first appearance afterwards, so an older report or false trail may come before it.
-- A chapter that has a report keeps its place, and a character whom someone has named stays in the book.
-- A character is never added or renamed with another's name, or as "No one". Names that were saved earlier may stay. Which spellings count as the same name is only tested.
-- Only its authors change a book or its solution, apart from an invitee's answer. Only the author who started it deletes it.
+- A report is never changed, though authors can rename the character that it names. It goes only with its draft, and a draft that has readers goes only with its book. A deleted book leaves no drafts, and a draft that has gone leaves no solution, readers or reports.
+- A report is only saved for a reader's next chapter, in their own name, while the draft is open, they haven't been removed from it, and they haven't reported on a later draft.
+- A reader only switches to a character who has appeared by that chapter, as the draft stands when they report. Authors can correct a first appearance afterwards, so an older report or false trail may come before it.
+- A chapter that has a report keeps its place, and a character whom someone has named stays in that draft.
+- A character is never added or renamed with another's name, or as "No one". Names that were saved earlier may stay, and be copied to the next draft. Which spellings count as the same name is only tested.
+- A later draft begins unopened, with just the chapters, characters and solution of the one before, and keeps its book and its number, which is at most 10. That it has its own code and no readers is only tested.
+- Draft 1 is never discarded, and nor is a draft that has a later one or that someone has joined.
+- Only its authors change a book, its drafts or their solutions, apart from an invitee's answer. Only the author who started it deletes it.
 - A second author only joins by accepting an invitation to their own address, and neither author is ever replaced. Nobody's address changes once they've joined. That it's the one that they confirmed is only tested.
-- Nobody becomes an author of more than 100 books at a time.
-- A newcomer joins by themselves, and only a book that isn't closed. Only its authors remove a reader.
-- An author can't join their book as a reader, and one of its readers can't become its second author.
+- Nobody becomes an author of more than 100 books at a time. That a book counts once, whatever its drafts, is only tested.
+- A newcomer joins by themselves, and only a draft that isn't closed. Only its authors remove a reader.
+- An author can't join any of their book's drafts as a reader, and a reader of any of them can't become its second author. That an invitee can't join is only tested.
 
 **Proved to stay true of the saved rows,** and also checked on every save and when a new release starts (src/invariants.stet):
-- Each chapter and character that a solution marks is in its book, and so is each chapter in which someone first appears.
+- Each chapter and character that a solution marks is in its draft, and so is each chapter in which someone first appears.
 - A false trail has at least one chapter.
-- Each report belongs to someone who has joined its book.
+- Each report belongs to someone who has joined its draft.
 
-**Proved of sending a report** (src/reading.stet): it's accepted exactly when it's fair. That's when it's for the next chapter of an open book, from a reader who hasn't been removed, and names no one, someone who has appeared, or their last suspect. So the server never makes a reader switch. Its suspect, sureness and note are then saved as they were sent, under that chapter, and no other report, book or solution changes. That any other fair request succeeds is only tested, and so are reading reports back and the suspects that the form offers.
+**Proved of sending a report** (src/reading.stet): it's accepted exactly when it's fair. That's when it's for the next chapter of an open draft, from a reader who hasn't been removed or reported on a later draft, and names no one, someone who has appeared, or their last suspect. So the server never makes a reader switch. Its suspect, sureness and note are then saved as they were sent, under that chapter, and no other report, draft or solution changes. That any other fair request succeeds is only tested, and so are reading reports back and the suspects that the form offers.
+
+**Proved of drafts:**
+- Short of deleting the book, none of the authors' calls on one draft changes another's chapters, characters, solution or reports (src/independence.stet). That covers the calls that src/outsiders.stet lists.
+- Asking for the next draft from one that already has a later one changes nothing (src/drafts.stet). That starting and discarding succeed when they should is only tested.
 
 **Proved of the secrets:**
-- The shelf, the notebook, the offer for a code, joining, reporting and answering an invitation each give the same reply or refusal, whatever the solution is and whatever anyone else has reported. Nor does what they save depend on those (src/secrecy.stet).
-- Each of the authors' calls on a book gives everyone else the same refusal, whatever the book holds and whether or not it exists (src/outsiders.stet).
-- When one of those calls succeeds, the books, readers and people that it saves don't depend on the solution or on other people's reports. Whether it succeeds may: a character whom the solution marks can't be removed, for example (src/secrecy.stet).
-- Saving a solution or a report changes no person, book or reader along with it (src/rules.stet).
+- The shelf, the notebook, the offer for a code, joining, reporting and answering an invitation each give the same reply or refusal, whatever any draft's solution is and whatever anyone else has reported. Nor does what they save depend on those (src/secrecy.stet).
+- Each of the authors' calls on a draft, the comparison included, gives everyone else the same refusal, whatever the book holds and whether or not it exists (src/outsiders.stet).
+- When one of those calls succeeds, the books, chapters, characters, readers and people that it saves don't depend on the solution or on other people's reports. Whether it succeeds may: a character whom the solution marks can't be removed, for example (src/secrecy.stet).
+- Saving a solution or a report changes no person, draft or reader along with it, apart from starting a draft that's an exact copy (src/rules.stet).
 
-The first three cover only the calls that those files list, so a new one has to be added. They leave out accounts, live updates, starting a book, and what an author's calls on their own book say about another. The secrets are also tested, by playing a few scenes twice and comparing the replies to most calls. Nothing checks how long a reply takes. The headline and the warnings are worked out on the page, from what only authors are sent. Solutions and reports are also private rows, which the compiler lets only four functions, the rules and the invariants open.
+The first three cover only the calls that those files list, so a new one has to be added. They leave out accounts, live updates, starting a book, and what an author's calls on their own book say about another. The secrets are also tested, by playing a few scenes twice and comparing the replies to most calls. Nothing checks how long a reply takes. The headline, the warnings and the comparison are worked out on the page, from what only authors are sent. Solutions and reports are also private rows, which the compiler lets only four functions, the rules and the invariants open.
 
-**Proved of who is in the findings** (src/findings.stet): everyone who has reported and hasn't been removed, and never a removed reader, whether the book is open or closed.
+**Proved of who is in the findings** (src/findings.stet): everyone who has reported on that draft, unless they were removed from it or have reported on an earlier one. A removed or a returning reader never counts, whether it's open or closed. A comparison has a draft and the one just before it, and neither side counts such a reader. That it has all the others, and who is listed apart or marked "Returning", is only tested.
 
 **Proved of the functions that work out the findings** (site/src/findings/):
 - A finished reader solved the book at the first chapter from which they named the culprit without switching again. Nobody else is said to have solved it. Someone who is still reading is on track exactly when their latest report names the culprit, and since the chapter that the same rule gives.
@@ -52,15 +59,17 @@ The first three cover only the calls that those files list, so a new one has to 
 - A false trail won a reader over exactly when they switched to its suspect in one of its chapters, and did so at the first such switch. Anyone else who has reached it is "suspected already", "partway" or "unmoved" just as NOTES.md says.
 - A trail's score, how many it drew away from the culprit and its longest hold are those of the readers that it reached.
 - A band's thickness at a chapter is the number of readers who named its suspect, or their total sureness.
+- A comparison is "Too early to compare" exactly when either draft has no culprit or no finished reader. Otherwise it begins "So far," exactly when fewer than half of either draft's readers have finished. Each draft's leak is measured from its own reveal, and two such figures give the right one of the six outcomes. Putting that outcome into the sentence is only tested.
+- Two false trails are only paired if they have the same id, as a copy and its original do, and point at the same character. One is only shown alone if it has no such partner. Given their scores, "Better", "Worse" and "Same" go by the exact shares, and it's "Too early" exactly when nobody has reached one of them.
 - No two of the boxes that are set aside for the bands' names overlap. That a name gets a box, stays inside it and fits its band is only tested, in Chromium.
 
-Sending the page each of those readers' own reports, and putting each figure in its place on the screen, is only tested. So are the warnings of a reveal or a false trail that comes before its character, each reader's switches, who said what after a chapter, and how the bands are stacked, colored and drawn. The tests use figures that were worked out by hand, and 24 made-up books that are compared with a plain model (src/findings_model.tests).
+Sending the page each of those readers' own reports, and putting each figure in its place on the screen, is only tested. So are the warnings of a reveal or a false trail that comes before its character, each reader's switches, who said what after a chapter, and how the bands are stacked, colored and drawn. The tests use figures that were worked out by hand, and 24 made-up books that are compared with a plain model (src/findings_model.tests). src/rewrite.tests follows one book through ten drafts.
 
 **Proved of the shelf** (src/authors.stet): it's sent at most 200 invitations. Which ones, and that it still opens when strangers send more, is only tested.
 
 **Checked at run time, and tested:** a false trail never points at the culprit, and isn't added or edited with a chapter that comes before its suspect appears.
 
-**Only tested:** everything else, including the limits on a book's size, the screens, races, lost replies and restarts.
+**Only tested:** everything else, including the limits on a book's size, the screens, races, lost replies, restarts, and opening data that was saved before there were drafts.
 
 The app can't tell that two accounts are one person, or that someone has read ahead on paper. Authors see each reader's name, and can remove them.
 
@@ -69,7 +78,7 @@ The app can't tell that two accounts are one person, or that someone has read ah
 - share/ has the types that both sides use.
 - site/ is the page. site/src/findings/ works out and draws the findings.
 - proofs/ has hints that `stet prove` saved.
-- The .tests files are the tests, and test/ has scripts that run the built server.
+- The .tests files are the tests, and test/ has scripts that run the built server. One starts it on a small archive of made-up data from an earlier build.
 
 The page uses Stet's look, data table, sortable list, dialogs, menus, toasts and tooltips. It leaves three parts that might have fitted. A book's sections are links and not `tabs`, so that each has an address. A trail's chapters are a grid of checkboxes and not a `MultiSelect`, since runs of chapters are easier to see than to type. The bands aren't `zoomable`, since they're drawn to fit, and a click there chooses a chapter.
 
@@ -77,5 +86,5 @@ The page uses Stet's look, data table, sortable list, dialogs, menus, toasts and
 For a hosting service, run `stet release --verify --target x86_64-linux-gnu` and then `stet deploy docker`, which adds a Dockerfile and out/backup. Ship everything in out/, and give it these settings. `stet doc DEPLOY BACKUPS` has the rest.
 - HOST=0.0.0.0 serves other machines, and PORT is 8080 by default. HOSTS lists the names that people call it by, separated by commas, such as notes.example.com or a router's nas.lan or nas.fritz.box. The server refuses any other, apart from an address or a local name such as localhost.
 - STET_BEHIND_PROXY=https says that a proxy in front of it handles TLS. With no proxy, as on a local network, set it to `none`. Passwords and cookies then travel unencrypted.
-- DATA is the folder that it saves in, which has to be on a disk that lasts. After the first start, set DATA_THERE=1, so that it won't start empty if that disk is missing. Back it up with `out/backup --from FOLDER --to NEW_FOLDER`, and never with cp.
+- DATA is the folder that it saves in, which has to be on a disk that lasts. After the first start, set DATA_THERE=1, so that it won't start empty if that disk is missing. Back it up with `out/backup --from FOLDER --to NEW_FOLDER`, and never with cp. Take a backup before the first release that has drafts, since an earlier one can't open the data afterwards.
 - SMTP is the mail relay's HOST:PORT, and SMTP_LOGIN is user:password@HOST if it needs a login. MAIL_FROM is the sender's address, and SITE_URL is where a mail's links lead. Nobody can make an account until mail can be sent. To try a built server without a relay, set SMTP=log and MAIL_FROM, and it prints each mail.

@@ -162,6 +162,12 @@ pub State is store.Tables { drafts as "books" }
 pub fn State.book(self, first_id: Str) -> Book? { (try @drafts.get(first_id)).book() }
 
 pub fn State.book_of(self, draft: Draft) -> Book? {
+  // The rules and the routes both ask this who a draft's authors are.
+  claim if result is some(found) {
+    draft.place == :first(found)
+      or (draft.place is :later(id, _) and @drafts.row(id)?.place == some(:first(found)))
+  }
+
   match draft.place {
     :first(book) => book
     :later(first_id, _) => @book(first_id)
