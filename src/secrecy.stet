@@ -1,6 +1,6 @@
 // Proofs that a reader's answers don't depend on a secret. Nothing calls these functions. Each
 // makes a call that a reader can make, changes a secret, makes it again, and claims that nothing
-// differs. Add one for each new export that isn't just for authors. The last covers all of theirs.
+// differs. Add one for each new export that isn't just for authors. The last two cover theirs.
 import server/backend { Tx, User }
 import server/private_rows { Private }
 import ../share/guess { Guess }
@@ -179,6 +179,27 @@ pub fn declining_hides(
 
 // These read the secrets, and may be refused because of one. But what one saves mustn't depend on
 // them, or it could copy the culprit into a book, from which readers would be sent it.
+inline fn saves_no_secret(
+  edit db: State,
+  edit tx: Tx,
+  user: User,
+  secret: Secret,
+  book_id: Text,
+  call: AuthorsCall,
+) -> ProofOnly<Bool> {
+  var other = with_changed(copy db, tx.user_id, secret), other_tx = copy tx
+  outsiders.send(edit db, edit tx, user, book_id, call) catch _ { return proof_only(true) }
+
+  // allow(lost-edit): This run is only for comparing.
+  outsiders.send(edit other, edit other_tx, user, book_id, call) catch _ { return proof_only(true) }
+  proof_only(have_same_open_rows(db, other))
+}
+
+// The next two cover every call between them. One proof of all of them takes a long search.
+fn adds_or_erases_drafts(call: AuthorsCall) -> Bool {
+  call is :start_next_draft | :discard_draft | :delete
+}
+
 pub fn authors_save_no_secret(
   edit db: State,
   edit tx: Tx,
@@ -189,15 +210,20 @@ pub fn authors_save_no_secret(
 ) -> ProofOnly<Bool> fails nothing {
   claim result
 
-  var other = with_changed(copy db, tx.user_id, secret), other_tx = copy tx
-  outsiders.send(edit db, edit tx, user, book_id, call) catch _ { return proof_only(true) }
+  if adds_or_erases_drafts(call) { return proof_only(true) }
+  saves_no_secret(edit db, edit tx, user, secret, book_id, call)
+}
 
-  // allow(lost-edit): This run is only for comparing.
-  outsiders.send(edit other, edit other_tx, user, book_id, call) catch _ { return proof_only(true) }
+pub fn drafts_come_and_go_with_no_secret(
+  edit db: State,
+  edit tx: Tx,
+  user: User,
+  secret: Secret,
+  book_id: Text,
+  call: AuthorsCall,
+) -> ProofOnly<Bool> fails nothing {
+  claim result
 
-  prove have_same_open_rows(db, other) by {
-    cases call is :delete | :start_next_draft | :discard_draft
-  }
-
-  proof_only(have_same_open_rows(db, other))
+  if not adds_or_erases_drafts(call) { return proof_only(true) }
+  saves_no_secret(edit db, edit tx, user, secret, book_id, call)
 }
