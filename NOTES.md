@@ -1,8 +1,7 @@
 # Notes
 
 ## Open questions about the spec
-- Does an old link to a book lead to its newest draft? For now each draft has its own address, and a link from before there were drafts is draft 1's. The shelf and an accepted invitation lead to the newest.
-- Is a returning reader listed on Findings before they've reported on that draft? For now they are, with "No reports yet".
+- Should "Your path" have the authors' colors and line? The ticket asks for the row that they see, but there red and the line mark the culprit, and the other colors depend on the false trails and on other readers' guesses. The rule that readers never see those comes first. So for now a reader's colors are their own, and one who ends on an innocent suspect gets a line and "You settled on…" too, where the authors' row has no line.
 
 ## Rules that must always hold
 Anyone can make an account. Nobody is in charge of the whole site, and a person's role is their role in one book.
@@ -30,6 +29,8 @@ Anyone can make an account. Nobody is in charge of the whole site, and a person'
 
 **Readers**
 - A reader of any draft never sees any draft's solution, anyone else's guesses or a comparison, even after the last chapter.
+- A reader's path has the same suspects, sureness and number of switches as the authors' row for them. Nothing in it depends on the solution or on anyone else's reports.
+- A reader who has chapters left to report on is never told that they've settled.
 - No warning, and no wording of a book's headline, ever reaches a reader.
 - A newcomer joins only a draft that isn't closed.
 - A reader reports on chapters in order, once each, and only in their own name. A fair report is accepted, and saved as it was sent.
@@ -55,6 +56,9 @@ Anyone can make an account. Nobody is in charge of the whole site, and a person'
 - Authors see a reader's name, which two readers may share, and not their address.
 - A removed reader loses that draft, and keeps any others. Their reports are kept, and count again if they're brought back.
 - A reader says how sure they are in five steps, and may add a note. They can look back at their own reports.
+- From their first report on a draft, a reader sees "Your path" above their notebook, even if they're returning or the draft is closed. It has a block for each report, an empty place for each chapter that's left, a legend and their switches. A long path wraps onto more lines.
+- Once a reader has reported on every chapter, their path says that they settled on their last suspect, right or wrong, at the first chapter from which they named nobody else. A line runs from there. If their last report names no one, there's no line, and it says "You ended with no suspect."
+- A reader's path gives out its colors in the order in which they first named each suspect, and never red. Its legend is in that order, with "No one" last.
 - A reader may suspect no one. Going from the culprit to "no one" counts as switching.
 - Only a reader who has reported on every chapter counts as having solved the book. One who is still reading is at best on the culprit so far.
 - A reader is sent no chapter title or character beyond their next chapter, and is shown that one's when they say that they've finished it. Their own reports still name whoever they named, even if that first appearance has since been put later, and their last suspect is then offered with no description.
@@ -68,14 +72,15 @@ Anyone can make an account. Nobody is in charge of the whole site, and a person'
 - Authors can correct a first appearance at any time, or move its chapter until that has a report. Reports and false trails that now come before it stay as they are, and still count. Such a trail can be removed, but can only be edited so that it fits.
 - The reveal may be marked before the culprit's first appearance. Authors get a warning of that, and one for each false trail whose first chapter is before its suspect's, on Solution and with the findings once there are any. Each names the character and both chapters, and goes as soon as they fit.
 - If a first appearance is put later, a reader who last named that character may go on naming them. Once they switch, they wait for the new chapter like everyone else.
-- Red is the culprit's color, and gray is that of "No one". No two of the first 30 innocent suspects look alike.
+- On the authors' screens, red is the culprit's color, and gray is that of "No one". No two of the first 30 innocent suspects look alike.
 - No band's name overlaps another, or is taller than its band anywhere along the name. Only a thick band's name may stick out where the band climbs or falls. The band that's thicker over the whole book chooses its place first, and a name with no room is left to the legend.
 - Adding a chapter makes finished readers unfinished, until they report on it.
+- Each draft has its own address, and a link from before there were drafts leads to draft 1. The shelf and an accepted invitation lead to the newest.
 - Asking for the next draft from one that's no longer the newest starts nothing, and opens the newest.
 - An author's shelf shows a book once, with the number (from 2), the stage and the readers of its newest draft, returning ones included. A reader's has each draft that they've joined.
 - From draft 2, readers see the title as "Fog (draft 2)": on their shelf, as they join and read, and on slips.
 - A reader who has reported on a later draft is asked no more questions about an earlier one, and is told why. They can still join it, and look back at their reports.
-- People marks a returning reader, removed or not. Unless they're removed from that draft, Findings lists them apart, with their path and notes and no verdict. A suspect whom only they name isn't in the bands' legend, and changes no band's color.
+- People marks a returning reader, removed or not. Unless they're removed from that draft, Findings lists them apart, with their path and notes and no verdict, or with "No reports yet". A suspect whom only they name isn't in the bands' legend, and changes no band's color.
 - Compare sets a draft against the one before. Its sentence is "Too early to compare" if either has no culprit or no finished reader. Otherwise it says whether the solution holds in both, or the leak is closed or has opened. If both leak, it goes by how many chapters before its own reveal each does. It begins "So far," whenever either headline does.
 - In Compare, a draft with no reports that count has its warnings and headline, and no bands. A character who is innocent in both drafts has one color, which may differ from theirs on Findings, and the 30 colors cover both drafts together.
 - A copied false trail is paired with its original whenever both point at the same character. It's "Better", "Worse" or "Same" by the exact share of readers won over, or "Too early" if nobody has reached one of them. Any other trail is "Only in draft" 1, 2 and so on. A trail or a character that's removed and added again is a new one.
