@@ -1,8 +1,3 @@
-.path { display: grid; grid-auto-columns: minmax(0, 1fr); grid-auto-flow: column; width: 100%; min-width: 11rem; height: 1.9rem }
-.step { display: flex; align-items: end; padding-bottom: 2px; border-bottom: 2px solid transparent }
-.step i { width: 90%; border-radius: 2px; background: var(--tone) }
-.step.settled { border-color: var(--foreground) }
-.step.unread { margin-bottom: 4px; border-bottom: 1px dotted var(--input) }
 .verdict { color: var(--muted-foreground) }
 
 /* On a phone each row is a card, in which the path gets a line to itself. */

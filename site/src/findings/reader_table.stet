@@ -2,8 +2,8 @@
 import fields
 import extra/data_table
 import /share/casefile { Casefile, Reading }
-import /share/guess { Guess }
 import ./legend { Legend }
+import ./path { Path, switches }
 import ./solving { Verdict }
 
 // `index` is the reading's place in the casefile. The table sorts by the other fields.
@@ -17,18 +17,8 @@ fn reader_rows(readings: [Reading], verdicts: [Verdict]) -> List<ReaderRow> {
     index,
     name: readings[index].name,
     settled: verdicts.get(index)?.settled(),
-    switches: switches(readings[index]),
+    switches: switches(readings[index].guesses),
   })
-}
-
-fn switches(reading: Reading) -> Int {
-  named = reading.named()
-  var count = 0
-  for i in 1..named.size {
-    if named[i] != named[i - 1] { count += 1 }
-  }
-
-  count
 }
 
 pub view ReaderTable(file: Casefile, colors: Legend, verdicts: List<Verdict>) {
@@ -54,7 +44,7 @@ pub view ReaderTable(file: Casefile, colors: Legend, verdicts: List<Verdict>) {
         match field {
           "path" => if file.readings.get(row.index) is some(reading) {
             <Path
-              reading={reading}
+              guesses={reading.guesses}
               colors={colors}
               chapter_count={file.chapter_count()}
               settled={row.settled}
@@ -69,33 +59,6 @@ pub view ReaderTable(file: Casefile, colors: Legend, verdicts: List<Verdict>) {
       }
     </data_table.Table>
   </section>
-}
-
-pub view Path(reading: Reading, colors: Legend, chapter_count: Int, settled: Int?) {
-  <span class="path">
-    for i in 0..chapter_count {
-      if reading.guesses.get(i) is some(guess) {
-        swatch = colors.swatch(guess.suspect())
-        description = describe(i + 1, swatch.name, guess)
-        <span
-          class="step tone-{swatch.tone}"
-          class.settled={settled is some(chapter) and chapter <= i + 1}
-          role="img"
-          aria-label={description}
-          data-tip={description}
-        >
-          <i style.height="{25 + 15 * (guess.suspicion?.sureness.level else 0)}%"></i>
-        </span>
-      } else {
-        <span class="step unread"></span>
-      }
-    }
-  </span>
-}
-
-fn describe(chapter: Int, name: Str, guess: Guess) -> Text {
-  suspicion = guess.suspicion else return "Chapter {chapter}: {name}"
-  "Chapter {chapter}: {name} ({suspicion.sureness.label.lower_ascii()})"
 }
 
 view VerdictBadge(verdict: Verdict?, reveal_chapter: Int) {

@@ -2,7 +2,7 @@
 import /share/casefile { Casefile, Reading }
 import ./chart { LegendList }
 import ./legend { Legend }
-import ./reader_table { Path }
+import ./path { Path }
 
 pub view ReturningReaders(file: Casefile) {
   live colors = Legend(Casefile { ..file, readings: file.returning }, beside: file)
@@ -28,7 +28,7 @@ view ReturningReader(reading: Reading, colors: Legend, chapter_count: Int) {
       if reading.guesses.is_empty() {
         <small>"No reports yet"</small>
       } else {
-        <Path reading={reading} colors={colors} chapter_count={chapter_count} settled={none}/>
+        <Path guesses={reading.guesses} colors={colors} chapter_count={chapter_count} settled={none}/>
       }
       for i, guess in reading.guesses if not guess.note.is_blank() key i {
         <div>
