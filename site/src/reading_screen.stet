@@ -3,6 +3,7 @@ import icons { Icon }
 import ../../share/story { ChapterId, heading }
 import ../../src/reading { Entry, Notebook }
 import ./layout { Shell }
+import ./own_path { OwnPath }
 import ./report_form { ReportForm }
 import ./sureness_dots { SurenessDots }
 import ./wording { listed }
@@ -51,6 +52,7 @@ view ReadingScreen(id: Text) at "/read/{id}" in Shell {
       }
     </div>
     if @reported > 0 {
+      <OwnPath notebook={@notebook}/>
       <h2>"Your notebook"</h2>
       <ol class="list notebook">
         for entry in @notebook.entries.reversed() { <EntryRow entry={entry}/> }

@@ -1,6 +1,7 @@
 // The suspects who come up in a book's findings, each with the color that stands for them.
 import /share/casefile { Casefile }
 import /share/story { CharacterId }
+import /src/reading { Entry }
 
 // A tone is a color in style.css. Only the culprit is red, and only "no one" is gray.
 const no_one_tone = 0
@@ -9,6 +10,8 @@ const other_tones = 30
 
 // `suspect` is none for "no one".
 pub data Swatch { suspect: CharacterId?, name: Text, tone: Int, is_culprit: Bool = false }
+
+const no_one = Swatch { suspect: none, name: "No one", tone: no_one_tone }
 
 pub type Legend { pub readonly swatches: List<Swatch> }
 
@@ -25,16 +28,29 @@ pub fn Legend.new(file: Casefile, beside: Casefile? = none) -> Legend {
     } else if named.has(some(id)) or file.solution.uses_character(id) {
       turn = innocents.find(id) else innocents.size
       if turn == innocents.size { innocents.push(id) }
-      swatches.push(Swatch { suspect: id, name, tone: culprit_tone + 1 + turn % other_tones })
+      swatches.push(Swatch { suspect: id, name, tone: other_tone(turn) })
     }
   }
 
-  if named.has(none) {
-    swatches.push(Swatch { suspect: none, name: "No one", tone: no_one_tone })
-  }
-
+  if named.has(none) { swatches.push(no_one) }
   Legend { swatches }
 }
+
+// For a reader's own eyes. The authors' colors would give away the solution and others' guesses, so
+// these go by the order in which the reader first named each suspect.
+pub fn Legend.of_notebook(entries: [Entry]) -> Legend {
+  var swatches = List<Swatch>()
+  for entry in entries {
+    (suspect, some(name)) = (entry.guess.suspect(), entry.suspect_name) else continue
+    if swatches.any(swatch => swatch.suspect == suspect) { continue }
+    swatches.push(Swatch { suspect, name, tone: other_tone(swatches.size) })
+  }
+
+  if entries.any(entry => entry.guess.suspicion is none) { swatches.push(no_one) }
+  Legend { swatches }
+}
+
+fn other_tone(turn: Int) -> Int { culprit_tone + 1 + turn % other_tones }
 
 fn Legend.innocents(self) -> List<CharacterId> {
   @swatches.filter(swatch => not swatch.is_culprit).filter_map(swatch => swatch.suspect)

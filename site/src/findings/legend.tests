@@ -98,3 +98,25 @@ test "two drafts give up to 30 innocent suspects one color each" (
     }
   }
 }
+
+// Everyone has one name, as characters who were saved long ago may. Each is named twice.
+test "a reader's own legend has each suspect once, in a color that's neither red nor gray" {
+  (count, is_dark) = (each(1, 30, 100), each(false, true))
+  suspects = List.filled_by(count, n => some(CharacterId("{count - n}")))
+  entries = ([none] + suspects + suspects.reversed()).map(suspect => Entry {
+    number: 1,
+    title: "",
+    guess: Guess { suspicion: suspect.map(id => Suspicion { suspect: id, sureness: :hunch }) },
+    suspect_name: suspect.map(_ => "Twin"),
+  })
+
+  swatches = Legend.of_notebook(entries).swatches
+  expect swatches.map(it => it.suspect) == suspects + [none]
+  shades = swatches.map(swatch => shade_of(swatch, is_dark))
+  for i, shade in shades {
+    expect not shade.is_red() and not swatches[i].is_culprit
+    expect shade.is_gray() == (i == count)
+    if i >= 30 { continue }
+    for earlier in shades[..i] { expect shade.distance(earlier) >= clearly_different }
+  }
+}
