@@ -1,6 +1,11 @@
 // "Your path", on a reader's screen.
+import calls { Edit }
 import test_tabs { BrowserTab, css }
 import server/scenarios { TestClient }
+import ../share/guess { Sureness }
+import ../share/story { Character, Profile }
+import ./cast
+import ./chapters
 import ./comparing { texts_on }
 import ./fixture { book_with, TestBook }
 import ./main { play }
@@ -8,6 +13,7 @@ import ./main { play }
 with scenarios, test_tabs
 
 const lorne = "Dr Lorne"
+const vane = "Dr Vane"
 const finch = "Mrs Finch"
 const reed = "Tom Reed"
 
@@ -55,6 +61,10 @@ test "a reader's path follows their reports and the book" {
     expect texts_on(tab, "h2") == ["Now read chapter 1"]
 
     bo_reads_half(book, bo, tab)
+    bo_finishes(book, bo, tab)
+    others_finish(book)
+    the_book_changes(book, bo, tab)
+    bo_returns(book, bo, tab)
   })
 }
 
@@ -76,4 +86,101 @@ fn bo_reads_half(book: TestBook, bo: TestClient, tab: BrowserTab) {
 
   heights = tab.bounding_boxes(css(".path i")).map(box => box.height)
   expect heights[2] > heights[0] > heights[1] > 0.0
+}
+
+fn bo_finishes(book: TestBook, bo: TestClient, tab: BrowserTab) {
+  book.report_as(bo, [lorne; 2], from: 4)
+  expect summary_on(tab) == ["3 switches"] and line_on(tab) == []
+
+  tab.click("I've finished chapter 6")
+  for label in [lorne, "Certain", "Seal my report", "Seal it"] { tab.click(label) }
+  expect summary_on(tab) == ["3 switches", "You settled on Dr Lorne at chapter 4."]
+  expect blocks_on(tab) == "2 0 3 4 4 4" and line_on(tab) == [4, 5, 6]
+  expect book.open_findings().texts(css(".reader-table tbody td:not(.path-cell)"))
+    == ["bo", "3", "Solved at chapter 4"]
+}
+
+fn others_finish(book: TestBook) {
+  cys = open_path(book, book.read_by("cy", [lorne, lorne, lorne, lorne, "", lorne]))
+  expect summary_on(cys) == ["2 switches", "You settled on Dr Lorne at chapter 6."]
+  expect line_on(cys) == [6]
+
+  di = book.read_by("di", [reed])
+  for i, sureness in Sureness.all { di.send(book.reporting(2 + i, lorne, sureness: sureness)) }
+  dis = open_path(book, di)
+  expect summary_on(dis) == ["1 switch", "You settled on Dr Lorne at chapter 2."]
+  expect line_on(dis) == [2, 3, 4, 5, 6]
+
+  eds = open_path(book, book.read_by("ed", [""; 6]))
+  expect summary_on(eds) == ["No switches", "You ended with no suspect."]
+  expect blocks_on(eds) == "0 0 0 0 0 0" and line_on(eds) == [] and legend_on(eds) == ["No one"]
+}
+
+fn the_book_changes(book: TestBook, bo: TestClient, tab: BrowserTab) {
+  Character { id, profile } = book.character(lorne)
+  _ = book.author.send(Server.cast.update(book.id, id, Edit.of(profile, Profile { name: vane })))
+  expect legend_on(tab) == [reed, finch, vane, "No one"]
+  expect summary_on(tab) == ["3 switches", "You settled on Dr Vane at chapter 4."]
+  expect tab.attribute(css(step(6)), "data-tip") == "Chapter 6: Dr Vane (certain)"
+
+  book.author.send(Server.chapters.add(book.id, [""]))
+  expect summary_on(tab) == ["3 switches"] and line_on(tab) == []
+  expect blocks_on(tab) == "2 0 3 4 4 4 ."
+
+  bo.send(book.reporting(7, vane))
+  expect_bos_whole_path(tab)
+  book.set_open(false)
+  expect_bos_whole_path(tab)
+}
+
+fn expect_bos_whole_path(tab: BrowserTab) {
+  expect summary_on(tab) == ["3 switches", "You settled on Dr Vane at chapter 4."]
+  expect blocks_on(tab) == "2 0 3 4 4 4 4" and line_on(tab) == [4, 5, 6, 7]
+}
+
+fn bo_returns(first: TestBook, bo: TestClient, first_tab: BrowserTab) {
+  second = first.open_next_draft()
+  second.admit(bo)
+  tab = open_path(second, bo)
+  expect texts_on(tab, "h2") == ["Now read chapter 1"]
+
+  second.report_as(bo, [vane; 7])
+  expect summary_on(tab) == ["No switches", "You settled on Dr Vane at chapter 1."]
+  expect blocks_on(tab) == "2 2 2 2 2 2 2" and line_on(tab) == [1, 2, 3, 4, 5, 6, 7]
+  expect_bos_whole_path(first_tab)
+}
+
+test "a reader who can't go on, but has a chapter left, isn't told that they've settled" {
+  play(() => {
+    book = lornes_book()
+    bo = book.read_by("bo", [each(lorne, ""); 5])
+    if each(true, false) {
+      book.set_open(false)
+    } else {
+      second = book.open_next_draft()
+      second.admit(bo)
+      second.report_as(bo, [lorne; 6])
+    }
+
+    tab = open_path(book, bo)
+    expect summary_on(tab) == ["No switches"] and line_on(tab) == []
+  })
+}
+
+test "a reader's path looks the same whoever did it, and whatever anyone else has guessed" {
+  play(() => {
+    book = book_with(4, ["Cook", lorne, finch, reed])
+    tab = open_path(book, book.read_by("bo", [reed, lorne, finch, finch]))
+    match each(0..5) {
+      0 => {}
+      1 => book.mark_culprit(finch, reveal_chapter: 2)
+      2 => book.mark_culprit(lorne)
+      3 => book.lay_trail("Cook", [1])
+      else => book.read_by("cy", ["Cook", ""])
+    }
+
+    expect summary_on(tab) == ["2 switches", "You settled on Mrs Finch at chapter 3."]
+    expect blocks_on(tab) == "2 3 4 4" and line_on(tab) == [3, 4]
+    expect legend_on(tab) == [reed, lorne, finch]
+  })
 }
