@@ -4,6 +4,7 @@ import test_tabs { BrowserTab, css }
 import server/scenarios { TestClient }
 import ../share/guess { Sureness }
 import ../share/story { Character, Profile }
+import ../share/words { Name }
 import ./cast
 import ./chapters
 import ./comparing { texts_on }
@@ -182,5 +183,41 @@ test "a reader's path looks the same whoever did it, and whatever anyone else ha
     expect summary_on(tab) == ["2 switches", "You settled on Mrs Finch at chapter 3."]
     expect blocks_on(tab) == "2 3 4 4" and line_on(tab) == [3, 4]
     expect legend_on(tab) == [reed, lorne, finch]
+  })
+}
+
+// ## On a phone
+
+// Each block is wide enough to see, is inside the window, and has its place to itself.
+fn expect_blocks_to_fit(tab: BrowserTab, count: Int, width: Int) {
+  tab.resize(width, 800)
+  expect not tab.overflows_horizontally(css("html, .own-path, .path"))
+  blocks = tab.bounding_boxes(css(".path i"))
+  expect blocks.size == count
+  for i, block in blocks {
+    expect block.width >= 8.0 and block.height >= 8.0
+    expect 0.0 <= block.x and block.x + block.width <= F64(width)
+    expect not blocks[..i].any(earlier => earlier.overlaps(block))
+  }
+}
+
+test "every block of a long book can be seen on a phone" {
+  set_time_limit(5m)
+  play(() => {
+    book = book_with(200, [lorne, finch, reed])
+    flo = book.read_by("flo", List.filled_by(150, i => if i % 2 == 0 { finch } else { reed }))
+    tab = open_path(book, flo)
+    expect summary_on(tab) == ["149 switches"] and tab.count(css(".path .unread")) == 50
+    expect_blocks_to_fit(tab, count: 150, width: 390)
+  })
+}
+
+test "the longest name fits a phone, in the legend and in the sentence" {
+  play(() => {
+    name = Name.of("W".repeat(100)) else never
+    book = book_with(2, [name, reed])
+    tab = open_path(book, book.read_by("bo", ["", name]))
+    expect summary_on(tab) == ["1 switch", "You settled on {name} at chapter 2."]
+    expect_blocks_to_fit(tab, count: 2, width: 320)
   })
 }

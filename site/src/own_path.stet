@@ -22,6 +22,7 @@ pub view OwnPath(notebook: Notebook) {
       colors={@colors}
       chapter_count={notebook.chapter_count}
       settled={if @ending is :settled(_, chapter) { chapter } else { none }}
+      wraps={true}
     />
     <LegendList colors={@colors}/>
     <p class="summary">

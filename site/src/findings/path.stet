@@ -12,9 +12,10 @@ pub fn switches(guesses: [Guess]) -> Int {
   count
 }
 
-// A line runs under the blocks from chapter `settled`.
-pub view Path(guesses: List<Guess>, colors: Legend, chapter_count: Int, settled: Int?) {
-  <span class="path">
+// A line runs under the blocks from chapter `settled`. If it `wraps`, a long book takes more rows
+// in place of thinner blocks.
+pub view Path(guesses: List<Guess>, colors: Legend, chapter_count: Int, settled: Int?, wraps: Bool = false) {
+  <span class="path" class.wraps={wraps}>
     for i in 0..chapter_count {
       if guesses.get(i) is some(guess) {
         swatch = colors.swatch(guess.suspect())
