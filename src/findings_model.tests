@@ -1,8 +1,9 @@
-// Made-up books go through the real server and page, and each figure on the findings is compared
-// with a slow, plain model. That's written from NOTES.md, and calls none of the page's code.
+// Made-up books go through the real server and page, and each figure on the findings and on the
+// readers' own paths is compared with a slow, plain model. That's written from NOTES.md, and calls
+// none of the page's code.
 import random
 import test_tabs { BrowserTab, css }
-import server/scenarios
+import server/scenarios { TestClient }
 import ../share/guess { Sureness }
 import ../share/story { Profile }
 import ./account { joined }
@@ -11,6 +12,7 @@ import ./cast
 import ./chapters
 import ./fixture { TestBook }
 import ./main { play }
+import ./own_path { legend_on, line_on, open_path, summary_on }
 
 with scenarios
 
@@ -62,7 +64,8 @@ fn made_up_book(seed: Int) -> ModelBook {
   ModelBook { chapter_count, reveal_chapter, is_reveal_marked, readers, trails }
 }
 
-fn put_on_server(model: ModelBook) -> TestBook {
+// It also returns a client for each of the model's readers.
+fn put_on_server(model: ModelBook) -> (TestBook, List<TestClient>) {
   ann = joined("ann")
   book = TestBook { id: ann.send(Server.books.start("Fog")), author: ann }
   book.author.send(Server.chapters.add(book.id, List.filled(model.chapter_count, "")))
@@ -74,19 +77,22 @@ fn put_on_server(model: ModelBook) -> TestBook {
   marked = if model.is_reveal_marked { model.reveal_chapter } else { none }
   book.mark_culprit(culprit, reveal_chapter: marked)
   for trail in model.trails { book.lay_trail(trail.suspect, trail.chapters) }
+  var clients = List<TestClient>()
   for reader in model.readers {
     client = book.add_reader(reader.name)
     for i, answer in reader.answers {
       name = if answer.suspect == no_one { "" } else { answer.suspect }
       client.send(book.reporting(i + 1, name, sureness: answer.sureness))
     }
+
+    clients.push(client)
   }
 
   // Neither of these two counts.
   book.read_by("gus", [])
   book.read_by("hal", ["Niece", "Vicar"])
   book.set_removed("hal", true)
-  book
+  (book, clients)
 }
 
 // ## The model
@@ -162,6 +168,33 @@ fn expected_row(model: ModelBook, reader: ModelReader) -> List<Text> {
   [reader.name, "{switches}", verdict]
 }
 
+// The chapters that their own line runs under.
+fn expected_line(model: ModelBook, reader: ModelReader) -> List<Int> {
+  last = reader.after(model.chapter_count)
+  if last == "" or last == no_one { return [] }
+  up_to(model.chapter_count).filter(n => reader.answers[n - 1..].all(it => it.suspect == last))
+}
+
+fn expected_summary(model: ModelBook, reader: ModelReader) -> List<Text> {
+  switches: Text = match expected_row(model, reader)[1] {
+    "0" => "No switches"
+    "1" => "1 switch"
+    count => "{count} switches"
+  }
+
+  last = reader.after(model.chapter_count)
+  if last == "" { return [switches] }
+  if last == no_one { return [switches, "You ended with no suspect."] }
+  [switches, "You settled on {last} at chapter {expected_line(model, reader)[0]}."]
+}
+
+fn expected_legend(reader: ModelReader) -> List<Text> {
+  named = suspects.filter(name => reader.answers.any(it => it.suspect == name))
+  named.sorted_by(
+    name => (name == no_one, reader.answers.find_where(it => it.suspect == name) else 0)
+  )
+}
+
 fn expected_card(model: ModelBook, trail: ModelTrail) -> List<Text> {
   var reached = 0, winners = List<Text>(), longest = 0, lured = 0, already = 0, partway = 0
   for reader in model.readers {
@@ -233,7 +266,7 @@ test "every figure on the findings agrees with a plain model" (seed: Seed) with 
   set_time_limit(5m)
   play(() => {
     model = made_up_book(seed)
-    book = put_on_server(model)
+    (book, _) = put_on_server(model)
     tab = book.author.open_tab("/books/{book.id}")
     expect tab.texts(css(".headline h2, .headline p, .headline dd")) == expected_headline(model)
 
@@ -256,6 +289,44 @@ test "every figure on the findings agrees with a plain model" (seed: Seed) with 
         expected = expected_band(model, suspect, is_weighted)
         expect up_to(expected.size).map(n => thickness_of(tab, suspect, n)) == expected
       }
+    }
+  })
+}
+
+// What each place in a path says, and how tall its block is.
+fn places_in(tab: BrowserTab, within: Str) -> List<Text> {
+  up_to(tab.count(css("{within} .step"))).map(n => {
+    place = "{within} .step:nth-child({n})"
+    label = tab.attribute(css(place), "aria-label") else return Text("empty")
+    "{label} {tab.attribute(css("{place} i"), "style") else never}"
+  })
+}
+
+test "each reader's own path agrees with the authors' row, and with a plain model" (seed: Seed)
+    with test_tabs {
+  set_time_limit(5m)
+  play(() => {
+    model = made_up_book(seed)
+    (book, clients) = put_on_server(model)
+    findings = book.open_findings()
+    rows =
+      findings.texts(css(".reader-table tbody td:not(.path-cell)")).chunks(3).map(it => it.list())
+    for r, reader in model.readers {
+      tab = open_path(book, clients[r])
+      expect summary_on(tab) == expected_summary(model, reader)
+      expect line_on(tab) == expected_line(model, reader)
+      expect legend_on(tab) == expected_legend(reader)
+
+      position = rows.find(expected_row(model, reader)) else panic("the authors' row differs")
+      places = places_in(tab, ".own-path")
+      expect places
+        == places_in(findings, ".reader-table tr:nth-child({position + 1} of :has(.path))")
+      expect places.size == model.chapter_count
+      for i, answer in reader.answers {
+        expect places[i].starts_with("Chapter {i + 1}: {answer.suspect} ")
+      }
+
+      tab.close()
     }
   })
 }

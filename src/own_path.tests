@@ -24,14 +24,14 @@ fn lornes_book() -> TestBook {
   book
 }
 
-fn open_path(book: TestBook, reader: TestClient) -> BrowserTab {
+pub fn open_path(book: TestBook, reader: TestClient) -> BrowserTab {
   reader.open_tab("/read/{book.id}")
 }
 
 // The switches, and then any sentence.
-fn summary_on(tab: BrowserTab) -> List<Text> { texts_on(tab, ".own-path .summary > *") }
+pub fn summary_on(tab: BrowserTab) -> List<Text> { texts_on(tab, ".own-path .summary > *") }
 
-fn legend_on(tab: BrowserTab) -> List<Text> { texts_on(tab, ".own-path .legend li") }
+pub fn legend_on(tab: BrowserTab) -> List<Text> { texts_on(tab, ".own-path .legend li") }
 
 fn step(chapter: Int) -> Text { ".path > :nth-child({chapter})" }
 
@@ -47,7 +47,7 @@ fn blocks_on(tab: BrowserTab) -> Text {
 }
 
 // The chapters that have the line under them.
-fn line_on(tab: BrowserTab) -> List<Int> {
+pub fn line_on(tab: BrowserTab) -> List<Int> {
   chapters = List.filled_by(tab.count(css(".path > *")), i => i + 1)
   chapters.filter(chapter => tab.count(css("{step(chapter)}.settled")) == 1)
 }
