@@ -172,6 +172,8 @@ pub fn own_reports(db: State, reader: TestReader) -> List<Report> {
 }
 
 fn read_own(rows: [Private<Report>?], reader_id: Str) -> List<Report> {
+  claim (result.size >= rows.size) == every row in rows { row is not none }
+
   rows.filter_map(row => {
     stored = try row
     some(stored.read(private_rows.read_as(reader_id)) else panic(reader_owns_reports))

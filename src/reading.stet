@@ -50,6 +50,14 @@ export query shelf(user: User, db: State) -> List<Progress> {
 }
 
 export query notebook(user: User, db: State, book_id: Text) -> Notebook {
+  // The page takes a full notebook to mean that they've reported on every chapter.
+  claim if succeeds {
+    db.drafts.row(book_id) is some(saved)
+      and (result.entries.size >= result.chapter_count) == every i in 0..saved.story.chapters.size {
+        db.reports.row((book_id, user.id, i + 1)) is not none
+      }
+  }
+
   reader = access.reader(db, user.id, book_id)
   (book, draft) = (reader.book, reader.draft)
   reports = access.own_reports(db, reader)

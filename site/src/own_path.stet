@@ -47,6 +47,18 @@ type PathEnding = settled(suspect: CharacterId, chapter: Int) | no_suspect | unf
 // They settle on their own last suspect. The authors' line is only for the culprit, so it would
 // tell them who did it.
 fn ending_of(notebook: Notebook) -> PathEnding {
+  spec entries = notebook.entries
+  claim (result is :unfinished) == (entries.size < notebook.chapter_count)
+  claim (result is :no_suspect)
+    == (entries.size >= notebook.chapter_count and entries.last()?.guess.suspicion is none)
+
+  // They named that suspect from that chapter to the end, and not in the chapter before.
+  claim if result is :settled(id, chapter) {
+    1 <= chapter <= entries.size
+      and (every i in chapter - 1..entries.size { entries[i].guess.suspicion?.suspect == id })
+      and (chapter == 1 or entries[chapter - 2].guess.suspicion?.suspect != id)
+  }
+
   if notebook.entries.size < notebook.chapter_count { return :unfinished }
   suspect = notebook.entries.last()?.guess.suspect() else return :no_suspect
   named = notebook.entries.map(entry => entry.guess.suspect())

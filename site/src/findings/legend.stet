@@ -39,6 +39,15 @@ pub fn Legend.new(file: Casefile, beside: Casefile? = none) -> Legend {
 // For a reader's own eyes. The authors' colors would give away the solution and others' guesses, so
 // these go by the order in which the reader first named each suspect.
 pub fn Legend.of_notebook(entries: [Entry]) -> Legend {
+  claim every entry in entries {
+    if entry.guess.suspicion is none or entry.suspect_name is not none {
+      any swatch in result.swatches { swatch.suspect == entry.guess.suspicion?.suspect }
+    }
+  }
+
+  // Nobody is ever marked as the culprit, or given the culprit's color.
+  claim every swatch in result.swatches { not swatch.is_culprit and swatch.tone != culprit_tone }
+
   var swatches = List<Swatch>()
   for entry in entries {
     (suspect, some(name)) = (entry.guess.suspect(), entry.suspect_name) else continue

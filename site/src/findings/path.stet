@@ -4,6 +4,10 @@ import ./legend { Legend }
 
 // Going to "no one" or away from it is a switch, and growing surer isn't.
 pub fn switches(guesses: [Guess]) -> Int {
+  claim result == range_list(1, guesses.size).count(i => {
+    guesses[i].suspicion?.suspect != guesses[i - 1].suspicion?.suspect
+  })
+
   var count = 0
   for i in 1..guesses.size {
     if guesses[i].suspect() != guesses[i - 1].suspect() { count += 1 }
@@ -14,7 +18,13 @@ pub fn switches(guesses: [Guess]) -> Int {
 
 // A line runs under the blocks from chapter `settled`. If it `wraps`, a long book takes more rows
 // in place of thinner blocks.
-pub view Path(guesses: List<Guess>, colors: Legend, chapter_count: Int, settled: Int?, wraps: Bool = false) {
+pub view Path(
+  guesses: List<Guess>,
+  colors: Legend,
+  chapter_count: Int,
+  settled: Int?,
+  wraps: Bool = false,
+) {
   <span class="path" class.wraps={wraps}>
     for i in 0..chapter_count {
       if guesses.get(i) is some(guess) {

@@ -28,7 +28,12 @@ view ReturningReader(reading: Reading, colors: Legend, chapter_count: Int) {
       if reading.guesses.is_empty() {
         <small>"No reports yet"</small>
       } else {
-        <Path guesses={reading.guesses} colors={colors} chapter_count={chapter_count} settled={none}/>
+        <Path
+          guesses={reading.guesses}
+          colors={colors}
+          chapter_count={chapter_count}
+          settled={none}
+        />
       }
       for i, guess in reading.guesses if not guess.note.is_blank() key i {
         <div>
