@@ -221,3 +221,15 @@ test "the longest name fits a phone, in the legend and in the sentence" {
     expect_blocks_to_fit(tab, count: 2, width: 320)
   })
 }
+
+test "the largest book fits too, with every character named" {
+  set_time_limit(5m)
+  play(() => {
+    names = List.filled_by(100, n => Name.of(n.zero_pad(100)) else never)
+    book = book_with(200, names)
+    tab = open_path(book, book.read_by("bo", List.filled_by(200, i => names[i / 2][..])))
+    expect summary_on(tab) == ["99 switches", "You settled on {names[99]} at chapter 199."]
+    expect legend_on(tab) == names.map(name => Text(name)) and line_on(tab) == [199, 200]
+    for width in [320, 1280] { expect_blocks_to_fit(tab, count: 200, width: width) }
+  })
+}
