@@ -56,7 +56,7 @@ Anyone can make an account. Nobody is in charge of the whole site, and a person'
 - Authors see a reader's name, which two readers may share, and not their address.
 - A removed reader loses that draft, and keeps any others. Their reports are kept, and count again if they're brought back.
 - A reader says how sure they are in five steps, and may add a note. They can look back at their own reports.
-- From their first report on a draft, a reader sees "Your path" above their notebook, even if they're returning or the draft is closed. It has a block for each report, an empty place for each chapter that's left, a legend and their switches. A long path wraps onto more lines.
+- From their first report on a draft, a reader sees "Your path" above their notebook, even if they're returning or the draft is closed. It has a block for each report, an empty place for each chapter that's left, a legend and their switches. A long path wraps onto more rows.
 - Once a reader has reported on every chapter, their path says that they settled on their last suspect, right or wrong, at the first chapter from which they named nobody else. A line runs from there. If their last report names no one, there's no line, and it says "You ended with no suspect."
 - A reader's path gives out its colors in the order in which they first named each suspect, and never red. Its legend is in that order, with "No one" last.
 - A reader may suspect no one. Going from the culprit to "no one" counts as switching.

@@ -1,6 +1,6 @@
 # Who Readers Suspect
 
-Test readers of a mystery name their suspect after each chapter of their paper copy. Its two authors see suspicion as flowing bands, how many readers each false trail won over, and when the solution leaks. After a rewrite they start the next draft, and Compare shows whether it worked.
+Test readers of a mystery name their suspect after each chapter of their paper copy. Its two authors see suspicion as flowing bands, how many readers each false trail won over, and when the solution leaks. After a rewrite they start the next draft, and Compare shows whether it worked. Each reader sees their own path through the book, which doesn't say whether they were right.
 
     stet run --watch    # serves it at http://127.0.0.1:8081, and needs Node 22.15 or later
     stet prove && stet test --scripts
@@ -12,6 +12,7 @@ NOTES.md has the rules, and the decisions that the spec left open.
 ## Limits of the findings
 - The app can't tell where a book reveals its culprit. Until the authors mark that under Solution, it takes the last chapter, so in a book with an epilogue the real reveal can show as a leak. The headline says what it assumed.
 - Up to 30 innocent suspects each have a color of their own, counting those whom a reader has named or a false trail points at. The 31st has the first one's. In Compare, that's 30 for both drafts together.
+- A reader's own path has the blocks of their row on Findings, but its own colors. Its line runs from where they settled on their last suspect, even an innocent one. The authors' colors and line would give away the culprit. A reader's 31st suspect has their first one's color.
 - Only a report makes someone a returning reader. The app can't tell that they've read an earlier draft on paper, or heard who did it.
 
 ## What's proved, and what's only tested
@@ -58,12 +59,20 @@ The first three cover only the calls that those files list, so a new one has to 
 - A verdict begins "So far" exactly when fewer than half of the readers have finished. The notes under it are only tested.
 - A false trail won a reader over exactly when they switched to its suspect in one of its chapters, and did so at the first such switch. Anyone else who has reached it is "suspected already", "partway" or "unmoved" just as NOTES.md says.
 - A trail's score, how many it drew away from the culprit and its longest hold are those of the readers that it reached.
+- A reader's switches are the reports that name someone other than the report before did, with "no one" as a choice like any other.
 - A band's thickness at a chapter is the number of readers who named its suspect, or their total sureness.
 - A comparison is "Too early to compare" exactly when either draft has no culprit or no finished reader. Otherwise it begins "So far," exactly when fewer than half of either draft's readers have finished. Each draft's leak is measured from its own reveal, and two such figures give the right one of the six outcomes. Putting that outcome into the sentence is only tested.
 - Two false trails are only paired if they have the same id, as a copy and its original do, and point at the same character. One is only shown alone if it has no such partner. Given their scores, "Better", "Worse" and "Same" go by the exact shares, and it's "Too early" exactly when nobody has reached one of them.
 - No two of the boxes that are set aside for the bands' names overlap. That a name gets a box, stays inside it and fits its band is only tested, in Chromium.
 
-Sending the page each of those readers' own reports, and putting each figure in its place on the screen, is only tested. So are the warnings of a reveal or a false trail that comes before its character, each reader's switches, who said what after a chapter, and how the bands are stacked, colored and drawn. The tests use figures that were worked out by hand, and 24 made-up books that are compared with a plain model (src/findings_model.tests). src/rewrite.tests follows one book through ten drafts.
+Sending the page each of those readers' own reports, and putting each figure in its place on the screen, is only tested. So are the warnings of a reveal or a false trail that comes before its character, who said what after a chapter, and how the bands are stacked, colored and drawn. The tests use figures that were worked out by hand, and 24 made-up books that are compared with a plain model (src/findings_model.tests). src/rewrite.tests follows one book through ten drafts.
+
+**Proved of a reader's own path** (site/src/own_path.stet):
+- They count as unfinished, and not as settled, exactly while their notebook has fewer reports than chapters. That's exactly while they have a chapter left to report on (src/reading.stet).
+- After that, they ended with no suspect exactly if their last report names no one. Otherwise they settled on its suspect, at the first chapter from which they named nobody else.
+- Its legend marks nobody as the culprit, and gives nobody the culprit's color.
+
+It's worked out on the page from the notebook alone, which the proofs of the secrets cover. It shares its blocks and its count of switches with the authors' table. That the two show the same suspects, sureness and switches is only tested, on the same 24 books. So are turning those outcomes into the line and the sentence, live updates and fitting a phone (src/own_path.tests).
 
 **Proved of the shelf** (src/authors.stet): it's sent at most 200 invitations. Which ones, and that it still opens when strangers send more, is only tested.
 
@@ -76,7 +85,7 @@ The app can't tell that two accounts are one person, or that someone has read ah
 ## Where things are
 - src/ is the server. Start with state.stet for the data, rules.stet and invariants.stet for its rules, and access.stet for who may see what.
 - share/ has the types that both sides use.
-- site/ is the page. site/src/findings/ works out and draws the findings.
+- site/ is the page. site/src/findings/ works out and draws the findings, and a reader's own path uses its blocks and legend.
 - proofs/ has hints that `stet prove` saved.
 - The .tests files are the tests, and test/ has scripts that run the built server. One starts it on a small archive of made-up data from an earlier build.
 
