@@ -103,7 +103,8 @@ test "a reader who has moved on is told why there's no question, and can look ba
     second.report_as(bo, ["Niece"])
     first.set_open(each(true, false))
     wait(5s)
-    expect tab.texts(css("h2")) == ["You've reported on a later draft", "Your notebook"]
+    expect tab.texts(css("h2"))
+      == ["You've reported on a later draft", "Your path", "Your notebook"]
     expect tab.texts(css(".notebook strong")) == ["Vicar"]
     tab.visit("/")
     expect tab.texts(css(".reading .status")) == ["Chapter 2 is next", "You're on a later draft"]
