@@ -28,8 +28,9 @@ A proof covers the calls that return, and not one that panics. It takes Stet's s
 - Draft 1 is never discarded, and nor is a draft that has a later one or that someone has joined.
 - Only its authors change a book, its drafts or their solutions, apart from an invitee's answer. Only the author who started it deletes it.
 - A second author only joins by accepting an invitation to their own address, and neither author is ever replaced. Nobody's address changes once they've joined. That it's the one that they confirmed is only tested.
-- Nobody becomes an author of more than 100 books at a time. That a book counts once, whatever its drafts, is only tested.
-- A newcomer joins by themselves, and only a draft that isn't closed. Only its authors remove a reader.
+- Nobody becomes an author of more than 100 books at a time. Counting their books, each once whatever its drafts, is only tested.
+- Nobody is made a reader by someone else, or joins a closed draft. That joining takes the draft's code is only tested.
+- Only a book's authors remove a reader.
 - An author can't join any of their book's drafts as a reader, and a reader of any of them can't become its second author. That an invitee can't join is only tested.
 
 **Proved to stay true of the saved rows,** and also checked on every save and when a new release starts (src/invariants.stet):
@@ -37,48 +38,57 @@ A proof covers the calls that return, and not one that panics. It takes Stet's s
 - A false trail has at least one chapter.
 - Each report belongs to someone who has joined its draft.
 
-**Proved of sending a report** (src/reading.stet): it's accepted exactly when it's fair. That's when it's for the next chapter of an open draft, from a reader who hasn't been removed or reported on a later draft, and names no one, someone who has appeared, or their last suspect. So the server never makes a reader switch. Its suspect, sureness and note are then saved as they were sent, under that chapter, and no other report, draft or solution changes. That any other fair request succeeds is only tested, and so are reading reports back and the suspects that the form offers.
+**Proved of sending a report** (src/reading.stet):
+- It's accepted exactly when the draft is open, it's for the reader's next chapter, they haven't been removed or reported on a later draft, and it names no one, their last suspect or someone who has appeared. So the server never makes a reader switch.
+- Its suspect, sureness and note are saved as they were sent, under that chapter, and nothing else changes.
+
+Which suspects the form offers is only tested, and so is showing a saved report to its reader or to the authors.
 
 **Proved of drafts:**
 - Short of deleting the book, none of the authors' calls on one draft changes another's chapters, characters, solution or reports (src/independence.stet). That covers the calls that src/outsiders.stet lists.
-- Asking for the next draft from one that already has a later one changes nothing (src/drafts.stet). That starting and discarding succeed when they should is only tested.
+- Asking for the next draft from one that already has a later one changes nothing (src/drafts.stet).
 
 **Proved of the secrets:**
 - The shelf, the notebook, the offer for a code, joining, reporting and answering an invitation each give the same reply or refusal, whatever any draft's solution is and whatever anyone else has reported. Nor does what they save depend on those (src/secrecy.stet).
-- Each of the authors' calls on a draft, the comparison included, gives everyone else the same refusal, whatever the book holds and whether or not it exists (src/outsiders.stet).
-- When one of those calls succeeds, the books, chapters, characters, readers and people that it saves don't depend on the solution or on other people's reports. Whether it succeeds may: a character whom the solution marks can't be removed, for example (src/secrecy.stet).
+- Anyone who isn't one of a book's authors gets the same refusal from each of the authors' calls, the comparison included, whatever the book holds and whether or not it exists (src/outsiders.stet).
+- When an author's call succeeds, the books, chapters, characters, readers and people that it saves don't depend on the solution or on other people's reports. Whether it succeeds may: a character whom the solution marks can't be removed, for example (src/secrecy.stet).
 - Saving a solution or a report changes no person, draft or reader along with it, apart from starting a draft that's an exact copy (src/rules.stet).
 
 The first three cover only the calls that those files list, so a new one has to be added. They leave out accounts, live updates, starting a book, and what an author's calls on their own book say about another. The secrets are also tested, by playing a few scenes twice and comparing the replies to most calls. Nothing checks how long a reply takes. The headline, the warnings and the comparison are worked out on the page, from what only authors are sent. Solutions and reports are also private rows, which the compiler lets only four functions, the rules and the invariants open.
 
-**Proved of who is in the findings** (src/findings.stet): everyone who has reported on that draft, unless they were removed from it or have reported on an earlier one. A removed or a returning reader never counts, whether it's open or closed. A comparison has a draft and the one just before it, and neither side counts such a reader. That it has all the others, and who is listed apart or marked "Returning", is only tested.
+**Proved of who is in the findings** (src/findings.stet):
+- A draft's findings never count a reader who was removed from it, or a returning reader, who has reported on an earlier draft. They count everyone else who has reported on it.
+- A comparison has a draft and the one just before it, and neither side counts a removed or a returning reader. That it counts all the others is only tested.
 
-**Proved of the functions that work out the findings** (site/src/findings/):
-- A finished reader solved the book at the first chapter from which they named the culprit without switching again. Nobody else is said to have solved it. Someone who is still reading is on track exactly when their latest report names the culprit, and since the chapter that the same rule gives.
+It's only tested that nobody is counted twice, or before their first report, and that the right readers are listed apart or marked "Returning".
+
+**Proved of the functions that work out the findings** (site/src/findings/). "The readers" are those who count, so not someone who has joined and sent nothing.
+- A finished reader solved the book at the first chapter from which they named the culprit without switching again. Nobody else is said to have solved it. Someone who is still reading is on track exactly when their latest report names the culprit, and has been since they last began naming them.
 - The leak is the first chapter before the reveal by which at least half of the finished readers had solved it. The headline's four totals count each reader exactly once, under their own verdict.
-- A verdict begins "So far" exactly when fewer than half of the readers have finished. The notes under it are only tested.
-- A false trail won a reader over exactly when they switched to its suspect in one of its chapters, and did so at the first such switch. Anyone else who has reached it is "suspected already", "partway" or "unmoved" just as NOTES.md says.
-- A trail's score, how many it drew away from the culprit and its longest hold are those of the readers that it reached.
+- The headline's verdict begins "So far" exactly when fewer than half of the readers have finished. The rest of its wording, even whether it says "leaks" or "holds", is only tested.
+- A false trail won a reader over exactly when they switched to its suspect in one of its chapters. Here, naming that suspect in chapter 1 counts too. Anyone else who has reached it is "suspected already", "partway" or "unmoved" just as NOTES.md says.
+- A trail's score is how many it won over, out of the readers who have reached it. How many it drew away from the culprit, and its longest hold, go by the first time that it won each of them over.
 - A reader's switches are the reports that name someone other than the report before did, with "no one" as a choice like any other.
 - A band's thickness at a chapter is the number of readers who named its suspect, or their total sureness.
-- A comparison is "Too early to compare" exactly when either draft has no culprit or no finished reader. Otherwise it begins "So far," exactly when fewer than half of either draft's readers have finished. Each draft's leak is measured from its own reveal, and two such figures give the right one of the six outcomes. Putting that outcome into the sentence is only tested.
+- A comparison is "Too early to compare" exactly when either draft has no culprit or no finished reader. Otherwise it begins "So far," exactly when fewer than half of either draft's readers have finished. The rest of its wording is only tested.
+- Each draft's leak is measured from its own reveal. Given those two figures, it's rightly found to have closed, opened, moved by so many chapters, stayed put or been in neither draft.
 - Two false trails are only paired if they have the same id, as a copy and its original do, and point at the same character. One is only shown alone if it has no such partner. Given their scores, "Better", "Worse" and "Same" go by the exact shares, and it's "Too early" exactly when nobody has reached one of them.
 - No two of the boxes that are set aside for the bands' names overlap. That a name gets a box, stays inside it and fits its band is only tested, in Chromium.
 
-Sending the page each of those readers' own reports, and putting each figure in its place on the screen, is only tested. So are the warnings of a reveal or a false trail that comes before its character, who said what after a chapter, and how the bands are stacked, colored and drawn. The tests use figures that were worked out by hand, and 24 made-up books that are compared with a plain model (src/findings_model.tests). src/rewrite.tests follows one book through ten drafts.
+Giving these functions the draft's own solution and each reader's own reports is only tested, and so is putting each figure in its place on the screen. So are the warnings of a reveal or a false trail that comes before its character, who said what after a chapter, and how the bands are stacked, colored and drawn. The tests use figures that were worked out by hand, and 24 made-up books that are compared with a plain model (src/findings_model.tests). src/rewrite.tests follows one book through ten drafts.
 
 **Proved of a reader's own path** (site/src/own_path.stet):
-- They count as unfinished, and not as settled, exactly while their notebook has fewer reports than chapters. That's exactly while they have a chapter left to report on (src/reading.stet).
-- After that, they ended with no suspect exactly if their last report names no one. Otherwise they settled on its suspect, at the first chapter from which they named nobody else.
-- Its legend marks nobody as the culprit, and gives nobody the culprit's color.
+- A reader who has a chapter left to report on never counts as settled (with src/reading.stet).
+- A reader who has reported on every chapter ended with no suspect if their last report names no one. Otherwise they settled on its suspect, at the first chapter from which every report names that suspect. A report of "no one" breaks the run.
+- The path's legend marks nobody as the culprit, and gives nobody the culprit's color.
 
-It's worked out on the page from the notebook alone, which the proofs of the secrets cover. It shares its blocks and its count of switches with the authors' table. That the two show the same suspects, sureness and switches is only tested, on the same 24 books. So are turning those outcomes into the line and the sentence, live updates and fitting a phone (src/own_path.tests).
+The path is worked out on the page from the notebook alone, which the proofs of the secrets cover. It shares its blocks and its count of switches with the authors' table. That the two show the same suspects, sureness and switches is only tested, on the same 24 books. So are turning those outcomes into the line and the sentence, live updates and fitting a phone (src/own_path.tests).
 
 **Proved of the shelf** (src/authors.stet): it's sent at most 200 invitations. Which ones, and that it still opens when strangers send more, is only tested.
 
 **Checked at run time, and tested:** a false trail never points at the culprit, and isn't added or edited with a chapter that comes before its suspect appears.
 
-**Only tested:** everything else, including the limits on a book's size, the screens, races, lost replies, restarts, and opening data that was saved before there were drafts.
+**Only tested:** everything else, including that calls other than a report succeed when they should, the limits on a book's size, the screens, races, lost replies, restarts, and opening data that was saved before there were drafts.
 
 The app can't tell that two accounts are one person, or that someone has read ahead on paper. Authors see each reader's name, and can remove them.
 
