@@ -1,5 +1,46 @@
 # Reviews
 
+## 2027-01-09, of ba2035b
+**Two bugs found, both only in a high-contrast theme.** I saw no wrong figure, lost report or leaked secret. I ran the built server and its page in Chromium, and looked where the review below hadn't.
+
+### Bugs
+To see them, turn on a contrast theme in Windows, or emulate `forced-colors: active` in Chromium, as I did. Both use the book of the ticket's cases: six chapters, with Dr Lorne as the culprit.
+
+1. **Every path has the "settled" line, and no blocks.**
+   - **Input:** the ticket's case 2. Bo names Tom Reed after chapter 1, no one after 2, and Mrs Finch after 3. Cy names Tom Reed after 1 to 3, and Dr Lorne after 4 to 6. Di names Mrs Finch after all six, and Ed names no one after all six.
+   - **Right answer:** Bo's "Your path" has three blocks and no line, as that case says. NOTES.md says that a reader with chapters left is never told that they've settled. Under "Reader by reader", only Cy has a line, under chapters 4 to 6. Its caption says that the line "runs from where they named the culprit and never switched again".
+   - **What it did:** Bo sees a solid line under chapters 1 to 3. The authors see one from chapter 1 in all four rows, so Di and Ed seem to have named the culprit throughout, beside "Didn't solve it". No block can be seen on either screen, and no legend has its colors. The words and figures are right.
+2. **A form doesn't show what has been chosen.**
+   - **Input:** Bo presses "I've finished chapter 4", and clicks "Dr Lorne" and "Certain". On Solution, an author ticks chapters 2 and 3 for a false trail.
+   - **Right answer:** the chosen tiles look different from the rest, as they do in the light theme. A tile has no other sign of being chosen.
+   - **What it did:** chosen and unchosen tiles look the same, and each sureness has five empty dots. Bo first sees his choice in "Seal chapter 4?". The author can't see which chapters are ticked, so can't tell whether a click adds one or takes it away.
+
+### What I tried
+- About 7,000 random clicks, keys and entries in the real page, by two authors and two readers at once, in two drafts. Nothing panicked or logged an error.
+- Dragging chapters, also while a report locked them. Moving, renaming or removing what an open form had chosen. Unsaved edits carried between drafts, whose characters share ids.
+- Joining and resetting a password through a mail relay, on plain http under a local network's name. A relay that refused, stalled or was down over a restart. Lookalike addresses for an invitation.
+- Sealing a report while offline, while the server restarted, and while it couldn't write to its files. Each was saved once, or refused with the form kept. A second server on the same data, and data reached through a link.
+- Markup and control characters in names, titles and notes, in the pages that the server draws. Those that a reader is sent held no solution.
+- Sorting the table, 250 readers, the data from before drafts in a browser, the dark theme, a slow connection and printing.
+- README.md's `stet release` passed, in a copy. This machine lacks the tools for `--verify` and `stet deploy docker`, so I didn't try the Dockerfile or a backup.
+
+### For the owner to decide
+SPEC.md, NOTES.md or README.md allows each of these, but each could hurt someone. I saw them all, and the likeliest come first.
+1. **"No one" after the reveal hides a leak.** The reveal is marked as chapter 5 of 6. Three readers name the culprit after 2 to 5. After the epilogue, with the case closed, they choose "No one: I don't suspect anybody just now". The headline is "The solution holds until the reveal", and all three "Didn't solve it". Nothing warns them or the authors.
+2. **The wrong draft's link ends a reader's draft for good.** Bo is halfway through draft 1, and is sent draft 2's link. Neither joining nor sealing warns him, and one report there bars him from draft 1. Removing him from draft 2 doesn't undo it.
+3. **A chapter that was left off the list can't be put in** once anyone has reported past its place, so the later numbers stay one off the paper's. One reader who clicks through the book locks every chapter, even after they're removed. A new draft doesn't help, since its readers would be returning.
+4. **An invitation to the wrong address can't be taken back once it's accepted.** That person sees the solution for good. The only way out is to delete the book, with its reports.
+5. **Two readers called Sam can't be told apart.** People shows the same row for each, so an author may remove the wrong one.
+6. **"Stop taking reports" also turns away anyone who hasn't used their slip yet.** They're told "This book's test reading has closed", even if it's only a pause.
+
+### Smaller things
+- Printed with the browser's default of no backgrounds, Findings has no blocks, trail bars or legend colors, and its bands' names are cut short. The slips print well.
+- A suspect's color can change while the authors watch. The Butler was gold until a reader first named the Vicar, who is listed before him and took that color.
+- On a phone, a reader's row in the authors' table is 176 pixels wide however much room there is. With 120 chapters, a block is little more than a pixel.
+- On a slow connection, pressing "Sign in" before the page has finished loading does nothing, and says nothing. What was typed stays.
+- Pasting the copied link into "Book code" gets "No book has that code".
+- If an open draft's only chapter is removed, a reader's shelf says "Chapter 1 is next", and their screen says that the authors aren't taking reports.
+
 ## 2027-01-09, of edf03c4
 **No bug found.** I ran the built server, and its page in Chromium.
 
