@@ -1,7 +1,7 @@
 # Notes
 
 ## Open questions about the spec
-- Should "Your path" have the authors' colors and line? The ticket asks for the row that they see, but there red and the line mark the culprit, and the other colors depend on the false trails and on other readers' guesses. The rule that readers never see those comes first. So for now a reader's colors are their own, and one who ends on an innocent suspect gets a line and "You settled on…" too, where the authors' row has no line.
+None.
 
 ## Rules that must always hold
 Anyone can make an account. Nobody is in charge of the whole site, and a person's role is their role in one book.
