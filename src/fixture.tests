@@ -172,3 +172,21 @@ pub fn book_with(chapter_count: Size, names: [Name]) -> TestBook {
   book.set_open(true)
   book
 }
+
+// It's taking reports on six chapters. Dr Lorne did it, and that's revealed in chapter 5.
+pub fn book_with_epilogue() -> TestBook {
+  book = book_with(6, ["Dr Lorne", "Mrs Finch", "Tom Reed"])
+  book.mark_culprit("Dr Lorne", reveal_chapter: 5)
+  book
+}
+
+// A reader's suspects in that book, given a letter for each report.
+pub fn naming(letters: Str) -> List<Str> { letters.bytes.map(letter => suspect_for(letter)) }
+
+table suspect_for(letter: u8) -> Str {
+  'L'  => "Dr Lorne"
+  'F'  => "Mrs Finch"
+  'T'  => "Tom Reed"
+  '-'  => ""
+  else => panic("no suspect has that letter")
+}

@@ -1,7 +1,8 @@
 // What the headline says of its own verdict: what it assumed, and how far it can be trusted.
 import test_tabs { BrowserTab, css }
 import server/scenarios { wait }
-import ./fixture { book_with, six_chapter_book }
+import ./comparing { open_comparison, texts_on }
+import ./fixture { book_with, book_with_epilogue, naming, six_chapter_book }
 import ./main { play }
 
 with scenarios, test_tabs
@@ -111,6 +112,76 @@ test "either verdict reads as final exactly when no more are still reading than 
             == ["{reading} of {reading + finished} readers are still reading, so this may change."]
         }
       }
+    }
+  })
+}
+
+// ## "No one" from the reveal on
+
+fn hidden_leak_note(chapter: Int) -> Text {
+  "Some readers chose “No one” from the reveal on. "
+    + "Had they kept their suspect, the solution would leak in chapter {chapter}."
+}
+
+const holds = "The solution holds until the reveal"
+
+test "authors are told of a leak that's hidden by readers who chose no one after the reveal" {
+  play(() => {
+    book = book_with_epilogue()
+    readers = ["bo", "cy", "di"].map(name => book.read_by(name, naming("TLLLL-")))
+    tab = book.open_findings()
+    expect headline_of(tab)[0] == holds and notes_on(tab) == [hidden_leak_note(2)]
+    expect tab.texts(css(".verdict")) == ["Didn't solve it"; 3]
+    expect tab.texts(css(".headline dd")) == ["0", "0", "3", "0"]
+    expect tab.texts(css(".flag")) == ["Reveal"]
+
+    compare = open_comparison(book.next_draft())
+    expect texts_on(compare, ".draft-1 .headline h2, .caveat") == [holds, hidden_leak_note(2)]
+    expect texts_on(compare, ".draft-1 .caveat") == [hidden_leak_note(2)]
+
+    book.mark_culprit("Dr Lorne")
+    expect notes_on(tab) == [hidden_leak_note(2), assumed_reveal]
+
+    bos = readers[0].open_tab("/read/{book.id}")
+    expect bos.is_visible("You ended with no suspect.") and not bos.screen().contains("leak")
+  })
+}
+
+test "under a headline that has a leak, they're only told of an earlier one" {
+  play(() => {
+    book = book_with_epilogue()
+    book.read_by("bo", naming("TLLL--"))
+    for name in ["cy", "di"] { book.read_by(name, naming("TTTLLL")) }
+    tab = book.open_findings()
+    expect headline_of(tab)[0] == "The solution leaks in chapter 4" and notes_on(tab) == []
+
+    book.read_by("ed", naming("TTLL-L"))
+    expect headline_of(tab)[0] == "The solution leaks in chapter 4"
+    expect notes_on(tab) == [hidden_leak_note(3)] and tab.is_visible("Solved at chapter 6")
+  })
+}
+
+test "no leak is hidden by a reader who gave up before the reveal, switched or hasn't finished" {
+  play(() => {
+    book = book_with_epilogue()
+    book.read_by("bo", naming(each("TLL---", "TLLLLT", "TLLL-")))
+    expect notes_on(book.open_findings()) == []
+  })
+}
+
+test "every form tells a reader what to choose once they know who did it" {
+  play(() => {
+    book = book_with_epilogue()
+    bo = book.add_reader("bo")
+    tab = bo.open_tab("/read/{book.id}")
+    for i, suspect in naming("TLL---") {
+      wait(5s)
+      tab.click("I've finished chapter {i + 1}")
+      expect tab.texts(css(".choice:has([aria-label='No one']) small")) == [
+        "I don't suspect anybody just now",
+        "If the book has told you who did it, choose them instead.",
+      ]
+      bo.send(book.reporting(i + 1, suspect))
     }
   })
 }
