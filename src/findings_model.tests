@@ -64,6 +64,24 @@ fn made_up_book(seed: Int) -> ModelBook {
   ModelBook { chapter_count, reveal_chapter, is_reveal_marked, readers, trails }
 }
 
+// The same book with an earlier reveal. From the chapter before that, readers often choose no one.
+fn book_with_closed_case(seed: Int) -> ModelBook {
+  var rng = random.new(seed), model = made_up_book(seed)
+  if model.is_reveal_marked { model.reveal_chapter -= rng.below(2) }
+  first = model.reveal_chapter - 1
+  for edit reader in model.readers {
+    insight = 1 + rng.below(first + 1)
+    for i, edit answer in reader.answers {
+      if i + 1 >= insight and rng.below(8) > 0 { answer.suspect = culprit }
+      if i + 1 >= first and rng.below(if i + 1 == first { 5 } else { 2 }) == 0 {
+        answer.suspect = no_one
+      }
+    }
+  }
+
+  model
+}
+
 // It also returns a client for each of the model's readers.
 fn put_on_server(model: ModelBook) -> (TestBook, List<TestClient>) {
   ann = joined("ann")
@@ -114,12 +132,31 @@ fn ModelReader.won_at(self, trail: ModelTrail) -> Int? {
 
 fn counted(count: Int, noun: Str) -> Text { "{count} {noun}{if count == 1 { "" } else { "s" }}" }
 
+fn leak_in(model: ModelBook) -> Int? {
+  finished = model.readers.filter(it => it.answers.size == model.chapter_count)
+  solves = finished.filter_map(it => it.settled())
+  if finished.is_empty() { return none }
+  up_to(model.reveal_chapter - 1).first_where(n => 2 * solves.count(at => at <= n) >= finished.size)
+}
+
+// The book as it would be if nobody had given up their suspect from the reveal on.
+fn had_they_kept(take model: ModelBook) -> ModelBook {
+  first = model.reveal_chapter
+  for edit reader in model.readers {
+    for n in first..=reader.answers.size {
+      if reader.after(n) == no_one { reader.answers[n - 1].suspect = reader.after(n - 1) }
+    }
+  }
+
+  model
+}
+
 fn expected_headline(model: ModelBook) -> List<Text> {
   finished = model.readers.filter(it => it.answers.size == model.chapter_count)
   (solves, reveal_at) = (finished.filter_map(it => it.settled()), model.reveal_chapter)
   early = solves.count(n => n < reveal_at)
   of_finished = "of {counted(finished.size, "finished reader")}"
-  leak = up_to(reveal_at - 1).first_where(n => 2 * solves.count(at => at <= n) >= finished.size)
+  leak = leak_in(model)
   still_reading = model.readers.size - finished.size
   the_solution = if still_reading > finished.size { "So far, the solution" } else { "The solution" }
   var lines: List<Text> = if finished.is_empty() {
@@ -139,6 +176,13 @@ fn expected_headline(model: ModelBook) -> List<Text> {
       "{the_solution} holds until the reveal",
       "{early} {of_finished} settled on Niece before chapter {reveal_at}.",
     ]
+  }
+
+  if leak_in(had_they_kept(model)) is some(n) and n < (leak else reveal_at) {
+    lines.push(
+      "Some readers chose “No one” from the reveal on. "
+        + "Had they kept their suspect, the solution would leak in chapter {n}."
+    )
   }
 
   if not finished.is_empty() and still_reading > finished.size {
@@ -291,6 +335,26 @@ test "every figure on the findings agrees with a plain model" (seed: Seed) with 
       }
     }
   })
+}
+
+test "however readers choose no one around the reveal, the headline tells of the earliest leak" (
+  seed: Seed,
+) with test_tabs {
+  set_time_limit(5m)
+  play(() => {
+    model = book_with_closed_case(seed)
+    (book, _) = put_on_server(model)
+    expect book.open_findings().texts(css(".headline h2, .headline p, .headline dd"))
+      == expected_headline(model)
+  })
+}
+
+test "those books have leaks that are hidden, that seem later, that show and that aren't there" {
+  models = List.filled_by(24, seed => book_with_closed_case(seed))
+  leaks = models.map(model => (leak_in(model), leak_in(had_they_kept(model))))
+  expect leaks.any(it => it is (none, some(_))) and leaks.any(it => it is (none, none))
+  expect leaks.any(it => it is (some(shown), some(kept)) and kept < shown)
+  expect leaks.any(it => it is (some(shown), some(kept)) and kept == shown)
 }
 
 // What each place in a path says, and how tall its block is.
