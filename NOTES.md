@@ -31,6 +31,7 @@ Anyone can make an account. Nobody is in charge of the whole site, and a person'
 - A reader of any draft never sees any draft's solution, anyone else's guesses or a comparison, even after the last chapter.
 - A reader's path has the same suspects, sureness and number of switches as the authors' row for them. Nothing in it depends on the solution or on anyone else's reports.
 - A reader who has chapters left to report on is never told that they've settled.
+- Nothing that a reader sees depends on where the reveal is.
 - No warning, and no wording of a book's headline, ever reaches a reader.
 - A newcomer joins only a draft that isn't closed.
 - A reader reports on chapters in order, once each, and only in their own name. A fair report is accepted, and saved as it was sent.
@@ -59,11 +60,12 @@ Anyone can make an account. Nobody is in charge of the whole site, and a person'
 - From their first report on a draft, a reader sees "Your path" above their notebook, even if they're returning or the draft is closed. It has a block for each report, an empty place for each chapter that's left, a legend and their switches. A long path wraps onto more rows.
 - Once a reader has reported on every chapter, their path says that they settled on their last suspect, right or wrong, at the first chapter from which they named nobody else. A line runs from there. If their last report names no one, there's no line, and it says "You ended with no suspect."
 - A reader's path gives out its colors in the order in which they first named each suspect, and never red. Its legend is in that order, with "No one" last.
-- A reader may suspect no one. Going from the culprit to "no one" counts as switching.
+- A reader may suspect no one. Going from the culprit to "no one" counts as switching. On every form, "No one" also says "If the book has told you who did it, choose them instead."
 - Only a reader who has reported on every chapter counts as having solved the book. One who is still reading is at best on the culprit so far.
 - A reader is sent no chapter title or character beyond their next chapter, and is shown that one's when they say that they've finished it. Their own reports still name whoever they named, even if that first appearance has since been put later, and their last suspect is then offered with no description.
 - The solution can be changed at any time, and the findings follow it.
 - The solution leaks at the first chapter by which at least half of the finished readers had solved it, if that's before the reveal.
+- The leak is worked out a second time, reading each "No one" at or after the reveal as that reader's previous choice. If that gives a leak where there was none, or an earlier one, a note under the headline gives its chapter, on Findings and Compare. The verdicts, the figures and Compare's sentence go by the reports as they were sent.
 - While fewer than half of the readers in the findings have finished, either verdict begins "So far", and says how many are still reading. Until one has finished, it's "Too early to tell".
 - The reveal is the chapter that the authors mark, or else the last one. While it's unmarked, either verdict (leaks or holds) says which chapter it took, and asks them to mark it.
 - A false trail can't be added or edited with a chapter that comes before its suspect appears, as the book stands then. Its score is out of the readers who have reported on its first chapter.

@@ -44,9 +44,16 @@ pub view ReportForm(book_id: Str, question: Question, last_suspect: CharacterId?
           <SuspectChoice suspect={suspect} was_last={last_suspect == suspect.id}/>
         }
         <label class="choice">
-          <input type="radio" name="suspect" value={no_one} aria-label="No one"/>
+          <input
+            type="radio"
+            name="suspect"
+            value={no_one}
+            aria-label="No one"
+            aria-describedby="if-told"
+          />
           <strong>"No one"</strong>
           <small>"I don't suspect anybody just now"</small>
+          <small id="if-told">"If the book has told you who did it, choose them instead."</small>
         </label>
       </div>
     </fieldset>

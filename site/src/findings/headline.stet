@@ -1,6 +1,7 @@
 // The answer that authors come for: whether the solution leaks, and where.
 import /share/casefile { Casefile }
 import ../wording { suspect_name }
+import ./hidden_leak { hidden_leak }
 import ./solving { finished_count, leak, solved_by, Verdict }
 import ./tally { Tally }
 
@@ -50,6 +51,12 @@ pub view Headline(file: Casefile, verdicts: List<Verdict>) {
         <h2>{title(verdicts, none)}</h2>
         <p>
           "{@totals.early} {@of_finished} settled on {@culprit} before chapter {@reveal_chapter}."
+        </p>
+      }
+      if hidden_leak(file) is some(chapter) {
+        <p class="caveat">
+          "Some readers chose “No one” from the reveal on. "
+          "Had they kept their suspect, the solution would leak in chapter {chapter}."
         </p>
       }
       if @finished > 0 and is_provisional(verdicts) {

@@ -2,7 +2,7 @@
 // after each chapter so far, so chapter n is at n - 1, and none is "no one".
 import /share/story { CharacterId }
 
-spec fn stays_from(named: [CharacterId?], culprit: CharacterId, chapter: Int) -> Bool {
+pub spec fn stays_from(named: [CharacterId?], culprit: CharacterId, chapter: Int) -> Bool {
   every i in 0..named.size { i + 1 < chapter or named[i] == culprit }
 }
 
