@@ -48,6 +48,49 @@ test "a reader is asked for a prologue by its title, and for an untitled chapter
   })
 }
 
+// A blank title is no title.
+type Titling = titled | untitled | blank
+type Titlings = List<Titling> where 1 <= it.size <= 5
+
+fn title_for(titling: Titling, number: Int) -> ChapterTitle {
+  match titling {
+    :titled => ["Amber", "Birch", "Cedar", "Dusk", "Ember"][number - 1]
+    :untitled => ""
+    :blank => " \u{a0}"
+  }
+}
+
+// This reads the whole screen, so it also covers any prompt that's added later.
+fn expect_to_ask_for(tab: BrowserTab, titles: [ChapterTitle], number: Int) {
+  (screen, title) = (tab.screen().lower_ascii(), titles[number - 1])
+  expect screen.contains("chapter {number}") == title.is_blank() and not screen.contains("“ ")
+  if not title.is_blank() { expect screen.contains(title.lower_ascii()) }
+  for later in number + 1..=titles.size {
+    expect not screen.contains("chapter {later}")
+    expect titles[later - 1].is_blank() or not tab.received_text().contains(titles[later - 1])
+  }
+}
+
+test "a reader's next chapter has a number only if it has no title, and no later one is named" (
+  titlings: Titlings,
+) {
+  set_time_limit(5m)
+  play(() => {
+    titles = List.filled_by(titlings.size, i => title_for(titlings[i], i + 1))
+    tab = book_of(titles).add_reader("bo").open_tab("/")
+    for i, title in titles {
+      for target in ["Fog", css(".rest button"), "No one", "Seal my report", "Seal it"] {
+        expect_to_ask_for(tab, titles, i + 1)
+        tab.click(target)
+      }
+
+      sealed: Text = if title.is_blank() { "Chapter {i + 1}" } else { "“{title}”" }
+      expect tab.is_visible("{sealed} is sealed.")
+      tab.visit("/")
+    }
+  })
+}
+
 test "the longest title fits a phone, wherever a reader is asked for it" {
   play(() => {
     title =
@@ -63,6 +106,25 @@ test "the longest title fits a phone, wherever a reader is asked for it" {
     toast = css("*", text: "“{title}” is sealed.")
     expect tab.is_visible(toast) and not tab.overflows_horizontally(toast)
     expect not tab.overflows_horizontally(css("html"))
+  })
+}
+
+test "a reader who can't report isn't sent their next chapter's title" {
+  play(() => {
+    book = book_of(["Prologue", "Arrival"])
+    bo = book.read_by("bo", [""])
+    if each(true, false) {
+      book.set_open(false)
+    } else {
+      second = book.open_next_draft()
+      second.admit(bo)
+      second.report_as(bo, [""])
+      second.set_open(false)
+    }
+
+    tab = bo.open_tab("/")
+    tab.click("Fog")
+    expect tab.is_visible("Chapter 1: Prologue") and not tab.received_text().contains("Arrival")
   })
 }
 
