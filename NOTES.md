@@ -1,7 +1,7 @@
 # Notes
 
 ## Open questions about the spec
-None.
+- Should two chapters with the same title, such as a narrator's name, be told apart for readers? The next chapter goes by its title alone, so for now both are "Now read “Anna”", and only the count of chapters reported differs.
 
 ## Rules that must always hold
 Anyone can make an account. Nobody is in charge of the whole site, and a person's role is their role in one book.
@@ -31,7 +31,7 @@ Anyone can make an account. Nobody is in charge of the whole site, and a person'
 - A reader of any draft never sees any draft's solution, anyone else's guesses or a comparison, even after the last chapter.
 - A reader's path has the same suspects, sureness and number of switches as the authors' row for them. Nothing in it depends on the solution or on anyone else's reports.
 - A reader who has chapters left to report on is never told that they've settled.
-- Nothing that a reader sees depends on where the reveal is.
+- Nothing that a reader sees depends on where the reveal is, or names a chapter beyond their next.
 - No warning, and no wording of a book's headline, ever reaches a reader.
 - A newcomer joins only a draft that isn't closed.
 - A reader reports on chapters in order, once each, and only in their own name. A fair report is accepted, and saved as it was sent.
@@ -62,7 +62,8 @@ Anyone can make an account. Nobody is in charge of the whole site, and a person'
 - A reader's path gives out its colors in the order in which they first named each suspect, and never red. Its legend is in that order, with "No one" last.
 - A reader may suspect no one. Going from the culprit to "no one" counts as switching. On every form, "No one" also says "If the book has told you who did it, choose them instead."
 - Only a reader who has reported on every chapter counts as having solved the book. One who is still reading is at best on the culprit so far.
-- A reader is sent no chapter title or character beyond their next chapter, and is shown that one's when they say that they've finished it. Their own reports still name whoever they named, even if that first appearance has since been put later, and their last suspect is then offered with no description.
+- Wherever a reader is asked to read, report on or seal their next chapter, the shelf included, it goes by its title alone, as in "Now read “Prologue”". An untitled one goes by its number. Their notebook, their path, the refusal of a second report and the authors' figures keep the numbers.
+- A reader is sent no chapter title or character beyond their next chapter, nor that one's while they can't report. They see its title before they read it, and its new characters when they say that they've finished it. Their own reports still name whoever they named, even if that first appearance has since been put later, and their last suspect is then offered with no description.
 - The solution can be changed at any time, and the findings follow it.
 - The solution leaks at the first chapter by which at least half of the finished readers had solved it, if that's before the reveal.
 - The leak is worked out a second time, reading each "No one" at or after the reveal as that reader's previous choice. If that gives a leak where there was none, or an earlier one, a note under the headline gives its chapter, on Findings and Compare. The verdicts, the figures and Compare's sentence go by the reports as they were sent.

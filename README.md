@@ -7,6 +7,8 @@ Test readers of a mystery name their suspect after each chapter of their paper c
 
 Open /example to see the findings for a made-up book. To use it, create an account with the code that `stet run` prints in place of mailing it. Then start a book, and follow its checklist. Readers join by a link, or by the code on a printed slip.
 
+Readers are asked for their next chapter by its title, or by its place in the list if it has none. So every chapter needs a title if the paper's numbers differ from the list's, as they do after a prologue. Readers see a title before they read its chapter.
+
 NOTES.md has the rules, and the decisions that the spec left open.
 
 ## Limits of the findings
@@ -43,14 +45,14 @@ A proof covers the calls that return, and not one that panics. It takes Stet's s
 - It's accepted exactly when the draft is open, it's for the reader's next chapter, they haven't been removed or reported on a later draft, and it names no one, their last suspect or someone who has appeared. So the server never makes a reader switch.
 - Its suspect, sureness and note are saved as they were sent, under that chapter, and nothing else changes.
 
-Which suspects the form offers is only tested, and so is showing a saved report to its reader or to the authors.
+Which suspects the form offers is only tested, and so is showing a saved report to its reader or to the authors. So are what a reader's next chapter is called, and that they're sent no later one's title (src/next_chapter.tests).
 
 **Proved of drafts:**
 - Short of deleting the book, none of the authors' calls on one draft changes another's chapters, characters, solution or reports (src/independence.stet). That covers the calls that src/outsiders.stet lists.
 - Asking for the next draft from one that already has a later one changes nothing (src/drafts.stet).
 
 **Proved of the secrets:**
-- The shelf, the notebook, the offer for a code, joining, reporting and answering an invitation each give the same reply or refusal, whatever any draft's solution is and whatever anyone else has reported. Nor does what they save depend on those (src/secrecy.stet).
+- The shelf, the notebook, the offer for a code, joining, reporting and answering an invitation each give the same reply or refusal, whatever any draft's solution is, its reveal included, and whatever anyone else has reported. Nor does what they save depend on those (src/secrecy.stet).
 - Anyone who isn't one of a book's authors gets the same refusal from each of the authors' calls, the comparison included, whatever the book holds and whether or not it exists (src/outsiders.stet).
 - When an author's call succeeds, the books, chapters, characters, readers and people that it saves don't depend on the solution or on other people's reports. Whether it succeeds may: a character whom the solution marks can't be removed, for example (src/secrecy.stet).
 - Saving a solution or a report changes no person, draft or reader along with it, apart from starting a draft that's an exact copy (src/rules.stet).

@@ -16,6 +16,7 @@ h2, h3 { font-family: var(--font-heading); letter-spacing: 0 }
 h2 { font-size: 1.45rem }
 h3 { font-size: 1.2rem }
 .card form { max-width: none }
+dialog.confirm, .toast { overflow-wrap: anywhere }
 
 .top-bar {
   display: flex;

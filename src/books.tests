@@ -32,7 +32,7 @@ test "the shelf shows how each book is getting on" with scenarios, test_tabs {
     expect book.author.open_tab("/").texts(css(".writing p, .writing footer > *"))
       == ["by ann and bo", "2 readers", "Taking reports"]
     expect cy.open_tab("/").texts(css(".reading footer > *"))
-      == ["1 of 4 chapters", "Chapter 2 is next"]
+      == ["1 of 4 chapters", "“The Will” is next"]
     expect di.open_tab("/").texts(css(".reading footer > *")) == ["4 of 4 chapters", "Finished"]
   })
 }

@@ -17,7 +17,7 @@ test "each tooltip is on something that the keyboard can reach" with scenarios, 
     }
 
     tab = reader.open_tab("/read/{book.id}")
-    tab.click("I've finished chapter 3")
+    tab.click("I've finished “Low Tide”")
     expect tab.count(css(out_of_reach)) == 0
   })
 }

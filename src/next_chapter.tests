@@ -103,9 +103,8 @@ test "the longest title fits a phone, wherever a reader is asked for it" {
       tab.click(label)
     }
 
-    toast = css("*", text: "“{title}” is sealed.")
-    expect tab.is_visible(toast) and not tab.overflows_horizontally(toast)
-    expect not tab.overflows_horizontally(css("html"))
+    expect tab.is_visible("“{title}” is sealed.") and tab.is_visible("Chapter 1: {title}")
+    expect not tab.overflows_horizontally(css("html, .toasts, .toast, .notebook, .notebook div"))
   })
 }
 

@@ -27,6 +27,7 @@ pub data Notebook {
   question: Question?,
 }
 
+// `next_title` is that of the chapter that they're asked to read. It's blank if there's none.
 pub data Progress {
   key book_id: Text,
   title: Text,
@@ -35,17 +36,28 @@ pub data Progress {
   has_moved_on: Bool,
   reported: Int,
   chapter_count: Int,
+  next_title: Text,
 }
 
 export query shelf(user: User, db: State) -> List<Progress> {
-  access.drafts_read(db, user).map(reader => Progress {
-    book_id: reader.draft_id,
-    title: draft_title(reader.book.title, reader.draft.number()),
-    authors: authors.names(db, reader.book),
-    stage: reader.draft.stage,
-    has_moved_on: access.has_moved_on(db, reader),
-    reported: access.own_reports(db, reader).size,
-    chapter_count: reader.draft.story.chapters.size,
+  access.drafts_read(db, user).map(reader => {
+    (draft, reported) = (reader.draft, access.own_reports(db, reader).size)
+    has_moved_on = access.has_moved_on(db, reader)
+    may_report = draft.stage is :open and not has_moved_on
+    Progress {
+      book_id: reader.draft_id,
+      title: draft_title(reader.book.title, draft.number()),
+      authors: authors.names(db, reader.book),
+      stage: draft.stage,
+      has_moved_on,
+      reported,
+      chapter_count: draft.story.chapters.size,
+      next_title: if may_report and draft.story.chapters.get(reported) is some(next) {
+        next.title
+      } else {
+        ""
+      },
+    }
   })
 }
 

@@ -130,7 +130,7 @@ test "a report is saved once through crashes and retries, and outlasts a restart
 
 // ## Through the page
 
-fn finish(tab: BrowserTab, chapter: Int) { tab.click("I've finished chapter {chapter}") }
+fn finish(tab: BrowserTab, title: Str) { tab.click("I've finished “{title}”") }
 
 fn answer(tab: BrowserTab, choices: [Str]) {
   for choice in choices { tab.click(choice) }
@@ -142,21 +142,22 @@ test "a reader goes through the book, and their notebook shows what they said" w
   play(() => {
     book = open_book()
     tab = book.add_reader("bo").open_tab("/read/{book.id}")
-    finish(tab, 1)
+    finish(tab, "Arrival")
     expect tab.texts(css(".suspects strong")) == ["Butler", "Niece", "Vicar", "No one"]
     answer(tab, ["No one"])
-    finish(tab, 2)
+    finish(tab, "The Will")
     tab.type("What makes you think so? (optional)", "His boots")
     answer(tab, ["Vicar", "Fairly sure"])
 
-    expect not tab.screen().contains("Low Tide") and not tab.screen().contains("Stranger")
-    finish(tab, 3)
-    expect tab.is_visible("Chapter 3: Low Tide") and tab.is_visible("2 of 4 chapters reported")
+    expect tab.is_visible("Now read “Low Tide”") and not tab.screen().contains("Stranger")
+    finish(tab, "Low Tide")
+    expect tab.texts(css(".report h2")) == ["Low Tide"]
+      and tab.is_visible("2 of 4 chapters reported")
     expect tab.texts(css(".suspects strong")) == ["Butler", "Niece", "Stranger", "Vicar", "No one"]
     expect tab.texts(css(".suspects em")) == ["New in this chapter", "Your last suspect"]
     expect not tab.is_checked("Vicar") and tab.value("What makes you think so? (optional)") == ""
     answer(tab, ["Stranger", "A wild guess"])
-    finish(tab, 4)
+    finish(tab, "Unmasked")
     answer(tab, ["Niece", "Certain"])
 
     expect tab.is_visible("You've reported on every chapter")
@@ -174,7 +175,7 @@ test "a report needs a suspect and a sureness, and isn't sent until it's confirm
     book = open_book()
     bo = book.add_reader("bo")
     tab = bo.open_tab("/read/{book.id}")
-    finish(tab, 1)
+    finish(tab, "Arrival")
     tab.click("Seal my report")
     expect tab.has_text(css("form"), "Choose a suspect, or “No one”.")
     tab.click("Vicar")
@@ -193,11 +194,11 @@ test "a report is filed once, under its own chapter, whatever the network does" 
     book = open_book()
     bo = book.add_reader("bo")
     tab = bo.open_tab("/read/{book.id}")
-    finish(tab, 1)
+    finish(tab, "Arrival")
     tab.set_network(each(:lost_request(1), :lost_reply(1), :repeat(5s)))
     answer(tab, ["Vicar", "Certain"])
     wait(45s)
-    expect named_by(bo, book) == ["Vicar"] and tab.is_visible("Now read chapter 2")
+    expect named_by(bo, book) == ["Vicar"] and tab.is_visible("Now read “The Will”")
   })
 }
 
@@ -206,7 +207,7 @@ test "a late answer from a second device isn't filed under the next chapter" wit
     book = open_book()
     bo = book.add_reader("bo")
     tab = bo.open_tab("/read/{book.id}")
-    finish(tab, 1)
+    finish(tab, "Arrival")
     tab.set_network(:late_request(2s))
     answer(tab, ["Vicar", "Certain"])
     bo.send(book.reporting(1, "Butler"))
@@ -224,7 +225,7 @@ test "a reader who is waiting gets their question when the book opens" with test
     tab = book.add_reader("bo").open_tab("/read/{book.id}")
     expect tab.is_visible("The authors are still getting ready")
     book.set_open(true)
-    expect becomes_true(5s, () => tab.is_visible("Now read chapter 1"))
+    expect becomes_true(5s, () => tab.is_visible("Now read “Arrival”"))
     book.set_open(false)
     expect becomes_true(5s, () => tab.is_visible("The authors aren't taking reports just now"))
   })

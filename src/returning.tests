@@ -99,7 +99,7 @@ test "a reader who has moved on is told why there's no question, and can look ba
     (bo, second) = (first.read_by("bo", ["Vicar"]), first.open_next_draft())
     second.admit(bo)
     tab = bo.open_tab("/read/{first.id}")
-    expect tab.is_visible("Now read chapter 2")
+    expect tab.is_visible("Now read “The Will”")
     second.report_as(bo, ["Niece"])
     first.set_open(each(true, false))
     wait(5s)
@@ -107,7 +107,7 @@ test "a reader who has moved on is told why there's no question, and can look ba
       == ["You've reported on a later draft", "Your path", "Your notebook"]
     expect tab.texts(css(".notebook strong")) == ["Vicar"]
     tab.visit("/")
-    expect tab.texts(css(".reading .status")) == ["Chapter 2 is next", "You're on a later draft"]
+    expect tab.texts(css(".reading .status")) == ["“The Will” is next", "You're on a later draft"]
   })
 }
 

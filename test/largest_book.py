@@ -10,7 +10,7 @@ SURENESS = ["guessing", "hunch", "fairly", "very", "certain"]
 
 def write_book(author):
     book = author.call("books/start", title="The Long Goodbye")
-    author.call("chapters/add", book_id=book, titles=["t" * 120] * CHAPTERS)
+    author.call("chapters/add", book_id=book, titles=[f"{number:0120}" for number in range(CHAPTERS)])
     for number in range(CHARACTERS):
         author.call("cast/add", book_id=book, profile={"name": f"{number:0100}", "about": "a" * 200})
     story = author.call("books/manuscript", id=book)["story"]
@@ -25,6 +25,7 @@ def read_book(reader, book, story, offset):
     guesses = []
     for number, chapter in enumerate(story["chapters"], offset):
         suspicion = {"suspect": story["cast"][number % CHARACTERS]["id"], "sureness": SURENESS[number % 5]}
+        assert reader.call("reading/shelf")[0]["next_title"] == chapter["title"]
         guesses.append({"suspicion": suspicion, "note": f"{number:01000}"})
         reader.call("reading/report", book_id=book, chapter=chapter["id"], guess=guesses[-1])
     return guesses

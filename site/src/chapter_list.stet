@@ -17,7 +17,10 @@ pub view ChapterList(book_id: Str, chapters: List<Chapter>, read_count: Int) {
   <section class="card stack">
     <hgroup>
       <h2>"Chapters"</h2>
-      <p>"List them as they are on paper. Readers report after each one."</p>
+      <p>
+        "List them as they are on paper. Readers report after each one. "
+        "Every chapter needs a title if the paper's numbers differ from the list's."
+      </p>
     </hgroup>
     if read_count > 0 {
       <small class="muted">"A chapter that has reports keeps its place."</small>

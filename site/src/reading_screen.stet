@@ -6,13 +6,13 @@ import ./layout { Shell }
 import ./own_path { OwnPath }
 import ./report_form { ReportForm }
 import ./sureness_dots { SurenessDots }
-import ./wording { listed }
+import ./wording { listed, next_chapter }
 
 view ReadingScreen(id: Text) at "/read/{id}" in Shell {
   live notebook = await Server.reading.notebook(id)
   live reported = @notebook.entries.size
 
-  // A chapter's title and its new characters could spoil it, so the form waits until it's read.
+  // A chapter's new characters could spoil it, so the form waits until it's read.
   var finished_chapter: ChapterId? = none
 
   <title>{@notebook.title}</title>
@@ -38,12 +38,13 @@ view ReadingScreen(id: Text) at "/read/{id}" in Shell {
             on.sealed={Window.focus("next-step")}
           />
         } else {
+          next = next_chapter(question.number, question.title)
           <section class="card rest">
             <Icon name={icons.book_open}/>
-            <h2>"Now read chapter {question.number}"</h2>
+            <h2>"Now read {next}"</h2>
             <p>"Come back when you reach its end, and before you read on."</p>
             <button class="primary" on.click={@finished_chapter = question.chapter}>
-              "I've finished chapter {question.number}"
+              "I've finished {next}"
             </button>
           </section>
         }

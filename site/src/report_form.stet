@@ -4,10 +4,11 @@ import icons { Icon }
 import widgets/dialog
 import widgets/toasts
 import ../../share/guess { Guess, Sureness, Suspicion }
-import ../../share/story { CharacterId, heading }
+import ../../share/story { CharacterId }
 import ../../share/words { Note }
 import ../../src/reading { Question, Suspect }
 import ./sureness_dots { Dots }
+import ./wording { next_chapter }
 
 // What the choice of "No one" sends in place of a character's id.
 const no_one = "no-one"
@@ -17,16 +18,16 @@ pub view ReportForm(book_id: Str, question: Question, last_suspect: CharacterId?
   var is_no_one = false
 
   fn seal(suspect: Text?, sureness: Sureness?, note: Note) {
-    (chapter, number) = (question.chapter, question.number)
+    (chapter, number, title) = (question.chapter, question.number, question.title)
     guess = Guess {
       suspicion: read_suspicion(suspect, sureness),
       note: Note.of(note.trim()) else panic("trimming makes a note no longer"),
     }
 
     detail: Text = "{describe(guess, question.suspects)} You can't change this afterwards."
-    if await dialog.confirm("Seal chapter {number}?", detail: detail, accept: "Seal it") {
+    if await dialog.confirm("Seal {next_chapter(number, title)}?", detail: detail, accept: "Seal it") {
       await Server.reading.report(book_id, chapter, guess)
-      toasts.show("Chapter {number} is sealed.", kind: :success)
+      toasts.show("{next_chapter(number, title, begins_sentence: true)} is sealed.", kind: :success)
       await on.sealed()
     }
   }
@@ -35,7 +36,7 @@ pub view ReportForm(book_id: Str, question: Question, last_suspect: CharacterId?
   <form class="card report" key={question.chapter} on.submit={await seal(form)}>
     <hgroup>
       <p>"Your report on"</p>
-      <h2>{heading(question.number, question.title)}</h2>
+      <h2>if question.title.is_blank() { "Chapter {question.number}" } else { {question.title} }</h2>
     </hgroup>
     <fieldset name="suspect" on.change={@is_no_one = value == no_one}>
       <legend>"Whom do you suspect?"</legend>

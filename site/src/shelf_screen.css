@@ -20,6 +20,8 @@
 .shelf h3 { margin: 0; font-size: 1.4rem }
 .shelf p, .add-book p { margin: 0; color: var(--muted-foreground) }
 .shelf footer { display: flex; justify-content: space-between; gap: 1rem; margin-top: .9rem }
+.reading footer > :first-child { flex: none }
+.reading .status { white-space: normal }
 
 .add-book { display: grid; gap: .75rem; padding: 1.25rem; border: 1px dashed var(--input); border-radius: var(--radius) }
 .add-book form { max-width: none }

@@ -7,7 +7,7 @@ import ../../src/joining
 import ../../src/reading { Progress }
 import ./book_layout { StageBadge }
 import ./layout { Field, Shell }
-import ./wording { listed }
+import ./wording { listed, next_chapter }
 
 view ShelfScreen() at "/" in Shell {
   live written = await Server.books.written()
@@ -70,7 +70,8 @@ view ReadingCard(book: Progress) {
         } else if book.has_moved_on {
           <span class="status">"You're on a later draft"</span>
         } else if book.stage is :open {
-          <span class="status primary">"Chapter {book.reported + 1} is next"</span>
+          next = next_chapter(book.reported + 1, book.next_title, begins_sentence: true)
+          <span class="status primary">"{next} is next"</span>
         } else {
           <StageBadge stage={book.stage}/>
         }

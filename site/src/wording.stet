@@ -29,6 +29,15 @@ pub fn chapter_numbers(numbers: [Int]) -> Text {
 expect chapter_numbers([4]) == "Chapter 4"
 expect chapter_numbers([1, 2, 4, 5, 6, 9]) == "Chapters 1, 2, 4–6 and 9"
 
+// What a reader is asked to read or report on, as in "“Prologue”" or "chapter 3". The paper may
+// number its chapters differently, so a title goes alone.
+pub fn next_chapter(number: Int, title: Str, begins_sentence: Bool = false) -> Text {
+  if not title.is_blank() { return "“{title.trim()}”" }
+  if begins_sentence { "Chapter {number}" } else { "chapter {number}" }
+}
+
+expect next_chapter(1, " Prologue ") == "“Prologue”" and next_chapter(3, " ") == "chapter 3"
+
 // Two queries may be a moment apart, so a screen can hold the id of a character that it lacks.
 pub fn suspect_name(outline: Story, suspect: CharacterId?) -> Text {
   id = suspect else return "No one"
