@@ -5,7 +5,7 @@ import server/scenarios { wait }
 import ../share/words { Name }
 import ./chapters
 import ./findings
-import ./fixture { book_with, six_chapter_book, TestBook }
+import ./fixture { book_with, book_with_epilogue, naming, six_chapter_book, TestBook }
 import ./main { play }
 import ./solutions
 
@@ -147,6 +147,58 @@ test "a trail is paired with its own original, and only while they point at one 
     second.edit_trail(0, "Butler", [5])
     expect trails_on(tab)[..5]
       == ["Too early", "Butler", won, "Butler", "Nobody has got this far yet."]
+  })
+}
+
+// The grade, and then each draft's score with whatever is under it.
+fn scores_on(tab: BrowserTab) -> List<Text> { texts_on(tab, ".pair .badge, .pair p") }
+
+test "a trail's grade is only so far, while a reader of either draft is partway through it" {
+  play(() => {
+    first = book_with_epilogue()
+    first.lay_trail("Tom Reed", [2, 3, 4])
+    first.read_by("bo", naming("FFFTLL"))
+    first.read_by("cy", naming("FFFFLL"))
+    second = first.open_next_draft()
+    di = second.read_by("di", naming("F"))
+    tab = open_comparison(second)
+    (half, partway) = ("Won over 1 of 2 readers", "1 still has some of it to read.")
+    expect scores_on(tab) == ["Too early", half, "Nobody has got this far yet."]
+
+    second.report_as(di, naming("F"), from: 2)
+    expect scores_on(tab) == ["So far, worse", half, "Won over 0 of 1 reader", partway]
+    expect tab.count(css(".pair .danger, .pair .success")) == 0
+    second.report_as(di, naming("T"), from: 3)
+    expect scores_on(tab) == ["Better", half, "Won over 1 of 1 reader"]
+    expect tab.texts(css(".pair .success")) == ["Better"]
+
+    ed = second.read_by("ed", naming("FF"))
+    expect scores_on(tab) == ["So far, the same", half, half, partway]
+    second.report_as(ed, naming("FF"), from: 3)
+    expect scores_on(tab) == ["Same", half, half]
+
+    first.read_by("flo", naming("FF"))
+    expect scores_on(tab) == ["So far, better", "Won over 1 of 3 readers", partway, half]
+    expect tab.count(css(".pair .danger, .pair .success")) == 0
+    first.set_removed("flo", true)
+    expect scores_on(tab) == ["Same", half, half]
+  })
+}
+
+test "a trail that has no grade also says who is partway, and a returning reader isn't" {
+  play(() => {
+    first = book_with_epilogue()
+    first.lay_trail("Tom Reed", [2, 3, 4])
+    readers = ["bo", "cy"].map(name => first.read_by(name, naming("FF")))
+    second = first.open_next_draft()
+    second.admit(readers[0])
+    second.report_as(readers[0], naming("FF"))
+    tab = open_comparison(second)
+    earlier: List<Text> = ["Won over 0 of 2 readers", "2 still have some of it to read."]
+    later: List<Text> = ["Nobody has got this far yet."]
+    expect scores_on(tab) == ["Too early"] + earlier + later
+    second.edit_trail(0, "Mrs Finch", [2, 3, 4])
+    expect scores_on(tab) == ["Only in draft 1"] + earlier + ["Only in draft 2"] + later
   })
 }
 
