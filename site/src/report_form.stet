@@ -25,7 +25,11 @@ pub view ReportForm(book_id: Str, question: Question, last_suspect: CharacterId?
     }
 
     detail: Text = "{describe(guess, question.suspects)} You can't change this afterwards."
-    if await dialog.confirm("Seal {next_chapter(number, title)}?", detail: detail, accept: "Seal it") {
+    if await dialog.confirm(
+      "Seal {next_chapter(number, title)}?",
+      detail: detail,
+      accept: "Seal it",
+    ) {
       await Server.reading.report(book_id, chapter, guess)
       toasts.show("{next_chapter(number, title, begins_sentence: true)} is sealed.", kind: :success)
       await on.sealed()
@@ -36,7 +40,9 @@ pub view ReportForm(book_id: Str, question: Question, last_suspect: CharacterId?
   <form class="card report" key={question.chapter} on.submit={await seal(form)}>
     <hgroup>
       <p>"Your report on"</p>
-      <h2>if question.title.is_blank() { "Chapter {question.number}" } else { {question.title} }</h2>
+      <h2>
+        if question.title.is_blank() { "Chapter {question.number}" } else { {question.title} }
+      </h2>
     </hgroup>
     <fieldset name="suspect" on.change={@is_no_one = value == no_one}>
       <legend>"Whom do you suspect?"</legend>

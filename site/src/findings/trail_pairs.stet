@@ -75,6 +75,16 @@ pub fn grade(was: Score, now: Score) -> Grade {
   if gain > 0 { :better } else if gain < 0 { :worse } else { :same }
 }
 
+// Authors might cut a trail on its grade. So that never reads as final, in its words or its color,
+// while a reader of either draft is partway through it. Once nobody is, it doesn't hedge.
+pub proof fn is_final_once_read(original: TrailResult, copied: TrailResult) {
+  spec found = grade(Score(original), Score(copied))
+  spec is_anyone_partway = (any it in original.responses { it.effect is :partway })
+    or any it in copied.responses { it.effect is :partway }
+  claim if is_anyone_partway { found.tone == "" }
+  claim found.label == "Too early" or found.label.starts_with("So far, ") == is_anyone_partway
+}
+
 test grade {
   Score { won_over: 1, reached: 3 }, Score { won_over: 1, reached: 2 }    => :better
   Score { won_over: 1, reached: 2 }, Score { won_over: 2, reached: 5 }    => :worse
