@@ -22,6 +22,7 @@ Anyone can make an account. Nobody is in charge of the whole site, and a person'
 - Only the author who started a book can delete it, and every draft and everything in it then goes.
 - A reader who is removed from a draft counts in none of its findings, whether it's open or closed.
 - A verdict never reads as final while fewer than half of the readers in the findings have finished.
+- A trail's grade never reads as final while a reader who counts is partway through it.
 - A false trail never points at the culprit, and has at least one chapter.
 - A character is never added or renamed with another's name, or as "No one". A new draft copies such a name if the one before has it.
 - A chapter or a character that the solution marks stays in its draft, and so does a chapter in which someone first appears.
@@ -86,4 +87,4 @@ Anyone can make an account. Nobody is in charge of the whole site, and a person'
 - People marks a returning reader, removed or not. Unless they're removed from that draft, Findings lists them apart, with their path and notes and no verdict, or with "No reports yet". A suspect whom only they name isn't in the bands' legend, and changes no band's color.
 - Compare sets a draft against the one before. Its sentence is "Too early to compare" if either has no culprit or no finished reader. Otherwise it says whether the solution holds in both, or the leak is closed or has opened. If both leak, it goes by how many chapters before its own reveal each does. It begins "So far," whenever either headline does.
 - In Compare, a draft with no reports that count has its warnings and headline, and no bands. A character who is innocent in both drafts has one color, which may differ from theirs on Findings, and the 30 colors cover both drafts together.
-- A copied false trail is paired with its original whenever both point at the same character. It's "Better", "Worse" or "Same" by the exact share of readers won over, or "Too early" if nobody has reached one of them. Any other trail is "Only in draft" 1, 2 and so on. A trail or a character that's removed and added again is a new one.
+- A copied false trail is paired with its original whenever both point at the same character. It's "Better", "Worse" or "Same" by the exact share of readers won over, or "Too early" if nobody has reached one of them. While anyone who counts is "partway" through it in either draft, it's "So far, better", "So far, worse" or "So far, the same", in neither red nor green. Someone who was won over or "suspected already" isn't partway, even with some of it left. Under every score, Compare says how many are partway, if any. Any other trail is "Only in draft" 1, 2 and so on. A trail or a character that's removed and added again is a new one.

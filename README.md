@@ -71,12 +71,12 @@ It's only tested that nobody is counted twice, or before their first report, and
 - A hidden leak is found exactly when one comes before the headline's leak, or before the reveal if it has none. It's the first chapter from which at least half of the finished readers named only the culprit, apart from any "No one" at or after the reveal. Its note's wording is only tested.
 - The headline's verdict begins "So far" exactly when fewer than half of the readers have finished. The rest of its wording, even whether it says "leaks" or "holds", is only tested.
 - A false trail won a reader over exactly when they switched to its suspect in one of its chapters. Here, naming that suspect in chapter 1 counts too. Anyone else who has reached it is "suspected already", "partway" or "unmoved" just as NOTES.md says.
-- A trail's score is how many it won over, out of the readers who have reached it. How many it drew away from the culprit, and its longest hold, go by the first time that it won each of them over.
+- A trail's score is how many it won over, out of the readers who have reached it, and its count of those who are partway is exact. How many it drew away from the culprit, and its longest hold, go by the first time that it won each of them over.
 - A reader's switches are the reports that name someone other than the report before did, with "no one" as a choice like any other.
 - A band's thickness at a chapter is the number of readers who named its suspect, or their total sureness.
 - A comparison is "Too early to compare" exactly when either draft has no culprit or no finished reader. Otherwise it begins "So far," exactly when fewer than half of either draft's readers have finished. The rest of its wording is only tested.
 - Each draft's leak is measured from its own reveal. Given those two figures, it's rightly found to have closed, opened, moved by so many chapters, stayed put or been in neither draft.
-- Two false trails are only paired if they have the same id, as a copy and its original do, and point at the same character. One is only shown alone if it has no such partner. Given their scores, "Better", "Worse" and "Same" go by the exact shares, and it's "Too early" exactly when nobody has reached one of them.
+- Two false trails are only paired if they have the same id, as a copy and its original do, and point at the same character. One is only shown alone if it has no such partner. Given their scores, "Better", "Worse" and "Same" go by the exact shares, and it's "Too early" exactly when nobody has reached one of them. Any other grade begins "So far" exactly when a reader of either draft is partway through the trail, and is then neither red nor green.
 - No two of the boxes that are set aside for the bands' names overlap. That a name gets a box, stays inside it and fits its band is only tested, in Chromium.
 
 Giving these functions the draft's own solution and each reader's own reports is only tested, and so is putting each figure in its place on the screen. So are the warnings of a reveal or a false trail that comes before its character, who said what after a chapter, and how the bands are stacked, colored and drawn. The tests use figures that were worked out by hand, and 24 made-up books that are compared with a plain model (src/findings_model.tests). src/rewrite.tests follows one book through ten drafts.

@@ -1,5 +1,5 @@
 // How many readers each false trail won over.
-import ../wording { chapter_numbers, listed }
+import ../wording { chapter_numbers, listed, still_to_read }
 import ./chart { SwatchName }
 import ./legend { Legend, Swatch }
 import ./trail_effect { Effect }
@@ -26,7 +26,7 @@ view TrailCard(result: TrailResult, swatch: Swatch) {
   live reached = result.responses.size
   live winners = result.responses.filter(it => it.effect is :won_over(_)).map(it => it.name)
   live already = result.responses.count(it => it.effect is :suspected_already)
-  live partway = result.responses.count(it => it.effect is :partway)
+  live partway = result.partway()
 
   <article class="card trail tone-{swatch.tone}">
     <div class="row">
@@ -60,11 +60,7 @@ view TrailCard(result: TrailResult, swatch: Swatch) {
         }
         if result.lured > 0 { <li>"It drew {result.lured} away from the culprit."</li> }
         if @already > 0 { <li>"{@already} already suspected {swatch.name}."</li> }
-        if @partway > 0 {
-          <li>
-            "{@partway} still {if @partway == 1 { "has" } else { "have" }} some of it to read."
-          </li>
-        }
+        if @partway > 0 { <li>{still_to_read(@partway)}</li> }
       </ul>
     }
   </article>

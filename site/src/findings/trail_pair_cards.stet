@@ -1,6 +1,6 @@
 // Each false trail's score in two drafts.
 import /share/casefile { Casefile }
-import ../wording { chapter_numbers }
+import ../wording { chapter_numbers, still_to_read }
 import ./chart { SwatchName }
 import ./legend { Legend }
 import ./trail_pairs { grade, pairings, Score }
@@ -58,5 +58,6 @@ view TrailScore(side: Side, result: TrailResult) {
         " of {@score.reached.with_noun("reader", "readers")}"
       }
     </p>
+    if @score.partway > 0 { <p class="muted">{still_to_read(@score.partway)}</p> }
   </div>
 }

@@ -44,34 +44,43 @@ pub fn pairings(earlier: [TrailResult], later: [TrailResult]) -> List<Pairing> {
   kept + added.map(trail => Pairing.only_later(trail))
 }
 
-// `won_over` of the `reached` readers.
-pub data Score { won_over: Int, reached: Int }
+// `won_over` of the `reached` readers, of whom `partway` are still on it.
+pub data Score { won_over: Int, reached: Int, partway: Int = 0 }
 
 pub fn Score.new(result: TrailResult) -> Score {
-  Score { won_over: result.won_over(), reached: result.responses.size }
+  Score { won_over: result.won_over(), reached: result.responses.size, partway: result.partway() }
 }
 
-pub table Grade | label: Str  | tone: Literal {
-  too_early     | "Too early" | ""
-  better        | "Better"    | "success"
-  worse         | "Worse"     | "danger"
-  same          | "Same"      | ""
+pub table Grade | label: Str         | tone: Literal {
+  too_early     | "Too early"        | ""
+  better        | "Better"           | "success"
+  worse         | "Worse"            | "danger"
+  same          | "Same"             | ""
+  better_so_far | "So far, better"   | ""
+  worse_so_far  | "So far, worse"    | ""
+  same_so_far   | "So far, the same" | ""
 }
 
 pub fn grade(was: Score, now: Score) -> Grade {
+  spec is_better = result is :better | :better_so_far
+  spec is_worse = result is :worse | :worse_so_far
   claim (result is :too_early) == (was.reached == 0 or now.reached == 0)
   claim if result is not :too_early {
-    (result is :better) == (now.won_over * was.reached > was.won_over * now.reached)
-      and (result is :worse) == (now.won_over * was.reached < was.won_over * now.reached)
+    is_better == (now.won_over * was.reached > was.won_over * now.reached)
+      and is_worse == (now.won_over * was.reached < was.won_over * now.reached)
   }
 
   // A trail that has stopped working is never praised.
-  claim if now.won_over == 0 and was.won_over >= 0 and now.reached >= 0 { result is not :better }
+  claim if now.won_over == 0 and was.won_over >= 0 and now.reached >= 0 { not is_better }
 
   if was.reached == 0 or now.reached == 0 { return :too_early }
 
   // The two shares are brought to one denominator, so that nothing is rounded.
   gain = now.won_over * was.reached - was.won_over * now.reached
+  if was.partway > 0 or now.partway > 0 {
+    return if gain > 0 { :better_so_far } else if gain < 0 { :worse_so_far } else { :same_so_far }
+  }
+
   if gain > 0 { :better } else if gain < 0 { :worse } else { :same }
 }
 

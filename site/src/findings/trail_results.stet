@@ -16,6 +16,8 @@ pub data TrailResult {
 
 pub fn TrailResult.won_over(self) -> Int { @responses.count(it => it.effect is :won_over(_)) }
 
+pub fn TrailResult.partway(self) -> Int { @responses.count(it => it.effect is :partway) }
+
 // In the order in which they begin.
 pub fn results(file: Casefile) -> List<TrailResult> {
   claim is_permutation(result, file.solution.trails.map(trail => result_of(file, trail)))
@@ -49,6 +51,7 @@ fn result_of(file: Casefile, trail: Trail) -> TrailResult {
   }))
 
   claim result.won_over() == file.readings.count(it => effect_on(it, result) is :won_over(_))
+  claim result.partway() == file.readings.count(it => effect_on(it, result) is :partway)
   claim result.lured == file.readings.count(it => was_lured(it, result, file.solution.ending))
   claim every it in file.readings { hold_on(it, result) <= result.longest_hold }
   claim result.longest_hold == 0
