@@ -1,0 +1,78 @@
+#!/usr/bin/env python3
+"""Opens each screen in an ordinary theme and then in a contrast theme, and compares every element.
+A contrast theme may change colors, but not what can be seen. Add each new screen to `screens`."""
+from pathlib import Path
+
+from built_server import Person, is_serving, start_server, wait_for
+from chromium import Tab, contrast
+from small_book import SmallBook
+
+SURVEY = (Path(__file__).parent / "survey.js").read_text()
+
+
+def screens(book):
+    """Who opens which address, what shows once it's all there, and what they then press."""
+    ann, bo, cy = book.author, book.readers["bo"], book.readers["cy"]
+    first, second = book.id, ann.call("drafts/start_next", book_id=book.id)
+    book.read(second, Person("flo"), "FT")
+    book.read(second, Person("gus"), "FF")
+    book.read(second, cy, "LL")
+    code = ann.call("readers/panel", book_id=second)["code"]
+    return [
+        (ann, "/", ".shelf a", []),
+        (ann, "/example", ".band-name", []),
+        (ann, "/account", "form", []),
+        (ann, f"/books/{first}", ".band-name", [".drafts > button:first-of-type"]),
+        (ann, f"/books/{second}", ".band-name", []),
+        (ann, f"/books/{second}/compare", ".draft-2 .band-name", []),
+        (ann, f"/books/{first}/manuscript", ".chapter", []),
+        (ann, f"/books/{first}/solution", ".choice", []),
+        (ann, f"/books/{second}/people", ".readers", []),
+        (ann, f"/slips/{first}", ".slip", []),
+        (bo, "/", ".shelf a", []),
+        (bo, f"/join/{code}", ".card", []),
+        (bo, f"/read/{first}", ".path", [".rest button"]),
+        (cy, f"/read/{first}", ".path", []),
+    ]
+
+
+def faults_in(ordinary, forced):
+    if ordinary["is_mark"] and ordinary["fill"] != ordinary["behind"] and forced["fill"] == forced["behind"]:
+        yield "is blank"
+
+    # Outside a drawing, a whole outline only shows where a button or a badge ends.
+    is_outline = len(forced["edges"]) == 4 and not ordinary.get("is_in_drawing")
+    if set(forced["edges"]) - set(ordinary["edges"]) and not is_outline:
+        yield "has gained a line"
+    if forced.get("has_words") and contrast(forced["ink"], forced["fill"]) < 4.5:
+        yield "is hard to read"
+    if forced.get("is_cut") and not ordinary["is_cut"]:
+        yield "is cut short"
+
+
+def survey(screen, scheme, is_contrast):
+    person, path, until, presses = screen
+    tab.set_theme(scheme, is_contrast)
+    tab.visit(person, path, until)
+    for selector in presses:
+        tab.click(selector)
+    return tab.run(SURVEY)
+
+
+server, tab, failures = start_server(), None, set()
+try:
+    wait_for(is_serving)
+    book, tab = SmallBook(), Tab()
+    for screen in screens(book):
+        for scheme in ["light", "dark"]:
+            ordinary, forced = survey(screen, scheme, False), survey(screen, scheme, True)
+            for place, thing in ordinary.items():
+                faults = faults_in(thing, forced[place]) if place in forced else ["has gone"]
+                failures.update(f"{thing['name']} {fault}" for fault in faults)
+finally:
+    server.kill()
+    server.wait()
+    if tab:
+        tab.close()
+
+assert not failures, "\n" + "\n".join(sorted(failures))
