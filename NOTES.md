@@ -33,6 +33,7 @@ Anyone can make an account. Nobody is in charge of the whole site, and a person'
 - A reader's path has the same suspects, sureness and number of switches as the authors' row for them. Nothing in it depends on the solution or on anyone else's reports.
 - A reader who has chapters left to report on is never told that they've settled.
 - Nothing that a reader sees depends on where the reveal is, or names a chapter beyond their next.
+- In any theme, a path's line runs only from where that reader settled.
 - No warning, and no wording of a book's headline, ever reaches a reader.
 - A newcomer joins only a draft that isn't closed.
 - A reader reports on chapters in order, once each, and only in their own name. A fair report is accepted, and saved as it was sent.
@@ -77,6 +78,7 @@ Anyone can make an account. Nobody is in charge of the whole site, and a person'
 - The reveal may be marked before the culprit's first appearance. Authors get a warning of that, and one for each false trail whose first chapter is before its suspect's, on Solution and with the findings once there are any. Each names the character and both chapters, and goes as soon as they fit.
 - If a first appearance is put later, a reader who last named that character may go on naming them. Once they switch, they wait for the new chapter like everyone else.
 - On the authors' screens, red is the culprit's color, and gray is that of "No one". No two of the first 30 innocent suspects look alike.
+- In a contrast theme (forced colors), light or dark, the blocks, legends, bars, dots, circles, bands' names and current tab show what they do in the ordinary theme. The suspects keep their colors.
 - No band's name overlaps another, or is taller than its band anywhere along the name. Only a thick band's name may stick out where the band climbs or falls. The band that's thicker over the whole book chooses its place first, and a name with no room is left to the legend.
 - Adding a chapter makes finished readers unfinished, until they report on it.
 - Each draft has its own address, and a link from before there were drafts leads to draft 1. The shelf and an accepted invitation lead to the newest.

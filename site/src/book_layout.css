@@ -16,15 +16,22 @@
   align-items: center;
   gap: .4rem;
   margin-bottom: -1px;
-  padding-block: .6rem;
-  border-bottom: 2px solid transparent;
+  padding-block: .6rem calc(.6rem + 2px);
   color: var(--muted-foreground);
   font-weight: 500;
   text-decoration: none;
 }
 
 .book-nav a:hover { color: var(--foreground) }
-.book-nav a[aria-current] { border-color: var(--primary-text); color: var(--primary-text) }
+
+/* In a contrast theme, the look would put its own highlight behind this color. */
+.book-nav a[aria-current] {
+  padding-bottom: .6rem;
+  border-bottom: 2px solid;
+  background: none;
+  color: var(--primary-text);
+  forced-color-adjust: auto;
+}
 
 @media (width < 36rem) {
   .book-nav { flex-wrap: wrap; justify-content: space-between; gap: 0 .5rem }

@@ -1,6 +1,6 @@
 .reading { max-width: 48rem }
 .progress { max-width: none; color: var(--muted-foreground); font-weight: 400 }
-.progress progress { width: 100% }
+.progress progress { width: 100%; forced-color-adjust: none }
 #next-step { outline: none; scroll-margin-top: 1rem }
 .rest { display: grid; justify-items: center; gap: .5rem; padding-block: 2.5rem; overflow-wrap: anywhere; text-align: center }
 .rest > * { margin: 0 }

@@ -40,7 +40,7 @@
 .flag span { position: absolute; top: -.15rem; right: .35rem; font-size: .8rem; font-weight: 600; white-space: nowrap }
 
 .chapters { position: absolute; inset: 0 0 -2rem; display: grid; grid-auto-columns: minmax(0, 1fr); grid-auto-flow: column }
-.chapters button { display: flex; align-items: end; justify-content: center; min-width: 0; height: auto; padding: 0 0 .2rem; border-radius: 3px; background: none }
+.chapters button { display: flex; align-items: end; justify-content: center; min-width: 0; height: auto; padding: 0 0 .2rem; border: 0; border-radius: 3px; background: none }
 .chapters button:hover { background: light-dark(#fff4, #fff2) }
 .chapters span { flex: none; min-width: 1.45rem; border-radius: 1rem; color: var(--muted-foreground); font-size: .85rem; line-height: 1.45rem; text-align: center }
 .chapters [aria-pressed=true] { background: light-dark(#fff3, #fff2) }
@@ -59,6 +59,9 @@
 .legend { display: flex; flex-wrap: wrap; gap: .3rem 1.25rem; margin: 0; padding: 0; list-style: none; font-size: .9rem }
 .legend li { margin: 0; overflow-wrap: anywhere }
 .swatch::before { content: ""; display: inline-block; width: .85em; height: .85em; margin-right: .4em; border-radius: 50%; background: var(--tone) }
+
+/* These say something by their color alone, so they keep it in a contrast theme. */
+.trail-lane i, .solvers i, .swatch::before { forced-color-adjust: none }
 
 @media (width < 48rem) {
   .lane { grid-template-columns: 3.6rem 1fr; gap: .4rem }

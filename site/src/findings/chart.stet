@@ -81,7 +81,12 @@ view BandNames(stacked: List<Band>, chapter_count: Int, height: Int) {
   fn follow_size(element: HTMLElement) {
     ResizeObserver(_ => {
       @pixels_across = element.get_bounding_client_rect().width
-      @font = window.get_computed_style(element).get_property_value("font")
+
+      // The `font` shorthand reads as blank in a contrast theme.
+      style = window.get_computed_style(element)
+      @font = ["font-weight", "font-size", "font-family"]
+        .map(part => style.get_property_value(part))
+        .join(" ")
     }).observe(element)
   }
 

@@ -10,7 +10,7 @@
 .trail li { margin: 0 }
 
 .pips { display: flex; flex-wrap: wrap; gap: 4px }
-.pips i { width: 1.35rem; height: 1.35rem; border: 2px solid var(--tone-of-pip, var(--tone)); border-radius: 50% }
+.pips i { width: 1.35rem; height: 1.35rem; border: 2px solid var(--tone-of-pip, var(--tone)); border-radius: 50%; forced-color-adjust: none }
 .pips .won { background: var(--tone) }
 .pips .unmoved { --tone-of-pip: var(--border); background: var(--border) }
 .pips .partway { --tone-of-pip: var(--input); border-style: dotted }
