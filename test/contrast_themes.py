@@ -78,6 +78,32 @@ def check_findings():
     expect("the current tab can be read", max(contrast(behind, it) for it in ink) >= 4.5)
 
 
+def chosen_in(group):
+    """The tiles that stand out plainly from their card."""
+    card = background_of(f".card:has({group})")
+    labels = tab.each(f"{group} input", "it.ariaLabel")
+    fills = [tab.color_at(box["x"] + 6, box["y"] + 6) for box in tab.boxes(f"{group} .choice")]
+    return [label for label, fill in zip(labels, fills) if contrast(fill, card) >= 3]
+
+
+def filled_dots_in(label):
+    tile = f".choice:has([aria-label='{label}'])"
+    return sum(contrast(it, background_of(tile)) >= 3 for it in colors_of(f"{tile} .dots i"))
+
+
+def check_forms():
+    tab.visit(book.readers["bo"], f"/read/{book.id}", until=".rest")
+    for selector in [".rest button", "[aria-label='Dr Lorne']", "[aria-label=Certain]", "textarea"]:
+        tab.click(selector)
+    expect("the report's choices", chosen_in(".suspects") + chosen_in(".levels"), ["Dr Lorne", "Certain"])
+    expect("the filled dots", [filled_dots_in("Certain"), filled_dots_in("A hunch")], [5, 2])
+
+    tab.visit(book.author, f"/books/{book.id}/solution", until=".choice")
+    for selector in ["[aria-label='Chapter 2']", "[aria-label='Chapter 3']", "[placeholder]"]:
+        tab.click(selector)
+    expect("the trail's chapters", chosen_in(".chapter-picker"), ["Chapter 2", "Chapter 3"])
+
+
 server, tab = start_server(), None
 try:
     wait_for(is_serving)
@@ -88,6 +114,8 @@ try:
             tab.set_theme(scheme, is_contrast)
             check_readers_screen()
             check_findings()
+            if is_contrast:
+                check_forms()
 finally:
     server.kill()
     server.wait()
