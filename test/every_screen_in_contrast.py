@@ -50,12 +50,29 @@ def faults_in(ordinary, forced):
         yield "is cut short"
 
 
+def blends_in(things, chosen):
+    """Whether an unchosen neighbor has much the same fill and edges, and so has the first thing in it."""
+
+    def is_alike(one, other):
+        if one not in things or other not in things:
+            return one not in things and other not in things
+        return contrast(things[one]["fill"], things[other]["fill"]) < 3 and things[one]["edges"] == things[other]["edges"]
+
+    parent = chosen.rpartition("/")[0]
+    neighbors = [it for it in things if it.rpartition("/")[0] == parent and things[it].get("tag") == things[chosen]["tag"]]
+    return any(is_alike(chosen, it) and is_alike(f"{chosen}/0", f"{it}/0") for it in neighbors if not things[it]["is_chosen"])
+
+
 def survey(screen, scheme, is_contrast):
     person, path, until, presses = screen
     tab.set_theme(scheme, is_contrast)
     tab.visit(person, path, until)
     for selector in presses:
         tab.click(selector)
+
+    # This chooses the first of each group. It leaves the focus elsewhere, so no ring marks that one.
+    tab.each(":first-child > :is([type=radio], [type=checkbox])", "it.click()")
+    tab.settle()
     return tab.run(SURVEY)
 
 
@@ -69,6 +86,9 @@ try:
             for place, thing in ordinary.items():
                 faults = faults_in(thing, forced[place]) if place in forced else ["has gone"]
                 failures.update(f"{thing['name']} {fault}" for fault in faults)
+            for place, thing in forced.items():
+                if thing.get("is_chosen") and blends_in(forced, place):
+                    failures.add(f"{thing['name']} doesn't look chosen")
 finally:
     server.kill()
     server.wait()

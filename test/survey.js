@@ -27,6 +27,8 @@
       name,
       has_words: !element.disabled && [...element.childNodes].some(it => it instanceof Text && it.data.trim()),
       is_mark: !element.childElementCount && !element.textContent && !element.matches("input, textarea"),
+      tag: element.localName,
+      is_chosen: element.matches("label:has(:checked), [aria-current], [aria-pressed=true], [aria-selected=true]"),
       is_in_drawing: element.matches(".plot *, .path *"),
       is_cut: element.scrollWidth > element.clientWidth && getComputedStyle(element).overflowX == "hidden",
     })
