@@ -78,7 +78,7 @@ Anyone can make an account. Nobody is in charge of the whole site, and a person'
 - The reveal may be marked before the culprit's first appearance. Authors get a warning of that, and one for each false trail whose first chapter is before its suspect's, on Solution and with the findings once there are any. Each names the character and both chapters, and goes as soon as they fit.
 - If a first appearance is put later, a reader who last named that character may go on naming them. Once they switch, they wait for the new chapter like everyone else.
 - On the authors' screens, red is the culprit's color, and gray is that of "No one". No two of the first 30 innocent suspects look alike.
-- In a contrast theme (forced colors), light or dark, the blocks, legends, bars, dots, circles, bands' names and current tab show what they do in the ordinary theme. The suspects keep their colors.
+- In a contrast theme (forced colors), light or dark, the blocks, legends, bars, dots, circles, bands' names and current tab show what they do in the ordinary theme. The suspects keep their colors. A form's chosen tile is filled with the theme's highlight, wherever the focus is.
 - No band's name overlaps another, or is taller than its band anywhere along the name. Only a thick band's name may stick out where the band climbs or falls. The band that's thicker over the whole book chooses its place first, and a name with no room is left to the legend.
 - Adding a chapter makes finished readers unfinished, until they report on it.
 - Each draft has its own address, and a link from before there were drafts leads to draft 1. The shelf and an accepted invitation lead to the newest.

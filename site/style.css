@@ -83,6 +83,16 @@ fieldset[name=code] { display: contents }
 .choice:has(:checked) { border-color: var(--primary); background: var(--primary); color: var(--primary-foreground) }
 .choice:has(:checked) * { color: inherit }
 
+@media (forced-colors: active) {
+  .choice:has(:checked) {
+    border-color: Highlight;
+    outline-color: CanvasText;
+    background: Highlight;
+    color: HighlightText;
+    forced-color-adjust: none;
+  }
+}
+
 .reader-code {
   padding: .7rem;
   border-radius: var(--radius);
