@@ -72,6 +72,9 @@ class Tab:
         name, value = person.cookie.split("=", 1)
         self.send("Network.setCookie", name=name, value=value, url=URL)
         self.send("Page.navigate", url=URL + path)
+
+        # The server draws a screen before the script that works its buttons has come.
+        wait_for(lambda: self.run("document.readyState") == "complete")
         wait_for(lambda: self.each(until, "true"))
         self.settle()
 
