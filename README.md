@@ -79,18 +79,20 @@ It's only tested that nobody is counted twice, or before their first report, and
 - Two false trails are only paired if they have the same id, as a copy and its original do, and point at the same character. One is only shown alone if it has no such partner. Given their scores, "Better", "Worse" and "Same" go by the exact shares, and it's "Too early" exactly when nobody has reached one of them. Any other grade begins "So far" exactly when a reader of either draft is partway through the trail, and is then neither red nor green.
 - No two of the boxes that are set aside for the bands' names overlap. That a name gets a box, stays inside it and fits its band is only tested, in Chromium.
 
-Giving these functions the draft's own solution and each reader's own reports is only tested, and so is putting each figure in its place on the screen. So are the warnings of a reveal or a false trail that comes before its character, who said what after a chapter, and how the bands are stacked, colored and drawn. The tests use figures that were worked out by hand, and 24 made-up books that are compared with a plain model (src/findings_model.tests). src/rewrite.tests follows one book through ten drafts.
+Giving these functions the draft's own solution and each reader's own reports is only tested, and so is putting each figure in its place on the screen. So are the warnings of a reveal or a false trail that comes before its character, who said what after a chapter, and how the bands are stacked, colored and drawn. The tests use figures that were worked out by hand, and 24 made-up books that are compared with a plain model (src/findings_model.tests). So are the headlines of 24 more, whose readers often choose "No one" around the reveal. src/rewrite.tests follows one book through ten drafts.
 
 **Proved of a reader's own path** (site/src/own_path.stet):
 - A reader who has a chapter left to report on never counts as settled (with src/reading.stet).
 - A reader who has reported on every chapter ended with no suspect if their last report names no one. Otherwise they settled on its suspect, at the first chapter from which every report names that suspect. A report of "no one" breaks the run.
 - The path's legend marks nobody as the culprit, and gives nobody the culprit's color.
 
-The path is worked out on the page from the notebook alone, which the proofs of the secrets cover. It shares its blocks and its count of switches with the authors' table. That the two show the same suspects, sureness and switches is only tested, on the same 24 books. So are turning those outcomes into the line and the sentence, live updates and fitting a phone (src/own_path.tests).
+The path is worked out on the page from the notebook alone, which the proofs of the secrets cover. It shares its blocks and its count of switches with the authors' table. That the two show the same suspects, sureness and switches is only tested, on the model's first 24 books. So are turning those outcomes into the line and the sentence, live updates and fitting a phone (src/own_path.tests).
 
 **Proved of the shelf** (src/authors.stet): it's sent at most 200 invitations. Which ones, and that it still opens when strangers send more, is only tested.
 
 **Checked at run time, and tested:** a false trail never points at the culprit, and isn't added or edited with a chapter that comes before its suspect appears.
+
+**Only tested, in Chromium's light and dark contrast themes:** that the paths, the findings and the forms show what they do in the ordinary theme, and that a line only runs from where a reader settled. test/contrast_themes.py reads one book's pixels, and test/every_screen_in_contrast.py compares each element of the signed-in screens. They emulate forced colors, so Windows itself is untried.
 
 **Only tested:** everything else, including that calls other than a report succeed when they should, the limits on a book's size, the screens, races, lost replies, restarts, and opening data that was saved before there were drafts.
 
@@ -101,7 +103,7 @@ The app can't tell that two accounts are one person, or that someone has read ah
 - share/ has the types that both sides use.
 - site/ is the page. site/src/findings/ works out and draws the findings, and a reader's own path uses its blocks and legend.
 - proofs/ has hints that `stet prove` saved.
-- The .tests files are the tests, and test/ has scripts that run the built server. One starts it on a small archive of made-up data from an earlier build.
+- The .tests files are the tests, and test/ has scripts that run the built server. One starts it on a small archive of made-up data from an earlier build. Two drive Chromium themselves, since Stet's test tabs have no contrast theme.
 
 The page uses Stet's look, data table, sortable list, dialogs, menus, toasts and tooltips. It leaves three parts that might have fitted. A book's sections are links and not `tabs`, so that each has an address. A trail's chapters are a grid of checkboxes and not a `MultiSelect`, since runs of chapters are easier to see than to type. The bands aren't `zoomable`, since they're drawn to fit, and a click there chooses a chapter.
 
