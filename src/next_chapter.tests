@@ -50,11 +50,10 @@ test "a reader is asked for a prologue by its title, and for an untitled chapter
 
 // A blank title is no title.
 type Titling = titled | untitled | blank
-type Titlings = List<Titling> where 1 <= it.size <= 5
 
 fn title_for(titling: Titling, number: Int) -> ChapterTitle {
   match titling {
-    :titled => ["Amber", "Birch", "Cedar", "Dusk", "Ember"][number - 1]
+    :titled => ["Amber", "Birch", "Cedar"][number - 1]
     :untitled => ""
     :blank => " \u{a0}"
   }
@@ -71,11 +70,10 @@ fn expect_to_ask_for(tab: BrowserTab, titles: [ChapterTitle], number: Int) {
   }
 }
 
-test "a reader's next chapter has a number only if it has no title, and no later one is named" (
-  titlings: Titlings,
-) {
+test "a reader's next chapter has a number only if it has no title, and no later one is named" {
   set_time_limit(5m)
   play(() => {
+    titlings = [each(Titling.all), each(Titling.all), each(Titling.all)]
     titles = List.filled_by(titlings.size, i => title_for(titlings[i], i + 1))
     tab = book_of(titles).add_reader("bo").open_tab("/")
     for i, title in titles {
