@@ -68,7 +68,7 @@ It's only tested that nobody is counted twice, or before their first report, and
 **Proved of the functions that work out the findings** (site/src/findings/). "The readers" are those who count, so not someone who has joined and sent nothing.
 - A finished reader solved the book at the first chapter from which they named the culprit without switching again. Nobody else is said to have solved it. Someone who is still reading is on track exactly when their latest report names the culprit, and has been since they last began naming them.
 - The leak is the first chapter before the reveal by which at least half of the finished readers had solved it. The headline's four totals count each reader exactly once, under their own verdict.
-- A hidden leak is found exactly when one comes before the headline's leak, or before the reveal if it has none. It's the first chapter from which at least half of the finished readers named only the culprit, apart from any "No one" at or after the reveal. Its note's wording is only tested.
+- Take the first chapter from which at least half of the finished readers named only the culprit, apart from any "No one" at or after the reveal. It's a hidden leak exactly when it comes before the headline's leak, or before the reveal if the headline has none. Showing its note is only tested.
 - The headline's verdict begins "So far" exactly when fewer than half of the readers have finished. The rest of its wording, even whether it says "leaks" or "holds", is only tested.
 - A false trail won a reader over exactly when they switched to its suspect in one of its chapters. Here, naming that suspect in chapter 1 counts too. Anyone else who has reached it is "suspected already", "partway" or "unmoved" just as NOTES.md says.
 - A trail's score is how many it won over, out of the readers who have reached it, and its count of those who are partway is exact. How many it drew away from the culprit, and its longest hold, go by the first time that it won each of them over.
