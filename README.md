@@ -7,16 +7,26 @@ Test readers of a mystery name their suspect after each chapter of their paper c
 
 Open /example to see the findings for a made-up book. To use it, create an account with the code that `stet run` prints in place of mailing it. Then start a book, and follow its checklist. Readers join by a link, or by the code on a printed slip.
 
-Readers are asked for their next chapter by its title, or by its place in the list if it has none. So every chapter needs a title if the paper's numbers differ from the list's, as they do after a prologue. Readers see a title before they read its chapter.
+The solution *leaks* at the first chapter by which at least half of the finished readers had solved the book, if that's before the reveal. NOTES.md has the rest of the rules.
 
-NOTES.md has the rules, and the decisions that the spec left open.
+## Limits
+**Listing the chapters**
+- Readers are asked to read, report on and seal their next chapter by its title alone, or by its place in the list if it has none. So every chapter needs a title if the paper's numbers differ from the list's, as they do after a prologue. Readers see a title before they read its chapter.
+- Chapters that share a title get the same prompt, so authors should tell them apart, as in "Anna, at dawn" and "Anna, at dusk".
+- A chapter that was left off can't be put in once anyone has reported past its place, even if that reader is then removed.
 
-## Limits of the findings
-- The app can't tell where a book reveals its culprit. Until the authors mark that under Solution, it takes the last chapter, so in a book with an epilogue the real reveal can show as a leak. The headline says what it assumed.
+**Inviting people**
+- An accepted invitation can't be taken back. The second author sees the solution for good, so check their address.
+- One report on a later draft bars a reader from the earlier ones for good, so take care which draft's link you send.
+- A *returning* reader is one who has reported on an earlier draft, and is left out of the findings. The app can't tell that someone has read a draft without reporting, read ahead on paper or heard who did it. Nor can it tell that two accounts are one person. Authors see each reader's name, and can remove them.
+
+**Reading the findings**
+- The app can't tell where a book reveals its culprit. Until the authors mark that under Solution, it takes the last chapter, so in a book with an epilogue the real reveal can show as a leak. The headline says which chapter it took, and asks them to mark it.
 - Choosing "No one" is a switch even after the reveal, so a reader who ends that way "Didn't solve it". If that hides a leak, a note under the headline says where it would be.
-- Up to 30 innocent suspects each have a color of their own, counting those whom a reader has named or a false trail points at. The 31st has the first one's. In Compare, that's 30 for both drafts together.
-- A reader's own path has the blocks of their row on Findings, but its own colors. Its line runs from where they settled on their last suspect, even an innocent one. The authors' colors and line would give away the culprit. A reader's 31st suspect has their first one's color.
-- Only a report makes someone a returning reader. The app can't tell that they've read an earlier draft on paper, or heard who did it.
+- Compare's sentence ignores a hidden leak, so it can say "The solution holds in both" above such a note.
+- A reader who "suspected already" doesn't count as partway through a false trail, though it may yet win them over. So they can still change a grade that reads as final.
+- Up to 30 innocent suspects each have a color that's unlike the others, counting those whom a reader has named or a false trail points at. The 31st has the first one's. In Compare, that's 30 for both drafts together.
+- A reader's own path has the blocks of their row on Findings, but 30 colors of its own. Its line runs from where they settled on their last suspect, even an innocent one. The authors' colors and line would give away the culprit.
 
 ## What's proved, and what's only tested
 A proof covers the calls that return, and not one that panics. It takes Stet's store and sign-in on trust.
@@ -95,8 +105,6 @@ The path is worked out on the page from the notebook alone, which the proofs of 
 **Only tested, in Chromium's light and dark contrast themes:** that the paths, the findings and the forms show what they do in the ordinary theme, and that a line only runs from where a reader settled. test/contrast_themes.py reads one book's pixels, and test/every_screen_in_contrast.py compares each element of the signed-in screens. They emulate forced colors, so Windows itself is untried.
 
 **Only tested:** everything else, including that calls other than a report succeed when they should, the limits on a book's size, the screens, races, lost replies, restarts, and opening data that was saved before there were drafts.
-
-The app can't tell that two accounts are one person, or that someone has read ahead on paper. Authors see each reader's name, and can remove them.
 
 ## Where things are
 - src/ is the server. Start with state.stet for the data, rules.stet and invariants.stet for its rules, and access.stet for who may see what.
