@@ -185,6 +185,21 @@ test "a trail's grade is only so far, while a reader of either draft is partway 
   })
 }
 
+test "a reader who suspected already isn't partway, and can still change a final grade" {
+  play(() => {
+    first = book_with_epilogue()
+    first.lay_trail("Tom Reed", [2, 3, 4])
+    first.read_by("bo", naming("FFFTLL"))
+    second = first.open_next_draft()
+    cy = second.read_by("cy", naming("TT"))
+    tab = open_comparison(second)
+    won = "Won over 1 of 1 reader"
+    expect scores_on(tab) == ["Worse", won, "Won over 0 of 1 reader"]
+    second.report_as(cy, naming("FT"), from: 3)
+    expect scores_on(tab) == ["Same", won, won]
+  })
+}
+
 test "a trail that has no grade also says who is partway, and a returning reader isn't" {
   play(() => {
     first = book_with_epilogue()

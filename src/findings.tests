@@ -1,7 +1,7 @@
 import test_tabs { BrowserTab, css, open_tab }
 import server/scenarios { becomes_true }
 import ./chapters
-import ./fixture { listed_book, open_book, six_chapter_book, TestBook }
+import ./fixture { book_with_epilogue, listed_book, naming, open_book, six_chapter_book, TestBook }
 import ./main { play }
 
 with scenarios
@@ -254,6 +254,38 @@ test "each false trail shows how many of those who reached it were won over" wit
 
     // The lanes under the bands mark chapter 2, chapters 2 and 3, and chapters 3 and 4.
     expect [1, 2, 3, 4].map(n => tab.count(css(".planted:nth-child({n})"))) == [0, 2, 2, 1]
+  })
+}
+
+test "a trail's card accounts for each reader who has reached it" with test_tabs {
+  play(() => {
+    book = book_with_epilogue()
+    book.lay_trail("Tom Reed", [2, 3, 4])
+    for (name, letters) in [
+      ("bo", "FT"), ("cy", "TT"), ("di", "FFFF"), ("ed", "FLL"), ("flo", "F"),
+    ] {
+      book.read_by(name, naming(letters))
+    }
+
+    tab = book.open_findings()
+    expect tab.texts(css(".trail .score, .trail li")) == [
+      "Won over 1 of 4 readers",
+      "bo fell for it.",
+      "Its longest hold was 1 chapter.",
+      "1 already suspected Tom Reed.",
+      "1 still has some of it to read.",
+    ]
+    expect List.filled_by(
+      tab.count(css(".pips i")),
+      i => tab.name_of(css(".pips :nth-child({i + 1})")),
+    )
+      == [
+        "bo was won over",
+        "cy suspected them already",
+        "di was unmoved",
+        "ed hasn't read all of it yet",
+      ]
+    expect tab.name_of(css(".solvers i")) == "ed is still reading, on the culprit since chapter 2"
   })
 }
 

@@ -169,6 +169,44 @@ test "no leak is hidden by a reader who gave up before the reveal, switched or h
   })
 }
 
+test "until the culprit is marked there's no verdict, total or note, but a trail has its score" {
+  play(() => {
+    book = book_with(6, ["Dr Lorne", "Mrs Finch", "Tom Reed"])
+    book.lay_trail("Tom Reed", [2, 3])
+    book.read_by("bo", naming("LTLLL-"))
+    tab = book.open_findings()
+    expect headline_of(tab)[0] == "Who did it?" and notes_on(tab) == []
+    expect tab.count(css(".headline dd, .solvers")) == 0 and not tab.is_visible("Solved it")
+    expect tab.texts(css(".verdict")) == ["No culprit is marked"]
+    card: List<Text> = [
+      "Won over 1 of 1 reader",
+      "bo fell for it.",
+      "Its longest hold was 1 chapter.",
+    ]
+    expect texts_on(tab, ".trail .score, .trail li") == card
+
+    book.mark_culprit("Dr Lorne", reveal_chapter: 5)
+    expect texts_on(tab, ".trail .score, .trail li") == card + ["It drew 1 away from the culprit."]
+    expect headline_of(tab)[0] == holds and notes_on(tab) == [hidden_leak_note(3)]
+  })
+}
+
+test "Compare's sentence and flags go by the leak that shows, and not by a hidden one" {
+  play(() => {
+    first = book_with_epilogue()
+    first.read_by("bo", naming("TTLLLL"))
+    second = first.open_next_draft()
+    second.read_by("cy", naming("TLLLL-"))
+    tab = open_comparison(second)
+    expect texts_on(tab, ".outcome h2") == ["The leak is closed"]
+    expect texts_on(tab, ".draft-1 :is(.headline h2, .caveat, .flag)")
+      == ["The solution leaks in chapter 3", "Leak", "Reveal"]
+    expect texts_on(tab, ".draft-2 :is(.headline h2, .caveat, .flag)")
+      == [holds, hidden_leak_note(2), "Reveal"]
+    expect texts_on(tab, ".empty") == ["Neither draft has a false trail."]
+  })
+}
+
 test "every form tells a reader what to choose once they know who did it" {
   play(() => {
     book = book_with_epilogue()

@@ -48,6 +48,21 @@ test "a reader is asked for a prologue by its title, and for an untitled chapter
   })
 }
 
+test "chapters that share a title get the same prompt, and only the count differs" {
+  play(() => {
+    book = book_of(["Anna", "Anna", "", "", "", ""])
+    bo = book.add_reader("bo")
+    for reported in 0..=1 {
+      tab = bo.open_tab("/")
+      expect tab.texts(css(".reading footer > *")) == ["{reported} of 6 chapters", "“Anna” is next"]
+      tab.click("Fog")
+      expect tab.texts(css(".progress, .rest h2"))
+        == ["{reported} of 6 chapters reported", "Now read “Anna”"]
+      bo.send(book.reporting(reported + 1, ""))
+    }
+  })
+}
+
 // A blank title is no title.
 type Titling = titled | untitled | blank
 

@@ -1,9 +1,10 @@
+import calls { Seen }
 import random
 import tasks
 import test_tabs { BrowserTab, css }
 import server/scenarios { becomes_true, kill, start, TestClient, wait }
 import ./chapters
-import ./fixture { listed_book, open_book, TestBook }
+import ./fixture { book_with, book_with_epilogue, listed_book, naming, open_book, TestBook }
 import ./main { play }
 
 with scenarios
@@ -228,5 +229,43 @@ test "a reader who is waiting gets their question when the book opens" with test
     expect becomes_true(5s, () => tab.is_visible("Now read “Arrival”"))
     book.set_open(false)
     expect becomes_true(5s, () => tab.is_visible("The authors aren't taking reports just now"))
+  })
+}
+
+// What their shelf says of a draft, and then the heading of its screen.
+fn told(reader: TestClient, draft: TestBook) -> List<Text> {
+  reader.open_tab("/").texts(css("a[href='/read/{draft.id}'] .status"))
+    + reader.open_tab("/read/{draft.id}").texts(css(".rest h2"))
+}
+
+test "a reader's shelf and screen agree on why there's no question" with test_tabs {
+  play(() => {
+    first = book_with_epilogue()
+    bo = first.read_by("bo", naming("TTTLLL"))
+    (cy, di) = (first.read_by("cy", naming("TT")), first.read_by("di", naming("TT")))
+    second = first.next_draft()
+    expect told(second.add_reader("ed"), second)
+      == ["Being prepared", "The authors are still getting ready"]
+
+    second.set_open(true)
+    for reader in [bo, cy] {
+      second.admit(reader)
+      second.report_as(reader, naming("T"))
+    }
+
+    first.set_open(false)
+    expect told(bo, first) == ["Finished", "You've reported on every chapter"]
+    expect told(cy, first) == ["You're on a later draft", "You've reported on a later draft"]
+    expect told(di, first) == ["Closed", "The authors aren't taking reports just now"]
+    expect di.open_tab("/join/{first.code()}").is_visible("Carry on reading")
+  })
+}
+
+test "a draft with no chapters is never finished, and asks no question" with test_tabs {
+  play(() => {
+    draft = book_with(1, ["Niece", "Vicar"])
+    bo = draft.add_reader("bo")
+    draft.author.send(Server.chapters.remove(draft.id, Seen.of(draft.chapter(1))))
+    expect told(bo, draft) == ["Chapter 1 is next", "The authors aren't taking reports just now"]
   })
 }
