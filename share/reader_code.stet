@@ -1,4 +1,4 @@
-// The code with which a test reader joins a book. It's 16 hex digits, and is typed from paper.
+// The code with which a test reader joins a draft. It's 16 hex digits, and is typed from paper.
 
 pub const size = 16
 

@@ -1,4 +1,4 @@
-// What a book's authors mark in private: the culprit, and the false trails.
+// What authors mark in private in each draft: the culprit, and the false trails.
 import json { Json }
 import ./story { ChapterId, CharacterId, Story }
 import ./words { Caption }
@@ -28,7 +28,7 @@ pub fn Solution.uses_character(self, id: CharacterId) -> Bool {
   @ending.culprit == id or @trails.any(trail => trail.plant.suspect == id)
 }
 
-// The numbers of its chapters, in the book's order.
+// The numbers of its chapters, in the draft's order.
 pub fn Plant.numbers(self, outline: Story) -> List<Int> {
   claim every n in result {
     any id in @chapters { outline.number_of(id) == n }

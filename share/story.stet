@@ -1,10 +1,10 @@
-// A book's chapters and characters, as its authors list them. The solution is kept apart from this.
+// A draft's chapters and characters, as its authors list them. The solution is kept apart.
 import ./words { Caption, ChapterTitle, Name }
 
 pub const max_chapters = 200
 pub const max_characters = 100
 
-// A chapter keeps its id when it moves. Its number is its place in the book, counting from 1.
+// A chapter keeps its id when it moves. Its number is its place in the draft, counting from 1.
 pub type ChapterId = distinct Text
 pub type CharacterId = distinct Text
 

@@ -195,7 +195,7 @@ pub fn has_reported(db: State, user_id: Str, draft_id: Str, number: Int) -> Bool
 // This is more than one account can send, so that no one stranger can crowd out the rest.
 const max_invitations_shown = 2 * max_books_per_author
 
-// The ids of the newest books that the user is invited to.
+// The newest books that the user is invited to, each by its first draft's id.
 pub fn books_invited_to(db: State, user: User) -> List<Text> {
   email = person(db, user.id).email
   db.drafts.all_with_key(it => it.invited, email).reversed().limit(max_invitations_shown).keys()

@@ -8,6 +8,8 @@ import ./state { address_key, Book, State }
 // `invited` is the address of someone who hasn't answered yet.
 pub data Authors { names: List<Text>, invited: Text? }
 
+// An invitation is to the whole book, so its `book_id` is draft 1's. `accept` and `decline` take
+// that id, and refuse a later draft's.
 pub data Invitation { key book_id: Text, title: Text, sender: Text }
 
 pub fn names(db: State, book: Book) -> List<Text> {
@@ -37,8 +39,8 @@ export mutation withdraw(edit db: State, edit tx: Tx, book_id: Text) {
   db.save_book(author.first_id(), Book { ..author.book, coauthor: :nobody })
 }
 
-fn sole_author(db: State, user_id: Str, book_id: Str) -> Author {
-  author = access.author(db, user_id, book_id)
+fn sole_author(db: State, user_id: Str, draft_id: Str) -> Author {
+  author = access.author(db, user_id, draft_id)
   if author.book.coauthor is :joined(id) {
     fail calls.invalid("{access.name_of(db, id)} has already joined as the second author.")
   }
@@ -50,9 +52,9 @@ export query invitations(user: User, db: State) -> List<Invitation> {
   // This is the only list on someone's shelf that strangers can add to.
   claim if succeeds { result.size <= 200 }
 
-  access.books_invited_to(db, user).map(book_id => {
-    book = access.book_invited_to(db, user.id, book_id)
-    Invitation { book_id, title: book.title, sender: access.name_of(db, book.founder_id) }
+  access.books_invited_to(db, user).map(first_id => {
+    book = access.book_invited_to(db, user.id, first_id)
+    Invitation { book_id: first_id, title: book.title, sender: access.name_of(db, book.founder_id) }
   })
 }
 

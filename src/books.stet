@@ -1,4 +1,4 @@
-// A book as a whole, for its authors.
+// A book as a whole, and the manuscript of each of its drafts, for its authors.
 import calls { Edit }
 import server/backend { Tx, User }
 import ../share/story { Stage, Story }
@@ -29,6 +29,7 @@ export query written(user: User, db: State) -> List<WrittenBook> {
   })
 }
 
+// Returns the id of its first draft.
 export mutation start(edit db: State, edit tx: Tx, title: Title) -> Text {
   access.check_room_for_book(db, tx.user_id)
   id = tx.new_id()

@@ -1,4 +1,4 @@
-// How authors list a book's characters.
+// How authors list a draft's characters.
 import calls { Edit, Seen }
 import server/backend { Tx }
 import server/private_rows
@@ -54,7 +54,7 @@ export mutation update(
   saved = draft.story.cast[position].profile
   character = Character { id, profile: change.over(saved) }
 
-  // An older book may have a name that would be refused today.
+  // An older draft may have a name that would be refused today.
   if character.profile.name != saved.name { check_name(draft.story, character) }
   check_entrance(draft.story, character)
   draft.story.cast[position] = character

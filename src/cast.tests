@@ -74,7 +74,7 @@ fn saved_with(profiles: [Profile]) -> State {
   cast =
     List.filled_by(profiles.size, i => Character { id: CharacterId("{i}"), profile: profiles[i] })
   var db = State {}
-  db.drafts.put("book", Draft {
+  db.drafts.put("first", Draft {
     place: :first(Book { title: "Fog", founder_id: "ann" }),
     reader_code: "1",
     story: Story { cast },
@@ -101,7 +101,7 @@ fn is_accepted(
 
 fn accepts_edit(before: State, id: Text, from: Profile, to: Profile) -> Bool {
   is_accepted(before, (db, tx) => {
-    _ = update(edit db, edit tx, "book", CharacterId(id), Edit.of(from, to))
+    _ = update(edit db, edit tx, "first", CharacterId(id), Edit.of(from, to))
   })
 }
 
@@ -112,7 +112,7 @@ test "a new name is accepted exactly when its words aren't another choice's" (
   (butler, profile) = (Profile { name: "Butler" }, Profile { name: typed.name() })
   before = saved_with([butler, Profile { name: taken.name() }])
   is_distinct = typed.words != taken.words and typed.words != :no_one
-  expect is_accepted(before, (db, tx) => add(edit db, edit tx, "book", profile)) == is_distinct
+  expect is_accepted(before, (db, tx) => add(edit db, edit tx, "first", profile)) == is_distinct
   expect accepts_edit(before, "0", butler, profile) == is_distinct
 }
 
@@ -126,7 +126,7 @@ test "a name that was saved earlier doesn't block other edits, but can't become 
   before = saved_with([saved, tom])
   expect accepts_edit(before, "0", saved, Profile { ..saved, about: "A drifter" })
   expect accepts_edit(before, "1", tom, Profile { ..tom, about: "The boatman" })
-  expect is_accepted(before, (db, tx) => add(edit db, edit tx, "book", cook))
+  expect is_accepted(before, (db, tx) => add(edit db, edit tx, "first", cook))
   expect accepts_edit(before, "0", saved, cook)
   expect not accepts_edit(before, "0", saved, respelled)
 }

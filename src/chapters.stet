@@ -1,4 +1,4 @@
-// How authors list a book's chapters.
+// How authors list a draft's chapters.
 import calls { Edit, Seen }
 import server/backend { Tx }
 import ../share/story { Chapter, ChapterId, max_chapters, Story }

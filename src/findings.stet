@@ -16,7 +16,7 @@ spec fn knows_earlier_draft(db: State, draft_id: Text, person_id: Text) -> Bool 
 
 // Its readings leave out readers who were removed, are returning, or haven't begun.
 export query casefile(user: User, db: State, book_id: Text) -> Casefile {
-  // Whatever stage the book is at, a removed reader counts in no finding.
+  // Whatever stage the draft is at, a removed reader counts in no finding.
   claim if succeeds {
     every reading in result.readings {
       db.readers.row((book_id, reading.reader_id))?.is_removed == false

@@ -17,19 +17,19 @@ pub fn other_drafts_stay(
   edit db: State,
   edit tx: Tx,
   user: User,
-  book_id: Text,
+  draft_id: Text,
   call: AuthorsCall,
   other_id: Text,
 ) -> ProofOnly<Bool> fails nothing {
   claim result
 
-  if call is :delete or other_id == book_id or not db.drafts.has(other_id) {
+  if call is :delete or other_id == draft_id or not db.drafts.has(other_id) {
     return proof_only(true)
   }
 
   before = copy db
 
   // A call that's refused saves nothing.
-  outsiders.send(edit db, edit tx, user, book_id, call) catch _ { return proof_only(true) }
+  outsiders.send(edit db, edit tx, user, draft_id, call) catch _ { return proof_only(true) }
   proof_only(has_same_contents(before, db, other_id))
 }

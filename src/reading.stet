@@ -88,7 +88,7 @@ export query notebook(user: User, db: State, book_id: Text) -> Notebook {
 
 fn entry(outline: Story, number: Int, guess: Guess) -> Entry {
   suspect = guess.suspect().map(id => {
-    outline.character(id) else panic("a character who has been named stays in the book")
+    outline.character(id) else panic("a character who has been named stays in the draft")
   })
 
   Entry {
@@ -124,10 +124,10 @@ fn question(outline: Story, reports: [Report]) -> Question? {
   }
 }
 
-spec fn knows_later_draft(db: State, user_id: Text, book_id: Text) -> Bool {
-  draft = db.drafts.row(book_id) else return false
+spec fn knows_later_draft(db: State, user_id: Text, draft_id: Text) -> Bool {
+  draft = db.drafts.row(draft_id) else return false
   any id: Text {
-    db.number_in(draft.first_id(book_id), id) is some(number)
+    db.number_in(draft.first_id(draft_id), id) is some(number)
       and number > draft.number()
       and db.reports.row((id, user_id, 1)) is not none
   }
@@ -135,19 +135,19 @@ spec fn knows_later_draft(db: State, user_id: Text, book_id: Text) -> Bool {
 
 // It's the next chapter of an open draft, for a reader who hasn't been removed, and hasn't reported
 // on a later draft.
-spec fn is_due(db: State, user_id: Text, book_id: Text, chapter: ChapterId) -> Bool {
-  draft = db.drafts.row(book_id) else return false
+spec fn is_due(db: State, user_id: Text, draft_id: Text, chapter: ChapterId) -> Bool {
+  draft = db.drafts.row(draft_id) else return false
   number = draft.story.number_of(chapter) else return false
-  db.readers.row((book_id, user_id))?.is_removed == false
+  db.readers.row((draft_id, user_id))?.is_removed == false
     and draft.stage is :open
-    and not knows_later_draft(db, user_id, book_id)
-    and db.reports.row((book_id, user_id, number)) is none
-    and (number == 1 or db.reports.row((book_id, user_id, number - 1)) is not none)
+    and not knows_later_draft(db, user_id, draft_id)
+    and db.reports.row((draft_id, user_id, number)) is none
+    and (number == 1 or db.reports.row((draft_id, user_id, number - 1)) is not none)
 }
 
 // It names no one, or someone who has appeared by then.
-spec fn has_appeared(db: State, book_id: Text, chapter: ChapterId, guess: Guess) -> Bool {
-  draft = db.drafts.row(book_id) else return false
+spec fn has_appeared(db: State, draft_id: Text, chapter: ChapterId, guess: Guess) -> Bool {
+  draft = db.drafts.row(draft_id) else return false
   number = draft.story.number_of(chapter) else return false
   if guess.suspicion is some(suspicion) {
     any character in draft.story.cast {
@@ -160,12 +160,12 @@ spec fn has_appeared(db: State, book_id: Text, chapter: ChapterId, guess: Guess)
 spec fn is_same_suspect(
   db: State,
   user_id: Text,
-  book_id: Text,
+  draft_id: Text,
   chapter: ChapterId,
   guess: Guess,
 ) -> Bool {
-  number = db.drafts.row(book_id)?.story.number_of(chapter) else return false
-  stored = db.reports.row((book_id, user_id, number - 1)) else return false
+  number = db.drafts.row(draft_id)?.story.number_of(chapter) else return false
+  stored = db.reports.row((draft_id, user_id, number - 1)) else return false
   number > 1
     and stored.read(private_rows.read_as(user_id)) is some(last)
     and last.guess.suspicion?.suspect == guess.suspicion?.suspect

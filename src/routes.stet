@@ -1,4 +1,9 @@
 // The server's routes.
+//
+// In a call's arguments and replies, `book_id` is the id of a draft, as is the `id` of the calls in
+// books.stet. Any of a book's drafts will do, except in an `authors.Invitation`. Those names are
+// older than drafts, and they stay because a tab that's open during a release still uses them.
+// Other code says `draft_id`, or `first_id` where it has to be draft 1's.
 import server/backend
 import server/http
 import ./account

@@ -16,7 +16,7 @@ pub fn addresses_stay(before: State, after: State) -> Bool {
   })
 }
 
-pub fn only_authors_change_books(before: State, after: State, user_id: Str) -> Bool {
+pub fn only_authors_change_drafts(before: State, after: State, user_id: Str) -> Bool {
   after.drafts.all_changes(before.drafts, (_, old_draft, new_draft) => match old_draft {
     some(draft) => is_author_of(before, draft, user_id)
       or (new_draft is some(answered) and answers_invitation(before, draft, answered, user_id))
@@ -110,7 +110,7 @@ pub fn only_unjoined_newest_drafts_go(before: State, after: State) -> Bool {
   })
 }
 
-pub fn nothing_outlasts_its_book(before: State, after: State) -> Bool {
+pub fn nothing_outlasts_its_draft_or_book(before: State, after: State) -> Bool {
   after.drafts.all_changes(before.drafts, (id, old_draft, new_draft) => {
     new_draft is not none
       or (not after.solutions.has(id)
@@ -137,7 +137,7 @@ pub fn readers_join_and_authors_remove(before: State, after: State, user_id: Str
   })
 }
 
-pub fn newcomers_join_unclosed_books(before: State, after: State) -> Bool {
+pub fn newcomers_join_unclosed_drafts(before: State, after: State) -> Bool {
   after.readers.all_changes(before.readers, ((draft_id, _), old_reader, _) => {
     old_reader is not none or after.drafts.get(draft_id)?.stage is some(:preparing | :open)
   })

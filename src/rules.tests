@@ -15,15 +15,15 @@ fn sample_state() -> State {
   var sample = State {}
   sample.people.put("cy", Person { name: "Cy", email: "cy@example.com" })
   sample.drafts.put(
-    "book",
+    "first",
     first_draft(Book { ..anns_book, coauthor: :invited("cy@example.com") }, reader_code: "3"),
   )
   sample.drafts.put(
     "shared",
     first_draft(Book { ..anns_book, coauthor: :joined("di") }, reader_code: "2"),
   )
-  sample.readers.put(("book", "ed"), Reader { is_removed: false })
-  sample.reports.put(("book", "ed", 1), report_by("ed"))
+  sample.readers.put(("first", "ed"), Reader { is_removed: false })
+  sample.reports.put(("first", "ed", 1), report_by("ed"))
   sample
 }
 
@@ -53,11 +53,11 @@ fn first_draft(book: Book, reader_code: Text = "1") -> Draft {
   Draft { place: :first(book), reader_code, story: sample_story(), stage: :open }
 }
 
-fn edit_draft(edit db: State, id: Str = "book", change: fn(edit Draft)) {
+fn edit_draft(edit db: State, id: Str = "first", change: fn(edit Draft)) {
   _ = db.drafts.update(id, change)
 }
 
-fn edit_book(edit db: State, id: Str = "book", change: fn(edit Book)) {
+fn edit_book(edit db: State, id: Str = "first", change: fn(edit Book)) {
   var book = db.book(id) else panic("no {id}")
   change(edit book)
   db.save_book(id, book)
@@ -87,8 +87,8 @@ test "a person keeps the address that they joined with" {
   expect broken_by("cy", db => db.people.remove("cy")).contains("keeps the address")
 }
 
-test "only its authors change a book" {
-  rule = "only its authors change a book"
+test "only its authors change a book or its drafts" {
+  rule = "only its authors change a book or its drafts"
   expect broken_by("ann", db => edit_book(edit db, book => { book.title = "New" })) == ""
   expect broken_by("di", db => edit_book(edit db, id: "shared", book => { book.title = "New" }))
     == ""
@@ -148,35 +148,36 @@ test "a character is never given a name that looks like another of a reader's ch
   expect broken_by_naming(id, "no  one").contains("looks like another")
 }
 
-test "only its authors change a book's solution" {
-  blank = Private("book", Solution {})
-  expect broken_by("ann", db => db.solutions.put("book", blank)) == ""
-  expect broken_by("bo", db => db.solutions.put("book", blank)).contains("solution")
+test "only its authors change a draft's solution" {
+  blank = Private("first", Solution {})
+  expect broken_by("ann", db => db.solutions.put("first", blank)) == ""
+  expect broken_by("bo", db => db.solutions.put("first", blank)).contains("solution")
 }
 
 test "readers join by themselves, and only the authors remove one" {
   (reading, removed) = (Reader { is_removed: false }, Reader { is_removed: true })
-  expect broken_by("bo", db => db.readers.put(("book", "bo"), reading)) == ""
-  expect broken_by("ann", db => db.readers.put(("book", "ed"), removed)) == ""
-  expect broken_by("ann", db => db.readers.put(("book", "bo"), reading)).starts_with("readers join")
-  expect broken_by("ed", db => db.readers.put(("book", "ed"), removed)).starts_with("readers join")
-  expect broken_by("ann", db => db.readers.remove(("book", "ed"))).starts_with("readers join")
+  expect broken_by("bo", db => db.readers.put(("first", "bo"), reading)) == ""
+  expect broken_by("ann", db => db.readers.put(("first", "ed"), removed)) == ""
+  expect broken_by("ann", db => db.readers.put(("first", "bo"), reading))
+    .starts_with("readers join")
+  expect broken_by("ed", db => db.readers.put(("first", "ed"), removed)).starts_with("readers join")
+  expect broken_by("ann", db => db.readers.remove(("first", "ed"))).starts_with("readers join")
 }
 
-test "a newcomer only joins a book that isn't closed" {
+test "a newcomer only joins a draft that isn't closed" {
   reading = Reader { is_removed: false }
   var before = sample_state()
   edit_draft(edit before, draft => { draft.stage = :preparing })
-  expect broken_by("bo", before: before, db => db.readers.put(("book", "bo"), reading)) == ""
+  expect broken_by("bo", before: before, db => db.readers.put(("first", "bo"), reading)) == ""
 
   edit_draft(edit before, draft => { draft.stage = :closed })
-  book_id: Text = each("book", "no such book")
-  expect broken_by("bo", before: before, db => db.readers.put((book_id, "bo"), reading))
-    == "a newcomer only joins a book that isn't closed"
+  draft_id: Text = each("first", "no such draft")
+  expect broken_by("bo", before: before, db => db.readers.put((draft_id, "bo"), reading))
+    == "a newcomer only joins a draft that isn't closed"
 
   // Its authors can still bring back someone whom they had removed.
-  before.readers.put(("book", "ed"), Reader { is_removed: true })
-  expect broken_by("ann", before: before, db => db.readers.put(("book", "ed"), reading)) == ""
+  before.readers.put(("first", "ed"), Reader { is_removed: true })
+  expect broken_by("ann", before: before, db => db.readers.put(("first", "ed"), reading)) == ""
 }
 
 test "nobody is both an author and a reader of one book" {
@@ -184,7 +185,7 @@ test "nobody is both an author and a reader of one book" {
   expect broken_by("di", db => db.readers.put(("shared", "di"), reading)).contains("is both")
 
   var before = sample_state()
-  before.readers.put(("book", "cy"), reading)
+  before.readers.put(("first", "cy"), reading)
   expect broken_by("cy", before: before, db => {
     edit_book(edit db, book => { book.coauthor = :joined("cy") })
   }).contains("is both")
@@ -192,44 +193,46 @@ test "nobody is both an author and a reader of one book" {
 
 test "a report is never changed, and only goes with its book" {
   (user, rule) = (each("ed", "ann"), "a report is never changed, and only goes with its book")
-  expect broken_by(user, db => db.reports.remove(("book", "ed", 1))) == rule
-  expect broken_by(user, db => db.reports.put(("book", "ed", 1), report_by("ed", suspect: "niece")))
-    == rule
+  expect broken_by(user, db => db.reports.remove(("first", "ed", 1))) == rule
+  expect broken_by(
+    user,
+    db => db.reports.put(("first", "ed", 1), report_by("ed", suspect: "niece")),
+  ) == rule
 }
 
 test "chapters are reported on in order" {
-  expect broken_by("ed", db => db.reports.put(("book", "ed", 2), report_by("ed"))) == ""
-  expect broken_by("ed", db => db.reports.put(("book", "ed", each(0, 3, 4)), report_by("ed")))
+  expect broken_by("ed", db => db.reports.put(("first", "ed", 2), report_by("ed"))) == ""
+  expect broken_by("ed", db => db.reports.put(("first", "ed", each(0, 3, 4)), report_by("ed")))
     == "chapters are reported on in order"
 }
 
-test "only a reader reports, in their own name, while the book is open" {
+test "only a reader reports, in their own name, while the draft is open" {
   var removed = sample_state(), closed = sample_state()
-  removed.readers.put(("book", "ed"), Reader { is_removed: true })
+  removed.readers.put(("first", "ed"), Reader { is_removed: true })
   edit_draft(edit closed, draft => { draft.stage = :closed })
   refusals = [
-    broken_by("ann", db => db.reports.put(("book", "ed", 2), report_by("ed"))),
-    broken_by("bo", db => db.reports.put(("book", "bo", 1), report_by("bo"))),
-    broken_by("ed", db => db.reports.put(("book", "ed", 2), report_by("bo"))),
-    broken_by("ed", before: removed, db => db.reports.put(("book", "ed", 2), report_by("ed"))),
-    broken_by("ed", before: closed, db => db.reports.put(("book", "ed", 2), report_by("ed"))),
+    broken_by("ann", db => db.reports.put(("first", "ed", 2), report_by("ed"))),
+    broken_by("bo", db => db.reports.put(("first", "bo", 1), report_by("bo"))),
+    broken_by("ed", db => db.reports.put(("first", "ed", 2), report_by("bo"))),
+    broken_by("ed", before: removed, db => db.reports.put(("first", "ed", 2), report_by("ed"))),
+    broken_by("ed", before: closed, db => db.reports.put(("first", "ed", 2), report_by("ed"))),
   ]
 
   expect refusals.all(rule => rule.starts_with("only a reader reports"))
 }
 
-test "saving a solution or a report changes no person, book or reader" {
+test "saving a solution or a report changes no person, draft or reader" {
   refusals = [
     broken_by("ann", db => {
-      db.solutions.put("book", Private("book", Solution {}))
+      db.solutions.put("first", Private("first", Solution {}))
       edit_draft(edit db, draft => draft.story.cast.swap(0, 1))
     }),
     broken_by("ann", db => {
-      db.solutions.put("book", Private("book", Solution {}))
-      db.readers.put(("book", "ed"), Reader { is_removed: true })
+      db.solutions.put("first", Private("first", Solution {}))
+      db.readers.put(("first", "ed"), Reader { is_removed: true })
     }),
     broken_by("ed", db => {
-      db.reports.put(("book", "ed", 2), report_by("ed"))
+      db.reports.put(("first", "ed", 2), report_by("ed"))
       db.people.put("ed", Person { name: "Ed, who suspects the vicar", email: "ed@example.com" })
     }),
   ]
@@ -239,15 +242,15 @@ test "saving a solution or a report changes no person, book or reader" {
 
 test "a reader only switches to a character who has appeared" {
   report = report_by("ed", suspect: each("stranger", "nobody at all"))
-  expect broken_by("ed", db => db.reports.put(("book", "ed", 2), report)).contains("has appeared")
+  expect broken_by("ed", db => db.reports.put(("first", "ed", 2), report)).contains("has appeared")
 
   // Ed can stay with the vicar after his entrance is put later, but Bo can't begin with him.
   var before = sample_state()
   edit_draft(edit before, draft => { draft.story.cast[0].profile.enters = ChapterId("three") })
-  before.readers.put(("book", "bo"), Reader { is_removed: false })
-  expect broken_by("ed", before: before, db => db.reports.put(("book", "ed", 2), report_by("ed")))
+  before.readers.put(("first", "bo"), Reader { is_removed: false })
+  expect broken_by("ed", before: before, db => db.reports.put(("first", "ed", 2), report_by("ed")))
     == ""
-  expect broken_by("bo", before: before, db => db.reports.put(("book", "bo", 1), report_by("bo")))
+  expect broken_by("bo", before: before, db => db.reports.put(("first", "bo", 1), report_by("bo")))
     .contains("has appeared")
 }
 
@@ -257,22 +260,23 @@ test "a chapter that has been reported on keeps its place" {
     .contains("keeps its place")
 }
 
-test "a character who has been named stays in the book" {
+test "a character who has been named stays in the draft" {
   expect broken_by("ann", db => edit_draft(edit db, draft => draft.story.cast.truncate(1))) == ""
   expect broken_by("ann", db => edit_draft(edit db, draft => draft.story.cast.clear()))
-    .contains("stays in the book")
+    .contains("stays in the draft")
 }
 
 test "only the author who started a book deletes it, and nothing outlasts it" {
   expect broken_by("ann", db => db.drafts.remove("shared")) == ""
   expect broken_by("di", db => db.drafts.remove("shared"))
     .starts_with("only the author who started")
-  expect broken_by("ann", db => db.drafts.remove("book")) == "nothing outlasts its book"
+  expect broken_by("ann", db => db.drafts.remove("first"))
+    == "nothing outlasts its draft or its book"
 }
 
 // ## Drafts
 
-fn later_draft(number: LaterNumber, first_id: Text = "book") -> Draft {
+fn later_draft(number: LaterNumber, first_id: Text = "first") -> Draft {
   Draft {
     place: :later(first_id, number),
     reader_code: "{first_id} {number}",
@@ -291,7 +295,7 @@ fn with_second_drafts() -> State {
 
 test "only a book's authors start or change a later draft, or its solution" {
   (before, outsider) = (with_second_drafts(), each("cy", "flo", "di"))
-  for (user, rule) in [("ann", ""), (outsider, "only its authors change a book")] {
+  for (user, rule) in [("ann", ""), (outsider, "only its authors change a book or its drafts")] {
     expect broken_by(user, before: before, db => db.drafts.put("third", later_draft(3))) == rule
     expect broken_by(user, before: before, db => {
       edit_draft(edit db, id: "second", draft => { draft.stage = :closed })
@@ -301,7 +305,7 @@ test "only a book's authors start or change a later draft, or its solution" {
   blank = Private("second", Solution {})
   expect broken_by("ann", before: before, db => db.solutions.put("second", blank)) == ""
   expect broken_by(outsider, before: before, db => db.solutions.put("second", blank))
-    == "only its authors change a book's solution"
+    == "only its authors change a draft's solution"
 }
 
 test "a draft keeps its book and its number" {
@@ -314,14 +318,14 @@ test "a draft begins unopened, as a copy of the one before, even of a name that'
   var before = sample_state()
   edit_draft(edit before, draft => { draft.story.cast[2].profile.name = "No one" })
   marked = revealing("niece", "two")
-  before.solutions.put("book", Private("book", marked))
-  exact = Draft { ..later_draft(2), story: before.drafts.get("book")?.story else never }
+  before.solutions.put("first", Private("first", marked))
+  exact = Draft { ..later_draft(2), story: before.drafts.get("first")?.story else never }
   attempts = [
     (exact, marked),
     (exact, revealing("vicar", "two")),
     (later_draft(2), marked),
     (Draft { ..exact, stage: :open }, marked),
-    (Draft { ..exact, place: :later("book", 3) }, marked),
+    (Draft { ..exact, place: :later("first", 3) }, marked),
   ]
 
   for i, (draft, solution) in attempts {
@@ -349,7 +353,7 @@ test "only the newest draft is discarded, and only if nobody has joined it" {
   rule = "only the newest draft is discarded, and only if nobody has joined it"
   expect broken_by("di", before: before, db => db.erase_drafts(["shared second"])) == ""
   expect broken_by("flo", before: before, db => db.erase_drafts(["shared second"]))
-    == "only its authors change a book"
+    == "only its authors change a book or its drafts"
 
   before.readers.put(("second", "flo"), Reader { is_removed: each(false, true) })
   expect broken_by("ann", before: before, db => db.erase_drafts(["second"])) == rule
@@ -360,27 +364,27 @@ test "only the newest draft is discarded, and only if nobody has joined it" {
 test "nobody reports on a draft after reporting on a later one" {
   var before = with_second_drafts()
   before.readers.put(("second", "ed"), Reader { is_removed: false })
-  expect broken_by("ed", before: before, db => db.reports.put(("book", "ed", 2), report_by("ed")))
+  expect broken_by("ed", before: before, db => db.reports.put(("first", "ed", 2), report_by("ed")))
     == ""
 
   before.reports.put(("second", "ed", 1), report_by("ed"))
   expect broken_by("ed", before: before, db => db.reports.put(("second", "ed", 2), report_by("ed")))
     == ""
-  expect broken_by("ed", before: before, db => db.reports.put(("book", "ed", 2), report_by("ed")))
+  expect broken_by("ed", before: before, db => db.reports.put(("first", "ed", 2), report_by("ed")))
     == "nobody reports on a draft after reporting on a later one"
 }
 
 test "no draft outlasts its book" {
   before = with_second_drafts()
-  expect broken_by("ann", before: before, db => db.erase_drafts(["book"]))
-    == "nothing outlasts its book"
-  expect broken_by("ann", before: before, db => db.erase_drafts(["book", "second"])) == ""
+  expect broken_by("ann", before: before, db => db.erase_drafts(["first"]))
+    == "nothing outlasts its draft or its book"
+  expect broken_by("ann", before: before, db => db.erase_drafts(["first", "second"])) == ""
 }
 
 // ## Invariants
 
-test "a chapter in which someone first appears stays in the book" {
-  rule = "a chapter in which someone first appears stays in the book"
+test "a chapter in which someone first appears stays in the draft" {
+  rule = "a chapter in which someone first appears stays in the draft"
   expect broken_by("ann", db => edit_draft(edit db, draft => {
     _ = draft.story.chapters.remove(1)
   })) == ""
@@ -403,11 +407,11 @@ fn misleading(suspect: Text, chapters: [Text]) -> Solution {
   Solution { trails: [Trail { id: "1", plant: sound }, Trail { id: "2", plant }] }
 }
 
-fn broken_by_marking(marked: Solution, owner: Str = "book") -> Text {
-  broken_by("ann", db => db.solutions.put("book", Private(owner, marked)))
+fn broken_by_marking(marked: Solution, owner: Str = "first") -> Text {
+  broken_by("ann", db => db.solutions.put("first", Private(owner, marked)))
 }
 
-test "a solution marks only its book's chapters and characters, and each false trail has a chapter" {
+test "a solution marks only its draft's chapters and characters, and each false trail has a chapter" {
   expect broken_by_marking(revealing("niece", "two")) == ""
   expect broken_by_marking(misleading("niece", ["one", "two"])) == ""
   refusals = [
@@ -422,10 +426,10 @@ test "a solution marks only its book's chapters and characters, and each false t
   expect refusals.all(rule => rule.starts_with("a solution marks only"))
 }
 
-test "what the solution marks stays in the book" {
+test "what the solution marks stays in the draft" {
   var before = sample_state()
   marked = if each(true, false) { revealing("niece", "two") } else { misleading("niece", ["two"]) }
-  before.solutions.put("book", Private("book", marked))
+  before.solutions.put("first", Private("first", marked))
   expect broken_by("ann", before: before, db => {
     edit_draft(edit db, draft => { _ = draft.story.cast.remove(2) })
   }) == ""
@@ -443,13 +447,13 @@ test "what the solution marks stays in the book" {
 }
 
 // A rule would stop each of these changes first, so this asks the invariant itself.
-test "each report belongs to one of its book's readers" {
+test "each report belongs to one of its draft's readers" {
   before = sample_state()
   var fair = copy before, misfiled = copy before, stray = copy before, orphaned = copy before
-  fair.reports.put(("book", "ed", 2), report_by("ed"))
-  misfiled.reports.put(("book", "ed", 2), report_by("bo"))
+  fair.reports.put(("first", "ed", 2), report_by("ed"))
+  misfiled.reports.put(("first", "ed", 2), report_by("bo"))
   stray.reports.put(("shared", "ed", 1), report_by("ed"))
-  orphaned.readers.remove(("book", "ed"))
+  orphaned.readers.remove(("first", "ed"))
   expect [fair, misfiled, stray, orphaned].map(
     after => invariants.reports_have_readers(before, after)
   ) == [true, false, false, false]

@@ -15,14 +15,14 @@ import ./state { Report, ReportKey, State }
 
 // Any draft's solution or anyone's report, and what to put in its place. None removes it.
 pub type Secret =
-  | solution(book_id: Text, other: Private<Solution>?)
+  | solution(draft_id: Text, other: Private<Solution>?)
   | report(key: ReportKey, other: Private<Report>?)
 
 // The user's own reports are no secret from them, so this leaves those alone.
 fn with_changed(take db: State, user_id: Str, secret: Secret) -> State {
   match secret {
-    :solution(book_id, some(other)) => db.solutions.put(book_id, other)
-    :solution(book_id, none) => db.solutions.remove(book_id)
+    :solution(draft_id, some(other)) => db.solutions.put(draft_id, other)
+    :solution(draft_id, none) => db.solutions.remove(draft_id)
     :report(key, _) if key.1 == user_id => {}
     :report(key, some(other)) => db.reports.put(key, other)
     :report(key, none) => db.reports.remove(key)
@@ -51,11 +51,11 @@ inline fn query_hides<T, E>(
   proof_only(identical(first, second))
 }
 
-pub fn notebook_hides(db: State, user: User, secret: Secret, book_id: Text) -> ProofOnly<Bool>
+pub fn notebook_hides(db: State, user: User, secret: Secret, draft_id: Text) -> ProofOnly<Bool>
     fails nothing {
   claim result
 
-  query_hides(db, user, secret, saved => reading.notebook(user, saved, book_id))
+  query_hides(db, user, secret, saved => reading.notebook(user, saved, draft_id))
 }
 
 pub fn shelf_hides(db: State, user: User, secret: Secret) -> ProofOnly<Bool> fails nothing {
@@ -129,7 +129,7 @@ pub fn reporting_hides(
   edit db: State,
   edit tx: Tx,
   secret: Secret,
-  book_id: Text,
+  draft_id: Text,
   chapter: ChapterId,
   guess: Guess,
 ) -> ProofOnly<Bool> fails nothing {
@@ -139,7 +139,7 @@ pub fn reporting_hides(
     edit db,
     edit tx,
     secret,
-    (saved, change) => reading.report(edit saved, edit change, book_id, chapter, guess),
+    (saved, change) => reading.report(edit saved, edit change, draft_id, chapter, guess),
   )
 }
 
@@ -147,7 +147,7 @@ pub fn accepting_hides(
   edit db: State,
   edit tx: Tx,
   secret: Secret,
-  book_id: Text,
+  first_id: Text,
 ) -> ProofOnly<Bool> fails nothing {
   claim result
 
@@ -155,7 +155,7 @@ pub fn accepting_hides(
     edit db,
     edit tx,
     secret,
-    (saved, change) => authors.accept(edit saved, edit change, book_id),
+    (saved, change) => authors.accept(edit saved, edit change, first_id),
   )
 }
 
@@ -163,7 +163,7 @@ pub fn declining_hides(
   edit db: State,
   edit tx: Tx,
   secret: Secret,
-  book_id: Text,
+  first_id: Text,
 ) -> ProofOnly<Bool> fails nothing {
   claim result
 
@@ -171,27 +171,27 @@ pub fn declining_hides(
     edit db,
     edit tx,
     secret,
-    (saved, change) => authors.decline(edit saved, edit change, book_id),
+    (saved, change) => authors.decline(edit saved, edit change, first_id),
   )
 }
 
 // ## The authors' calls
 
 // These read the secrets, and may be refused because of one. But what one saves mustn't depend on
-// them, or it could copy the culprit into a book, from which readers would be sent it.
+// them, or it could copy the culprit into a draft, from which readers would be sent it.
 inline fn saves_no_secret(
   edit db: State,
   edit tx: Tx,
   user: User,
   secret: Secret,
-  book_id: Text,
+  draft_id: Text,
   call: AuthorsCall,
 ) -> ProofOnly<Bool> {
   var other = with_changed(copy db, tx.user_id, secret), other_tx = copy tx
-  outsiders.send(edit db, edit tx, user, book_id, call) catch _ { return proof_only(true) }
+  outsiders.send(edit db, edit tx, user, draft_id, call) catch _ { return proof_only(true) }
 
   // allow(lost-edit): This run is only for comparing.
-  outsiders.send(edit other, edit other_tx, user, book_id, call) catch _ { return proof_only(true) }
+  outsiders.send(edit other, edit other_tx, user, draft_id, call) catch _ { return proof_only(true) }
   proof_only(have_same_open_rows(db, other))
 }
 
@@ -205,13 +205,13 @@ pub fn authors_save_no_secret(
   edit tx: Tx,
   user: User,
   secret: Secret,
-  book_id: Text,
+  draft_id: Text,
   call: AuthorsCall,
 ) -> ProofOnly<Bool> fails nothing {
   claim result
 
   if adds_or_erases_drafts(call) { return proof_only(true) }
-  saves_no_secret(edit db, edit tx, user, secret, book_id, call)
+  saves_no_secret(edit db, edit tx, user, secret, draft_id, call)
 }
 
 pub fn drafts_come_and_go_with_no_secret(
@@ -219,11 +219,11 @@ pub fn drafts_come_and_go_with_no_secret(
   edit tx: Tx,
   user: User,
   secret: Secret,
-  book_id: Text,
+  draft_id: Text,
   call: AuthorsCall,
 ) -> ProofOnly<Bool> fails nothing {
   claim result
 
   if not adds_or_erases_drafts(call) { return proof_only(true) }
-  saves_no_secret(edit db, edit tx, user, secret, book_id, call)
+  saves_no_secret(edit db, edit tx, user, secret, draft_id, call)
 }

@@ -41,8 +41,7 @@ pub const max_drafts = 10
 
 pub type LaterNumber = Int where 2 <= it <= max_drafts
 
-// A book is saved in its first draft, which lasts as long as it does. A call's `book_id` is the id
-// of any one of its drafts, and says which of them the call is about.
+// A book has no row or id of its own. It's saved in its first draft, which lasts as long as it does.
 pub type Place = first(book: Book) | later(first_id: Text, number: LaterNumber)
 
 pub data Draft {
@@ -157,6 +156,7 @@ pub type State {
     store.Table(),
 }
 
+// The drafts keep the name under which they were saved when a book had only one.
 pub State is store.Tables { drafts as "books" }
 
 pub fn State.book(self, first_id: Str) -> Book? { (try @drafts.get(first_id)).book() }
@@ -281,11 +281,11 @@ pub State is saved_state.Stored {
     )
     proved require same_address
 
-    own_books = tx.keeps_rule(
-      "only its authors change a book",
-      rules.only_authors_change_books(before, after, tx.user_id),
+    own_drafts = tx.keeps_rule(
+      "only its authors change a book or its drafts",
+      rules.only_authors_change_drafts(before, after, tx.user_id),
     )
-    proved require own_books
+    proved require own_drafts
 
     authors_stay = tx.keeps_rule(
       "a second author joins only by accepting an invitation, and neither is ever replaced",
@@ -324,7 +324,7 @@ pub State is saved_state.Stored {
     proved require drafts_stay
 
     own_solutions = tx.keeps_rule(
-      "only its authors change a book's solution",
+      "only its authors change a draft's solution",
       rules.only_authors_change_solutions(before, after, tx.user_id),
     )
     proved require own_solutions
@@ -352,7 +352,7 @@ pub State is saved_state.Stored {
     proved require in_order
 
     own_reports = tx.keeps_rule(
-      "only a reader reports, in their own name, while the book is open",
+      "only a reader reports, in their own name, while the draft is open",
       rules.only_readers_report(before, after, tx.user_id),
     )
     proved require own_reports
@@ -364,7 +364,7 @@ pub State is saved_state.Stored {
     proved require no_way_back
 
     no_trace = tx.keeps_rule(
-      "saving a solution or a report changes no person, book or reader",
+      "saving a solution or a report changes no person, draft or reader",
       rules.secrets_leave_no_trace(before, after),
     )
     proved require no_trace
@@ -376,12 +376,12 @@ pub State is saved_state.Stored {
     proved require have_appeared
 
     nothing_left =
-      tx.keeps_rule("nothing outlasts its book", rules.nothing_outlasts_its_book(before, after))
+      tx.keeps_rule("nothing outlasts its draft or its book", rules.nothing_outlasts_its_draft_or_book(before, after))
     proved require nothing_left
 
     newcomers = tx.keeps_rule(
-      "a newcomer only joins a book that isn't closed",
-      rules.newcomers_join_unclosed_books(before, after),
+      "a newcomer only joins a draft that isn't closed",
+      rules.newcomers_join_unclosed_drafts(before, after),
     )
     proved require newcomers
 
@@ -395,7 +395,7 @@ pub State is saved_state.Stored {
     tx.guard_rule("a chapter that has been reported on keeps its place", chapters_stay)
 
     characters_stay = rules.named_characters_stay(before, after)
-    tx.guard_rule("a character who has been named stays in the book", characters_stay)
+    tx.guard_rule("a character who has been named stays in the draft", characters_stay)
 
     // No mutation can trip those two guards, or the invariants below, if it starts on valid rows.
     if not tx.skips_proof {
@@ -408,15 +408,15 @@ pub State is saved_state.Stored {
   // This also runs after every change, and on all the rows when a new release starts.
   fn invariants(before: State, after: State, edit checks: saved_state.Checks) {
     checks.guard_rule(
-      "a chapter in which someone first appears stays in the book",
+      "a chapter in which someone first appears stays in the draft",
       invariants.entrances_stay(before, after),
     )
     checks.guard_rule(
-      "a solution marks only its book's chapters and characters, and each false trail has a chapter",
+      "a solution marks only its draft's chapters and characters, and each false trail has a chapter",
       invariants.solutions_fit_their_drafts(before, after),
     )
     checks.guard_rule(
-      "each report belongs to one of its book's readers",
+      "each report belongs to one of its draft's readers",
       invariants.reports_have_readers(before, after),
     )
 

@@ -67,5 +67,5 @@ fn Legend.innocents(self) -> List<CharacterId> {
 
 pub fn Legend.swatch(self, suspect: CharacterId?) -> Swatch {
   @swatches.first_where(swatch => swatch.suspect == suspect)
-    else panic("a character who is named or marked stays in the book")
+    else panic("a character who is named or marked stays in the draft")
 }
