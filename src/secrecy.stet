@@ -191,7 +191,10 @@ inline fn saves_no_secret(
   outsiders.send(edit db, edit tx, user, draft_id, call) catch _ { return proof_only(true) }
 
   // allow(lost-edit): This run is only for comparing.
-  outsiders.send(edit other, edit other_tx, user, draft_id, call) catch _ { return proof_only(true) }
+  outsiders.send(edit other, edit other_tx, user, draft_id, call) catch _ {
+    return proof_only(true)
+  }
+
   proof_only(have_same_open_rows(db, other))
 }
 

@@ -41,7 +41,8 @@ pub const max_drafts = 10
 
 pub type LaterNumber = Int where 2 <= it <= max_drafts
 
-// A book has no row or id of its own. It's saved in its first draft, which lasts as long as it does.
+// A book has no row or id of its own. It's saved in its first draft, which lasts as long as it
+// does.
 pub type Place = first(book: Book) | later(first_id: Text, number: LaterNumber)
 
 pub data Draft {
@@ -375,8 +376,10 @@ pub State is saved_state.Stored {
     )
     proved require have_appeared
 
-    nothing_left =
-      tx.keeps_rule("nothing outlasts its draft or its book", rules.nothing_outlasts_its_draft_or_book(before, after))
+    nothing_left = tx.keeps_rule(
+      "nothing outlasts its draft or its book",
+      rules.nothing_outlasts_its_draft_or_book(before, after),
+    )
     proved require nothing_left
 
     newcomers = tx.keeps_rule(

@@ -1,4 +1,4 @@
-// A book's characters, with the form that adds or changes one.
+// A draft's characters, with the form that adds or changes one.
 import calls
 import editing { Draft }
 import icons { Icon }
@@ -7,8 +7,8 @@ import ../../share/story { Character, heading, Profile, Story }
 import ../../src/cast
 import ./layout { Field, IconButton }
 
-pub view CastList(book_id: Str, outline: Story) {
-  var draft = Draft<Profile>.blank()
+pub view CastList(draft_id: Str, outline: Story) {
+  var typed = Draft<Profile>.blank()
 
   <section class="card stack">
     <hgroup>
@@ -19,14 +19,14 @@ pub view CastList(book_id: Str, outline: Story) {
     </hgroup>
     <ul class="list cast" tabindex="-1">
       for character in outline.cast {
-        <CharacterRow book_id={book_id} outline={outline} character={character}/>
+        <CharacterRow draft_id={draft_id} outline={outline} character={character}/>
       }
     </ul>
     <form
-      edits={edit @draft}
-      key={book_id}
+      edits={edit @typed}
+      key={draft_id}
       on.submit={
-        await Server.cast.add(book_id, form)
+        await Server.cast.add(draft_id, form)
         form.reset()
         Window.focus("new-character")
       }
@@ -35,14 +35,14 @@ pub view CastList(book_id: Str, outline: Story) {
         label="New character"
         id="new-character"
         outline={outline}
-        profile={edit @draft}
+        profile={edit @typed}
       />
       <div><button><Icon name={icons.plus}/>"Add character"</button></div>
     </form>
   </section>
 }
 
-view CharacterRow(book_id: Str, outline: Story, character: Character) {
+view CharacterRow(draft_id: Str, outline: Story, character: Character) {
   live decision = calls.deciding_on(character)
   live name = character.profile.name
   var is_editing = false
@@ -61,13 +61,13 @@ view CharacterRow(book_id: Str, outline: Story, character: Character) {
       label="Remove {@name}"
       on.click={
         if await dialog.confirm("Remove {@name}?", accept: "Remove", is_destructive: true) {
-          await Server.cast.remove(book_id, @decision.seen)
+          await Server.cast.remove(draft_id, @decision.seen)
         }
       }
     />
     if @is_editing {
       <CharacterEditor
-        book_id={book_id}
+        draft_id={draft_id}
         outline={outline}
         character={character}
         on.close={@is_editing = false}
@@ -76,21 +76,21 @@ view CharacterRow(book_id: Str, outline: Story, character: Character) {
   </li>
 }
 
-view CharacterEditor(book_id: Str, outline: Story, character: Character, on.close) {
-  var draft = Draft.of(character.profile)
+view CharacterEditor(draft_id: Str, outline: Story, character: Character, on.close) {
+  var typed = Draft.of(character.profile)
 
   <dialog.Dialog aria-label="Edit a character" on.close={on.close()}>
     <form
-      edits={edit @draft}
+      edits={edit @typed}
       key={character.id}
       on.submit={
-        await Server.cast.update(book_id, character.id, form)
+        await Server.cast.update(draft_id, character.id, form)
         on.close()
       }
     >
       <h2>"Edit {character.profile.name}"</h2>
       <p class="muted">"Reports that name this character will show the new name."</p>
-      <ProfileFields label="Name" id="edited-character" outline={outline} profile={edit @draft}/>
+      <ProfileFields label="Name" id="edited-character" outline={outline} profile={edit @typed}/>
       <footer>
         <button type="button" on.click={on.close()}>"Cancel"</button>
         <button class="primary">"Save"</button>

@@ -1,4 +1,4 @@
-// A book's chapters, with the forms that add and change them.
+// A draft's chapters, with the forms that add and change them.
 import calls
 import editing { Draft }
 import icons { Icon }
@@ -11,7 +11,7 @@ import ./layout { Field, IconButton }
 
 type ChapterCount = Int where 1 <= it <= max_chapters, "Choose a number from 1 to 200."
 
-pub view ChapterList(book_id: Str, chapters: List<Chapter>, read_count: Int) {
+pub view ChapterList(draft_id: Str, chapters: List<Chapter>, read_count: Int) {
   live numbered = with_numbers(chapters)
 
   <section class="card stack">
@@ -28,7 +28,7 @@ pub view ChapterList(book_id: Str, chapters: List<Chapter>, read_count: Int) {
         for row in @numbered if row.number <= read_count key row.chapter.id {
           <li>
             <span><Icon name={icons.lock}/></span>
-            <ChapterRow book_id={book_id} number={row.number} chapter={row.chapter} is_read/>
+            <ChapterRow draft_id={draft_id} number={row.number} chapter={row.chapter} is_read/>
           </li>
         }
       </ul>
@@ -40,13 +40,13 @@ pub view ChapterList(book_id: Str, chapters: List<Chapter>, read_count: Int) {
       name={row => heading(row.number, row.chapter.title)}
       label="Chapters"
       by_handle_only
-      on.move={await Server.chapters.move(book_id, value.id, value.before)}
+      on.move={await Server.chapters.move(draft_id, value.id, value.before)}
     >
       view row(row) {
-        <ChapterRow book_id={book_id} number={row.number} chapter={row.chapter}/>
+        <ChapterRow draft_id={draft_id} number={row.number} chapter={row.chapter}/>
       }
     </Sortable>
-    <NewChapters book_id={book_id}/>
+    <NewChapters draft_id={draft_id}/>
   </section>
 }
 
@@ -56,14 +56,14 @@ fn with_numbers(chapters: [Chapter]) -> List<Numbered> {
   List.filled_by(chapters.size, i => Numbered { number: i + 1, chapter: chapters[i] })
 }
 
-view ChapterRow(book_id: Str, number: Int, chapter: Chapter, is_read: Bool = false) {
+view ChapterRow(draft_id: Str, number: Int, chapter: Chapter, is_read: Bool = false) {
   live decision = calls.deciding_on(chapter)
   var is_editing = false
 
   <div class="chapter">
     <span class="numeral">{number}</span>
     if @is_editing {
-      <TitleEditor book_id={book_id} chapter={chapter} on.close={@is_editing = false}/>
+      <TitleEditor draft_id={draft_id} chapter={chapter} on.close={@is_editing = false}/>
     } else {
       <p class.muted={chapter.title.is_blank()}>
         if chapter.title.is_blank() { "Chapter {number}" } else { {chapter.title} }
@@ -80,7 +80,7 @@ view ChapterRow(book_id: Str, number: Int, chapter: Chapter, is_read: Bool = fal
         on.click={
           question: Text = "Remove {heading(number, chapter.title)}?"
           if await dialog.confirm(question, accept: "Remove", is_destructive: true) {
-            await Server.chapters.remove(book_id, @decision.seen)
+            await Server.chapters.remove(draft_id, @decision.seen)
           }
         }
       />
@@ -88,31 +88,31 @@ view ChapterRow(book_id: Str, number: Int, chapter: Chapter, is_read: Bool = fal
   </div>
 }
 
-view TitleEditor(book_id: Str, chapter: Chapter, on.close) {
-  var draft = Draft.of(chapter.title)
+view TitleEditor(draft_id: Str, chapter: Chapter, on.close) {
+  var typed = Draft.of(chapter.title)
 
   <form
     class="row"
-    edits={edit @draft}
+    edits={edit @typed}
     key={chapter.id}
     on.submit={
-      await Server.chapters.retitle(book_id, chapter.id, form)
+      await Server.chapters.retitle(draft_id, chapter.id, form)
       on.close()
     }
   >
-    <div><input aria-label="Chapter title" value={edit @draft} autofocus/></div>
+    <div><input aria-label="Chapter title" value={edit @typed} autofocus/></div>
     <button>"Save"</button>
     <button type="button" class="ghost" on.click={on.close()}>"Cancel"</button>
   </form>
 }
 
-view NewChapters(book_id: Str) {
+view NewChapters(draft_id: Str) {
   var has_titles = true
 
-  fn add_titled(titles: Text) { await Server.chapters.add(book_id, read_titles(titles)) }
+  fn add_titled(titles: Text) { await Server.chapters.add(draft_id, read_titles(titles)) }
 
   fn add_numbered(count: ChapterCount) {
-    await Server.chapters.add(book_id, List.filled(count, ""))
+    await Server.chapters.add(draft_id, List.filled(count, ""))
   }
 
   if @has_titles {

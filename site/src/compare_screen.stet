@@ -1,6 +1,6 @@
 // Sets a draft against the one before, to show whether the rewrite worked.
 import ../../src/findings
-import ./book_layout { BookLayout }
+import ./draft_layout { DraftLayout }
 import ./findings/bands { Measure }
 import ./findings/headline { Headline }
 import ./findings/leak_change
@@ -10,8 +10,8 @@ import ./findings/tally { verdicts_in }
 import ./findings/trail_pair_cards { Side, TrailPairCards }
 import ./warnings { Warnings }
 
-view CompareScreen(id: Text) at "/books/{id}/compare" in BookLayout {
-  live both = await Server.findings.comparison(id)
+view CompareScreen(draft_id: Text) at "/books/{draft_id}/compare" in DraftLayout {
+  live both = await Server.findings.comparison(draft_id)
   live earlier = Side {
     number: @both.later_number - 1,
     file: @both.earlier,

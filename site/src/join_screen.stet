@@ -1,4 +1,4 @@
-// Where a book's code or link leads. It tells someone what being a test reader involves.
+// Where a draft's code or link leads. It tells someone what being a test reader involves.
 import icons { Icon }
 import router
 import ../../src/joining
@@ -31,8 +31,8 @@ view JoinScreen(code: Text) at "/join/{code}" in Shell {
           <button
             class="primary"
             on.click={
-              id = await Server.joining.join(code)
-              router.replace("/read/{id}")
+              draft_id = await Server.joining.join(code)
+              router.replace("/read/{draft_id}")
             }
           >
             "Join as a test reader"

@@ -8,17 +8,17 @@ import widgets/toasts
 import ../../share/reader_code
 import ../../src/authors { Authors }
 import ../../src/readers { ListedReader }
-import ./book_layout { BookLayout }
+import ./draft_layout { DraftLayout }
 import ./layout { Field }
 
-view PeopleScreen(id: Text) at "/books/{id}/people" in BookLayout {
-  live panel = await Server.readers.panel(id)
-  live writers = await Server.authors.list(id)
+view PeopleScreen(draft_id: Text) at "/books/{draft_id}/people" in DraftLayout {
+  live panel = await Server.readers.panel(draft_id)
+  live writers = await Server.authors.list(draft_id)
 
   <div class="two-columns">
     <div class="stack">
-      <CodeCard book_id={id} code={@panel.code}/>
-      <AuthorsCard book_id={id} writers={@writers}/>
+      <CodeCard draft_id={draft_id} code={@panel.code}/>
+      <AuthorsCard draft_id={draft_id} writers={@writers}/>
     </div>
     <section class="card stack">
       <h2>"Test readers"</h2>
@@ -26,13 +26,13 @@ view PeopleScreen(id: Text) at "/books/{id}/people" in BookLayout {
         <p class="empty">"Nobody has joined yet. Send them the link, or give them a slip."</p>
       }
       <ul class="list readers">
-        for reader in @panel.readers { <ReaderRow book_id={id} reader={reader}/> }
+        for reader in @panel.readers { <ReaderRow draft_id={draft_id} reader={reader}/> }
       </ul>
     </section>
   </div>
 }
 
-view CodeCard(book_id: Str, code: Str) {
+view CodeCard(draft_id: Str, code: Str) {
   live printed = reader_code.shown(code)
 
   fn copy_link() {
@@ -47,7 +47,7 @@ view CodeCard(book_id: Str, code: Str) {
   fn replace_code() {
     detail = "Links and slips that you've handed out will stop working. Those who have joined stay."
     if await dialog.confirm("Replace the code?", detail: detail, accept: "Replace") {
-      await Server.readers.replace_code(book_id)
+      await Server.readers.replace_code(draft_id)
     }
   }
 
@@ -59,17 +59,17 @@ view CodeCard(book_id: Str, code: Str) {
     <p class="reader-code">{@printed}</p>
     <div class="row">
       <button on.click={await copy_link()}><Icon name={icons.link}/>"Copy link"</button>
-      <a class="button" href="/slips/{book_id}"><Icon name={icons.printer}/>"Print slips"</a>
+      <a class="button" href="/slips/{draft_id}"><Icon name={icons.printer}/>"Print slips"</a>
       <button class="ghost end" on.click={await replace_code()}>"Replace code"</button>
     </div>
   </section>
 }
 
-view ReaderRow(book_id: Str, reader: ListedReader) {
+view ReaderRow(draft_id: Str, reader: ListedReader) {
   fn remove() {
     detail = "They'll lose this draft, and their reports will be left out of its findings. You can bring them back."
     if await dialog.confirm("Remove {reader.name}?", detail: detail, accept: "Remove") {
-      await Server.readers.set_removed(book_id, reader.id, true)
+      await Server.readers.set_removed(draft_id, reader.id, true)
     }
   }
 
@@ -92,7 +92,7 @@ view ReaderRow(book_id: Str, reader: ListedReader) {
       <button
         class="small"
         aria-label="Bring back {reader.name}"
-        on.click={await Server.readers.set_removed(book_id, reader.id, false)}
+        on.click={await Server.readers.set_removed(draft_id, reader.id, false)}
       >
         "Bring back"
       </button>
@@ -104,7 +104,7 @@ view ReaderRow(book_id: Str, reader: ListedReader) {
   </li>
 }
 
-view AuthorsCard(book_id: Str, writers: Authors) {
+view AuthorsCard(draft_id: Str, writers: Authors) {
   <section class="card stack">
     <h2>"Authors"</h2>
     <ul class="list authors">
@@ -119,14 +119,14 @@ view AuthorsCard(book_id: Str, writers: Authors) {
               "Ask them to sign in with this address. The invitation is on their shelf."
             </small>
           </div>
-          <button class="small" on.click={await Server.authors.withdraw(book_id)}>
+          <button class="small" on.click={await Server.authors.withdraw(draft_id)}>
             "Withdraw"
           </button>
         </li>
       }
     </ul>
     if writers.names.size == 1 and writers.invited is none {
-      <form class="field-and-button" on.submit={await Server.authors.invite(book_id, form)}>
+      <form class="field-and-button" on.submit={await Server.authors.invite(draft_id, form)}>
         <Field
           label="Your co-author's email"
           name="address"

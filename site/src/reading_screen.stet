@@ -8,8 +8,8 @@ import ./report_form { ReportForm }
 import ./sureness_dots { SurenessDots }
 import ./wording { listed, next_chapter }
 
-view ReadingScreen(id: Text) at "/read/{id}" in Shell {
-  live notebook = await Server.reading.notebook(id)
+view ReadingScreen(draft_id: Text) at "/read/{draft_id}" in Shell {
+  live notebook = await Server.reading.notebook(draft_id)
   live reported = @notebook.entries.size
 
   // A chapter's new characters could spoil it, so the form waits until it's read.
@@ -32,7 +32,7 @@ view ReadingScreen(id: Text) at "/read/{id}" in Shell {
         if @finished_chapter == question.chapter {
           <ReportForm
             key={question.chapter}
-            book_id={id}
+            draft_id={draft_id}
             question={question}
             last_suspect={@notebook.entries.last()?.guess.suspect()}
             on.sealed={Window.focus("next-step")}

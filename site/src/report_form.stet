@@ -14,7 +14,7 @@ import ./wording { next_chapter }
 const no_one = "no-one"
 
 // Nothing is chosen to begin with, so that an answer can't be repeated just by inertia.
-pub view ReportForm(book_id: Str, question: Question, last_suspect: CharacterId?, on.sealed) {
+pub view ReportForm(draft_id: Str, question: Question, last_suspect: CharacterId?, on.sealed) {
   var is_no_one = false
 
   fn seal(suspect: Text?, sureness: Sureness?, note: Note) {
@@ -30,7 +30,7 @@ pub view ReportForm(book_id: Str, question: Question, last_suspect: CharacterId?
       detail: detail,
       accept: "Seal it",
     ) {
-      await Server.reading.report(book_id, chapter, guess)
+      await Server.reading.report(draft_id, chapter, guess)
       toasts.show("{next_chapter(number, title, begins_sentence: true)} is sealed.", kind: :success)
       await on.sealed()
     }

@@ -1,11 +1,11 @@
-// The first screen, which has the books that someone is reading or writing.
+// The first screen, which has the drafts that someone is reading and the books they're writing.
 import router
 import ../../share/reader_code
 import ../../src/authors { Invitation }
 import ../../src/books { WrittenBook }
 import ../../src/joining
 import ../../src/reading { Progress }
-import ./book_layout { StageBadge }
+import ./draft_layout { StageBadge }
 import ./layout { Field, Shell }
 import ./wording { listed, next_chapter }
 
@@ -22,7 +22,7 @@ view ShelfScreen() at "/" in Shell {
       <section class="stack">
         <h2>"Reading"</h2>
         <ul class="shelf reading">
-          for book in @being_read { <ReadingCard book={book}/> }
+          for progress in @being_read { <ReadingCard progress={progress}/> }
         </ul>
         <JoinForm/>
       </section>
@@ -38,18 +38,18 @@ view ShelfScreen() at "/" in Shell {
 }
 
 view InvitationCard(invitation: Invitation) {
-  live id = invitation.book_id
+  live first_id = invitation.book_id
 
   <div class="card row invitation">
     <p>
       "{invitation.sender} has invited you to be the second author of "
       <cite>{invitation.title}</cite> "."
     </p>
-    <button class="ghost end" on.click={await Server.authors.decline(@id)}>"Decline"</button>
+    <button class="ghost end" on.click={await Server.authors.decline(@first_id)}>"Decline"</button>
     <button
       class="primary"
       on.click={
-        newest = await Server.authors.accept(@id)
+        newest = await Server.authors.accept(@first_id)
         router.push("/books/{newest}")
       }
     >
@@ -58,22 +58,24 @@ view InvitationCard(invitation: Invitation) {
   </div>
 }
 
-view ReadingCard(book: Progress) {
+view ReadingCard(progress: Progress) {
   <li>
-    <a href="/read/{book.book_id}" aria-label={book.title}>
-      <h3>{book.title}</h3>
-      <p>"by {listed(book.authors)}"</p>
+    <a href="/read/{progress.book_id}" aria-label={progress.title}>
+      <h3>{progress.title}</h3>
+      <p>"by {listed(progress.authors)}"</p>
       <footer>
-        <span>"{book.reported} of {book.chapter_count.with_noun("chapter", "chapters")}"</span>
-        if book.chapter_count > 0 and book.reported == book.chapter_count {
+        <span>
+          "{progress.reported} of {progress.chapter_count.with_noun("chapter", "chapters")}"
+        </span>
+        if progress.chapter_count > 0 and progress.reported == progress.chapter_count {
           <span class="status success">"Finished"</span>
-        } else if book.has_moved_on {
+        } else if progress.has_moved_on {
           <span class="status">"You're on a later draft"</span>
-        } else if book.stage is :open {
-          next = next_chapter(book.reported + 1, book.next_title, begins_sentence: true)
+        } else if progress.stage is :open {
+          next = next_chapter(progress.reported + 1, progress.next_title, begins_sentence: true)
           <span class="status primary">"{next} is next"</span>
         } else {
-          <StageBadge stage={book.stage}/>
+          <StageBadge stage={progress.stage}/>
         }
       </footer>
     </a>
@@ -121,8 +123,8 @@ view StartForm() {
     <form
       class="field-and-button"
       on.submit={
-        id = await Server.books.start(form)
-        router.push("/books/{id}")
+        first_id = await Server.books.start(form)
+        router.push("/books/{first_id}")
       }
     >
       <Field label="Title of your mystery" name="title" required autocomplete="off"/>

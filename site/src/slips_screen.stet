@@ -9,9 +9,9 @@ import ./layout { Shell }
 
 const slips_on_a_sheet = 4
 
-view SlipsScreen(id: Text) at "/slips/{id}" in Shell {
-  live manuscript = await Server.books.manuscript(id)
-  live panel = await Server.readers.panel(id)
+view SlipsScreen(draft_id: Text) at "/slips/{draft_id}" in Shell {
+  live manuscript = await Server.books.manuscript(draft_id)
+  live panel = await Server.readers.panel(draft_id)
   live title = draft_title(@manuscript.title, @manuscript.draft_number)
   var host = ""
 
@@ -20,7 +20,7 @@ view SlipsScreen(id: Text) at "/slips/{id}" in Shell {
   <title>"Slips for {@title}"</title>
   <main class="flow narrow">
     <header>
-      <a href="/books/{id}/people">"Back to the book"</a>
+      <a href="/books/{draft_id}/people">"Back to the book"</a>
       <button class="primary end" on.click={Window.print()}>
         <Icon name={icons.printer}/>"Print"
       </button>

@@ -9,55 +9,55 @@ import ../../share/solution { Ending, Plant, Trail }
 import ../../share/story { heading, Story }
 import ../../src/books
 import ../../src/solutions
-import ./book_layout { BookLayout }
+import ./draft_layout { DraftLayout }
 import ./layout { Field, IconButton }
 import ./warnings { Warnings }
 import ./wording { chapter_numbers, suspect_name }
 
-view SolutionScreen(id: Text) at "/books/{id}/solution" in BookLayout {
-  live manuscript = await Server.books.manuscript(id)
-  live marked = await Server.solutions.get(id)
+view SolutionScreen(draft_id: Text) at "/books/{draft_id}/solution" in DraftLayout {
+  live manuscript = await Server.books.manuscript(draft_id)
+  live marked = await Server.solutions.get(draft_id)
   live outline = @manuscript.story
 
   if @outline.cast.is_empty() or @outline.chapters.is_empty() {
     <div class="empty">
       <p>"List the chapters and characters first, and then you can mark who did it."</p>
-      <a class="button primary" href="/books/{id}/manuscript">"Go to the manuscript"</a>
+      <a class="button primary" href="/books/{draft_id}/manuscript">"Go to the manuscript"</a>
     </div>
   } else {
     <p class="row muted"><Icon name={icons.lock}/>"Only the book's authors ever see this page."</p>
     <Warnings outline={@outline} marked={@marked}/>
     <div class="two-columns">
-      <EndingForm book_id={id} outline={@outline} ending={@marked.ending}/>
-      <TrailList book_id={id} outline={@outline} trails={@marked.trails}/>
+      <EndingForm draft_id={draft_id} outline={@outline} ending={@marked.ending}/>
+      <TrailList draft_id={draft_id} outline={@outline} trails={@marked.trails}/>
     </div>
   }
 }
 
-view EndingForm(book_id: Str, outline: Story, ending: Ending) {
-  var draft = Draft.of(ending)
+view EndingForm(draft_id: Str, outline: Story, ending: Ending) {
+  var typed = Draft.of(ending)
 
   <section class="card stack">
     <h2>"Who did it"</h2>
     <form
-      edits={edit @draft}
-      key={book_id}
+      edits={edit @typed}
+      key={draft_id}
       data-never-store=""
       on.submit={
-        await Server.solutions.set_ending(book_id, form)
+        await Server.solutions.set_ending(draft_id, form)
         toasts.show("The solution is saved.", kind: :success)
       }
     >
       <div>
         <label>
           "The culprit"
-          <select value={edit @draft.culprit}><CastOptions outline={outline}/></select>
+          <select value={edit @typed.culprit}><CastOptions outline={outline}/></select>
         </label>
       </div>
       <div>
         <label>
           "Revealed in"
-          <select value={edit @draft.revealed_in}>
+          <select value={edit @typed.revealed_in}>
             <option value="">"The last chapter"</option>
             for i, chapter in outline.chapters {
               <option value={chapter.id}>{heading(i + 1, chapter.title)}</option>
@@ -80,8 +80,8 @@ view CastOptions(outline: Story) {
   }
 }
 
-view TrailList(book_id: Str, outline: Story, trails: List<Trail>) {
-  var draft = Draft<Plant>.blank()
+view TrailList(draft_id: Str, outline: Story, trails: List<Trail>) {
+  var typed = Draft<Plant>.blank()
 
   <section class="card stack">
     <hgroup>
@@ -90,25 +90,25 @@ view TrailList(book_id: Str, outline: Story, trails: List<Trail>) {
     </hgroup>
     <ul class="list trails" tabindex="-1">
       for trail in trails {
-        <TrailRow book_id={book_id} outline={outline} trail={trail}/>
+        <TrailRow draft_id={draft_id} outline={outline} trail={trail}/>
       }
     </ul>
     <form
-      edits={edit @draft}
-      key={book_id}
+      edits={edit @typed}
+      key={draft_id}
       data-never-store=""
       on.submit={
-        await Server.solutions.add_trail(book_id, form)
+        await Server.solutions.add_trail(draft_id, form)
         form.reset()
       }
     >
-      <PlantFields outline={outline} plant={edit @draft}/>
+      <PlantFields outline={outline} plant={edit @typed}/>
       <div><button><Icon name={icons.plus}/>"Add false trail"</button></div>
     </form>
   </section>
 }
 
-view TrailRow(book_id: Str, outline: Story, trail: Trail) {
+view TrailRow(draft_id: Str, outline: Story, trail: Trail) {
   live decision = calls.deciding_on(trail)
   live name = suspect_name(outline, trail.plant.suspect)
   live chapters = chapter_numbers(trail.plant.numbers(outline))
@@ -136,13 +136,13 @@ view TrailRow(book_id: Str, outline: Story, trail: Trail) {
           accept: "Remove",
           is_destructive: true,
         ) {
-          await Server.solutions.remove_trail(book_id, @decision.seen)
+          await Server.solutions.remove_trail(draft_id, @decision.seen)
         }
       }
     />
     if @is_editing {
       <TrailEditor
-        book_id={book_id}
+        draft_id={draft_id}
         outline={outline}
         trail={trail}
         on.close={@is_editing = false}
@@ -151,21 +151,21 @@ view TrailRow(book_id: Str, outline: Story, trail: Trail) {
   </li>
 }
 
-view TrailEditor(book_id: Str, outline: Story, trail: Trail, on.close) {
-  var draft = Draft.of(trail.plant)
+view TrailEditor(draft_id: Str, outline: Story, trail: Trail, on.close) {
+  var typed = Draft.of(trail.plant)
 
   <dialog.Dialog aria-label="Edit a false trail" on.close={on.close()}>
     <form
-      edits={edit @draft}
+      edits={edit @typed}
       key={trail.id}
       data-never-store=""
       on.submit={
-        await Server.solutions.update_trail(book_id, trail.id, form)
+        await Server.solutions.update_trail(draft_id, trail.id, form)
         on.close()
       }
     >
       <h2>"Edit a false trail"</h2>
-      <PlantFields outline={outline} plant={edit @draft}/>
+      <PlantFields outline={outline} plant={edit @typed}/>
       <footer>
         <button type="button" on.click={on.close()}>"Cancel"</button>
         <button class="primary">"Save"</button>

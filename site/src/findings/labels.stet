@@ -25,7 +25,7 @@ pub fn place(stacked: [Band], widths: Map<Text, Int>, height: Int) -> List<Label
 
   var placed = List<Label>()
 
-  // The thicker a band is over the whole book, the sooner it chooses.
+  // The thicker a band is over the whole draft, the sooner it chooses.
   for band in stacked.sorted_by(it => -it.weights.sum()) {
     width = widths.get(band.swatch.name) else continue  // It hasn't been measured yet.
     for label in places_on(band, width, (height * steps).ceil_div(rows)) {

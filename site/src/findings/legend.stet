@@ -1,4 +1,4 @@
-// The suspects who come up in a book's findings, each with the color that stands for them.
+// The suspects who come up in a draft's findings, each with the color that stands for them.
 import /share/casefile { Casefile }
 import /share/story { CharacterId }
 import /src/reading { Entry }

@@ -1,4 +1,4 @@
-// All that the reports on one book show.
+// All that the reports on one draft show.
 import /share/casefile { Casefile }
 import ../warnings { Warnings }
 import ./bands { Measure }

@@ -1,4 +1,4 @@
-// Each reader's path through the book, and when they settled on the truth.
+// Each reader's path through the draft, and when they settled on the truth.
 import fields
 import extra/data_table
 import /share/casefile { Casefile, Reading }

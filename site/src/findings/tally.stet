@@ -1,4 +1,4 @@
-// How a book's readers have done, one by one and in all.
+// How a draft's readers have done, one by one and in all.
 import /share/casefile { Casefile }
 import ./solving { Verdict }
 

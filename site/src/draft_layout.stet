@@ -9,8 +9,8 @@ import ../../src/drafts
 import ../../src/readers
 import ./layout { Shell }
 
-pub view BookLayout(id: Text, children: view()) at "/books/{id}" in Shell {
-  live manuscript = await Server.books.manuscript(id)
+pub view DraftLayout(draft_id: Text, children: view()) at "/books/{draft_id}" in Shell {
+  live manuscript = await Server.books.manuscript(draft_id)
   live section = Text(router.segments().get(2) else "")
   live is_open = @manuscript.stage is :open
 
@@ -19,31 +19,31 @@ pub view BookLayout(id: Text, children: view()) at "/books/{id}" in Shell {
     <header class="book-header">
       <div>
         <h1>{@manuscript.title}</h1>
-        <DraftControls id={id} manuscript={@manuscript}/>
+        <DraftControls draft_id={draft_id} manuscript={@manuscript}/>
       </div>
       <div class="row">
         <StageBadge stage={@manuscript.stage}/>
-        <button on.click={await Server.readers.set_open(id, not @is_open)}>
+        <button on.click={await Server.readers.set_open(draft_id, not @is_open)}>
           if @is_open { "Stop taking reports" } else { "Start taking reports" }
         </button>
       </div>
     </header>
     <nav class="book-nav" aria-label="This book">
-      <a href="/books/{id}" aria-current={if @section == "" { "page" }}>
+      <a href="/books/{draft_id}" aria-current={if @section == "" { "page" }}>
         <Icon name={icons.waves}/>"Findings"
       </a>
       if @manuscript.draft_number > 1 {
-        <a href="/books/{id}/compare" aria-current={if @section == "compare" { "page" }}>
+        <a href="/books/{draft_id}/compare" aria-current={if @section == "compare" { "page" }}>
           <Icon name={icons.git_compare_arrows}/>"Compare"
         </a>
       }
-      <a href="/books/{id}/manuscript" aria-current={if @section == "manuscript" { "page" }}>
+      <a href="/books/{draft_id}/manuscript" aria-current={if @section == "manuscript" { "page" }}>
         <Icon name={icons.book_open}/>"Manuscript"
       </a>
-      <a href="/books/{id}/solution" aria-current={if @section == "solution" { "page" }}>
+      <a href="/books/{draft_id}/solution" aria-current={if @section == "solution" { "page" }}>
         <Icon name={icons.key_round}/>"Solution"
       </a>
-      <a href="/books/{id}/people" aria-current={if @section == "people" { "page" }}>
+      <a href="/books/{draft_id}/people" aria-current={if @section == "people" { "page" }}>
         <Icon name={icons.users}/>"People"
       </a>
     </nav>
@@ -51,12 +51,12 @@ pub view BookLayout(id: Text, children: view()) at "/books/{id}" in Shell {
   </main>
 }
 
-view DraftControls(id: Str, manuscript: Manuscript) {
+view DraftControls(draft_id: Str, manuscript: Manuscript) {
   live number = manuscript.draft_number
   live count = manuscript.draft_ids.size
 
   fn start_next() {
-    newest = await Server.drafts.start_next(id)
+    newest = await Server.drafts.start_next(draft_id)
     router.push("/books/{newest}")
   }
 
@@ -68,7 +68,7 @@ view DraftControls(id: Str, manuscript: Manuscript) {
       accept: "Discard",
       is_destructive: true,
     ) {
-      newest = await Server.drafts.discard(id)
+      newest = await Server.drafts.discard(draft_id)
       router.replace("/books/{newest}")
     }
   }
@@ -78,8 +78,11 @@ view DraftControls(id: Str, manuscript: Manuscript) {
       view label() {
         "Draft {@number} of {@count}" <Icon name={icons.chevron_down}/>
       }
-      for i, draft_id in manuscript.draft_ids key draft_id {
-        <menus.MenuLink href="/books/{draft_id}" aria-current={if draft_id == id { "page" }}>
+      for i, listed_id in manuscript.draft_ids key listed_id {
+        <menus.MenuLink
+          href="/books/{listed_id}"
+          aria-current={if listed_id == draft_id { "page" }}
+        >
           "Draft {i + 1}"
         </menus.MenuLink>
       }
