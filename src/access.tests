@@ -4,7 +4,7 @@ import server/request_search
 import server/scenarios { anonymous, TestClient }
 import server/two_worlds
 import ./account { joined }
-import ./fixture { address_of, listed_book, open_book, TestBook }
+import ./fixture { address_of, listed_book, open_book, TestDraft }
 import ./main { play }
 import ./chapters
 import ./authors
@@ -36,33 +36,33 @@ test "each route keeps users apart" with scenarios {
 test "a reader or a stranger who sends an author's call is told that there's no such book"
     with scenarios {
   play(() => {
-    book = open_book()
-    book.lay_trail("Vicar", [2])
-    outsider = if each(true, false) { book.read_by("bo", ["Vicar"]) } else { joined("mal") }
+    draft = open_book()
+    draft.lay_trail("Vicar", [2])
+    outsider = if each(true, false) { draft.read_by("bo", ["Vicar"]) } else { joined("mal") }
     (chapter, butler, trail) =
-      (book.chapter(4), book.character("Butler"), book.solution().trails[0])
+      (draft.chapter(4), draft.character("Butler"), draft.solution().trails[0])
     replies = [
-      outsider.post_call(Server.solutions.get(book.id)),
-      outsider.post_call(Server.solutions.set_ending(book.id, Edit.of(Ending {}, Ending {}))),
+      outsider.post_call(Server.solutions.get(draft.id)),
+      outsider.post_call(Server.solutions.set_ending(draft.id, Edit.of(Ending {}, Ending {}))),
       outsider.post_call(
-        Server.solutions.update_trail(book.id, trail.id, Edit.of(trail.plant, trail.plant))
+        Server.solutions.update_trail(draft.id, trail.id, Edit.of(trail.plant, trail.plant))
       ),
-      outsider.post_call(Server.solutions.remove_trail(book.id, Seen.of(trail))),
-      outsider.post_call(Server.chapters.retitle(book.id, chapter.id, Edit.of(chapter.title, ""))),
-      outsider.post_call(Server.chapters.move(book.id, chapter.id, none)),
-      outsider.post_call(Server.chapters.remove(book.id, Seen.of(chapter))),
+      outsider.post_call(Server.solutions.remove_trail(draft.id, Seen.of(trail))),
+      outsider.post_call(Server.chapters.retitle(draft.id, chapter.id, Edit.of(chapter.title, ""))),
+      outsider.post_call(Server.chapters.move(draft.id, chapter.id, none)),
+      outsider.post_call(Server.chapters.remove(draft.id, Seen.of(chapter))),
       outsider.post_call(
-        Server.cast.update(book.id, butler.id, Edit.of(butler.profile, butler.profile))
+        Server.cast.update(draft.id, butler.id, Edit.of(butler.profile, butler.profile))
       ),
-      outsider.post_call(Server.cast.remove(book.id, Seen.of(butler))),
-      outsider.post_call(Server.findings.comparison(book.next_draft().id)),
-      outsider.post_call(Server.drafts.start_next(book.id)),
-      outsider.post_call(Server.drafts.discard(book.next_draft().id)),
+      outsider.post_call(Server.cast.remove(draft.id, Seen.of(butler))),
+      outsider.post_call(Server.findings.comparison(draft.next_draft().id)),
+      outsider.post_call(Server.drafts.start_next(draft.id)),
+      outsider.post_call(Server.drafts.discard(draft.next_draft().id)),
     ]
 
     expect replies.all(reply => reply.status() == 404 and reply.contains("isn't on your shelf"))
-    expect outsider.send(Server.authors.accept(book.id)) fails e and e.kind is :not_found
-    expect outsider.send(Server.authors.decline(book.id)) fails e and e.kind is :not_found
+    expect outsider.send(Server.authors.accept(draft.id)) fails e and e.kind is :not_found
+    expect outsider.send(Server.authors.decline(draft.id)) fails e and e.kind is :not_found
   })
 }
 
@@ -72,46 +72,46 @@ test "a reader or a stranger who sends an author's call is told that there's no 
 test "only the authors can tell who the culprit is" with scenarios {
   set_time_limit(5m)
   two_worlds.run(play, worlds => {
-    book = open_book()
+    draft = open_book()
     (finished, halfway) =
-      (book.read_by("bo", ["Vicar", "Niece", "Niece", "Niece"]), book.read_by("cy", ["Vicar"]))
+      (draft.read_by("bo", ["Vicar", "Niece", "Niece", "Niece"]), draft.read_by("cy", ["Vicar"]))
     invited = joined("di")
-    book.author.send(Server.authors.invite(book.id, address_of("di")))
-    (niece, vicar) = (book.marking_culprit("Niece"), book.marking_culprit("Vicar"))
+    draft.author.send(Server.authors.invite(draft.id, address_of("di")))
+    (niece, vicar) = (draft.marking_culprit("Niece"), draft.marking_culprit("Vicar"))
     _ = worlds.secretly_either(
-      owner: book.author,
+      owner: draft.author,
       outsiders: [finished, copy halfway, invited, anonymous()],
-      () => book.author.post_call(niece),
-      () => book.author.post_call(vicar),
+      () => draft.author.post_call(niece),
+      () => draft.author.post_call(vicar),
     )
-    halfway.send(book.reporting(2, "Niece"))
+    halfway.send(draft.reporting(2, "Niece"))
   })
 }
 
 test "only the authors can tell that there's a false trail" with scenarios {
   set_time_limit(5m)
   two_worlds.run(play, worlds => {
-    book = open_book()
-    bo = book.read_by("bo", ["Vicar"])
-    plant = Plant { suspect: book.character("Vicar").id, chapters: [book.chapter(2).id] }
-    laying = Server.solutions.add_trail(book.id, plant)
+    draft = open_book()
+    bo = draft.read_by("bo", ["Vicar"])
+    plant = Plant { suspect: draft.character("Vicar").id, chapters: [draft.chapter(2).id] }
+    laying = Server.solutions.add_trail(draft.id, plant)
     _ = worlds.secretly(
-      owner: book.author,
+      owner: draft.author,
       outsiders: [copy bo],
-      () => book.author.post_call(laying),
+      () => draft.author.post_call(laying),
     )
-    bo.send(book.reporting(2, "Vicar"))
+    bo.send(draft.reporting(2, "Vicar"))
   })
 }
 
 test "a reader can't tell what another has guessed, or whether they've reported" with scenarios {
   set_time_limit(5m)
   two_worlds.run(play, worlds => {
-    book = open_book()
-    (bo, cy) = (book.read_by("bo", ["Vicar"]), book.read_by("cy", ["Butler"]))
-    answer = book.reporting(2, "Niece", note: "Her alibi")
+    draft = open_book()
+    (bo, cy) = (draft.read_by("bo", ["Vicar"]), draft.read_by("cy", ["Butler"]))
+    answer = draft.reporting(2, "Niece", note: "Her alibi")
     _ = worlds.secretly(owner: bo, outsiders: [copy cy, anonymous()], () => bo.post_call(answer))
-    cy.send(book.reporting(2, "Niece"))
+    cy.send(draft.reporting(2, "Niece"))
   })
 }
 
@@ -157,62 +157,62 @@ const only_for_authors = """
 // This is called for each of two users, on one server. If the test can't make an export work, it
 // prints a line to add here.
 fn set_up_users(name: Str) -> Customer {
-  (book, signed_out) = (listed_book(name), joined("old-{name}"))
+  (draft, signed_out) = (listed_book(name), joined("old-{name}"))
   expect signed_out.post("/_calls/sign_out", "").status() == 204
-  (reader, leaver) = (book.add_reader("reader-{name}"), book.add_reader("left-{name}"))
-  coauthor = bring_in_coauthor(book, name)
-  revise(book)
-  mark_solution(book, name)
-  book.set_open(true)
-  read_another_book(book.author, coauthor, name)
-  reader.send(book.reporting(1, "Vicar", note: "A note by {name}"))
-  redraft(book)
-  removal = Server.readers.set_removed(book.id, book.reader_id("left-{name}"), true)
+  (reader, leaver) = (draft.add_reader("reader-{name}"), draft.add_reader("left-{name}"))
+  coauthor = bring_in_coauthor(draft, name)
+  revise(draft)
+  mark_solution(draft, name)
+  draft.set_open(true)
+  read_another_book(draft.author, coauthor, name)
+  reader.send(draft.reporting(1, "Vicar", note: "A note by {name}"))
+  redraft(draft)
+  removal = Server.readers.set_removed(draft.id, draft.reader_id("left-{name}"), true)
   Customer {
-    people: [copy book.author, coauthor, copy reader],
+    people: [copy draft.author, coauthor, copy reader],
     refused: [(signed_out, "/_calls/account/my_name"), (reader, only_for_authors)],
-    leavers: [(leaver, book.author.new_call(removal))],
+    leavers: [(leaver, draft.author.new_call(removal))],
   }
 }
 
 // The test can't make up a call whose ids have to agree, so this shows it one of each.
-fn revise(book: TestBook) {
-  book.author.send(Server.chapters.add(book.id, ["Spare"]))
-  book.author.send(Server.cast.add(book.id, Profile { name: "Spare" }))
-  (chapter, spare) = (book.chapter(5), book.character("Spare"))
-  _ = book.author.send(Server.chapters.retitle(book.id, chapter.id, Edit.of("Spare", "Epilogue")))
-  book.author.send(Server.chapters.move(book.id, chapter.id, book.chapter(4).id))
-  cook = Profile { name: "Cook", enters: book.chapter(2).id }
-  _ = book.author.send(Server.cast.update(book.id, spare.id, Edit.of(spare.profile, cook)))
-  book.author.send(Server.cast.remove(book.id, Seen.of(book.character("Cook"))))
-  book.author.send(Server.chapters.remove(book.id, Seen.of(book.chapter(4))))
+fn revise(draft: TestDraft) {
+  draft.author.send(Server.chapters.add(draft.id, ["Spare"]))
+  draft.author.send(Server.cast.add(draft.id, Profile { name: "Spare" }))
+  (chapter, spare) = (draft.chapter(5), draft.character("Spare"))
+  _ = draft.author.send(Server.chapters.retitle(draft.id, chapter.id, Edit.of("Spare", "Epilogue")))
+  draft.author.send(Server.chapters.move(draft.id, chapter.id, draft.chapter(4).id))
+  cook = Profile { name: "Cook", enters: draft.chapter(2).id }
+  _ = draft.author.send(Server.cast.update(draft.id, spare.id, Edit.of(spare.profile, cook)))
+  draft.author.send(Server.cast.remove(draft.id, Seen.of(draft.character("Cook"))))
+  draft.author.send(Server.chapters.remove(draft.id, Seen.of(draft.chapter(4))))
 }
 
-fn mark_solution(book: TestBook, name: Str) {
-  book.mark_culprit("Niece", reveal_chapter: 4)
-  book.lay_trail("Vicar", [1], clue: "The glove of {name}")
-  book.lay_trail("Butler", [2])
-  Trail { id, plant } = book.solution().trails[0]
+fn mark_solution(draft: TestDraft, name: Str) {
+  draft.mark_culprit("Niece", reveal_chapter: 4)
+  draft.lay_trail("Vicar", [1], clue: "The glove of {name}")
+  draft.lay_trail("Butler", [2])
+  Trail { id, plant } = draft.solution().trails[0]
   changed = Plant { ..plant, clue: "The hat of {name}" }
-  _ = book.author.send(Server.solutions.update_trail(book.id, id, Edit.of(plant, changed)))
-  book.author.send(Server.solutions.remove_trail(book.id, Seen.of(book.solution().trails[1])))
+  _ = draft.author.send(Server.solutions.update_trail(draft.id, id, Edit.of(plant, changed)))
+  draft.author.send(Server.solutions.remove_trail(draft.id, Seen.of(draft.solution().trails[1])))
 }
 
 // The third draft is discarded, and the second is left.
-fn redraft(book: TestBook) {
-  _ = book.author.send(Server.drafts.discard(book.next_draft().next_draft().id))
+fn redraft(draft: TestDraft) {
+  _ = draft.author.send(Server.drafts.discard(draft.next_draft().next_draft().id))
 }
 
 // The first invitation is withdrawn, and the second is declined.
-fn bring_in_coauthor(book: TestBook, name: Str) -> TestClient {
+fn bring_in_coauthor(draft: TestDraft, name: Str) -> TestClient {
   (coauthor, inviting) =
-    (joined("co-{name}"), Server.authors.invite(book.id, address_of("co-{name}")))
-  book.author.send(inviting)
-  book.author.send(Server.authors.withdraw(book.id))
-  book.author.send(inviting)
-  coauthor.send(Server.authors.decline(book.id))
-  book.author.send(inviting)
-  _ = coauthor.send(Server.authors.accept(book.id))
+    (joined("co-{name}"), Server.authors.invite(draft.id, address_of("co-{name}")))
+  draft.author.send(inviting)
+  draft.author.send(Server.authors.withdraw(draft.id))
+  draft.author.send(inviting)
+  coauthor.send(Server.authors.decline(draft.id))
+  draft.author.send(inviting)
+  _ = coauthor.send(Server.authors.accept(draft.id))
 
   // This one is left open, so that there's an invitation to list.
   sequel = coauthor.send(Server.books.start("A sequel by {name}"))
@@ -222,6 +222,6 @@ fn bring_in_coauthor(book: TestBook, name: Str) -> TestClient {
 
 // This gives the author something on their shelf of books to read.
 fn read_another_book(author: TestClient, writer: TestClient, name: Str) {
-  other = TestBook { id: writer.send(Server.books.start("A novella by {name}")), author: writer }
+  other = TestDraft { id: writer.send(Server.books.start("A novella by {name}")), author: writer }
   _ = author.send(Server.joining.join(other.code()))
 }

@@ -12,28 +12,28 @@ with scenarios
 
 test "an invitation waits for whoever confirms its address, and shows nothing until it's accepted" {
   play(() => {
-    book = listed_book()
-    book.author.send(Server.authors.invite(book.id, address_of("Bo")))
+    draft = listed_book()
+    draft.author.send(Server.authors.invite(draft.id, address_of("Bo")))
     (bo, stranger) = (joined("bo"), joined("mal"))
     expect stranger.send(Server.authors.invitations()).is_empty()
-    expect stranger.send(Server.authors.accept(book.id)) fails e and e.kind is :not_found
-    expect bo.send(Server.solutions.get(book.id)) fails e and e.kind is :not_found
+    expect stranger.send(Server.authors.accept(draft.id)) fails e and e.kind is :not_found
+    expect bo.send(Server.solutions.get(draft.id)) fails e and e.kind is :not_found
 
-    _ = bo.send(Server.authors.accept(book.id))
-    expect bo.send(Server.authors.list(book.id)) == Authors { names: ["ann", "bo"], invited: none }
+    _ = bo.send(Server.authors.accept(draft.id))
+    expect bo.send(Server.authors.list(draft.id)) == Authors { names: ["ann", "bo"], invited: none }
     expect bo.send(Server.books.written()).size == 1
   })
 }
 
 test "someone whose domain has an accent can be the second author" with test_tabs {
   play(() => {
-    (book, bo) = (listed_book(), joined_with("bo@müller.example"))
-    tab = book.author.open_tab("/books/{book.id}/people")
+    (draft, bo) = (listed_book(), joined_with("bo@müller.example"))
+    tab = draft.author.open_tab("/books/{draft.id}/people")
 
     // This is what Chromium sends for that address.
     tab.type("Your co-author's email", "bo@xn--mller-kva.example")
     tab.click("Invite")
-    _ = bo.send(Server.authors.accept(book.id))
+    _ = bo.send(Server.authors.accept(draft.id))
   })
 }
 
@@ -52,9 +52,9 @@ const mailboxes: List<(Text, Int)> = [
 test "an invitation reaches an account exactly when both addresses are one mailbox" {
   play(() => {
     (address, mailbox) = mailboxes[each(0..mailboxes.size)]
-    (book, kim) = (listed_book(), joined_with(address))
+    (draft, kim) = (listed_book(), joined_with(address))
     for (invited, invited_mailbox) in mailboxes {
-      book.author.send(Server.authors.invite(book.id, invited))
+      draft.author.send(Server.authors.invite(draft.id, invited))
       expect kim.send(Server.authors.invitations()).size == Int(invited_mailbox == mailbox)
     }
   })
@@ -62,7 +62,7 @@ test "an invitation reaches an account exactly when both addresses are one mailb
 
 test "only an email address can be invited" {
   play(() => {
-    book = listed_book()
+    draft = listed_book()
     for typed in [
       "",
       "bo",
@@ -71,7 +71,7 @@ test "only an email address can be invited" {
       "Bo <bo@example.com>",
       "bo@{"a.".repeat(200)}com",
     ] {
-      expect book.author.send(Server.authors.invite(book.id, typed)) fails e
+      expect draft.author.send(Server.authors.invite(draft.id, typed)) fails e
         and e.field == "address"
     }
   })
@@ -79,25 +79,25 @@ test "only an email address can be invited" {
 
 test "an invitation that's withdrawn or replaced can't be accepted" {
   play(() => {
-    (book, bo) = (listed_book(), joined("bo"))
-    book.author.send(Server.authors.invite(book.id, address_of("bo")))
+    (draft, bo) = (listed_book(), joined("bo"))
+    draft.author.send(Server.authors.invite(draft.id, address_of("bo")))
     if each(true, false) {
-      book.author.send(Server.authors.withdraw(book.id))
+      draft.author.send(Server.authors.withdraw(draft.id))
     } else {
-      book.author.send(Server.authors.invite(book.id, address_of("cy")))
+      draft.author.send(Server.authors.invite(draft.id, address_of("cy")))
     }
 
-    expect bo.send(Server.authors.accept(book.id)) fails e
+    expect bo.send(Server.authors.accept(draft.id)) fails e
       and e.message == "That invitation is no longer open."
   })
 }
 
 test "a shelf has the invitations to the newest 200 books, and answering one shows the next" {
   play(() => {
-    (book, bo) = (listed_book(), joined("bo"))
-    book.author.send(Server.authors.invite(book.id, address_of("bo")))
+    (draft, bo) = (listed_book(), joined("bo"))
+    draft.author.send(Server.authors.invite(draft.id, address_of("bo")))
     for name in ["mal", "max"] {
-      expect bo.send(Server.authors.invitations()).last()?.book_id == book.id
+      expect bo.send(Server.authors.invitations()).last()?.book_id == draft.id
       stranger = joined(name)
       for n in 1..=100 {
         spam = stranger.send(Server.books.start("Spam {n}"))
@@ -109,27 +109,27 @@ test "a shelf has the invitations to the newest 200 books, and answering one sho
     expect shown.map(it => it.sender)
       == List<Text>.filled(100, "max") + List<Text>.filled(100, "mal")
     bo.send(Server.authors.decline(shown[0].book_id))
-    expect bo.send(Server.authors.invitations()).last()?.book_id == book.id
+    expect bo.send(Server.authors.invitations()).last()?.book_id == draft.id
   })
 }
 
 test "a book has no third author, and nobody is both of its authors" {
   play(() => {
-    book = listed_book()
-    expect book.author.send(Server.authors.invite(book.id, address_of("ANN"))) fails e
+    draft = listed_book()
+    expect draft.author.send(Server.authors.invite(draft.id, address_of("ANN"))) fails e
       and e.message == "That's your own address."
-    bo = book.add_coauthor("bo")
-    expect bo.send(Server.authors.invite(book.id, address_of("cy"))) fails e
+    bo = draft.add_coauthor("bo")
+    expect bo.send(Server.authors.invite(draft.id, address_of("cy"))) fails e
       and e.message == "bo has already joined as the second author."
-    expect book.author.send(Server.authors.withdraw(book.id)) fails e and e.kind is :invalid
+    expect draft.author.send(Server.authors.withdraw(draft.id)) fails e and e.kind is :invalid
   })
 }
 
 test "if an invitation is accepted just as its holder joins as a reader, they're only an author" {
   play(() => {
-    (book, bo) = (listed_book(), joined("bo"))
-    book.author.send(Server.authors.invite(book.id, address_of("bo")))
-    (accepting, joining_in) = (Server.authors.accept(book.id), Server.joining.join(book.code()))
+    (draft, bo) = (listed_book(), joined("bo"))
+    draft.author.send(Server.authors.invite(draft.id, address_of("bo")))
+    (accepting, joining_in) = (Server.authors.accept(draft.id), Server.joining.join(draft.code()))
     simulate(only: [], () => {
       (accepted, let_in) = tasks.all(() => bo.post_call(accepting), () => bo.post_call(joining_in))
       expect (accepted.status(), let_in.status()) == (200, 403)
@@ -139,20 +139,20 @@ test "if an invitation is accepted just as its holder joins as a reader, they're
 
 test "one author's choice of culprit doesn't overwrite the other's unseen" with test_tabs {
   play(() => {
-    book = listed_book()
-    tab = book.add_coauthor("bo").open_tab("/books/{book.id}/solution")
+    draft = listed_book()
+    tab = draft.add_coauthor("bo").open_tab("/books/{draft.id}/solution")
     tab.type("The culprit", "Vicar")
-    book.mark_culprit("Niece")
+    draft.mark_culprit("Niece")
     tab.click("Save the solution")
     expect tab.has_text(css("body"), "while you were editing")
-    expect book.solution().ending.culprit == book.character("Niece").id
+    expect draft.solution().ending.culprit == draft.character("Niece").id
   })
 }
 
 test "an author invites a co-author, and withdraws the invitation" with test_tabs {
   play(() => {
-    book = listed_book()
-    tab = book.author.open_tab("/books/{book.id}/people")
+    draft = listed_book()
+    tab = draft.author.open_tab("/books/{draft.id}/people")
     tab.type("Your co-author's email", "Bo@example.com")
     tab.click("Invite")
     expect tab.texts(css(".authors strong")) == ["ann", "bo@example.com"]
@@ -163,12 +163,12 @@ test "an author invites a co-author, and withdraws the invitation" with test_tab
 
 test "someone who is invited accepts or declines on their shelf" with test_tabs {
   play(() => {
-    book = listed_book()
-    book.author.send(Server.authors.invite(book.id, address_of("bo")))
+    draft = listed_book()
+    draft.author.send(Server.authors.invite(draft.id, address_of("bo")))
     (tab, accepts) = (joined("bo").open_tab("/"), each(true, false))
     expect tab.is_visible("ann has invited you to be the second author of Death of ann.")
     tab.click(if accepts { "Accept" } else { "Decline" })
     expect tab.texts(css("h1")) == [if accepts { "Death of ann" } else { "Your shelf" }]
-    expect book.author.send(Server.authors.list(book.id)).invited is none
+    expect draft.author.send(Server.authors.list(draft.id)).invited is none
   })
 }

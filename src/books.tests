@@ -24,12 +24,12 @@ test "a newcomer starts a book, which is on their shelf and nobody else's"
 
 test "the shelf shows how each book is getting on" with scenarios, test_tabs {
   play(() => {
-    book = open_book()
-    _ = book.add_coauthor("bo")
-    (cy, di) = (book.read_by("cy", ["Vicar"]), book.read_by("di", ["", "", "", ""]))
-    book.read_by("ed", [])
-    book.set_removed("ed", true)
-    expect book.author.open_tab("/").texts(css(".writing p, .writing footer > *"))
+    draft = open_book()
+    _ = draft.add_coauthor("bo")
+    (cy, di) = (draft.read_by("cy", ["Vicar"]), draft.read_by("di", ["", "", "", ""]))
+    draft.read_by("ed", [])
+    draft.set_removed("ed", true)
+    expect draft.author.open_tab("/").texts(css(".writing p, .writing footer > *"))
       == ["by ann and bo", "2 readers", "Taking reports"]
     expect cy.open_tab("/").texts(css(".reading footer > *"))
       == ["1 of 4 chapters", "“The Will” is next"]
@@ -39,15 +39,15 @@ test "the shelf shows how each book is getting on" with scenarios, test_tabs {
 
 test "an author has up to 100 books, and deleting one makes room for another" with scenarios {
   play(() => {
-    (bo, book) = (joined("bo"), listed_book())
-    book.author.send(Server.authors.invite(book.id, address_of("bo")))
+    (bo, draft) = (joined("bo"), listed_book())
+    draft.author.send(Server.authors.invite(draft.id, address_of("bo")))
     for n in 1..=100 { _ = bo.send(Server.books.start("Case {n}")) }
     too_many = "You can be an author of up to 100 books. Delete one first."
     expect bo.send(Server.books.start("One more")) fails e and e.message == too_many
-    expect bo.send(Server.authors.accept(book.id)) fails e and e.message == too_many
+    expect bo.send(Server.authors.accept(draft.id)) fails e and e.message == too_many
 
     bo.send(Server.books.delete(bo.send(Server.books.written())[0].id))
-    _ = bo.send(Server.authors.accept(book.id))
+    _ = bo.send(Server.authors.accept(draft.id))
     expect bo.send(Server.books.written()).size == 100
     expect bo.send(Server.books.start("One more")) fails e and e.message == too_many
   })
@@ -55,8 +55,8 @@ test "an author has up to 100 books, and deleting one makes room for another" wi
 
 test "an author renames their book" with scenarios, test_tabs {
   play(() => {
-    book = open_book()
-    tab = book.author.open_tab("/books/{book.id}/manuscript")
+    draft = open_book()
+    tab = draft.author.open_tab("/books/{draft.id}/manuscript")
     tab.type("Book title", "Low Water")
     tab.click("Rename")
     expect tab.texts(css("h1")) == ["Low Water"]
@@ -66,15 +66,15 @@ test "an author renames their book" with scenarios, test_tabs {
 test "only the author who started a book deletes it, and other books are untouched"
     with scenarios, test_tabs {
   play(() => {
-    (book, other) = (open_book(), open_book(author_name: "zed"))
-    (bo, cy) = (book.add_coauthor("bo"), book.read_by("cy", ["Vicar", "Niece"]))
-    book.mark_culprit("Niece")
+    (draft, other) = (open_book(), open_book(author_name: "zed"))
+    (bo, cy) = (draft.add_coauthor("bo"), draft.read_by("cy", ["Vicar", "Niece"]))
+    draft.mark_culprit("Niece")
     other.read_by("di", ["Butler"])
-    expect not bo.open_tab("/books/{book.id}/manuscript").is_visible("Delete this book")
-    expect bo.send(Server.books.delete(book.id)) fails e
+    expect not bo.open_tab("/books/{draft.id}/manuscript").is_visible("Delete this book")
+    expect bo.send(Server.books.delete(draft.id)) fails e
       and e.message == "Only the author who started this book can delete it."
 
-    tab = book.author.open_tab("/books/{book.id}/manuscript")
+    tab = draft.author.open_tab("/books/{draft.id}/manuscript")
     tab.click("Delete this book")
     tab.click("Delete")
     expect tab.address() == "/" and tab.count(css(".shelf li")) == 0

@@ -16,34 +16,34 @@ with scenarios
 
 test "two characters can't share a name, however it's typed" {
   play(() => {
-    book = listed_book()
-    (ann, niece) = (book.author, book.character("Niece"))
-    expect ann.send(Server.cast.add(book.id, Profile { name: " VICAR" })) fails e
+    draft = listed_book()
+    (ann, niece) = (draft.author, draft.character("Niece"))
+    expect ann.send(Server.cast.add(draft.id, Profile { name: " VICAR" })) fails e
       and e.message == "Another character has that name."
     as_vicar = Edit.of(niece.profile, Profile { name: "vicar" })
-    expect ann.send(Server.cast.update(book.id, niece.id, as_vicar)) fails e and e.kind is :invalid
+    expect ann.send(Server.cast.update(draft.id, niece.id, as_vicar)) fails e and e.kind is :invalid
 
     described = Profile { name: "Niece", about: "She inherits." }
-    _ = ann.send(Server.cast.update(book.id, niece.id, Edit.of(niece.profile, described)))
-    expect book.character("Niece").profile == described
+    _ = ann.send(Server.cast.update(draft.id, niece.id, Edit.of(niece.profile, described)))
+    expect draft.character("Niece").profile == described
   })
 }
 
 test "a name that only differs in its spaces is refused at its field, and so is “No one”" {
   play(() => {
-    book = listed_book()
-    (ann, butler) = (book.author, book.character("Butler"))
-    ann.send(Server.cast.add(book.id, Profile { name: "Tom Reed" }))
+    draft = listed_book()
+    (ann, butler) = (draft.author, draft.character("Butler"))
+    ann.send(Server.cast.add(draft.id, Profile { name: "Tom Reed" }))
     lookalikes: List<Name> = ["Tom  Reed", "tom\u{a0}reed", "No one", "no  ONE"]
     for name in lookalikes {
-      expect ann.send(Server.cast.add(book.id, Profile { name })) fails e and e.field == "name"
-      renaming = Server.cast.update(book.id, butler.id, Edit.of(butler.profile, Profile { name }))
+      expect ann.send(Server.cast.add(draft.id, Profile { name })) fails e and e.field == "name"
+      renaming = Server.cast.update(draft.id, butler.id, Edit.of(butler.profile, Profile { name }))
       expect ann.send(renaming) fails e and e.field == "name"
     }
 
-    ann.send(Server.cast.add(book.id, Profile { name: "TomReed" }))
-    ann.send(Server.cast.add(book.id, Profile { name: "Nobody" }))
-    expect book.story().cast.map(character => character.profile.name)
+    ann.send(Server.cast.add(draft.id, Profile { name: "TomReed" }))
+    ann.send(Server.cast.add(draft.id, Profile { name: "Nobody" }))
+    expect draft.story().cast.map(character => character.profile.name)
       == ["Vicar", "Butler", "Niece", "Stranger", "Tom Reed", "TomReed", "Nobody"]
   })
 }
@@ -69,7 +69,7 @@ fn Spelling.name(self) -> Name {
   Name.of("{text_of(@ends)}{cased}{text_of(@ends)}") else panic("it has a few letters")
 }
 
-// A book of Ann's with this cast, which has been saved without any check.
+// A first draft of Ann's with this cast, which has been saved without any check.
 fn saved_with(profiles: [Profile]) -> State {
   cast =
     List.filled_by(profiles.size, i => Character { id: CharacterId("{i}"), profile: profiles[i] })
@@ -138,71 +138,72 @@ test "a character may be renamed to another spelling of their own name" {
 
 test "a character can't first appear in a chapter that has gone" {
   play(() => {
-    book = listed_book()
-    last = book.chapter(4)
-    book.author.send(Server.chapters.remove(book.id, Seen.of(last)))
+    draft = listed_book()
+    last = draft.chapter(4)
+    draft.author.send(Server.chapters.remove(draft.id, Seen.of(last)))
     cook = Profile { name: "Cook", enters: last.id }
-    expect book.author.send(Server.cast.add(book.id, cook)) fails e
+    expect draft.author.send(Server.cast.add(draft.id, cook)) fails e
       and e.message == "That chapter has been removed."
   })
 }
 
-test "a book has up to 100 characters" {
+test "a draft has up to 100 characters" {
   play(() => {
-    book = listed_book()
+    draft = listed_book()
     for n in 5..=100 {
-      book.author.send(Server.cast.add(book.id, Profile { name: "Guest {n}" }))
+      draft.author.send(Server.cast.add(draft.id, Profile { name: "Guest {n}" }))
     }
 
-    expect book.author.send(Server.cast.add(book.id, Profile { name: "Gatecrasher" })) fails e
+    expect draft.author.send(Server.cast.add(draft.id, Profile { name: "Gatecrasher" })) fails e
       and e.message == "A book can have up to 100 characters."
   })
 }
 
 test "an author removes a character" {
   play(() => {
-    book = listed_book()
-    book.author.send(Server.cast.remove(book.id, Seen.of(book.character("Butler"))))
-    expect book.story().cast.map(character => character.profile.name)
+    draft = listed_book()
+    draft.author.send(Server.cast.remove(draft.id, Seen.of(draft.character("Butler"))))
+    expect draft.story().cast.map(character => character.profile.name)
       == ["Vicar", "Niece", "Stranger"]
   })
 }
 
 test "a character whom a reader has named can't be removed" {
   play(() => {
-    book = open_book()
-    book.read_by("bo", ["Butler", "Vicar"])
-    expect book.author.send(Server.cast.remove(book.id, Seen.of(book.character("Butler")))) fails e
-      and e.message == "A reader has named Butler, who now has to stay in the book."
-    book.author.send(Server.cast.remove(book.id, Seen.of(book.character("Niece"))))
+    draft = open_book()
+    draft.read_by("bo", ["Butler", "Vicar"])
+    expect draft.author.send(
+      Server.cast.remove(draft.id, Seen.of(draft.character("Butler")))
+    ) fails e and e.message == "A reader has named Butler, who now has to stay in the book."
+    draft.author.send(Server.cast.remove(draft.id, Seen.of(draft.character("Niece"))))
   })
 }
 
 test "a first appearance can be corrected, and only later reports and trails are held to it" {
   play(() => {
-    book = open_book()
-    book.lay_trail("Vicar", [1])
+    draft = open_book()
+    draft.lay_trail("Vicar", [1])
     (bo, vicar, trail) =
-      (book.read_by("bo", ["Vicar"]), book.character("Vicar"), book.solution().trails[0])
-    late = Profile { name: "Vicar", about: "Back from the dead", enters: book.chapter(4).id }
-    _ = book.author.send(Server.cast.update(book.id, vicar.id, Edit.of(vicar.profile, late)))
+      (draft.read_by("bo", ["Vicar"]), draft.character("Vicar"), draft.solution().trails[0])
+    late = Profile { name: "Vicar", about: "Back from the dead", enters: draft.chapter(4).id }
+    _ = draft.author.send(Server.cast.update(draft.id, vicar.id, Edit.of(vicar.profile, late)))
 
-    file = book.author.send(Server.findings.casefile(book.id))
+    file = draft.author.send(Server.findings.casefile(draft.id))
     expect file.readings[0].named() == [vicar.id] and file.solution.trails == [trail]
-    expect bo.send(Server.reading.notebook(book.id)).entries[0].suspect_name == "Vicar"
+    expect bo.send(Server.reading.notebook(draft.id)).entries[0].suspect_name == "Vicar"
 
     // Bo may stay with the vicar, but isn't sent the description, and can't come back to him early.
-    expect not bo.post_call(Server.reading.notebook(book.id)).contains("Back from the dead")
-    bo.send(book.reporting(2, "Butler"))
-    expect bo.send(book.reporting(3, "Vicar")) fails e
+    expect not bo.post_call(Server.reading.notebook(draft.id)).contains("Back from the dead")
+    bo.send(draft.reporting(2, "Butler"))
+    expect bo.send(draft.reporting(3, "Vicar")) fails e
       and e.message == "That character isn't among this chapter's suspects."
-    saving = Server.solutions.update_trail(book.id, trail.id, Edit.of(trail.plant, trail.plant))
-    expect book.author.send(saving) fails e
+    saving = Server.solutions.update_trail(draft.id, trail.id, Edit.of(trail.plant, trail.plant))
+    expect draft.author.send(saving) fails e
       and e.message == "Readers can't name Vicar before chapter 4."
 
     // The old trail doesn't stand in the way of other changes to the solution.
-    book.mark_culprit("Niece")
-    book.lay_trail("Butler", [2])
+    draft.mark_culprit("Niece")
+    draft.lay_trail("Butler", [2])
   })
 }
 
@@ -211,11 +212,11 @@ test "a first appearance can be corrected, and only later reports and trails are
 test "the findings still count a report and a trail from before a corrected first appearance"
     with test_tabs {
   play(() => {
-    book = open_book()
-    book.lay_trail("Stranger", [3])
-    book.read_by("bo", ["", "", "Stranger"])
-    book.set_entrance("Stranger", 4)
-    tab = book.author.open_tab("/books/{book.id}")
+    draft = open_book()
+    draft.lay_trail("Stranger", [3])
+    draft.read_by("bo", ["", "", "Stranger"])
+    draft.set_entrance("Stranger", 4)
+    tab = draft.author.open_tab("/books/{draft.id}")
     expect tab.texts(css(".camp h4, .trail .score"))
       == ["Stranger 1 of 1", "Won over 1 of 1 reader"]
   })
@@ -223,8 +224,8 @@ test "the findings still count a report and a trail from before a corrected firs
 
 test "an author adds a latecomer, edits them and removes them" with test_tabs {
   play(() => {
-    book = listed_book()
-    tab = book.author.open_tab("/books/{book.id}/manuscript")
+    draft = listed_book()
+    tab = draft.author.open_tab("/books/{draft.id}/manuscript")
     tab.type("New character", "Vicar")
     tab.click("Add character")
     expect tab.is_visible("Another character has that name.")

@@ -10,59 +10,59 @@ with scenarios
 
 test "an author retitles, moves and removes chapters" {
   play(() => {
-    book = listed_book()
-    (ann, arrival, will) = (book.author, book.chapter(1), book.chapter(2))
-    _ = ann.send(Server.chapters.retitle(book.id, arrival.id, Edit.of("Arrival", "Fog")))
-    ann.send(Server.chapters.move(book.id, arrival.id, book.chapter(4).id))
-    expect book.titles() == ["The Will", "Low Tide", "Fog", "Unmasked"]
-    ann.send(Server.chapters.move(book.id, will.id, none))
-    expect book.titles() == ["Low Tide", "Fog", "Unmasked", "The Will"]
-    ann.send(Server.chapters.remove(book.id, Seen.of(will)))
-    expect book.titles() == ["Low Tide", "Fog", "Unmasked"]
+    draft = listed_book()
+    (ann, arrival, will) = (draft.author, draft.chapter(1), draft.chapter(2))
+    _ = ann.send(Server.chapters.retitle(draft.id, arrival.id, Edit.of("Arrival", "Fog")))
+    ann.send(Server.chapters.move(draft.id, arrival.id, draft.chapter(4).id))
+    expect draft.titles() == ["The Will", "Low Tide", "Fog", "Unmasked"]
+    ann.send(Server.chapters.move(draft.id, will.id, none))
+    expect draft.titles() == ["Low Tide", "Fog", "Unmasked", "The Will"]
+    ann.send(Server.chapters.remove(draft.id, Seen.of(will)))
+    expect draft.titles() == ["Low Tide", "Fog", "Unmasked"]
 
     // These come from a screen that's out of date.
-    expect ann.send(Server.chapters.move(book.id, arrival.id, will.id)) fails e
+    expect ann.send(Server.chapters.move(draft.id, arrival.id, will.id)) fails e
       and e.message == "That chapter has been removed."
-    expect ann.send(Server.chapters.remove(book.id, Seen.of(arrival))) fails e
+    expect ann.send(Server.chapters.remove(draft.id, Seen.of(arrival))) fails e
       and e.code == "changed_elsewhere"
-    expect book.titles() == ["Low Tide", "Fog", "Unmasked"]
+    expect draft.titles() == ["Low Tide", "Fog", "Unmasked"]
   })
 }
 
 test "a chapter in which someone first appears can't be removed" {
   play(() => {
-    book = listed_book()
-    expect book.author.send(Server.chapters.remove(book.id, Seen.of(book.chapter(3)))) fails e
+    draft = listed_book()
+    expect draft.author.send(Server.chapters.remove(draft.id, Seen.of(draft.chapter(3)))) fails e
       and e.message == "Stranger first appears in this chapter. Change that first."
   })
 }
 
-test "a book has up to 200 chapters" {
+test "a draft has up to 200 chapters" {
   play(() => {
-    book = listed_book()
-    book.author.send(Server.chapters.add(book.id, List.filled(196, "")))
-    expect book.author.send(Server.chapters.add(book.id, [""])) fails e
+    draft = listed_book()
+    draft.author.send(Server.chapters.add(draft.id, List.filled(196, "")))
+    expect draft.author.send(Server.chapters.add(draft.id, [""])) fails e
       and e.message == "A book can have up to 200 chapters."
   })
 }
 
 test "a chapter that has a report keeps its place, even if that reader is removed" with test_tabs {
   play(() => {
-    book = open_book()
-    book.read_by("bo", ["", ""])
-    book.set_removed("bo", each(false, true))
-    (ann, will, tide) = (book.author, book.chapter(2), book.chapter(3))
+    draft = open_book()
+    draft.read_by("bo", ["", ""])
+    draft.set_removed("bo", each(false, true))
+    (ann, will, tide) = (draft.author, draft.chapter(2), draft.chapter(3))
     for shift in [
-      Server.chapters.move(book.id, will.id, none),
-      Server.chapters.move(book.id, tide.id, will.id),
-      Server.chapters.remove(book.id, Seen.of(will)),
+      Server.chapters.move(draft.id, will.id, none),
+      Server.chapters.move(draft.id, tide.id, will.id),
+      Server.chapters.remove(draft.id, Seen.of(will)),
     ] {
       expect ann.send(shift) fails e
         and e.message == "A reader has reported on chapter 2, so it has to stay where it is."
     }
 
-    ann.send(Server.chapters.move(book.id, tide.id, none))
-    tab = ann.open_tab("/books/{book.id}/manuscript")
+    ann.send(Server.chapters.move(draft.id, tide.id, none))
+    tab = ann.open_tab("/books/{draft.id}/manuscript")
     expect tab.texts(css(".chapter p")) == ["Arrival", "The Will", "Unmasked", "Low Tide"]
     expect tab.is_disabled("Remove chapter 2") and not tab.is_disabled("Remove chapter 3")
   })
@@ -70,11 +70,12 @@ test "a chapter that has a report keeps its place, even if that reader is remove
 
 test "if a chapter is moved just as it's reported on, one of the two is refused" {
   play(() => {
-    book = open_book()
-    (bo, answer) = (book.add_reader("bo"), book.reporting(1, "Vicar"))
-    moving = Server.chapters.move(book.id, book.chapter(1).id, none)
+    draft = open_book()
+    (bo, answer) = (draft.add_reader("bo"), draft.reporting(1, "Vicar"))
+    moving = Server.chapters.move(draft.id, draft.chapter(1).id, none)
     simulate(only: [], () => {
-      (reported, moved) = tasks.all(() => bo.post_call(answer), () => book.author.post_call(moving))
+      (reported, moved) =
+        tasks.all(() => bo.post_call(answer), () => draft.author.post_call(moving))
       expect [reported.status(), moved.status()].sorted() == [200, 400]
     })
   })
@@ -84,10 +85,10 @@ test "if a chapter is moved just as it's reported on, one of the two is refused"
 
 test "an author is told why some chapters are locked, with no need for a pointer" with test_tabs {
   play(() => {
-    (book, why) = (open_book(), "A chapter that has reports keeps its place.")
-    tab = book.author.open_tab("/books/{book.id}/manuscript")
+    (draft, why) = (open_book(), "A chapter that has reports keeps its place.")
+    tab = draft.author.open_tab("/books/{draft.id}/manuscript")
     expect not tab.is_visible(why)
-    book.read_by("bo", [""])
+    draft.read_by("bo", [""])
     tab.reload()
     expect tab.is_visible(why)
   })

@@ -5,7 +5,7 @@ import unicode
 import server/scenarios { wait }
 import ../share/guess { Sureness }
 import ../share/words { Name }
-import ./fixture { book_with, TestBook }
+import ./fixture { book_with, TestDraft }
 import ./main { play }
 
 with scenarios, test_tabs
@@ -17,7 +17,7 @@ const cast: List<Name> = [
 
 // Each reader starts on a different one of the first `suspects` characters, as far as they go
 // round, and then switches at random.
-fn made_up_book(seed: Int, chapter_count: Size, readers: Int, suspects: Int) -> TestBook {
+fn made_up_book(seed: Int, chapter_count: Size, readers: Int, suspects: Int) -> TestDraft {
   var rng = random.new(seed)
   book = book_with(chapter_count, cast)
   book.mark_culprit("Niece")
@@ -33,7 +33,7 @@ fn made_up_book(seed: Int, chapter_count: Size, readers: Int, suspects: Int) -> 
   book
 }
 
-fn novel() -> TestBook {
+fn novel() -> TestDraft {
   made_up_book(1, chapter_count: 28, readers: 14, suspects: 14)
 }
 

@@ -5,13 +5,13 @@ import server/scenarios { wait }
 import ../share/words { Name }
 import ./chapters
 import ./findings
-import ./fixture { book_with, book_with_epilogue, naming, six_chapter_book, TestBook }
+import ./fixture { book_with, book_with_epilogue, naming, six_chapter_book, TestDraft }
 import ./main { play }
 import ./solutions
 
 with scenarios, test_tabs
 
-pub fn open_comparison(draft: TestBook) -> BrowserTab {
+pub fn open_comparison(draft: TestDraft) -> BrowserTab {
   draft.author.open_tab("/books/{draft.id}/compare")
 }
 

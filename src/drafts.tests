@@ -6,7 +6,7 @@ import ./account { joined }
 import ./authors
 import ./books
 import ./findings
-import ./fixture { address_of, listed_book, open_book, TestBook }
+import ./fixture { address_of, listed_book, open_book, TestDraft }
 import ./joining
 import ./main { play }
 import ./readers
@@ -125,7 +125,7 @@ test "deleting a book, from any of its drafts, deletes them all and no other boo
 
 // ## Discarding
 
-fn refusal_to_discard(draft: TestBook) -> Text {
+fn refusal_to_discard(draft: TestDraft) -> Text {
   _ = draft.author.send(Server.drafts.discard(draft.id)) catch refusal { return refusal.message }
   ""
 }
@@ -229,7 +229,7 @@ test "accepting an invitation opens the newest draft" with test_tabs {
 test "from draft 2, readers see the draft's number beside the title" with test_tabs {
   play(() => {
     (first, bo) = (listed_book(), joined("bo"))
-    titled: List<(TestBook, Text)> = [
+    titled: List<(TestDraft, Text)> = [
       (first, "Death of ann"),
       (first.next_draft(), "Death of ann (draft 2)"),
     ]

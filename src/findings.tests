@@ -1,7 +1,7 @@
 import test_tabs { BrowserTab, css, open_tab }
 import server/scenarios { becomes_true }
 import ./chapters
-import ./fixture { book_with_epilogue, listed_book, naming, open_book, six_chapter_book, TestBook }
+import ./fixture { book_with_epilogue, listed_book, naming, open_book, six_chapter_book, TestDraft }
 import ./main { play }
 
 with scenarios
@@ -25,7 +25,7 @@ test "the casefile has the reports of this book's readers, unless they were remo
 // ## Through the page
 
 // The niece did it. Every figure in the tests below was worked out by hand from these reports.
-fn well_read_book() -> TestBook {
+fn well_read_book() -> TestDraft {
   book = open_book()
   book.mark_culprit("Niece")
   book.read_by("bo", ["Niece", "Vicar", "Niece", "Niece"])

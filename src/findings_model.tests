@@ -10,7 +10,7 @@ import ./account { joined }
 import ./books
 import ./cast
 import ./chapters
-import ./fixture { TestBook }
+import ./fixture { TestDraft }
 import ./main { play }
 import ./own_path { legend_on, line_on, open_path, summary_on }
 
@@ -83,9 +83,9 @@ fn book_with_closed_case(seed: Int) -> ModelBook {
 }
 
 // It also returns a client for each of the model's readers.
-fn put_on_server(model: ModelBook) -> (TestBook, List<TestClient>) {
+fn put_on_server(model: ModelBook) -> (TestDraft, List<TestClient>) {
   ann = joined("ann")
-  book = TestBook { id: ann.send(Server.books.start("Fog")), author: ann }
+  book = TestDraft { id: ann.send(Server.books.start("Fog")), author: ann }
   book.author.send(Server.chapters.add(book.id, List.filled(model.chapter_count, "")))
   for name in ["Vicar", "Niece", "Butler"] {
     book.author.send(Server.cast.add(book.id, Profile { name }))

@@ -1,4 +1,4 @@
-// The book that most scenes begin with, and steps that they share.
+// The books that scenes begin with, and steps that they share.
 import calls { Edit, ExportCall }
 import test_tabs { BrowserTab }
 import server/scenarios { TestClient }
@@ -17,42 +17,43 @@ import ./readers
 import ./reading
 import ./solutions
 
-// `id` is that of one of its drafts.
-pub data TestBook { id: Text, author: TestClient }
+// One draft of a book, with the author who started it. A function that's named for a book starts
+// one, and returns its first draft.
+pub data TestDraft { id: Text, author: TestClient }
 
 // It has four chapters and four characters, of whom the Stranger only appears in chapter 3.
-pub fn listed_book(author_name: Str = "ann") -> TestBook {
+pub fn listed_book(author_name: Str = "ann") -> TestDraft {
   author = joined(author_name)
-  book = TestBook { id: author.send(Server.books.start("Death of {author_name}")), author }
-  book.author.send(Server.chapters.add(book.id, ["Arrival", "The Will", "Low Tide", "Unmasked"]))
-  stranger = Profile { name: "Stranger", enters: book.chapter(3).id }
+  draft = TestDraft { id: author.send(Server.books.start("Death of {author_name}")), author }
+  draft.author.send(Server.chapters.add(draft.id, ["Arrival", "The Will", "Low Tide", "Unmasked"]))
+  stranger = Profile { name: "Stranger", enters: draft.chapter(3).id }
   for name in ["Vicar", "Butler", "Niece"] {
-    book.author.send(Server.cast.add(book.id, Profile { name }))
+    draft.author.send(Server.cast.add(draft.id, Profile { name }))
   }
 
-  book.author.send(Server.cast.add(book.id, stranger))
-  book
+  draft.author.send(Server.cast.add(draft.id, stranger))
+  draft
 }
 
-pub fn TestBook.story(self) -> Story { @author.send(Server.books.manuscript(@id)).story }
+pub fn TestDraft.story(self) -> Story { @author.send(Server.books.manuscript(@id)).story }
 
-pub fn TestBook.chapter(self, number: Int) -> Chapter { @story().chapters[number - 1] }
+pub fn TestDraft.chapter(self, number: Int) -> Chapter { @story().chapters[number - 1] }
 
-pub fn TestBook.character(self, name: Str) -> Character {
+pub fn TestDraft.character(self, name: Str) -> Character {
   @story().cast.first_where(character => character.profile.name == name) else panic("no {name}")
 }
 
-pub fn TestBook.titles(self) -> List<Text> { @story().chapters.map(chapter => chapter.title) }
+pub fn TestDraft.titles(self) -> List<Text> { @story().chapters.map(chapter => chapter.title) }
 
-pub fn TestBook.set_entrance(self, name: Str, number: Int) {
+pub fn TestDraft.set_entrance(self, name: Str, number: Int) {
   Character { id, profile } = @character(name)
   change = Edit.of(profile, Profile { ..profile, enters: @chapter(number).id })
   _ = @author.send(Server.cast.update(@id, id, change))
 }
 
-pub fn TestBook.solution(self) -> Solution { @author.send(Server.solutions.get(@id)) }
+pub fn TestDraft.solution(self) -> Solution { @author.send(Server.solutions.get(@id)) }
 
-pub fn TestBook.marking_culprit(
+pub fn TestDraft.marking_culprit(
   self,
   name: Str,
   reveal_chapter: Int? = none,
@@ -62,16 +63,16 @@ pub fn TestBook.marking_culprit(
   Server.solutions.set_ending(@id, Edit.of(@solution().ending, ending))
 }
 
-pub fn TestBook.mark_culprit(self, name: Str, reveal_chapter: Int? = none) {
+pub fn TestDraft.mark_culprit(self, name: Str, reveal_chapter: Int? = none) {
   _ = @author.send(@marking_culprit(name, reveal_chapter: reveal_chapter))
 }
 
-pub fn TestBook.lay_trail(self, name: Str, numbers: [Int], clue: Text = "") {
+pub fn TestDraft.lay_trail(self, name: Str, numbers: [Int], clue: Text = "") {
   plant = Plant { suspect: @character(name).id, chapters: numbers.map(n => @chapter(n).id), clue }
   @author.send(Server.solutions.add_trail(@id, plant))
 }
 
-pub fn TestBook.edit_trail(self, position: Int, name: Str, numbers: [Int]) {
+pub fn TestDraft.edit_trail(self, position: Int, name: Str, numbers: [Int]) {
   Trail { id, plant } = @solution().trails[position]
   changed = Plant {
     ..plant,
@@ -82,18 +83,19 @@ pub fn TestBook.edit_trail(self, position: Int, name: Str, numbers: [Int]) {
   _ = @author.send(Server.solutions.update_trail(@id, id, Edit.of(plant, changed)))
 }
 
-pub fn TestBook.add_coauthor(self, name: Str) -> TestClient {
+// This has to be draft 1, whose id is the one that an invitation is accepted by.
+pub fn TestDraft.add_coauthor(self, name: Str) -> TestClient {
   coauthor = joined(name)
   @author.send(Server.authors.invite(@id, address_of(name)))
   _ = coauthor.send(Server.authors.accept(@id))
   coauthor
 }
 
-pub fn TestBook.next_draft(self) -> TestBook {
-  TestBook { ..self, id: @author.send(Server.drafts.start_next(@id)) }
+pub fn TestDraft.next_draft(self) -> TestDraft {
+  TestDraft { ..self, id: @author.send(Server.drafts.start_next(@id)) }
 }
 
-pub fn TestBook.open_next_draft(self) -> TestBook {
+pub fn TestDraft.open_next_draft(self) -> TestDraft {
   draft = @next_draft()
   draft.set_open(true)
   draft
@@ -101,40 +103,40 @@ pub fn TestBook.open_next_draft(self) -> TestBook {
 
 pub fn address_of(name: Str) -> Text { "{name}@example.com" }
 
-pub fn TestBook.open_findings(self) -> BrowserTab { @author.open_tab("/books/{@id}") }
+pub fn TestDraft.open_findings(self) -> BrowserTab { @author.open_tab("/books/{@id}") }
 
-pub fn TestBook.code(self) -> Text { @author.send(Server.readers.panel(@id)).code }
+pub fn TestDraft.code(self) -> Text { @author.send(Server.readers.panel(@id)).code }
 
-pub fn TestBook.set_open(self, is_open: Bool) {
+pub fn TestDraft.set_open(self, is_open: Bool) {
   @author.send(Server.readers.set_open(@id, is_open))
 }
 
-pub fn TestBook.add_reader(self, name: Str) -> TestClient {
+pub fn TestDraft.add_reader(self, name: Str) -> TestClient {
   reader = joined(name)
   @admit(reader)
   reader
 }
 
-pub fn TestBook.admit(self, reader: TestClient) { _ = reader.send(Server.joining.join(@code())) }
+pub fn TestDraft.admit(self, reader: TestClient) { _ = reader.send(Server.joining.join(@code())) }
 
-pub fn TestBook.reader_id(self, name: Str) -> Text {
+pub fn TestDraft.reader_id(self, name: Str) -> Text {
   everyone = @author.send(Server.readers.panel(@id)).readers
   everyone.first_where(reader => reader.name == name)?.id else panic("no {name}")
 }
 
-pub fn TestBook.set_removed(self, name: Str, is_removed: Bool) {
+pub fn TestDraft.set_removed(self, name: Str, is_removed: Bool) {
   @author.send(Server.readers.set_removed(@id, @reader_id(name), is_removed))
 }
 
 // The same book, taking reports.
-pub fn open_book(author_name: Str = "ann") -> TestBook {
-  book = listed_book(author_name: author_name)
-  book.set_open(true)
-  book
+pub fn open_book(author_name: Str = "ann") -> TestDraft {
+  draft = listed_book(author_name: author_name)
+  draft.set_open(true)
+  draft
 }
 
 // A report that names a character, or no one if `name` is "".
-pub fn TestBook.reporting(
+pub fn TestDraft.reporting(
   self,
   number: Int,
   name: Str,
@@ -146,38 +148,41 @@ pub fn TestBook.reporting(
 }
 
 // Adds a reader, who names these suspects after the first chapters.
-pub fn TestBook.read_by(self, name: Str, suspects: [Str]) -> ignorable TestClient {
+pub fn TestDraft.read_by(self, name: Str, suspects: [Str]) -> ignorable TestClient {
   reader = @add_reader(name)
   @report_as(reader, suspects)
   reader
 }
 
-pub fn TestBook.report_as(self, reader: TestClient, suspects: [Str], from: Int = 1) {
+pub fn TestDraft.report_as(self, reader: TestClient, suspects: [Str], from: Int = 1) {
   for i, suspect in suspects { reader.send(@reporting(from + i, suspect)) }
 }
 
 // It's taking reports on six chapters. The Niece did it, and everyone is there from the start.
-pub fn six_chapter_book(reveal_chapter: Int? = none) -> TestBook {
-  book = book_with(6, ["Niece", "Vicar", "Butler"])
-  book.mark_culprit("Niece", reveal_chapter: reveal_chapter)
-  book
+pub fn six_chapter_book(reveal_chapter: Int? = none) -> TestDraft {
+  draft = book_with(6, ["Niece", "Vicar", "Butler"])
+  draft.mark_culprit("Niece", reveal_chapter: reveal_chapter)
+  draft
 }
 
 // It's taking reports, and has no solution yet.
-pub fn book_with(chapter_count: Size, names: [Name]) -> TestBook {
+pub fn book_with(chapter_count: Size, names: [Name]) -> TestDraft {
   author = joined("ann")
-  book = TestBook { id: author.send(Server.books.start("Fog")), author }
-  book.author.send(Server.chapters.add(book.id, List.filled(chapter_count, "")))
-  for name in names { book.author.send(Server.cast.add(book.id, Profile { name })) }
-  book.set_open(true)
-  book
+  draft = TestDraft { id: author.send(Server.books.start("Fog")), author }
+  draft.author.send(Server.chapters.add(draft.id, List.filled(chapter_count, "")))
+  for name in names {
+    draft.author.send(Server.cast.add(draft.id, Profile { name }))
+  }
+
+  draft.set_open(true)
+  draft
 }
 
 // It's taking reports on six chapters. Dr Lorne did it, and that's revealed in chapter 5.
-pub fn book_with_epilogue() -> TestBook {
-  book = book_with(6, ["Dr Lorne", "Mrs Finch", "Tom Reed"])
-  book.mark_culprit("Dr Lorne", reveal_chapter: 5)
-  book
+pub fn book_with_epilogue() -> TestDraft {
+  draft = book_with(6, ["Dr Lorne", "Mrs Finch", "Tom Reed"])
+  draft.mark_culprit("Dr Lorne", reveal_chapter: 5)
+  draft
 }
 
 // A reader's suspects in that book, given a letter for each report.

@@ -8,15 +8,15 @@ const out_of_reach = "[data-tip]:not(button, a, label, [role=img])"
 
 test "each tooltip is on something that the keyboard can reach" with scenarios, test_tabs {
   play(() => {
-    book = open_book()
-    book.mark_culprit("Niece")
-    book.lay_trail("Vicar", [1])
-    reader = book.read_by("bo", ["Vicar", "Niece"])
+    draft = open_book()
+    draft.mark_culprit("Niece")
+    draft.lay_trail("Vicar", [1])
+    reader = draft.read_by("bo", ["Vicar", "Niece"])
     for section in ["", "/manuscript", "/solution", "/people"] {
-      expect book.author.open_tab("/books/{book.id}{section}").count(css(out_of_reach)) == 0
+      expect draft.author.open_tab("/books/{draft.id}{section}").count(css(out_of_reach)) == 0
     }
 
-    tab = reader.open_tab("/read/{book.id}")
+    tab = reader.open_tab("/read/{draft.id}")
     tab.click("I've finished “Low Tide”")
     expect tab.count(css(out_of_reach)) == 0
   })

@@ -4,12 +4,12 @@ import test_tabs { BrowserTab, css }
 import server/scenarios
 import ../share/words { ChapterTitle }
 import ./chapters
-import ./fixture { book_with, TestBook }
+import ./fixture { book_with, TestDraft }
 import ./main { play }
 
 with scenarios, test_tabs
 
-fn book_of(titles: List<ChapterTitle>) -> TestBook {
+fn book_of(titles: List<ChapterTitle>) -> TestDraft {
   book = book_with(titles.size, ["Dr Lorne", "Mrs Finch", "Tom Reed"])
   for i, chapter in book.story().chapters {
     _ = book.author.send(Server.chapters.retitle(book.id, chapter.id, Edit.of("", titles[i])))

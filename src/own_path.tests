@@ -8,7 +8,7 @@ import ../share/words { Name }
 import ./cast
 import ./chapters
 import ./comparing { texts_on }
-import ./fixture { book_with, TestBook }
+import ./fixture { book_with, TestDraft }
 import ./main { play }
 
 with scenarios, test_tabs
@@ -18,13 +18,13 @@ const vane = "Dr Vane"
 const finch = "Mrs Finch"
 const reed = "Tom Reed"
 
-fn lornes_book() -> TestBook {
+fn lornes_book() -> TestDraft {
   book = book_with(6, [lorne, finch, reed])
   book.mark_culprit(lorne)
   book
 }
 
-pub fn open_path(book: TestBook, reader: TestClient) -> BrowserTab {
+pub fn open_path(book: TestDraft, reader: TestClient) -> BrowserTab {
   reader.open_tab("/read/{book.id}")
 }
 
@@ -69,7 +69,7 @@ test "a reader's path follows their reports and the book" {
   })
 }
 
-fn bo_reads_half(book: TestBook, bo: TestClient, tab: BrowserTab) {
+fn bo_reads_half(book: TestDraft, bo: TestClient, tab: BrowserTab) {
   bo.send(book.reporting(1, reed, sureness: :very))
   expect texts_on(tab, "h2") == ["Now read chapter 2", "Your path", "Your notebook"]
   expect summary_on(tab) == ["No switches"] and legend_on(tab) == [reed]
@@ -89,7 +89,7 @@ fn bo_reads_half(book: TestBook, bo: TestClient, tab: BrowserTab) {
   expect heights[2] > heights[0] > heights[1] > 0.0
 }
 
-fn bo_finishes(book: TestBook, bo: TestClient, tab: BrowserTab) {
+fn bo_finishes(book: TestDraft, bo: TestClient, tab: BrowserTab) {
   book.report_as(bo, [lorne; 2], from: 4)
   expect summary_on(tab) == ["3 switches"] and line_on(tab) == []
 
@@ -101,7 +101,7 @@ fn bo_finishes(book: TestBook, bo: TestClient, tab: BrowserTab) {
     == ["bo", "3", "Solved at chapter 4"]
 }
 
-fn others_finish(book: TestBook) {
+fn others_finish(book: TestDraft) {
   cys = open_path(book, book.read_by("cy", [lorne, lorne, lorne, lorne, "", lorne]))
   expect summary_on(cys) == ["2 switches", "You settled on Dr Lorne at chapter 6."]
   expect line_on(cys) == [6]
@@ -117,7 +117,7 @@ fn others_finish(book: TestBook) {
   expect blocks_on(eds) == "0 0 0 0 0 0" and line_on(eds) == [] and legend_on(eds) == ["No one"]
 }
 
-fn the_book_changes(book: TestBook, bo: TestClient, tab: BrowserTab) {
+fn the_book_changes(book: TestDraft, bo: TestClient, tab: BrowserTab) {
   Character { id, profile } = book.character(lorne)
   _ = book.author.send(Server.cast.update(book.id, id, Edit.of(profile, Profile { name: vane })))
   expect legend_on(tab) == [reed, finch, vane, "No one"]
@@ -139,7 +139,7 @@ fn expect_bos_whole_path(tab: BrowserTab) {
   expect blocks_on(tab) == "2 0 3 4 4 4 4" and line_on(tab) == [4, 5, 6, 7]
 }
 
-fn bo_returns(first: TestBook, bo: TestClient, first_tab: BrowserTab) {
+fn bo_returns(first: TestDraft, bo: TestClient, first_tab: BrowserTab) {
   second = first.open_next_draft()
   second.admit(bo)
   tab = open_path(second, bo)

@@ -10,13 +10,13 @@ with scenarios, test_tabs
 
 test "an author sees how far each reader has got, and removes one and brings them back" {
   play(() => {
-    book = open_book()
-    bo = book.read_by("bo", ["Vicar"])
+    draft = open_book()
+    bo = draft.read_by("bo", ["Vicar"])
     wait(2h)
-    bo.send(book.reporting(2, ""))
+    bo.send(draft.reporting(2, ""))
     wait(3h)
-    book.read_by("cy", [])
-    tab = book.author.open_tab("/books/{book.id}/people")
+    draft.read_by("cy", [])
+    tab = draft.author.open_tab("/books/{draft.id}/people")
     expect tab.texts(css(".readers strong")) == ["bo", "cy"]
     expect tab.texts(css(".readers small"))
       == ["Reported on chapter 2, 3 hours ago", "No reports yet"]
@@ -28,19 +28,19 @@ test "an author sees how far each reader has got, and removes one and brings the
   })
 }
 
-test "the slips have the book's latest code" {
+test "the slips have the draft's latest code" {
   play(() => {
-    book = open_book()
-    (old_code, tab) = (book.code(), book.author.open_tab("/books/{book.id}/people"))
+    draft = open_book()
+    (old_code, tab) = (draft.code(), draft.author.open_tab("/books/{draft.id}/people"))
     tab.click("Replace code")
     tab.click("Replace")
     tab.click("Print slips")
-    expect book.code() != old_code
-    expect tab.texts(css(".slip .reader-code")) == List.filled(4, reader_code.shown(book.code()))
+    expect draft.code() != old_code
+    expect tab.texts(css(".slip .reader-code")) == List.filled(4, reader_code.shown(draft.code()))
   })
 }
 
-test "a book can't take reports until there's something to report on" {
+test "a draft can't take reports until there's something to report on" {
   play(() => {
     ann = joined("ann")
     tab = ann.open_tab("/books/{ann.send(Server.books.start("Fog"))}/people")
@@ -52,8 +52,8 @@ test "a book can't take reports until there's something to report on" {
 
 test "an author stops taking reports, and starts again" {
   play(() => {
-    book = open_book()
-    tab = book.author.open_tab("/books/{book.id}/people")
+    draft = open_book()
+    tab = draft.author.open_tab("/books/{draft.id}/people")
     tab.click("Stop taking reports")
     expect tab.is_visible("Closed")
     tab.click("Start taking reports")
@@ -61,11 +61,11 @@ test "an author stops taking reports, and starts again" {
   })
 }
 
-test "the link that an author copies leads to the book" {
+test "the link that an author copies leads to the draft" {
   play(() => {
-    book = open_book()
-    tab = book.author.open_tab("/books/{book.id}/people")
+    draft = open_book()
+    tab = draft.author.open_tab("/books/{draft.id}/people")
     tab.click("Copy link")
-    expect (tab.copied() else "").ends_with("/join/{reader_code.shown(book.code())}")
+    expect (tab.copied() else "").ends_with("/join/{reader_code.shown(draft.code())}")
   })
 }

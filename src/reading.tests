@@ -4,12 +4,12 @@ import tasks
 import test_tabs { BrowserTab, css }
 import server/scenarios { becomes_true, kill, start, TestClient, wait }
 import ./chapters
-import ./fixture { book_with, book_with_epilogue, listed_book, naming, open_book, TestBook }
+import ./fixture { book_with, book_with_epilogue, listed_book, naming, open_book, TestDraft }
 import ./main { play }
 
 with scenarios
 
-fn named_by(reader: TestClient, book: TestBook) -> List<Text> {
+fn named_by(reader: TestClient, book: TestDraft) -> List<Text> {
   reader.send(Server.reading.notebook(book.id)).entries.map(entry => entry.suspect_name else "")
 }
 
@@ -233,7 +233,7 @@ test "a reader who is waiting gets their question when the book opens" with test
 }
 
 // What their shelf says of a draft, and then the heading of its screen.
-fn told(reader: TestClient, draft: TestBook) -> List<Text> {
+fn told(reader: TestClient, draft: TestDraft) -> List<Text> {
   reader.open_tab("/").texts(css("a[href='/read/{draft.id}'] .status"))
     + reader.open_tab("/read/{draft.id}").texts(css(".rest h2"))
 }

@@ -19,12 +19,13 @@ fn refusal_of<T: Owned>(sender: TestClient, call: ExportCall<T>) -> (Text, Text?
 
 test "a call from a screen that's out of date is told what has been removed" {
   play(() => {
-    book = book_with_epilogue()
-    book.lay_trail("Mrs Finch", [2])
-    (id, ann, bo) = (book.id, book.author, book.add_reader("bo"))
-    (chapter, tom, trail) = (book.chapter(1), book.character("Tom Reed"), book.solution().trails[0])
-    (on_first, naming_tom) = (book.reporting(1, "Mrs Finch"), book.reporting(2, "Tom Reed"))
-    revealing = book.marking_culprit("Dr Lorne", reveal_chapter: 1)
+    draft = book_with_epilogue()
+    draft.lay_trail("Mrs Finch", [2])
+    (id, ann, bo) = (draft.id, draft.author, draft.add_reader("bo"))
+    (chapter, tom, trail) =
+      (draft.chapter(1), draft.character("Tom Reed"), draft.solution().trails[0])
+    (on_first, naming_tom) = (draft.reporting(1, "Mrs Finch"), draft.reporting(2, "Tom Reed"))
+    revealing = draft.marking_culprit("Dr Lorne", reveal_chapter: 1)
     removing_chapter = Server.chapters.remove(id, Seen.of(chapter))
     removing_tom = Server.cast.remove(id, Seen.of(tom))
     removing_trail = Server.solutions.remove_trail(id, Seen.of(trail))

@@ -4,19 +4,19 @@ import test_tabs { BrowserTab, css }
 import server/scenarios { wait }
 import ./account { joined }
 import ./findings
-import ./fixture { open_book, six_chapter_book, TestBook }
+import ./fixture { open_book, six_chapter_book, TestDraft }
 import ./main { play }
 import ./readers
 
 with scenarios
 
 // The names of those who count in a draft's findings, and of those who are listed apart.
-fn counted_and_apart(draft: TestBook) -> (List<Text>, List<Text>) {
+fn counted_and_apart(draft: TestDraft) -> (List<Text>, List<Text>) {
   file = draft.author.send(Server.findings.casefile(draft.id))
   (file.readings.map(it => it.name), file.returning.map(it => it.name))
 }
 
-fn marked_returning(draft: TestBook) -> List<Text> {
+fn marked_returning(draft: TestDraft) -> List<Text> {
   everyone = draft.author.send(Server.readers.panel(draft.id)).readers
   everyone.filter(it => it.is_returning).map(it => it.name)
 }

@@ -9,7 +9,7 @@ import ./cast
 import ./chapters
 import ./comparing { open_comparison, texts_on, trails_on }
 import ./drafts
-import ./fixture { six_chapter_book, TestBook }
+import ./fixture { six_chapter_book, TestDraft }
 import ./joining
 import ./main { play }
 import ./readers
@@ -19,8 +19,8 @@ with scenarios, test_tabs
 
 // `compare` is a tab that stays open on draft 2's comparison.
 data Rewrite {
-  first: TestBook,
-  second: TestBook,
+  first: TestDraft,
+  second: TestDraft,
   compare: BrowserTab,
   al: TestClient,
   bo: TestClient,
@@ -79,7 +79,7 @@ fn start_second_draft() -> Rewrite {
   // Ann's request is on its way when Al's arrives.
   anns_tab.set_network(:late_request(2s))
   anns_tab.click("Start the next draft")
-  second = TestBook { id: al.send(Server.drafts.start_next(first.id)), author: ann }
+  second = TestDraft { id: al.send(Server.drafts.start_next(first.id)), author: ann }
   anns_tab.set_network(:ok)
   expect texts_on(anns_tab, ".drafts > button")[0] == "Draft 2 of 2"
   expect anns_tab.is_visible("Being prepared") and second.code() != first.code()
@@ -199,7 +199,7 @@ fn Rewrite.go_on_to_ten_and_delete(self, gus: TestClient) {
   third.admit(@cy)
   expect ann.send(Server.readers.panel(third.id)).readers.map(it => it.is_returning) == [true]
 
-  var all: List<TestBook> = [@first, @second, third]
+  var all: List<TestDraft> = [@first, @second, third]
   while all.size < 10 { all.push(all[all.size - 1].next_draft()) }
   expect all[9].next_draft() fails e and e.message == "A book can have up to 10 drafts."
   for author in [ann, @al] {

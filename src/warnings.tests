@@ -4,12 +4,14 @@ import test_tabs { BrowserTab, css }
 import server/scenarios { wait }
 import ../share/words { Name }
 import ./chapters
-import ./fixture { book_with, six_chapter_book, TestBook }
+import ./fixture { book_with, six_chapter_book, TestDraft }
 import ./main { play }
 
 with scenarios, test_tabs
 
-fn open_solution(book: TestBook) -> BrowserTab { book.author.open_tab("/books/{book.id}/solution") }
+fn open_solution(book: TestDraft) -> BrowserTab {
+  book.author.open_tab("/books/{book.id}/solution")
+}
 
 // This waits until the page has heard of every change.
 fn warnings_on(tab: BrowserTab) -> List<Text> {
@@ -18,7 +20,7 @@ fn warnings_on(tab: BrowserTab) -> List<Text> {
 }
 
 // Takes a chapter out, and puts it back so that it has the number `to`.
-fn move_chapter(book: TestBook, from: Int, to: Int) {
+fn move_chapter(book: TestDraft, from: Int, to: Int) {
   next = book.story().chapters.get(if to < from { to - 1 } else { to })?.id
   book.author.send(Server.chapters.move(book.id, book.chapter(from).id, next))
 }
@@ -83,7 +85,7 @@ test "the longest name fits a phone, in a warning and in the headline" {
 const names: List<Text> = ["Niece", "Vicar", "Butler"]
 
 // This counts chapters for itself, and calls none of the page's code.
-fn expected_warnings(book: TestBook) -> List<Text> {
+fn expected_warnings(book: TestDraft) -> List<Text> {
   (outline, marked) = (book.story(), book.solution())
   var warnings = List<Text>()
   for character in outline.cast {
