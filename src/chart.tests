@@ -19,18 +19,18 @@ const cast: List<Name> = [
 // round, and then switches at random.
 fn made_up_book(seed: Int, chapter_count: Size, readers: Int, suspects: Int) -> TestDraft {
   var rng = random.new(seed)
-  book = book_with(chapter_count, cast)
-  book.mark_culprit("Niece")
+  draft = book_with(chapter_count, cast)
+  draft.mark_culprit("Niece")
   for i in 0..readers {
-    reader = book.add_reader("reader{i}")
+    reader = draft.add_reader("reader{i}")
     var suspect = cast[i % suspects]
     for number in 1..=chapter_count {
-      reader.send(book.reporting(number, suspect, sureness: Sureness.all[rng.below(5)]))
+      reader.send(draft.reporting(number, suspect, sureness: Sureness.all[rng.below(5)]))
       if rng.below(2) == 0 { suspect = cast[rng.below(suspects)] }
     }
   }
 
-  book
+  draft
 }
 
 fn novel() -> TestDraft {

@@ -37,11 +37,12 @@ test "the next draft is an exact copy, unopened, with its own code and no reader
 
 test "if both authors ask for the next draft at once, one results" {
   play(() => {
-    book = listed_book()
-    (askers, asking) = ([book.author, book.add_coauthor("al")], Server.drafts.start_next(book.id))
+    draft = listed_book()
+    (askers, asking) =
+      ([draft.author, draft.add_coauthor("al")], Server.drafts.start_next(draft.id))
     simulate(only: [], () => {
       ids = tasks.map_index(2, i => askers[i].send(asking))
-      expect ids[0] == ids[1] and ids[0] != book.id and stored_rows("books").size == 2
+      expect ids[0] == ids[1] and ids[0] != draft.id and stored_rows("books").size == 2
     })
   })
 }
@@ -60,10 +61,10 @@ test "a book has up to 10 drafts, and is on the shelf once, at the newest" {
 
 test "a book counts once toward an author's 100, however many drafts it has" {
   play(() => {
-    book = listed_book().next_draft()
-    for n in 2..=100 { _ = book.author.send(Server.books.start("Case {n}")) }
-    expect book.author.send(Server.books.start("One more")) fails e and e.kind is :invalid
-    expect book.next_draft().id != book.id
+    draft = listed_book().next_draft()
+    for n in 2..=100 { _ = draft.author.send(Server.books.start("Case {n}")) }
+    expect draft.author.send(Server.books.start("One more")) fails e and e.kind is :invalid
+    expect draft.next_draft().id != draft.id
   })
 }
 

@@ -6,19 +6,19 @@ import ./main { play }
 
 with scenarios
 
-test "the casefile has the reports of this book's readers, unless they were removed" {
+test "the casefile has the reports of this draft's readers, unless they were removed" {
   play(() => {
-    (book, other) = (open_book(), open_book(author_name: "zed"))
-    bo = book.read_by("bo", ["", "Vicar"])
-    book.read_by("cy", [])
-    book.read_by("di", ["Niece"])
-    book.set_removed("di", true)
+    (draft, other) = (open_book(), open_book(author_name: "zed"))
+    bo = draft.read_by("bo", ["", "Vicar"])
+    draft.read_by("cy", [])
+    draft.read_by("di", ["Niece"])
+    draft.set_removed("di", true)
     other.read_by("ed", ["Butler"])
 
-    readings = book.author.send(Server.findings.casefile(book.id)).readings
+    readings = draft.author.send(Server.findings.casefile(draft.id)).readings
     expect readings.map(reading => reading.name) == ["bo"]
-    expect readings[0].named() == [none, book.character("Vicar").id]
-    expect bo.send(Server.findings.casefile(book.id)) fails e and e.kind is :not_found
+    expect readings[0].named() == [none, draft.character("Vicar").id]
+    expect bo.send(Server.findings.casefile(draft.id)) fails e and e.kind is :not_found
   })
 }
 
@@ -26,17 +26,17 @@ test "the casefile has the reports of this book's readers, unless they were remo
 
 // The niece did it. Every figure in the tests below was worked out by hand from these reports.
 fn well_read_book() -> TestDraft {
-  book = open_book()
-  book.mark_culprit("Niece")
-  book.read_by("bo", ["Niece", "Vicar", "Niece", "Niece"])
-  book.read_by("cy", ["", "Niece", "Niece", "Niece"])
-  book.read_by("di", ["Vicar", "Vicar", "Stranger", "Butler"])
-  book.read_by("ed", ["Butler", "Niece"])
-  book.read_by("flo", ["Butler"])
-    .send(book.reporting(2, "Vicar", sureness: :certain, note: "His boots"))
-  book.read_by("gus", ["Niece", "Niece", "Niece", "Niece"])
-  book.set_removed("gus", true)
-  book
+  draft = open_book()
+  draft.mark_culprit("Niece")
+  draft.read_by("bo", ["Niece", "Vicar", "Niece", "Niece"])
+  draft.read_by("cy", ["", "Niece", "Niece", "Niece"])
+  draft.read_by("di", ["Vicar", "Vicar", "Stranger", "Butler"])
+  draft.read_by("ed", ["Butler", "Niece"])
+  draft.read_by("flo", ["Butler"])
+    .send(draft.reporting(2, "Vicar", sureness: :certain, note: "His boots"))
+  draft.read_by("gus", ["Niece", "Niece", "Niece", "Niece"])
+  draft.set_removed("gus", true)
+  draft
 }
 
 fn outline_of(tab: BrowserTab, name: Str) -> Text {
@@ -93,14 +93,14 @@ test "choosing a chapter shows who said what after it" with test_tabs {
 
 test "the checklist follows the set-up, and gives way to the first report" with test_tabs {
   play(() => {
-    book = listed_book()
-    tab = book.open_findings()
+    draft = listed_book()
+    tab = draft.open_findings()
     expect tab.texts(css(".done div")) == ["List the chapters and characters"]
-    book.mark_culprit("Niece")
-    book.set_open(true)
-    bo = book.add_reader("bo")
+    draft.mark_culprit("Niece")
+    draft.set_open(true)
+    bo = draft.add_reader("bo")
     expect becomes_true(5s, () => tab.count(css(".done")) == 4)
-    bo.send(book.reporting(1, "Vicar"))
+    bo.send(draft.reporting(1, "Vicar"))
     expect becomes_true(5s, () => tab.texts(css(".camp h4")) == ["Vicar 1 of 1"])
     tab.click("Chapter 2: The Will")
     expect tab.is_visible("Nobody has reported on this chapter yet.")
@@ -130,9 +130,9 @@ test "the headline says where the solution leaks" with test_tabs {
 
 test "solving it in the chapter that reveals it isn't a leak" with test_tabs {
   play(() => {
-    book = well_read_book()
-    book.mark_culprit("Niece", reveal_chapter: 3)
-    expect headline_of(book.open_findings()) == [
+    draft = well_read_book()
+    draft.mark_culprit("Niece", reveal_chapter: 3)
+    expect headline_of(draft.open_findings()) == [
       "The solution holds until the reveal",
       "1 of 3 finished readers settled on Niece before chapter 3.",
       "1",
@@ -143,16 +143,16 @@ test "solving it in the chapter that reveals it isn't a leak" with test_tabs {
   })
 }
 
-test "a removed reader stays out of the findings once the book is closed" with test_tabs {
+test "a removed reader stays out of the findings once the draft is closed" with test_tabs {
   play(() => {
-    book = six_chapter_book(reveal_chapter: 6)
-    book.read_by("bo", ["Niece"; 6])
-    book.read_by("cy", ["Vicar", "Vicar", "Vicar", "Vicar", "Vicar", "Niece"])
-    book.set_removed("bo", true)
-    book.set_open(false)
-    tab = book.open_findings()
+    draft = six_chapter_book(reveal_chapter: 6)
+    draft.read_by("bo", ["Niece"; 6])
+    draft.read_by("cy", ["Vicar", "Vicar", "Vicar", "Vicar", "Vicar", "Niece"])
+    draft.set_removed("bo", true)
+    draft.set_open(false)
+    tab = draft.open_findings()
     expect column(tab, 1) == ["cy"] and headline_of(tab)[0] == "The solution holds until the reveal"
-    book.set_removed("bo", false)
+    draft.set_removed("bo", false)
     expect becomes_true(5s, () => headline_of(tab)[0] == "The solution leaks in chapter 1")
     expect column(tab, 1) == ["bo", "cy"] and tab.is_visible("Closed")
   })
@@ -160,14 +160,14 @@ test "a removed reader stays out of the findings once the book is closed" with t
 
 test "there's no verdict without a culprit, or before anyone has finished" with test_tabs {
   play(() => {
-    book = open_book()
+    draft = open_book()
     for (name, suspect) in [("bo", "Niece"), ("cy", "Vicar"), ("di", "")] {
-      book.read_by(name, [suspect])
+      draft.read_by(name, [suspect])
     }
 
-    expect headline_of(book.open_findings())[0] == "Who did it?"
-    book.mark_culprit("Niece")
-    expect headline_of(book.open_findings()) == [
+    expect headline_of(draft.open_findings())[0] == "Who did it?"
+    draft.mark_culprit("Niece")
+    expect headline_of(draft.open_findings()) == [
       "Too early to tell",
       "Nobody has finished yet. Niece is the latest suspect of 1 of 3 readers.",
       "0",
@@ -209,14 +209,14 @@ test "each reader's row shows their path, and when they settled on the truth" wi
 
 test "adding a chapter makes a finished reader unfinished, until they report on it" with test_tabs {
   play(() => {
-    book = open_book()
-    book.mark_culprit("Niece")
-    bo = book.read_by("bo", ["Vicar", "Niece", "Niece", "Niece"])
-    tab = book.open_findings()
+    draft = open_book()
+    draft.mark_culprit("Niece")
+    bo = draft.read_by("bo", ["Vicar", "Niece", "Niece", "Niece"])
+    tab = draft.open_findings()
     expect column(tab, 4) == ["Solved at chapter 2"]
-    book.author.send(Server.chapters.add(book.id, ["Epilogue"]))
+    draft.author.send(Server.chapters.add(draft.id, ["Epilogue"]))
     expect becomes_true(5s, () => column(tab, 4) == ["Since chapter 2, so far"])
-    bo.send(book.reporting(5, "Vicar"))
+    bo.send(draft.reporting(5, "Vicar"))
     expect becomes_true(5s, () => column(tab, 4) == ["Didn't solve it"])
   })
 }
@@ -224,22 +224,22 @@ test "adding a chapter makes a finished reader unfinished, until they report on 
 test "a reader who never wavered solved it at once, though the culprit's entrance was put later"
     with test_tabs {
   play(() => {
-    book = open_book()
-    book.mark_culprit("Niece")
-    bo = book.read_by("bo", ["Niece"])
-    book.set_entrance("Niece", 3)
-    for number in 2..=4 { bo.send(book.reporting(number, "Niece")) }
-    expect column(book.open_findings(), 4) == ["Solved at chapter 1"]
+    draft = open_book()
+    draft.mark_culprit("Niece")
+    bo = draft.read_by("bo", ["Niece"])
+    draft.set_entrance("Niece", 3)
+    for number in 2..=4 { bo.send(draft.reporting(number, "Niece")) }
+    expect column(draft.open_findings(), 4) == ["Solved at chapter 1"]
   })
 }
 
 test "each false trail shows how many of those who reached it were won over" with test_tabs {
   play(() => {
-    book = well_read_book()
-    book.lay_trail("Stranger", [3, 4])
-    book.lay_trail("Vicar", [2])
-    book.lay_trail("Butler", [2, 3])
-    tab = book.open_findings()
+    draft = well_read_book()
+    draft.lay_trail("Stranger", [3, 4])
+    draft.lay_trail("Vicar", [2])
+    draft.lay_trail("Butler", [2, 3])
+    tab = draft.open_findings()
     expect tab.texts(css(".trail h3")) == ["Vicar", "Butler", "Stranger"]
     expect tab.texts(css(".trail .score"))
       == ["Won over 2 of 5 readers", "Won over 0 of 5 readers", "Won over 1 of 3 readers"]
@@ -259,15 +259,15 @@ test "each false trail shows how many of those who reached it were won over" wit
 
 test "a trail's card accounts for each reader who has reached it" with test_tabs {
   play(() => {
-    book = book_with_epilogue()
-    book.lay_trail("Tom Reed", [2, 3, 4])
+    draft = book_with_epilogue()
+    draft.lay_trail("Tom Reed", [2, 3, 4])
     for (name, letters) in [
       ("bo", "FT"), ("cy", "TT"), ("di", "FFFF"), ("ed", "FLL"), ("flo", "F"),
     ] {
-      book.read_by(name, naming(letters))
+      draft.read_by(name, naming(letters))
     }
 
-    tab = book.open_findings()
+    tab = draft.open_findings()
     expect tab.texts(css(".trail .score, .trail li")) == [
       "Won over 1 of 4 readers",
       "bo fell for it.",
@@ -291,10 +291,10 @@ test "a trail's card accounts for each reader who has reached it" with test_tabs
 
 test "a false trail that nobody has reached has no score" with test_tabs {
   play(() => {
-    book = open_book()
-    book.lay_trail("Vicar", [2])
-    book.read_by("bo", ["Vicar"])
-    expect book.open_findings().texts(css(".trail .score")) == ["Nobody has got this far yet."]
+    draft = open_book()
+    draft.lay_trail("Vicar", [2])
+    draft.read_by("bo", ["Vicar"])
+    expect draft.open_findings().texts(css(".trail .score")) == ["Nobody has got this far yet."]
   })
 }
 

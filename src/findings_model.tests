@@ -25,7 +25,7 @@ data Answer { suspect: Text, sureness: Sureness }
 data ModelReader { name: Text, answers: List<Answer> }
 data ModelTrail { suspect: Text, chapters: List<Int> }
 
-data ModelBook {
+data ModelDraft {
   chapter_count: Int,
   reveal_chapter: Int,
   is_reveal_marked: Bool,
@@ -36,7 +36,7 @@ data ModelBook {
 // ## Making up a book
 
 // Generated lists are mostly short, and these have to be long enough for a reader to switch twice.
-fn made_up_book(seed: Int) -> ModelBook {
+fn made_up_book(seed: Int) -> ModelDraft {
   var rng = random.new(seed), readers = List<ModelReader>(), trails = List<ModelTrail>()
   chapter_count = 5 + rng.below(5)
   for name in ["bo", "cy", "di", "ed", "flo"] {
@@ -61,11 +61,11 @@ fn made_up_book(seed: Int) -> ModelBook {
 
   reveal_chapter = chapter_count - rng.below(3)
   is_reveal_marked = reveal_chapter < chapter_count or rng.below(2) == 0
-  ModelBook { chapter_count, reveal_chapter, is_reveal_marked, readers, trails }
+  ModelDraft { chapter_count, reveal_chapter, is_reveal_marked, readers, trails }
 }
 
 // The same book with an earlier reveal. From the chapter before that, readers often choose no one.
-fn book_with_closed_case(seed: Int) -> ModelBook {
+fn book_with_closed_case(seed: Int) -> ModelDraft {
   var rng = random.new(seed), model = made_up_book(seed)
   if model.is_reveal_marked { model.reveal_chapter -= rng.below(2) }
   first = model.reveal_chapter - 1
@@ -83,34 +83,34 @@ fn book_with_closed_case(seed: Int) -> ModelBook {
 }
 
 // It also returns a client for each of the model's readers.
-fn put_on_server(model: ModelBook) -> (TestDraft, List<TestClient>) {
+fn put_on_server(model: ModelDraft) -> (TestDraft, List<TestClient>) {
   ann = joined("ann")
-  book = TestDraft { id: ann.send(Server.books.start("Fog")), author: ann }
-  book.author.send(Server.chapters.add(book.id, List.filled(model.chapter_count, "")))
+  draft = TestDraft { id: ann.send(Server.books.start("Fog")), author: ann }
+  draft.author.send(Server.chapters.add(draft.id, List.filled(model.chapter_count, "")))
   for name in ["Vicar", "Niece", "Butler"] {
-    book.author.send(Server.cast.add(book.id, Profile { name }))
+    draft.author.send(Server.cast.add(draft.id, Profile { name }))
   }
 
-  book.set_open(true)
+  draft.set_open(true)
   marked = if model.is_reveal_marked { model.reveal_chapter } else { none }
-  book.mark_culprit(culprit, reveal_chapter: marked)
-  for trail in model.trails { book.lay_trail(trail.suspect, trail.chapters) }
+  draft.mark_culprit(culprit, reveal_chapter: marked)
+  for trail in model.trails { draft.lay_trail(trail.suspect, trail.chapters) }
   var clients = List<TestClient>()
   for reader in model.readers {
-    client = book.add_reader(reader.name)
+    client = draft.add_reader(reader.name)
     for i, answer in reader.answers {
       name = if answer.suspect == no_one { "" } else { answer.suspect }
-      client.send(book.reporting(i + 1, name, sureness: answer.sureness))
+      client.send(draft.reporting(i + 1, name, sureness: answer.sureness))
     }
 
     clients.push(client)
   }
 
   // Neither of these two counts.
-  book.read_by("gus", [])
-  book.read_by("hal", ["Niece", "Vicar"])
-  book.set_removed("hal", true)
-  (book, clients)
+  draft.read_by("gus", [])
+  draft.read_by("hal", ["Niece", "Vicar"])
+  draft.set_removed("hal", true)
+  (draft, clients)
 }
 
 // ## The model
@@ -132,7 +132,7 @@ fn ModelReader.won_at(self, trail: ModelTrail) -> Int? {
 
 fn counted(count: Int, noun: Str) -> Text { "{count} {noun}{if count == 1 { "" } else { "s" }}" }
 
-fn leak_in(model: ModelBook) -> Int? {
+fn leak_in(model: ModelDraft) -> Int? {
   finished = model.readers.filter(it => it.answers.size == model.chapter_count)
   solves = finished.filter_map(it => it.settled())
   if finished.is_empty() { return none }
@@ -140,7 +140,7 @@ fn leak_in(model: ModelBook) -> Int? {
 }
 
 // The book as it would be if nobody had given up their suspect from the reveal on.
-fn had_they_kept(take model: ModelBook) -> ModelBook {
+fn had_they_kept(take model: ModelDraft) -> ModelDraft {
   first = model.reveal_chapter
   for edit reader in model.readers {
     for n in first..=reader.answers.size {
@@ -151,7 +151,7 @@ fn had_they_kept(take model: ModelBook) -> ModelBook {
   model
 }
 
-fn expected_headline(model: ModelBook) -> List<Text> {
+fn expected_headline(model: ModelDraft) -> List<Text> {
   finished = model.readers.filter(it => it.answers.size == model.chapter_count)
   (solves, reveal_at) = (finished.filter_map(it => it.settled()), model.reveal_chapter)
   early = solves.count(n => n < reveal_at)
@@ -200,7 +200,7 @@ fn expected_headline(model: ModelBook) -> List<Text> {
 }
 
 // Their name, how often they switched, and their verdict.
-fn expected_row(model: ModelBook, reader: ModelReader) -> List<Text> {
+fn expected_row(model: ModelDraft, reader: ModelReader) -> List<Text> {
   switches = up_to(reader.answers.size - 1).count(n => reader.after(n) != reader.after(n + 1))
   verdict: Text = match (reader.settled(), reader.answers.size == model.chapter_count) {
     (some(n), true) => "Solved at chapter {n}"
@@ -213,13 +213,13 @@ fn expected_row(model: ModelBook, reader: ModelReader) -> List<Text> {
 }
 
 // The chapters that their own line runs under.
-fn expected_line(model: ModelBook, reader: ModelReader) -> List<Int> {
+fn expected_line(model: ModelDraft, reader: ModelReader) -> List<Int> {
   last = reader.after(model.chapter_count)
   if last == "" or last == no_one { return [] }
   up_to(model.chapter_count).filter(n => reader.answers[n - 1..].all(it => it.suspect == last))
 }
 
-fn expected_summary(model: ModelBook, reader: ModelReader) -> List<Text> {
+fn expected_summary(model: ModelDraft, reader: ModelReader) -> List<Text> {
   switches: Text = match expected_row(model, reader)[1] {
     "0" => "No switches"
     "1" => "1 switch"
@@ -239,7 +239,7 @@ fn expected_legend(reader: ModelReader) -> List<Text> {
   )
 }
 
-fn expected_card(model: ModelBook, trail: ModelTrail) -> List<Text> {
+fn expected_card(model: ModelDraft, trail: ModelTrail) -> List<Text> {
   var reached = 0, winners = List<Text>(), longest = 0, lured = 0, already = 0, partway = 0
   for reader in model.readers {
     if trail.chapters.all(n => reader.after(n) == "") { continue }
@@ -271,7 +271,7 @@ fn expected_card(model: ModelBook, trail: ModelTrail) -> List<Text> {
   lines
 }
 
-fn expected_camps(model: ModelBook, chapter: Int) -> List<Text> {
+fn expected_camps(model: ModelDraft, chapter: Int) -> List<Text> {
   reported = model.readers.count(it => it.after(chapter) != "")
   sizes = suspects.map(name => (copy name, model.readers.count(it => it.after(chapter) == name)))
   largest_first = sizes.filter(((_, size)) => size > 0).sorted_by(((_, size)) => -size)
@@ -279,7 +279,7 @@ fn expected_camps(model: ModelBook, chapter: Int) -> List<Text> {
 }
 
 // In fifths of a reader, for each chapter that anyone has reported on.
-fn expected_band(model: ModelBook, suspect: Str, is_weighted: Bool) -> List<Int> {
+fn expected_band(model: ModelDraft, suspect: Str, is_weighted: Bool) -> List<Int> {
   read = up_to(model.chapter_count).filter(n => model.readers.any(it => it.after(n) != ""))
   read.map(n => {
     said = model.readers.filter(it => it.after(n) == suspect).map(it => it.answers[n - 1])
@@ -310,8 +310,8 @@ test "every figure on the findings agrees with a plain model" (seed: Seed) with 
   set_time_limit(5m)
   play(() => {
     model = made_up_book(seed)
-    (book, _) = put_on_server(model)
-    tab = book.author.open_tab("/books/{book.id}")
+    (draft, _) = put_on_server(model)
+    tab = draft.author.open_tab("/books/{draft.id}")
     expect tab.texts(css(".headline h2, .headline p, .headline dd")) == expected_headline(model)
 
     cells = tab.texts(css(".reader-table tbody td:not(.path-cell)"))
@@ -343,8 +343,8 @@ test "however readers choose no one around the reveal, the headline tells of the
   set_time_limit(5m)
   play(() => {
     model = book_with_closed_case(seed)
-    (book, _) = put_on_server(model)
-    expect book.open_findings().texts(css(".headline h2, .headline p, .headline dd"))
+    (draft, _) = put_on_server(model)
+    expect draft.open_findings().texts(css(".headline h2, .headline p, .headline dd"))
       == expected_headline(model)
   })
 }
@@ -371,12 +371,12 @@ test "each reader's own path agrees with the authors' row, and with a plain mode
   set_time_limit(5m)
   play(() => {
     model = made_up_book(seed)
-    (book, clients) = put_on_server(model)
-    findings = book.open_findings()
+    (draft, clients) = put_on_server(model)
+    findings = draft.open_findings()
     rows =
       findings.texts(css(".reader-table tbody td:not(.path-cell)")).chunks(3).map(it => it.list())
     for r, reader in model.readers {
-      tab = open_path(book, clients[r])
+      tab = open_path(draft, clients[r])
       expect summary_on(tab) == expected_summary(model, reader)
       expect line_on(tab) == expected_line(model, reader)
       expect legend_on(tab) == expected_legend(reader)

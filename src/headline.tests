@@ -20,19 +20,19 @@ const assumed_reveal =
 
 test "the headline says that it took the last chapter as the reveal, until that's marked" {
   play(() => {
-    book = six_chapter_book()
-    book.read_by("bo", ["Vicar", "Vicar", "Vicar", "Vicar", "Niece", "Niece"])
-    book.read_by("cy", ["Butler", "Butler", "Butler", "Butler", "Niece", "Niece"])
-    tab = book.open_findings()
+    draft = six_chapter_book()
+    draft.read_by("bo", ["Vicar", "Vicar", "Vicar", "Vicar", "Niece", "Niece"])
+    draft.read_by("cy", ["Butler", "Butler", "Butler", "Butler", "Niece", "Niece"])
+    tab = draft.open_findings()
     leaks: List<Text> = [
       "The solution leaks in chapter 5",
       "By then, 2 of 2 finished readers had settled on Niece for good. That's 1 chapter before the reveal.",
     ]
 
     expect headline_of(tab) == leaks + [assumed_reveal]
-    book.mark_culprit("Niece", reveal_chapter: 6)
+    draft.mark_culprit("Niece", reveal_chapter: 6)
     expect headline_of(tab) == leaks
-    book.mark_culprit("Niece", reveal_chapter: 5)
+    draft.mark_culprit("Niece", reveal_chapter: 5)
     expect headline_of(tab) == [
       "The solution holds until the reveal",
       "0 of 2 finished readers settled on Niece before chapter 5.",
@@ -45,14 +45,14 @@ test "every verdict that rests on an unmarked reveal says so, and no other headl
   set_time_limit(5m)
   play(() => {
     (last, suspect, is_marked) = (each(2, 7), each("Niece", "Vicar"), each(false, true))
-    book = book_with(last, ["Niece", "Vicar"])
-    bo = book.read_by("bo", [suspect])
-    tab = book.open_findings()
+    draft = book_with(last, ["Niece", "Vicar"])
+    bo = draft.read_by("bo", [suspect])
+    tab = draft.open_findings()
     expect notes_on(tab) == []
-    book.mark_culprit("Niece", reveal_chapter: if is_marked { last } else { none })
+    draft.mark_culprit("Niece", reveal_chapter: if is_marked { last } else { none })
     expect notes_on(tab) == []
 
-    for number in 2..=last { bo.send(book.reporting(number, suspect)) }
+    for number in 2..=last { bo.send(draft.reporting(number, suspect)) }
     note: Text =
       "This takes the last chapter, {last}, as the reveal. Mark the reveal under Solution."
     expect headline_of(tab)[0].contains(if suspect == "Niece" { "leaks" } else { "holds" })
@@ -62,29 +62,29 @@ test "every verdict that rests on an unmarked reveal says so, and no other headl
 
 test "one quick reader's verdict is only so far, until half of the readers have finished" {
   play(() => {
-    book = six_chapter_book(reveal_chapter: 6)
-    book.read_by("bo", ["Vicar", "Niece", "Niece", "Niece", "Niece", "Niece"])
-    others = ["cy", "di", "ed"].map(name => book.read_by(name, ["Butler"; 5]))
-    tab = book.open_findings()
+    draft = six_chapter_book(reveal_chapter: 6)
+    draft.read_by("bo", ["Vicar", "Niece", "Niece", "Niece", "Niece", "Niece"])
+    others = ["cy", "di", "ed"].map(name => draft.read_by(name, ["Butler"; 5]))
+    tab = draft.open_findings()
     expect headline_of(tab)[0] == "So far, the solution leaks in chapter 2"
     expect notes_on(tab) == ["3 of 4 readers are still reading, so this may change."]
-    others[0].send(book.reporting(6, "Niece"))
+    others[0].send(draft.reporting(6, "Niece"))
     expect headline_of(tab)[0] == "The solution leaks in chapter 2" and notes_on(tab) == []
-    others[1].send(book.reporting(6, "Niece"))
+    others[1].send(draft.reporting(6, "Niece"))
     expect headline_of(tab)[0] == "The solution holds until the reveal" and notes_on(tab) == []
   })
 }
 
 test "someone who was removed, or has sent nothing, isn't one of those still reading" {
   play(() => {
-    book = six_chapter_book(reveal_chapter: 5)
-    for name in ["bo", "cy"] { book.read_by(name, ["Niece"; 5]) }
-    book.read_by("di", ["Vicar", "Vicar", "Vicar", "Vicar", "Niece", "Niece"])
-    book.read_by("ed", [])
-    tab = book.open_findings()
+    draft = six_chapter_book(reveal_chapter: 5)
+    for name in ["bo", "cy"] { draft.read_by(name, ["Niece"; 5]) }
+    draft.read_by("di", ["Vicar", "Vicar", "Vicar", "Vicar", "Niece", "Niece"])
+    draft.read_by("ed", [])
+    tab = draft.open_findings()
     expect headline_of(tab)[0] == "So far, the solution holds until the reveal"
     expect notes_on(tab) == ["2 of 3 readers are still reading, so this may change."]
-    book.set_removed("cy", true)
+    draft.set_removed("cy", true)
     expect headline_of(tab)[0] == "The solution holds until the reveal" and notes_on(tab) == []
   })
 }
@@ -93,17 +93,17 @@ test "either verdict reads as final exactly when no more are still reading than 
   set_time_limit(5m)
   play(() => {
     (suspect, verdict) = each(("Niece", "leaks in chapter 1"), ("Vicar", "holds until the reveal"))
-    book = book_with(2, ["Niece", "Vicar"])
-    book.mark_culprit("Niece", reveal_chapter: 2)
+    draft = book_with(2, ["Niece", "Vicar"])
+    draft.mark_culprit("Niece", reveal_chapter: 2)
     slow_readers = ["bo", "cy", "di", "ed"]
-    for name in slow_readers { book.read_by(name, ["Niece"]) }
-    tab = book.open_findings()
+    for name in slow_readers { draft.read_by(name, ["Niece"]) }
+    tab = draft.open_findings()
     expect headline_of(tab)[0] == "Too early to tell" and notes_on(tab) == []
 
     for finished in 1..=3 {
-      book.read_by("quick{finished}", [suspect, suspect])
+      draft.read_by("quick{finished}", [suspect, suspect])
       for reading in 0..=4 {
-        for i, name in slow_readers { book.set_removed(name, i >= reading) }
+        for i, name in slow_readers { draft.set_removed(name, i >= reading) }
         if reading <= finished {
           expect headline_of(tab)[0] == "The solution {verdict}" and notes_on(tab) == []
         } else {
@@ -127,35 +127,35 @@ const holds = "The solution holds until the reveal"
 
 test "authors are told of a leak that's hidden by readers who chose no one after the reveal" {
   play(() => {
-    book = book_with_epilogue()
-    readers = ["bo", "cy", "di"].map(name => book.read_by(name, naming("TLLLL-")))
-    tab = book.open_findings()
+    draft = book_with_epilogue()
+    readers = ["bo", "cy", "di"].map(name => draft.read_by(name, naming("TLLLL-")))
+    tab = draft.open_findings()
     expect headline_of(tab)[0] == holds and notes_on(tab) == [hidden_leak_note(2)]
     expect tab.texts(css(".verdict")) == ["Didn't solve it"; 3]
     expect tab.texts(css(".headline dd")) == ["0", "0", "3", "0"]
     expect tab.texts(css(".flag")) == ["Reveal"]
 
-    compare = open_comparison(book.next_draft())
+    compare = open_comparison(draft.next_draft())
     expect texts_on(compare, ".draft-1 .headline h2, .caveat") == [holds, hidden_leak_note(2)]
     expect texts_on(compare, ".draft-1 .caveat") == [hidden_leak_note(2)]
 
-    book.mark_culprit("Dr Lorne")
+    draft.mark_culprit("Dr Lorne")
     expect notes_on(tab) == [hidden_leak_note(2), assumed_reveal]
 
-    bos = readers[0].open_tab("/read/{book.id}")
+    bos = readers[0].open_tab("/read/{draft.id}")
     expect bos.is_visible("You ended with no suspect.") and not bos.screen().contains("leak")
   })
 }
 
 test "under a headline that has a leak, they're only told of an earlier one" {
   play(() => {
-    book = book_with_epilogue()
-    book.read_by("bo", naming("TLLL--"))
-    for name in ["cy", "di"] { book.read_by(name, naming("TTTLLL")) }
-    tab = book.open_findings()
+    draft = book_with_epilogue()
+    draft.read_by("bo", naming("TLLL--"))
+    for name in ["cy", "di"] { draft.read_by(name, naming("TTTLLL")) }
+    tab = draft.open_findings()
     expect headline_of(tab)[0] == "The solution leaks in chapter 4" and notes_on(tab) == []
 
-    book.read_by("ed", naming("TTLL-L"))
+    draft.read_by("ed", naming("TTLL-L"))
     expect headline_of(tab)[0] == "The solution leaks in chapter 4"
     expect notes_on(tab) == [hidden_leak_note(3)] and tab.is_visible("Solved at chapter 6")
   })
@@ -163,18 +163,18 @@ test "under a headline that has a leak, they're only told of an earlier one" {
 
 test "no leak is hidden by a reader who gave up before the reveal, switched or hasn't finished" {
   play(() => {
-    book = book_with_epilogue()
-    book.read_by("bo", naming(each("TLL---", "TLLLLT", "TLLL-")))
-    expect notes_on(book.open_findings()) == []
+    draft = book_with_epilogue()
+    draft.read_by("bo", naming(each("TLL---", "TLLLLT", "TLLL-")))
+    expect notes_on(draft.open_findings()) == []
   })
 }
 
 test "until the culprit is marked there's no verdict, total or note, but a trail has its score" {
   play(() => {
-    book = book_with(6, ["Dr Lorne", "Mrs Finch", "Tom Reed"])
-    book.lay_trail("Tom Reed", [2, 3])
-    book.read_by("bo", naming("LTLLL-"))
-    tab = book.open_findings()
+    draft = book_with(6, ["Dr Lorne", "Mrs Finch", "Tom Reed"])
+    draft.lay_trail("Tom Reed", [2, 3])
+    draft.read_by("bo", naming("LTLLL-"))
+    tab = draft.open_findings()
     expect headline_of(tab)[0] == "Who did it?" and notes_on(tab) == []
     expect tab.count(css(".headline dd, .solvers")) == 0 and not tab.is_visible("Solved it")
     expect tab.texts(css(".verdict")) == ["No culprit is marked"]
@@ -185,7 +185,7 @@ test "until the culprit is marked there's no verdict, total or note, but a trail
     ]
     expect texts_on(tab, ".trail .score, .trail li") == card
 
-    book.mark_culprit("Dr Lorne", reveal_chapter: 5)
+    draft.mark_culprit("Dr Lorne", reveal_chapter: 5)
     expect texts_on(tab, ".trail .score, .trail li") == card + ["It drew 1 away from the culprit."]
     expect headline_of(tab)[0] == holds and notes_on(tab) == [hidden_leak_note(3)]
   })
@@ -209,9 +209,9 @@ test "Compare's sentence and flags go by the leak that shows, and not by a hidde
 
 test "every form tells a reader what to choose once they know who did it" {
   play(() => {
-    book = book_with_epilogue()
-    bo = book.add_reader("bo")
-    tab = bo.open_tab("/read/{book.id}")
+    draft = book_with_epilogue()
+    bo = draft.add_reader("bo")
+    tab = bo.open_tab("/read/{draft.id}")
     for i, suspect in naming("TLL---") {
       wait(5s)
       tab.click("I've finished chapter {i + 1}")
@@ -219,7 +219,7 @@ test "every form tells a reader what to choose once they know who did it" {
         "I don't suspect anybody just now",
         "If the book has told you who did it, choose them instead.",
       ]
-      bo.send(book.reporting(i + 1, suspect))
+      bo.send(draft.reporting(i + 1, suspect))
     }
   })
 }

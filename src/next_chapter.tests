@@ -10,12 +10,12 @@ import ./main { play }
 with scenarios, test_tabs
 
 fn book_of(titles: List<ChapterTitle>) -> TestDraft {
-  book = book_with(titles.size, ["Dr Lorne", "Mrs Finch", "Tom Reed"])
-  for i, chapter in book.story().chapters {
-    _ = book.author.send(Server.chapters.retitle(book.id, chapter.id, Edit.of("", titles[i])))
+  draft = book_with(titles.size, ["Dr Lorne", "Mrs Finch", "Tom Reed"])
+  for i, chapter in draft.story().chapters {
+    _ = draft.author.send(Server.chapters.retitle(draft.id, chapter.id, Edit.of("", titles[i])))
   }
 
-  book
+  draft
 }
 
 fn ask_to_seal(tab: BrowserTab) {
@@ -24,9 +24,9 @@ fn ask_to_seal(tab: BrowserTab) {
 
 test "a reader is asked for a prologue by its title, and for an untitled chapter by its number" {
   play(() => {
-    book = book_of(["Prologue", "Arrival", "", "The Will"])
-    book.set_entrance("Tom Reed", 2)
-    tab = book.add_reader("bo").open_tab("/")
+    draft = book_of(["Prologue", "Arrival", "", "The Will"])
+    draft.set_entrance("Tom Reed", 2)
+    tab = draft.add_reader("bo").open_tab("/")
     expect tab.texts(css(".reading .status")) == ["“Prologue” is next"]
     tab.click("Fog")
     expect tab.texts(css("h2")) == ["Now read “Prologue”"]
@@ -50,15 +50,15 @@ test "a reader is asked for a prologue by its title, and for an untitled chapter
 
 test "chapters that share a title get the same prompt, and only the count differs" {
   play(() => {
-    book = book_of(["Anna", "Anna", "", "", "", ""])
-    bo = book.add_reader("bo")
+    draft = book_of(["Anna", "Anna", "", "", "", ""])
+    bo = draft.add_reader("bo")
     for reported in 0..=1 {
       tab = bo.open_tab("/")
       expect tab.texts(css(".reading footer > *")) == ["{reported} of 6 chapters", "“Anna” is next"]
       tab.click("Fog")
       expect tab.texts(css(".progress, .rest h2"))
         == ["{reported} of 6 chapters reported", "Now read “Anna”"]
-      bo.send(book.reporting(reported + 1, ""))
+      bo.send(draft.reporting(reported + 1, ""))
     }
   })
 }
@@ -123,12 +123,12 @@ test "the longest title fits a phone, wherever a reader is asked for it" {
 
 test "a reader who can't report isn't sent their next chapter's title" {
   play(() => {
-    book = book_of(["Prologue", "Arrival"])
-    bo = book.read_by("bo", [""])
+    draft = book_of(["Prologue", "Arrival"])
+    bo = draft.read_by("bo", [""])
     if each(true, false) {
-      book.set_open(false)
+      draft.set_open(false)
     } else {
-      second = book.open_next_draft()
+      second = draft.open_next_draft()
       second.admit(bo)
       second.report_as(bo, [""])
       second.set_open(false)
@@ -142,8 +142,8 @@ test "a reader who can't report isn't sent their next chapter's title" {
 
 test "Manuscript says when chapters need titles" {
   play(() => {
-    book = book_of([""])
-    tab = book.author.open_tab("/books/{book.id}/manuscript")
+    draft = book_of([""])
+    tab = draft.author.open_tab("/books/{draft.id}/manuscript")
     advice = "Every chapter needs a title if the paper's numbers differ from the list's."
     expect tab.has_text(css("main"), advice)
   })

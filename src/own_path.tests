@@ -19,13 +19,13 @@ const finch = "Mrs Finch"
 const reed = "Tom Reed"
 
 fn lornes_book() -> TestDraft {
-  book = book_with(6, [lorne, finch, reed])
-  book.mark_culprit(lorne)
-  book
+  draft = book_with(6, [lorne, finch, reed])
+  draft.mark_culprit(lorne)
+  draft
 }
 
-pub fn open_path(book: TestDraft, reader: TestClient) -> BrowserTab {
-  reader.open_tab("/read/{book.id}")
+pub fn open_path(draft: TestDraft, reader: TestClient) -> BrowserTab {
+  reader.open_tab("/read/{draft.id}")
 }
 
 // The switches, and then any sentence.
@@ -53,29 +53,29 @@ pub fn line_on(tab: BrowserTab) -> List<Int> {
 }
 
 // Each part follows on from the one before, and Bo never reloads.
-test "a reader's path follows their reports and the book" {
+test "a reader's path follows their reports and the draft" {
   set_time_limit(5m)
   play(() => {
-    book = lornes_book()
-    bo = book.add_reader("bo")
-    tab = open_path(book, bo)
+    draft = lornes_book()
+    bo = draft.add_reader("bo")
+    tab = open_path(draft, bo)
     expect texts_on(tab, "h2") == ["Now read chapter 1"]
 
-    bo_reads_half(book, bo, tab)
-    bo_finishes(book, bo, tab)
-    others_finish(book)
-    the_book_changes(book, bo, tab)
-    bo_returns(book, bo, tab)
+    bo_reads_half(draft, bo, tab)
+    bo_finishes(draft, bo, tab)
+    others_finish(draft)
+    the_draft_changes(draft, bo, tab)
+    bo_returns(draft, bo, tab)
   })
 }
 
-fn bo_reads_half(book: TestDraft, bo: TestClient, tab: BrowserTab) {
-  bo.send(book.reporting(1, reed, sureness: :very))
+fn bo_reads_half(draft: TestDraft, bo: TestClient, tab: BrowserTab) {
+  bo.send(draft.reporting(1, reed, sureness: :very))
   expect texts_on(tab, "h2") == ["Now read chapter 2", "Your path", "Your notebook"]
   expect summary_on(tab) == ["No switches"] and legend_on(tab) == [reed]
 
-  bo.send(book.reporting(2, ""))
-  bo.send(book.reporting(3, finch, sureness: :certain))
+  bo.send(draft.reporting(2, ""))
+  bo.send(draft.reporting(3, finch, sureness: :certain))
   expect summary_on(tab) == ["2 switches"] and line_on(tab) == []
   expect blocks_on(tab) == "2 0 3 . . ."
   expect legend_on(tab) == [reed, finch, "No one"]
@@ -89,48 +89,48 @@ fn bo_reads_half(book: TestDraft, bo: TestClient, tab: BrowserTab) {
   expect heights[2] > heights[0] > heights[1] > 0.0
 }
 
-fn bo_finishes(book: TestDraft, bo: TestClient, tab: BrowserTab) {
-  book.report_as(bo, [lorne; 2], from: 4)
+fn bo_finishes(draft: TestDraft, bo: TestClient, tab: BrowserTab) {
+  draft.report_as(bo, [lorne; 2], from: 4)
   expect summary_on(tab) == ["3 switches"] and line_on(tab) == []
 
   tab.click("I've finished chapter 6")
   for label in [lorne, "Certain", "Seal my report", "Seal it"] { tab.click(label) }
   expect summary_on(tab) == ["3 switches", "You settled on Dr Lorne at chapter 4."]
   expect blocks_on(tab) == "2 0 3 4 4 4" and line_on(tab) == [4, 5, 6]
-  expect book.open_findings().texts(css(".reader-table tbody td:not(.path-cell)"))
+  expect draft.open_findings().texts(css(".reader-table tbody td:not(.path-cell)"))
     == ["bo", "3", "Solved at chapter 4"]
 }
 
-fn others_finish(book: TestDraft) {
-  cys = open_path(book, book.read_by("cy", [lorne, lorne, lorne, lorne, "", lorne]))
+fn others_finish(draft: TestDraft) {
+  cys = open_path(draft, draft.read_by("cy", [lorne, lorne, lorne, lorne, "", lorne]))
   expect summary_on(cys) == ["2 switches", "You settled on Dr Lorne at chapter 6."]
   expect line_on(cys) == [6]
 
-  di = book.read_by("di", [reed])
-  for i, sureness in Sureness.all { di.send(book.reporting(2 + i, lorne, sureness: sureness)) }
-  dis = open_path(book, di)
+  di = draft.read_by("di", [reed])
+  for i, sureness in Sureness.all { di.send(draft.reporting(2 + i, lorne, sureness: sureness)) }
+  dis = open_path(draft, di)
   expect summary_on(dis) == ["1 switch", "You settled on Dr Lorne at chapter 2."]
   expect line_on(dis) == [2, 3, 4, 5, 6]
 
-  eds = open_path(book, book.read_by("ed", [""; 6]))
+  eds = open_path(draft, draft.read_by("ed", [""; 6]))
   expect summary_on(eds) == ["No switches", "You ended with no suspect."]
   expect blocks_on(eds) == "0 0 0 0 0 0" and line_on(eds) == [] and legend_on(eds) == ["No one"]
 }
 
-fn the_book_changes(book: TestDraft, bo: TestClient, tab: BrowserTab) {
-  Character { id, profile } = book.character(lorne)
-  _ = book.author.send(Server.cast.update(book.id, id, Edit.of(profile, Profile { name: vane })))
+fn the_draft_changes(draft: TestDraft, bo: TestClient, tab: BrowserTab) {
+  Character { id, profile } = draft.character(lorne)
+  _ = draft.author.send(Server.cast.update(draft.id, id, Edit.of(profile, Profile { name: vane })))
   expect legend_on(tab) == [reed, finch, vane, "No one"]
   expect summary_on(tab) == ["3 switches", "You settled on Dr Vane at chapter 4."]
   expect tab.attribute(css(step(6)), "data-tip") == "Chapter 6: Dr Vane (certain)"
 
-  book.author.send(Server.chapters.add(book.id, [""]))
+  draft.author.send(Server.chapters.add(draft.id, [""]))
   expect summary_on(tab) == ["3 switches"] and line_on(tab) == []
   expect blocks_on(tab) == "2 0 3 4 4 4 ."
 
-  bo.send(book.reporting(7, vane))
+  bo.send(draft.reporting(7, vane))
   expect_bos_whole_path(tab)
-  book.set_open(false)
+  draft.set_open(false)
   expect_bos_whole_path(tab)
 }
 
@@ -153,31 +153,31 @@ fn bo_returns(first: TestDraft, bo: TestClient, first_tab: BrowserTab) {
 
 test "a reader who can't go on, but has a chapter left, isn't told that they've settled" {
   play(() => {
-    book = lornes_book()
-    bo = book.read_by("bo", [each(lorne, ""); 5])
+    draft = lornes_book()
+    bo = draft.read_by("bo", [each(lorne, ""); 5])
     if each(true, false) {
-      book.set_open(false)
+      draft.set_open(false)
     } else {
-      second = book.open_next_draft()
+      second = draft.open_next_draft()
       second.admit(bo)
       second.report_as(bo, [lorne; 6])
     }
 
-    tab = open_path(book, bo)
+    tab = open_path(draft, bo)
     expect summary_on(tab) == ["No switches"] and line_on(tab) == []
   })
 }
 
 test "a reader's path looks the same whoever did it, and whatever anyone else has guessed" {
   play(() => {
-    book = book_with(4, ["Cook", lorne, finch, reed])
-    tab = open_path(book, book.read_by("bo", [reed, lorne, finch, finch]))
+    draft = book_with(4, ["Cook", lorne, finch, reed])
+    tab = open_path(draft, draft.read_by("bo", [reed, lorne, finch, finch]))
     match each(0..5) {
       0 => {}
-      1 => book.mark_culprit(finch, reveal_chapter: 2)
-      2 => book.mark_culprit(lorne)
-      3 => book.lay_trail("Cook", [1])
-      else => book.read_by("cy", ["Cook", ""])
+      1 => draft.mark_culprit(finch, reveal_chapter: 2)
+      2 => draft.mark_culprit(lorne)
+      3 => draft.lay_trail("Cook", [1])
+      else => draft.read_by("cy", ["Cook", ""])
     }
 
     expect summary_on(tab) == ["2 switches", "You settled on Mrs Finch at chapter 3."]
@@ -204,9 +204,9 @@ fn expect_blocks_to_fit(tab: BrowserTab, count: Int, width: Int) {
 test "every block of a long book can be seen on a phone" {
   set_time_limit(5m)
   play(() => {
-    book = book_with(200, [lorne, finch, reed])
-    flo = book.read_by("flo", List.filled_by(150, i => if i % 2 == 0 { finch } else { reed }))
-    tab = open_path(book, flo)
+    draft = book_with(200, [lorne, finch, reed])
+    flo = draft.read_by("flo", List.filled_by(150, i => if i % 2 == 0 { finch } else { reed }))
+    tab = open_path(draft, flo)
     expect summary_on(tab) == ["149 switches"] and tab.count(css(".path .unread")) == 50
     expect_blocks_to_fit(tab, count: 150, width: 390)
   })
@@ -215,8 +215,8 @@ test "every block of a long book can be seen on a phone" {
 test "the longest name fits a phone, in the legend and in the sentence" {
   play(() => {
     name = Name.of("W".repeat(100)) else never
-    book = book_with(2, [name, reed])
-    tab = open_path(book, book.read_by("bo", ["", name]))
+    draft = book_with(2, [name, reed])
+    tab = open_path(draft, draft.read_by("bo", ["", name]))
     expect summary_on(tab) == ["1 switch", "You settled on {name} at chapter 2."]
     expect_blocks_to_fit(tab, count: 2, width: 320)
   })
@@ -226,8 +226,8 @@ test "the largest book fits too, with every character named" {
   set_time_limit(5m)
   play(() => {
     names = List.filled_by(100, n => Name.of(n.zero_pad(100)) else never)
-    book = book_with(200, names)
-    tab = open_path(book, book.read_by("bo", List.filled_by(200, i => names[i / 2][..])))
+    draft = book_with(200, names)
+    tab = open_path(draft, draft.read_by("bo", List.filled_by(200, i => names[i / 2][..])))
     expect summary_on(tab) == ["99 switches", "You settled on {names[99]} at chapter 199."]
     expect legend_on(tab) == names.map(name => Text(name)) and line_on(tab) == [199, 200]
     for width in [320, 1280] { expect_blocks_to_fit(tab, count: 200, width: width) }

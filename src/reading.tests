@@ -9,123 +9,123 @@ import ./main { play }
 
 with scenarios
 
-fn named_by(reader: TestClient, book: TestDraft) -> List<Text> {
-  reader.send(Server.reading.notebook(book.id)).entries.map(entry => entry.suspect_name else "")
+fn named_by(reader: TestClient, draft: TestDraft) -> List<Text> {
+  reader.send(Server.reading.notebook(draft.id)).entries.map(entry => entry.suspect_name else "")
 }
 
 test "a reader reports in order, with no going back" {
   play(() => {
-    book = open_book()
-    bo = book.read_by("bo", ["", "Vicar"])
-    expect bo.send(book.reporting(4, "Niece")) fails e
+    draft = open_book()
+    bo = draft.read_by("bo", ["", "Vicar"])
+    expect bo.send(draft.reporting(4, "Niece")) fails e
       and e.message == "Report on the earlier chapters first."
     for number in 1..=2 {
-      expect bo.send(book.reporting(number, "Niece")) fails e
+      expect bo.send(draft.reporting(number, "Niece")) fails e
         and e.message == "You've already reported on chapter {number}, and there's no going back."
     }
 
-    expect named_by(bo, book) == ["", "Vicar"]
+    expect named_by(bo, draft) == ["", "Vicar"]
   })
 }
 
 test "a reader is sent nothing of later chapters, and can't name someone who is still to come" {
   play(() => {
-    book = open_book()
-    bo = book.read_by("bo", ["Vicar"])
-    reply = bo.post_call(Server.reading.notebook(book.id))
+    draft = open_book()
+    bo = draft.read_by("bo", ["Vicar"])
+    reply = bo.post_call(Server.reading.notebook(draft.id))
     expect reply.contains("The Will") and not reply.contains("Low Tide")
     expect reply.contains("Butler") and not reply.contains("Stranger")
-    expect bo.send(book.reporting(2, "Stranger")) fails e
+    expect bo.send(draft.reporting(2, "Stranger")) fails e
       and e.message == "That character isn't among this chapter's suspects."
 
-    bo.send(book.reporting(2, "Vicar"))
-    bo.send(book.reporting(3, "Stranger"))
+    bo.send(draft.reporting(2, "Vicar"))
+    bo.send(draft.reporting(3, "Stranger"))
   })
 }
 
 type Seed = Int where 0 <= it < 24
 
-test "a reader is offered their last suspect and those who have appeared, however the book is edited" (
+test "a reader is offered their last suspect and those who have appeared, however the draft is edited" (
   seed: Seed,
 ) {
   play(() => {
-    book = open_book()
+    draft = open_book()
     names: List<Text> = ["Butler", "Niece", "Stranger", "Vicar"]
-    book.author.send(Server.chapters.add(book.id, List.filled(4, "")))
-    bo = book.add_reader("bo")
+    draft.author.send(Server.chapters.add(draft.id, List.filled(4, "")))
+    bo = draft.add_reader("bo")
     var rng = random.new(seed), last: Text = ""
     for number in 1..=8 {
-      book.set_entrance(names[rng.below(4)], 1 + rng.below(8))
-      unread = book.chapter(number + rng.below(9 - number))
-      book.author.send(Server.chapters.move(book.id, unread.id, none))
+      draft.set_entrance(names[rng.below(4)], 1 + rng.below(8))
+      unread = draft.chapter(number + rng.below(9 - number))
+      draft.author.send(Server.chapters.move(draft.id, unread.id, none))
 
-      outline = book.story()
-      appeared = names.filter(name => outline.first_appearance(book.character(name)) <= number)
-      offered = bo.send(Server.reading.notebook(book.id)).question?.suspects else []
+      outline = draft.story()
+      appeared = names.filter(name => outline.first_appearance(draft.character(name)) <= number)
+      offered = bo.send(Server.reading.notebook(draft.id)).question?.suspects else []
       expect offered.map(it => it.name) == names.filter(it => it == last or appeared.has(it))
 
       // Whoever is offered is accepted, and nobody else.
       for name in names.filter(name => not offered.any(it => it.name == name)) {
-        expect bo.send(book.reporting(number, name)) fails e and e.kind is :invalid
+        expect bo.send(draft.reporting(number, name)) fails e and e.kind is :invalid
       }
 
       last = offered.get(rng.below(offered.size + 1))?.name else ""
-      bo.send(book.reporting(number, last))
+      bo.send(draft.reporting(number, last))
     }
   })
 }
 
-test "reports are only taken while the book is open" {
+test "reports are only taken while the draft is open" {
   play(() => {
-    book = listed_book()
-    bo = book.add_reader("bo")
-    if each(false, true) { book.set_open(false) }
-    expect bo.send(book.reporting(1, "Vicar")) fails e
+    draft = listed_book()
+    bo = draft.add_reader("bo")
+    if each(false, true) { draft.set_open(false) }
+    expect bo.send(draft.reporting(1, "Vicar")) fails e
       and e.message == "The authors aren't taking reports just now."
-    book.set_open(true)
-    bo.send(book.reporting(1, "Vicar"))
+    draft.set_open(true)
+    bo.send(draft.reporting(1, "Vicar"))
   })
 }
 
 test "an author can't report, and a reader who is removed and brought back can't start over" {
   play(() => {
-    book = open_book()
-    expect book.author.send(book.reporting(1, "Vicar")) fails e and e.kind is :not_found
+    draft = open_book()
+    expect draft.author.send(draft.reporting(1, "Vicar")) fails e and e.kind is :not_found
 
-    bo = book.read_by("bo", ["Vicar"])
-    book.set_removed("bo", true)
-    expect bo.send(book.reporting(2, "Vicar")) fails e
+    bo = draft.read_by("bo", ["Vicar"])
+    draft.set_removed("bo", true)
+    expect bo.send(draft.reporting(2, "Vicar")) fails e
       and e.message == "The authors have taken you off this book."
     expect bo.send(Server.reading.shelf()).is_empty()
-    book.set_removed("bo", false)
-    expect named_by(bo, book) == ["Vicar"]
+    draft.set_removed("bo", false)
+    expect named_by(bo, draft) == ["Vicar"]
   })
 }
 
 test "of three answers that are sent at once for one chapter, exactly one is kept" {
   play(() => {
-    book = open_book()
-    (bo, names) = (book.add_reader("bo"), ["Vicar", "Butler", "Niece"])
-    answers = names.map(name => book.reporting(1, name))
+    draft = open_book()
+    (bo, names) = (draft.add_reader("bo"), ["Vicar", "Butler", "Niece"])
+    answers = names.map(name => draft.reporting(1, name))
     simulate(only: [], () => {
       replies = tasks.map_index(3, i => bo.post_call(answers[i]))
       expect replies.count(reply => reply.status() == 200) == 1
       winner = replies.find_where(reply => reply.status() == 200) else never
-      expect named_by(bo, book) == [names[winner]]
+      expect named_by(bo, draft) == [names[winner]]
     })
   })
 }
 
 test "a report is saved once through crashes and retries, and outlasts a restart" {
   play(() => {
-    book = open_book()
-    bo = book.add_reader("bo")
-    (same_call, answer) = (bo.with_header("idempotency-key", "k1"), book.reporting(1, "Vicar"))
+    draft = open_book()
+    bo = draft.add_reader("bo")
+    (same_call, answer) = (bo.with_header("idempotency-key", "k1"), draft.reporting(1, "Vicar"))
     _ = simulate(() => same_call.post_call(answer))
     same_call.send(answer)
     kill()
     start([])
-    expect named_by(bo, book) == ["Vicar"]
+    expect named_by(bo, draft) == ["Vicar"]
   })
 }
 
@@ -141,8 +141,8 @@ fn answer(tab: BrowserTab, choices: [Str]) {
 
 test "a reader goes through the book, and their notebook shows what they said" with test_tabs {
   play(() => {
-    book = open_book()
-    tab = book.add_reader("bo").open_tab("/read/{book.id}")
+    draft = open_book()
+    tab = draft.add_reader("bo").open_tab("/read/{draft.id}")
     finish(tab, "Arrival")
     expect tab.texts(css(".suspects strong")) == ["Butler", "Niece", "Vicar", "No one"]
     answer(tab, ["No one"])
@@ -173,9 +173,9 @@ test "a reader goes through the book, and their notebook shows what they said" w
 
 test "a report needs a suspect and a sureness, and isn't sent until it's confirmed" with test_tabs {
   play(() => {
-    book = open_book()
-    bo = book.add_reader("bo")
-    tab = bo.open_tab("/read/{book.id}")
+    draft = open_book()
+    bo = draft.add_reader("bo")
+    tab = bo.open_tab("/read/{draft.id}")
     finish(tab, "Arrival")
     tab.click("Seal my report")
     expect tab.has_text(css("form"), "Choose a suspect, or “No one”.")
@@ -186,48 +186,48 @@ test "a report needs a suspect and a sureness, and isn't sent until it's confirm
     tab.click("Seal my report")
     expect tab.has_text(css("dialog"), "You suspect Vicar (a hunch).")
     tab.click("Cancel")
-    expect named_by(bo, book).is_empty() and tab.is_checked("Vicar")
+    expect named_by(bo, draft).is_empty() and tab.is_checked("Vicar")
   })
 }
 
 test "a report is filed once, under its own chapter, whatever the network does" with test_tabs {
   play(() => {
-    book = open_book()
-    bo = book.add_reader("bo")
-    tab = bo.open_tab("/read/{book.id}")
+    draft = open_book()
+    bo = draft.add_reader("bo")
+    tab = bo.open_tab("/read/{draft.id}")
     finish(tab, "Arrival")
     tab.set_network(each(:lost_request(1), :lost_reply(1), :repeat(5s)))
     answer(tab, ["Vicar", "Certain"])
     wait(45s)
-    expect named_by(bo, book) == ["Vicar"] and tab.is_visible("Now read “The Will”")
+    expect named_by(bo, draft) == ["Vicar"] and tab.is_visible("Now read “The Will”")
   })
 }
 
 test "a late answer from a second device isn't filed under the next chapter" with test_tabs {
   play(() => {
-    book = open_book()
-    bo = book.add_reader("bo")
-    tab = bo.open_tab("/read/{book.id}")
+    draft = open_book()
+    bo = draft.add_reader("bo")
+    tab = bo.open_tab("/read/{draft.id}")
     finish(tab, "Arrival")
     tab.set_network(:late_request(2s))
     answer(tab, ["Vicar", "Certain"])
-    bo.send(book.reporting(1, "Butler"))
+    bo.send(draft.reporting(1, "Butler"))
     expect becomes_true(
       10s,
       () => tab.has_text(css("body"), "You've already reported on chapter 1"),
     )
-    expect named_by(bo, book) == ["Butler"]
+    expect named_by(bo, draft) == ["Butler"]
   })
 }
 
-test "a reader who is waiting gets their question when the book opens" with test_tabs {
+test "a reader who is waiting gets their question when the draft opens" with test_tabs {
   play(() => {
-    book = listed_book()
-    tab = book.add_reader("bo").open_tab("/read/{book.id}")
+    draft = listed_book()
+    tab = draft.add_reader("bo").open_tab("/read/{draft.id}")
     expect tab.is_visible("The authors are still getting ready")
-    book.set_open(true)
+    draft.set_open(true)
     expect becomes_true(5s, () => tab.is_visible("Now read “Arrival”"))
-    book.set_open(false)
+    draft.set_open(false)
     expect becomes_true(5s, () => tab.is_visible("The authors aren't taking reports just now"))
   })
 }

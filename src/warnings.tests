@@ -9,8 +9,8 @@ import ./main { play }
 
 with scenarios, test_tabs
 
-fn open_solution(book: TestDraft) -> BrowserTab {
-  book.author.open_tab("/books/{book.id}/solution")
+fn open_solution(draft: TestDraft) -> BrowserTab {
+  draft.author.open_tab("/books/{draft.id}/solution")
 }
 
 // This waits until the page has heard of every change.
@@ -20,49 +20,49 @@ fn warnings_on(tab: BrowserTab) -> List<Text> {
 }
 
 // Takes a chapter out, and puts it back so that it has the number `to`.
-fn move_chapter(book: TestDraft, from: Int, to: Int) {
-  next = book.story().chapters.get(if to < from { to - 1 } else { to })?.id
-  book.author.send(Server.chapters.move(book.id, book.chapter(from).id, next))
+fn move_chapter(draft: TestDraft, from: Int, to: Int) {
+  next = draft.story().chapters.get(if to < from { to - 1 } else { to })?.id
+  draft.author.send(Server.chapters.move(draft.id, draft.chapter(from).id, next))
 }
 
 test "only the authors are warned when first appearances are put after the reveal and a trail" {
   play(() => {
-    book = six_chapter_book(reveal_chapter: 3)
-    book.lay_trail("Vicar", [2, 4])
-    bo = book.read_by("bo", ["Butler"])
-    (solution, findings) = (open_solution(book), book.open_findings())
-    book.set_entrance("Niece", 5)
-    book.set_entrance("Vicar", 4)
+    draft = six_chapter_book(reveal_chapter: 3)
+    draft.lay_trail("Vicar", [2, 4])
+    bo = draft.read_by("bo", ["Butler"])
+    (solution, findings) = (open_solution(draft), draft.open_findings())
+    draft.set_entrance("Niece", 5)
+    draft.set_entrance("Vicar", 4)
     expected: List<Text> = [
       "The reveal is in chapter 3, but Niece doesn't appear until chapter 5.",
       "A false trail to Vicar begins in chapter 2, but Vicar doesn't appear until chapter 4.",
     ]
 
     expect warnings_on(solution) == expected and warnings_on(findings) == expected
-    for path in ["/", "/read/{book.id}", "/books/{book.id}", "/books/{book.id}/solution"] {
+    for path in ["/", "/read/{draft.id}", "/books/{draft.id}", "/books/{draft.id}/solution"] {
       tab = bo.open_tab(path)
       expect warnings_on(tab) == [] and tab.count(css(".headline")) == 0
       expect not tab.screen().contains("doesn't appear")
     }
 
-    book.set_entrance("Niece", 3)
+    draft.set_entrance("Niece", 3)
     expect warnings_on(solution) == expected[1..] and warnings_on(findings) == expected[1..]
-    book.set_entrance("Vicar", 2)
+    draft.set_entrance("Vicar", 2)
     expect warnings_on(solution) == [] and warnings_on(findings) == []
   })
 }
 
 test "moving a trail's chapter ahead of its suspect is warned of, until it's moved back" {
   play(() => {
-    book = six_chapter_book()
-    book.set_entrance("Vicar", 3)
-    book.lay_trail("Vicar", [4])
-    tab = open_solution(book)
-    move_chapter(book, 4, 2)
+    draft = six_chapter_book()
+    draft.set_entrance("Vicar", 3)
+    draft.lay_trail("Vicar", [4])
+    tab = open_solution(draft)
+    move_chapter(draft, 4, 2)
     expect warnings_on(tab)
       == ["A false trail to Vicar begins in chapter 2, but Vicar doesn't appear until chapter 4."]
-    expect warnings_on(book.open_findings()) == []  // There are no findings yet.
-    move_chapter(book, 2, 4)
+    expect warnings_on(draft.open_findings()) == []  // There are no findings yet.
+    move_chapter(draft, 2, 4)
     expect warnings_on(tab) == []
   })
 }
@@ -70,11 +70,11 @@ test "moving a trail's chapter ahead of its suspect is warned of, until it's mov
 test "the longest name fits a phone, in a warning and in the headline" {
   play(() => {
     name = Name.of("W".repeat(100)) else panic("a name may have 100 characters")
-    book = book_with(2, [name, "Vicar"])
-    book.mark_culprit(name, reveal_chapter: 1)
-    book.set_entrance(name, 2)
-    book.read_by("bo", ["Vicar", "Vicar"])
-    tab = book.open_findings()
+    draft = book_with(2, [name, "Vicar"])
+    draft.mark_culprit(name, reveal_chapter: 1)
+    draft.set_entrance(name, 2)
+    draft.read_by("bo", ["Vicar", "Vicar"])
+    tab = draft.open_findings()
     tab.resize(390, 800)
     expect not tab.overflows_horizontally(css(each(".warning", ".headline")))
   })
@@ -85,8 +85,8 @@ test "the longest name fits a phone, in a warning and in the headline" {
 const names: List<Text> = ["Niece", "Vicar", "Butler"]
 
 // This counts chapters for itself, and calls none of the page's code.
-fn expected_warnings(book: TestDraft) -> List<Text> {
-  (outline, marked) = (book.story(), book.solution())
+fn expected_warnings(draft: TestDraft) -> List<Text> {
+  (outline, marked) = (draft.story(), draft.solution())
   var warnings = List<Text>()
   for character in outline.cast {
     name = character.profile.name
@@ -114,22 +114,22 @@ test "after any edit, both screens warn of just the marks that come too early" (
   set_time_limit(5m)
   play(() => {
     var rng = random.new(seed)
-    book = six_chapter_book()
+    draft = six_chapter_book()
     for name in ["Vicar", "Vicar", "Butler"] {
-      book.lay_trail(name, [4 + rng.below(3), 1 + rng.below(3)])
+      draft.lay_trail(name, [4 + rng.below(3), 1 + rng.below(3)])
     }
 
     // A report would lock its chapter, so the first chapter is never moved.
-    book.read_by("bo", [""])
-    (solution, findings) = (open_solution(book), book.open_findings())
+    draft.read_by("bo", [""])
+    (solution, findings) = (open_solution(draft), draft.open_findings())
     for _ in 0..20 {
       match rng.below(4) {
-        0 => move_chapter(book, 2 + rng.below(5), 2 + rng.below(5))
-        1 => book.mark_culprit("Niece", reveal_chapter: [none, 1, 2, 3, 4, 5, 6][rng.below(7)])
-        else => book.set_entrance(names[rng.below(3)], 1 + rng.below(6))
+        0 => move_chapter(draft, 2 + rng.below(5), 2 + rng.below(5))
+        1 => draft.mark_culprit("Niece", reveal_chapter: [none, 1, 2, 3, 4, 5, 6][rng.below(7)])
+        else => draft.set_entrance(names[rng.below(3)], 1 + rng.below(6))
       }
 
-      expected = expected_warnings(book)
+      expected = expected_warnings(draft)
       expect warnings_on(solution).sorted() == expected
       expect warnings_on(findings).sorted() == expected
     }

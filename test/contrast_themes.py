@@ -41,7 +41,7 @@ def expect_path(name, path, legend, background, line):
 
 
 def check_readers_screen():
-    tab.visit(book.readers["bo"], f"/read/{book.id}", until=".path")
+    tab.visit(book.readers["bo"], f"/read/{book.first_id}", until=".path")
     background = background_of(".own-path")
     expect_path("bo", ".path", legend_in(".own-path"), background, line=[])
     expect("the notebook's filled dots", sum(it != background_of(".top-bar") for it in colors_of(".dots i")), 6)
@@ -54,7 +54,7 @@ def check_readers_screen():
 
 
 def check_findings():
-    tab.visit(book.author, f"/books/{book.id}", until=".band-name")
+    tab.visit(book.author, f"/books/{book.first_id}", until=".band-name")
     card = ".card:has(.plot)"
     legend, background = legend_in(card), background_of(card)
     for position, name in enumerate(tab.each(".reader-table tr:has(.path)", "it.cells[0].textContent"), 1):
@@ -92,13 +92,13 @@ def filled_dots_in(label):
 
 
 def check_forms():
-    tab.visit(book.readers["bo"], f"/read/{book.id}", until=".rest")
+    tab.visit(book.readers["bo"], f"/read/{book.first_id}", until=".rest")
     for selector in [".rest button", "[aria-label='Dr Lorne']", "[aria-label=Certain]", "textarea"]:
         tab.click(selector)
     expect("the report's choices", chosen_in(".suspects") + chosen_in(".levels"), ["Dr Lorne", "Certain"])
     expect("the filled dots", [filled_dots_in("Certain"), filled_dots_in("A hunch")], [5, 2])
 
-    tab.visit(book.author, f"/books/{book.id}/solution", until=".choice")
+    tab.visit(book.author, f"/books/{book.first_id}/solution", until=".choice")
     for selector in ["[aria-label='Chapter 2']", "[aria-label='Chapter 3']", "[placeholder]"]:
         tab.click(selector)
     expect("the trail's chapters", chosen_in(".chapter-picker"), ["Chapter 2", "Chapter 3"])

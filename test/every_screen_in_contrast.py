@@ -13,7 +13,7 @@ SURVEY = (Path(__file__).parent / "survey.js").read_text()
 def screens(book):
     """Who opens which address, what shows once it's all there, and what they then press."""
     ann, bo, cy = book.author, book.readers["bo"], book.readers["cy"]
-    first, second = book.id, ann.call("drafts/start_next", book_id=book.id)
+    first, second = book.first_id, ann.call("drafts/start_next", book_id=book.first_id)
     book.read(second, Person("flo"), "FT")
     book.read(second, Person("gus"), "FF")
     book.read(second, cy, "LL")

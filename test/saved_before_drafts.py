@@ -7,21 +7,21 @@ from urllib.error import HTTPError
 
 from built_server import Person, is_serving, start_server, wait_for
 
-BOOK, CODE = "06649bfbe82720ab6ec6d82344fd2490", "416afb01c8344585"
+FIRST, CODE = "06649bfbe82720ab6ec6d82344fd2490", "416afb01c8344585"
 
 
 def check_first_draft(ann, kit):
-    assert [(book["id"], book["title"], book["stage"]) for book in ann.call("books/written")] == [(BOOK, "Fog", "open")]
-    assert ann.call("books/manuscript", id=BOOK)["draft_number"] == 1
-    file = ann.call("findings/casefile", book_id=BOOK)
+    assert [(book["id"], book["title"], book["stage"]) for book in ann.call("books/written")] == [(FIRST, "Fog", "open")]
+    assert ann.call("books/manuscript", id=FIRST)["draft_number"] == 1
+    file = ann.call("findings/casefile", book_id=FIRST)
     assert [chapter["title"] for chapter in file["story"]["chapters"]] == ["Arrival", "Unmasked"]
     assert [character["profile"]["name"] for character in file["story"]["cast"]] == ["Niece", "No one", "Vicar"]
     assert [trail["plant"]["clue"] for trail in file["solution"]["trails"]] == ["His boots"]
     assert [(reading["name"], reading["guesses"][0]["note"]) for reading in file["readings"]] == [("kit", "Muddy")]
 
-    assert kit.call("joining/offer", code=CODE)["book_id"] == BOOK
-    question = kit.call("reading/notebook", book_id=BOOK)["question"]
-    kit.call("reading/report", book_id=BOOK, chapter=question["chapter"], guess={"suspicion": None})
+    assert kit.call("joining/offer", code=CODE)["book_id"] == FIRST
+    question = kit.call("reading/notebook", book_id=FIRST)["question"]
+    kit.call("reading/report", book_id=FIRST, chapter=question["chapter"], guess={"suspicion": None})
 
 
 def refusal(person, export, **arguments):
@@ -33,7 +33,7 @@ def refusal(person, export, **arguments):
 
 
 def check_second_draft(ann, kit, lou):
-    second = ann.call("drafts/start_next", book_id=BOOK)
+    second = ann.call("drafts/start_next", book_id=FIRST)
     both = ann.call("findings/comparison", book_id=second)
     assert both["later_number"] == 2
     assert both["later"]["story"] == both["earlier"]["story"]
@@ -49,7 +49,7 @@ def check_second_draft(ann, kit, lou):
     for code in [CODE, ann.call("readers/panel", book_id=second)["code"]]:
         assert refusal(lou, "joining/join", code=code)[0] == 403
     lou.call("authors/accept", book_id=lou.call("authors/invitations")[0]["book_id"])
-    for draft in [BOOK, second]:
+    for draft in [FIRST, second]:
         assert lou.call("authors/list", book_id=draft)["names"] == ["ann", "lou"]
 
 

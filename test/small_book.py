@@ -10,17 +10,17 @@ class SmallBook:
 
     def __init__(self):
         self.author = author = Person("ann")
-        self.id = author.call("books/start", title="Fog")
-        author.call("chapters/add", book_id=self.id, titles=[""] * 6)
+        self.first_id = author.call("books/start", title="Fog")
+        author.call("chapters/add", book_id=self.first_id, titles=[""] * 6)
         for letter in "LFT":
-            author.call("cast/add", book_id=self.id, profile={"name": NAMES[letter], "about": "A guest"})
-        story = author.call("books/manuscript", id=self.id)["story"]
+            author.call("cast/add", book_id=self.first_id, profile={"name": NAMES[letter], "about": "A guest"})
+        story = author.call("books/manuscript", id=self.first_id)["story"]
         self.chapters = [it["id"] for it in story["chapters"]]
         self.cast = dict(zip("LFT", [it["id"] for it in story["cast"]]))
         ending = {"culprit": self.cast["L"], "revealed_in": self.chapters[4]}
-        author.call("solutions/set_ending", book_id=self.id, change={"was": {}, "now": ending})
-        author.call("solutions/add_trail", book_id=self.id, plant={"suspect": self.cast["T"], "chapters": self.chapters[1:3]})
-        self.readers = {name: self.read(self.id, Person(name), letters) for name, letters in REPORTS.items()}
+        author.call("solutions/set_ending", book_id=self.first_id, change={"was": {}, "now": ending})
+        author.call("solutions/add_trail", book_id=self.first_id, plant={"suspect": self.cast["T"], "chapters": self.chapters[1:3]})
+        self.readers = {name: self.read(self.first_id, Person(name), letters) for name, letters in REPORTS.items()}
 
     def read(self, draft, reader, letters):
         self.author.call("readers/set_open", book_id=draft, is_open=True)
