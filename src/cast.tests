@@ -216,7 +216,7 @@ test "the findings still count a report and a trail from before a corrected firs
     draft.lay_trail("Stranger", [3])
     draft.read_by("bo", ["", "", "Stranger"])
     draft.set_entrance("Stranger", 4)
-    tab = draft.author.open_tab("/books/{draft.id}")
+    tab = draft.open_findings()
     expect tab.texts(css(".camp h4, .trail .score"))
       == ["Stranger 1 of 1", "Won over 1 of 1 reader"]
   })

@@ -7,23 +7,10 @@ import ./chapters
 import ./findings
 import ./fixture { book_with, book_with_epilogue, naming, six_chapter_book, TestDraft }
 import ./main { play }
+import ./screens { headline_on, texts_on, trails_on }
 import ./solutions
 
 with scenarios, test_tabs
-
-pub fn open_comparison(draft: TestDraft) -> BrowserTab {
-  draft.author.open_tab("/books/{draft.id}/compare")
-}
-
-// These are read once the page has heard of every change.
-pub fn texts_on(tab: BrowserTab, selector: Str) -> List<Text> {
-  wait(5s)
-  tab.texts(css(selector))
-}
-
-fn headline_on(tab: BrowserTab, within: Str) -> List<Text> {
-  texts_on(tab, "{within} .warning, {within} .headline h2, {within} .headline p, {within} dd")
-}
 
 test "Compare is offered from draft 2, and sets a draft against the one just before it" {
   play(() => {
@@ -58,14 +45,14 @@ test "each side has the headline, notes, warnings, totals and bands of its own F
     first.lay_trail("Butler", [2])
     first.read_by("bo", ["Butler", "Butler", "Niece", "Niece", "Niece", "Niece"])
     second = first.open_next_draft()
-    tab = open_comparison(second)
+    tab = second.open_comparison()
 
     second.mark_culprit("Vicar", reveal_chapter: 5)
     second.read_by("cy", ["Niece", "Butler", "Butler", "Butler", "Vicar", "Vicar"])
     for name in ["di", "ed"] { second.read_by(name, ["", "Niece"]) }
     second.set_entrance("Butler", 3)
     expect texts_on(tab, ".outcome h2") == ["So far, the leak is closed"]
-    expect headline_on(tab, ".draft-2") == [
+    expect headline_on(tab, within: ".draft-2") == [
       "A false trail to Butler begins in chapter 2, but Butler doesn't appear until chapter 3.",
       "So far, the solution holds until the reveal",
       "0 of 1 finished reader settled on Vicar before chapter 5.",
@@ -78,7 +65,7 @@ test "each side has the headline, notes, warnings, totals and bands of its own F
 
     for (draft, side) in [(first, ".draft-1"), (second, ".draft-2")] {
       own = draft.open_findings()
-      expect headline_on(tab, side) == headline_on(own, "main")
+      expect headline_on(tab, within: side) == headline_on(own)
       expect texts_on(tab, "{side} .legend li, {side} .flag") == texts_on(own, ".legend li, .flag")
       for name in ["Niece", "Butler"] {
         band = ".band[data-name={name}]"
@@ -102,19 +89,14 @@ test "a draft with no reports, culprit or chapters can be compared" {
     second = first.next_draft()
     first.mark_culprit("Niece")
     second.author.send(Server.chapters.remove(second.id, Seen.of(second.chapter(1))))
-    tab = open_comparison(second)
+    tab = second.open_comparison()
     expect texts_on(tab, ".outcome h2") == ["Too early to compare"]
-    expect headline_on(tab, ".draft-1")
+    expect headline_on(tab, within: ".draft-1")
       == ["Too early to tell", "There are no reports to count yet.", "0", "0", "0", "0"]
-    expect headline_on(tab, ".draft-2")[0] == "Who did it?"
+    expect headline_on(tab, within: ".draft-2")[0] == "Who did it?"
     expect texts_on(tab, ".side .empty")
       == ["Draft 1 has no bands yet.", "Draft 2 has no bands yet."]
   })
-}
-
-// For each card, its grade, and then each trail's suspect and score.
-pub fn trails_on(tab: BrowserTab) -> List<Text> {
-  texts_on(tab, ".pair .badge, .pair h3, .pair .score")
 }
 
 test "a trail is paired with its own original, and only while they point at one character" {
@@ -125,7 +107,7 @@ test "a trail is paired with its own original, and only while they point at one 
     first.read_by("bo", ["Vicar", "Butler", "Butler"])
     second = first.open_next_draft()
     second.read_by("cy", ["Butler", "Vicar", "Butler", "Butler"])
-    tab = open_comparison(second)
+    tab = second.open_comparison()
     (won, lost) = ("Won over 1 of 1 reader", "Won over 0 of 1 reader")
 
     // They change places in the second draft.
@@ -161,7 +143,7 @@ test "a trail's grade is only so far, while a reader of either draft is partway 
     first.read_by("cy", naming("FFFFLL"))
     second = first.open_next_draft()
     di = second.read_by("di", naming("F"))
-    tab = open_comparison(second)
+    tab = second.open_comparison()
     (half, partway) = ("Won over 1 of 2 readers", "1 still has some of it to read.")
     expect scores_on(tab) == ["Too early", half, "Nobody has got this far yet."]
 
@@ -192,7 +174,7 @@ test "a reader who suspected already isn't partway, and can still change a final
     first.read_by("bo", naming("FFFTLL"))
     second = first.open_next_draft()
     cy = second.read_by("cy", naming("TT"))
-    tab = open_comparison(second)
+    tab = second.open_comparison()
     won = "Won over 1 of 1 reader"
     expect scores_on(tab) == ["Worse", won, "Won over 0 of 1 reader"]
     second.report_as(cy, naming("FT"), from: 3)
@@ -208,7 +190,7 @@ test "a trail that has no grade also says who is partway, and a returning reader
     second = first.open_next_draft()
     second.admit(readers[0])
     second.report_as(readers[0], naming("FF"))
-    tab = open_comparison(second)
+    tab = second.open_comparison()
     earlier: List<Text> = ["Won over 0 of 2 readers", "2 still have some of it to read."]
     later: List<Text> = ["Nobody has got this far yet."]
     expect scores_on(tab) == ["Too early"] + earlier + later
@@ -226,7 +208,7 @@ test "a comparison of long books with long names fits a phone or a tablet" {
     first.read_by("bo", [name, "Niece"])
     second = first.open_next_draft()
     second.read_by("cy", [name])
-    tab = open_comparison(second)
+    tab = second.open_comparison()
     for width in [320, 390, 820] {
       tab.resize(width, 800)
       wait(1s)

@@ -3,6 +3,7 @@ import server/scenarios { becomes_true }
 import ./chapters
 import ./fixture { book_with_epilogue, listed_book, naming, open_book, six_chapter_book, TestDraft }
 import ./main { play }
+import ./screens { headline_now }
 
 with scenarios
 
@@ -107,14 +108,10 @@ test "the checklist follows the set-up, and gives way to the first report" with 
   })
 }
 
-fn headline_of(tab: BrowserTab) -> List<Text> {
-  tab.texts(css(".headline h2, .headline p, .headline dd"))
-}
-
 test "the headline says where the solution leaks" with test_tabs {
   play(() => {
     tab = well_read_book().open_findings()
-    expect headline_of(tab) == [
+    expect headline_now(tab) == [
       "The solution leaks in chapter 3",
       "By then, 2 of 3 finished readers had settled on Niece for good. That's 1 chapter before the reveal.",
       "This takes the last chapter, 4, as the reveal. Mark the reveal under Solution.",
@@ -132,7 +129,7 @@ test "solving it in the chapter that reveals it isn't a leak" with test_tabs {
   play(() => {
     draft = well_read_book()
     draft.mark_culprit("Niece", reveal_chapter: 3)
-    expect headline_of(draft.open_findings()) == [
+    expect headline_now(draft.open_findings()) == [
       "The solution holds until the reveal",
       "1 of 3 finished readers settled on Niece before chapter 3.",
       "1",
@@ -151,9 +148,10 @@ test "a removed reader stays out of the findings once the draft is closed" with 
     draft.set_removed("bo", true)
     draft.set_open(false)
     tab = draft.open_findings()
-    expect column(tab, 1) == ["cy"] and headline_of(tab)[0] == "The solution holds until the reveal"
+    expect column(tab, 1) == ["cy"]
+      and headline_now(tab)[0] == "The solution holds until the reveal"
     draft.set_removed("bo", false)
-    expect becomes_true(5s, () => headline_of(tab)[0] == "The solution leaks in chapter 1")
+    expect becomes_true(5s, () => headline_now(tab)[0] == "The solution leaks in chapter 1")
     expect column(tab, 1) == ["bo", "cy"] and tab.is_visible("Closed")
   })
 }
@@ -165,9 +163,9 @@ test "there's no verdict without a culprit, or before anyone has finished" with 
       draft.read_by(name, [suspect])
     }
 
-    expect headline_of(draft.open_findings())[0] == "Who did it?"
+    expect headline_now(draft.open_findings())[0] == "Who did it?"
     draft.mark_culprit("Niece")
-    expect headline_of(draft.open_findings()) == [
+    expect headline_now(draft.open_findings()) == [
       "Too early to tell",
       "Nobody has finished yet. Niece is the latest suspect of 1 of 3 readers.",
       "0",
@@ -302,7 +300,7 @@ test "a visitor can explore the example" with test_tabs {
   play(() => {
     tab = open_tab("/")
     tab.click("Explore this example")
-    expect headline_of(tab) == [
+    expect headline_now(tab) == [
       "The solution leaks in chapter 8",
       "By then, 5 of 8 finished readers had settled on Dr Lorne for good. That's 4 chapters before the reveal.",
       "7",

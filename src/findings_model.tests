@@ -1,6 +1,6 @@
 // Made-up books go through the real server and page, and each figure on the findings and on the
-// readers' own paths is compared with a slow, plain model. That's written from NOTES.md, and calls
-// none of the page's code.
+// readers' own paths is compared with a slow, plain model. That's written from README.md and
+// NOTES.md, and calls none of the page's code.
 import random
 import test_tabs { BrowserTab, css }
 import server/scenarios { TestClient }
@@ -12,7 +12,7 @@ import ./cast
 import ./chapters
 import ./fixture { TestDraft }
 import ./main { play }
-import ./own_path { legend_on, line_on, open_path, summary_on }
+import ./screens { headline_now, legend_on, line_now, summary_on }
 
 with scenarios
 
@@ -311,8 +311,8 @@ test "every figure on the findings agrees with a plain model" (seed: Seed) with 
   play(() => {
     model = made_up_book(seed)
     (draft, _) = put_on_server(model)
-    tab = draft.author.open_tab("/books/{draft.id}")
-    expect tab.texts(css(".headline h2, .headline p, .headline dd")) == expected_headline(model)
+    tab = draft.open_findings()
+    expect headline_now(tab) == expected_headline(model)
 
     cells = tab.texts(css(".reader-table tbody td:not(.path-cell)"))
     expect cells.chunks(3).map(row => row.list()).sorted()
@@ -344,8 +344,7 @@ test "however readers choose no one around the reveal, the headline tells of the
   play(() => {
     model = book_with_closed_case(seed)
     (draft, _) = put_on_server(model)
-    expect draft.open_findings().texts(css(".headline h2, .headline p, .headline dd"))
-      == expected_headline(model)
+    expect headline_now(draft.open_findings()) == expected_headline(model)
   })
 }
 
@@ -376,9 +375,9 @@ test "each reader's own path agrees with the authors' row, and with a plain mode
     rows =
       findings.texts(css(".reader-table tbody td:not(.path-cell)")).chunks(3).map(it => it.list())
     for r, reader in model.readers {
-      tab = open_path(draft, clients[r])
+      tab = draft.open_reading(clients[r])
       expect summary_on(tab) == expected_summary(model, reader)
-      expect line_on(tab) == expected_line(model, reader)
+      expect line_now(tab) == expected_line(model, reader)
       expect legend_on(tab) == expected_legend(reader)
 
       position = rows.find(expected_row(model, reader)) else panic("the authors' row differs")

@@ -105,6 +105,14 @@ pub fn address_of(name: Str) -> Text { "{name}@example.com" }
 
 pub fn TestDraft.open_findings(self) -> BrowserTab { @author.open_tab("/books/{@id}") }
 
+pub fn TestDraft.open_solution(self) -> BrowserTab { @author.open_tab("/books/{@id}/solution") }
+
+pub fn TestDraft.open_comparison(self) -> BrowserTab { @author.open_tab("/books/{@id}/compare") }
+
+pub fn TestDraft.open_reading(self, reader: TestClient) -> BrowserTab {
+  reader.open_tab("/read/{@id}")
+}
+
 pub fn TestDraft.code(self) -> Text { @author.send(Server.readers.panel(@id)).code }
 
 pub fn TestDraft.set_open(self, is_open: Bool) {

@@ -1,19 +1,14 @@
 // What the headline says of its own verdict: what it assumed, and how far it can be trusted.
 import test_tabs { BrowserTab, css }
-import server/scenarios { wait }
-import ./comparing { open_comparison, texts_on }
+import server/scenarios
 import ./fixture { book_with, book_with_epilogue, naming, six_chapter_book }
 import ./main { play }
+import ./screens { catch_up, headline_on, texts_on }
 
 with scenarios, test_tabs
 
-// The verdict, the figures behind it, and then any notes, once the page has heard of every change.
-fn headline_of(tab: BrowserTab) -> List<Text> {
-  wait(5s)
-  tab.texts(css(".headline h2, .headline p"))
-}
-
-fn notes_on(tab: BrowserTab) -> List<Text> { headline_of(tab)[2..] }
+// What the headline says after its verdict and the figures behind that.
+fn notes_on(tab: BrowserTab) -> List<Text> { texts_on(tab, ".headline p")[1..] }
 
 const assumed_reveal =
   "This takes the last chapter, 6, as the reveal. Mark the reveal under Solution."
@@ -29,13 +24,18 @@ test "the headline says that it took the last chapter as the reveal, until that'
       "By then, 2 of 2 finished readers had settled on Niece for good. That's 1 chapter before the reveal.",
     ]
 
-    expect headline_of(tab) == leaks + [assumed_reveal]
+    totals: List<Text> = ["2", "0", "0", "0"]
+    expect headline_on(tab) == leaks + [assumed_reveal] + totals
     draft.mark_culprit("Niece", reveal_chapter: 6)
-    expect headline_of(tab) == leaks
+    expect headline_on(tab) == leaks + totals
     draft.mark_culprit("Niece", reveal_chapter: 5)
-    expect headline_of(tab) == [
+    expect headline_on(tab) == [
       "The solution holds until the reveal",
       "0 of 2 finished readers settled on Niece before chapter 5.",
+      "0",
+      "2",
+      "0",
+      "0",
     ]
   })
 }
@@ -55,7 +55,7 @@ test "every verdict that rests on an unmarked reveal says so, and no other headl
     for number in 2..=last { bo.send(draft.reporting(number, suspect)) }
     note: Text =
       "This takes the last chapter, {last}, as the reveal. Mark the reveal under Solution."
-    expect headline_of(tab)[0].contains(if suspect == "Niece" { "leaks" } else { "holds" })
+    expect headline_on(tab)[0].contains(if suspect == "Niece" { "leaks" } else { "holds" })
     expect notes_on(tab) == if is_marked { [] } else { [note] }
   })
 }
@@ -66,12 +66,12 @@ test "one quick reader's verdict is only so far, until half of the readers have 
     draft.read_by("bo", ["Vicar", "Niece", "Niece", "Niece", "Niece", "Niece"])
     others = ["cy", "di", "ed"].map(name => draft.read_by(name, ["Butler"; 5]))
     tab = draft.open_findings()
-    expect headline_of(tab)[0] == "So far, the solution leaks in chapter 2"
+    expect headline_on(tab)[0] == "So far, the solution leaks in chapter 2"
     expect notes_on(tab) == ["3 of 4 readers are still reading, so this may change."]
     others[0].send(draft.reporting(6, "Niece"))
-    expect headline_of(tab)[0] == "The solution leaks in chapter 2" and notes_on(tab) == []
+    expect headline_on(tab)[0] == "The solution leaks in chapter 2" and notes_on(tab) == []
     others[1].send(draft.reporting(6, "Niece"))
-    expect headline_of(tab)[0] == "The solution holds until the reveal" and notes_on(tab) == []
+    expect headline_on(tab)[0] == "The solution holds until the reveal" and notes_on(tab) == []
   })
 }
 
@@ -82,10 +82,10 @@ test "someone who was removed, or has sent nothing, isn't one of those still rea
     draft.read_by("di", ["Vicar", "Vicar", "Vicar", "Vicar", "Niece", "Niece"])
     draft.read_by("ed", [])
     tab = draft.open_findings()
-    expect headline_of(tab)[0] == "So far, the solution holds until the reveal"
+    expect headline_on(tab)[0] == "So far, the solution holds until the reveal"
     expect notes_on(tab) == ["2 of 3 readers are still reading, so this may change."]
     draft.set_removed("cy", true)
-    expect headline_of(tab)[0] == "The solution holds until the reveal" and notes_on(tab) == []
+    expect headline_on(tab)[0] == "The solution holds until the reveal" and notes_on(tab) == []
   })
 }
 
@@ -98,16 +98,16 @@ test "either verdict reads as final exactly when no more are still reading than 
     slow_readers = ["bo", "cy", "di", "ed"]
     for name in slow_readers { draft.read_by(name, ["Niece"]) }
     tab = draft.open_findings()
-    expect headline_of(tab)[0] == "Too early to tell" and notes_on(tab) == []
+    expect headline_on(tab)[0] == "Too early to tell" and notes_on(tab) == []
 
     for finished in 1..=3 {
       draft.read_by("quick{finished}", [suspect, suspect])
       for reading in 0..=4 {
         for i, name in slow_readers { draft.set_removed(name, i >= reading) }
         if reading <= finished {
-          expect headline_of(tab)[0] == "The solution {verdict}" and notes_on(tab) == []
+          expect headline_on(tab)[0] == "The solution {verdict}" and notes_on(tab) == []
         } else {
-          expect headline_of(tab)[0] == "So far, the solution {verdict}"
+          expect headline_on(tab)[0] == "So far, the solution {verdict}"
           expect notes_on(tab)
             == ["{reading} of {reading + finished} readers are still reading, so this may change."]
         }
@@ -130,19 +130,19 @@ test "authors are told of a leak that's hidden by readers who chose no one after
     draft = book_with_epilogue()
     readers = ["bo", "cy", "di"].map(name => draft.read_by(name, naming("TLLLL-")))
     tab = draft.open_findings()
-    expect headline_of(tab)[0] == holds and notes_on(tab) == [hidden_leak_note(2)]
+    expect headline_on(tab)[0] == holds and notes_on(tab) == [hidden_leak_note(2)]
     expect tab.texts(css(".verdict")) == ["Didn't solve it"; 3]
     expect tab.texts(css(".headline dd")) == ["0", "0", "3", "0"]
     expect tab.texts(css(".flag")) == ["Reveal"]
 
-    compare = open_comparison(draft.next_draft())
+    compare = draft.next_draft().open_comparison()
     expect texts_on(compare, ".draft-1 .headline h2, .caveat") == [holds, hidden_leak_note(2)]
     expect texts_on(compare, ".draft-1 .caveat") == [hidden_leak_note(2)]
 
     draft.mark_culprit("Dr Lorne")
     expect notes_on(tab) == [hidden_leak_note(2), assumed_reveal]
 
-    bos = readers[0].open_tab("/read/{draft.id}")
+    bos = draft.open_reading(readers[0])
     expect bos.is_visible("You ended with no suspect.") and not bos.screen().contains("leak")
   })
 }
@@ -153,10 +153,10 @@ test "under a headline that has a leak, they're only told of an earlier one" {
     draft.read_by("bo", naming("TLLL--"))
     for name in ["cy", "di"] { draft.read_by(name, naming("TTTLLL")) }
     tab = draft.open_findings()
-    expect headline_of(tab)[0] == "The solution leaks in chapter 4" and notes_on(tab) == []
+    expect headline_on(tab)[0] == "The solution leaks in chapter 4" and notes_on(tab) == []
 
     draft.read_by("ed", naming("TTLL-L"))
-    expect headline_of(tab)[0] == "The solution leaks in chapter 4"
+    expect headline_on(tab)[0] == "The solution leaks in chapter 4"
     expect notes_on(tab) == [hidden_leak_note(3)] and tab.is_visible("Solved at chapter 6")
   })
 }
@@ -175,7 +175,7 @@ test "until the culprit is marked there's no verdict, total or note, but a trail
     draft.lay_trail("Tom Reed", [2, 3])
     draft.read_by("bo", naming("LTLLL-"))
     tab = draft.open_findings()
-    expect headline_of(tab)[0] == "Who did it?" and notes_on(tab) == []
+    expect headline_on(tab)[0] == "Who did it?" and notes_on(tab) == []
     expect tab.count(css(".headline dd, .solvers")) == 0 and not tab.is_visible("Solved it")
     expect tab.texts(css(".verdict")) == ["No culprit is marked"]
     card: List<Text> = [
@@ -187,7 +187,7 @@ test "until the culprit is marked there's no verdict, total or note, but a trail
 
     draft.mark_culprit("Dr Lorne", reveal_chapter: 5)
     expect texts_on(tab, ".trail .score, .trail li") == card + ["It drew 1 away from the culprit."]
-    expect headline_of(tab)[0] == holds and notes_on(tab) == [hidden_leak_note(3)]
+    expect headline_on(tab)[0] == holds and notes_on(tab) == [hidden_leak_note(3)]
   })
 }
 
@@ -197,7 +197,7 @@ test "Compare's sentence and flags go by the leak that shows, and not by a hidde
     first.read_by("bo", naming("TTLLLL"))
     second = first.open_next_draft()
     second.read_by("cy", naming("TLLLL-"))
-    tab = open_comparison(second)
+    tab = second.open_comparison()
     expect texts_on(tab, ".outcome h2") == ["The leak is closed"]
     expect texts_on(tab, ".draft-1 :is(.headline h2, .caveat, .flag)")
       == ["The solution leaks in chapter 3", "Leak", "Reveal"]
@@ -211,9 +211,9 @@ test "every form tells a reader what to choose once they know who did it" {
   play(() => {
     draft = book_with_epilogue()
     bo = draft.add_reader("bo")
-    tab = bo.open_tab("/read/{draft.id}")
+    tab = draft.open_reading(bo)
     for i, suspect in naming("TLL---") {
-      wait(5s)
+      catch_up()
       tab.click("I've finished chapter {i + 1}")
       expect tab.texts(css(".choice:has([aria-label='No one']) small")) == [
         "I don't suspect anybody just now",

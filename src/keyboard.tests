@@ -16,7 +16,7 @@ test "each tooltip is on something that the keyboard can reach" with scenarios, 
       expect draft.author.open_tab("/books/{draft.id}{section}").count(css(out_of_reach)) == 0
     }
 
-    tab = reader.open_tab("/read/{draft.id}")
+    tab = draft.open_reading(reader)
     tab.click("I've finished “Low Tide”")
     expect tab.count(css(out_of_reach)) == 0
   })

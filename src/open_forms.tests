@@ -30,7 +30,7 @@ test "a false trail, new or edited, is saved as its form shows it" (
   play(() => {
     draft = listed_book()
     if not is_new { draft.lay_trail("Niece", [4]) }
-    tab = draft.author.open_tab("/books/{draft.id}/solution")
+    tab = draft.open_solution()
     if not is_new { tab.click("Edit the trail to Niece") }
     form: Text = if is_new { "form:has(.chapter-picker)" } else { "dialog" }
     tab.type(css("{form} select"), "Butler")
@@ -50,7 +50,7 @@ test "a false trail, new or edited, is saved as its form shows it" (
 test "the ending can be saved once the choice that has gone is made again" (removal: Removal) {
   play(() => {
     draft = listed_book()
-    tab = draft.author.open_tab("/books/{draft.id}/solution")
+    tab = draft.open_solution()
     tab.type("The culprit", "Butler")
     tab.type("Revealed in", "Chapter 2: The Will")
     draft.remove(removal)

@@ -7,9 +7,9 @@ import ../share/story { Character, Profile }
 import ../share/words { Name }
 import ./cast
 import ./chapters
-import ./comparing { texts_on }
 import ./fixture { book_with, TestDraft }
 import ./main { play }
+import ./screens { legend_on, line_now, summary_on, texts_on }
 
 with scenarios, test_tabs
 
@@ -24,15 +24,6 @@ fn lornes_book() -> TestDraft {
   draft
 }
 
-pub fn open_path(draft: TestDraft, reader: TestClient) -> BrowserTab {
-  reader.open_tab("/read/{draft.id}")
-}
-
-// The switches, and then any sentence.
-pub fn summary_on(tab: BrowserTab) -> List<Text> { texts_on(tab, ".own-path .summary > *") }
-
-pub fn legend_on(tab: BrowserTab) -> List<Text> { texts_on(tab, ".own-path .legend li") }
-
 fn step(chapter: Int) -> Text { ".path > :nth-child({chapter})" }
 
 // Each block's tone, where 0 is gray and 1 is red, and a dot for each empty place.
@@ -46,19 +37,13 @@ fn blocks_on(tab: BrowserTab) -> Text {
   places.join(" ")
 }
 
-// The chapters that have the line under them.
-pub fn line_on(tab: BrowserTab) -> List<Int> {
-  chapters = List.filled_by(tab.count(css(".path > *")), i => i + 1)
-  chapters.filter(chapter => tab.count(css("{step(chapter)}.settled")) == 1)
-}
-
 // Each part follows on from the one before, and Bo never reloads.
 test "a reader's path follows their reports and the draft" {
   set_time_limit(5m)
   play(() => {
     draft = lornes_book()
     bo = draft.add_reader("bo")
-    tab = open_path(draft, bo)
+    tab = draft.open_reading(bo)
     expect texts_on(tab, "h2") == ["Now read chapter 1"]
 
     bo_reads_half(draft, bo, tab)
@@ -76,7 +61,7 @@ fn bo_reads_half(draft: TestDraft, bo: TestClient, tab: BrowserTab) {
 
   bo.send(draft.reporting(2, ""))
   bo.send(draft.reporting(3, finch, sureness: :certain))
-  expect summary_on(tab) == ["2 switches"] and line_on(tab) == []
+  expect summary_on(tab) == ["2 switches"] and line_now(tab) == []
   expect blocks_on(tab) == "2 0 3 . . ."
   expect legend_on(tab) == [reed, finch, "No one"]
   expect tab.texts(css(".legend .tone-2, .legend .tone-0")) == [reed, "No one"]
@@ -91,30 +76,30 @@ fn bo_reads_half(draft: TestDraft, bo: TestClient, tab: BrowserTab) {
 
 fn bo_finishes(draft: TestDraft, bo: TestClient, tab: BrowserTab) {
   draft.report_as(bo, [lorne; 2], from: 4)
-  expect summary_on(tab) == ["3 switches"] and line_on(tab) == []
+  expect summary_on(tab) == ["3 switches"] and line_now(tab) == []
 
   tab.click("I've finished chapter 6")
   for label in [lorne, "Certain", "Seal my report", "Seal it"] { tab.click(label) }
   expect summary_on(tab) == ["3 switches", "You settled on Dr Lorne at chapter 4."]
-  expect blocks_on(tab) == "2 0 3 4 4 4" and line_on(tab) == [4, 5, 6]
+  expect blocks_on(tab) == "2 0 3 4 4 4" and line_now(tab) == [4, 5, 6]
   expect draft.open_findings().texts(css(".reader-table tbody td:not(.path-cell)"))
     == ["bo", "3", "Solved at chapter 4"]
 }
 
 fn others_finish(draft: TestDraft) {
-  cys = open_path(draft, draft.read_by("cy", [lorne, lorne, lorne, lorne, "", lorne]))
+  cys = draft.open_reading(draft.read_by("cy", [lorne, lorne, lorne, lorne, "", lorne]))
   expect summary_on(cys) == ["2 switches", "You settled on Dr Lorne at chapter 6."]
-  expect line_on(cys) == [6]
+  expect line_now(cys) == [6]
 
   di = draft.read_by("di", [reed])
   for i, sureness in Sureness.all { di.send(draft.reporting(2 + i, lorne, sureness: sureness)) }
-  dis = open_path(draft, di)
+  dis = draft.open_reading(di)
   expect summary_on(dis) == ["1 switch", "You settled on Dr Lorne at chapter 2."]
-  expect line_on(dis) == [2, 3, 4, 5, 6]
+  expect line_now(dis) == [2, 3, 4, 5, 6]
 
-  eds = open_path(draft, draft.read_by("ed", [""; 6]))
+  eds = draft.open_reading(draft.read_by("ed", [""; 6]))
   expect summary_on(eds) == ["No switches", "You ended with no suspect."]
-  expect blocks_on(eds) == "0 0 0 0 0 0" and line_on(eds) == [] and legend_on(eds) == ["No one"]
+  expect blocks_on(eds) == "0 0 0 0 0 0" and line_now(eds) == [] and legend_on(eds) == ["No one"]
 }
 
 fn the_draft_changes(draft: TestDraft, bo: TestClient, tab: BrowserTab) {
@@ -125,7 +110,7 @@ fn the_draft_changes(draft: TestDraft, bo: TestClient, tab: BrowserTab) {
   expect tab.attribute(css(step(6)), "data-tip") == "Chapter 6: Dr Vane (certain)"
 
   draft.author.send(Server.chapters.add(draft.id, [""]))
-  expect summary_on(tab) == ["3 switches"] and line_on(tab) == []
+  expect summary_on(tab) == ["3 switches"] and line_now(tab) == []
   expect blocks_on(tab) == "2 0 3 4 4 4 ."
 
   bo.send(draft.reporting(7, vane))
@@ -136,18 +121,18 @@ fn the_draft_changes(draft: TestDraft, bo: TestClient, tab: BrowserTab) {
 
 fn expect_bos_whole_path(tab: BrowserTab) {
   expect summary_on(tab) == ["3 switches", "You settled on Dr Vane at chapter 4."]
-  expect blocks_on(tab) == "2 0 3 4 4 4 4" and line_on(tab) == [4, 5, 6, 7]
+  expect blocks_on(tab) == "2 0 3 4 4 4 4" and line_now(tab) == [4, 5, 6, 7]
 }
 
 fn bo_returns(first: TestDraft, bo: TestClient, first_tab: BrowserTab) {
   second = first.open_next_draft()
   second.admit(bo)
-  tab = open_path(second, bo)
+  tab = second.open_reading(bo)
   expect texts_on(tab, "h2") == ["Now read chapter 1"]
 
   second.report_as(bo, [vane; 7])
   expect summary_on(tab) == ["No switches", "You settled on Dr Vane at chapter 1."]
-  expect blocks_on(tab) == "2 2 2 2 2 2 2" and line_on(tab) == [1, 2, 3, 4, 5, 6, 7]
+  expect blocks_on(tab) == "2 2 2 2 2 2 2" and line_now(tab) == [1, 2, 3, 4, 5, 6, 7]
   expect_bos_whole_path(first_tab)
 }
 
@@ -163,15 +148,15 @@ test "a reader who can't go on, but has a chapter left, isn't told that they've 
       second.report_as(bo, [lorne; 6])
     }
 
-    tab = open_path(draft, bo)
-    expect summary_on(tab) == ["No switches"] and line_on(tab) == []
+    tab = draft.open_reading(bo)
+    expect summary_on(tab) == ["No switches"] and line_now(tab) == []
   })
 }
 
 test "a reader's path looks the same whoever did it, and whatever anyone else has guessed" {
   play(() => {
     draft = book_with(4, ["Cook", lorne, finch, reed])
-    tab = open_path(draft, draft.read_by("bo", [reed, lorne, finch, finch]))
+    tab = draft.open_reading(draft.read_by("bo", [reed, lorne, finch, finch]))
     match each(0..5) {
       0 => {}
       1 => draft.mark_culprit(finch, reveal_chapter: 2)
@@ -181,7 +166,7 @@ test "a reader's path looks the same whoever did it, and whatever anyone else ha
     }
 
     expect summary_on(tab) == ["2 switches", "You settled on Mrs Finch at chapter 3."]
-    expect blocks_on(tab) == "2 3 4 4" and line_on(tab) == [3, 4]
+    expect blocks_on(tab) == "2 3 4 4" and line_now(tab) == [3, 4]
     expect legend_on(tab) == [reed, lorne, finch]
   })
 }
@@ -206,7 +191,7 @@ test "every block of a long book can be seen on a phone" {
   play(() => {
     draft = book_with(200, [lorne, finch, reed])
     flo = draft.read_by("flo", List.filled_by(150, i => if i % 2 == 0 { finch } else { reed }))
-    tab = open_path(draft, flo)
+    tab = draft.open_reading(flo)
     expect summary_on(tab) == ["149 switches"] and tab.count(css(".path .unread")) == 50
     expect_blocks_to_fit(tab, count: 150, width: 390)
   })
@@ -216,7 +201,7 @@ test "the longest name fits a phone, in the legend and in the sentence" {
   play(() => {
     name = Name.of("W".repeat(100)) else never
     draft = book_with(2, [name, reed])
-    tab = open_path(draft, draft.read_by("bo", ["", name]))
+    tab = draft.open_reading(draft.read_by("bo", ["", name]))
     expect summary_on(tab) == ["1 switch", "You settled on {name} at chapter 2."]
     expect_blocks_to_fit(tab, count: 2, width: 320)
   })
@@ -227,9 +212,9 @@ test "the largest book fits too, with every character named" {
   play(() => {
     names = List.filled_by(100, n => Name.of(n.zero_pad(100)) else never)
     draft = book_with(200, names)
-    tab = open_path(draft, draft.read_by("bo", List.filled_by(200, i => names[i / 2][..])))
+    tab = draft.open_reading(draft.read_by("bo", List.filled_by(200, i => names[i / 2][..])))
     expect summary_on(tab) == ["99 switches", "You settled on {names[99]} at chapter 199."]
-    expect legend_on(tab) == names.map(name => Text(name)) and line_on(tab) == [199, 200]
+    expect legend_on(tab) == names.map(name => Text(name)) and line_now(tab) == [199, 200]
     for width in [320, 1280] { expect_blocks_to_fit(tab, count: 200, width: width) }
   })
 }

@@ -142,7 +142,7 @@ fn answer(tab: BrowserTab, choices: [Str]) {
 test "a reader goes through the book, and their notebook shows what they said" with test_tabs {
   play(() => {
     draft = open_book()
-    tab = draft.add_reader("bo").open_tab("/read/{draft.id}")
+    tab = draft.open_reading(draft.add_reader("bo"))
     finish(tab, "Arrival")
     expect tab.texts(css(".suspects strong")) == ["Butler", "Niece", "Vicar", "No one"]
     answer(tab, ["No one"])
@@ -175,7 +175,7 @@ test "a report needs a suspect and a sureness, and isn't sent until it's confirm
   play(() => {
     draft = open_book()
     bo = draft.add_reader("bo")
-    tab = bo.open_tab("/read/{draft.id}")
+    tab = draft.open_reading(bo)
     finish(tab, "Arrival")
     tab.click("Seal my report")
     expect tab.has_text(css("form"), "Choose a suspect, or “No one”.")
@@ -194,7 +194,7 @@ test "a report is filed once, under its own chapter, whatever the network does" 
   play(() => {
     draft = open_book()
     bo = draft.add_reader("bo")
-    tab = bo.open_tab("/read/{draft.id}")
+    tab = draft.open_reading(bo)
     finish(tab, "Arrival")
     tab.set_network(each(:lost_request(1), :lost_reply(1), :repeat(5s)))
     answer(tab, ["Vicar", "Certain"])
@@ -207,7 +207,7 @@ test "a late answer from a second device isn't filed under the next chapter" wit
   play(() => {
     draft = open_book()
     bo = draft.add_reader("bo")
-    tab = bo.open_tab("/read/{draft.id}")
+    tab = draft.open_reading(bo)
     finish(tab, "Arrival")
     tab.set_network(:late_request(2s))
     answer(tab, ["Vicar", "Certain"])
@@ -223,7 +223,7 @@ test "a late answer from a second device isn't filed under the next chapter" wit
 test "a reader who is waiting gets their question when the draft opens" with test_tabs {
   play(() => {
     draft = listed_book()
-    tab = draft.add_reader("bo").open_tab("/read/{draft.id}")
+    tab = draft.open_reading(draft.add_reader("bo"))
     expect tab.is_visible("The authors are still getting ready")
     draft.set_open(true)
     expect becomes_true(5s, () => tab.is_visible("Now read “Arrival”"))
@@ -235,7 +235,7 @@ test "a reader who is waiting gets their question when the draft opens" with tes
 // What their shelf says of a draft, and then the heading of its screen.
 fn told(reader: TestClient, draft: TestDraft) -> List<Text> {
   reader.open_tab("/").texts(css("a[href='/read/{draft.id}'] .status"))
-    + reader.open_tab("/read/{draft.id}").texts(css(".rest h2"))
+    + draft.open_reading(reader).texts(css(".rest h2"))
 }
 
 test "a reader's shelf and screen agree on why there's no question" with test_tabs {

@@ -1,11 +1,12 @@
 // Readers who come back for a later draft.
 import tasks
-import test_tabs { BrowserTab, css }
-import server/scenarios { wait }
+import test_tabs { css }
+import server/scenarios
 import ./account { joined }
 import ./findings
 import ./fixture { open_book, six_chapter_book, TestDraft }
 import ./main { play }
+import ./screens { catch_up, findings_on }
 import ./readers
 
 with scenarios
@@ -98,30 +99,17 @@ test "a reader who has moved on is told why there's no question, and can look ba
     first = open_book()
     (bo, second) = (first.read_by("bo", ["Vicar"]), first.open_next_draft())
     second.admit(bo)
-    tab = bo.open_tab("/read/{first.id}")
+    tab = first.open_reading(bo)
     expect tab.is_visible("Now read “The Will”")
     second.report_as(bo, ["Niece"])
     first.set_open(each(true, false))
-    wait(5s)
+    catch_up()
     expect tab.texts(css("h2"))
       == ["You've reported on a later draft", "Your path", "Your notebook"]
     expect tab.texts(css(".notebook strong")) == ["Vicar"]
     tab.visit("/")
     expect tab.texts(css(".reading .status")) == ["“The Will” is next", "You're on a later draft"]
   })
-}
-
-// All that the findings say and draw, down to each band's shape and color.
-fn findings_on(tab: BrowserTab) -> List<Text> {
-  wait(5s)
-  var shown = tab.texts(css(".headline, .frame, .frame + .legend, .camps, .trail, .reader-table"))
-  for name in ["Niece", "Vicar", "Butler", "No one"] {
-    band = css(".band[data-name='{name}']")
-    if tab.count(band) == 0 { continue }
-    for attribute in ["class", "d"] { shown.push(tab.attribute(band, attribute) else never) }
-  }
-
-  shown
 }
 
 test "returning readers are listed apart, and change nothing in the findings" with test_tabs {

@@ -7,11 +7,11 @@ import ../share/story { Profile }
 import ./books
 import ./cast
 import ./chapters
-import ./comparing { open_comparison, texts_on, trails_on }
 import ./drafts
 import ./fixture { six_chapter_book, TestDraft }
 import ./joining
 import ./main { play }
+import ./screens { findings_on, texts_on, trails_on }
 import ./readers
 import ./reading
 
@@ -39,18 +39,6 @@ fn won(count: Int, reached: Int) -> Text { "Won over {count} of {reached} reader
 
 fn Rewrite.says(self) -> Text { texts_on(@compare, ".outcome h2")[0] }
 
-// Everything on the screen below its links, and each band's shape and color.
-fn figures_on(tab: BrowserTab) -> List<Text> {
-  var shown = texts_on(tab, ".headline, .frame, .frame + .legend, .trail, .pair, .reader-table")
-  for name in ["Vicar", "Canon"] {
-    band = css(".band[data-name={name}]")
-    if tab.count(band) == 0 { continue }
-    for attribute in ["class", "d"] { shown.push(tab.attribute(band, attribute) else never) }
-  }
-
-  shown
-}
-
 test "a book is rewritten, read again and compared" {
   set_time_limit(5m)
   play(() => {
@@ -74,7 +62,7 @@ fn start_second_draft() -> Rewrite {
   anns_tab = first.open_findings()
   expect texts_on(anns_tab, ".headline h2, .score")
     == ["The solution leaks in chapter 3", won(1, 3)]
-  before = figures_on(anns_tab)
+  before = findings_on(anns_tab)
 
   // Ann's request is on its way when Al's arrives.
   anns_tab.set_network(:late_request(2s))
@@ -95,10 +83,10 @@ fn start_second_draft() -> Rewrite {
   expect second.solution().ending.revealed_in == second.chapter(7).id
   expect second.solution().trails.map(trail => trail.plant.numbers(second.story())) == [[3]]
 
-  expect figures_on(first.open_findings()) == before
+  expect findings_on(first.open_findings()) == before
   expect (ed.send(Server.reading.notebook(first.id)).question?.suspects else []).map(it => it.name)
     == ["Butler", "Niece", "Vicar"]
-  book = Rewrite { first, second, compare: open_comparison(second), al, bo, cy, ed, flo }
+  book = Rewrite { first, second, compare: second.open_comparison(), al, bo, cy, ed, flo }
   expect book.says() == "Too early to compare"
   expect trails_on(book.compare)
     == ["Too early", "Vicar", won(1, 3), "Canon", "Nobody has got this far yet."]
@@ -131,18 +119,18 @@ fn Rewrite.people(self) -> List<Text> {
 
 fn Rewrite.bo_returns(self) {
   findings = @second.open_findings()
-  before = (figures_on(findings), figures_on(@compare))
+  before = (findings_on(findings), findings_on(@compare))
   @second.admit(@bo)
   @bo.send(@second.reporting(1, "Niece", note: "I remember her"))
   @second.report_as(@bo, path("NNNNNN"), from: 2)
-  expect (figures_on(findings), figures_on(@compare)) == before
+  expect (findings_on(findings), findings_on(@compare)) == before
   expect @people() == ["bo", "Returning", "flo", "gus"]
   expect texts_on(findings, ".returning .list") == ["bo Chapter 1: Niece I remember her"]
   expect shelf_of(@bo) == ["Fog (draft 2)", "Fog"]
 
   @first.set_removed("bo", true)
   expect shelf_of(@bo) == ["Fog (draft 2)"] and @people() == ["bo", "Returning", "flo", "gus"]
-  expect figures_on(findings) == before.0
+  expect findings_on(findings) == before.0
   @first.set_removed("bo", false)
 }
 

@@ -83,7 +83,7 @@ test "a character who has been removed can't be marked" {
 test "an author marks the culprit, and lays, changes and removes a false trail" with test_tabs {
   play(() => {
     draft = listed_book()
-    tab = draft.author.open_tab("/books/{draft.id}/solution")
+    tab = draft.open_solution()
     tab.type("The culprit", "Niece")
     tab.type("Revealed in", "Chapter 3: Low Tide")
     tab.click("Save the solution")
@@ -112,7 +112,7 @@ test "a false trail can still be added after a chapter that was ticked for it is
     with test_tabs {
   play(() => {
     draft = listed_book()
-    tab = draft.author.open_tab("/books/{draft.id}/solution")
+    tab = draft.open_solution()
     tab.type("Points at", "Vicar")
     tab.click("Chapter 1")
     tab.click("Chapter 2")

@@ -1,23 +1,16 @@
 // The warnings that authors get when the reveal or a false trail comes before its character.
 import random
 import test_tabs { BrowserTab, css }
-import server/scenarios { wait }
+import server/scenarios
 import ../share/words { Name }
 import ./chapters
 import ./fixture { book_with, six_chapter_book, TestDraft }
 import ./main { play }
+import ./screens { texts_on }
 
 with scenarios, test_tabs
 
-fn open_solution(draft: TestDraft) -> BrowserTab {
-  draft.author.open_tab("/books/{draft.id}/solution")
-}
-
-// This waits until the page has heard of every change.
-fn warnings_on(tab: BrowserTab) -> List<Text> {
-  wait(5s)
-  tab.texts(css(".warning"))
-}
+fn warnings_on(tab: BrowserTab) -> List<Text> { texts_on(tab, ".warning") }
 
 // Takes a chapter out, and puts it back so that it has the number `to`.
 fn move_chapter(draft: TestDraft, from: Int, to: Int) {
@@ -30,7 +23,7 @@ test "only the authors are warned when first appearances are put after the revea
     draft = six_chapter_book(reveal_chapter: 3)
     draft.lay_trail("Vicar", [2, 4])
     bo = draft.read_by("bo", ["Butler"])
-    (solution, findings) = (open_solution(draft), draft.open_findings())
+    (solution, findings) = (draft.open_solution(), draft.open_findings())
     draft.set_entrance("Niece", 5)
     draft.set_entrance("Vicar", 4)
     expected: List<Text> = [
@@ -57,7 +50,7 @@ test "moving a trail's chapter ahead of its suspect is warned of, until it's mov
     draft = six_chapter_book()
     draft.set_entrance("Vicar", 3)
     draft.lay_trail("Vicar", [4])
-    tab = open_solution(draft)
+    tab = draft.open_solution()
     move_chapter(draft, 4, 2)
     expect warnings_on(tab)
       == ["A false trail to Vicar begins in chapter 2, but Vicar doesn't appear until chapter 4."]
@@ -121,7 +114,7 @@ test "after any edit, both screens warn of just the marks that come too early" (
 
     // A report would lock its chapter, so the first chapter is never moved.
     draft.read_by("bo", [""])
-    (solution, findings) = (open_solution(draft), draft.open_findings())
+    (solution, findings) = (draft.open_solution(), draft.open_findings())
     for _ in 0..20 {
       match rng.below(4) {
         0 => move_chapter(draft, 2 + rng.below(5), 2 + rng.below(5))
