@@ -5,7 +5,7 @@ import server/scenarios { wait }
 import ../share/words { Name }
 import ./chapters
 import ./findings
-import ./fixture { book_with, book_with_epilogue, naming, six_chapter_book, TestDraft }
+import ./fixture { book_with, naming, six_chapter_book, TestDraft }
 import ./main { play }
 import ./screens { headline_on, texts_on, trails_on }
 import ./solutions
@@ -18,15 +18,15 @@ test "Compare is offered from draft 2, and sets a draft against the one just bef
     expect not first.open_findings().is_visible("Compare")
     expect first.author.send(Server.findings.comparison(first.id)) fails e and e.kind is :not_found
 
-    bo = first.read_by("bo", ["Niece"; 6])
+    bo = first.read_by("bo", ["Dr Lorne"; 6])
     second = first.open_next_draft()
-    second.read_by("cy", ["Vicar"; 6])
+    second.read_by("cy", ["Mrs Finch"; 6])
     third = second.open_next_draft()
-    third.read_by("di", ["Vicar", "Niece", "Niece", "Niece", "Niece", "Niece"])
+    third.read_by("di", naming("FLLLLL"))
 
     // If Bo counted in draft 2, it would leak.
     second.admit(bo)
-    second.report_as(bo, ["Niece"; 6])
+    second.report_as(bo, ["Dr Lorne"; 6])
     for (draft, number, said) in [
       (second, 2, "The leak is closed"),
       (third, 3, "A leak has opened"),
@@ -42,20 +42,20 @@ test "Compare is offered from draft 2, and sets a draft against the one just bef
 test "each side has the headline, notes, warnings, totals and bands of its own Findings" {
   play(() => {
     first = six_chapter_book()
-    first.lay_trail("Butler", [2])
-    first.read_by("bo", ["Butler", "Butler", "Niece", "Niece", "Niece", "Niece"])
+    first.lay_trail("Tom Reed", [2])
+    first.read_by("bo", naming("TTLLLL"))
     second = first.open_next_draft()
     tab = second.open_comparison()
 
-    second.mark_culprit("Vicar", reveal_chapter: 5)
-    second.read_by("cy", ["Niece", "Butler", "Butler", "Butler", "Vicar", "Vicar"])
-    for name in ["di", "ed"] { second.read_by(name, ["", "Niece"]) }
-    second.set_entrance("Butler", 3)
+    second.mark_culprit("Mrs Finch", reveal_chapter: 5)
+    second.read_by("cy", naming("LTTTFF"))
+    for name in ["di", "ed"] { second.read_by(name, naming("-L")) }
+    second.set_entrance("Tom Reed", 3)
     expect texts_on(tab, ".outcome h2") == ["So far, the leak is closed"]
     expect headline_on(tab, within: ".draft-2") == [
-      "A false trail to Butler begins in chapter 2, but Butler doesn't appear until chapter 3.",
+      "A false trail to Tom Reed begins in chapter 2, but Tom Reed doesn't appear until chapter 3.",
       "So far, the solution holds until the reveal",
-      "0 of 1 finished reader settled on Vicar before chapter 5.",
+      "0 of 1 finished reader settled on Mrs Finch before chapter 5.",
       "2 of 3 readers are still reading, so this may change.",
       "0",
       "1",
@@ -67,15 +67,15 @@ test "each side has the headline, notes, warnings, totals and bands of its own F
       own = draft.open_findings()
       expect headline_on(tab, within: side) == headline_on(own)
       expect texts_on(tab, "{side} .legend li, {side} .flag") == texts_on(own, ".legend li, .flag")
-      for name in ["Niece", "Butler"] {
-        band = ".band[data-name={name}]"
+      for name in ["Dr Lorne", "Tom Reed"] {
+        band = ".band[data-name='{name}']"
         expect tab.attribute(css("{side} {band}"), "d") == own.attribute(css(band), "d")
       }
     }
 
-    // The Butler is innocent in both, and the Niece only in the second.
-    expect tab.count(css(".band.tone-2[data-name=Butler]")) == 2
-    expect tab.count(css(".draft-1 .band.tone-1[data-name=Niece], .draft-2 .band.tone-3")) == 2
+    // Tom Reed is innocent in both, and Dr Lorne only in the second.
+    expect tab.count(css(".band.tone-2[data-name='Tom Reed']")) == 2
+    expect tab.count(css(".draft-1 .band.tone-1[data-name='Dr Lorne'], .draft-2 .band.tone-3")) == 2
 
     expect tab.count(css(".camp")) == 0
     tab.click(css(".draft-2 .chapters [aria-label='Chapter 2']"))
@@ -102,33 +102,35 @@ test "a draft with no reports, culprit or chapters can be compared" {
 test "a trail is paired with its own original, and only while they point at one character" {
   play(() => {
     first = six_chapter_book()
-    first.lay_trail("Vicar", [1])
-    first.lay_trail("Vicar", [3])
-    first.read_by("bo", ["Vicar", "Butler", "Butler"])
+    first.lay_trail("Mrs Finch", [1])
+    first.lay_trail("Mrs Finch", [3])
+    first.read_by("bo", naming("FTT"))
     second = first.open_next_draft()
-    second.read_by("cy", ["Butler", "Vicar", "Butler", "Butler"])
+    second.read_by("cy", naming("TFTT"))
     tab = second.open_comparison()
     (won, lost) = ("Won over 1 of 1 reader", "Won over 0 of 1 reader")
 
     // They change places in the second draft.
-    second.edit_trail(0, "Vicar", [4])
-    second.edit_trail(1, "Vicar", [2])
-    expect trails_on(tab)
-      == ["Worse", "Vicar", won, "Vicar", lost, "Better", "Vicar", lost, "Vicar", won]
+    second.edit_trail(0, "Mrs Finch", [4])
+    second.edit_trail(1, "Mrs Finch", [2])
+    expect trails_on(tab) == [
+      "Worse", "Mrs Finch", won, "Mrs Finch", lost,
+      "Better", "Mrs Finch", lost, "Mrs Finch", won,
+    ]
 
     second.author.send(
       Server.solutions.remove_trail(second.id, Seen.of(second.solution().trails[1]))
     )
-    second.lay_trail("Vicar", [3])
-    first.edit_trail(0, "Butler", [2])
+    second.lay_trail("Mrs Finch", [3])
+    first.edit_trail(0, "Tom Reed", [2])
     expect trails_on(tab) == [
-      "Only in draft 1", "Butler", won, "Only in draft 1", "Vicar", lost,
-      "Only in draft 2", "Vicar", lost, "Only in draft 2", "Vicar", lost,
+      "Only in draft 1", "Tom Reed", won, "Only in draft 1", "Mrs Finch", lost,
+      "Only in draft 2", "Mrs Finch", lost, "Only in draft 2", "Mrs Finch", lost,
     ]
 
-    second.edit_trail(0, "Butler", [5])
+    second.edit_trail(0, "Tom Reed", [5])
     expect trails_on(tab)[..5]
-      == ["Too early", "Butler", won, "Butler", "Nobody has got this far yet."]
+      == ["Too early", "Tom Reed", won, "Tom Reed", "Nobody has got this far yet."]
   })
 }
 
@@ -137,7 +139,7 @@ fn scores_on(tab: BrowserTab) -> List<Text> { texts_on(tab, ".pair .badge, .pair
 
 test "a trail's grade is only so far, while a reader of either draft is partway through it" {
   play(() => {
-    first = book_with_epilogue()
+    first = six_chapter_book(reveal_chapter: 5)
     first.lay_trail("Tom Reed", [2, 3, 4])
     first.read_by("bo", naming("FFFTLL"))
     first.read_by("cy", naming("FFFFLL"))
@@ -169,7 +171,7 @@ test "a trail's grade is only so far, while a reader of either draft is partway 
 
 test "a reader who suspected already isn't partway, and can still change a final grade" {
   play(() => {
-    first = book_with_epilogue()
+    first = six_chapter_book(reveal_chapter: 5)
     first.lay_trail("Tom Reed", [2, 3, 4])
     first.read_by("bo", naming("FFFTLL"))
     second = first.open_next_draft()
@@ -184,7 +186,7 @@ test "a reader who suspected already isn't partway, and can still change a final
 
 test "a trail that has no grade also says who is partway, and a returning reader isn't" {
   play(() => {
-    first = book_with_epilogue()
+    first = six_chapter_book(reveal_chapter: 5)
     first.lay_trail("Tom Reed", [2, 3, 4])
     readers = ["bo", "cy"].map(name => first.read_by(name, naming("FF")))
     second = first.open_next_draft()

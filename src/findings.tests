@@ -1,7 +1,7 @@
 import test_tabs { BrowserTab, css, open_tab }
 import server/scenarios { becomes_true }
 import ./chapters
-import ./fixture { book_with_epilogue, listed_book, naming, open_book, six_chapter_book, TestDraft }
+import ./fixture { listed_book, naming, open_book, six_chapter_book, TestDraft }
 import ./main { play }
 import ./screens { headline_now }
 
@@ -143,8 +143,8 @@ test "solving it in the chapter that reveals it isn't a leak" with test_tabs {
 test "a removed reader stays out of the findings once the draft is closed" with test_tabs {
   play(() => {
     draft = six_chapter_book(reveal_chapter: 6)
-    draft.read_by("bo", ["Niece"; 6])
-    draft.read_by("cy", ["Vicar", "Vicar", "Vicar", "Vicar", "Vicar", "Niece"])
+    draft.read_by("bo", ["Dr Lorne"; 6])
+    draft.read_by("cy", naming("FFFFFL"))
     draft.set_removed("bo", true)
     draft.set_open(false)
     tab = draft.open_findings()
@@ -257,7 +257,7 @@ test "each false trail shows how many of those who reached it were won over" wit
 
 test "a trail's card accounts for each reader who has reached it" with test_tabs {
   play(() => {
-    draft = book_with_epilogue()
+    draft = six_chapter_book(reveal_chapter: 5)
     draft.lay_trail("Tom Reed", [2, 3, 4])
     for (name, letters) in [
       ("bo", "FT"), ("cy", "TT"), ("di", "FFFF"), ("ed", "FLL"), ("flo", "F"),

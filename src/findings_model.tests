@@ -5,12 +5,7 @@ import random
 import test_tabs { BrowserTab, css }
 import server/scenarios { TestClient }
 import ../share/guess { Sureness }
-import ../share/story { Profile }
-import ./account { joined }
-import ./books
-import ./cast
-import ./chapters
-import ./fixture { TestDraft }
+import ./fixture { book_with, TestDraft }
 import ./main { play }
 import ./screens { headline_now, legend_on, line_now, summary_on }
 
@@ -84,14 +79,7 @@ fn book_with_closed_case(seed: Int) -> ModelDraft {
 
 // It also returns a client for each of the model's readers.
 fn put_on_server(model: ModelDraft) -> (TestDraft, List<TestClient>) {
-  ann = joined("ann")
-  draft = TestDraft { id: ann.send(Server.books.start("Fog")), author: ann }
-  draft.author.send(Server.chapters.add(draft.id, List.filled(model.chapter_count, "")))
-  for name in ["Vicar", "Niece", "Butler"] {
-    draft.author.send(Server.cast.add(draft.id, Profile { name }))
-  }
-
-  draft.set_open(true)
+  draft = book_with(model.chapter_count, ["Vicar", "Niece", "Butler"])
   marked = if model.is_reveal_marked { model.reveal_chapter } else { none }
   draft.mark_culprit(culprit, reveal_chapter: marked)
   for trail in model.trails { draft.lay_trail(trail.suspect, trail.chapters) }

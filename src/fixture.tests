@@ -166,13 +166,6 @@ pub fn TestDraft.report_as(self, reader: TestClient, suspects: [Str], from: Int 
   for i, suspect in suspects { reader.send(@reporting(from + i, suspect)) }
 }
 
-// It's taking reports on six chapters. The Niece did it, and everyone is there from the start.
-pub fn six_chapter_book(reveal_chapter: Int? = none) -> TestDraft {
-  draft = book_with(6, ["Niece", "Vicar", "Butler"])
-  draft.mark_culprit("Niece", reveal_chapter: reveal_chapter)
-  draft
-}
-
 // It's taking reports, and has no solution yet.
 pub fn book_with(chapter_count: Size, names: [Name]) -> TestDraft {
   author = joined("ann")
@@ -186,10 +179,12 @@ pub fn book_with(chapter_count: Size, names: [Name]) -> TestDraft {
   draft
 }
 
-// It's taking reports on six chapters. Dr Lorne did it, and that's revealed in chapter 5.
-pub fn book_with_epilogue() -> TestDraft {
-  draft = book_with(6, ["Dr Lorne", "Mrs Finch", "Tom Reed"])
-  draft.mark_culprit("Dr Lorne", reveal_chapter: 5)
+pub const three_suspects: List<Name> = ["Dr Lorne", "Mrs Finch", "Tom Reed"]
+
+// It's taking reports on six chapters. Dr Lorne did it, and all three are there from the start.
+pub fn six_chapter_book(reveal_chapter: Int? = none) -> TestDraft {
+  draft = book_with(6, three_suspects)
+  draft.mark_culprit("Dr Lorne", reveal_chapter: reveal_chapter)
   draft
 }
 
@@ -200,6 +195,7 @@ table suspect_for(letter: u8) -> Str {
   'L'  => "Dr Lorne"
   'F'  => "Mrs Finch"
   'T'  => "Tom Reed"
+  'C'  => "Mrs Crane"  // Mrs Finch, once she's renamed.
   '-'  => ""
   else => panic("no suspect has that letter")
 }

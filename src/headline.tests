@@ -1,7 +1,7 @@
 // What the headline says of its own verdict: what it assumed, and how far it can be trusted.
 import test_tabs { BrowserTab, css }
 import server/scenarios
-import ./fixture { book_with, book_with_epilogue, naming, six_chapter_book }
+import ./fixture { book_with, naming, six_chapter_book, three_suspects }
 import ./main { play }
 import ./screens { catch_up, headline_on, texts_on }
 
@@ -16,22 +16,22 @@ const assumed_reveal =
 test "the headline says that it took the last chapter as the reveal, until that's marked" {
   play(() => {
     draft = six_chapter_book()
-    draft.read_by("bo", ["Vicar", "Vicar", "Vicar", "Vicar", "Niece", "Niece"])
-    draft.read_by("cy", ["Butler", "Butler", "Butler", "Butler", "Niece", "Niece"])
+    draft.read_by("bo", naming("FFFFLL"))
+    draft.read_by("cy", naming("TTTTLL"))
     tab = draft.open_findings()
     leaks: List<Text> = [
       "The solution leaks in chapter 5",
-      "By then, 2 of 2 finished readers had settled on Niece for good. That's 1 chapter before the reveal.",
+      "By then, 2 of 2 finished readers had settled on Dr Lorne for good. That's 1 chapter before the reveal.",
     ]
 
     totals: List<Text> = ["2", "0", "0", "0"]
     expect headline_on(tab) == leaks + [assumed_reveal] + totals
-    draft.mark_culprit("Niece", reveal_chapter: 6)
+    draft.mark_culprit("Dr Lorne", reveal_chapter: 6)
     expect headline_on(tab) == leaks + totals
-    draft.mark_culprit("Niece", reveal_chapter: 5)
+    draft.mark_culprit("Dr Lorne", reveal_chapter: 5)
     expect headline_on(tab) == [
       "The solution holds until the reveal",
-      "0 of 2 finished readers settled on Niece before chapter 5.",
+      "0 of 2 finished readers settled on Dr Lorne before chapter 5.",
       "0",
       "2",
       "0",
@@ -63,14 +63,14 @@ test "every verdict that rests on an unmarked reveal says so, and no other headl
 test "one quick reader's verdict is only so far, until half of the readers have finished" {
   play(() => {
     draft = six_chapter_book(reveal_chapter: 6)
-    draft.read_by("bo", ["Vicar", "Niece", "Niece", "Niece", "Niece", "Niece"])
-    others = ["cy", "di", "ed"].map(name => draft.read_by(name, ["Butler"; 5]))
+    draft.read_by("bo", naming("FLLLLL"))
+    others = ["cy", "di", "ed"].map(name => draft.read_by(name, ["Tom Reed"; 5]))
     tab = draft.open_findings()
     expect headline_on(tab)[0] == "So far, the solution leaks in chapter 2"
     expect notes_on(tab) == ["3 of 4 readers are still reading, so this may change."]
-    others[0].send(draft.reporting(6, "Niece"))
+    others[0].send(draft.reporting(6, "Dr Lorne"))
     expect headline_on(tab)[0] == "The solution leaks in chapter 2" and notes_on(tab) == []
-    others[1].send(draft.reporting(6, "Niece"))
+    others[1].send(draft.reporting(6, "Dr Lorne"))
     expect headline_on(tab)[0] == "The solution holds until the reveal" and notes_on(tab) == []
   })
 }
@@ -78,8 +78,8 @@ test "one quick reader's verdict is only so far, until half of the readers have 
 test "someone who was removed, or has sent nothing, isn't one of those still reading" {
   play(() => {
     draft = six_chapter_book(reveal_chapter: 5)
-    for name in ["bo", "cy"] { draft.read_by(name, ["Niece"; 5]) }
-    draft.read_by("di", ["Vicar", "Vicar", "Vicar", "Vicar", "Niece", "Niece"])
+    for name in ["bo", "cy"] { draft.read_by(name, ["Dr Lorne"; 5]) }
+    draft.read_by("di", naming("FFFFLL"))
     draft.read_by("ed", [])
     tab = draft.open_findings()
     expect headline_on(tab)[0] == "So far, the solution holds until the reveal"
@@ -127,7 +127,7 @@ const holds = "The solution holds until the reveal"
 
 test "authors are told of a leak that's hidden by readers who chose no one after the reveal" {
   play(() => {
-    draft = book_with_epilogue()
+    draft = six_chapter_book(reveal_chapter: 5)
     readers = ["bo", "cy", "di"].map(name => draft.read_by(name, naming("TLLLL-")))
     tab = draft.open_findings()
     expect headline_on(tab)[0] == holds and notes_on(tab) == [hidden_leak_note(2)]
@@ -149,7 +149,7 @@ test "authors are told of a leak that's hidden by readers who chose no one after
 
 test "under a headline that has a leak, they're only told of an earlier one" {
   play(() => {
-    draft = book_with_epilogue()
+    draft = six_chapter_book(reveal_chapter: 5)
     draft.read_by("bo", naming("TLLL--"))
     for name in ["cy", "di"] { draft.read_by(name, naming("TTTLLL")) }
     tab = draft.open_findings()
@@ -163,7 +163,7 @@ test "under a headline that has a leak, they're only told of an earlier one" {
 
 test "no leak is hidden by a reader who gave up before the reveal, switched or hasn't finished" {
   play(() => {
-    draft = book_with_epilogue()
+    draft = six_chapter_book(reveal_chapter: 5)
     draft.read_by("bo", naming(each("TLL---", "TLLLLT", "TLLL-")))
     expect notes_on(draft.open_findings()) == []
   })
@@ -171,7 +171,7 @@ test "no leak is hidden by a reader who gave up before the reveal, switched or h
 
 test "until the culprit is marked there's no verdict, total or note, but a trail has its score" {
   play(() => {
-    draft = book_with(6, ["Dr Lorne", "Mrs Finch", "Tom Reed"])
+    draft = book_with(6, three_suspects)
     draft.lay_trail("Tom Reed", [2, 3])
     draft.read_by("bo", naming("LTLLL-"))
     tab = draft.open_findings()
@@ -193,7 +193,7 @@ test "until the culprit is marked there's no verdict, total or note, but a trail
 
 test "Compare's sentence and flags go by the leak that shows, and not by a hidden one" {
   play(() => {
-    first = book_with_epilogue()
+    first = six_chapter_book(reveal_chapter: 5)
     first.read_by("bo", naming("TTLLLL"))
     second = first.open_next_draft()
     second.read_by("cy", naming("TLLLL-"))
@@ -209,7 +209,7 @@ test "Compare's sentence and flags go by the leak that shows, and not by a hidde
 
 test "every form tells a reader what to choose once they know who did it" {
   play(() => {
-    draft = book_with_epilogue()
+    draft = six_chapter_book(reveal_chapter: 5)
     bo = draft.add_reader("bo")
     tab = draft.open_reading(bo)
     for i, suspect in naming("TLL---") {

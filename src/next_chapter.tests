@@ -4,13 +4,13 @@ import test_tabs { BrowserTab, css }
 import server/scenarios
 import ../share/words { ChapterTitle }
 import ./chapters
-import ./fixture { book_with, TestDraft }
+import ./fixture { book_with, TestDraft, three_suspects }
 import ./main { play }
 
 with scenarios, test_tabs
 
 fn book_of(titles: List<ChapterTitle>) -> TestDraft {
-  draft = book_with(titles.size, ["Dr Lorne", "Mrs Finch", "Tom Reed"])
+  draft = book_with(titles.size, three_suspects)
   for i, chapter in draft.story().chapters {
     _ = draft.author.send(Server.chapters.retitle(draft.id, chapter.id, Edit.of("", titles[i])))
   }

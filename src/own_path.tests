@@ -7,7 +7,7 @@ import ../share/story { Character, Profile }
 import ../share/words { Name }
 import ./cast
 import ./chapters
-import ./fixture { book_with, TestDraft }
+import ./fixture { book_with, six_chapter_book, TestDraft, three_suspects }
 import ./main { play }
 import ./screens { legend_on, line_now, summary_on, texts_on }
 
@@ -17,12 +17,6 @@ const lorne = "Dr Lorne"
 const vane = "Dr Vane"
 const finch = "Mrs Finch"
 const reed = "Tom Reed"
-
-fn lornes_book() -> TestDraft {
-  draft = book_with(6, [lorne, finch, reed])
-  draft.mark_culprit(lorne)
-  draft
-}
 
 fn step(chapter: Int) -> Text { ".path > :nth-child({chapter})" }
 
@@ -41,7 +35,7 @@ fn blocks_on(tab: BrowserTab) -> Text {
 test "a reader's path follows their reports and the draft" {
   set_time_limit(5m)
   play(() => {
-    draft = lornes_book()
+    draft = six_chapter_book()
     bo = draft.add_reader("bo")
     tab = draft.open_reading(bo)
     expect texts_on(tab, "h2") == ["Now read chapter 1"]
@@ -138,7 +132,7 @@ fn bo_returns(first: TestDraft, bo: TestClient, first_tab: BrowserTab) {
 
 test "a reader who can't go on, but has a chapter left, isn't told that they've settled" {
   play(() => {
-    draft = lornes_book()
+    draft = six_chapter_book()
     bo = draft.read_by("bo", [each(lorne, ""); 5])
     if each(true, false) {
       draft.set_open(false)
@@ -189,7 +183,7 @@ fn expect_blocks_to_fit(tab: BrowserTab, count: Int, width: Int) {
 test "every block of a long book can be seen on a phone" {
   set_time_limit(5m)
   play(() => {
-    draft = book_with(200, [lorne, finch, reed])
+    draft = book_with(200, three_suspects)
     flo = draft.read_by("flo", List.filled_by(150, i => if i % 2 == 0 { finch } else { reed }))
     tab = draft.open_reading(flo)
     expect summary_on(tab) == ["149 switches"] and tab.count(css(".path .unread")) == 50

@@ -4,7 +4,7 @@ import tasks
 import test_tabs { BrowserTab, css }
 import server/scenarios { becomes_true, kill, start, TestClient, wait }
 import ./chapters
-import ./fixture { book_with, book_with_epilogue, listed_book, naming, open_book, TestDraft }
+import ./fixture { book_with, listed_book, naming, open_book, six_chapter_book, TestDraft }
 import ./main { play }
 
 with scenarios
@@ -240,7 +240,7 @@ fn told(reader: TestClient, draft: TestDraft) -> List<Text> {
 
 test "a reader's shelf and screen agree on why there's no question" with test_tabs {
   play(() => {
-    first = book_with_epilogue()
+    first = six_chapter_book(reveal_chapter: 5)
     bo = first.read_by("bo", naming("TTTLLL"))
     (cy, di) = (first.read_by("cy", naming("TT")), first.read_by("di", naming("TT")))
     second = first.next_draft()

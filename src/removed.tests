@@ -5,7 +5,7 @@ import ../share/solution { Plant }
 import ../share/story { Profile }
 import ./cast
 import ./chapters
-import ./fixture { book_with_epilogue }
+import ./fixture { six_chapter_book }
 import ./main { play }
 import ./solutions
 
@@ -19,7 +19,7 @@ fn refusal_of<T: Owned>(sender: TestClient, call: ExportCall<T>) -> (Text, Text?
 
 test "a call from a screen that's out of date is told what has been removed" {
   play(() => {
-    draft = book_with_epilogue()
+    draft = six_chapter_book(reveal_chapter: 5)
     draft.lay_trail("Mrs Finch", [2])
     (id, ann, bo) = (draft.id, draft.author, draft.add_reader("bo"))
     (chapter, tom, trail) =

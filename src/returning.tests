@@ -4,7 +4,7 @@ import test_tabs { css }
 import server/scenarios
 import ./account { joined }
 import ./findings
-import ./fixture { open_book, six_chapter_book, TestDraft }
+import ./fixture { naming, open_book, six_chapter_book, TestDraft }
 import ./main { play }
 import ./screens { catch_up, findings_on }
 import ./readers
@@ -115,30 +115,30 @@ test "a reader who has moved on is told why there's no question, and can look ba
 test "returning readers are listed apart, and change nothing in the findings" with test_tabs {
   play(() => {
     first = six_chapter_book(reveal_chapter: 6)
-    first.lay_trail("Butler", [2])
-    back = ["bo", "cy", "di"].map(name => first.read_by(name, ["Niece"]))
+    first.lay_trail("Tom Reed", [2])
+    back = ["bo", "cy", "di"].map(name => first.read_by(name, ["Dr Lorne"]))
     second = first.open_next_draft()
-    second.read_by("flo", ["Niece", "Butler", "Butler", "Butler", "Butler", "Niece"])
+    second.read_by("flo", naming("LTTTTL"))
     tab = second.open_findings()
     before = findings_on(tab)
     expect before[0].starts_with("The solution holds") and tab.count(css(".returning")) == 0
 
-    // Nobody else names the Vicar, who is listed before the Butler, or no one.
+    // Nobody else names Mrs Finch, who is listed before Tom Reed, or no one.
     for reader in back { second.admit(reader) }
-    back[0].send(second.reporting(1, "Niece", note: "I remember her"))
-    second.report_as(back[0], ["Niece"; 5], from: 2)
-    second.report_as(back[1], ["Vicar", "Butler", ""])
+    back[0].send(second.reporting(1, "Dr Lorne", note: "I remember her"))
+    second.report_as(back[0], ["Dr Lorne"; 5], from: 2)
+    second.report_as(back[1], naming("FT-"))
     expect findings_on(tab) == before
     expect tab.texts(css(".returning strong")) == ["bo", "cy", "di"]
     expect tab.texts(css(".returning small, .returning q"))
-      == ["Chapter 1: Niece", "I remember her", "No reports yet"]
+      == ["Chapter 1: Dr Lorne", "I remember her", "No reports yet"]
     expect tab.count(css(".returning .step[role=img]")) == 6 + 3
     expect tab.count(css(".returning .settled, .returning .verdict")) == 0
 
-    // The Butler has his band's color, and the Vicar has the next.
-    expect tab.count(css(".band.tone-2[data-name=Butler]")) == 1
-    expect tab.count(css(".returning .tone-2[aria-label^='Chapter 2: Butler']")) == 1
-    expect tab.count(css(".returning .tone-3[aria-label^='Chapter 1: Vicar']")) == 1
+    // Tom Reed has his band's color, and Mrs Finch has the next.
+    expect tab.count(css(".band.tone-2[data-name='Tom Reed']")) == 1
+    expect tab.count(css(".returning .tone-2[aria-label^='Chapter 2: Tom Reed']")) == 1
+    expect tab.count(css(".returning .tone-3[aria-label^='Chapter 1: Mrs Finch']")) == 1
 
     tab.click("People")
     expect tab.texts(css(".readers strong, .readers .badge"))
@@ -149,9 +149,9 @@ test "returning readers are listed apart, and change nothing in the findings" wi
 test "a draft that only has returning readers lists them, and has no findings yet" with test_tabs {
   play(() => {
     first = six_chapter_book()
-    (bo, second) = (first.read_by("bo", ["Vicar"]), first.open_next_draft())
+    (bo, second) = (first.read_by("bo", ["Mrs Finch"]), first.open_next_draft())
     second.admit(bo)
-    second.report_as(bo, ["Niece"; 6])
+    second.report_as(bo, ["Dr Lorne"; 6])
     tab = second.open_findings()
     expect tab.texts(css("h2"))
       == ["Your findings will appear with a new reader's first report", "Returning readers"]

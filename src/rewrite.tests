@@ -8,7 +8,7 @@ import ./books
 import ./cast
 import ./chapters
 import ./drafts
-import ./fixture { six_chapter_book, TestDraft }
+import ./fixture { naming, six_chapter_book, TestDraft }
 import ./joining
 import ./main { play }
 import ./screens { findings_on, texts_on, trails_on }
@@ -27,12 +27,6 @@ data Rewrite {
   cy: TestClient,
   ed: TestClient,
   flo: TestClient,
-}
-
-// Each letter is a suspect's initial.
-fn path(letters: Str) -> List<Str> {
-  names = ["Niece", "Vicar", "Butler", "Canon"]
-  letters.bytes.map(letter => names.first_where(name => name[0] == letter) else never)
 }
 
 fn won(count: Int, reached: Int) -> Text { "Won over {count} of {reached} readers" }
@@ -54,11 +48,11 @@ test "a book is rewritten, read again and compared" {
 
 fn start_second_draft() -> Rewrite {
   first = six_chapter_book(reveal_chapter: 6)
-  first.lay_trail("Vicar", [2])
+  first.lay_trail("Mrs Finch", [2])
   (ann, al) = (first.author, first.add_coauthor("al"))
-  (bo, cy) = (first.read_by("bo", path("BVNNNN")), first.read_by("cy", path("BBNNNN")))
-  first.read_by("di", path("BBBBBN"))
-  (ed, flo) = (first.read_by("ed", path("B")), first.add_reader("flo"))
+  (bo, cy) = (first.read_by("bo", naming("TFLLLL")), first.read_by("cy", naming("TTLLLL")))
+  first.read_by("di", naming("TTTTTL"))
+  (ed, flo) = (first.read_by("ed", naming("T")), first.add_reader("flo"))
   anns_tab = first.open_findings()
   expect texts_on(anns_tab, ".headline h2, .score")
     == ["The solution leaks in chapter 3", won(1, 3)]
@@ -75,9 +69,9 @@ fn start_second_draft() -> Rewrite {
 
   ann.send(Server.chapters.add(second.id, ["Prologue"]))
   ann.send(Server.chapters.move(second.id, second.chapter(7).id, second.chapter(1).id))
-  vicar = second.character("Vicar")
-  _ = al.send(Server.cast.update(second.id, vicar.id, Edit.of(vicar.profile, Profile {
-    name: "Canon",
+  finch = second.character("Mrs Finch")
+  _ = al.send(Server.cast.update(second.id, finch.id, Edit.of(finch.profile, Profile {
+    name: "Mrs Crane",
   })))
 
   expect second.solution().ending.revealed_in == second.chapter(7).id
@@ -85,11 +79,11 @@ fn start_second_draft() -> Rewrite {
 
   expect findings_on(first.open_findings()) == before
   expect (ed.send(Server.reading.notebook(first.id)).question?.suspects else []).map(it => it.name)
-    == ["Butler", "Niece", "Vicar"]
+    == ["Dr Lorne", "Mrs Finch", "Tom Reed"]
   book = Rewrite { first, second, compare: second.open_comparison(), al, bo, cy, ed, flo }
   expect book.says() == "Too early to compare"
   expect trails_on(book.compare)
-    == ["Too early", "Vicar", won(1, 3), "Canon", "Nobody has got this far yet."]
+    == ["Too early", "Mrs Finch", won(1, 3), "Mrs Crane", "Nobody has got this far yet."]
   book
 }
 
@@ -97,15 +91,15 @@ fn start_second_draft() -> Rewrite {
 fn Rewrite.read_second_draft(self) -> TestClient {
   @second.set_open(true)
   @second.admit(@flo)
-  @second.report_as(@flo, path("BBCCCNN"))
-  gus = @second.read_by("gus", path("BBBBBBN"))
+  @second.report_as(@flo, naming("TTCCCLL"))
+  gus = @second.read_by("gus", naming("TTTTTTL"))
   expect @people() == ["flo", "gus"]
   expect texts_on(@compare, ".headline h2")
     == ["The solution leaks in chapter 3", "The solution leaks in chapter 6"]
   expect @says() == "The leak is 2 chapters closer to the reveal"
-  expect trails_on(@compare) == ["Better", "Vicar", won(1, 3), "Canon", won(1, 2)]
-  expect @compare.attribute(css(".band[data-name=Vicar]"), "class")
-    == @compare.attribute(css(".band[data-name=Canon]"), "class")
+  expect trails_on(@compare) == ["Better", "Mrs Finch", won(1, 3), "Mrs Crane", won(1, 2)]
+  expect @compare.attribute(css(".band[data-name='Mrs Finch']"), "class")
+    == @compare.attribute(css(".band[data-name='Mrs Crane']"), "class")
   gus
 }
 
@@ -121,11 +115,11 @@ fn Rewrite.bo_returns(self) {
   findings = @second.open_findings()
   before = (findings_on(findings), findings_on(@compare))
   @second.admit(@bo)
-  @bo.send(@second.reporting(1, "Niece", note: "I remember her"))
-  @second.report_as(@bo, path("NNNNNN"), from: 2)
+  @bo.send(@second.reporting(1, "Dr Lorne", note: "I remember her"))
+  @second.report_as(@bo, naming("LLLLLL"), from: 2)
   expect (findings_on(findings), findings_on(@compare)) == before
   expect @people() == ["bo", "Returning", "flo", "gus"]
-  expect texts_on(findings, ".returning .list") == ["bo Chapter 1: Niece I remember her"]
+  expect texts_on(findings, ".returning .list") == ["bo Chapter 1: Dr Lorne I remember her"]
   expect shelf_of(@bo) == ["Fog (draft 2)", "Fog"]
 
   @first.set_removed("bo", true)
@@ -140,41 +134,41 @@ fn shelf_of(reader: TestClient) -> List<Text> {
 
 fn Rewrite.ed_moves_on(self, gus: TestClient) {
   @second.admit(@ed)
-  @ed.send(@first.reporting(2, "Vicar"))
-  trail: List<Text> = ["Same", "Vicar", won(2, 4), "Canon", won(1, 2)]
+  @ed.send(@first.reporting(2, "Mrs Finch"))
+  trail: List<Text> = ["Same", "Mrs Finch", won(2, 4), "Mrs Crane", won(1, 2)]
   expect trails_on(@compare) == trail
 
-  @ed.send(@second.reporting(1, "Butler"))
+  @ed.send(@second.reporting(1, "Tom Reed"))
   why = "You've reported on a later draft, so you can't report on this one."
-  expect @ed.send(@first.reporting(3, "Vicar")) fails e and e.message == why
+  expect @ed.send(@first.reporting(3, "Mrs Finch")) fails e and e.message == why
   expect trails_on(@compare) == trail
   @first.admit(gus)
-  expect gus.send(@first.reporting(1, "Butler")) fails e and e.message == why
+  expect gus.send(@first.reporting(1, "Tom Reed")) fails e and e.message == why
 }
 
 fn Rewrite.more_readers_come(self) {
-  newcomers = ["hal", "ida", "jo"].map(name => @second.read_by(name, path("B")))
+  newcomers = ["hal", "ida", "jo"].map(name => @second.read_by(name, naming("T")))
   expect texts_on(@compare, ".draft-2 .caveat")
     == ["3 of 5 readers are still reading, so this may change."]
   expect @says() == "So far, the leak is 2 chapters closer to the reveal"
 
-  @second.report_as(newcomers[0], path("BBBBBN"), from: 2)
+  @second.report_as(newcomers[0], naming("TTTTTL"), from: 2)
   expect @says() == "The leak is closed"
-  expect trails_on(@compare) == ["Worse", "Vicar", won(2, 4), "Canon", won(1, 3)]
+  expect trails_on(@compare) == ["Worse", "Mrs Finch", won(2, 4), "Mrs Crane", won(1, 3)]
 }
 
 fn Rewrite.solutions_are_edited(self) {
-  @second.edit_trail(0, "Canon", [3, 4])
-  expect trails_on(@compare) == ["Worse", "Vicar", won(2, 4), "Canon", won(1, 3)]
-  @second.edit_trail(0, "Butler", [3, 4])
+  @second.edit_trail(0, "Mrs Crane", [3, 4])
+  expect trails_on(@compare) == ["Worse", "Mrs Finch", won(2, 4), "Mrs Crane", won(1, 3)]
+  @second.edit_trail(0, "Tom Reed", [3, 4])
   expect trails_on(@compare)
-    == ["Only in draft 1", "Vicar", won(2, 4), "Only in draft 2", "Butler", won(0, 3)]
+    == ["Only in draft 1", "Mrs Finch", won(2, 4), "Only in draft 2", "Tom Reed", won(0, 3)]
 
-  @first.mark_culprit("Niece", reveal_chapter: 3)
+  @first.mark_culprit("Dr Lorne", reveal_chapter: 3)
   expect @says() == "The solution holds in both"
   @second.set_removed("hal", true)
   expect @says() == "A leak has opened"
-  @first.mark_culprit("Niece", reveal_chapter: 4)
+  @first.mark_culprit("Dr Lorne", reveal_chapter: 4)
   expect @says() == "The leak hasn't moved"
 }
 

@@ -21,14 +21,14 @@ fn move_chapter(draft: TestDraft, from: Int, to: Int) {
 test "only the authors are warned when first appearances are put after the reveal and a trail" {
   play(() => {
     draft = six_chapter_book(reveal_chapter: 3)
-    draft.lay_trail("Vicar", [2, 4])
-    bo = draft.read_by("bo", ["Butler"])
+    draft.lay_trail("Mrs Finch", [2, 4])
+    bo = draft.read_by("bo", ["Tom Reed"])
     (solution, findings) = (draft.open_solution(), draft.open_findings())
-    draft.set_entrance("Niece", 5)
-    draft.set_entrance("Vicar", 4)
+    draft.set_entrance("Dr Lorne", 5)
+    draft.set_entrance("Mrs Finch", 4)
     expected: List<Text> = [
-      "The reveal is in chapter 3, but Niece doesn't appear until chapter 5.",
-      "A false trail to Vicar begins in chapter 2, but Vicar doesn't appear until chapter 4.",
+      "The reveal is in chapter 3, but Dr Lorne doesn't appear until chapter 5.",
+      "A false trail to Mrs Finch begins in chapter 2, but Mrs Finch doesn't appear until chapter 4.",
     ]
 
     expect warnings_on(solution) == expected and warnings_on(findings) == expected
@@ -38,9 +38,9 @@ test "only the authors are warned when first appearances are put after the revea
       expect not tab.screen().contains("doesn't appear")
     }
 
-    draft.set_entrance("Niece", 3)
+    draft.set_entrance("Dr Lorne", 3)
     expect warnings_on(solution) == expected[1..] and warnings_on(findings) == expected[1..]
-    draft.set_entrance("Vicar", 2)
+    draft.set_entrance("Mrs Finch", 2)
     expect warnings_on(solution) == [] and warnings_on(findings) == []
   })
 }
@@ -48,12 +48,13 @@ test "only the authors are warned when first appearances are put after the revea
 test "moving a trail's chapter ahead of its suspect is warned of, until it's moved back" {
   play(() => {
     draft = six_chapter_book()
-    draft.set_entrance("Vicar", 3)
-    draft.lay_trail("Vicar", [4])
+    draft.set_entrance("Mrs Finch", 3)
+    draft.lay_trail("Mrs Finch", [4])
     tab = draft.open_solution()
     move_chapter(draft, 4, 2)
-    expect warnings_on(tab)
-      == ["A false trail to Vicar begins in chapter 2, but Vicar doesn't appear until chapter 4."]
+    expect warnings_on(tab) == [
+      "A false trail to Mrs Finch begins in chapter 2, but Mrs Finch doesn't appear until chapter 4.",
+    ]
     expect warnings_on(draft.open_findings()) == []  // There are no findings yet.
     move_chapter(draft, 2, 4)
     expect warnings_on(tab) == []
@@ -75,7 +76,7 @@ test "the longest name fits a phone, in a warning and in the headline" {
 
 // ## Any edits at all
 
-const names: List<Text> = ["Niece", "Vicar", "Butler"]
+const names: List<Text> = ["Dr Lorne", "Mrs Finch", "Tom Reed"]
 
 // This counts chapters for itself, and calls none of the page's code.
 fn expected_warnings(draft: TestDraft) -> List<Text> {
@@ -108,7 +109,7 @@ test "after any edit, both screens warn of just the marks that come too early" (
   play(() => {
     var rng = random.new(seed)
     draft = six_chapter_book()
-    for name in ["Vicar", "Vicar", "Butler"] {
+    for name in ["Mrs Finch", "Mrs Finch", "Tom Reed"] {
       draft.lay_trail(name, [4 + rng.below(3), 1 + rng.below(3)])
     }
 
@@ -118,7 +119,7 @@ test "after any edit, both screens warn of just the marks that come too early" (
     for _ in 0..20 {
       match rng.below(4) {
         0 => move_chapter(draft, 2 + rng.below(5), 2 + rng.below(5))
-        1 => draft.mark_culprit("Niece", reveal_chapter: [none, 1, 2, 3, 4, 5, 6][rng.below(7)])
+        1 => draft.mark_culprit("Dr Lorne", reveal_chapter: [none, 1, 2, 3, 4, 5, 6][rng.below(7)])
         else => draft.set_entrance(names[rng.below(3)], 1 + rng.below(6))
       }
 
