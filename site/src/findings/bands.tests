@@ -1,32 +1,17 @@
-import /share/casefile { Reading }
-import /share/guess { Suspicion }
-import /share/solution { Ending, Solution }
-import /share/story { Character, Profile, Story }
+import ./made_up { casefile_of, guess_at }
 
 type CastNumber = Int where 0 <= it < 14
-
-fn character_id(number: Int) -> CharacterId { CharacterId("{number}") }
-
-fn casefile_of(answers: [List<(CastNumber, Sureness)?>], culprit: CastNumber?) -> Casefile {
-  cast =
-    List.filled_by(14, n => Character { id: character_id(n), profile: Profile { name: "{n}" } })
-  readings = answers.map(said => Reading {
-    reader_id: "",
-    name: "",
-    guesses: said.map(answer => Guess {
-      suspicion: answer.map(((n, sureness)) => Suspicion { suspect: character_id(n), sureness }),
-    }),
-  })
-
-  ending = Ending { culprit: culprit.map(n => character_id(n)) }
-  Casefile { story: Story { cast }, solution: Solution { ending }, readings }
-}
 
 test "the bands lie one on another, and hold each report exactly once" (
   answers: List<List<(CastNumber, Sureness)?>>,
   culprit: CastNumber?,
 ) {
-  file = casefile_of(answers, culprit)
+  paths = answers.map(said => said.map(answer => match answer {
+    some((suspect, sureness)) => guess_at(suspect, sureness: sureness)
+    none => guess_at(none)
+  }))
+
+  file = casefile_of(paths, cast_size: 14, culprit: culprit)
   stacked = stack(file, Legend(file), :readers)
   for i in 0..file.chapters_read() {
     var height = 0
@@ -40,7 +25,12 @@ test "the bands lie one on another, and hold each report exactly once" (
 }
 
 test "by sureness, a report weighs from one fifth to a whole reader, and no one weighs nothing" {
-  file = casefile_of([[(3, :guessing), none], [(3, :very), (7, :certain)]], 7)
+  paths: List<List<Guess>> = [
+    [guess_at(3, sureness: :guessing), guess_at(none)],
+    [guess_at(3, sureness: :very), guess_at(7, sureness: :certain)],
+  ]
+
+  file = casefile_of(paths, cast_size: 14, culprit: 7)
   stacked = stack(file, Legend(file), :sureness)
   expect stacked.map(band => (band.swatch.name, band.weights)) == [("7", [0, 5]), ("3", [5, 0])]
 }

@@ -1,24 +1,10 @@
-import /share/casefile { Reading }
-import /share/guess { Guess, Suspicion }
-import /share/solution { Ending, Solution }
-import /share/story { Chapter, ChapterId, CharacterId, Story }
+import /share/solution { Solution }
+import ./made_up { casefile_of, guess_at }
 
-// Each reader's path has a letter for each report. N is the culprit.
+// Each reader's path has a letter for each report. N is the culprit, and V is innocent.
 fn draft(paths: [Str], chapters: Size = 4, revealed: Int? = none) -> Casefile {
-  ending = Ending { culprit: CharacterId("N"), revealed_in: revealed.map(n => ChapterId("{n}")) }
-  Casefile {
-    story: Story {
-      chapters: List.filled_by(chapters, i => Chapter { id: ChapterId("{i + 1}"), title: "" }),
-    },
-    solution: Solution { ending },
-    readings: paths.map(path => Reading {
-      reader_id: path,
-      name: path,
-      guesses: path.bytes.map(letter => Guess {
-        suspicion: Suspicion { suspect: CharacterId("{Char(letter)}"), sureness: :hunch },
-      }),
-    }),
-  }
+  guesses = paths.map(path => path.bytes.map(letter => guess_at("NV".bytes.find(letter))))
+  casefile_of(guesses, cast_size: 2, culprit: 0, chapter_count: chapters, reveal_chapter: revealed)
 }
 
 test "each sentence is final, until more are still reading either draft than have finished it" {

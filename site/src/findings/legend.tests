@@ -1,9 +1,7 @@
 // These judge the colors that style.css really gives the legend's tones, by day and by night.
 import colors
-import /share/casefile { Reading }
 import /share/guess { Guess, Suspicion }
-import /share/solution { Ending, Solution }
-import /share/story { Character, Profile, Story }
+import ./made_up { casefile_of, guess_at }
 
 const style_sheet: [u8] = embed "../../style.css"
 
@@ -35,25 +33,11 @@ fn shade_of(swatch: Swatch, is_dark: Bool) -> Shade {
 
 // One reader names no one, the culprit and each innocent suspect. Every other character is an
 // extra, whom nobody suspects, and who mustn't use up a color.
-fn legend_for(innocents: Int, culprit: Int) -> Legend {
-  cast = List.filled_by(2 * innocents + 2, n => {
-    Character { id: CharacterId("{n}"), profile: Profile { name: "{n}" } }
-  })
-
-  guesses = List.filled_by(innocents + 1, n => {
-    Guess { suspicion: Suspicion { suspect: cast[2 * n].id, sureness: :hunch } }
-  })
-
-  Legend(Casefile {
-    story: Story { cast },
-    solution: Solution { ending: Ending { culprit: cast[2 * culprit].id } },
-    readings: [Reading { reader_id: "", name: "", guesses: guesses + [Guess { suspicion: none }] }],
-  })
-}
-
 test "no two of up to 30 innocent suspects look alike, and none is red or gray" {
   (innocents, is_dark) = (each(0..=30), each(false, true))
-  swatches = legend_for(innocents, innocents / 2).swatches
+  path = List.filled_by(innocents + 1, n => guess_at(2 * n)) + [guess_at(none)]
+  file = casefile_of([path], cast_size: 2 * innocents + 2, culprit: 2 * (innocents / 2))
+  swatches = Legend(file).swatches
   expect swatches.size == innocents + 2
   shades = swatches.map(swatch => shade_of(swatch, is_dark))
   for i, shade in shades {
@@ -63,30 +47,19 @@ test "no two of up to 30 innocent suspects look alike, and none is red or gray" 
   }
 }
 
-// A draft in which one reader names each of these characters, of a cast of 32.
-fn draft_naming(suspects: [Int], culprit: Int) -> Casefile {
-  cast =
-    List.filled_by(32, n => Character { id: CharacterId("{n}"), profile: Profile { name: "{n}" } })
-  guesses =
-    suspects.map(n => Guess { suspicion: Suspicion { suspect: cast[n].id, sureness: :hunch } })
-  Casefile {
-    story: Story { cast },
-    solution: Solution { ending: Ending { culprit: cast[culprit].id } },
-    readings: [Reading { reader_id: "", name: "", guesses }],
-  }
-}
-
 type Suspect = Int where 0 <= it < 30
+
+fn naming_all_but(left_out: [Suspect]) -> List<Guess> {
+  List.filled_by(30, n => n).filter(n => not left_out.any(it => it == n)).map(n => guess_at(n))
+}
 
 // Those of the 30 who aren't `left_out` of one draft come up in it, and so may the other's culprit.
 test "two drafts give up to 30 innocent suspects one color each" (
   left_out: (List<Suspect>, List<Suspect>),
   culprits: (Suspect?, Suspect?),
 ) {
-  everyone = List.filled_by(30, n => n)
-  earlier =
-    draft_naming(everyone.filter(n => not left_out.0.any(it => it == n)), culprits.0 else 30)
-  later = draft_naming(everyone.filter(n => not left_out.1.any(it => it == n)), culprits.1 else 31)
+  earlier = casefile_of([naming_all_but(left_out.0)], cast_size: 32, culprit: culprits.0 else 30)
+  later = casefile_of([naming_all_but(left_out.1)], cast_size: 32, culprit: culprits.1 else 31)
   legends = [Legend(earlier), Legend(later, beside: earlier)]
   expect legends[1].swatches.map(it => it.suspect) == Legend(later).swatches.map(it => it.suspect)
   swatches = legends[0].swatches + legends[1].swatches
