@@ -6,6 +6,7 @@ import subprocess
 import time
 import urllib.request
 import uuid
+from contextlib import contextmanager
 
 URL = os.environ["URL"]
 
@@ -21,14 +22,18 @@ def wait_for(find):
     raise TimeoutError("the server didn't get that far")
 
 
-def start_server(**more_settings):
+@contextmanager
+def running_server(**more_settings):
+    """Starts the server and waits until it answers. Leaving the block kills it without warning."""
     settings = {**os.environ, "SMTP": "log", "MAIL_FROM": "app@example.com", **more_settings}
     with open("server.log", "a") as log:
-        return subprocess.Popen([os.environ["PROGRAM"]], env=settings, stdout=log, stderr=log)
-
-
-def is_serving():
-    return urllib.request.urlopen(f"{URL}/healthz").status == 200
+        server = subprocess.Popen([os.environ["PROGRAM"]], env=settings, stdout=log, stderr=log)
+    try:
+        wait_for(lambda: urllib.request.urlopen(f"{URL}/healthz").status == 200)
+        yield
+    finally:
+        server.kill()
+        server.wait()
 
 
 def mailed_code(email):

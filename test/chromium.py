@@ -32,7 +32,10 @@ class Tab:
         self.session = self.send("Target.attachToTarget", flatten=True, **target)
         self.send("Emulation.setDeviceMetricsOverride", width=1280, height=3000, deviceScaleFactor=1, mobile=False)
 
-    def close(self):
+    def __enter__(self):
+        return self
+
+    def __exit__(self, *_):
         self.process.stdin.close()
         self.process.wait(60)
 

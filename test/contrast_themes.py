@@ -3,7 +3,7 @@
 contrast theme (forced colors). Each has to show the same things."""
 from collections import Counter
 
-from built_server import is_serving, start_server, wait_for
+from built_server import running_server
 from chromium import Tab, contrast, middle
 from small_book import NAMES, REPORTS, SmallBook
 
@@ -104,10 +104,8 @@ def check_forms():
     expect("the trail's chapters", chosen_in(".chapter-picker"), ["Chapter 2", "Chapter 3"])
 
 
-server, tab = start_server(), None
-try:
-    wait_for(is_serving)
-    book, tab = SmallBook(), Tab()
+with running_server(), Tab() as tab:
+    book = SmallBook()
     for is_contrast in [False, True]:
         for scheme in ["light", "dark"]:
             theme = f"{scheme} contrast" if is_contrast else scheme
@@ -116,10 +114,5 @@ try:
             check_findings()
             if is_contrast:
                 check_forms()
-finally:
-    server.kill()
-    server.wait()
-    if tab:
-        tab.close()
 
 assert not failures, "\n" + "\n".join(failures)

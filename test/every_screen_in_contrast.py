@@ -3,7 +3,7 @@
 A contrast theme may change colors, but not what can be seen. Add each new screen to `screens`."""
 from pathlib import Path
 
-from built_server import Person, is_serving, start_server, wait_for
+from built_server import Person, running_server
 from chromium import Tab, contrast
 from small_book import SmallBook
 
@@ -76,10 +76,9 @@ def survey(screen, scheme, is_contrast):
     return tab.run(SURVEY)
 
 
-server, tab, failures = start_server(), None, set()
-try:
-    wait_for(is_serving)
-    book, tab = SmallBook(), Tab()
+failures = set()
+with running_server(), Tab() as tab:
+    book = SmallBook()
     for screen in screens(book):
         for scheme in ["light", "dark"]:
             ordinary, forced = survey(screen, scheme, False), survey(screen, scheme, True)
@@ -89,10 +88,5 @@ try:
             for place, thing in forced.items():
                 if thing.get("is_chosen") and blends_in(forced, place):
                     failures.add(f"{thing['name']} doesn't look chosen")
-finally:
-    server.kill()
-    server.wait()
-    if tab:
-        tab.close()
 
 assert not failures, "\n" + "\n".join(sorted(failures))

@@ -2,7 +2,7 @@
 """Starts the built server with no data, and has three people read the largest book that it
 allows. Then it kills the server, and checks that every report is still there, as it
 was sent. Then the book gets its tenth draft, which a new reader and a returning one read."""
-from built_server import Person, is_serving, start_server, wait_for
+from built_server import Person, running_server
 
 CHAPTERS, CHARACTERS, READERS, DRAFTS = 200, 100, 3, 10
 SURENESS = ["guessing", "hunch", "fairly", "very", "certain"]
@@ -46,9 +46,7 @@ def check_ten_drafts(author, returning, draft, story):
     assert len(both["later"]["solution"]["trails"]) == CHARACTERS and both["earlier"]["readings"] == []
 
 
-server = start_server()
-try:
-    wait_for(is_serving)
+with running_server():
     author = Person("ann")
     draft = write_book(author)
     story = author.call("books/manuscript", id=draft)["story"]
@@ -58,10 +56,7 @@ try:
         reader.call("joining/join", code=author.call("readers/panel", book_id=draft)["code"])
         sent[f"reader{number}"] = read_draft(reader, draft, story, number)
 
-    server.kill()
-    server.wait()
-    server = start_server()
-    wait_for(is_serving)
+with running_server():
     readings = author.call("findings/casefile", book_id=draft)["readings"]
     assert [len(reading["guesses"]) for reading in readings] == [CHAPTERS] * READERS
     assert {reading["name"]: reading["guesses"] for reading in readings} == sent
@@ -71,6 +66,3 @@ try:
     check_ten_drafts(author, reader, draft, story)
     author.call("books/delete", id=draft)
     assert reader.call("reading/shelf") == []
-finally:
-    server.kill()
-    server.wait()

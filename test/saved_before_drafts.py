@@ -5,7 +5,7 @@ import tarfile
 from pathlib import Path
 from urllib.error import HTTPError
 
-from built_server import Person, is_serving, start_server, wait_for
+from built_server import Person, running_server
 
 FIRST, CODE = "06649bfbe82720ab6ec6d82344fd2490", "416afb01c8344585"
 
@@ -56,12 +56,7 @@ def check_second_draft(ann, kit, lou):
 with tarfile.open(Path(__file__).with_suffix(".tar.gz")) as archive:
     archive.extractall()
 
-server = start_server()
-try:
-    wait_for(is_serving)
+with running_server():
     ann, kit = Person("ann", has_account=True), Person("kit", has_account=True)
     check_first_draft(ann, kit)
     check_second_draft(ann, kit, Person("lou"))
-finally:
-    server.kill()
-    server.wait()
