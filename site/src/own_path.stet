@@ -2,8 +2,7 @@
 // secret, so it looks the same whether they're right or wrong.
 import ../../share/story { CharacterId }
 import ../../src/reading { Notebook }
-import ./findings/chart { LegendList }
-import ./findings/legend { Legend }
+import ./findings/legend { Legend, LegendList }
 import ./findings/path { Path, switches }
 import ./findings/solving { settled_at }
 

@@ -4,8 +4,7 @@ import /share/casefile { Casefile, Reading }
 import /share/story { heading }
 import ../layout { IconButton }
 import ../sureness_dots { SurenessDots }
-import ./chart { SwatchName }
-import ./legend { Legend, Swatch }
+import ./legend { Legend, Swatch, SwatchName }
 
 // The readers who named one suspect.
 data Camp { swatch: Swatch, readings: List<Reading> }

@@ -56,12 +56,8 @@
 .solvers i { flex: none; width: .7rem; height: .7rem; border: 2px solid var(--primary-text); border-radius: 50% }
 .solvers .final { background: var(--primary-text) }
 
-.legend { display: flex; flex-wrap: wrap; gap: .3rem 1.25rem; margin: 0; padding: 0; list-style: none; font-size: .9rem }
-.legend li { margin: 0; overflow-wrap: anywhere }
-.swatch::before { content: ""; display: inline-block; width: .85em; height: .85em; margin-right: .4em; border-radius: 50%; background: var(--tone) }
-
 /* These say something by their color alone, so they keep it in a contrast theme. */
-.trail-lane i, .solvers i, .swatch::before { forced-color-adjust: none }
+.trail-lane i, .solvers i { forced-color-adjust: none }
 
 @media (width < 48rem) {
   .lane { grid-template-columns: 3.6rem 1fr; gap: .4rem }

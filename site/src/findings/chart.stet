@@ -4,7 +4,7 @@ import /share/casefile { Casefile }
 import /share/story { heading }
 import ./bands { Band, chapter_width, full_weight, Measure }
 import ./labels
-import ./legend { Legend, Swatch }
+import ./legend { Legend }
 import ./solving { Verdict }
 
 // A chapter to point out with a line, such as the reveal.
@@ -167,19 +167,4 @@ pub view ChartFrame(chapter_count: Int, children: view()) {
   <div class="frame">
     <div class="lanes" style.min-width="{F64(chapter_count) * 0.35 + 5.0}rem">children()</div>
   </div>
-}
-
-pub view SwatchName(swatch: Swatch) {
-  <span class="swatch tone-{swatch.tone}">{swatch.name}</span>
-}
-
-pub view LegendList(colors: Legend) {
-  <ul class="legend">
-    for swatch in colors.swatches key swatch.suspect {
-      <li>
-        <SwatchName swatch={swatch}/>
-        if swatch.is_culprit { <span class="muted">" (the culprit)"</span> }
-      </li>
-    }
-  </ul>
 }

@@ -69,3 +69,18 @@ pub fn Legend.swatch(self, suspect: CharacterId?) -> Swatch {
   @swatches.first_where(swatch => swatch.suspect == suspect)
     else panic("a character who is named or marked stays in the draft")
 }
+
+pub view SwatchName(swatch: Swatch) {
+  <span class="swatch tone-{swatch.tone}">{swatch.name}</span>
+}
+
+pub view LegendList(colors: Legend) {
+  <ul class="legend">
+    for swatch in colors.swatches key swatch.suspect {
+      <li>
+        <SwatchName swatch={swatch}/>
+        if swatch.is_culprit { <span class="muted">" (the culprit)"</span> }
+      </li>
+    }
+  </ul>
+}

@@ -3,9 +3,9 @@ import /share/casefile { Casefile }
 import ../warnings { Warnings }
 import ./bands { Measure }
 import ./chapter_detail { ChapterDetail }
-import ./chart { Chart, ChartFrame, Flag, LegendList, SolvedLane, TrailLanes }
+import ./chart { Chart, ChartFrame, Flag, SolvedLane, TrailLanes }
 import ./headline { Headline }
-import ./legend { Legend }
+import ./legend { Legend, LegendList }
 import ./reader_table { ReaderTable }
 import ./solving { leak, Verdict }
 import ./tally { verdicts_in }

@@ -1,7 +1,6 @@
 // The readers who know an earlier draft. They get no verdict, since they may remember the culprit.
 import /share/casefile { Casefile, Reading }
-import ./chart { LegendList }
-import ./legend { Legend }
+import ./legend { Legend, LegendList }
 import ./path { Path }
 
 pub view ReturningReaders(file: Casefile) {

@@ -1,7 +1,6 @@
 // How many readers each false trail won over.
 import ../wording { chapter_numbers, listed, still_to_read }
-import ./chart { SwatchName }
-import ./legend { Legend, Swatch }
+import ./legend { Legend, Swatch, SwatchName }
 import ./trail_effect { Effect }
 import ./trail_results { TrailResult }
 

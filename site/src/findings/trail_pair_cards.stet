@@ -1,8 +1,7 @@
 // Each false trail's score in two drafts.
 import /share/casefile { Casefile }
 import ../wording { chapter_numbers, still_to_read }
-import ./chart { SwatchName }
-import ./legend { Legend }
+import ./legend { Legend, SwatchName }
 import ./trail_pairs { grade, pairings, Score }
 import ./trail_results { results, TrailResult }
 
