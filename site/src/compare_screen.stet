@@ -4,30 +4,19 @@ import ./draft_layout { DraftLayout }
 import ./findings/bands { Measure }
 import ./findings/headline { Headline }
 import ./findings/leak_change
-import ./findings/legend { Legend }
 import ./findings/overview { SuspicionCard }
-import ./findings/tally { verdicts_in }
-import ./findings/trail_pair_cards { Side, TrailPairCards }
+import ./findings/side { Side }
+import ./findings/trail_pair_cards { TrailPairCards }
 import ./warnings { Warnings }
 
 view CompareScreen(draft_id: Text) at "/books/{draft_id}/compare" in DraftLayout {
   live both = await Server.findings.comparison(draft_id)
-  live earlier = Side {
-    number: @both.later_number - 1,
-    file: @both.earlier,
-    colors: Legend(@both.earlier),
-  }
-
-  live later = Side {
-    number: @both.later_number,
-    file: @both.later,
-    colors: Legend(@both.later, beside: @both.earlier),
-  }
-
+  live earlier = Side.earlier(@both)
+  live later = Side.later(@both)
   var measure = Measure.readers
 
   <hgroup class="outcome">
-    <h2>{leak_change.sentence(@both.earlier, @both.later)}</h2>
+    <h2>{leak_change.sentence(@earlier.found, @later.found)}</h2>
     <p>"Draft {@later.number} against draft {@earlier.number}. Returning readers don't count."</p>
   </hgroup>
 
@@ -45,21 +34,19 @@ view CompareScreen(draft_id: Text) at "/books/{draft_id}/compare" in DraftLayout
 view DraftHeadline(side: Side) {
   <div class="side draft-{side.number}">
     <h3>"Draft {side.number}"</h3>
-    <Warnings outline={side.file.story} marked={side.file.solution}/>
-    <Headline file={side.file} verdicts={verdicts_in(side.file)}/>
+    <Warnings outline={side.found.file.story} marked={side.found.file.solution}/>
+    <Headline found={side.found}/>
   </div>
 }
 
 view DraftBands(side: Side, edit measure: Measure) {
   <div class="side draft-{side.number}">
-    if side.file.readings.is_empty() {
+    if side.found.file.readings.is_empty() {
       <p class="empty">"Draft {side.number} has no bands yet."</p>
     } else {
       <SuspicionCard
         title="Suspicion in draft {side.number}"
-        file={side.file}
-        colors={side.colors}
-        verdicts={verdicts_in(side.file)}
+        found={side.found}
         measure={edit @measure}
         opens_at_a_chapter={false}
       />

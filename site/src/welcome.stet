@@ -2,10 +2,7 @@
 import router
 import ./example
 import ./findings/chart { Chart, ChartFrame }
-import ./findings/legend { Legend }
-import ./findings/overview { flags }
-import ./findings/solving { leak }
-import ./findings/tally { verdicts_in }
+import ./findings/draft_findings { DraftFindings }
 import ./sign_in { SignInForm }
 
 pub view Welcome() {
@@ -35,16 +32,9 @@ pub view Welcome() {
 }
 
 view Preview() {
-  live file = example.file()
+  live found = DraftFindings(example.file())
 
-  <ChartFrame chapter_count={@file.chapter_count()}>
-    <Chart
-      file={@file}
-      colors={Legend(@file)}
-      measure={:readers}
-      flags={flags(@file, leak(verdicts_in(@file), @file.reveal_chapter()))}
-      selected={none}
-      on.select={router.push("/example")}
-    />
+  <ChartFrame chapter_count={@found.file.chapter_count()}>
+    <Chart found={@found} measure={:readers} selected={none} on.select={router.push("/example")}/>
   </ChartFrame>
 }

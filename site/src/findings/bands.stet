@@ -2,7 +2,8 @@
 import /share/casefile { Casefile, Reading }
 import /share/guess { Guess, Sureness }
 import /share/story { CharacterId }
-import ./legend { Legend, Swatch }
+import ./draft_findings { DraftFindings }
+import ./legend { Swatch }
 
 pub table Measure | label: Str {
   readers         | "Readers"
@@ -48,10 +49,10 @@ fn weights_of(file: Casefile, suspect: CharacterId?, measure: Measure) -> List<I
   weights
 }
 
-pub fn stack(file: Casefile, colors: Legend, measure: Measure) -> List<Band> {
-  var floors = List.filled(file.chapters_read(), 0), stacked = List<Band>()
-  for swatch in colors.swatches {
-    weights = weights_of(file, swatch.suspect, measure)
+pub fn stack(found: DraftFindings, measure: Measure) -> List<Band> {
+  var floors = List.filled(found.file.chapters_read(), 0), stacked = List<Band>()
+  for swatch in found.colors.swatches {
+    weights = weights_of(found.file, swatch.suspect, measure)
     if weights.all(it => it == 0) { continue }
     stacked.push(Band { swatch, floors, weights })
     for i, added in weights { floors[i] += added }

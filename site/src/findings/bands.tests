@@ -12,7 +12,7 @@ test "the bands lie one on another, and hold each report exactly once" (
   }))
 
   file = casefile_of(paths, cast_size: 14, culprit: culprit)
-  stacked = stack(file, Legend(file), :readers)
+  stacked = stack(DraftFindings(file), :readers)
   for i in 0..file.chapters_read() {
     var height = 0
     for band in stacked {
@@ -31,7 +31,7 @@ test "by sureness, a report weighs from one fifth to a whole reader, and no one 
   ]
 
   file = casefile_of(paths, cast_size: 14, culprit: 7)
-  stacked = stack(file, Legend(file), :sureness)
+  stacked = stack(DraftFindings(file), :sureness)
   expect stacked.map(band => (band.swatch.name, band.weights)) == [("7", [0, 5]), ("3", [5, 0])]
 }
 

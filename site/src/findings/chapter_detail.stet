@@ -1,18 +1,19 @@
 // What everyone said after one chapter.
 import icons
-import /share/casefile { Casefile, Reading }
+import /share/casefile { Reading }
 import /share/story { heading }
 import ../layout { IconButton }
 import ../sureness_dots { SurenessDots }
+import ./draft_findings { DraftFindings }
 import ./legend { Legend, Swatch, SwatchName }
 
 // The readers who named one suspect.
 data Camp { swatch: Swatch, readings: List<Reading> }
 
 // The largest comes first.
-fn camps(file: Casefile, colors: Legend, chapter: Int) -> List<Camp> {
-  reported = file.readings.filter(reading => reading.guesses.size >= chapter)
-  all = colors.swatches.map(swatch => Camp {
+fn camps_after(found: DraftFindings, chapter: Int) -> List<Camp> {
+  reported = found.file.readings.filter(reading => reading.guesses.size >= chapter)
+  all = found.colors.swatches.map(swatch => Camp {
     swatch,
     readings: reported.filter(reading => reading.guesses[chapter - 1].suspect() == swatch.suspect),
   })
@@ -20,13 +21,13 @@ fn camps(file: Casefile, colors: Legend, chapter: Int) -> List<Camp> {
   all.filter(camp => not camp.readings.is_empty()).sorted_by(camp => -camp.readings.size)
 }
 
-pub view ChapterDetail(file: Casefile, colors: Legend, chapter: Int, on.select: Int) {
-  live found = camps(file, colors, chapter)
-  live total = @found.sum(camp => camp.readings.size)
+pub view ChapterDetail(found: DraftFindings, chapter: Int, on.select: Int) {
+  live camps = camps_after(found, chapter)
+  live total = @camps.sum(camp => camp.readings.size)
 
   <div class="chapter-detail" aria-live="polite">
     <div class="title-row">
-      <h3>"After {heading(chapter, file.story.chapters[chapter - 1].title)}"</h3>
+      <h3>"After {heading(chapter, found.file.story.chapters[chapter - 1].title)}"</h3>
       <IconButton
         icon={icons.chevron_left}
         label="Previous chapter"
@@ -36,7 +37,7 @@ pub view ChapterDetail(file: Casefile, colors: Legend, chapter: Int, on.select: 
       <IconButton
         icon={icons.chevron_right}
         label="Next chapter"
-        disabled={chapter == file.chapter_count()}
+        disabled={chapter == found.file.chapter_count()}
         on.click={on.select(chapter + 1)}
       />
     </div>
@@ -44,7 +45,7 @@ pub view ChapterDetail(file: Casefile, colors: Legend, chapter: Int, on.select: 
       <p class="muted">"Nobody has reported on this chapter yet."</p>
     }
     <div class="camps">
-      for camp in @found key camp.swatch.suspect {
+      for camp in @camps key camp.swatch.suspect {
         <div class="camp tone-{camp.swatch.tone}">
           <h4>
             <SwatchName swatch={camp.swatch}/> <span class="muted">
@@ -53,7 +54,7 @@ pub view ChapterDetail(file: Casefile, colors: Legend, chapter: Int, on.select: 
           </h4>
           <ul>
             for reading in camp.readings {
-              <Opinion reading={reading} colors={colors} chapter={chapter}/>
+              <Opinion reading={reading} colors={found.colors} chapter={chapter}/>
             }
           </ul>
         </div>

@@ -1,30 +1,27 @@
 // Suspicion as flowing bands, with a column for each chapter.
 import browser
-import /share/casefile { Casefile }
 import /share/story { heading }
 import ./bands { Band, chapter_width, full_weight, Measure }
+import ./draft_findings { DraftFindings }
 import ./labels
-import ./legend { Legend }
-import ./solving { Verdict }
 
 // A chapter to point out with a line, such as the reveal.
-pub data Flag { chapter: Int, label: Text }
+data Flag { chapter: Int, label: Text }
 
-pub view Chart(
-  file: Casefile,
-  colors: Legend,
-  measure: Measure,
-  flags: List<Flag>,
-  selected: Int?,
-  on.select: Int,
-) {
-  live stacked = bands.stack(file, colors, measure)
-  live count = file.chapter_count()
-  live height = max(1, file.readings.size) * full_weight
+fn flags(found: DraftFindings) -> List<Flag> {
+  reveal_flag = Flag { chapter: found.file.reveal_chapter(), label: "Reveal" }
+  chapter = found.leak_chapter else return [reveal_flag]
+  [Flag { chapter, label: "Leak" }, reveal_flag]
+}
+
+pub view Chart(found: DraftFindings, measure: Measure, selected: Int?, on.select: Int) {
+  live stacked = bands.stack(found, measure)
+  live count = found.file.chapter_count()
+  live height = max(1, found.file.readings.size) * full_weight
 
   <div class="lane plot-lane">
     <div class="axis" aria-hidden="true">
-      <span>{file.readings.size.with_noun("reader", "readers")}</span>
+      <span>{found.file.readings.size.with_noun("reader", "readers")}</span>
       <span>"Half"</span>
       <span>"None"</span>
     </div>
@@ -44,13 +41,13 @@ pub view Chart(
         }
       </svg>
       <BandNames stacked={@stacked} chapter_count={@count} height={@height}/>
-      for flag in flags key flag.label {
+      for flag in flags(found) key flag.label {
         <div class="flag" style.left="{percent(2 * flag.chapter - 1, 2 * @count)}%">
           <span>{flag.label}</span>
         </div>
       }
       <div class="chapters">
-        for i, chapter in file.story.chapters {
+        for i, chapter in found.file.story.chapters {
           <button
             class="plain"
             aria-label={heading(i + 1, chapter.title)}
@@ -121,19 +118,19 @@ view BandNames(stacked: List<Band>, chapter_count: Int, height: Int) {
 fn percent(part: Int, whole: Int) -> F64 { (10_000.0 * F64(part) / F64(whole)).round() / 100.0 }
 
 // A dot for each reader, under the chapter at which they settled on the culprit.
-pub view SolvedLane(file: Casefile, verdicts: List<Verdict>) {
+pub view SolvedLane(found: DraftFindings) {
   <div class="lane">
     <span class="lane-name">"Solved it"</span>
     <div class="cells solvers">
-      for chapter in 1..=file.chapter_count() {
+      for chapter in 1..=found.file.chapter_count() {
         <div>
-          for i, verdict in verdicts if verdict.settled() == chapter key i {
+          for i, verdict in found.verdicts if verdict.settled() == chapter key i {
             how = if verdict.is_final() {
               "solved it at"
             } else {
               "is still reading, on the culprit since"
             }
-            description = "{file.readings[i].name} {how} chapter {chapter}"
+            description = "{found.file.readings[i].name} {how} chapter {chapter}"
             <i
               class.final={verdict.is_final()}
               role="img"
@@ -148,13 +145,13 @@ pub view SolvedLane(file: Casefile, verdicts: List<Verdict>) {
 }
 
 // A lane for each false trail, with a bar under each of its chapters.
-pub view TrailLanes(file: Casefile, colors: Legend) {
-  for trail in file.solution.trails.sorted_by(it => it.plant.numbers(file.story)) {
-    swatch = colors.swatch(trail.plant.suspect)
+pub view TrailLanes(found: DraftFindings) {
+  for trail in found.file.solution.trails.sorted_by(it => it.plant.numbers(found.file.story)) {
+    swatch = found.colors.swatch(trail.plant.suspect)
     <div class="lane" aria-hidden="true">
       <span class="lane-name"><span class="wide-only">"Trail to "</span>{swatch.name}</span>
       <div class="cells trail-lane tone-{swatch.tone}">
-        for chapter in file.story.chapters {
+        for chapter in found.file.story.chapters {
           <i class.planted={trail.plant.chapters.has(chapter.id)}></i>
         }
       </div>

@@ -2,6 +2,7 @@
 // as a switch, so it can hide how early they knew. `named` is as in solving.stet.
 import /share/casefile { Casefile }
 import /share/story { CharacterId }
+import ./draft_findings { DraftFindings }
 import ./solving { leak, stays_from, verdict }
 import ./tally { verdicts_in }
 
@@ -57,13 +58,15 @@ spec fn was_known_by(file: Casefile, chapter: Int) -> Bool {
 }
 
 // Where the solution would leak had they kept their suspects, unless it already leaks by then.
-pub fn hidden_leak(file: Casefile) -> Int? {
-  spec shown = leak(verdicts_in(file), file.reveal_chapter()) else file.reveal_chapter()
-  claim if result is some(chapter) { 1 <= chapter < shown and was_known_by(file, chapter) }
+pub fn hidden_leak(found: DraftFindings) -> Int? {
+  spec shown =
+    leak(verdicts_in(found.file), found.file.reveal_chapter()) else found.file.reveal_chapter()
+  claim if result is some(chapter) { 1 <= chapter < shown and was_known_by(found.file, chapter) }
 
   // Authors are never left thinking that the secret lasted, when half of their readers knew it.
-  claim every n in 1..(result else shown) { not was_known_by(file, n) }
+  claim every n in 1..(result else shown) { not was_known_by(found.file, n) }
 
+  file = found.file
   (culprit, reveal_chapter) = (try file.solution.ending.culprit, file.reveal_chapter())
   verdicts = file.readings.map(
     it => verdict(had_they_kept(it.named(), reveal_chapter), culprit, file.chapter_count())
@@ -76,6 +79,6 @@ pub fn hidden_leak(file: Casefile) -> Int? {
   }
 
   chapter = try leak(verdicts, reveal_chapter)
-  if leak(verdicts_in(file), reveal_chapter) is some(found) and found <= chapter { return none }
+  if found.leak_chapter is some(headline) and headline <= chapter { return none }
   chapter
 }

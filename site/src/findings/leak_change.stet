@@ -1,5 +1,5 @@
 // Whether a rewrite did anything about the leak, in one sentence.
-import /share/casefile { Casefile }
+import ./draft_findings { DraftFindings }
 import ./headline { is_provisional }
 import ./solving { finished_count, leak }
 import ./tally { verdicts_in }
@@ -8,24 +8,24 @@ import ./tally { verdicts_in }
 data Standing { lead: Int?, is_provisional: Bool }
 
 // There's none until the draft has a culprit and a finished reader.
-fn standing(file: Casefile) -> Standing? {
+fn standing(found: DraftFindings) -> Standing? {
+  spec file = found.file
   spec all = verdicts_in(file)
   claim (result is none)
     == (file.solution.ending.culprit is none
       or every reading in file.readings { reading.guesses.size != file.story.chapters.size })
-  claim if result is some(found) {
-    found.is_provisional == (2 * all.count(it => it is :solved(_) | :missed) < all.size)
+  claim if result is some(said) {
+    said.is_provisional == (2 * all.count(it => it is :solved(_) | :missed) < all.size)
       and match leak(all, file.reveal_chapter()) {
-        some(chapter) => found.lead == file.reveal_chapter() - chapter
-        none => found.lead is none
+        some(chapter) => said.lead == file.reveal_chapter() - chapter
+        none => said.lead is none
       }
   }
 
-  (verdicts, reveal_chapter) = (verdicts_in(file), file.reveal_chapter())
-  if finished_count(verdicts) == 0 { return none }
+  if finished_count(found.verdicts) == 0 { return none }
   Standing {
-    lead: leak(verdicts, reveal_chapter).map(chapter => reveal_chapter - chapter),
-    is_provisional: is_provisional(verdicts),
+    lead: found.leak_chapter.map(chapter => found.file.reveal_chapter() - chapter),
+    is_provisional: is_provisional(found.verdicts),
   }
 }
 
@@ -61,7 +61,7 @@ table wording(found: LeakChange) -> (Str, Text) {
   :unmoved       => ("The", "leak hasn't moved")
 }
 
-pub fn sentence(earlier: Casefile, later: Casefile) -> Text {
+pub fn sentence(earlier: DraftFindings, later: DraftFindings) -> Text {
   // A comparison never reads as final while either headline doesn't.
   claim match (standing(earlier), standing(later)) {
     (some(a), some(b)) => if a.is_provisional or b.is_provisional {

@@ -1,10 +1,18 @@
+import /share/casefile { Casefile }
 import /share/solution { Solution }
 import ./made_up { casefile_of, guess_at }
 
 // Each reader's path has a letter for each report. N is the culprit, and V is innocent.
-fn draft(paths: [Str], chapters: Size = 4, revealed: Int? = none) -> Casefile {
+fn draft(paths: [Str], chapters: Size = 4, revealed: Int? = none) -> DraftFindings {
   guesses = paths.map(path => path.bytes.map(letter => guess_at("NV".bytes.find(letter))))
-  casefile_of(guesses, cast_size: 2, culprit: 0, chapter_count: chapters, reveal_chapter: revealed)
+  file = casefile_of(
+    guesses,
+    cast_size: 2,
+    culprit: 0,
+    chapter_count: chapters,
+    reveal_chapter: revealed,
+  )
+  DraftFindings(file)
 }
 
 test "each sentence is final, until more are still reading either draft than have finished it" {
@@ -44,7 +52,7 @@ test "each leak is measured from its own draft's reveal" {
 }
 
 test "it's too early if either draft has no culprit or no finished reader" {
-  no_culprit = Casefile { ..draft(["NNNN"]), solution: Solution {} }
+  no_culprit = DraftFindings(Casefile { ..draft(["NNNN"]).file, solution: Solution {} })
   unready = each(no_culprit, draft([]), draft(["NNN", "V"]), draft([], chapters: 0))
   other = each(draft(["NNNN"]), draft(["NNNN", "N", "V"]), unready)
   expect sentence(unready, other) == "Too early to compare"

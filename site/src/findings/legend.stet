@@ -17,7 +17,7 @@ pub type Legend { pub readonly swatches: List<Swatch> }
 
 // The culprit comes first, so that their band has a flat floor to be measured from. The innocent
 // keep any color that they have in the legend of `beside`, and the rest get the next ones.
-pub fn Legend.new(file: Casefile, beside: Casefile? = none) -> Legend {
+pub fn Legend.new(file: Casefile, beside: read Casefile? = none) -> Legend {
   named = Set.of(file.readings.flat_map(reading => reading.named()))
   var swatches = List<Swatch>()
   var innocents = if beside is some(other) { Legend(other).innocents() } else { [] }

@@ -3,39 +3,34 @@ import /share/casefile { Casefile }
 import ../warnings { Warnings }
 import ./bands { Measure }
 import ./chapter_detail { ChapterDetail }
-import ./chart { Chart, ChartFrame, Flag, SolvedLane, TrailLanes }
+import ./chart { Chart, ChartFrame, SolvedLane, TrailLanes }
+import ./draft_findings { DraftFindings }
 import ./headline { Headline }
-import ./legend { Legend, LegendList }
+import ./legend { LegendList }
 import ./reader_table { ReaderTable }
-import ./solving { leak, Verdict }
-import ./tally { verdicts_in }
 import ./trail_cards { TrailCards }
-import ./trail_results
 
 pub view Findings(file: Casefile) {
-  live colors = Legend(file)
-  live verdicts = verdicts_in(file)
+  live found = DraftFindings(file)
   var measure = Measure.readers
 
   <Warnings outline={file.story} marked={file.solution}/>
-  <Headline file={file} verdicts={@verdicts}/>
-  <SuspicionCard file={file} colors={@colors} verdicts={@verdicts} measure={edit @measure}/>
-  <TrailCards results={trail_results.results(file)} colors={@colors}/>
-  <ReaderTable file={file} colors={@colors} verdicts={@verdicts}/>
+  <Headline found={@found}/>
+  <SuspicionCard found={@found} measure={edit @measure}/>
+  <TrailCards found={@found}/>
+  <ReaderTable found={@found}/>
 }
 
 // Unless it `opens_at_a_chapter`, it only shows who said what once a chapter is chosen.
 pub view SuspicionCard(
   title: Str = "Suspicion, chapter by chapter",
-  file: Casefile,
-  colors: Legend,
-  verdicts: List<Verdict>,
+  found: DraftFindings,
   edit measure: Measure,
   opens_at_a_chapter: Bool = true,
 ) {
   var chosen: Int? = none
-  live leak_chapter = leak(verdicts, file.reveal_chapter())
-  live chapter = min(@chosen else @leak_chapter else file.chapters_read(), file.chapter_count())
+  live count = found.file.chapter_count()
+  live chapter = min(@chosen else found.leak_chapter else found.file.chapters_read(), @count)
   live shows_chapter = opens_at_a_chapter or @chosen is not none
 
   <section class="card stack">
@@ -58,27 +53,19 @@ pub view SuspicionCard(
         }
       </div>
     </div>
-    <ChartFrame chapter_count={file.chapter_count()}>
+    <ChartFrame chapter_count={@count}>
       <Chart
-        file={file}
-        colors={colors}
+        found={found}
         measure={@measure}
-        flags={flags(file, @leak_chapter)}
         selected={if @shows_chapter { @chapter } else { none }}
         on.select={@chosen = value}
       />
-      if not verdicts.is_empty() { <SolvedLane file={file} verdicts={verdicts}/> }
-      <TrailLanes file={file} colors={colors}/>
+      if not found.verdicts.is_empty() { <SolvedLane found={found}/> }
+      <TrailLanes found={found}/>
     </ChartFrame>
-    <LegendList colors={colors}/>
+    <LegendList colors={found.colors}/>
     if @shows_chapter {
-      <ChapterDetail file={file} colors={colors} chapter={@chapter} on.select={@chosen = value}/>
+      <ChapterDetail found={found} chapter={@chapter} on.select={@chosen = value}/>
     }
   </section>
-}
-
-pub fn flags(file: Casefile, leak_chapter: Int?) -> List<Flag> {
-  reveal_flag = Flag { chapter: file.reveal_chapter(), label: "Reveal" }
-  chapter = leak_chapter else return [reveal_flag]
-  [Flag { chapter, label: "Leak" }, reveal_flag]
 }

@@ -1,8 +1,7 @@
 // Each reader's path through the draft, and when they settled on the truth.
 import fields
 import extra/data_table
-import /share/casefile { Casefile, Reading }
-import ./legend { Legend }
+import ./draft_findings { DraftFindings }
 import ./path { Path, switches }
 import ./solving { Verdict }
 
@@ -11,18 +10,19 @@ pub data ReaderRow { id: Text, index: Int, name: Text, settled: Int?, switches: 
 
 pub ReaderRow is fields.Fields
 
-fn reader_rows(readings: [Reading], verdicts: [Verdict]) -> List<ReaderRow> {
+fn reader_rows(found: DraftFindings) -> List<ReaderRow> {
+  readings = found.file.readings
   List.filled_by(readings.size, index => ReaderRow {
     id: readings[index].reader_id,
     index,
     name: readings[index].name,
-    settled: verdicts.get(index)?.settled(),
+    settled: found.verdicts.get(index)?.settled(),
     switches: switches(readings[index].guesses),
   })
 }
 
-pub view ReaderTable(file: Casefile, colors: Legend, verdicts: List<Verdict>) {
-  live rows = reader_rows(file.readings, verdicts)
+pub view ReaderTable(found: DraftFindings) {
+  live rows = reader_rows(found)
   live columns = [
     data_table.column("name", "Reader", width: 160),
     data_table.column("path", "Whom they named", cell_class: "path-cell", has_data: false),
@@ -42,17 +42,17 @@ pub view ReaderTable(file: Casefile, colors: Legend, verdicts: List<Verdict>) {
     <data_table.Table table={@table} label="Readers" class="reader-table">
       view cell(row, field) {
         match field {
-          "path" => if file.readings.get(row.index) is some(reading) {
+          "path" => if found.file.readings.get(row.index) is some(reading) {
             <Path
               guesses={reading.guesses}
-              colors={colors}
-              chapter_count={file.chapter_count()}
+              colors={found.colors}
+              chapter_count={found.file.chapter_count()}
               settled={row.settled}
             />
           }
           "settled" => <VerdictBadge
-            verdict={verdicts.get(row.index)}
-            reveal_chapter={file.reveal_chapter()}
+            verdict={found.verdicts.get(row.index)}
+            reveal_chapter={found.file.reveal_chapter()}
           />
           else => "{@table.cell_text(row, field)}"
         }

@@ -1,21 +1,24 @@
 // How many readers each false trail won over.
 import ../wording { chapter_numbers, listed, still_to_read }
-import ./legend { Legend, Swatch, SwatchName }
+import ./draft_findings { DraftFindings }
+import ./legend { Swatch, SwatchName }
 import ./trail_effect { Effect }
 import ./trail_results { TrailResult }
 
-pub view TrailCards(results: List<TrailResult>, colors: Legend) {
+pub view TrailCards(found: DraftFindings) {
+  live results = trail_results.results(found.file)
+
   <div class="stack false-trails">
     <hgroup>
       <h2>"False trails"</h2>
       <p>"A trail wins a reader over when they switch to its suspect in one of its chapters."</p>
     </hgroup>
-    if results.is_empty() {
+    if @results.is_empty() {
       <p class="empty">"Mark your false trails under Solution, to see whether they work."</p>
     }
     <div class="trail-cards">
-      for result in results {
-        <TrailCard result={result} swatch={colors.swatch(result.trail.plant.suspect)}/>
+      for result in @results {
+        <TrailCard result={result} swatch={found.colors.swatch(result.trail.plant.suspect)}/>
       }
     </div>
   </div>

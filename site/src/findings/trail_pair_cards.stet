@@ -1,24 +1,21 @@
 // Each false trail's score in two drafts.
-import /share/casefile { Casefile }
 import ../wording { chapter_numbers, still_to_read }
-import ./legend { Legend, SwatchName }
+import ./legend { SwatchName }
+import ./side { Side }
 import ./trail_pairs { grade, pairings, Score }
 import ./trail_results { results, TrailResult }
 
-// One of the two drafts that are compared.
-pub data Side { number: Int, file: Casefile, colors: Legend }
-
 pub view TrailPairCards(earlier: Side, later: Side) {
-  live found = pairings(results(earlier.file), results(later.file))
+  live pairs = pairings(results(earlier.found.file), results(later.found.file))
 
   <div class="stack trail-pairs">
     <hgroup>
       <h2>"False trails"</h2>
       <p>"A trail is better if it won over a larger share of the readers who reached it."</p>
     </hgroup>
-    if @found.is_empty() { <p class="empty">"Neither draft has a false trail."</p> }
+    if @pairs.is_empty() { <p class="empty">"Neither draft has a false trail."</p> }
     <div class="pair-cards">
-      for i, pairing in @found key i {
+      for i, pairing in @pairs key i {
         <article class="card pair">
           match pairing {
             :paired(original, copied) => {
@@ -46,7 +43,7 @@ view TrailScore(side: Side, result: TrailResult) {
 
   <div>
     <small>"Draft {side.number} · {chapter_numbers(result.chapters)}"</small>
-    <h3><SwatchName swatch={side.colors.swatch(result.trail.plant.suspect)}/></h3>
+    <h3><SwatchName swatch={side.found.colors.swatch(result.trail.plant.suspect)}/></h3>
     if not result.trail.plant.clue.is_blank() { <p class="muted">{result.trail.plant.clue}</p> }
     <p class="score">
       if @score.reached == 0 {
