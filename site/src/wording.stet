@@ -38,11 +38,6 @@ pub fn next_chapter(number: Int, title: Str, begins_sentence: Bool = false) -> T
 
 expect next_chapter(1, " Prologue ") == "“Prologue”" and next_chapter(3, " ") == "chapter 3"
 
-// How many readers are partway through a false trail.
-pub fn still_to_read(count: Int) -> Text {
-  "{count} still {if count == 1 { "has" } else { "have" }} some of it to read."
-}
-
 // Two queries may be a moment apart, so a screen can hold the id of a character that it lacks.
 pub fn suspect_name(outline: Story, suspect: CharacterId?) -> Text {
   id = suspect else return "No one"

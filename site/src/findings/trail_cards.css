@@ -1,12 +1,7 @@
-.false-trails { margin-top: 2.25rem }
-.trail-cards { display: grid; grid-template-columns: repeat(auto-fill, minmax(min(19rem, 100%), 1fr)); gap: 1rem }
-.trail { display: flex; flex-direction: column; gap: .5rem; overflow-wrap: anywhere }
-.trail :is(h3, p, ul, .row) { margin: 0 }
+.trail { gap: .5rem }
 .trail .badge { flex: none; max-width: 55%; white-space: normal }
-.trail > .row { flex-wrap: nowrap; align-items: baseline }
-.score { font: 1.2rem var(--font-heading) }
-.score strong { font-size: 2rem }
-.trail ul { padding: .25rem 0 0; color: var(--muted-foreground); font-size: .9rem; list-style: none }
+.trail > .row { margin: 0; flex-wrap: nowrap; align-items: baseline }
+.trail ul { margin: 0; padding: .25rem 0 0; color: var(--muted-foreground); font-size: .9rem; list-style: none }
 .trail li { margin: 0 }
 
 .pips { display: flex; flex-wrap: wrap; gap: 4px }

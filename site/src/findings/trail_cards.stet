@@ -1,34 +1,28 @@
 // How many readers each false trail won over.
-import ../wording { chapter_numbers, listed, still_to_read }
+import ../wording { chapter_numbers, listed }
 import ./draft_findings { DraftFindings }
 import ./legend { Swatch, SwatchName }
 import ./trail_effect { Effect }
-import ./trail_results { TrailResult }
+import ./trail_parts { ScoreLine, still_to_read, TrailSection }
+import ./trail_results { Score, TrailResult }
 
 pub view TrailCards(found: DraftFindings) {
   live results = trail_results.results(found.file)
 
-  <div class="stack false-trails">
-    <hgroup>
-      <h2>"False trails"</h2>
-      <p>"A trail wins a reader over when they switch to its suspect in one of its chapters."</p>
-    </hgroup>
-    if @results.is_empty() {
-      <p class="empty">"Mark your false trails under Solution, to see whether they work."</p>
+  <TrailSection
+    explanation="A trail wins a reader over when they switch to its suspect in one of its chapters."
+    is_empty={@results.is_empty()}
+    if_empty="Mark your false trails under Solution, to see whether they work."
+  >
+    for result in @results {
+      <TrailCard result={result} swatch={found.colors.swatch(result.trail.plant.suspect)}/>
     }
-    <div class="trail-cards">
-      for result in @results {
-        <TrailCard result={result} swatch={found.colors.swatch(result.trail.plant.suspect)}/>
-      }
-    </div>
-  </div>
+  </TrailSection>
 }
 
 view TrailCard(result: TrailResult, swatch: Swatch) {
-  live reached = result.responses.size
+  live score = Score(result)
   live winners = result.responses.filter(it => it.effect is :won_over(_)).map(it => it.name)
-  live already = result.responses.count(it => it.effect is :suspected_already)
-  live partway = result.partway()
 
   <article class="card trail tone-{swatch.tone}">
     <div class="row">
@@ -36,14 +30,8 @@ view TrailCard(result: TrailResult, swatch: Swatch) {
       <span class="badge end">{chapter_numbers(result.chapters)}</span>
     </div>
     if not result.trail.plant.clue.is_blank() { <p class="muted">{result.trail.plant.clue}</p> }
-    if @reached == 0 {
-      <p class="score">"Nobody has got this far yet."</p>
-    } else {
-      <p class="score">
-        "Won over "
-        <strong>{result.won_over()}</strong>
-        " of {@reached.with_noun("reader", "readers")}"
-      </p>
+    <ScoreLine score={@score}/>
+    if @score.reached > 0 {
       <div class="pips">
         for response in result.responses {
           description = "{response.name} {wording_of(response.effect)}"
@@ -61,8 +49,10 @@ view TrailCard(result: TrailResult, swatch: Swatch) {
           <li>"Its longest hold was {result.longest_hold.with_noun("chapter", "chapters")}."</li>
         }
         if result.lured > 0 { <li>"It drew {result.lured} away from the culprit."</li> }
-        if @already > 0 { <li>"{@already} already suspected {swatch.name}."</li> }
-        if @partway > 0 { <li>{still_to_read(@partway)}</li> }
+        if @score.suspected_already > 0 {
+          <li>"{@score.suspected_already} already suspected {swatch.name}."</li>
+        }
+        if @score.partway > 0 { <li>{still_to_read(@score)}</li> }
       </ul>
     }
   </article>

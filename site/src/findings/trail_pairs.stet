@@ -1,5 +1,5 @@
 // Which false trails two drafts have in common, and whether each now works better.
-import ./trail_results { TrailResult }
+import ./trail_results { Score, TrailResult }
 
 pub type Pairing =
   | paired(original: TrailResult, copied: TrailResult)
@@ -42,13 +42,6 @@ pub fn pairings(earlier: [TrailResult], later: [TrailResult]) -> List<Pairing> {
 
   added = later.filter(trail => not earlier.any(it => is_pair(it, trail)))
   kept + added.map(trail => Pairing.only_later(trail))
-}
-
-// `won_over` of the `reached` readers, of whom `partway` are still on it.
-pub data Score { won_over: Int, reached: Int, partway: Int = 0 }
-
-pub fn Score.new(result: TrailResult) -> Score {
-  Score { won_over: result.won_over(), reached: result.responses.size, partway: result.partway() }
 }
 
 pub table Grade | label: Str         | tone: Literal {

@@ -14,9 +14,18 @@ pub data TrailResult {
   longest_hold: Int,          // in chapters, among the won over
 }
 
-pub fn TrailResult.won_over(self) -> Int { @responses.count(it => it.effect is :won_over(_)) }
+// It won over `won_over` of the `reached` readers. The other two count some of the rest.
+pub data Score { won_over: Int, reached: Int, suspected_already: Int = 0, partway: Int = 0 }
 
-pub fn TrailResult.partway(self) -> Int { @responses.count(it => it.effect is :partway) }
+pub fn Score.new(result: TrailResult) -> Score {
+  responses = result.responses
+  Score {
+    won_over: responses.count(it => it.effect is :won_over(_)),
+    reached: responses.size,
+    suspected_already: responses.count(it => it.effect is :suspected_already),
+    partway: responses.count(it => it.effect is :partway),
+  }
+}
 
 // In the order in which they begin.
 pub fn results(file: Casefile) -> List<TrailResult> {
@@ -43,6 +52,7 @@ spec fn hold_on(reading: Reading, scored: TrailResult) -> Int {
 
 fn result_of(file: Casefile, trail: Trail) -> TrailResult {
   spec reached = file.readings.filter(it => effect_on(it, result) is not :not_reached)
+  spec score = Score(result)
   claim result.trail == trail and result.chapters == trail.plant.numbers(file.story)
   claim is_permutation(result.responses, reached.map(it => Response {
     reader_id: it.reader_id,
@@ -50,15 +60,16 @@ fn result_of(file: Casefile, trail: Trail) -> TrailResult {
     effect: effect_on(it, result),
   }))
 
-  claim result.won_over() == file.readings.count(it => effect_on(it, result) is :won_over(_))
-  claim result.partway() == file.readings.count(it => effect_on(it, result) is :partway)
+  claim score.reached == reached.size
+  claim score.won_over == file.readings.count(it => effect_on(it, result) is :won_over(_))
+  claim score.partway == file.readings.count(it => effect_on(it, result) is :partway)
   claim result.lured == file.readings.count(it => was_lured(it, result, file.solution.ending))
   claim every it in file.readings { hold_on(it, result) <= result.longest_hold }
   claim result.longest_hold == 0
     or any it in file.readings { hold_on(it, result) == result.longest_hold }
 
   // No figure on a trail's card is more than the one that it's a part of.
-  claim result.lured <= result.won_over() <= result.responses.size <= file.readings.size
+  claim result.lured <= score.won_over <= score.reached <= file.readings.size
 
   (suspect, chapters) = (trail.plant.suspect, trail.plant.numbers(file.story))
   var responses = List<Response>(), lured = 0, longest_hold = 0
