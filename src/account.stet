@@ -3,7 +3,8 @@ import server/backend { Password, Session, User }
 import ../share/words { Name }
 import ./access
 import ./account_mail
-import ./state { address_key, database, Person, State }
+import ./spelling { address_key }
+import ./state { database, Person, State }
 
 export query my_name(user: User, db: State) -> Text { access.name_of(db, user.id) }
 

@@ -3,7 +3,8 @@
 import calls
 import server/backend { Tx, User }
 import ./access { Author }
-import ./state { address_key, Book, State }
+import ./spelling { address_key }
+import ./state { Book, State }
 
 // `invited` is the address of someone who hasn't answered yet.
 pub data Authors { names: List<Text>, invited: Text? }

@@ -6,7 +6,8 @@ import ../share/words { Title }
 import ./access
 import ./authors
 import ./drafts
-import ./state { Book, Draft, new_reader_code, State }
+import ./ids { new_reader_code }
+import ./state { Book, Draft, State }
 
 // All but its title and authors are those of its newest draft.
 pub data WrittenBook {

@@ -4,7 +4,9 @@ import server/backend { Tx }
 import server/private_rows
 import ../share/story { Character, CharacterId, max_characters, Profile, Story }
 import ./access { Author }
-import ./state { name_key, random_id, ReportKey, State }
+import ./ids { random_id }
+import ./spelling { name_key }
+import ./state { ReportKey, State }
 
 fn position_of(outline: Story, id: CharacterId) -> Size {
   outline.cast.find_where(character => character.id == id)

@@ -4,7 +4,8 @@ import server/backend { Tx }
 import ../share/story { Chapter, ChapterId, max_chapters, Story }
 import ../share/words { ChapterTitle }
 import ./access { Author }
-import ./state { random_id, State }
+import ./ids { random_id }
+import ./state { State }
 
 fn position_of(outline: Story, id: ChapterId) -> Size {
   outline.chapters.find_where(chapter => chapter.id == id)

@@ -3,8 +3,9 @@ import calls
 import server/backend { Tx }
 import server/private_rows { Private }
 import ./access { Author }
+import ./ids { new_reader_code }
 import ./rules
-import ./state { Draft, LaterNumber, max_drafts, new_reader_code, State }
+import ./state { Draft, LaterNumber, max_drafts, State }
 
 spec fn has_later_draft(db: State, draft_id: Text) -> Bool {
   draft = db.drafts.row(draft_id) else return false

@@ -3,7 +3,8 @@ import calls
 import server/backend { Tx, User }
 import ../share/story { Stage }
 import ./access
-import ./state { new_reader_code, Reader, State }
+import ./ids { new_reader_code }
+import ./state { Reader, State }
 
 pub data ListedReader {
   key id: Text,

@@ -3,7 +3,8 @@
 import server/private_rows { Private }
 import ../share/solution { Solution }
 import ../share/story { Chapter, Character, CharacterId }
-import ./state { Book, Draft, max_books_per_author, name_key, Report, ReportKey, State }
+import ./spelling { name_key }
+import ./state { Book, Draft, max_books_per_author, Report, ReportKey, State }
 
 pub fn only_own_person(before: State, after: State, user_id: Str) -> Bool {
   after.people.all_changes(before.people, (id, _, _) => id == user_id)
