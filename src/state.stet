@@ -1,5 +1,5 @@
 // What the server saves. Rows are held in memory, and each change is synced to a log on disk before
-// the reply is sent. rules.stet and invariants.stet say what every change has to follow.
+// the reply is sent. rules/ and invariants.stet say what every change has to follow.
 import server/members
 import server/private_rows { Private }
 import server/saved_state
@@ -157,140 +157,16 @@ pub State is saved_state.Stored {
     // A new table won't compile until it's listed here, and so can't be left without a rule.
     State { people: _, drafts: _, solutions: _, readers: _, reports: _ } = after
 
-    own_name = tx.keeps_rule(
-      "nobody sets another person's name or address",
-      rules.only_own_person(before, after, tx.user_id),
-    )
-    proved require own_name
+    rules.guard_people(before, after, edit tx)
+    rules.guard_authors(before, after, edit tx)
+    rules.guard_drafts(before, after, edit tx)
+    rules.guard_readers(before, after, edit tx)
+    rules.guard_reports(before, after, edit tx)
+    rules.guard_secrets(before, after, edit tx)
+    rules.guard_stories(before, after, edit tx)
 
-    same_address = tx.keeps_rule(
-      "a person keeps the address that they joined with",
-      rules.addresses_stay(before, after),
-    )
-    proved require same_address
-
-    own_drafts = tx.keeps_rule(
-      "only its authors change a book or its drafts",
-      rules.only_authors_change_drafts(before, after, tx.user_id),
-    )
-    proved require own_drafts
-
-    authors_stay = tx.keeps_rule(
-      "a second author joins only by accepting an invitation, and neither is ever replaced",
-      rules.authors_are_invited_and_stay(before, after, tx.user_id),
-    )
-    proved require authors_stay
-
-    few_books = tx.keeps_rule(
-      "nobody becomes an author of too many books",
-      rules.authors_keep_to_their_limit(before, after),
-    )
-    proved require few_books
-
-    founder_deletes = tx.keeps_rule(
-      "only the author who started a book deletes it",
-      rules.only_founder_deletes(before, after, tx.user_id),
-    )
-    proved require founder_deletes
-
-    places_stay = tx.keeps_rule(
-      "a draft keeps its book and its number",
-      rules.drafts_keep_their_places(before, after),
-    )
-    proved require places_stay
-
-    exact_copies = tx.keeps_rule(
-      "a draft begins unopened, as a copy of the one before",
-      rules.drafts_begin_as_copies(before, after),
-    )
-    proved require exact_copies
-
-    drafts_stay = tx.keeps_rule(
-      "only the newest draft is discarded, and only if nobody has joined it",
-      rules.only_unjoined_newest_drafts_go(before, after),
-    )
-    proved require drafts_stay
-
-    own_solutions = tx.keeps_rule(
-      "only its authors change a draft's solution",
-      rules.only_authors_change_solutions(before, after, tx.user_id),
-    )
-    proved require own_solutions
-
-    readers_join = tx.keeps_rule(
-      "readers join by themselves, and only the authors remove one",
-      rules.readers_join_and_authors_remove(before, after, tx.user_id),
-    )
-    proved require readers_join
-
-    one_role = tx.keeps_rule(
-      "nobody is both an author and a reader of one book",
-      rules.authors_are_not_readers(before, after),
-    )
-    proved require one_role
-
-    reports_stay = tx.keeps_rule(
-      "a report is never changed, and only goes with its book",
-      rules.reports_are_final(before, after),
-    )
-    proved require reports_stay
-
-    in_order =
-      tx.keeps_rule("chapters are reported on in order", rules.reports_come_in_order(before, after))
-    proved require in_order
-
-    own_reports = tx.keeps_rule(
-      "only a reader reports, in their own name, while the draft is open",
-      rules.only_readers_report(before, after, tx.user_id),
-    )
-    proved require own_reports
-
-    no_way_back = tx.keeps_rule(
-      "nobody reports on a draft after reporting on a later one",
-      rules.readers_never_go_back_a_draft(before, after),
-    )
-    proved require no_way_back
-
-    no_trace = tx.keeps_rule(
-      "saving a solution or a report changes no person, draft or reader",
-      rules.secrets_leave_no_trace(before, after),
-    )
-    proved require no_trace
-
-    have_appeared = tx.keeps_rule(
-      "a reader only switches to a character who has appeared",
-      rules.suspects_have_appeared(before, after),
-    )
-    proved require have_appeared
-
-    nothing_left = tx.keeps_rule(
-      "nothing outlasts its draft or its book",
-      rules.nothing_outlasts_its_draft_or_book(before, after),
-    )
-    proved require nothing_left
-
-    newcomers = tx.keeps_rule(
-      "a newcomer only joins a draft that isn't closed",
-      rules.newcomers_join_unclosed_drafts(before, after),
-    )
-    proved require newcomers
-
-    names_differ = tx.keeps_rule(
-      "a character is never given a name that looks like another of a reader's choices",
-      rules.new_names_stand_out(before, after),
-    )
-    proved require names_differ
-
-    chapters_stay = rules.read_chapters_stay(before, after)
-    tx.guard_rule("a chapter that has been reported on keeps its place", chapters_stay)
-
-    characters_stay = rules.named_characters_stay(before, after)
-    tx.guard_rule("a character who has been named stays in the draft", characters_stay)
-
-    // No mutation can trip those two guards, or the invariants below, if it starts on valid rows.
+    // No mutation can trip the invariants below if it starts on valid rows.
     if not tx.skips_proof {
-      proved require if invariants.is_valid(before) { chapters_stay }
-      proved require if invariants.is_valid(before) { characters_stay }
       proved require if invariants.is_valid(before) { invariants.is_valid(after) }
     }
   }
