@@ -4,10 +4,11 @@ import calls
 import server/backend { Tx, User }
 import server/private_rows { Private }
 import ../share/guess { Guess }
-import ../share/story { ChapterId, CharacterId, draft_title, Stage, Story }
+import ../share/reader_status { ReaderStatus }
+import ../share/story { Chapter, ChapterId, CharacterId, draft_title, Stage, Story }
 import ./access
 import ./authors
-import ./state { Report, State }
+import ./state { Draft, Report, State }
 
 pub data Suspect { key id: CharacterId, name: Text, about: Text, is_new: Bool }
 
@@ -39,11 +40,17 @@ pub data Progress {
   next_title: Text,
 }
 
+// The chapter that they're asked to read and report on, if they may report now.
+fn next_chapter(draft: Draft, has_moved_on: Bool, reported: Int) -> Chapter? {
+  chapters = draft.story.chapters
+  status = ReaderStatus(draft.stage, has_moved_on, reported, chapters.size)
+  if status is :reading { chapters.get(reported) } else { none }
+}
+
 export query shelf(user: User, db: State) -> List<Progress> {
   access.drafts_read(db, user).map(reader => {
     (draft, reported) = (reader.draft, access.own_reports(db, reader).size)
     has_moved_on = access.has_moved_on(db, reader)
-    may_report = draft.stage is :open and not has_moved_on
     Progress {
       book_id: reader.draft_id,
       title: draft_title(reader.book.title, draft.number()),
@@ -52,11 +59,7 @@ export query shelf(user: User, db: State) -> List<Progress> {
       has_moved_on,
       reported,
       chapter_count: draft.story.chapters.size,
-      next_title: if may_report and draft.story.chapters.get(reported) is some(next) {
-        next.title
-      } else {
-        ""
-      },
+      next_title: next_chapter(draft, has_moved_on, reported)?.title else "",
     }
   })
 }
@@ -74,7 +77,7 @@ export query notebook(user: User, db: State, book_id: Text) -> Notebook {
   (book, draft) = (reader.book, reader.draft)
   reports = access.own_reports(db, reader)
   has_moved_on = access.has_moved_on(db, reader)
-  may_report = draft.stage is :open and not has_moved_on
+  next = next_chapter(draft, has_moved_on, reports.size)
   Notebook {
     title: draft_title(book.title, draft.number()),
     authors: authors.names(db, book),
@@ -82,7 +85,7 @@ export query notebook(user: User, db: State, book_id: Text) -> Notebook {
     has_moved_on,
     chapter_count: draft.story.chapters.size,
     entries: List.filled_by(reports.size, i => entry(draft.story, i + 1, reports[i].guess)),
-    question: if may_report { question(draft.story, reports) } else { none },
+    question: next.map(chapter => question(draft.story, chapter, reports)),
   }
 }
 
@@ -100,9 +103,8 @@ fn entry(outline: Story, number: Int, guess: Guess) -> Entry {
 }
 
 // The suspects are in order of name, since authors tend to think of their culprit first or last.
-fn question(outline: Story, reports: [Report]) -> Question? {
+fn question(outline: Story, chapter: Chapter, reports: [Report]) -> Question {
   (number, last_suspect) = (reports.size + 1, reports.last()?.guess.suspect())
-  chapter = try outline.chapters.get(number - 1)
   suspects = outline.cast.filter_map(character => {
     entrance = outline.first_appearance(character)
 

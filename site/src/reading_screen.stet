@@ -1,5 +1,6 @@
 // A test reader's screen: the question about their next chapter, and what they've said so far.
 import icons { Icon }
+import ../../share/reader_status { ReaderStatus }
 import ../../share/story { ChapterId, heading }
 import ../../src/reading { Entry, Notebook }
 import ./layout { Shell }
@@ -63,23 +64,33 @@ view ReadingScreen(draft_id: Text) at "/read/{draft_id}" in Shell {
 }
 
 view NothingToReport(notebook: Notebook) {
+  live status = ReaderStatus(
+    notebook.stage, notebook.has_moved_on, notebook.entries.size, notebook.chapter_count,
+  )
+
   <section class="card rest">
-    if notebook.chapter_count > 0 and notebook.entries.size == notebook.chapter_count {
-      <Icon name={icons.book_check}/>
-      <h2>"You've reported on every chapter"</h2>
-      <p>"Thank you. Were you right? Only the book will tell you."</p>
-    } else if notebook.has_moved_on {
-      <Icon name={icons.lock}/>
-      <h2>"You've reported on a later draft"</h2>
-      <p>"What you read there could sway you, so you can't report on this one."</p>
-    } else if notebook.stage is :preparing {
-      <Icon name={icons.hourglass}/>
-      <h2>"The authors are still getting ready"</h2>
-      <p>"Don't read ahead. Your first question will appear here."</p>
-    } else {
-      <Icon name={icons.lock}/>
-      <h2>"The authors aren't taking reports just now"</h2>
-      <p>"If they start again, you'll carry on from where you stopped."</p>
+    match @status {
+      :finished => {
+        <Icon name={icons.book_check}/>
+        <h2>"You've reported on every chapter"</h2>
+        <p>"Thank you. Were you right? Only the book will tell you."</p>
+      }
+      :moved_on => {
+        <Icon name={icons.lock}/>
+        <h2>"You've reported on a later draft"</h2>
+        <p>"What you read there could sway you, so you can't report on this one."</p>
+      }
+      :preparing => {
+        <Icon name={icons.hourglass}/>
+        <h2>"The authors are still getting ready"</h2>
+        <p>"Don't read ahead. Your first question will appear here."</p>
+      }
+      // Someone who is reading only lacks a question if the draft has no chapters.
+      :closed | :reading => {
+        <Icon name={icons.lock}/>
+        <h2>"The authors aren't taking reports just now"</h2>
+        <p>"If they start again, you'll carry on from where you stopped."</p>
+      }
     }
   </section>
 }

@@ -1,6 +1,7 @@
 // The first screen, which has the drafts that someone is reading and the books they're writing.
 import router
 import ../../share/reader_code
+import ../../share/reader_status { ReaderStatus }
 import ../../src/authors { Invitation }
 import ../../src/books { WrittenBook }
 import ../../src/joining
@@ -59,6 +60,9 @@ view InvitationCard(invitation: Invitation) {
 }
 
 view ReadingCard(progress: Progress) {
+  live status =
+    ReaderStatus(progress.stage, progress.has_moved_on, progress.reported, progress.chapter_count)
+
   <li>
     <a href="/read/{progress.book_id}" aria-label={progress.title}>
       <h3>{progress.title}</h3>
@@ -67,15 +71,14 @@ view ReadingCard(progress: Progress) {
         <span>
           "{progress.reported} of {progress.chapter_count.with_noun("chapter", "chapters")}"
         </span>
-        if progress.chapter_count > 0 and progress.reported == progress.chapter_count {
-          <span class="status success">"Finished"</span>
-        } else if progress.has_moved_on {
-          <span class="status">"You're on a later draft"</span>
-        } else if progress.stage is :open {
-          next = next_chapter(progress.reported + 1, progress.next_title, begins_sentence: true)
-          <span class="status primary">"{next} is next"</span>
-        } else {
-          <StageBadge stage={progress.stage}/>
+        match @status {
+          :finished => <span class="status success">"Finished"</span>
+          :moved_on => <span class="status">"You're on a later draft"</span>
+          :reading => {
+            next = next_chapter(progress.reported + 1, progress.next_title, begins_sentence: true)
+            <span class="status primary">"{next} is next"</span>
+          }
+          :preparing | :closed => <StageBadge stage={progress.stage}/>
         }
       </footer>
     </a>
