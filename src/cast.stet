@@ -5,13 +5,9 @@ import server/private_rows
 import ../share/story { Character, CharacterId, max_characters, Profile, Story }
 import ./access { Author }
 import ./ids { random_id }
+import ./lookup
 import ./spelling { name_key }
 import ./state { ReportKey, State }
-
-fn position_of(outline: Story, id: CharacterId) -> Size {
-  outline.cast.find_where(character => character.id == id)
-    else fail calls.invalid("That character has been removed.")
-}
 
 // Readers choose by name, so no two of their choices may look the same.
 fn check_name(outline: Story, character: Character) {
@@ -26,8 +22,8 @@ fn check_name(outline: Story, character: Character) {
 }
 
 fn check_entrance(outline: Story, character: Character) {
-  if character.profile.enters is some(chapter) and outline.number_of(chapter) is none {
-    fail calls.invalid("That chapter has been removed.", field: "enters")
+  if character.profile.enters is some(id) {
+    _ = lookup.chapter_number(outline, id, field: "enters")
   }
 }
 
@@ -52,7 +48,7 @@ export mutation update(
   change: Edit<Profile>,
 ) -> Profile {
   var draft = access.author(db, tx.user_id, book_id).draft
-  position = position_of(draft.story, id)
+  position = lookup.character_position(draft.story, id)
   saved = draft.story.cast[position].profile
   character = Character { id, profile: change.over(saved) }
 
@@ -68,7 +64,7 @@ export mutation remove(edit db: State, edit tx: Tx, book_id: Text, seen: Seen<Ch
   author = access.author(db, tx.user_id, book_id)
   var draft = author.draft
   Character { id, profile } = seen.value
-  position = position_of(draft.story, id)
+  position = lookup.character_position(draft.story, id)
   seen.check_unchanged(draft.story.cast[position])
   if access.solution(db, author).uses_character(id) {
     fail calls.invalid("{profile.name} is marked in your solution. Change that first.")

@@ -1,16 +1,12 @@
 // How authors list a draft's chapters.
 import calls { Edit, Seen }
 import server/backend { Tx }
-import ../share/story { Chapter, ChapterId, max_chapters, Story }
+import ../share/story { Chapter, ChapterId, max_chapters }
 import ../share/words { ChapterTitle }
 import ./access { Author }
 import ./ids { random_id }
+import ./lookup
 import ./state { State }
-
-fn position_of(outline: Story, id: ChapterId) -> Size {
-  outline.chapters.find_where(chapter => chapter.id == id)
-    else fail calls.invalid("That chapter has been removed.")
-}
 
 // Reports are filed by a chapter's number, so the chapters that have any can't shift.
 fn check_unread(db: State, author: Author, position: Int) {
@@ -44,7 +40,7 @@ export mutation retitle(
   title: Edit<ChapterTitle>,
 ) -> ChapterTitle {
   var draft = access.author(db, tx.user_id, book_id).draft
-  position = position_of(draft.story, id)
+  position = lookup.chapter_position(draft.story, id)
   new_title = title.over(draft.story.chapters[position].title)
   draft.story.chapters[position].title = new_title
   db.drafts.put(book_id, draft)
@@ -62,9 +58,14 @@ export mutation move(
   author = access.author(db, tx.user_id, book_id)
   if before == id { return }
   var draft = author.draft
-  from = position_of(draft.story, id)
+  from = lookup.chapter_position(draft.story, id)
   chapter = draft.story.chapters.remove(from)
-  to = if before is some(next) { position_of(draft.story, next) } else { draft.story.chapters.size }
+  to = if before is some(next) {
+    lookup.chapter_position(draft.story, next)
+  } else {
+    draft.story.chapters.size
+  }
+
   check_unread(db, author, min(from, to))
   draft.story.chapters.insert(to, chapter)
 
@@ -78,7 +79,7 @@ export mutation remove(edit db: State, edit tx: Tx, book_id: Text, seen: Seen<Ch
   author = access.author(db, tx.user_id, book_id)
   var draft = author.draft
   id = seen.value.id
-  position = position_of(draft.story, id)
+  position = lookup.chapter_position(draft.story, id)
   seen.check_unchanged(draft.story.chapters[position])
   check_unread(db, author, position)
   if draft.story.cast.first_where(character => character.profile.enters == id) is some(newcomer) {

@@ -8,6 +8,7 @@ import ../share/reader_status { ReaderStatus }
 import ../share/story { Chapter, ChapterId, CharacterId, draft_title, Stage, Story }
 import ./access
 import ./authors
+import ./lookup
 import ./state { Draft, Report, State }
 
 pub data Suspect { key id: CharacterId, name: Text, about: Text, is_new: Bool }
@@ -212,7 +213,7 @@ export mutation report(
     fail calls.forbidden("The authors aren't taking reports just now.")
   }
 
-  number = draft.story.number_of(chapter) else fail calls.invalid("That chapter has been removed.")
+  number = lookup.chapter_number(draft.story, chapter)
   if access.has_reported(db, tx.user_id, book_id, number) {
     fail calls.invalid("You've already reported on chapter {number}, and there's no going back.")
   }
@@ -222,6 +223,8 @@ export mutation report(
   }
 
   last = if number > 1 { access.own_report(db, reader, number - 1) } else { none }
+
+  // A removed character gets this refusal too, so a reader can't tell one from a latecomer.
   if guess.suspect() is some(id)
       and last?.guess.suspect() != id
       and not draft.story.cast_by(number).any(met => met.id == id) {

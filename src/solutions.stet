@@ -3,8 +3,9 @@ import calls { Edit, Seen }
 import server/backend { Tx, User }
 import server/private_rows { Private }
 import ../share/solution { Ending, max_trails, Plant, Solution, Trail }
-import ../share/story { ChapterId, Character, CharacterId, Story }
+import ../share/story { Story }
 import ./access { Author }
+import ./lookup
 import ./state { State }
 
 export query get(user: User, db: State, book_id: Text) -> Solution {
@@ -20,9 +21,9 @@ export mutation set_ending(
   author = access.author(db, tx.user_id, book_id)
   saved = access.solution(db, author)
   ending = change.over(saved.ending)
-  if ending.revealed_in is some(chapter) { _ = number_of(author.draft.story, chapter) }
+  if ending.revealed_in is some(chapter) { _ = lookup.chapter_number(author.draft.story, chapter) }
   if ending.culprit is some(id) {
-    name = character(author.draft.story, id).profile.name
+    name = lookup.character(author.draft.story, id).profile.name
     if saved.trails.any(trail => trail.plant.suspect == id) {
       fail calls.invalid("A false trail points at {name}. Remove that first.", field: "culprit")
     }
@@ -78,13 +79,13 @@ fn save(edit db: State, author: Author, take marked: Solution) {
 }
 
 fn check_plant(outline: Story, ending: Ending, plant: Plant) {
-  suspect = character(outline, plant.suspect)
+  suspect = lookup.character(outline, plant.suspect)
   name = suspect.profile.name
   if ending.culprit == plant.suspect {
     fail calls.invalid("{name} is the culprit, so that trail isn't false.", field: "suspect")
   }
 
-  first = plant.chapters.map(id => number_of(outline, id)).min()
+  first = plant.chapters.map(id => lookup.chapter_number(outline, id)).min()
     else fail calls.invalid("Choose at least one chapter.", field: "chapters")
   if Set.of(plant.chapters).size < plant.chapters.size {
     fail calls.invalid("Choose each chapter only once.", field: "chapters")
@@ -94,16 +95,6 @@ fn check_plant(outline: Story, ending: Ending, plant: Plant) {
   if first < entrance {
     fail calls.invalid("Readers can't name {name} before chapter {entrance}.", field: "chapters")
   }
-}
-
-// These three refuse an id from a screen that's out of date.
-
-fn character(outline: Story, id: CharacterId) -> Character {
-  outline.character(id) else fail calls.invalid("That character has been removed.")
-}
-
-fn number_of(outline: Story, id: ChapterId) -> Int {
-  outline.number_of(id) else fail calls.invalid("That chapter has been removed.")
 }
 
 fn position_of(saved: Solution, trail_id: Str) -> Size {
