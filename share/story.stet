@@ -46,11 +46,6 @@ pub fn Story.cast_by(self, number: Int) -> List<Character> {
   @cast.filter(character => @first_appearance(character) <= number)
 }
 
-// As in "Chapter 3: The Boathouse", or just "Chapter 3".
-pub fn heading(number: Int, title: Str) -> Text {
-  if title.is_blank() { "Chapter {number}" } else { "Chapter {number}: {title}" }
-}
-
 // The title as readers see it: "Fog", and then "Fog (draft 2)".
 pub fn draft_title(title: Str, number: Int) -> Text {
   if number == 1 { title } else { "{title} (draft {number})" }

@@ -3,9 +3,10 @@ import calls
 import editing { Draft }
 import icons { Icon }
 import widgets/dialog
-import ../../share/story { Character, heading, Profile, Story }
+import ../../share/story { Character, Profile, Story }
 import ../../src/cast
 import ./layout { Field, IconButton }
+import ./wording { heading }
 
 pub view CastList(draft_id: Str, outline: Story) {
   var typed = Draft<Profile>.blank()

@@ -4,10 +4,11 @@ import editing { Draft }
 import icons { Icon }
 import extra/sortable { Sortable }
 import widgets/dialog
-import ../../share/story { Chapter, heading, max_chapters }
+import ../../share/story { Chapter, max_chapters }
 import ../../share/words { ChapterTitle }
 import ../../src/chapters
 import ./layout { Field, IconButton }
+import ./wording { heading, title_or_number }
 
 type ChapterCount = Int where 1 <= it <= max_chapters, "Choose a number from 1 to 200."
 
@@ -65,9 +66,7 @@ view ChapterRow(draft_id: Str, number: Int, chapter: Chapter, is_read: Bool = fa
     if @is_editing {
       <TitleEditor draft_id={draft_id} chapter={chapter} on.close={@is_editing = false}/>
     } else {
-      <p class.muted={chapter.title.is_blank()}>
-        if chapter.title.is_blank() { "Chapter {number}" } else { {chapter.title} }
-      </p>
+      <p class.muted={chapter.title.is_blank()}>{title_or_number(number, chapter.title)}</p>
       <IconButton
         icon={icons.pencil}
         label="Retitle chapter {number}"

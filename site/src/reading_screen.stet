@@ -1,13 +1,13 @@
 // A test reader's screen: the question about their next chapter, and what they've said so far.
 import icons { Icon }
 import ../../share/reader_status { ReaderStatus }
-import ../../share/story { ChapterId, heading }
+import ../../share/story { ChapterId }
 import ../../src/reading { Entry, Notebook }
 import ./layout { Shell }
 import ./own_path { OwnPath }
 import ./report_form { ReportForm }
 import ./sureness_dots { SurenessDots }
-import ./wording { listed, next_chapter }
+import ./wording { heading, listed, next_chapter }
 
 view ReadingScreen(draft_id: Text) at "/read/{draft_id}" in Shell {
   live notebook = await Server.reading.notebook(draft_id)

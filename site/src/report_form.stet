@@ -8,7 +8,7 @@ import ../../share/story { CharacterId }
 import ../../share/words { Note }
 import ../../src/reading { Question, Suspect }
 import ./sureness_dots { Dots }
-import ./wording { next_chapter }
+import ./wording { next_chapter, title_or_number }
 
 // What the choice of "No one" sends in place of a character's id.
 const no_one = "no-one"
@@ -40,9 +40,7 @@ pub view ReportForm(draft_id: Str, question: Question, last_suspect: CharacterId
   <form class="card report" key={question.chapter} on.submit={await seal(form)}>
     <hgroup>
       <p>"Your report on"</p>
-      <h2>
-        if question.title.is_blank() { "Chapter {question.number}" } else { {question.title} }
-      </h2>
+      <h2>{title_or_number(question.number, question.title)}</h2>
     </hgroup>
     <fieldset name="suspect" on.change={@is_no_one = value == no_one}>
       <legend>"Whom do you suspect?"</legend>

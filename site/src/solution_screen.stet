@@ -6,13 +6,13 @@ import icons { Icon }
 import widgets/dialog
 import widgets/toasts
 import ../../share/solution { Ending, Plant, Trail }
-import ../../share/story { heading, Story }
+import ../../share/story { Story }
 import ../../src/books
 import ../../src/solutions
 import ./draft_layout { DraftLayout }
 import ./layout { Field, IconButton }
 import ./warnings { Warnings }
-import ./wording { chapter_numbers, suspect_name }
+import ./wording { chapter_numbers, heading, suspect_name }
 
 view SolutionScreen(draft_id: Text) at "/books/{draft_id}/solution" in DraftLayout {
   live manuscript = await Server.books.manuscript(draft_id)

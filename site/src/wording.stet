@@ -29,11 +29,27 @@ pub fn chapter_numbers(numbers: [Int]) -> Text {
 expect chapter_numbers([4]) == "Chapter 4"
 expect chapter_numbers([1, 2, 4, 5, 6, 9]) == "Chapters 1, 2, 4–6 and 9"
 
+// How a chapter is named by its number, which is all that an untitled one goes by.
+fn numbered(number: Int) -> Text { "Chapter {number}" }
+
+// As in "Chapter 3: The Boathouse", or just "Chapter 3".
+pub fn heading(number: Int, title: Str) -> Text {
+  if title.is_blank() { numbered(number) } else { "{numbered(number)}: {title}" }
+}
+
+// As in "The Boathouse", or else "Chapter 3".
+pub fn title_or_number(number: Int, title: Str) -> Text {
+  if title.is_blank() { numbered(number) } else { title }
+}
+
+expect heading(3, "Fog") == "Chapter 3: Fog" and heading(3, " ") == "Chapter 3"
+expect title_or_number(3, "Fog") == "Fog" and title_or_number(3, " ") == "Chapter 3"
+
 // What a reader is asked to read or report on, as in "“Prologue”" or "chapter 3". The paper may
 // number its chapters differently, so a title goes alone.
 pub fn next_chapter(number: Int, title: Str, begins_sentence: Bool = false) -> Text {
   if not title.is_blank() { return "“{title.trim()}”" }
-  if begins_sentence { "Chapter {number}" } else { "chapter {number}" }
+  if begins_sentence { numbered(number) } else { numbered(number).lower_ascii() }
 }
 
 expect next_chapter(1, " Prologue ") == "“Prologue”" and next_chapter(3, " ") == "chapter 3"

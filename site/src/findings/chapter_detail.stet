@@ -1,9 +1,9 @@
 // What everyone said after one chapter.
 import icons
 import /share/casefile { Reading }
-import /share/story { heading }
 import ../layout { IconButton }
 import ../sureness_dots { SurenessDots }
+import ../wording { heading }
 import ./draft_findings { DraftFindings }
 import ./legend { Legend, Swatch, SwatchName }
 

@@ -1,6 +1,6 @@
 // Suspicion as flowing bands, with a column for each chapter.
 import browser
-import /share/story { heading }
+import ../wording { heading }
 import ./bands { Band, chapter_width, full_weight, Measure }
 import ./draft_findings { DraftFindings }
 import ./labels
