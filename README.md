@@ -1,13 +1,34 @@
 # Who Readers Suspect
 
-Test readers of a mystery name their suspect after each chapter of their paper copy. Its two authors see suspicion as flowing bands, how many readers each false trail won over, and when the solution leaks. After a rewrite they start the next draft, and Compare shows whether it worked. Each reader sees their own path through the book, which doesn't say whether they were right.
+This is a web app for crime writers who give a mystery to test readers on paper. After each chapter, a reader reports whom they suspect and how sure they are. The book's one or two authors privately mark the culprit, the chapter that reveals them, and the *false trails*, which are chapters that are meant to cast suspicion on someone innocent.
 
-    stet run --watch    # serves it at http://127.0.0.1:8081, and needs Node 22.15 or later
-    stet prove && stet test --scripts
+The authors then see suspicion as flowing bands, how many readers each false trail won over, and whether the solution *leaks*. It leaks at the first chapter by which at least half of the finished readers had settled on the culprit for good, if that's before the reveal. After a rewrite, the authors start the next *draft*, and Compare shows whether it worked. A reader sees only their own path through the book, which doesn't say whether they were right.
 
-Open /example to see the findings for a made-up book. To use it, create an account with the code that `stet run` prints in place of mailing it. Then start a book, and follow its checklist. Readers join by a link, or by the code on a printed slip.
+## Try it
+You need Stet, and Node 22.15 or later. Start the server in this folder, and leave it running:
 
-The solution *leaks* at the first chapter by which at least half of the finished readers had solved the book, if that's before the reveal. NOTES.md has the rest of the rules.
+    stet run --watch
+
+Then open http://127.0.0.1:8081. "Explore this example" shows the findings for a made-up book. To get some of your own, play both an author and a reader:
+
+1. Press **Create an account**, enter `ann@example.com`, `Ann` and `a-long-password`, and press **Join**. The server prints a code in the terminal in place of mailing it. Enter that, and press **Join** again.
+2. Enter `Fog` as the title of your mystery, and press **Start a book**.
+3. Open **Manuscript**. Under "New chapters", enter `Arrival`, `The Boathouse`, `The Will` and `Unmasked`, one on each line, and press **Add chapters**. Then add `Dr Lorne`, `Mrs Finch` and `Tom Reed`, each with **Add character**.
+4. Open **Solution**. Choose Dr Lorne as the culprit and "Chapter 4: Unmasked" as the reveal, and press **Save the solution**. Under "False trails", point at Tom Reed, tick chapter 2, and press **Add false trail**.
+5. Press **Start taking reports**. Then open **People**, and press **Copy link**.
+6. Open that link in a private window, since an author can't be a reader too. Create an account for `bo@example.com` and `Bo` as in step 1, and press **Join as a test reader**.
+7. As Bo, press **I've finished “Arrival”**, choose Mrs Finch and **Fairly sure**, and press **Seal my report** and then **Seal it**. In the same way, name Tom Reed after the second chapter, and Dr Lorne after the third and the fourth.
+8. As Ann, open **Findings**.
+
+The headline says:
+
+> The solution leaks in chapter 3
+>
+> By then, 1 of 1 finished reader had settled on Dr Lorne for good. That's 1 chapter before the reveal.
+
+Under the bands, the trail to Tom Reed has the score "Won over 1 of 1 reader", since Bo switched to him in its chapter.
+
+Real readers join by that link, or by the code on a slip that you print from People. Before you invite them, read the limits below and "Putting it online". NOTES.md has the rest of the rules.
 
 ## Limits
 **Listing the chapters**
@@ -29,88 +50,48 @@ The solution *leaks* at the first chapter by which at least half of the finished
 - A reader's own path has the blocks of their row on Findings, but 30 colors of its own. Its line runs from where they settled on their last suspect, even an innocent one. The authors' colors and line would give away the culprit.
 
 ## What's proved, and what's only tested
-A proof covers the calls that return, and not one that panics. It takes Stet's store and sign-in on trust.
+`stet prove` checks the proofs, and `stet test --scripts` runs the tests. A proof holds for every input, where a test tries only some. The proofs cover the calls that return, and not one that panics, and they take Stet's store and sign-in on trust.
 
-**Proved of every change that the server can save,** and also checked as it's saved (src/rules.stet):
-- A report is never changed, though authors can rename the character that it names. It goes only with its draft, and a draft that has readers goes only with its book. A deleted book leaves no drafts, and a draft that has gone leaves no solution, readers or reports.
-- A report is only saved for a reader's next chapter, in their own name, while the draft is open, they haven't been removed from it, and they haven't reported on a later draft.
-- A reader only switches to a character who has appeared by that chapter, as the draft stands when they report. Authors can correct a first appearance afterwards, so an older report or false trail may come before it.
-- A chapter that has a report keeps its place, and a character whom someone has named stays in that draft.
-- A character is never added or renamed with another's name, or as "No one". Names that were saved earlier may stay, and be copied to the next draft. Which spellings count as the same name is only tested.
-- A later draft begins unopened, with just the chapters, characters and solution of the one before, and keeps its book and its number, which is at most 10. That it has its own code and no readers is only tested.
-- Draft 1 is never discarded, and nor is a draft that has a later one or that someone has joined.
-- Only its authors change a book, its drafts or their solutions, apart from an invitee's answer. Only the author who started it deletes it.
-- A second author only joins by accepting an invitation to their own address, and neither author is ever replaced. Nobody's address changes once they've joined. That it's the one that they confirmed is only tested.
-- Nobody becomes an author of more than 100 books at a time. Counting their books, each once whatever its drafts, is only tested.
-- Nobody is made a reader by someone else, or joins a closed draft. That joining takes the draft's code is only tested.
-- Only a book's authors remove a reader.
-- An author can't join any of their book's drafts as a reader, and a reader of any of them can't become its second author. That an invitee can't join is only tested.
+### Secrets
+- **A reader's answers hold no secret.** The shelf, the notebook, the offer for a code, joining, reporting and answering an invitation each give the same reply or refusal, and save the same things, whatever any solution is and whatever anyone else has reported.
+- **Only authors get an author's answers.** Anyone else gets the same refusal from each of the authors' calls, whether or not the book exists.
+- **An author's call copies no secret.** When one succeeds, the drafts, readers and people that it saves don't depend on a solution or on other people's reports. Whether it succeeds may. Nor does any change that saves a solution or a report alter a person, a draft or a reader, apart from starting a draft that's an exact copy.
 
-**Proved to stay true of the saved rows,** and also checked on every save and when a new release starts (src/invariants.stet):
-- Each chapter and character that a solution marks is in its draft, and so is each chapter in which someone first appears.
-- A false trail has at least one chapter.
-- Each report belongs to someone who has joined its draft.
+Those proofs cover only the calls that src/secrecy.stet and src/outsiders.stet list. They leave out accounts, live updates, starting a book, and what an author's calls on their own book say about another. Solutions and reports are also private rows, which the compiler lets only a few functions open, and tests play a few scenes with two different secrets and compare the replies. Nothing checks how long a reply takes.
 
-**Proved of sending a report** (src/reading.stet):
-- It's accepted exactly when the draft is open, it's for the reader's next chapter, they haven't been removed or reported on a later draft, and it names no one, their last suspect or someone who has appeared. So the server never makes a reader switch.
-- Its suspect, sureness and note are saved as they were sent, under that chapter, and nothing else changes.
+### Saved data
+These are proved of every change that the server can save, and checked again as it's saved. The rules are in src/rules/ and src/invariants.stet.
+- **Only its authors change a book,** its drafts or their solutions, or remove a reader, apart from an invitee's answer. Only the author who started a book deletes it, and nothing in it is left behind.
+- **People keep their roles.** A second author only joins by accepting an invitation to their own address, which never changes, and neither author is replaced. Nobody becomes an author of more than 100 books at a time. A reader only joins by themselves, and never joins a closed draft. Nobody is both an author of a book and a reader of one of its drafts.
+- **Reports are final.** One is only saved for a reader's next chapter, in their own name, while the draft is open and they haven't been removed or reported on a later draft. It only switches to a character who has appeared by then. It's never changed, always belongs to one of its draft's readers, and goes only with its book.
+- **A draft keeps what's in use.** A chapter that has a report keeps its place. A character who has been named, a chapter in which someone first appears, and whatever the solution marks all stay. A false trail has at least one chapter. No character is added or renamed with another's name, or as "No one", though an older name may stay and be copied.
+- **Drafts come in order.** A later one begins unopened, as a copy of the one before, and keeps its book and its number, which is at most 10. Only the newest is discarded, and never draft 1 or one that someone has joined.
 
-Which suspects the form offers is only tested, and so is showing a saved report to its reader or to the authors. So are what a reader's next chapter is called, and that they're sent no later one's title (src/next_chapter.tests).
+It's also proved that a report is accepted exactly when it meets those conditions, so nobody is made to switch, and that it's saved just as it was sent. Short of deleting the book, none of the authors' listed calls on one draft changes another's chapters, characters, solution or reports. Asking again for a draft's successor starts nothing. A shelf is sent at most 200 invitations.
 
-**Proved of drafts:**
-- Short of deleting the book, none of the authors' calls on one draft changes another's chapters, characters, solution or reports (src/independence.stet). That covers the calls that src/outsiders.stet lists.
-- Asking for the next draft from one that already has a later one changes nothing (src/drafts.stet).
+It's only tested that a person's address is the one that they confirmed, that their books are counted rightly, that joining takes the draft's code, that an invitee can't join, that a new draft has its own code and no readers, and that the right spellings count as one name. That a false trail never points at the culprit, and isn't added or edited to begin before its suspect appears, is checked on every call and tested.
 
-**Proved of the secrets:**
-- The shelf, the notebook, the offer for a code, joining, reporting and answering an invitation each give the same reply or refusal, whatever any draft's solution is, its reveal included, and whatever anyone else has reported. Nor does what they save depend on those (src/secrecy.stet).
-- Anyone who isn't one of a book's authors gets the same refusal from each of the authors' calls, the comparison included, whatever the book holds and whether or not it exists (src/outsiders.stet).
-- When an author's call succeeds, the books, chapters, characters, readers and people that it saves don't depend on the solution or on other people's reports. Whether it succeeds may: a character whom the solution marks can't be removed, for example (src/secrecy.stet).
-- Saving a solution or a report changes no person, draft or reader along with it, apart from starting a draft that's an exact copy (src/rules.stet).
+### Findings
+These are proved of the functions that work out the figures, most of which are in site/src/findings/. NOTES.md defines the terms.
+- **The right readers count.** A draft's findings have everyone who has reported on it, except those who were removed or are returning. Compare has a draft and the one just before it, and leaves out the same people.
+- **Each reader's verdict is right,** and so is their number of switches. Only a finished reader is said to have solved the book, at the first chapter from which they named the culprit without switching again.
+- **The leak and any hidden leak are at the right chapters.** The headline's totals count each reader once, and its verdict begins "So far" exactly when fewer than half have finished.
+- **A trail's score is right,** and so are its effect on each reader, how many are partway, how many it drew from the culprit and its longest hold.
+- **A band's thickness** is the number of readers who named its suspect, or their total sureness. The boxes that are set aside for the bands' names never overlap.
+- **Compare's sentence** is "Too early to compare", or begins "So far,", exactly when it should. It measures each leak from its own draft's reveal, and the change between those two figures is found rightly.
+- **Compare's grades** pair a trail only with its own copy, if both point at one character, and go by the exact shares. While a reader who counts is partway through either, a grade is "So far" or "Too early", and is neither red nor green.
+- **A reader's own path** has them settled only once they've finished, and from the right chapter. Its legend marks nobody as the culprit, by word or by color.
 
-The first three cover only the calls that those files list, so a new one has to be added. They leave out accounts, live updates, starting a book, and what an author's calls on their own book say about another. The secrets are also tested, by playing a few scenes twice and comparing the replies to most calls. Nothing checks how long a reply takes. The headline, the warnings and the comparison are worked out on the page, from what only authors are sent. Solutions and reports are also private rows, which the compiler lets only four functions, the rules and the invariants open.
+It's only tested that those functions get the draft's own solution and each reader's own reports, that nobody is counted twice or before their first report, and that Compare misses nobody. How the figures are placed, drawn and worded is only tested too, even whether the headline says "leaks" or "holds". The tests use figures that were worked out by hand, and made-up books that are compared with a plain model in src/findings_model.tests.
 
-**Proved of who is in the findings** (src/findings.stet):
-- A draft's findings never count a reader who was removed from it, or a returning reader, who has reported on an earlier draft. They count everyone else who has reported on it.
-- A comparison has a draft and the one just before it, and neither side counts a removed or a returning reader. That it counts all the others is only tested.
-
-It's only tested that nobody is counted twice, or before their first report, and that the right readers are listed apart or marked "Returning".
-
-**Proved of the functions that work out the findings** (site/src/findings/). "The readers" are those who count, so not someone who has joined and sent nothing.
-- A finished reader solved the book at the first chapter from which they named the culprit without switching again. Nobody else is said to have solved it. Someone who is still reading is on track exactly when their latest report names the culprit, and has been since they last began naming them.
-- The leak is the first chapter before the reveal by which at least half of the finished readers had solved it. The headline's four totals count each reader exactly once, under their own verdict.
-- Take the first chapter from which at least half of the finished readers named only the culprit, apart from any "No one" at or after the reveal. It's a hidden leak exactly when it comes before the headline's leak, or before the reveal if the headline has none. Showing its note is only tested.
-- The headline's verdict begins "So far" exactly when fewer than half of the readers have finished. The rest of its wording, even whether it says "leaks" or "holds", is only tested.
-- A false trail won a reader over exactly when they switched to its suspect in one of its chapters. Here, naming that suspect in chapter 1 counts too. Anyone else who has reached it is "suspected already", "partway" or "unmoved" just as NOTES.md says.
-- A trail's score is how many it won over, out of the readers who have reached it, and its count of those who are partway is exact. How many it drew away from the culprit, and its longest hold, go by the first time that it won each of them over.
-- A reader's switches are the reports that name someone other than the report before did, with "no one" as a choice like any other.
-- A band's thickness at a chapter is the number of readers who named its suspect, or their total sureness.
-- A comparison is "Too early to compare" exactly when either draft has no culprit or no finished reader. Otherwise it begins "So far," exactly when fewer than half of either draft's readers have finished. The rest of its wording is only tested.
-- Each draft's leak is measured from its own reveal. Given those two figures, it's rightly found to have closed, opened, moved by so many chapters, stayed put or been in neither draft.
-- Two false trails are only paired if they have the same id, as a copy and its original do, and point at the same character. One is only shown alone if it has no such partner. Given their scores, "Better", "Worse" and "Same" go by the exact shares, and it's "Too early" exactly when nobody has reached one of them. Any other grade begins "So far" exactly when a reader of either draft is partway through the trail, and is then neither red nor green.
-- No two of the boxes that are set aside for the bands' names overlap. That a name gets a box, stays inside it and fits its band is only tested, in Chromium.
-
-Giving these functions the draft's own solution and each reader's own reports is only tested, and so is putting each figure in its place on the screen. So are the warnings of a reveal or a false trail that comes before its character, who said what after a chapter, and how the bands are stacked, colored and drawn. The tests use figures that were worked out by hand, and 24 made-up books that are compared with a plain model (src/findings_model.tests). So are the headlines of 24 more, whose readers often choose "No one" around the reveal. src/rewrite.tests follows one book through ten drafts.
-
-**Proved of a reader's own path** (site/src/own_path.stet):
-- A reader who has a chapter left to report on never counts as settled (with src/reading.stet).
-- A reader who has reported on every chapter ended with no suspect if their last report names no one. Otherwise they settled on its suspect, at the first chapter from which every report names that suspect. A report of "no one" breaks the run.
-- The path's legend marks nobody as the culprit, and gives nobody the culprit's color.
-
-The path is worked out on the page from the notebook alone, which the proofs of the secrets cover. It shares its blocks and its count of switches with the authors' table. That the two show the same suspects, sureness and switches is only tested, on the model's first 24 books. So are turning those outcomes into the line and the sentence, live updates and fitting a phone (src/own_path.tests).
-
-**Proved of the shelf** (src/authors.stet): it's sent at most 200 invitations. Which ones, and that it still opens when strangers send more, is only tested.
-
-**Checked at run time, and tested:** a false trail never points at the culprit, and isn't added or edited with a chapter that comes before its suspect appears.
-
-**Only tested, in Chromium's light and dark contrast themes:** that the paths, the findings and the forms show what they do in the ordinary theme, and that a line only runs from where a reader settled. test/contrast_themes.py reads one book's pixels, and test/every_screen_in_contrast.py compares each element of the signed-in screens. They emulate forced colors, so Windows itself is untried.
-
-**Only tested:** everything else, including that calls other than a report succeed when they should, the limits on a book's size, the screens, races, lost replies, restarts, and opening data that was saved before there were drafts.
+### The rest
+Everything else is only tested. That includes the screens and the example above, the warnings, which suspects a form offers, that a reader is sent no later chapter's title, and that their path matches the authors' row. It also includes that calls other than a report succeed when they should, the limits on a draft's size, races, lost replies, restarts, and opening data from before there were drafts. The contrast themes are emulated in Chromium, so Windows itself is untried.
 
 ## Where things are
-- src/ is the server. Start with state.stet for the data, rules.stet and invariants.stet for its rules, and access.stet for who may see what.
-- share/ has the types that both sides use.
-- site/ is the page. site/src/findings/ works out and draws the findings, and a reader's own path uses its blocks and legend.
-- proofs/ has hints that `stet prove` saved.
+- src/ is the server. Start with state.stet for the data, rules/ and invariants.stet for its rules, access.stet for who may see what, and routes.stet for the calls.
+- share/ has the types and the few functions that both sides use.
+- site/ is the page. site/src/findings/ works out and draws the findings, starting from draft_findings.stet. A reader's own path uses its blocks and legend.
+- proofs/ has hints that `stet prove` saved, and saved/ has the layout of the stored data.
 - The .tests files are the tests, and test/ has scripts that run the built server. One starts it on a small archive of made-up data from an earlier build. Two drive Chromium themselves, since Stet's test tabs have no contrast theme.
 
 The page uses Stet's look, data table, sortable list, dialogs, menus, toasts and tooltips. It leaves three parts that might have fitted. A draft's sections are links and not `tabs`, so that each has an address. A trail's chapters are a grid of checkboxes and not a `MultiSelect`, since runs of chapters are easier to see than to type. The bands aren't `zoomable`, since they're drawn to fit, and a click there chooses a chapter.
