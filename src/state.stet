@@ -28,8 +28,7 @@ pub const max_drafts = 10
 
 pub type LaterNumber = Int where 2 <= it <= max_drafts
 
-// A book has no row or id of its own. It's saved in its first draft, which lasts as long as it
-// does.
+// A book has no row or id of its own. It's saved in its first draft, which is never discarded.
 pub type Place = first(book: Book) | later(first_id: Text, number: LaterNumber)
 
 pub data Draft {
